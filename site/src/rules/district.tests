@@ -1,0 +1,58 @@
+// The search's proofs hold for any streets. These tests check that the district's own make sense.
+
+pub fn street_in(town: Town, name: Name) -> Street {
+  streets.first_where(street => street.town == town and street.name == name)
+    else panic("no such street")
+}
+
+pub fn address_in(town: Town, number: HouseNumber, name: Name) -> Address {
+  street_in(town, name).address(number) else panic("no such address")
+}
+
+test "no town has two streets of one name" {
+  for street in streets {
+    expect streets.count(other => other.town == street.town and other.name == street.name) == 1
+  }
+}
+
+test "each street's blocks join up, and no number is on two of them" {
+  for street in streets {
+    for at in 1..street.blocks.size {
+      expect street.blocks[at - 1].end == street.blocks[at].start
+      expect street.blocks[at - 1].high < street.blocks[at].low
+    }
+  }
+}
+
+test "every block ends at a cross street, so every door can be found" {
+  for street in streets {
+    for block in street.blocks {
+      expect streets.any(
+        other => other.crosses(street, block.start) or other.crosses(street, block.end)
+      )
+    }
+  }
+}
+
+test "every landmark stands where streets of its town meet" {
+  for landmark in Landmark.all {
+    expect streets.count(
+      street => street.town == landmark.town and street.reaches(landmark.corner())
+    ) >= 2
+  }
+}
+
+test "a number in a gap or past the end has no address" {
+  church = street_in(:aldermoor, :church)
+  expect [38, 39, 44, 45, 92, 93].map(number => church.address(number) is not none)
+    == [true, false, false, true, true, false]
+}
+
+test "a block's corners are named by the streets that meet it" {
+  address = address_in(:aldermoor, 10, :park)
+  expect corner_label(address.street, address.block.start) == "the street's end"
+  expect corner_label(address.street, address.block.end) == "Elm Avenue / Hill Road"
+}
+
+expect nearest_landmark(address_in(:aldermoor, 14, :church)) == :clock
+expect nearest_landmark(address_in(:aldermoor, 40, :birch)) == :maltings
