@@ -1,0 +1,180 @@
+// How alike two English names sound over a telephone.
+//
+// A name is turned into its sounds by spelling rules. The distance between two names is the
+// cheapest way to turn one's sounds into the other's. A bad line blurs consonants and leaves vowels
+// alone, so it costs less to change a consonant.
+
+import unicode
+
+type Family = stop | hiss | hum | glide | front_vowel | middle_vowel | back_vowel
+
+table Sound | family: Family {
+  p         | :stop
+  b         | :stop
+  t         | :stop
+  d         | :stop
+  k         | :stop
+  g         | :stop
+  f         | :hiss
+  v         | :hiss
+  th        | :hiss
+  s         | :hiss
+  sh        | :hiss
+  ch        | :hiss
+  j         | :hiss
+  h         | :hiss
+  m         | :hum
+  n         | :hum
+  ng        | :hum
+  l         | :glide
+  r         | :glide
+  w         | :glide
+  y         | :glide
+  // Each vowel is named for a word that has it.
+  kit       | :front_vowel
+  dress     | :front_vowel
+  fleece    | :front_vowel
+  face      | :front_vowel
+  trap      | :middle_vowel
+  strut     | :middle_vowel
+  start     | :middle_vowel
+  nurse     | :middle_vowel
+  price     | :middle_vowel
+  lot       | :back_vowel
+  north     | :back_vowel
+  goat      | :back_vowel
+  goose     | :back_vowel
+  mouth     | :back_vowel
+}
+
+fn Sound.is_vowel(self) -> Bool { @family is :front_vowel | :middle_vowel | :back_vowel }
+
+data Rule { spelling: Text, sounds: List<Sound> }
+
+fn rule(spelling: Str, sounds: [Sound]) -> Rule { Rule { spelling, sounds } }
+
+// The first rule that fits wins. "^" is the start of the name and "$" is its end.
+const rules: List<Rule> = [
+  rule("^quay", [:k, :fleece]), rule("^kn", [:n]), rule("^wr", [:r]), rule("^y", [:y]),
+  rule("able$", [:face, :b, :l]), rule("aple$", [:face, :p, :l]), rule("abel$", [:face, :b, :l]),
+  rule("ey$", [:fleece]), rule("y$", [:fleece]), rule("ie$", [:fleece]), rule("ow$", [:goat]),
+  rule("er$", [:strut]), rule("or$", [:strut]), rule("our$", [:strut]), rule("a$", [:strut]),
+  rule("ce$", [:s]), rule("ge$", [:j]), rule("mb$", [:m]), rule("e$", []),
+  rule("dge", [:j]), rule("tch", [:ch]), rule("ch", [:ch]), rule("sh", [:sh]), rule("th", [:th]),
+  rule("ph", [:f]), rule("wh", [:w]), rule("ck", [:k]), rule("ng", [:ng]), rule("qu", [:k, :w]),
+  rule("ci", [:s, :kit]), rule("c", [:k]), rule("q", [:k]), rule("x", [:k, :s]), rule("z", [:s]),
+  rule("err", [:dress, :r]), rule("arr", [:trap, :r]), rule("ear", [:nurse]), rule("er", [:nurse]),
+  rule("ir", [:nurse]), rule("ur", [:nurse]), rule("ar", [:start]), rule("or", [:north]),
+  rule("igh", [:price]), rule("ee", [:fleece]), rule("ea", [:fleece]), rule("ie", [:fleece]),
+  rule("ai", [:face]), rule("ay", [:face]), rule("ei", [:face]), rule("oa", [:goat]),
+  rule("oo", [:goose]), rule("ew", [:goose]), rule("ou", [:mouth]), rule("ow", [:mouth]),
+  rule("au", [:north]), rule("aw", [:north]),
+  rule("a", [:trap]), rule("e", [:dress]), rule("i", [:kit]), rule("y", [:kit]), rule("o", [:lot]),
+  rule("u", [:strut]),
+]
+
+// The vowel that a silent "e" makes of a letter, as in "vine".
+table long_vowel(letter: u8) -> Sound? {
+  'a'        => :face
+  'e'        => :fleece
+  'i' or 'y' => :price
+  'o'        => :goat
+  'u'        => :goose
+  else       => none
+}
+
+// Lower-case letters with single spaces between words. Accents and punctuation are dropped.
+pub fn letters_of(text: Str) -> Text {
+  var letters = ""
+  for byte in unicode.nfd(text).lower_ascii().bytes {
+    if byte is 'a'..='z' {
+      letters.push(byte)
+    } else if byte.is_space() or byte == '-' {
+      letters.push(' ')
+    }
+  }
+
+  letters.words().list().map(word => Text(word)).join(" ")
+}
+
+fn sounds_of(name: Str) -> List<Sound> {
+  var sounds = List<Sound>()
+  for word in letters_of(name).words() {
+    marked = "^{word}$"
+    var at = 0
+    while at < marked.size {
+      (length, next) = first_sounds(marked[at..])
+      at += length
+
+      // A doubled letter is said once.
+      for sound in next {
+        if sounds.last() != sound { sounds.push(sound) }
+      }
+    }
+  }
+
+  sounds
+}
+
+// The sounds that the text begins with, and how many letters spell them.
+fn first_sounds(text: Str) -> (Int, List<Sound>) {
+  has_silent_e = text.size == 4 and text.ends_with("e$") and long_vowel(text[1]) is none
+  if has_silent_e and long_vowel(text[0]) is some(vowel) { return (1, [vowel]) }
+  if rules.first_where(rule => text.starts_with(rule.spelling)) is some(found) {
+    return (found.spelling.size, found.sounds)
+  }
+
+  if Sound.from_name(text[..1]) is some(consonant) { (1, [consonant]) } else { (1, []) }
+}
+
+fn cost_of_changing(a: Sound, b: Sound) -> Int {
+  if a == b { return 0 }
+  match (a.is_vowel(), b.is_vowel()) {
+    (false, false) => if a.family == b.family { 2 } else { 3 }
+    (true, true) => if a.family == b.family { 4 } else { 6 }
+    else => 9
+  }
+}
+
+// A hiss is the first thing that a telephone loses.
+fn cost_of_losing(sound: Sound) -> Int {
+  if sound.is_vowel() { 6 } else if sound.family == :hiss { 2 } else { 3 }
+}
+
+fn distance(from: [Sound], to: [Sound]) -> Int {
+  // costs[n] is the distance from the part of `from` that's been read to the first n of `to`.
+  var costs: List<Int> = [0]
+  for at, sound in to { costs.push(costs[at] + cost_of_losing(sound)) }
+
+  for heard in from {
+    var next: List<Int> = [costs[0] + cost_of_losing(heard)]
+    for at, sound in to {
+      changed = costs[at] + cost_of_changing(heard, sound)
+      lost = min(costs[at + 1] + cost_of_losing(heard), next[at] + cost_of_losing(sound))
+      next.push(min(changed, lost))
+    }
+
+    costs = next
+  }
+
+  costs[to.size]
+}
+
+// How far apart the names sound, if they're close enough to be confused. It's 0 for "Beech" and
+// "Beach". A longer name can go further wrong and still be recognized.
+pub fn confusion(heard: Str, real: Str) -> Int? {
+  real_sounds = sounds_of(real)
+  apart = distance(sounds_of(heard), real_sounds)
+  if apart <= max(real_sounds.size + 1, 3) { apart } else { none }
+}
+
+// Whether one slip of the fingers, such as "brich" for "birch", tells the two apart.
+pub fn is_typing_slip(typed: Str, real: Str) -> Bool {
+  start = typed.bytes.common_prefix(real.bytes).size
+  end = typed.bytes[start..].common_suffix(real.bytes[start..]).size
+  (wrong, right) = (typed.bytes[start..typed.size - end], real.bytes[start..real.size - end])
+  if wrong.size == 2 { return wrong.reversed() == right }
+
+  // In a short name, one wrong letter makes a different word.
+  real.size >= 5 and wrong.size <= 1 and right.size <= 1
+}

@@ -1,0 +1,50 @@
+import ./names { Name }
+
+// The district's names that could be taken for this one, with the closest first.
+fn alikes(heard: Str) -> Text {
+  close = Name.all.filter(name => confusion(heard, name.label) is not none)
+  close
+    .sorted_by(name => confusion(heard, name.label) else 0)
+    .map(name => Text(name.label))
+    .join(" ")
+}
+
+expect sounds_of("Birch") == [:b, :nurse, :ch] and sounds_of("Church") == [:ch, :nurse, :ch]
+expect sounds_of("Knight") == [:n, :price, :t] and sounds_of("Vine") == [:v, :price, :n]
+expect sounds_of("Cherry") == [:ch, :dress, :r, :fleece]
+
+test "different spellings of one sound are no distance apart" {
+  (heard, real) = each(
+    ("Beech", "Beach"),
+    ("key", "Quay"),
+    ("Burch", "Birch"),
+    ("Lyme", "Lime"),
+    ("manner", "Manor"),
+  )
+  expect confusion(heard, real) == 0
+}
+
+expect alikes("Birch") == "Birch Perch Church"
+expect alikes("Mill") == "Mill Gill Hill"
+expect alikes("Elm") == "Elm Helm"
+expect alikes("Maple") == "Cable"
+expect alikes("Merry") == "Berry Cherry Ferry"
+expect alikes("Wellington") == "" and alikes("") == "" and alikes("???") == ""
+
+expect letters_of("  Nob’s   RÓW! ") == "nobs row"
+
+expect is_typing_slip("brich", "birch") and is_typing_slip("chrch", "church")
+expect not is_typing_slip("mall", "mill") and not is_typing_slip("perch", "birch")
+
+test "the distance is the same both ways, and 0 only for the same sounds" (
+  a: List<Sound>,
+  b: List<Sound>,
+) {
+  expect distance(a, b) == distance(b, a)
+  expect (distance(a, b) == 0) == (a == b)
+}
+
+test "whatever is typed sounds like itself" (typed: Text, other: Text) {
+  expect confusion(typed, typed) == 0
+  expect is_typing_slip(typed, other) or typed != other or typed.size < 5
+}
