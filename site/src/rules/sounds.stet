@@ -97,9 +97,14 @@ pub fn letters_of(text: Str) -> Text {
   letters.words().list().map(word => Text(word)).join(" ")
 }
 
+// These are split off a compound, so that the "e" in "Ropewalk" is silent as it is in "rope".
+const compound_endings: List<Text> = ["walk", "works", "house", "wood", "field"]
+
 fn sounds_of(name: Str) -> List<Sound> {
-  var sounds = List<Sound>()
-  for word in letters_of(name).words() {
+  var letters = letters_of(name), sounds = List<Sound>()
+  for ending in compound_endings { letters = letters.replace(ending, " {ending}") }
+
+  for word in letters.words() {
     marked = "^{word}$"
     var at = 0
     while at < marked.size {

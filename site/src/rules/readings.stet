@@ -1,0 +1,112 @@
+// Expands a street's name, as it was heard, into the streets that the caller could have meant.
+import unicode
+import ./addresses { Street }
+import ./geometry { Point }
+import ./names { Kind }
+import ./sounds
+import ./towns { Landmark }
+import ./wording { Word }
+
+// What was typed for a street, with a last word such as "Rd" set apart.
+data Heard { whole: Text, name: Text, ending: Text }
+
+// Callers use these too, though no street here has one.
+const other_endings: List<Text> = ["close", "court", "crescent", "drive", "place", "terrace"]
+
+fn split(typed: Str) -> Heard {
+  words = unicode.words(typed).map(word => Text(word))
+  whole = words.join(" ")
+  last = words.last() else ""
+  is_ending = kind_of(last) is not none or other_endings.has(sounds.letters_of(last))
+  if words.size < 2 or not is_ending { return Heard { whole, name: whole, ending: "" } }
+  Heard { whole, name: words[..words.size - 1].join(" "), ending: last }
+}
+
+fn kind_of(ending: Str) -> Kind? {
+  letters = sounds.letters_of(ending)
+  Kind.all.first_where(kind => letters == kind.name or letters == kind.short.lower_ascii())
+}
+
+// What the caller is taken to have called the street.
+pub type Basis = name | nickname(Text) | landmark(Landmark)
+
+// Doubt is 0 for an exact match, and grows with each thing that would have to be misheard.
+pub data StreetReading { street: Street, basis: Basis, doubt: Int, words: List<Word> }
+
+// A landmark stands for just one of its street's corners.
+pub fn StreetReading.allows(self, corner: Point) -> Bool {
+  if @basis is :landmark(landmark) { landmark.corner() == corner } else { true }
+}
+
+// The words that the caller is taken to have said.
+pub fn StreetReading.spoken(self) -> Text {
+  match @basis {
+    :name => @street.label()
+    :nickname(nickname) => nickname
+    :landmark(landmark) => landmark.label
+  }
+}
+
+// Each street that fits, once, with the likeliest first.
+pub fn of_street(typed: Str, streets: [Street]) -> List<StreetReading> {
+  heard = split(typed)
+  found = streets.filter_map(street => {
+    ways = [by_name(heard, street), by_nickname(heard, street)].filter_map(way => way)
+    ways.min_by(reading => reading.doubt)
+  })
+
+  found.sorted_by(reading => reading.doubt)
+}
+
+// A cross street can also be given by the landmark on its corner.
+pub fn of_cross_street(typed: Str, streets: [Street]) -> List<StreetReading> {
+  heard = split(typed)
+  var found = of_street(typed, streets)
+  for landmark in Landmark.all {
+    doubt = doubt_between(heard.whole, landmark.label) else continue
+    for street in streets {
+      if street.reaches(landmark.corner()) {
+        found.push(renamed(heard, street, :landmark(landmark), doubt))
+      }
+    }
+  }
+
+  found.sorted_by(reading => reading.doubt)
+}
+
+const wrong_ending_doubt = 2
+const typing_slip_doubt = 3
+
+fn by_name(heard: Heard, street: Street) -> StreetReading? {
+  name_doubt = try doubt_between(heard.name, street.name.label)
+  agrees = heard.ending.is_empty() or kind_of(heard.ending) == street.kind
+  words = [
+    wording.word(heard.name, street.name.label),
+    wording.word(heard.ending, street.kind.label, agrees: agrees),
+  ]
+  doubt = name_doubt + (if agrees { 0 } else { wrong_ending_doubt })
+  StreetReading { street, basis: :name, doubt, words }
+}
+
+fn by_nickname(heard: Heard, street: Street) -> StreetReading? {
+  nickname = try street.nickname
+  renamed(heard, street, :nickname(nickname), try doubt_between(heard.whole, nickname))
+}
+
+// The street is shown by the name on its sign, which is what a crew will look for.
+fn renamed(heard: Heard, street: Street, basis: Basis, doubt: Int) -> StreetReading {
+  StreetReading { street, basis, doubt, words: [wording.word(heard.whole, street.label())] }
+}
+
+fn doubt_between(typed: Str, real: Str) -> Int? {
+  (heard, name) = (bare(typed), bare(real))
+  if heard.is_empty() { return none }
+  if heard == name { return 0 }
+  if sounds.confusion(heard, name) is some(apart) { return max(apart, 1) }
+  if sounds.is_typing_slip(heard, name) { typing_slip_doubt } else { none }
+}
+
+fn bare(name: Str) -> Text {
+  letters = sounds.letters_of(name)
+  letters.strip_prefix("the ") else letters
+}
