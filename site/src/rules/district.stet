@@ -16,7 +16,7 @@ pub const streets: List<Street> = [
   street(:aldermoor, :mill, :lane, "a4 1-16 b3 17-42 c3", "Floury Bottom"),
   street(:aldermoor, :ferry, :road, "c3 1-22 d3 23-50 e3 51-72 f3"),
 
-  street(:brackwell, :perch, :street, "b0 1-22 b1 23-46 b2 47-68 b3 69-90 b4"),
+  street(:brackwell, :perch, :street, "b0 15-28 b1 29-46 b2 47-68 b3 69-90 b4"),
   street(:brackwell, :lark, :road, "c0 1-14 c1 15-36 c2 37-62 c3 63-80 c4"),
   street(:brackwell, :pine, :lane, "d0 1-18 d1 19-40 d2 41-60 d3"),
   street(:brackwell, :beech, :road, "e0 1-20 e1 21-44 e2 45-66 e3 67-94 f4", "the Long Drag"),
@@ -35,7 +35,7 @@ pub const streets: List<Street> = [
   street(:corrowick, :tanner, :road, "a3 1-20 b3 21-46 c3 47-72 d3", "Stinky Alley"),
   street(:corrowick, :cable, :way, "d3 1-28 e3 29-56 f4"),
 
-  street(:dunmarsh, :birch, :street, "b0 1-24 b1 25-50 b2 51-70 b3"),
+  street(:dunmarsh, :birch, :street, "b0 17-30 b1 31-50 b2 51-70 b3"),
   street(:dunmarsh, :bridge, :road, "c0 1-20 c1 21-44 c2 45-62 c3 63-80 c4"),
   street(:dunmarsh, :vine, :lane, "d0 1-16 d1 17-42 d2 43-60 d3"),
   street(:dunmarsh, :beach, :road, "e0 1-18 e1 19-48 e2 49-72 e3 73-90 e4", "the Prom"),

@@ -27,15 +27,18 @@ pub fn parse(typed: Str) -> HouseNumber? {
 
 // People say a number as groups of one or two digits, as in "one forty-two".
 fn read_groups(words: [Str]) -> Int? {
-  var digits = "", is_after_tens = false
+  if words.is_empty() { return none }
+
+  var number = 0, is_after_tens = false
   for word in words {
     value = try word_value(word)
-    if is_after_tens and 1 <= value <= 9 { digits.truncate(digits.size - 1) }
-    digits.add("{value}")
+    shift = if is_after_tens and 1 <= value <= 9 { 1 } else if value < 10 { 10 } else { 100 }
+    number = number * shift + value
+    if number > 999 { return none }
     is_after_tens = value >= 20
   }
 
-  if digits.size > 3 { none } else { digits.to_int() }
+  number
 }
 
 fn word_value(word: Str) -> Int? {

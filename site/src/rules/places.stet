@@ -1,0 +1,88 @@
+// Keeps only the readings of a call that really meet.
+import ./addresses { Address, Street }
+import ./geometry { Point }
+import ./numbers { NumberReading }
+import ./readings { StreetReading }
+
+// A candidate: a door, with the reading of each part that leads to it.
+pub type Place {
+  pub readonly address: Address,
+  pub readonly corner: Point,
+  pub readonly number: NumberReading,
+  pub readonly street: StreetReading,
+  pub readonly cross: StreetReading,
+}
+  claim @address.number == @number.number and @address.street == @street.street
+  // "Near" means that the door's own block ends at the cross street.
+  claim @corner == @address.block.start or @corner == @address.block.end
+  claim any block in @cross.street.blocks { block.start == @corner or block.end == @corner }
+  // A crew is never told to look for a cross street in another town, or for the street itself.
+  claim @cross.street.town == @address.street.town and @cross.street != @address.street
+
+pub fn Place.doubt(self) -> Int { @number.slip.doubt + @street.doubt + @cross.doubt }
+
+// The end of the door's block where the cross street is, if it's at either.
+fn meeting(address: Address, cross: StreetReading) -> Point? {
+  [address.block.start, address.block.end].first_where(corner => {
+    cross.street.crosses(address.street, corner) and cross.allows(corner)
+  })
+}
+
+// A block that lies between two of the cross streets is still one place, by the likelier of them.
+fn place_at(number: NumberReading, street: StreetReading, crosses: [StreetReading]) -> Place? {
+  address = try street.street.address(number.number)
+  near = crosses.filter(cross => meeting(address, cross) is not none)
+  cross = try near.min_by(cross => cross.doubt)
+  Place { address, corner: try meeting(address, cross), number, street, cross }
+}
+
+// Every place where the readings meet, with the least doubtful first.
+pub fn find(
+  house_numbers: [NumberReading],
+  streets: [StreetReading],
+  crosses: [StreetReading],
+) -> List<Place> {
+  claim every place in result {
+    house_numbers.has(place.number) and streets.has(place.street) and crosses.has(place.cross)
+  }
+
+  // No door that fits is left out, so neither is one that shares its address with another town's.
+  claim every street in streets {
+    every number in house_numbers {
+      if street.street.address(number.number) is some(address) {
+        if crosses.any(cross => meeting(address, cross) is not none) {
+          result.any(place => place.address == address)
+        }
+      }
+    }
+  }
+
+  claim every at in 1..result.size { result[at - 1].doubt() <= result[at].doubt() }
+
+  found = streets.flat_map(
+    street => house_numbers.filter_map(number => place_at(number, street, crosses))
+  )
+  found.sorted_by(place => place.doubt())
+}
+
+// The doors in other towns that have this very address, whatever streets they're near.
+pub fn namesakes(address: Address, streets: [Street]) -> List<Address> {
+  claim every other in result {
+    other.number == address.number
+      and other.street.name == address.street.name
+      and other.street.kind == address.street.kind
+      and other.street.town != address.street.town
+  }
+
+  claim every street in streets {
+    is_elsewhere = street.town != address.street.town
+    if is_elsewhere and street.name == address.street.name and street.kind == address.street.kind {
+      if street.address(address.number) is some(other) { result.has(other) }
+    }
+  }
+
+  streets.filter_map(street => {
+    if street.town == address.town() or not street.is_named_like(address.street) { return none }
+    street.address(address.number)
+  })
+}
