@@ -1,0 +1,101 @@
+// Puts the rules together: from what was typed and answered, to all that the page shows.
+import ./addresses { Address, HouseNumber }
+import ./answers { Answer, Topic }
+import ./district
+import ./numbers { NumberReading }
+import ./places { Place }
+import ./questions
+import ./readings { StreetReading }
+import ./verdict
+import ./wording { Word }
+
+// The three parts of a call, exactly as they were typed.
+pub data Typed { number: Text = "", street: Text = "", cross: Text = "" }
+
+pub fn Typed.is_complete(self) -> Bool {
+  numbers.parse(@number) is not none and not @street.is_blank() and not @cross.is_blank()
+}
+
+pub fn Typed.swapped(self) -> Typed { Typed { ..self, street: @cross, cross: @street } }
+
+// A place as it's listed. It keeps its letter while the caller's answers rule others out.
+pub data Candidate {
+  key letter: Text,
+  place: Place,
+  number_word: Word,
+  ruled_out_by: Answer?,
+  namesakes: List<Address>,
+}
+
+pub data Inquiry {
+  typed: Typed,
+  heard: List<Answer>,
+  house_numbers: List<NumberReading>,
+  streets: List<StreetReading>,
+  crosses: List<StreetReading>,
+  candidates: List<Candidate>,
+  settled: Place?,
+}
+
+pub fn inquire(typed: Typed, heard: [Answer]) -> Inquiry {
+  number = numbers.parse(typed.number)
+  house_numbers = if number is some(value) { numbers.readings(value) } else { [] }
+  streets = readings.of_street(typed.street, district.streets)
+  crosses = readings.of_cross_street(typed.cross, district.streets)
+  found = places.find(house_numbers, streets, crosses)
+  candidates = if number is some(value) { list(found, value, heard) } else { [] }
+  settled = verdict.settle(found, heard, district.streets)
+  Inquiry { typed, heard, house_numbers, streets, crosses, candidates, settled }
+}
+
+fn list(found: [Place], typed_number: HouseNumber, heard: [Answer]) -> List<Candidate> {
+  // Every place has its own entry, and only an answer can set one aside.
+  claim result.size == found.size
+  claim every at, candidate in result {
+    candidate.place == found[at]
+      and (candidate.ruled_out_by is none) == answers.is_possible(found[at].address, heard)
+  }
+
+  List.filled_by(found.size, at => Candidate {
+    letter: letter_for(at),
+    place: found[at],
+    number_word: wording.number_word(typed_number, found[at].address.number),
+    ruled_out_by: heard.first_where(answer => answer.rules_out(found[at].address)),
+    namesakes: places.namesakes(found[at].address, district.streets),
+  })
+}
+
+// A to Z, and then A2 to Z2.
+fn letter_for(position: Size) -> Text {
+  letter = Char(u8('A' + position % 26))
+  if position < 26 { "{letter}" } else { "{letter}{position / 26 + 1}" }
+}
+
+pub fn Inquiry.still_open(self) -> List<Candidate> {
+  @candidates.filter(candidate => candidate.ruled_out_by is none)
+}
+
+pub fn Inquiry.rivals_of(self, address: Address) -> List<Address> {
+  verdict.rival_doors(address, @heard, district.streets)
+}
+
+pub fn Inquiry.letter_of(self, address: Address) -> Text? {
+  @candidates.first_where(candidate => candidate.place.address == address)?.letter
+}
+
+// The doors that a question has to tell apart: the open places, and then their rivals.
+pub fn Inquiry.doors(self) -> List<Address> {
+  var doors = @still_open().map(candidate => candidate.place.address)
+  for rival in doors.flat_map(door => @rivals_of(door)) {
+    if not doors.has(rival) { doors.push(rival) }
+  }
+
+  doors
+}
+
+// The questions that would help, with the suggested one first.
+pub fn Inquiry.topics(self) -> List<Topic> {
+  doors = @doors()
+  suggested = questions.suggest(doors, @heard)
+  questions.worth_asking(doors, @heard).sorted_by(topic => topic != suggested)
+}

@@ -1,0 +1,70 @@
+import ./answers { Fact, fact_about }
+import ./towns { Town }
+
+const forty_birch = Typed { number: "forty", street: "Birch Street", cross: "Mill" }
+
+fn in_town(town: Town) -> Answer { Answer { topic: :town, fact: Fact.town(town) } }
+
+fn open_letters(inquiry: Inquiry) -> Text {
+  inquiry.still_open().map(candidate => candidate.letter).join("")
+}
+
+test "answers narrow the places, which keep their letters" {
+  expect open_letters(inquire(forty_birch, [])) == "ABCD"
+  expect open_letters(inquire(forty_birch, [Answer { topic: :town, fact: none }])) == "ABCD"
+  expect open_letters(inquire(forty_birch, [in_town(:aldermoor)])) == "AD"
+  expect inquire(forty_birch, [in_town(:aldermoor)]).settled is none
+  expect inquire(forty_birch, [in_town(:dunmarsh)]).settled?.address.full_label()
+    == "40 Birch Street, Dunmarsh"
+}
+
+test "a lone place isn't settled while its address is in another town too" {
+  typed = Typed { number: "22", street: "the Parade", cross: "the Clock" }
+  inquiry = inquire(typed, [])
+  expect open_letters(inquiry) == "A" and inquiry.settled is none
+  expect inquiry.doors().map(door => door.town()) == [:aldermoor, :corrowick]
+  expect inquiry.topics() == [:town, :landmark]
+
+  expect inquire(typed, [in_town(:aldermoor)]).settled is not none
+  expect inquire(typed, [in_town(:corrowick)]).settled is none
+}
+
+test "a lone place with no namesake is settled at once" {
+  inquiry = inquire(Typed { number: "7", street: "Tanner Road", cross: "Ridge" }, [])
+  expect inquiry.settled?.address.full_label() == "7 Tanner Road, Corrowick"
+  expect inquiry.topics().is_empty()
+}
+
+expect letter_for(0) == "A" and letter_for(25) == "Z" and letter_for(26) == "A2"
+
+test "true answers lead to the caller's own door, whichever candidate that is" (
+  street_pick: u8,
+  cross_pick: u8,
+  number: u8,
+) {
+  street = district.streets[street_pick % district.streets.size]
+  crossing = district.streets.filter(
+    other => street.blocks.any(
+      block => other.crosses(street, block.start) or other.crosses(street, block.end)
+    )
+  )
+  cross = crossing[cross_pick % crossing.size]
+  typed = Typed { number: "{number % 70 + 1}", street: street.name.label, cross: cross.name.label }
+
+  candidates = inquire(typed, []).candidates
+  for candidate in candidates {
+    door = candidate.place.address
+    expect candidates.count(other => other.place.address == door) == 1
+
+    var heard = List<Answer>()
+    while inquire(typed, heard).topics().first() is some(topic) {
+      heard.push(Answer { topic, fact: fact_about(door, topic) })
+    }
+
+    expect inquire(typed, heard).settled?.address == door
+  }
+}
+
+test "no typing breaks the search" (typed: Typed, heard: List<Answer>) {
+  _ = inquire(typed, heard).topics()
+}

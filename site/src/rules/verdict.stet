@@ -1,0 +1,39 @@
+// Decides whether a call has come down to one place. Nothing else on the page picks a place.
+import ./addresses { Address, Street }
+import ./answers { Answer, is_possible }
+import ./places { Place }
+
+// The same address in other towns, where no answer has ruled it out. A cross street alone never
+// rules one out, since it may have been misheard and the wrong town costs the most time.
+pub fn rival_doors(address: Address, heard: [Answer], streets: [Street]) -> List<Address> {
+  places.namesakes(address, streets).filter(other => is_possible(other, heard))
+}
+
+pub fn settle(found: [Place], heard: [Answer], streets: [Street]) -> Place? {
+  // It's the one place that the caller's answers leave.
+  claim if result is some(place) {
+    found.has(place)
+      and is_possible(place.address, heard)
+      and found.all(other => other == place or heard.any(answer => answer.rules_out(other.address)))
+  }
+
+  // The caller has said something that rules out each identical address in another town.
+  claim if result is some(place) {
+    every street in streets {
+      is_twin = street.town != place.address.street.town
+        and street.name == place.address.street.name
+        and street.kind == place.address.street.kind
+      if is_twin and street.address(place.address.number) is some(other) {
+        heard.any(answer => answer.rules_out(other))
+      }
+    }
+  }
+
+  // It doesn't hold back once there's no doubt left.
+  claim if found.filter(place => is_possible(place.address, heard)) is [only] {
+    if rival_doors(only.address, heard, streets).is_empty() { result == some(only) }
+  }
+
+  [only] = found.filter(place => is_possible(place.address, heard)) else return none
+  if rival_doors(only.address, heard, streets).is_empty() { only } else { none }
+}
