@@ -21,6 +21,8 @@ pub type Place {
 
 pub fn Place.doubt(self) -> Int { @number.slip.doubt + @street.doubt + @cross.doubt }
 
+pub fn Place.is_near(self, cross: StreetReading) -> Bool { meeting(@address, cross) is not none }
+
 // The end of the door's block where the cross street is, if it's at either.
 fn meeting(address: Address, cross: StreetReading) -> Point? {
   [address.block.start, address.block.end].first_where(corner => {

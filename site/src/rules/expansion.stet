@@ -1,0 +1,46 @@
+// Lists what each part of a call was expanded to, and which of those readings led anywhere.
+import ./inquiry { Inquiry }
+
+pub table Part | label: Str     | hint: Str                                      | complaint: Str {
+  number       | "House number" | "In digits or words."                          | "Try a number from 1 to 999, such as 40 or forty."
+  street       | "Street"       | "Spell it as it sounded. Nicknames work too."  | "No street or nickname here sounds like that."
+  cross        | "Near"         | "A cross street, or a landmark on the corner." | "No street or landmark here sounds like that."
+}
+
+// A reading is `untried` until all three parts have been typed.
+pub type Fate = untried | meets | dead_end
+
+pub data Alike { key label: Text, fate: Fate }
+
+// Streets of one name in several towns are one reading here. They're told apart as places.
+pub fn alikes(search: Inquiry, part: Part) -> List<Alike> {
+  labels = match part {
+    :number => search.house_numbers.map(reading => "{reading.number}")
+    :street => search.streets.map(reading => reading.spoken())
+    :cross => search.crosses.map(reading => reading.spoken())
+  }
+
+  var listed = List<Alike>()
+  for label in Set.of(labels) {
+    listed.push(Alike { label, fate: fate_of(label, part, search) })
+  }
+
+  listed
+}
+
+fn fate_of(label: Str, part: Part, search: Inquiry) -> Fate {
+  if not search.typed.is_complete() { return :untried }
+  is_used = search.candidates.any(candidate => match part {
+    :number => "{candidate.place.address.number}" == label
+    :street => candidate.place.street.spoken() == label
+    :cross =>
+      search.crosses.any(cross => cross.spoken() == label and candidate.place.is_near(cross))
+  })
+
+  if is_used { :meets } else { :dead_end }
+}
+
+// How many ways there are to pick one reading of each part.
+pub fn combinations(search: Inquiry) -> Int {
+  alikes(search, :number).size * alikes(search, :street).size * alikes(search, :cross).size
+}

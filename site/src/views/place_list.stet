@@ -1,0 +1,121 @@
+// The possible places, each with its departures from what was typed.
+import icons { Icon }
+import ../rules/addresses { Address }
+import ../rules/answers
+import ../rules/district
+import ../rules/expansion
+import ../rules/inquiry { Candidate, Inquiry }
+import ../rules/places { Place }
+import ../rules/readings { StreetReading }
+import ../rules/wording { Word }
+
+pub view PlaceList(search: Inquiry) {
+  if search.candidates.is_empty() { return }
+
+  <section aria-label="Possible places">
+    <header>
+      <h2>{search.still_open().size.with_noun("possible place", "possible places")}</h2>
+      <p>
+        "from {expansion.combinations(search).with_noun("reading", "readings")} · "
+        <mark>"not what you typed"</mark>
+      </p>
+    </header>
+    <ol>
+      for candidate in search.still_open() { <PlaceCard search={search} candidate={candidate}/> }
+    </ol>
+  </section>
+}
+
+view PlaceCard(search: Inquiry, candidate: Candidate) {
+  place = candidate.place
+
+  <li class="place panel">
+    <span class="letter">{candidate.letter}</span>
+    <div class="details">
+      <div class="heading">
+        <p class="address">
+          <Marked word={candidate.number_word}/>
+          <Words words={place.street.words}/>
+          <span class="cross">" near" <Words words={place.cross.words}/></span>
+        </p>
+        <strong class="town">{place.address.town().label}</strong>
+      </div>
+      <BlockStrip place={place}/>
+      if reasons(place) is [_, ..] { <p class="reasons">{reasons(place).join(" ")}</p> }
+      for other in candidate.namesakes key other.town() {
+        <Namesake search={search} other={other}/>
+      }
+    </div>
+  </li>
+}
+
+view Words(words: [Word]) {
+  for at, word in words key at {
+    " "
+    <Marked word={word}/>
+  }
+}
+
+// What was typed is struck out above what replaced it, as a proofreader would do.
+view Marked(word: Word) {
+  match word.mark {
+    :as_typed => <span class="word">{word.shown}</span>
+    :filled_in => <mark class="word filled-in">{word.shown}</mark>
+    :changed => <span class="change">
+      <del>{word.typed}</del><mark class="word">{word.shown}</mark>
+    </span>
+  }
+}
+
+// Why the place was offered, where the highlighting alone doesn't say.
+fn reasons(place: Place) -> List<Text> {
+  slip = place.number.slip
+  number: Text? = if slip == :exact { none } else { "{slip.reason}." }
+  [number, local_name(place.street), local_name(place.cross)].filter_map(reason => reason)
+}
+
+fn local_name(reading: StreetReading) -> Text? {
+  match reading.basis {
+    :name => none
+    :nickname(nickname) => "Locals call {reading.street.label()} “{nickname}”."
+    :landmark(landmark) => "Locals call that corner “{landmark.label}”."
+  }
+}
+
+// The door's block from end to end, with the matched corner in bold.
+view BlockStrip(place: Place) {
+  address = place.address
+  block = address.block
+
+  <div class="strip">
+    <span class="corner" class.matched={place.corner == block.start}>
+      {district.corner_label(address.street, block.start)}
+    </span>
+    <span class="range">
+      <span>{block.low}</span>
+      <span class="track">
+        <span class="sr-only">" to "</span>
+        <i style.left="{(address.share_of_block() * 100.0).round()}%"></i>
+      </span>
+      <span>{block.high}</span>
+    </span>
+    <span class="corner" class.matched={place.corner == block.end}>
+      {district.corner_label(address.street, block.end)}
+    </span>
+  </div>
+}
+
+view Namesake(search: Inquiry, other: Address) {
+  where_listed = if search.letter_of(other) is some(letter) {
+    "listed as {letter}"
+  } else {
+    "not near that cross street"
+  }
+
+  is_open = answers.is_possible(other, search.heard)
+
+  <p class="namesake" class.resolved={not is_open}>
+    <Icon name={icons.signpost}/>
+    "Same address in {other.town().label}, {if is_open { where_listed } else { "ruled out by the caller" }}."
+  </p>
+}

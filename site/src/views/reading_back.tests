@@ -1,0 +1,10 @@
+// Helpers for page tests.
+import test_tabs { BrowserTab, css }
+
+pub fn enter(tab: BrowserTab, number: Str, street: Str, cross: Str) {
+  tab.type("House number", number)
+  tab.type("Street", street)
+  tab.type("Near", cross)
+}
+
+pub fn towns_listed(tab: BrowserTab) -> List<Text> { tab.texts(css(".place .town")) }
