@@ -38,7 +38,8 @@ body { background: var(--paper) }
 /* The fields run across the top, with the places and the map side by side below. */
 .desk {
   display: grid;
-  grid-template-columns: minmax(23rem, 5fr) 7fr;
+  /* The map is never taller than the window, so all of it shows as the places scroll by. */
+  grid-template-columns: minmax(0, 1fr) min(57%, (100vh - 5rem) * 1.25);
   gap: 1rem;
   align-items: start;
 }

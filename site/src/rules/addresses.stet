@@ -21,6 +21,10 @@ pub fn Street.is_named_like(self, other: Street) -> Bool {
   @name == other.name and @kind == other.kind
 }
 
+pub fn Street.corners(self) -> List<Point> {
+  @blocks.first_items(1).map(block => block.start) + @blocks.map(block => block.end)
+}
+
 pub fn Street.reaches(self, corner: Point) -> Bool { @blocks.any(block => block.ends_at(corner)) }
 
 // Whether this is another street of the same town, and passes through the corner.

@@ -82,3 +82,17 @@ pub fn nearest_landmark(address: Address) -> Landmark {
   local.min_by(landmark => landmark.corner().distance_to(address.door()))
     else panic("every town has a landmark")
 }
+
+pub const station = Point { x: 430, y: 398 }
+const crossroads = Point { x: 572, y: 386 }
+
+// The roads between the towns, which have no names or houses.
+pub const country_roads: List<(Point, Point)> = [
+  (station, Town.aldermoor.corner("e4")),
+  (station, Town.corrowick.corner("e0")),
+  (station, crossroads),
+  (crossroads, Town.brackwell.corner("b4")),
+  (crossroads, Town.dunmarsh.corner("b0")),
+  (Town.aldermoor.corner("f1"), Town.brackwell.corner("a1")),
+  (Town.corrowick.corner("f2"), Town.dunmarsh.corner("a2")),
+]

@@ -1,3 +1,5 @@
+import math
+
 // A spot on the district's map, which is 1000 units wide. y grows southward.
 pub data Point { x: Int, y: Int }
 
@@ -17,3 +19,21 @@ pub fn Point.toward(self, other: Point, share: F64) -> Point {
 
 expect Point { x: 1, y: 1 }.distance_to(Point { x: 4, y: 5 }) == 5.0
 expect Point { x: 10, y: 0 }.toward(Point { x: 30, y: 8 }, 0.25) == Point { x: 15, y: 2 }
+
+// The tilt in degrees of writing that runs along the line to `other`. It's never upside down.
+pub fn Point.writing_angle(self, other: Point) -> F64 {
+  degrees = F64(other.y - @y).atan2(F64(other.x - @x)) * 180.0 / math.pi
+  if degrees > 65.0 {
+    degrees - 180.0
+  } else if degrees < -115.0 {
+    degrees + 180.0
+  } else {
+    degrees
+  }
+}
+
+expect Point { x: 0, y: 0 }.writing_angle(Point { x: -5, y: 0 }) == 0.0
+expect Point { x: 0, y: 0 }.writing_angle(Point { x: 0, y: 5 }) == -90.0
+
+// The points as an SVG polyline lists them.
+pub fn outline(points: [Point]) -> Text { points.map(point => "{point.x},{point.y}").join(" ") }

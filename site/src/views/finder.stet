@@ -1,5 +1,6 @@
 // The screen for looking up any address.
 import ../rules/inquiry { Typed, inquire }
+import ./district_map { DistrictMap }
 import ./fields { Fields }
 import ./place_list { PlaceList }
 
@@ -12,5 +13,6 @@ pub view Finder() {
       <Fields search={@current} on.type={@typed = value}/>
     </section>
     <div class="leads"><PlaceList search={@current}/></div>
+    <DistrictMap search={@current}/>
   </div>
 }

@@ -15,6 +15,7 @@ mark.filled-in {
 }
 
 .place { display: flex; gap: 0.75rem; margin: 0; padding: 0.7rem 0.9rem }
+.place.lit { border-color: var(--pin); box-shadow: 0 0 0 1px var(--pin) }
 .details { flex: 1; display: grid; gap: 0.4rem; min-width: 0 }
 .details p { margin: 0 }
 

@@ -8,6 +8,7 @@ import ../rules/inquiry { Candidate, Inquiry }
 import ../rules/places { Place }
 import ../rules/readings { StreetReading }
 import ../rules/wording { Word }
+import ./spotlight
 
 pub view PlaceList(search: Inquiry) {
   if search.candidates.is_empty() { return }
@@ -29,7 +30,12 @@ pub view PlaceList(search: Inquiry) {
 view PlaceCard(search: Inquiry, candidate: Candidate) {
   place = candidate.place
 
-  <li class="place panel">
+  <li
+    class="place panel"
+    class.lit={spotlight.door == place.address}
+    on.pointerenter={spotlight.shine_on(place.address)}
+    on.pointerleave={spotlight.turn_off()}
+  >
     <span class="letter">{candidate.letter}</span>
     <div class="details">
       <div class="heading">

@@ -1,0 +1,80 @@
+// The map, with the streets that were read, and a pin on each door.
+import extra/zoomable { Zoomable }
+import extra/zoomable/zoom { Zoom }
+import ../rules/addresses { Address }
+import ../rules/geometry { Point, outline }
+import ../rules/inquiry { Candidate, Inquiry }
+import ../rules/readings { StreetReading }
+import ./base_map
+import ./spotlight
+
+pub view DistrictMap(search: Inquiry) {
+  var framing = Zoom.new()
+
+  <figure class="map">
+    <Zoomable label="Map of Wendmouth" zoom={edit @framing} most={4.0}>
+      <svg
+        viewBox="0 0 1000 800"
+        role="img"
+        aria-label="Four towns, with a pin on each possible place"
+      >
+        <base_map.Scenery/>
+        <Traced streets={search.crosses} kind="cross-reading"/>
+        <Traced streets={search.streets} kind="street-reading"/>
+        for candidate in search.still_open() {
+          block = candidate.place.address.block
+          <polyline class="block" points={outline([block.start, block.end])}/>
+        }
+        <base_map.Labels shows_numbers={@framing.scale > 1.4}/>
+        for door in search.doors() if search.letter_of(door) is none key door.full_label() {
+          <g class="pin twin"><Pin door={door} letter="="/></g>
+        }
+        for candidate in reverse search.candidates { <CandidatePin candidate={candidate}/> }
+      </svg>
+    </Zoomable>
+    <figcaption>
+      <span><i class="street-reading"></i>"Could be the street"</span>
+      <span><i class="cross-reading"></i>"Could be the cross street"</span>
+      <span><i class="block"></i>"Block with the number"</span>
+      <span><i class="twin"></i>"Same address elsewhere"</span>
+    </figcaption>
+  </figure>
+}
+
+view Traced(streets: [StreetReading], kind: Literal) {
+  for at, reading in streets key at {
+    <polyline class={kind} points={outline(reading.street.corners())}/>
+  }
+}
+
+view CandidatePin(candidate: Candidate) {
+  door = candidate.place.address
+
+  <g
+    class="pin"
+    class.ruled-out={candidate.ruled_out_by is not none}
+    class.lit={spotlight.door == door}
+    on.pointerenter={spotlight.shine_on(door)}
+    on.pointerleave={spotlight.turn_off()}
+  >
+    <Pin door={door} letter={candidate.letter}/>
+  </g>
+}
+
+view Pin(door: Address, letter: Str) {
+  at = door.door()
+
+  // A pin leans away from its street, so as not to hide the street's name.
+  lean = if door.block.start.writing_angle(door.block.end).abs() > 45.0 { 70 } else { 0 }
+
+  <g class="spot" transform="translate({at.x} {at.y})">
+    <title>{door.full_label()}</title>
+    <g class="head">
+      <path
+        transform="rotate({lean})"
+        d="M0 0 C-4 -11 -14 -16 -14 -28 A14 14 0 1 1 14 -28 C14 -16 4 -11 0 0 Z"
+      />
+      <text transform="rotate({lean}) translate(0 -28) rotate({-lean})">{letter}</text>
+    </g>
+  </g>
+}

@@ -1,0 +1,28 @@
+import test_tabs { css, open_tab }
+import ./reading_back { enter }
+
+with test_tabs
+
+test "each place has a pin, and so does a namesake that isn't a place" {
+  tab = open_tab("/")
+  expect tab.texts(css(".pin text")) == ["=", "D", "C", "B", "A"]
+  expect tab.count(css("polyline.street-reading")) == 5
+    and tab.count(css("polyline.cross-reading")) == 4
+}
+
+test "a pin stands on its block, as far along as its number" {
+  tab = open_tab("/")
+  enter(tab, "7", "Tanner", "Ridge")
+
+  // Number 7 of 1 to 20 is 6.5 twentieths of the way from (42, 654) to (115, 652).
+  expect tab.attribute(css("polyline.block"), "points") == "42,654 115,652"
+  expect tab.attribute(css(".spot"), "transform") == "translate(66 653)"
+}
+
+test "pointing at a card lights its pin" {
+  tab = open_tab("/")
+  tab.hover(css(".place .town", text: "Dunmarsh"))
+  expect tab.texts(css(".pin.lit text")) == ["B"]
+  tab.hover(css("h1"))
+  expect tab.count(css(".pin.lit")) == 0
+}
