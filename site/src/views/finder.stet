@@ -1,18 +1,98 @@
-// The screen for looking up any address.
+// The screen for looking up any address, where the trainee notes the caller's answers herself.
+import icons { Icon }
+import ../rules/answers { Answer, Fact, Topic }
 import ../rules/inquiry { Typed, inquire }
+import ../rules/questions
 import ./district_map { DistrictMap }
 import ./fields { Fields }
+import ./next_step { NextStep }
 import ./place_list { PlaceList }
 
-var typed = Typed { number: "forty", street: "Birch Street", cross: "Mill" }
-live current = inquire(@typed, [])
+const examples: List<Typed> = [
+  Typed { number: "forty", street: "Birch Street", cross: "Mill" },
+  Typed { number: "fifteen", street: "Bark Road", cross: "Merry" },
+  Typed { number: "22", street: "the Parade", cross: "the Clock" },
+  Typed { number: "fifty", street: "Beach", cross: "Bell" },
+]
+
+var typed = examples[0]
+var heard: List<Answer> = []
+live current = inquire(@typed, @heard)
+
+// New words may be a new caller, and the last one's answers mustn't choose that one's town.
+fn retype(words: Typed) {
+  @typed = words
+  @heard = []
+}
+
+fn note(topic: Topic, fact: Fact?) {
+  forget(topic)
+  @heard.push(Answer { topic, fact })
+}
+
+fn forget(topic: Topic) { @heard.retain(answer => answer.topic != topic) }
 
 pub view Finder() {
   <div class="desk">
     <section class="panel across" aria-label="What you heard">
-      <Fields search={@current} on.type={@typed = value}/>
+      <Examples/>
+      <Fields search={@current} on.type={retype(value)}/>
     </section>
-    <div class="leads"><PlaceList search={@current}/></div>
+    <div class="leads">
+      <NextStep search={@current} on.swap={retype(@typed.swapped())}>
+        view ask(topic) { <Replies topic={topic}/> }
+      </NextStep>
+      <Noted/>
+      <PlaceList search={@current}/>
+    </div>
     <DistrictMap search={@current}/>
   </div>
+}
+
+view Examples() {
+  <div class="examples">
+    <p>"Type what the caller seemed to say, or try"</p>
+    for at, example in examples key at {
+      <button class="link" on.click={retype(example)}>
+        "{example.number} {example.street} near {example.cross}"
+      </button>
+    }
+    <button
+      class="ghost small end"
+      on.click={
+        retype(Typed {})
+        Window.focus("heard-number")
+      }
+    >
+      <Icon name={icons.eraser}/>"Clear"
+    </button>
+  </div>
+}
+
+view Replies(topic: Topic) {
+  <div class="replies" role="group" aria-label="The caller’s answer">
+    for fact in questions.choices(topic, @current.doors()) key fact.label() {
+      <button on.click={note(topic, fact)}>{fact.label()}</button>
+    }
+    <button class="ghost" on.click={note(topic, none)}>"Can’t say"</button>
+  </div>
+}
+
+view Noted() {
+  if @heard.is_empty() { return }
+
+  <ul class="noted" aria-label="Answers so far">
+    for answer in @heard {
+      <li>
+        <span>"{answer.topic.label}: " <b>{answer.fact?.label() else "can’t say"}</b></span>
+        <button
+          class="ghost icon small"
+          aria-label="Take back the {answer.topic.name}"
+          on.click={forget(answer.topic)}
+        >
+          <Icon name={icons.x}/>
+        </button>
+      </li>
+    }
+  </ul>
 }

@@ -61,3 +61,8 @@ mark.filled-in {
   font-size: 0.82rem;
 }
 .namesake.resolved { background: var(--muted); color: var(--muted-foreground) }
+
+.ruled-out { display: grid; gap: 0.4rem; margin: 0; padding: 0 0.9rem; color: var(--muted-foreground); font-size: 0.9rem }
+.ruled-out li { display: flex; flex-wrap: wrap; align-items: center; gap: 0 0.6rem; margin: 0 }
+.ruled-out .letter { width: 1.4rem; height: 1.4rem; background: var(--accent); color: var(--foreground); font-size: 0.75rem }
+.ruled-out small { margin-inline-start: auto }

@@ -24,7 +24,22 @@ pub view PlaceList(search: Inquiry) {
     <ol>
       for candidate in search.still_open() { <PlaceCard search={search} candidate={candidate}/> }
     </ol>
+    <RuledOut search={search}/>
   </section>
+}
+
+// A place that an answer sets aside stays in view, with the answer that did it.
+view RuledOut(search: Inquiry) {
+  <ul class="ruled-out" aria-label="Ruled out">
+    for candidate in search.candidates {
+      answer = candidate.ruled_out_by else continue
+      <li>
+        <span class="letter">{candidate.letter}</span>
+        <s>{candidate.place.address.full_label()}</s>
+        <small>"The caller said {answer.fact?.label() else "otherwise"}."</small>
+      </li>
+    }
+  </ul>
 }
 
 view PlaceCard(search: Inquiry, candidate: Candidate) {

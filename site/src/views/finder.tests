@@ -1,0 +1,95 @@
+import test_tabs { css, open_tab }
+import ./reading_back { enter, next_step, towns_listed }
+
+with test_tabs
+
+test "two questions take forty Birch Street to fourteen Church Street" {
+  tab = open_tab("/")
+  expect next_step(tab) == "“Which town are you in: Aldermoor, Dunmarsh, Brackwell or Corrowick?”"
+  tab.click("Aldermoor")
+  expect tab.texts(css(".place .letter")) == ["A", "D"]
+  expect tab.texts(css(".ruled-out s"))
+    == ["40 Birch Street, Dunmarsh", "40 Perch Street, Brackwell"]
+  expect tab.texts(css(".ruled-out small"))
+    == ["The caller said Aldermoor.", "The caller said Aldermoor."]
+  expect tab.texts(css(".pin.ruled-out text")) == ["C", "B"]
+  expect tab.texts(css(".namesake"))[0] == "Same address in Dunmarsh, ruled out by the caller."
+
+  tab.click("Church Street")
+  expect next_step(tab)
+    == "“That’s one-four Church Street, in Aldermoor, near Hill Road. Is that right?”"
+  expect tab.is_visible("1 possible place")
+}
+
+test "another question can be asked, and the suggestion comes back after it" {
+  tab = open_tab("/")
+  tab.click("Ask about the number")
+  expect next_step(tab) == "“Say the number a digit at a time. Is it four-oh or one-four?”"
+  tab.click("40")
+  expect next_step(tab) == "“Which town are you in: Aldermoor, Dunmarsh or Brackwell?”"
+}
+
+test "a caller who can't name the town is asked for a landmark, and nothing is guessed" {
+  tab = open_tab("/")
+  tab.click("Ask about the street")
+  tab.click("Birch Street")
+  tab.click("Can’t say")
+  expect next_step(tab) == "“Which are you nearest to: the Maltings or the Pump?”"
+  tab.click("Can’t say")
+  expect tab.is_visible("Still undecided") and towns_listed(tab) == ["Aldermoor", "Dunmarsh"]
+
+  tab.click("Take back the landmark")
+  tab.click("the Pump")
+  expect towns_listed(tab) == ["Dunmarsh"] and tab.count(css(".settled")) == 1
+}
+
+test "a lone place still needs its town if the address is in two" {
+  tab = open_tab("/")
+  tab.click("22 the Parade near the Clock")
+  expect towns_listed(tab) == ["Aldermoor"] and tab.count(css(".settled")) == 0
+  expect tab.is_visible("One place fits, but 22 Church Street is in another town too.")
+  tab.click("Corrowick")
+  expect tab.is_visible("No place is left") and towns_listed(tab).is_empty()
+}
+
+test "one caller's town is never used for the next" {
+  tab = open_tab("/")
+  tab.click("Dunmarsh")
+  expect tab.texts(css(".noted span")) == ["Town: Dunmarsh"]
+  tab.type("House number", "41")
+  expect tab.count(css(".noted")) == 0 and towns_listed(tab)[..2] == ["Aldermoor", "Dunmarsh"]
+}
+
+test "a double click answers one question, and not the next one too" {
+  tab = open_tab("/")
+  tab.double_click("Aldermoor")
+  expect tab.texts(css(".noted span")) == ["Town: Aldermoor"]
+}
+
+test "streets given the wrong way round can be swapped" {
+  tab = open_tab("/")
+  enter(tab, "7", "Ridge", "Tanner")
+  expect tab.is_visible("No such place")
+  expect tab.is_visible("With the streets the other way round, it could be 1 place.")
+  tab.click("Swap the streets")
+  expect tab.value("Street") == "Tanner" and towns_listed(tab) == ["Corrowick"]
+
+  enter(tab, "7", "Birch", "Park")
+  expect tab.is_visible("No such place") and not tab.is_visible("Swap the streets")
+}
+
+test "Clear empties the desk, ready for the number" {
+  tab = open_tab("/")
+  tab.click("Clear")
+  expect tab.is_visible("Listening")
+    and tab.is_focused("House number")
+    and tab.count(css(".pin")) == 0
+}
+
+test "every example has a question to ask" {
+  tab = open_tab("/")
+  for example in examples {
+    tab.click("{example.number} {example.street} near {example.cross}")
+    expect tab.is_visible("Ask the caller")
+  }
+}

@@ -1,0 +1,97 @@
+// What to do next: ask a question, read back the one place that's left, or start again.
+import icons { Icon }
+import ../rules/answers { Topic }
+import ../rules/inquiry { Inquiry, inquire }
+import ../rules/numbers
+import ../rules/places { Place }
+import ../rules/questions
+
+// `ask` draws the controls for putting a question to the caller.
+pub view NextStep(search: Inquiry, ask: view(Topic), on.swap) {
+  <section
+    class="panel"
+    aria-label="Next step"
+    aria-live="polite"
+    tabindex="-1"
+    class.settled={search.settled is not none}
+  >
+    if not search.typed.is_complete() {
+      <h2 class="eyebrow">"Listening"</h2>
+      <p class="say">"Type a number, a street and a cross street, just as they sounded."</p>
+    } else if search.candidates.is_empty() {
+      <NothingMeets search={search} on.swap={on.swap()}/>
+    } else if search.settled is some(place) {
+      <ReadBack place={place}/>
+    } else if search.still_open().is_empty() {
+      <h2 class="eyebrow">"No place is left"</h2>
+      <p class="say">
+        "The caller’s answers rule out every place. Check what you typed against them."
+      </p>
+    } else if search.topics().is_empty() {
+      <h2 class="eyebrow">"Still undecided"</h2>
+      <p class="say">
+        "No question is left that tells these doors apart, and the finder won’t guess."
+      </p>
+    } else {
+      <Question search={search} key={search.topics()}>
+        view ask(topic) { ask(topic) }
+      </Question>
+    }
+  </section>
+}
+
+view Question(search: Inquiry, ask: view(Topic)) {
+  var preferred: Topic? = none
+  topics = search.topics()
+  topic = @preferred else topics.first() else return
+
+  <header>
+    <h2 class="eyebrow"><Icon name={icons.message_circle_question_mark}/>"Ask the caller"</h2>
+    if topics.size > 1 {
+      <div class="segmented" role="group" aria-label="What to ask about">
+        for other in topics {
+          <button
+            class="small"
+            aria-label="Ask about the {other.name}"
+            aria-pressed={other == topic}
+            on.click={@preferred = other}
+          >
+            {other.label}
+          </button>
+        }
+      </div>
+    }
+  </header>
+  <p class="say">"“{questions.prompt(topic, search.doors())}”"</p>
+  if search.still_open() is [only] {
+    <p class="muted">"One place fits, but {only.place.address.label()} is in another town too."</p>
+  }
+  ask(topic)
+}
+
+view ReadBack(place: Place) {
+  address = place.address
+
+  <h2 class="eyebrow"><Icon name={icons.circle_check}/>"One place is left. Read it back"</h2>
+  <p class="say">
+    "“That’s {numbers.digit_by_digit(address.number)} {address.street.label()}, "
+    "in {address.town().label}, near {place.cross.street.label()}. Is that right?”"
+  </p>
+}
+
+view NothingMeets(search: Inquiry, on.swap) {
+  other_way = inquire(search.typed.swapped(), []).candidates.size
+
+  <h2 class="eyebrow">"No such place"</h2>
+  <p class="say">
+    "No reading puts that number on a block where those two streets meet. Ask the caller to say it again."
+  </p>
+  if other_way > 0 {
+    <p class="muted">
+      "With the streets the other way round, it could be {other_way.with_noun("place", "places")}."
+    </p>
+    <div>
+      <button on.click={on.swap()}><Icon name={icons.arrow_left_right}/>"Swap the streets"</button>
+    </div>
+  }
+}
