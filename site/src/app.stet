@@ -1,5 +1,15 @@
 import icons { Icon }
+import widgets/dialog
+import widgets/tabs
 import ./views/finder { Finder }
+import ./views/practice { Practice }
+
+table Screen | label: Str {
+  finder     | "Finder"
+  practice   | "Practice calls"
+}
+
+var screen = Screen.finder
 
 view Page() {
   <header>
@@ -8,6 +18,23 @@ view Page() {
       <h1>"Half-Heard Street Finder"</h1>
       <p>"Dispatcher training for the made-up district of Wendmouth"</p>
     </hgroup>
+    <tabs.Tabs
+      id="screens"
+      aria-label="Screens"
+      items={Screen.all}
+      selected={@screen}
+      on.select={@screen = value}
+    >
+      view label(choice) { {choice.label} }
+    </tabs.Tabs>
   </header>
-  <main><Finder/></main>
+  <main>
+    <tabs.Panel id="screens">
+      match @screen {
+        :finder => <Finder/>
+        :practice => <Practice/>
+      }
+    </tabs.Panel>
+  </main>
+  <dialog.ConfirmDialog/>
 }

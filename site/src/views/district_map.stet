@@ -8,7 +8,8 @@ import ../rules/readings { StreetReading }
 import ./base_map
 import ./spotlight
 
-pub view DistrictMap(search: Inquiry) {
+// Its children are drawn over the streets, and under the pins.
+pub view DistrictMap(search: Inquiry, children: view()) {
   var framing = Zoom.new()
 
   <figure class="map">
@@ -26,6 +27,7 @@ pub view DistrictMap(search: Inquiry) {
           <polyline class="block" points={outline([block.start, block.end])}/>
         }
         <base_map.Labels shows_numbers={@framing.scale > 1.4}/>
+        children()
         for door in search.doors() if search.letter_of(door) is none key door.full_label() {
           <g class="pin twin"><Pin door={door} letter="="/></g>
         }

@@ -10,7 +10,8 @@ import ../rules/readings { StreetReading }
 import ../rules/wording { Word }
 import ./spotlight
 
-pub view PlaceList(search: Inquiry) {
+// `controls` draws any buttons that each card should have.
+pub view PlaceList(search: Inquiry, controls: view(Address)) {
   if search.candidates.is_empty() { return }
 
   <section aria-label="Possible places">
@@ -22,7 +23,11 @@ pub view PlaceList(search: Inquiry) {
       </p>
     </header>
     <ol>
-      for candidate in search.still_open() { <PlaceCard search={search} candidate={candidate}/> }
+      for candidate in search.still_open() {
+        <PlaceCard search={search} candidate={candidate}>
+          controls(candidate.place.address)
+        </PlaceCard>
+      }
     </ol>
     <RuledOut search={search}/>
   </section>
@@ -42,7 +47,7 @@ view RuledOut(search: Inquiry) {
   </ul>
 }
 
-view PlaceCard(search: Inquiry, candidate: Candidate) {
+view PlaceCard(search: Inquiry, candidate: Candidate, children: view()) {
   place = candidate.place
 
   <li
@@ -59,7 +64,9 @@ view PlaceCard(search: Inquiry, candidate: Candidate) {
           <Words words={place.street.words}/>
           <span class="cross">" near" <Words words={place.cross.words}/></span>
         </p>
-        <strong class="town">{place.address.town().label}</strong>
+        <div class="aside">
+          <strong class="town">{place.address.town().label}</strong>children()
+        </div>
       </div>
       <BlockStrip place={place}/>
       if reasons(place) is [_, ..] { <p class="reasons">{reasons(place).join(" ")}</p> }

@@ -1,0 +1,55 @@
+// What came of sending the ambulance.
+import icons { Icon }
+import ../rules/addresses { Address }
+import ../rules/geometry { outline }
+import ../rules/practice_calls { Call }
+import ../rules/routes
+import ./practice_state { Dispatch }
+
+pub view Debrief(call: Call, dispatch: Dispatch, on.next) {
+  <section class="panel outcome-{dispatch.outcome.name}" aria-label="Debrief">
+    <div role="status">
+      <h2>{dispatch.outcome.title}</h2>
+      <p class="account">{account(dispatch, call.door)}</p>
+    </div>
+    <dl>
+      <dt>"It sounded like"</dt>
+      <dd>"{call.line.number} {call.line.street} near {call.line.cross}"</dd>
+      <dt>"The caller was at"</dt>
+      <dd class="truth">
+        "{call.door.label()} near {call.cross.label()}, {call.door.town().label}"
+      </dd>
+    </dl>
+    <div>
+      <button class="primary" autofocus on.click={on.next()}>
+        <Icon name={icons.phone_incoming}/>"Take the next call"
+      </button>
+    </div>
+  </section>
+}
+
+fn account(dispatch: Dispatch, caller: Address) -> Text {
+  drive = routes.from_station(dispatch.door).minutes().with_noun("minute", "minutes")
+  match dispatch.outcome {
+    :confirmed => "The crew arrived in {drive}. You ruled out every other place first."
+    :lucky =>
+      "The crew arrived in {drive}, but another door was still possible. Ask until one is left."
+    :wrong_door | :wrong_town => {
+      detour = routes.between(dispatch.door, caller).minutes().with_noun("minute", "minutes")
+      "The crew took {drive} to reach {dispatch.door.full_label()}, and needed another {detour} to find the caller."
+    }
+  }
+}
+
+// The ambulance's way, drawn on the map.
+pub view Journey(sent: Address, caller: Address) {
+  <polyline class="drive" pathLength="1" points={outline(routes.from_station(sent).points)}/>
+  if sent != caller {
+    <polyline
+      class="drive detour"
+      pathLength="1"
+      points={outline(routes.between(sent, caller).points)}
+    />
+  }
+  <circle class="found" cx={caller.door().x} cy={caller.door().y} r="11"/>
+}

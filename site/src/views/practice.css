@@ -1,0 +1,36 @@
+.across { display: grid; gap: 0.8rem }
+fieldset { display: block; min-width: 0; margin: 0; padding: 0; border: 0 }
+
+.line {
+  display: flex;
+  flex-wrap: wrap;
+  align-items: center;
+  gap: 0.6rem 1.5rem;
+  padding: 0.7rem 1rem;
+  border-radius: 10px;
+  background: var(--console);
+  color: #cfe0d9;
+}
+.caller { flex: 1 1 20rem; display: grid; gap: 0.2rem }
+.caller h2 { display: flex; align-items: center; gap: 0.4rem; color: #8fdcc2 }
+.caller p { margin: 0; font: 1.35rem/1.35 var(--font-serif) }
+.caller b { color: #fff }
+
+.crackle { display: inline; width: 2.1rem; vertical-align: -0.1em; animation: crackle 0.5s steps(2) 6 }
+.crackle path { stroke: #6f9b8e; stroke-width: 2; stroke-linecap: round }
+@keyframes crackle { 50% { scale: -1 0.6 } }
+
+dl { display: flex; gap: 1.3rem; margin: 0 }
+dt { color: #b5cbc3; font-size: 0.75rem; font-weight: 400 }
+dd { margin: 0; color: #fff; font: 700 1.25rem var(--font-serif) }
+
+.transcript, .transcript li { display: grid; gap: 0.3rem; margin: 0; padding: 0; list-style: none }
+.transcript p { max-width: 88%; margin: 0; padding: 0.3rem 0.8rem; border-radius: 14px }
+.transcript .asked { justify-self: end; border-end-end-radius: 3px; background: var(--accent); font-size: 0.85rem }
+.transcript .answered {
+  justify-self: start;
+  border-end-start-radius: 3px;
+  background: var(--console);
+  color: var(--console-text);
+  font: 1.05rem var(--font-serif);
+}

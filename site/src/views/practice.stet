@@ -1,0 +1,97 @@
+// The screen for taking a practice call.
+import icons { Icon }
+import ./debrief { Debrief, Journey }
+import ./district_map { DistrictMap }
+import ./fields { Fields }
+import ./next_step { NextStep }
+import ./place_list { PlaceList }
+import ./practice_state
+
+pub view Practice() {
+  search = practice_state.search
+
+  <div class="desk">
+    <section class="panel across" aria-label="What you heard">
+      <Line/>
+      <fieldset disabled={practice_state.dispatch is not none}>
+        <Fields search={search} on.type={practice_state.retype(value)}/>
+      </fieldset>
+    </section>
+    <div class="leads">
+      if practice_state.dispatch is some(dispatch) {
+        <Debrief
+          call={practice_state.call}
+          dispatch={dispatch}
+          on.next={practice_state.take_next_call()}
+        />
+        <Transcript/>
+      } else {
+        <NextStep search={search} on.swap={practice_state.retype(search.typed.swapped())}>
+          view ask(topic) {
+            <div>
+              <button class="primary" on.click={practice_state.ask(topic)}>"Ask this"</button>
+            </div>
+          }
+        </NextStep>
+        <Transcript/>
+        <PlaceList search={search}>
+          view controls(door) {
+            <button
+              class="small"
+              class.primary={search.settled is not none}
+              aria-label="Send to {door.full_label()}"
+              on.click={practice_state.send(door)}
+            >
+              <Icon name={icons.ambulance}/>"Send"
+            </button>
+          }
+        </PlaceList>
+      }
+    </div>
+    <DistrictMap search={search}>
+      if practice_state.dispatch is some(dispatch) {
+        <Journey sent={dispatch.door} caller={practice_state.call.door}/>
+      }
+    </DistrictMap>
+  </div>
+}
+
+view Line() {
+  call = practice_state.call
+  record = practice_state.record
+
+  <div class="line">
+    <div class="caller">
+      <h2 class="eyebrow"><Icon name={icons.phone_incoming}/>"Call {call.number} · a bad line"</h2>
+      <p>
+        "“{call.trouble} "<Crackle/>" we’re at "<b>{call.line.number}</b>" "<Crackle/>" "
+        <b>{call.line.street}</b>" "<Crackle/>" near "<b>{call.line.cross}</b>"”"
+      </p>
+    </div>
+    <dl>
+      <div><dt>"Confirmed"</dt><dd>"{record.confirmed} of {record.calls}"</dd></div>
+      <div><dt>"In a row"</dt><dd>{record.streak}</dd></div>
+    </dl>
+  </div>
+}
+
+view Crackle() {
+  <svg class="crackle" viewBox="0 0 36 16" role="img" aria-label="static">
+    <path d="M2 7v2M6 3v10M10 6v4M14 1v14M18 5v6M22 2v12M26 7v2M30 4v8M34 7v2"/>
+  </svg>
+}
+
+view Transcript() {
+  if practice_state.exchanges.is_empty() { return }
+
+  <ol class="transcript" aria-label="The call so far" aria-live="polite">
+    for exchange in practice_state.exchanges {
+      <li>
+        <p class="asked">{exchange.question}</p>
+        <p class="answered">
+          "“{exchange.answer.fact?.spoken() else "I don’t know, I’m only visiting"}.”"
+        </p>
+      </li>
+    }
+  </ol>
+}

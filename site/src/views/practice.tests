@@ -1,0 +1,101 @@
+import test_tabs { BrowserTab, css, open_tab }
+import ./reading_back { enter, next_step, towns_listed }
+
+with test_tabs
+
+// The first caller is a visitor at 64 Birch Street, Aldermoor.
+fn take_first_call() -> BrowserTab {
+  tab = open_tab("/")
+  tab.click("Practice calls")
+  expect tab.texts(css(".caller b")) == ["forty-six", "Birch Street", "Hill"]
+  enter(tab, "forty-six", "Birch Street", "Hill")
+  tab
+}
+
+fn score(tab: BrowserTab) -> List<Text> { tab.texts(css(".line dd")) }
+
+fn ask(tab: BrowserTab, topic: Str) {
+  tab.click("Ask about the {topic}")
+  tab.click("Ask this")
+}
+
+test "asking until one place is left earns full credit, which is saved" {
+  tab = take_first_call()
+  ask(tab, "town")
+  ask(tab, "number")
+  expect tab.texts(css(".answered")) == ["“I don’t know, I’m only visiting.”", "“six-four.”"]
+  expect towns_listed(tab) == ["Aldermoor"] and tab.count(css(".settled")) == 0
+
+  // Dunmarsh has a 64 Birch Street too.
+  expect next_step(tab) == "“Which are you nearest to: the Maltings or the Pump?”"
+  tab.click("Ask this")
+  tab.click("Send to 64 Birch Street, Aldermoor")
+  expect tab.is_visible("Right door") and score(tab) == ["1 of 1", "1"]
+  expect tab.texts(css(".truth")) == ["64 Birch Street near Mill Lane, Aldermoor"]
+  expect tab.count(css(".drive")) == 1 and tab.is_disabled("Street")
+
+  tab.reload()
+  tab.click("Practice calls")
+  expect score(tab) == ["1 of 1", "1"] and tab.is_visible("Call 2 · a bad line")
+}
+
+test "sending to an address that's in two towns has to be confirmed" {
+  tab = take_first_call()
+  tab.click("Send to 46 Birch Street, Dunmarsh")
+  expect tab.is_visible("46 Birch Street is in Aldermoor too")
+  tab.click("Keep asking")
+  expect score(tab) == ["0 of 0", "0"] and tab.count(css(".drive")) == 0
+
+  tab.click("Send to 46 Birch Street, Dunmarsh")
+  tab.click("Send to Dunmarsh anyway")
+  expect tab.is_visible("Wrong town") and score(tab) == ["0 of 1", "0"]
+
+  // At 90 units a minute, it's 142 + 97 + 66 + 51 there. The caller is 100 + 66 + 228 + 28 beyond
+  // the station, the other way.
+  expect tab.texts(css(".account")) == [
+    "The crew took 4 minutes to reach 46 Birch Street, Dunmarsh, and needed another 9 minutes to find the caller.",
+  ]
+  expect tab.count(css(".detour")) == 1
+}
+
+test "a guess isn't counted, whether it's right or next door" {
+  (number, title) = each((64, "Right door, by luck"), (46, "Wrong door"))
+  tab = take_first_call()
+  tab.click("Send to {number} Birch Street, Aldermoor")
+  tab.click("Send to Aldermoor anyway")
+  expect tab.is_visible(title) and score(tab) == ["0 of 1", "0"]
+}
+
+test "a correction or a look at another screen keeps the answers, and the next call doesn't" {
+  tab = take_first_call()
+  ask(tab, "street")
+  tab.type("Near", "Mill")
+  tab.click("Finder")
+  expect tab.value("House number") == "forty" and tab.count(css(".ruled-out li")) == 0
+  tab.click("Practice calls")
+  expect tab.texts(css(".ruled-out s")) == ["46 Perch Street, Brackwell"]
+
+  tab.click("Send to 46 Birch Street, Aldermoor")
+  tab.click("Send to Aldermoor anyway")
+  tab.click("Take the next call")
+  expect tab.value("Street") == "" and tab.is_focused("House number")
+  expect tab.count(css(".answered")) == 0 and tab.count(css(".drive")) == 0
+}
+
+test "two tabs both add to the record" {
+  tabs = [take_first_call(), take_first_call()]
+  for tab in tabs { tab.click("Send to 46 Perch Street, Brackwell") }
+  expect score(tabs[0]) == ["0 of 2", "0"] and score(tabs[1]) == ["0 of 2", "0"]
+}
+
+test "practice goes on when the record is damaged or can't be saved" {
+  tab = open_tab("/")
+  tab.store(:local, "record", `{"calls": -5, "confirmed": 9}`)
+  tab.reload()
+  tab.set_storage_full(true)
+  tab.click("Practice calls")
+  enter(tab, "forty-six", "Birch Street", "Hill")
+  tab.click("Send to 46 Perch Street, Brackwell")
+  tab.click("Take the next call")
+  expect tab.is_visible("Call 2 · a bad line")
+}

@@ -1,0 +1,62 @@
+// The practice call that's on the line, and what the trainee has done with it.
+import storage
+import widgets/dialog
+import ../rules/addresses { Address }
+import ../rules/answers { Answer, Topic }
+import ../rules/inquiry { Typed, inquire }
+import ../rules/practice_calls
+import ../rules/questions
+import ../rules/scoring { Outcome, Record }
+
+pub data Exchange { key topic: Topic, question: Text, answer: Answer }
+pub data Dispatch { door: Address, outcome: Outcome }
+
+live saved = storage.slot("record", Record {})
+pub live record = @saved.value
+
+// A reload brings back the call that was unfinished, so a hard one can't be dodged.
+pub var call = practice_calls.numbered(@record.calls + 1)
+pub var exchanges: List<Exchange> = []
+pub var dispatch: Dispatch? = none
+var typed = Typed {}
+
+pub live search = inquire(@typed, @exchanges.map(exchange => exchange.answer))
+
+// The caller is still the same, so correcting a field keeps the answers.
+pub fn retype(words: Typed) {
+  if @dispatch is none { @typed = words }
+}
+
+pub fn ask(topic: Topic) {
+  if @exchanges.any(exchange => exchange.topic == topic) { return }
+  question = questions.prompt(topic, @search.doors())
+  @exchanges.push(Exchange { topic, question, answer: @call.answer(topic) })
+}
+
+pub action send(door: Address) {
+  skip if running
+
+  other_towns = @search.rivals_of(door).map(rival => Text(rival.town().label))
+  if not other_towns.is_empty() {
+    is_sure = await dialog.confirm(
+      "{door.label()} is in {other_towns.join(" and ")} too",
+      detail: "Nothing that the caller has said rules that out.",
+      accept: "Send to {door.town().label} anyway",
+      decline: "Keep asking",
+    )
+    if not is_sure { return }
+  }
+
+  if @dispatch is not none { return }
+  outcome = scoring.judge(door, @call.door, @search.settled)
+  @dispatch = Dispatch { door, outcome }
+  @saved.change(it => it = it.after(outcome))
+}
+
+pub fn take_next_call() {
+  @call = practice_calls.numbered(max(@call.number, @record.calls) + 1)
+  @typed = Typed {}
+  @exchanges = []
+  @dispatch = none
+  Window.focus("heard-number")
+}
