@@ -16,7 +16,7 @@ test "the page opens on the forty Birch Street call, with a card for each town's
   expect tab.texts(css(".namesake")) == [
     "Same address in Dunmarsh, listed as B.",
     "Same address in Aldermoor, listed as A.",
-    "Same address in Corrowick, not near that cross street.",
+    "Same address in Corrowick, though the rest of the call doesn’t fit it.",
   ]
 }
 
@@ -33,7 +33,7 @@ test "each departure is highlighted, with what was typed beside it" {
 test "a card shows the door's block, and the corner that matched" {
   tab = open_tab("/")
   enter(tab, "7", "Tanner", "Ridge")
-  expect tab.texts(css(".corner")) == ["the street's end", "Ridge Road"]
+  expect tab.texts(css(".corner")) == ["the street’s end", "Ridge Road"]
   expect tab.texts(css(".corner.matched")) == ["Ridge Road"]
   expect tab.texts(css(".range > span")) == ["1", "to", "20"]
   expect tab.attribute(css(".track i"), "style")?.contains("33%") == true

@@ -71,7 +71,7 @@ fn house_number(digits: Str) -> HouseNumber {
 pub fn corner_label(street: Street, corner: Point) -> Text {
   others = streets.filter(other => other.crosses(street, corner))
   if others.is_empty() {
-    "the street's end"
+    "the street’s end"
   } else {
     others.map(other => other.label()).join(" / ")
   }

@@ -50,7 +50,7 @@ test "a number in a gap or past the end has no address" {
 
 test "a block's corners are named by the streets that meet it" {
   address = address_in(:aldermoor, 10, :park)
-  expect corner_label(address.street, address.block.start) == "the street's end"
+  expect corner_label(address.street, address.block.start) == "the street’s end"
   expect corner_label(address.street, address.block.end) == "Elm Avenue / Hill Road"
 }
 

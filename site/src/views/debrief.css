@@ -21,5 +21,7 @@ dd { margin: 0; font: 1.15rem var(--font-serif) }
 .detour { stroke: var(--pin); stroke-width: 4; animation-delay: 1.5s }
 @keyframes drive { from { stroke-dashoffset: 1 } }
 
-.found { fill: light-dark(#0b4f41, #8ff0d0); stroke: light-dark(#fff, #141917); stroke-width: 3; animation: beacon 1s ease-out 4 }
-@keyframes beacon { to { stroke: transparent; stroke-width: 40 } }
+.found { fill: #0f6b58 }
+.missed { fill: #c8372d }
+circle, rect { stroke: #fff; stroke-width: 2 }
+text { fill: #fff; font-size: 16px; font-weight: 700; text-anchor: middle; dominant-baseline: central }

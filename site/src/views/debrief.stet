@@ -51,5 +51,19 @@ pub view Journey(sent: Address, caller: Address) {
       points={outline(routes.between(sent, caller).points)}
     />
   }
-  <circle class="found" cx={caller.door().x} cy={caller.door().y} r="11"/>
+  if sent != caller {
+    <Flag door={sent} kind="missed" text="Sent here" is_above={sent.door().y <= caller.door().y}/>
+  }
+  <Flag door={caller} kind="found" text="Caller" is_above={sent.door().y > caller.door().y}/>
+}
+
+// The two flags point away from each other, since the doors may be neighbors.
+view Flag(door: Address, kind: Literal, text: Str, is_above: Bool) {
+  <g class={kind} transform="translate({door.door().x} {door.door().y})">
+    <circle r="9"/>
+    <g transform="translate(0 {if is_above { -27 } else { 27 }})">
+      <rect x="-46" y="-13" width="92" height="26" rx="13"/>
+      <text>{text}</text>
+    </g>
+  </g>
 }

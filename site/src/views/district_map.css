@@ -2,8 +2,6 @@
   --street-reading: light-dark(#8fdcc2, #1d7a62);
   --cross-reading: light-dark(#a9cdf7, #2f5f9c);
   --block: light-dark(#ff9f92, #b8453a);
-  position: sticky;
-  top: 1rem;
   margin: 0;
   overflow: hidden;
   border: 1px solid var(--border);
@@ -36,7 +34,3 @@ i.street-reading { background: var(--street-reading) }
 i.cross-reading { background: var(--cross-reading) }
 i.block { background: var(--block) }
 i.twin { width: 0.7rem; height: 0.7rem; background: var(--twin) }
-
-@media (width < 56rem) {
-  .map { position: static }
-}

@@ -34,13 +34,17 @@ pub view DistrictMap(search: Inquiry, children: view()) {
         for candidate in reverse search.candidates { <CandidatePin candidate={candidate}/> }
       </svg>
     </Zoomable>
-    <figcaption>
-      <span><i class="street-reading"></i>"Could be the street"</span>
-      <span><i class="cross-reading"></i>"Could be the cross street"</span>
-      <span><i class="block"></i>"Block with the number"</span>
-      <span><i class="twin"></i>"Same address elsewhere"</span>
-    </figcaption>
+    if not (search.streets.is_empty() and search.crosses.is_empty()) { <Legend/> }
   </figure>
+}
+
+view Legend() {
+  <figcaption>
+    <span><i class="street-reading"></i>"Possible street"</span>
+    <span><i class="cross-reading"></i>"Possible cross street"</span>
+    <span><i class="block"></i>"The door’s block"</span>
+    <span><i class="twin"></i>"Same address elsewhere"</span>
+  </figcaption>
 }
 
 view Traced(streets: [StreetReading], kind: Literal) {

@@ -25,6 +25,16 @@ fn retype(words: Typed) {
   @heard = []
 }
 
+fn clear() {
+  retype(Typed {})
+  Window.focus("heard-number")
+}
+
+fn try_example(example: Typed) {
+  retype(example)
+  Window.scroll_into_view("heard-number")
+}
+
 fn note(topic: Topic, fact: Fact?) {
   forget(topic)
   @heard.push(Answer { topic, fact })
@@ -34,38 +44,35 @@ fn forget(topic: Topic) { @heard.retain(answer => answer.topic != topic) }
 
 pub view Finder() {
   <div class="desk">
-    <section class="panel across" aria-label="What you heard">
-      <Examples/>
-      <Fields search={@current} on.type={retype(value)}/>
-    </section>
     <div class="leads">
+      <section class="panel intake" aria-label="What you heard">
+        <header>
+          <h2>"What did the caller seem to say?"</h2>
+          <button class="ghost small" on.click={clear()}><Icon name={icons.eraser}/>"Clear"</button>
+        </header>
+        <Fields search={@current} on.type={retype(value)}/>
+      </section>
       <NextStep search={@current} on.swap={retype(@typed.swapped())}>
         view ask(topic) { <Replies topic={topic}/> }
       </NextStep>
       <Noted/>
       <PlaceList search={@current}/>
     </div>
-    <DistrictMap search={@current}/>
+    <div class="beside">
+      <DistrictMap search={@current}/>
+      <Examples/>
+    </div>
   </div>
 }
 
 view Examples() {
   <div class="examples">
-    <p>"Type what the caller seemed to say, or try"</p>
+    <p>"Try"</p>
     for at, example in examples key at {
-      <button class="link" on.click={retype(example)}>
+      <button class="link" on.click={try_example(example)}>
         "{example.number} {example.street} near {example.cross}"
       </button>
     }
-    <button
-      class="ghost small end"
-      on.click={
-        retype(Typed {})
-        Window.focus("heard-number")
-      }
-    >
-      <Icon name={icons.eraser}/>"Clear"
-    </button>
   </div>
 }
 

@@ -33,7 +33,7 @@ mark.filled-in {
 
 .heading { display: flex; justify-content: space-between; align-items: baseline; gap: 0.75rem }
 .address { font: 700 1.3rem/1.3 var(--font-serif); overflow-wrap: anywhere }
-.cross { font-size: 1.1rem; font-weight: 400 }
+.cross { display: inline-block; font-size: 1.1rem; font-weight: 400 }
 .aside { display: flex; flex-wrap: wrap; justify-content: end; align-items: baseline; gap: 0.2rem 0.7rem }
 .town { font-size: 0.78rem; letter-spacing: 0.07em; text-transform: uppercase }
 

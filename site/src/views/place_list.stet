@@ -19,7 +19,7 @@ pub view PlaceList(search: Inquiry, controls: view(Address)) {
       <h2>{search.still_open().size.with_noun("possible place", "possible places")}</h2>
       <p>
         "from {expansion.combinations(search).with_noun("reading", "readings")} · "
-        <mark>"not what you typed"</mark>
+        <mark>"yellow"</mark>" differs from what you typed"
       </p>
     </header>
     <ol>
@@ -62,7 +62,8 @@ view PlaceCard(search: Inquiry, candidate: Candidate, children: view()) {
         <p class="address">
           <Marked word={candidate.number_word}/>
           <Words words={place.street.words}/>
-          <span class="cross">" near" <Words words={place.cross.words}/></span>
+          " "
+          <span class="cross">"near" <Words words={place.cross.words}/></span>
         </p>
         <div class="aside">
           <strong class="town">{place.address.town().label}</strong>children()
@@ -137,7 +138,7 @@ view Namesake(search: Inquiry, other: Address) {
   where_listed = if search.letter_of(other) is some(letter) {
     "listed as {letter}"
   } else {
-    "not near that cross street"
+    "though the rest of the call doesn’t fit it"
   }
 
   is_open = answers.is_possible(other, search.heard)

@@ -1,5 +1,6 @@
 // The screen for taking a practice call.
 import icons { Icon }
+import ../rules/inquiry { Typed, inquire }
 import ./debrief { Debrief, Journey }
 import ./district_map { DistrictMap }
 import ./fields { Fields }
@@ -11,13 +12,13 @@ pub view Practice() {
   search = practice_state.search
 
   <div class="desk">
-    <section class="panel across" aria-label="What you heard">
-      <Line/>
-      <fieldset disabled={practice_state.dispatch is not none}>
-        <Fields search={search} on.type={practice_state.retype(value)}/>
-      </fieldset>
-    </section>
     <div class="leads">
+      <section class="panel intake" aria-label="What you heard">
+        <Line/>
+        <fieldset disabled={practice_state.dispatch is not none}>
+          <Fields search={search} on.type={practice_state.retype(value)}/>
+        </fieldset>
+      </section>
       if practice_state.dispatch is some(dispatch) {
         <Debrief
           call={practice_state.call}
@@ -48,11 +49,16 @@ pub view Practice() {
         </PlaceList>
       }
     </div>
-    <DistrictMap search={search}>
+    <div class="beside">
       if practice_state.dispatch is some(dispatch) {
-        <Journey sent={dispatch.door} caller={practice_state.call.door}/>
+        // The search is cleared away, to leave the map to the ambulance.
+        <DistrictMap search={inquire(Typed {}, [])}>
+          <Journey sent={dispatch.door} caller={practice_state.call.door}/>
+        </DistrictMap>
+      } else {
+        <DistrictMap search={search}/>
       }
-    </DistrictMap>
+    </div>
   </div>
 }
 
@@ -61,17 +67,15 @@ view Line() {
   record = practice_state.record
 
   <div class="line">
-    <div class="caller">
-      <h2 class="eyebrow"><Icon name={icons.phone_incoming}/>"Call {call.number} · a bad line"</h2>
-      <p>
-        "“{call.trouble} "<Crackle/>" we’re at "<b>{call.line.number}</b>" "<Crackle/>" "
-        <b>{call.line.street}</b>" "<Crackle/>" near "<b>{call.line.cross}</b>"”"
-      </p>
-    </div>
+    <h2 class="eyebrow"><Icon name={icons.phone_incoming}/>"Call {call.number} · a bad line"</h2>
     <dl>
       <div><dt>"Confirmed"</dt><dd>"{record.confirmed} of {record.calls}"</dd></div>
       <div><dt>"In a row"</dt><dd>{record.streak}</dd></div>
     </dl>
+    <p class="caller">
+      "“{call.trouble} "<Crackle/>" we’re at "<b>{call.line.number}</b>" "<Crackle/>" "
+      <b>{call.line.street}</b>" "<Crackle/>" near "<b>{call.line.cross}</b>"”"
+    </p>
   </div>
 }
 

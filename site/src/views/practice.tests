@@ -1,4 +1,5 @@
 import test_tabs { BrowserTab, css, open_tab }
+import ../rules/district { address_in }
 import ./reading_back { enter, next_step, towns_listed }
 
 with test_tabs
@@ -55,7 +56,11 @@ test "sending to an address that's in two towns has to be confirmed" {
   expect tab.texts(css(".account")) == [
     "The crew took 4 minutes to reach 46 Birch Street, Dunmarsh, and needed another 9 minutes to find the caller.",
   ]
+  (sent, caller) =
+    (address_in(:dunmarsh, 46, :birch).door(), address_in(:aldermoor, 64, :birch).door())
   expect tab.count(css(".detour")) == 1
+  expect tab.attribute(css(".missed"), "transform") == "translate({sent.x} {sent.y})"
+  expect tab.attribute(css(".found"), "transform") == "translate({caller.x} {caller.y})"
 }
 
 test "a guess isn't counted, whether it's right or next door" {
