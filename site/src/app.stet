@@ -1,12 +1,14 @@
 import icons { Icon }
 import widgets/dialog
 import widgets/tabs
+import ./views/directory { Directory }
 import ./views/finder { Finder }
 import ./views/practice { Practice }
 
 table Screen | label: Str {
   finder     | "Finder"
   practice   | "Practice calls"
+  directory | "Directory"
 }
 
 var screen = Screen.finder
@@ -33,6 +35,7 @@ view Page() {
       match @screen {
         :finder => <Finder/>
         :practice => <Practice/>
+        :directory => <Directory/>
       }
     </tabs.Panel>
   </main>
