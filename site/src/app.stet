@@ -8,7 +8,7 @@ import ./views/practice { Practice }
 table Screen | label: Str {
   finder     | "Finder"
   practice   | "Practice calls"
-  directory | "Directory"
+  directory  | "Directory"
 }
 
 var screen = Screen.finder

@@ -4,13 +4,21 @@ import ./addresses { Block, Street }
 import ./district
 import ./towns { Landmark }
 
-pub data Listing { street: Text, town: Text, first: Int, last: Int, between: Text, local_names: Text }
+pub data Listing {
+  street: Text,
+  town: Text,
+  first: Int,
+  last: Int,
+  between: Text,
+  local_names: Text,
+}
 
 pub Listing is fields.Fields
 
 pub fn Listing.id(self) -> Text { "{@first} {@street}, {@town}" }
 
-pub const all: List<Listing> = district.streets.flat_map(street => street.blocks.map(block => listing(street, block)))
+pub const all: List<Listing> =
+  district.streets.flat_map(street => street.blocks.map(block => listing(street, block)))
 
 fn listing(street: Street, block: Block) -> Listing {
   ends = [block.start, block.end].map(corner => district.corner_label(street, corner))

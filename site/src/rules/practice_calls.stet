@@ -106,6 +106,10 @@ fn pick<T: Copy>(options: [T], edit rng: Rng) -> T {
   rng.choice(options) else panic("there's nothing to pick")
 }
 
+pub fn Call.opening(self) -> Text {
+  "{@trouble}. We’re at {@line.number} {@line.street}, near {@line.cross}."
+}
+
 pub fn Call.answer(self, topic: Topic) -> Answer {
   // The caller never misleads the trainee.
   claim not result.rules_out(@door)

@@ -23,3 +23,6 @@ test "the likeliest place is often the wrong one, so guessing doesn't pay" {
 test "any number gives a call, and always the same one" (number: Int) {
   expect numbered(number) == numbered(number)
 }
+
+expect numbered(1).opening()
+  == "The baby’s coming early. We’re at forty-six Birch Street, near Hill."

@@ -16,6 +16,10 @@ fieldset { display: block; min-width: 0; margin: 0; padding: 0; border: 0 }
 .caller { flex-basis: 100%; margin: 0; font: 1.3rem/1.35 var(--font-serif) }
 .caller b { color: #fff }
 
+.listen { margin-inline-end: auto; background: #ffffff1f; color: #fff }
+.listen:hover { background: #ffffff33 }
+.line small { color: inherit }
+
 .crackle { display: inline; width: 2.1rem; vertical-align: -0.1em; animation: crackle 0.5s steps(2) 6 }
 .crackle path { stroke: #6f9b8e; stroke-width: 2; stroke-linecap: round }
 @keyframes crackle { 50% { scale: -1 0.6 } }

@@ -3,6 +3,7 @@ import icons { Icon }
 import ../rules/inquiry { Typed, inquire }
 import ./debrief { Debrief, Journey }
 import ./district_map { DistrictMap }
+import ./earpiece
 import ./fields { Fields }
 import ./next_step { NextStep }
 import ./place_list { PlaceList }
@@ -63,11 +64,18 @@ pub view Practice() {
 }
 
 view Line() {
+  var is_mute = false
+
+  task warm_up { earpiece.load_voices() }
+
   call = practice_state.call
   record = practice_state.record
 
   <div class="line">
     <h2 class="eyebrow"><Icon name={icons.phone_incoming}/>"Call {call.number} · a bad line"</h2>
+    <button class="small listen" on.click={@is_mute = not earpiece.play(call.opening())}>
+      <Icon name={icons.volume_2}/>"Listen"
+    </button>
     <dl>
       <div><dt>"Confirmed"</dt><dd>"{record.confirmed} of {record.calls}"</dd></div>
       <div><dt>"In a row"</dt><dd>{record.streak}</dd></div>
@@ -76,6 +84,9 @@ view Line() {
       "“{call.trouble} "<Crackle/>" we’re at "<b>{call.line.number}</b>" "<Crackle/>" "
       <b>{call.line.street}</b>" "<Crackle/>" near "<b>{call.line.cross}</b>"”"
     </p>
+    if @is_mute {
+      <small role="status">"This browser has no voice to read the call with."</small>
+    }
   </div>
 }
 

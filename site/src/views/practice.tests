@@ -104,3 +104,12 @@ test "practice goes on when the record is damaged or can't be saved" {
   tab.click("Take the next call")
   expect tab.is_visible("Call 2 · a bad line")
 }
+
+test "listening, even twice, doesn't disturb the call" {
+  tab = take_first_call()
+  tab.click("Listen")
+  tab.click("Listen")
+  tab.click("Send to 46 Perch Street, Brackwell")
+  tab.click("Take the next call")
+  expect tab.is_visible("Call 2 · a bad line")
+}

@@ -7,6 +7,7 @@ import ../rules/inquiry { Typed, inquire }
 import ../rules/practice_calls
 import ../rules/questions
 import ../rules/scoring { Outcome, Record }
+import ./earpiece
 
 pub data Exchange { key topic: Topic, question: Text, answer: Answer }
 pub data Dispatch { door: Address, outcome: Outcome }
@@ -54,6 +55,7 @@ pub action send(door: Address) {
 }
 
 pub fn take_next_call() {
+  earpiece.hush()
   @call = practice_calls.numbered(max(@call.number, @record.calls) + 1)
   @typed = Typed {}
   @exchanges = []
