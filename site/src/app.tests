@@ -68,3 +68,22 @@ test "a part that can't be read says so" {
     "No street or nickname here sounds like that.",
   ]
 }
+
+test "every screen fits a phone, even with long words typed" {
+  tab = open_tab("/")
+  tab.resize(360, 740)
+  enter(tab, "forty", "Birch{"!".repeat(50)}", "Mill")
+  expect tab.count(css(".place")) == 4
+  for name in ["Finder", "Practice calls", "Directory"] {
+    tab.click(name)
+    expect not tab.overflows_horizontally(css("html"))
+  }
+}
+
+test "clicking and typing at random breaks nothing" {
+  set_time_limit(120s)
+  tab = open_tab("/")
+  tab.click(each("Finder", "Practice calls"))
+  enter(tab, "forty-six", "Birch Street", "Hill")
+  tab.run_random_steps(60)
+}
