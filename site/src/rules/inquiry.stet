@@ -93,6 +93,12 @@ pub fn Inquiry.doors(self) -> List<Address> {
   doors
 }
 
+// The namesakes that the answers allow, though the rest of the call doesn't lead to them.
+pub fn Inquiry.unlisted_doors(self) -> List<Address> {
+  rivals = @candidates.flat_map(candidate => @rivals_of(candidate.place.address))
+  rivals.filter(rival => @letter_of(rival) is none)
+}
+
 // The questions that would help, with the suggested one first.
 pub fn Inquiry.topics(self) -> List<Topic> {
   doors = @doors()

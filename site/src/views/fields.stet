@@ -38,6 +38,7 @@ view Field(search: Inquiry, part: Part, text: Str, on.type: Text) {
         id="heard-{part.name}"
         value={text}
         on.input={on.type(value)}
+        on.keydown.enter={move_on_from(part)}
         maxlength="60"
         autocomplete="off"
         spellcheck="false"
@@ -56,6 +57,10 @@ view Field(search: Inquiry, part: Part, text: Str, on.type: Text) {
       }
     </div>
   </div>
+}
+
+fn move_on_from(part: Part) {
+  if Part.all.get(Int(part) + 1) is some(next) { Window.focus("heard-{next.name}") }
 }
 
 view Chip(alike: Alike) {

@@ -50,6 +50,9 @@ test "a lone place still needs its town if the address is in two" {
   expect tab.is_visible("One place fits, but 22 Church Street is in another town too.")
   tab.click("Corrowick")
   expect tab.is_visible("No place is left") and towns_listed(tab).is_empty()
+  expect tab.is_visible(
+    "22 Church Street, Corrowick fits the answers. Ask for the street and cross street again."
+  )
 }
 
 test "one caller's town is never used for the next" {
@@ -84,6 +87,15 @@ test "Clear empties the desk, ready for the number" {
   expect tab.is_visible("Listening")
     and tab.is_focused("House number")
     and tab.count(css(".pin")) == 0
+}
+
+test "Enter moves on to the next field" {
+  tab = open_tab("/")
+  tab.press_in("House number", "enter")
+  expect tab.is_focused("Street")
+  tab.press("enter")
+  tab.press("enter")
+  expect tab.is_focused("Near")
 }
 
 test "every example has a question to ask" {
