@@ -38,6 +38,12 @@ pub data Inquiry {
 }
 
 pub fn inquire(typed: Typed, heard: [Answer]) -> Inquiry {
+  // Whatever is typed, a crew is only ever sent to streets that are on the map.
+  claim every candidate in result.candidates {
+    district.streets.has(candidate.place.address.street)
+      and district.streets.has(candidate.place.cross.street)
+  }
+
   number = numbers.parse(typed.number)
   house_numbers = if number is some(value) { numbers.readings(value) } else { [] }
   streets = readings.of_street(typed.street, district.streets)

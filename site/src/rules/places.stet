@@ -25,6 +25,16 @@ pub fn Place.is_near(self, cross: StreetReading) -> Bool { meeting(@address, cro
 
 // The end of the door's block where the cross street is, if it's at either.
 fn meeting(address: Address, cross: StreetReading) -> Point? {
+  // Another street of the town that comes to either end of the block is never missed.
+  spec is_other =
+    cross.street.town == address.street.town and cross.street.name != address.street.name
+  claim every block in cross.street.blocks {
+    every corner in [block.start, block.end] {
+      is_shared = corner == address.block.start or corner == address.block.end
+      if is_other and is_shared and cross.allows(corner) { result is not none }
+    }
+  }
+
   [address.block.start, address.block.end].first_where(corner => {
     cross.street.crosses(address.street, corner) and cross.allows(corner)
   })

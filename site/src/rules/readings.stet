@@ -49,6 +49,8 @@ pub fn StreetReading.spoken(self) -> Text {
 
 // Each street that fits, once, with the likeliest first.
 pub fn of_street(typed: Str, streets: [Street]) -> List<StreetReading> {
+  claim every reading in result { streets.has(reading.street) }
+
   heard = split(typed)
   found = streets.filter_map(street => {
     ways = [by_name(heard, street), by_nickname(heard, street)].filter_map(way => way)
@@ -60,6 +62,8 @@ pub fn of_street(typed: Str, streets: [Street]) -> List<StreetReading> {
 
 // A cross street can also be given by the landmark on its corner.
 pub fn of_cross_street(typed: Str, streets: [Street]) -> List<StreetReading> {
+  claim every reading in result { streets.has(reading.street) }
+
   heard = split(typed)
   var found = of_street(typed, streets)
   for landmark in Landmark.all {

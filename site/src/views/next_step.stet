@@ -28,7 +28,9 @@ pub view NextStep(search: Inquiry, ask: view(Topic), on.swap) {
         "The caller’s answers rule out every place. Check what you typed against them."
       </p>
       for at, door in search.unlisted_doors() key at {
-        <p class="muted">"{door.full_label()} fits the answers. Ask for the street and cross street again."</p>
+        <p class="muted">
+          "{door.full_label()} fits the answers. Ask for the street and cross street again."
+        </p>
       }
     } else if search.topics().is_empty() {
       <h2 class="eyebrow">"Still undecided"</h2>
