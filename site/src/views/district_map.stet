@@ -31,7 +31,9 @@ pub view DistrictMap(search: Inquiry, children: view()) {
         for door in search.doors() if search.letter_of(door) is none key door.full_label() {
           <g class="pin twin"><Pin door={door} letter="="/></g>
         }
-        for candidate in reverse search.candidates { <CandidatePin candidate={candidate}/> }
+        for at, candidate in reverse search.candidates {
+          <CandidatePin candidate={candidate} earlier={search.candidates[..at]}/>
+        }
       </svg>
     </Zoomable>
     if not (search.streets.is_empty() and search.crosses.is_empty()) { <Legend/> }
@@ -53,8 +55,9 @@ view Traced(streets: [StreetReading], kind: Literal) {
   }
 }
 
-view CandidatePin(candidate: Candidate) {
+view CandidatePin(candidate: Candidate, earlier: [Candidate]) {
   door = candidate.place.address
+  neighbors = earlier.count(other => other.place.address.door().distance_to(door.door()) < 30.0)
 
   <g
     class="pin"
@@ -63,15 +66,19 @@ view CandidatePin(candidate: Candidate) {
     on.pointerenter={spotlight.shine_on(door)}
     on.pointerleave={spotlight.turn_off()}
   >
-    <Pin door={door} letter={candidate.letter}/>
+    <Pin door={door} letter={candidate.letter} neighbors={neighbors}/>
   </g>
 }
 
-view Pin(door: Address, letter: Str) {
+// A pin leans away from its street, so as not to hide the street's name. It turns by one of these
+// angles too, according to how many close `neighbors` came before it.
+const fanned = [0, 180, 60, 240, 300, 120]
+
+view Pin(door: Address, letter: Str, neighbors: Int = 0) {
   at = door.door()
 
-  // A pin leans away from its street, so as not to hide the street's name.
-  lean = if door.block.start.writing_angle(door.block.end).abs() > 45.0 { 70 } else { 0 }
+  is_north_south = door.block.start.writing_angle(door.block.end).abs() > 45.0
+  lean = (if is_north_south { 70 } else { 0 }) + fanned[neighbors % fanned.size]
 
   <g class="spot" transform="translate({at.x} {at.y})">
     <title>{door.full_label()}</title>

@@ -19,6 +19,16 @@ test "a pin stands on its block, as far along as its number" {
   expect tab.attribute(css(".spot"), "transform") == "translate(66 653)"
 }
 
+test "pins for neighboring doors lean different ways" {
+  tab = open_tab("/")
+
+  // Three towns each have a 15 and a 19 a few doors apart.
+  enter(tab, "nineteen", "Beach", "Bell")
+  expect tab.count(css(".pin")) == 6
+  expect tab.count(css(`.pin path[transform="rotate(70)"]`)) == 3
+  expect tab.count(css(`.pin path[transform="rotate(250)"]`)) == 3
+}
+
 test "pointing at a card lights its pin" {
   tab = open_tab("/")
   tab.hover(css(".place .town", text: "Dunmarsh"))

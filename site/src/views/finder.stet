@@ -10,9 +10,9 @@ import ./place_list { PlaceList }
 
 const examples: List<Typed> = [
   Typed { number: "forty", street: "Birch Street", cross: "Mill" },
-  Typed { number: "fifteen", street: "Bark Road", cross: "Merry" },
+  Typed { number: "thirty", street: "Bark Road", cross: "Merry" },
   Typed { number: "22", street: "the Parade", cross: "the Clock" },
-  Typed { number: "fifty", street: "Beach", cross: "Bell" },
+  Typed { number: "nineteen", street: "Beach", cross: "Bell" },
 ]
 
 var typed = examples[0]
