@@ -24,6 +24,7 @@ test "each departure is highlighted, with what was typed beside it" {
   tab = open_tab("/")
   expect tab.texts(css(".change mark")) == ["Perch", "Gill", "14", "Church", "Hill"]
   expect tab.texts(css(".change del")) == ["Birch", "Mill", "40", "Birch", "Mill"]
+  expect tab.texts(css(".reasons")) == ["“-teen” and “-ty” sound alike."]
   expect tab.texts(css("mark.filled-in")) == ["Lane", "Road", "Road", "Road"]
 
   enter(tab, "7", "tanner road", "ridge road")

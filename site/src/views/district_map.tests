@@ -36,3 +36,17 @@ test "pointing at a card lights its pin" {
   tab.hover(css("h1"))
   expect tab.count(css(".pin.lit")) == 0
 }
+
+test "only the blocks that are still possible are colored" {
+  tab = open_tab("/")
+  expect tab.count(css("polyline.block")) == 4
+  tab.click("Aldermoor")
+  expect tab.count(css("polyline.block")) == 2
+}
+
+test "zooming in shows the blocks' numbers" {
+  tab = open_tab("/")
+  expect tab.count(css("text.numbers")) == 0
+  tab.click("Zoom in")
+  expect tab.texts(css("text.numbers"))[..3] == ["17–34", "35–56", "57–74"]
+}

@@ -58,7 +58,10 @@ test "sending to an address that's in two towns has to be confirmed" {
   ]
   (sent, caller) =
     (address_in(:dunmarsh, 46, :birch).door(), address_in(:aldermoor, 64, :birch).door())
-  expect tab.count(css(".detour")) == 1
+  there = tab.attribute(css(".drive:not(.detour)"), "points") else ""
+  back = tab.attribute(css(".detour"), "points") else ""
+  expect there.starts_with("430,398 ") and there.ends_with(" {sent.x},{sent.y}")
+  expect back.starts_with("{sent.x},{sent.y} ") and back.ends_with(" {caller.x},{caller.y}")
   expect tab.attribute(css(".missed"), "transform") == "translate({sent.x} {sent.y})"
   expect tab.attribute(css(".found"), "transform") == "translate({caller.x} {caller.y})"
 }
@@ -112,4 +115,15 @@ test "listening, even twice, doesn't disturb the call" {
   tab.click("Send to 46 Perch Street, Brackwell")
   tab.click("Take the next call")
   expect tab.is_visible("Call 2 · a bad line")
+}
+
+test "a miss ends the streak, and keeps the total" {
+  tab = open_tab("/")
+  tab.store(:local, "record", `{"calls": 5, "confirmed": 4, "streak": 2}`)
+  tab.reload()
+  tab.click("Practice calls")
+  expect score(tab) == ["4 of 5", "2"]
+  enter(tab, "7", "Tanner", "Ridge")
+  tab.click("Send to 7 Tanner Road, Corrowick")
+  expect score(tab) == ["4 of 6", "0"]
 }
