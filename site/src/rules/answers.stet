@@ -48,8 +48,16 @@ pub data Answer { key topic: Topic, fact: Fact? }
 pub fn Answer.rules_out(self, address: Address) -> Bool {
   // A caller is never ruled out by telling the truth, or by not knowing.
   claim if @fact is none or @fact == some(fact_about(address, @topic)) { not result }
-  claim if @topic == :town and @fact is some(:town(town)) {
-    result == (address.street.town != town)
+
+  // Any other answer rules out just the doors that disagree with it.
+  claim match (@topic, @fact) {
+    (:town, some(:town(town))) => result == (address.street.town != town)
+    (:street, some(:street(name, kind))) =>
+      result == (address.street.name != name or address.street.kind != kind)
+    (:number, some(:number(number))) => result == (address.number != number)
+    (:landmark, some(:landmark(landmark))) =>
+      result == (district.nearest_landmark(address) != landmark)
+    else => true
   }
 
   @fact is some(fact) and fact != fact_about(address, @topic)

@@ -78,6 +78,9 @@ pub fn corner_label(street: Street, corner: Point) -> Text {
 }
 
 pub fn nearest_landmark(address: Address) -> Landmark {
+  // No two towns share one, so it can stand in for the town when a caller doesn't know that.
+  claim result.town == address.street.town
+
   local = Landmark.all.filter(landmark => landmark.town == address.town())
   local.min_by(landmark => landmark.corner().distance_to(address.door()))
     else panic("every town has a landmark")

@@ -56,3 +56,17 @@ test "a block's corners are named by the streets that meet it" {
 
 expect nearest_landmark(address_in(:aldermoor, 14, :church)) == :clock
 expect nearest_landmark(address_in(:aldermoor, 40, :birch)) == :maltings
+
+test "no landmark of its town is closer to a door than its nearest" {
+  for street in streets {
+    for number in 1..=999 {
+      address = street.address(number) else continue
+      door = address.door()
+      apart =
+        Landmark.all.map(it => (it.corner().x - door.x).pow(2) + (it.corner().y - door.y).pow(2))
+      for other in Landmark.all.filter(it => it.town == street.town) {
+        expect apart[Int(nearest_landmark(address))] <= apart[Int(other)]
+      }
+    }
+  }
+}

@@ -114,6 +114,10 @@ pub fn Call.answer(self, topic: Topic) -> Answer {
   // The caller never misleads the trainee.
   claim not result.rules_out(@door)
 
+  // They answer what was asked, and only a visitor can't name the town.
+  claim result.topic == topic
+  claim (result.fact is none) == (@is_visitor and topic == :town)
+
   Answer {
     topic,
     fact: if @is_visitor and topic == :town { none } else { fact_about(@door, topic) },
