@@ -25,6 +25,9 @@ pub fn parse(typed: Str) -> HouseNumber? {
   HouseNumber.of(hundreds * 100 + rest)
 }
 
+// A number that's typed in digits is read as that number, or refused if no house could have it.
+pub proof fn digits_read_back(number: Size) { claim parse("{number}") == HouseNumber.of(number) }
+
 // People say a number as groups of one or two digits, as in "one forty-two".
 fn read_groups(words: [Str]) -> Int? {
   if words.is_empty() { return none }
@@ -78,11 +81,28 @@ pub data NumberReading { key number: HouseNumber, slip: Slip }
 
 // The number itself and its sound-alikes, with the likeliest first.
 pub fn readings(heard: HouseNumber) -> List<NumberReading> {
+  // What was typed comes first, and nothing else is said to be as typed.
+  claim result.first() == some(NumberReading { number: heard, slip: :exact })
+  claim every reading in result { slip(heard, reading.number) == some(reading.slip) }
+
+  // Every sound-alike is there, once.
+  claim every number: HouseNumber {
+    if slip(heard, number) is some(how) { result.has(NumberReading { number, slip: how }) }
+  }
+
+  claim result.all_distinct(reading => reading.number)
+
   var found = List<NumberReading>()
   for number in 1..=999 {
+    invariant every reading in found { reading.number < number }
+    invariant found.all_distinct(reading => reading.number)
+
     if slip(heard, number) is some(slip) { found.push(NumberReading { number, slip }) }
   }
 
+  prove slip(heard, heard) == some(Slip.exact)
+  prove found.has(NumberReading { number: heard, slip: :exact })
+  prove found.all_distinct(reading => reading.number)
   found.sorted_by(reading => reading.slip.doubt)
 }
 
