@@ -31,6 +31,12 @@ test "each departure is highlighted, with what was typed beside it" {
   expect tab.count(css(".place")) == 1 and tab.count(css(".place mark")) == 0
 }
 
+test "an ending that only looks like a short form gets the full highlight" {
+  tab = open_tab("/")
+  enter(tab, "7", "Tanner 3rd", "Ridge Rd.")
+  expect tab.texts(css(".change del")) == ["3rd"] and tab.count(css("mark.filled-in")) == 1
+}
+
 test "a card shows the door's block, and the corner that matched" {
   tab = open_tab("/")
   enter(tab, "7", "Tanner", "Ridge")

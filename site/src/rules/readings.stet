@@ -84,10 +84,7 @@ const typing_slip_doubt = 3
 fn by_name(heard: Heard, street: Street) -> StreetReading? {
   name_doubt = try doubt_between(heard.name, street.name.label)
   agrees = heard.ending.is_empty() or kind_of(heard.ending) == street.kind
-  words = [
-    wording.word(heard.name, street.name.label),
-    wording.word(heard.ending, street.kind.label, agrees: agrees),
-  ]
+  words = [wording.word(heard.name, street.name.label), wording.ending(heard.ending, street.kind)]
   doubt = name_doubt + (if agrees { 0 } else { wrong_ending_doubt })
   StreetReading { street, basis: :name, doubt, words }
 }

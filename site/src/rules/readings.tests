@@ -48,6 +48,11 @@ expect marks("Birch") == [:as_typed, :filled_in] and marks("Birch St") == [:as_t
 expect marks("Burch Road") == [:changed, :changed]
   and marks("Bi2rch Street") == [:changed, :as_typed]
 
+test "an ending is only filled in if that hides nothing that was typed" {
+  expect marks(each("Birch ST.", "Birch Street.")) == [:as_typed, :filled_in]
+  expect marks(each("Birch 21st", "Birch Street2", "Birch St東")) == [:as_typed, :changed]
+}
+
 expect marks("the Parade") == [:changed]
 
 test "a reading's words account for all that was typed, and spell the street" (
