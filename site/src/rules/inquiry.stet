@@ -44,6 +44,15 @@ pub fn inquire(typed: Typed, heard: [Answer]) -> Inquiry {
       and district.streets.has(candidate.place.cross.street)
   }
 
+  // A card's words set all that was typed beside the very address that the card is for.
+  claim every candidate in result.candidates {
+    numbers.parse(typed.number) is some(value)
+      and candidate.number_word.typed == "{value}"
+      and candidate.number_word.shown == "{candidate.place.address.number}"
+      and candidate.place.street.pairs_up(readings.single_spaced(typed.street))
+      and candidate.place.cross.pairs_up(readings.single_spaced(typed.cross))
+  }
+
   number = numbers.parse(typed.number)
   house_numbers = if number is some(value) { numbers.readings(value) } else { [] }
   streets = readings.of_street(typed.street, district.streets)

@@ -8,12 +8,18 @@ import ./towns { Landmark }
 import ./wording { Word }
 
 // What was typed for a street, with a last word such as "Rd" set apart.
-data Heard { whole: Text, name: Text, ending: Text }
+type Heard { whole: Text, name: Text, ending: Text }
+  claim if @ending.is_empty() { @whole == @name } else { @whole == "{@name} {@ending}" }
 
 // Callers use these too, though no street here has one.
 const other_endings: List<Text> = ["close", "court", "crescent", "drive", "place", "terrace"]
 
+// The spaces between words are all that a reading may drop from what was typed.
+pub fn single_spaced(typed: Str) -> Text { unicode.words(typed).map(word => Text(word)).join(" ") }
+
 fn split(typed: Str) -> Heard {
+  claim result.whole == single_spaced(typed)
+
   words = unicode.words(typed).map(word => Text(word))
   whole = words.join(" ")
   last = words.last() else ""
@@ -31,7 +37,30 @@ fn kind_of(ending: Str) -> Kind? {
 pub type Basis = name | nickname(Text) | landmark(Landmark)
 
 // Doubt is 0 for an exact match, and grows with each thing that would have to be misheard.
-pub data StreetReading { street: Street, basis: Basis, doubt: Int, words: List<Word> }
+pub type StreetReading {
+  pub readonly street: Street,
+  pub readonly basis: Basis,
+  pub readonly doubt: Int,
+  pub readonly words: List<Word>,
+}
+  // A local name is never pinned on a street that doesn't have it.
+  claim if @basis is :nickname(nickname) { @street.nickname == some(nickname) }
+
+// Its words pair all that was typed with all of the name on the street's sign, in order.
+pub spec fn StreetReading.pairs_up(self, typed: Str) -> Bool {
+  (name, kind) = (@street.name.label, @street.kind.label)
+  match @words {
+    [whole] => whole.typed == typed and whole.shown == "{name} {kind}"
+    [first, last] => first.shown == name
+      and last.shown == kind
+      and if last.typed.is_empty() {
+        typed == first.typed
+      } else {
+        typed == "{first.typed} {last.typed}"
+      }
+    else => false
+  }
+}
 
 // A landmark stands for just one of its street's corners.
 pub fn StreetReading.allows(self, corner: Point) -> Bool {
@@ -50,6 +79,7 @@ pub fn StreetReading.spoken(self) -> Text {
 // Each street that fits, once, with the likeliest first.
 pub fn of_street(typed: Str, streets: [Street]) -> List<StreetReading> {
   claim every reading in result { streets.has(reading.street) }
+  claim every reading in result { reading.pairs_up(single_spaced(typed)) }
 
   heard = split(typed)
   found = streets.filter_map(street => {
@@ -63,6 +93,7 @@ pub fn of_street(typed: Str, streets: [Street]) -> List<StreetReading> {
 // A cross street can also be given by the landmark on its corner.
 pub fn of_cross_street(typed: Str, streets: [Street]) -> List<StreetReading> {
   claim every reading in result { streets.has(reading.street) }
+  claim every reading in result { reading.pairs_up(single_spaced(typed)) }
 
   heard = split(typed)
   var found = of_street(typed, streets)
@@ -96,6 +127,8 @@ fn by_nickname(heard: Heard, street: Street) -> StreetReading? {
 
 // The street is shown by the name on its sign, which is what a crew will look for.
 fn renamed(heard: Heard, street: Street, basis: Basis, doubt: Int) -> StreetReading {
+  proved require if basis is :nickname(nickname) { street.nickname == some(nickname) }
+
   StreetReading { street, basis, doubt, words: [wording.word(heard.whole, street.label())] }
 }
 
