@@ -16,6 +16,8 @@ pub type Place {
   // "Near" means that the door's own block ends at the cross street.
   claim @corner == @address.block.start or @corner == @address.block.end
   claim any block in @cross.street.blocks { block.start == @corner or block.end == @corner }
+  // A landmark stands for its own corner, and not for the rest of its street.
+  claim if @cross.basis is :landmark(landmark) { @corner == landmark.corner() }
   // A crew is never told to look for a cross street in another town, or for the street itself.
   claim @cross.street.town == @address.street.town and @cross.street != @address.street
 
@@ -31,7 +33,8 @@ fn meeting(address: Address, cross: StreetReading) -> Point? {
   claim every block in cross.street.blocks {
     every corner in [block.start, block.end] {
       is_shared = corner == address.block.start or corner == address.block.end
-      if is_other and is_shared and cross.allows(corner) { result is not none }
+      is_meant = if cross.basis is :landmark(landmark) { corner == landmark.corner() } else { true }
+      if is_other and is_shared and is_meant { result is not none }
     }
   }
 
