@@ -21,6 +21,9 @@ pub fn Street.is_named_like(self, other: Street) -> Bool {
   @name == other.name and @kind == other.kind
 }
 
+// What tells a street from all others, to someone who reads its sign and knows the town.
+pub spec fn Street.identity(self) -> (Town, Name, Kind) { (@town, @name, @kind) }
+
 pub fn Street.corners(self) -> List<Point> {
   @blocks.first_items(1).map(block => block.start) + @blocks.map(block => block.end)
 }
@@ -49,6 +52,8 @@ pub fn Street.address(self, number: HouseNumber) -> Address? {
 }
 
 pub fn Address.town(self) -> Town { @street.town }
+
+pub spec fn Address.identity(self) -> ((Town, Name, Kind), Int) { (@street.identity(), @number) }
 
 pub fn Address.label(self) -> Text { "{@number} {@street.label()}" }
 

@@ -47,6 +47,31 @@ pub const streets: List<Street> = [
   street(:dunmarsh, :quay, :street, "c3 1-24 d3 25-50 e3 101-130 f3", "the Ropewalk"),
 ]
 
+// The build works this out, so that a proof can rely on it.
+const has_no_repeats: Bool = are_named_apart(streets)
+
+fn are_named_apart(all: [Street]) -> Bool {
+  claim if result { all.all_distinct(street => street.identity()) }
+
+  for at, street in all {
+    invariant all[..at].all_distinct(other => other.identity())
+
+    if all[..at].any(other => other.town == street.town and other.is_named_like(street)) {
+      return false
+    }
+  }
+
+  true
+}
+
+// No town has two streets of one name, so an address and its town mean one door.
+pub proof fn streets_are_distinct() {
+  claim streets.all_distinct(street => street.identity())
+
+  prove has_no_repeats
+  prove are_named_apart(streets)
+}
+
 fn street(town: Town, name: Name, kind: Kind, plan: Str, nickname: Str = "") -> Street {
   words = plan.words().list()
   var blocks = List<Block>()

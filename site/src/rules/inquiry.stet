@@ -44,6 +44,9 @@ pub fn inquire(typed: Typed, heard: [Answer]) -> Inquiry {
       and district.streets.has(candidate.place.cross.street)
   }
 
+  // No two cards have the same address in the same town.
+  claim result.candidates.all_distinct(candidate => candidate.place.address.identity())
+
   // A card's words set all that was typed beside the very address that the card is for.
   claim every candidate in result.candidates {
     numbers.parse(typed.number) is some(value)
@@ -53,6 +56,7 @@ pub fn inquire(typed: Typed, heard: [Answer]) -> Inquiry {
       and candidate.place.cross.pairs_up(readings.single_spaced(typed.cross))
   }
 
+  proof district.streets_are_distinct()
   number = numbers.parse(typed.number)
   house_numbers = if number is some(value) { numbers.readings(value) } else { [] }
   streets = readings.of_street(typed.street, district.streets)

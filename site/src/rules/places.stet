@@ -72,12 +72,50 @@ pub fn find(
     }
   }
 
+  // No door is listed twice.
+  claim if house_numbers.all_distinct(reading => reading.number)
+      and streets.all_distinct(reading => reading.street.identity()) {
+    result.all_distinct(place => place.address.identity())
+  }
+
   claim every at in 1..result.size { result[at - 1].doubt() <= result[at].doubt() }
 
-  found = streets.flat_map(
-    street => house_numbers.filter_map(number => place_at(number, street, crosses))
-  )
+  var found = List<Place>()
+  for at, street in streets {
+    invariant every place in found { streets[..at].has(place.street) }
+    invariant if house_numbers.all_distinct(reading => reading.number)
+        and streets.all_distinct(reading => reading.street.identity()) {
+      found.all_distinct(place => place.address.identity())
+    }
+
+    found.append(places_on(street, house_numbers, crosses))
+  }
+
   found.sorted_by(place => place.doubt())
+}
+
+fn places_on(
+  street: StreetReading,
+  house_numbers: [NumberReading],
+  crosses: [StreetReading],
+) -> List<Place> {
+  claim every place in result {
+    house_numbers.has(place.number) and place.street == street and crosses.has(place.cross)
+  }
+
+  claim every number in house_numbers {
+    if street.street.address(number.number) is some(address) {
+      if crosses.any(cross => meeting(address, cross) is not none) {
+        result.any(place => place.address == address)
+      }
+    }
+  }
+
+  claim if house_numbers.all_distinct(reading => reading.number) {
+    result.all_distinct(place => place.address.number)
+  }
+
+  house_numbers.filter_map(number => place_at(number, street, crosses))
 }
 
 // The doors in other towns that have this very address, whatever streets they're near.

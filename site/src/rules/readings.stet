@@ -80,14 +80,31 @@ pub fn StreetReading.spoken(self) -> Text {
 pub fn of_street(typed: Str, streets: [Street]) -> List<StreetReading> {
   claim every reading in result { streets.has(reading.street) }
   claim every reading in result { reading.pairs_up(single_spaced(typed)) }
+  claim if streets.all_distinct(street => street.identity()) {
+    result.all_distinct(reading => reading.street.identity())
+  }
 
   heard = split(typed)
-  found = streets.filter_map(street => {
-    ways = [by_name(heard, street), by_nickname(heard, street)].filter_map(way => way)
-    ways.min_by(reading => reading.doubt)
-  })
+  var found = List<StreetReading>()
+  for at, street in streets {
+    invariant every reading in found { streets[..at].has(reading.street) }
+    invariant if streets.all_distinct(other => other.identity()) {
+      found.all_distinct(reading => reading.street.identity())
+    }
+
+    if likeliest(heard, street) is some(reading) { found.push(reading) }
+  }
 
   found.sorted_by(reading => reading.doubt)
+}
+
+fn likeliest(heard: Heard, street: Street) -> StreetReading? {
+  claim if result is some(reading) {
+    identical(reading.street, street) and reading.pairs_up(heard.whole)
+  }
+
+  ways = [by_name(heard, street), by_nickname(heard, street)].filter_map(way => way)
+  ways.min_by(reading => reading.doubt)
 }
 
 // A cross street can also be given by the landmark on its corner.
