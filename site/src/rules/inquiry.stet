@@ -38,6 +38,38 @@ pub data Inquiry {
 }
 
 pub fn inquire(typed: Typed, heard: [Answer]) -> Inquiry {
+  // It keeps every answer, and reads each field against the whole district.
+  claim result.typed == typed and result.heard == heard
+  claim if numbers.parse(typed.number) is some(value) {
+    result.house_numbers == numbers.readings(value)
+  } else {
+    result.house_numbers.is_empty()
+  }
+
+  claim result.streets == readings.of_street(typed.street, district.streets)
+  claim result.crosses == readings.of_cross_street(typed.cross, district.streets)
+
+  // The cards are for just the doors where those readings meet, with the least doubtful first.
+  claim every candidate in result.candidates {
+    result.house_numbers.has(candidate.place.number)
+      and result.streets.has(candidate.place.street)
+      and result.crosses.has(candidate.place.cross)
+  }
+
+  claim every street in result.streets {
+    every reading in result.house_numbers {
+      if street.street.address(reading.number) is some(door) {
+        if result.crosses.any(cross => places.comes_to(cross, door)) {
+          result.candidates.any(candidate => candidate.place.address == door)
+        }
+      }
+    }
+  }
+
+  claim every at in 1..result.candidates.size {
+    result.candidates[at - 1].place.doubt() <= result.candidates[at].place.doubt()
+  }
+
   // Whatever is typed, a crew is only ever sent to streets that are on the map.
   claim every candidate in result.candidates {
     district.streets.has(candidate.place.address.street)

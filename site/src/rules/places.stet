@@ -25,18 +25,21 @@ pub fn Place.doubt(self) -> Int { @number.slip.doubt + @street.doubt + @cross.do
 
 pub fn Place.is_near(self, cross: StreetReading) -> Bool { meeting(@address, cross) is not none }
 
+// It's another street of the town, and comes to an end of the door's block. If it was given as a
+// landmark, that end has to be the landmark's corner.
+pub spec fn comes_to(cross: StreetReading, address: Address) -> Bool {
+  is_other = cross.street.name != address.street.name or cross.street.kind != address.street.kind
+  is_other
+    and cross.street.town == address.street.town
+    and any corner in [address.block.start, address.block.end] {
+      is_meant = if cross.basis is :landmark(landmark) { corner == landmark.corner() } else { true }
+      is_meant and any block in cross.street.blocks { block.start == corner or block.end == corner }
+    }
+}
+
 // The end of the door's block where the cross street is, if it's at either.
 fn meeting(address: Address, cross: StreetReading) -> Point? {
-  // Another street of the town that comes to either end of the block is never missed.
-  spec is_other =
-    cross.street.town == address.street.town and cross.street.name != address.street.name
-  claim every block in cross.street.blocks {
-    every corner in [block.start, block.end] {
-      is_shared = corner == address.block.start or corner == address.block.end
-      is_meant = if cross.basis is :landmark(landmark) { corner == landmark.corner() } else { true }
-      if is_other and is_shared and is_meant { result is not none }
-    }
-  }
+  claim (result is not none) == comes_to(cross, address)
 
   [address.block.start, address.block.end].first_where(corner => {
     cross.street.crosses(address.street, corner) and cross.allows(corner)
@@ -65,7 +68,7 @@ pub fn find(
   claim every street in streets {
     every number in house_numbers {
       if street.street.address(number.number) is some(address) {
-        if crosses.any(cross => meeting(address, cross) is not none) {
+        if crosses.any(cross => comes_to(cross, address)) {
           result.any(place => place.address == address)
         }
       }
@@ -105,7 +108,7 @@ fn places_on(
 
   claim every number in house_numbers {
     if street.street.address(number.number) is some(address) {
-      if crosses.any(cross => meeting(address, cross) is not none) {
+      if crosses.any(cross => comes_to(cross, address)) {
         result.any(place => place.address == address)
       }
     }

@@ -84,6 +84,11 @@ pub fn of_street(typed: Str, streets: [Street]) -> List<StreetReading> {
     result.all_distinct(reading => reading.street.identity())
   }
 
+  // A street whose name or nickname is like what was typed is read, whichever town it's in.
+  claim every street in streets {
+    if is_like(split(typed), street) { result.any(reading => reading.street == street) }
+  }
+
   heard = split(typed)
   var found = List<StreetReading>()
   for at, street in streets {
@@ -98,7 +103,13 @@ pub fn of_street(typed: Str, streets: [Street]) -> List<StreetReading> {
   found.sorted_by(reading => reading.doubt)
 }
 
+spec fn is_like(heard: Heard, street: Street) -> Bool {
+  doubt_between(heard.name, street.name.label) is not none
+    or (street.nickname is some(nickname) and doubt_between(heard.whole, nickname) is not none)
+}
+
 fn likeliest(heard: Heard, street: Street) -> StreetReading? {
+  claim (result is not none) == is_like(heard, street)
   claim if result is some(reading) {
     identical(reading.street, street) and reading.pairs_up(heard.whole)
   }
@@ -111,6 +122,19 @@ fn likeliest(heard: Heard, street: Street) -> StreetReading? {
 pub fn of_cross_street(typed: Str, streets: [Street]) -> List<StreetReading> {
   claim every reading in result { streets.has(reading.street) }
   claim every reading in result { reading.pairs_up(single_spaced(typed)) }
+
+  // None is left out: neither a street by its name, nor any street at a landmark's corner.
+  claim every reading in of_street(typed, streets) { result.has(reading) }
+  claim every landmark in Landmark.all {
+    every street in streets {
+      is_named = doubt_between(single_spaced(typed), landmark.label) is not none
+      if is_named and street.reaches(landmark.corner()) {
+        result.any(
+          reading => reading.street == street and reading.basis == Basis.landmark(landmark)
+        )
+      }
+    }
+  }
 
   heard = split(typed)
   var found = of_street(typed, streets)
