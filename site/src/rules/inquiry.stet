@@ -27,15 +27,47 @@ pub data Candidate {
   namesakes: List<Address>,
 }
 
-pub data Inquiry {
-  typed: Typed,
-  heard: List<Answer>,
-  house_numbers: List<NumberReading>,
-  streets: List<StreetReading>,
-  crosses: List<StreetReading>,
-  candidates: List<Candidate>,
-  settled: Place?,
+// Only this file can make or change one, so no screen can pick a place or drop a warning from it.
+pub type Inquiry {
+  pub readonly typed: Typed,
+  pub readonly heard: List<Answer>,
+  pub readonly house_numbers: List<NumberReading>,
+  pub readonly streets: List<StreetReading>,
+  pub readonly crosses: List<StreetReading>,
+  pub readonly candidates: List<Candidate>,
+  pub readonly settled: Place?,
 }
+  // A place is set aside only by an answer that was given and rules it out, and otherwise none
+  // does.
+  claim every candidate in @candidates {
+    if candidate.ruled_out_by is some(answer) {
+      @heard.has(answer) and answer.rules_out(candidate.place.address)
+    } else {
+      @heard.all(answer => not answer.rules_out(candidate.place.address))
+    }
+  }
+  // Each card carries every identical address in the district.
+  claim every candidate in @candidates {
+    candidate.namesakes == places.namesakes(candidate.place.address, district.streets)
+  }
+  // A settled place is the only one that's still open.
+  claim if @settled is some(place) {
+    @candidates.any(candidate => candidate.place == place)
+      and @candidates.all(
+        candidate => (candidate.ruled_out_by is none) == (candidate.place == place)
+      )
+  }
+  // The page never chooses a town: the caller has ruled out the same address in each of the others.
+  claim if @settled is some(place) {
+    every street in district.streets {
+      is_twin = street.town != place.address.street.town
+        and street.name == place.address.street.name
+        and street.kind == place.address.street.kind
+      if is_twin and street.address(place.address.number) is some(other) {
+        @heard.any(answer => answer.rules_out(other))
+      }
+    }
+  }
 
 pub fn inquire(typed: Typed, heard: [Answer]) -> Inquiry {
   // It keeps every answer, and reads each field against the whole district.
@@ -88,6 +120,17 @@ pub fn inquire(typed: Typed, heard: [Answer]) -> Inquiry {
       and candidate.place.cross.pairs_up(readings.single_spaced(typed.cross))
   }
 
+  // It doesn't hold back once one place is left, and its namesakes are ruled out.
+  claim every at, candidate in result.candidates {
+    is_last = every other_at, other in result.candidates {
+      (other.ruled_out_by is none) == (other_at == at)
+    }
+
+    if is_last and candidate.namesakes.all(other => not answers.is_possible(other, heard)) {
+      result.settled == some(candidate.place)
+    }
+  }
+
   proof district.streets_are_distinct()
   number = numbers.parse(typed.number)
   house_numbers = if number is some(value) { numbers.readings(value) } else { [] }
@@ -96,6 +139,20 @@ pub fn inquire(typed: Typed, heard: [Answer]) -> Inquiry {
   found = places.find(house_numbers, streets, crosses)
   candidates = if number is some(value) { list(found, value, heard) } else { [] }
   settled = verdict.settle(found, heard, district.streets)
+  prove candidates.size == found.size
+  prove every at in 0..candidates.size {
+    if every other_at, other in candidates { (other.ruled_out_by is none) == (other_at == at) } {
+      verdict.is_only_one_left(at, found, heard)
+    }
+  }
+
+  prove every at in 0..candidates.size {
+    if verdict.is_only_one_left(at, found, heard)
+        and candidates[at].namesakes.all(other => not answers.is_possible(other, heard)) {
+      settled == some(found[at])
+    }
+  }
+
   Inquiry { typed, heard, house_numbers, streets, crosses, candidates, settled }
 }
 

@@ -124,7 +124,8 @@ fn places_on(
 // The doors in other towns that have this very address, whatever streets they're near.
 pub fn namesakes(address: Address, streets: [Street]) -> List<Address> {
   claim every other in result {
-    other.number == address.number
+    streets.has(other.street)
+      and other.number == address.number
       and other.street.name == address.street.name
       and other.street.kind == address.street.kind
       and other.street.town != address.street.town
