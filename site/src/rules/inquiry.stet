@@ -37,6 +37,9 @@ pub type Inquiry {
   pub readonly candidates: List<Candidate>,
   pub readonly settled: Place?,
 }
+  // No two cards have the same address in the same town.
+  claim @candidates.all_distinct(candidate => candidate.place.address.identity())
+  claim is_likeliest_first(@candidates)
   // A place is set aside only by an answer that was given and rules it out, and otherwise none
   // does.
   claim every candidate in @candidates {
@@ -69,6 +72,14 @@ pub type Inquiry {
     }
   }
 
+spec fn is_likeliest_first(candidates: [Candidate]) -> Bool {
+  every later in 0..candidates.size {
+    every earlier in 0..later {
+      candidates[earlier].place.doubt() <= candidates[later].place.doubt()
+    }
+  }
+}
+
 pub fn inquire(typed: Typed, heard: [Answer]) -> Inquiry {
   // It keeps every answer, and reads each field against the whole district.
   claim result.typed == typed and result.heard == heard
@@ -81,7 +92,7 @@ pub fn inquire(typed: Typed, heard: [Answer]) -> Inquiry {
   claim result.streets == readings.of_street(typed.street, district.streets)
   claim result.crosses == readings.of_cross_street(typed.cross, district.streets)
 
-  // The cards are for just the doors where those readings meet, with the least doubtful first.
+  // The cards are for just the doors where those readings meet.
   claim every candidate in result.candidates {
     result.house_numbers.has(candidate.place.number)
       and result.streets.has(candidate.place.street)
@@ -98,18 +109,11 @@ pub fn inquire(typed: Typed, heard: [Answer]) -> Inquiry {
     }
   }
 
-  claim every at in 1..result.candidates.size {
-    result.candidates[at - 1].place.doubt() <= result.candidates[at].place.doubt()
-  }
-
   // Whatever is typed, a crew is only ever sent to streets that are on the map.
   claim every candidate in result.candidates {
     district.streets.has(candidate.place.address.street)
       and district.streets.has(candidate.place.cross.street)
   }
-
-  // No two cards have the same address in the same town.
-  claim result.candidates.all_distinct(candidate => candidate.place.address.identity())
 
   // A card's words set all that was typed beside the very address that the card is for.
   claim every candidate in result.candidates {
@@ -180,21 +184,55 @@ fn letter_for(position: Size) -> Text {
 }
 
 pub fn Inquiry.still_open(self) -> List<Candidate> {
+  claim every candidate in @candidates {
+    result.has(candidate) == answers.is_possible(candidate.place.address, @heard)
+  }
+
+  claim every candidate in result { @candidates.has(candidate) }
+  claim result.all_distinct(candidate => candidate.place.address.identity())
+  claim is_likeliest_first(result)
+
   @candidates.filter(candidate => candidate.ruled_out_by is none)
 }
 
 pub fn Inquiry.rivals_of(self, address: Address) -> List<Address> {
+  claim result == places.namesakes(address, district.streets)
+    .filter(other => answers.is_possible(other, @heard))
+
   verdict.rival_doors(address, @heard, district.streets)
 }
 
 pub fn Inquiry.letter_of(self, address: Address) -> Text? {
+  claim if result is some(letter) {
+    @candidates.any(candidate => candidate.place.address == address and candidate.letter == letter)
+  } else {
+    @candidates.all(candidate => candidate.place.address != address)
+  }
+
   @candidates.first_where(candidate => candidate.place.address == address)?.letter
 }
 
 // The doors that a question has to tell apart: the open places, and then their rivals.
 pub fn Inquiry.doors(self) -> List<Address> {
+  spec open = @still_open().map(candidate => candidate.place.address)
+  claim open.is_prefix_of(result)
+  claim every door in open {
+    every rival in @rivals_of(door) { result.has(rival) }
+  }
+
+  claim every rival in result[open.size..] {
+    any door in open { @rivals_of(door).has(rival) }
+  }
+
   var doors = @still_open().map(candidate => candidate.place.address)
-  for rival in doors.flat_map(door => @rivals_of(door)) {
+  rivals = doors.flat_map(door => @rivals_of(door))
+  prove every door in open {
+    every rival in @rivals_of(door) { rivals.has(rival) }
+  }
+
+  for at, rival in rivals {
+    invariant every earlier in rivals[..at] { doors.has(earlier) }
+
     if not doors.has(rival) { doors.push(rival) }
   }
 
@@ -209,6 +247,19 @@ pub fn Inquiry.unlisted_doors(self) -> List<Address> {
 
 // The questions that would help, with the suggested one first.
 pub fn Inquiry.topics(self) -> List<Topic> {
+  // It offers just the questions that haven't been asked, and whose answers could matter.
+  claim every topic in Topic.all {
+    is_new = @heard.all(answer => answer.topic != topic)
+    result.has(topic)
+      == (is_new and @doors().any(door => questions.separates(topic, @doors()[0], door)))
+  }
+
+  // If any of them would separate the two leading doors, the one on the screen does.
+  claim if @doors() is [first, second, ..]
+      and result.any(topic => questions.separates(topic, first, second)) {
+    questions.separates(result[0], first, second)
+  }
+
   doors = @doors()
   suggested = questions.suggest(doors, @heard)
   questions.worth_asking(doors, @heard).sorted_by(topic => topic != suggested)

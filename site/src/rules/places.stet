@@ -81,7 +81,9 @@ pub fn find(
     result.all_distinct(place => place.address.identity())
   }
 
-  claim every at in 1..result.size { result[at - 1].doubt() <= result[at].doubt() }
+  claim every later in 0..result.size {
+    every earlier in 0..later { result[earlier].doubt() <= result[later].doubt() }
+  }
 
   var found = List<Place>()
   for at, street in streets {

@@ -48,6 +48,7 @@ fn pairs_left_together(topic: Topic, doors: [Address]) -> Int {
 // The answers that the doors would give, each once, in the doors' order.
 pub fn choices(topic: Topic, doors: [Address]) -> List<Fact> {
   claim every door in doors { result.has(fact_about(door, topic)) }
+  claim every fact in result { doors.any(door => fact_about(door, topic) == fact) }
 
   var facts = List<Fact>()
   for door in doors {
