@@ -1,0 +1,62 @@
+// What must never happen to a caller, stated without looking at how the finder works.
+import ./addresses { Address }
+import ./answers { Answer, Topic, fact_about }
+import ./inquiry { Inquiry }
+import ./questions
+
+spec fn is_truthful(heard: [Answer], caller: Address) -> Bool {
+  every answer in heard {
+    answer.fact is none or answer.fact == some(fact_about(caller, answer.topic))
+  }
+}
+
+// These hold for a caller who tells the truth, or says that they don't know.
+pub proof fn never_settled_at_the_wrong_door(search: Inquiry, caller: Address) {
+  require is_truthful(search.heard, caller)
+
+  // If their door is on a card, it stays open, and the call is never settled anywhere else.
+  claim every candidate in search.candidates {
+    if candidate.place.address == caller {
+      candidate.ruled_out_by is none
+        and (search.settled is none or search.settled == some(candidate.place))
+    }
+  }
+
+  // Even if it isn't on a card, the call is never settled at their address in the wrong town.
+  claim every candidate in search.candidates {
+    if candidate.namesakes.has(caller) { search.settled != some(candidate.place) }
+  }
+}
+
+// So long as the caller has been able to answer, there's a question on the screen that tells the
+// two leading places apart.
+pub proof fn never_left_without_a_question(search: Inquiry) {
+  require search.heard.all(answer => answer.fact is not none)
+
+  claim if search.still_open() is [first, second, ..] {
+    search.topics().first() is some(topic)
+      and questions.separates(topic, first.place.address, second.place.address)
+  }
+}
+
+// If one place is left, the question tells it from the same address in another town.
+pub proof fn never_left_between_two_towns(search: Inquiry, door: Address) {
+  require search.heard.all(answer => answer.fact is not none)
+  require search.still_open() is [only] and identical(only.place.address, door)
+  require not search.rivals_of(door).is_empty()
+
+  claim search.topics().first() is some(topic)
+    and search.rivals_of(door).any(rival => questions.separates(topic, door, rival))
+
+  doors = search.doors()
+  prove doors.has(search.rivals_of(door)[0])
+  prove doors[0] == door and doors.size >= 2
+  prove doors[1..][0] == doors[1]
+  prove search.rivals_of(door).has(doors[1])
+  prove doors[1].street.town != door.street.town
+  prove answers.is_possible(door, search.heard) and answers.is_possible(doors[1], search.heard)
+  prove search.heard.all(answer => answer.topic != :town)
+  prove questions.separates(:town, doors[0], doors[1])
+  prove search.topics().has(:town)
+  prove questions.separates(search.topics()[0], doors[0], doors[1])
+}
