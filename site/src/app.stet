@@ -1,9 +1,18 @@
 import icons { Icon }
 import widgets/dialog
 import widgets/tabs
+import ./rules/scoring
 import ./views/directory { Directory }
 import ./views/finder { Finder }
 import ./views/practice { Practice }
+import ./views/practice_state
+
+// No crew is sent to an address that may be in another town, unless the trainee has said to go on.
+claim before practice_state.send_crew(door, findings) {
+  findings.rivals_of(door).is_empty() or dialog.confirm returned true
+}
+
+claim never uses scoring.judge except [practice_state.send_crew]
 
 table Screen | label: Str {
   finder     | "Finder"

@@ -39,6 +39,9 @@ const most_candidates = 6
 
 // The same number always gives the same call. Calls are made up at random until one is fair.
 pub fn numbered(number: Int) -> Call {
+  // Typing the line as it sounds puts the caller's door on a card.
+  claim inquire(result.line, []).candidates.any(candidate => candidate.place.address == result.door)
+
   var rng = random.new(number)
   loop {
     call = make_up(number, edit rng)

@@ -16,6 +16,7 @@ pub fn judge(sent: Address, caller: Address, settled: Place?) -> Outcome {
   claim (result == :confirmed)
     == (sent == caller and settled is some(place) and place.address == sent)
   claim (result is :wrong_door | :wrong_town) == (sent != caller)
+  claim (result == :wrong_town) == (sent.street.town != caller.street.town)
 
   if sent.town() != caller.town() { return :wrong_town }
   if sent != caller { return :wrong_door }
@@ -32,6 +33,16 @@ pub Record is Json
 const most_calls = 1_000_000_000
 
 pub fn Record.after(self, outcome: Outcome) -> Record {
+  // Every call is counted. Only a confirmed one earns credit, and any other ends the streak.
+  claim if @calls < most_calls {
+    result.calls == @calls + 1
+      and if outcome == :confirmed {
+        result.confirmed == @confirmed + 1 and result.streak == @streak + 1
+      } else {
+        result.confirmed == @confirmed and result.streak == 0
+      }
+  }
+
   if @calls == most_calls { return self }
   if outcome != :confirmed { return Record { ..self, calls: @calls + 1, streak: 0 } }
   Record { calls: @calls + 1, confirmed: @confirmed + 1, streak: @streak + 1 }

@@ -3,7 +3,7 @@ import storage
 import widgets/dialog
 import ../rules/addresses { Address }
 import ../rules/answers { Answer, Topic }
-import ../rules/inquiry { Typed, inquire }
+import ../rules/inquiry { Inquiry, Typed, inquire }
 import ../rules/practice_calls
 import ../rules/questions
 import ../rules/scoring { Outcome, Record }
@@ -37,7 +37,8 @@ pub fn ask(topic: Topic) {
 pub action send(door: Address) {
   skip if running
 
-  other_towns = @search.rivals_of(door).map(rival => Text(rival.town().label))
+  findings = @search
+  other_towns = findings.rivals_of(door).map(rival => Text(rival.town().label))
   if not other_towns.is_empty() {
     is_sure = await dialog.confirm(
       "{door.label()} is in {other_towns.join(" and ")} too",
@@ -48,8 +49,12 @@ pub action send(door: Address) {
     if not is_sure { return }
   }
 
+  send_crew(door, findings)
+}
+
+fn send_crew(door: Address, findings: Inquiry) {
   if @dispatch is not none { return }
-  outcome = scoring.judge(door, @call.door, @search.settled)
+  outcome = scoring.judge(door, @call.door, findings.settled)
   @dispatch = Dispatch { door, outcome }
   @saved.change(it => it = it.after(outcome))
 }
