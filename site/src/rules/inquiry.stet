@@ -115,6 +115,9 @@ pub fn inquire(typed: Typed, heard: [Answer]) -> Inquiry {
       and district.streets.has(candidate.place.cross.street)
   }
 
+  // A letter means one card, in the list, on the map and in "listed as B".
+  claim result.candidates.all_distinct(candidate => candidate.letter)
+
   // A card's words set all that was typed beside the very address that the card is for.
   claim every candidate in result.candidates {
     numbers.parse(typed.number) is some(value)
@@ -168,6 +171,14 @@ fn list(found: [Place], typed_number: HouseNumber, heard: [Answer]) -> List<Cand
       and (candidate.ruled_out_by is none) == answers.is_possible(found[at].address, heard)
   }
 
+  claim result.all_distinct(candidate => candidate.letter)
+
+  prove every later in 0..found.size {
+    every earlier in 0..later { letter_for(earlier) != letter_for(later) }
+  } by {
+    letters_differ(earlier, later)
+  }
+
   List.filled_by(found.size, at => Candidate {
     letter: letter_for(at),
     place: found[at],
@@ -181,6 +192,21 @@ fn list(found: [Place], typed_number: HouseNumber, heard: [Answer]) -> List<Cand
 fn letter_for(position: Size) -> Text {
   letter = Char(u8('A' + position % 26))
   if position < 26 { "{letter}" } else { "{letter}{position / 26 + 1}" }
+}
+
+proof fn letters_differ(earlier: Size, later: Size) {
+  require earlier < later
+  claim letter_for(earlier) != letter_for(later)
+
+  distinct_ints_print_differently(earlier / 26 + 1, later / 26 + 1)
+  prove letter_for(earlier)[0] == 'A' + earlier % 26 and letter_for(later)[0] == 'A' + later % 26
+  prove if earlier >= 26 {
+    letter_for(earlier).bytes[1..] == signed_decimal(earlier / 26 + 1)
+  }
+
+  prove if later >= 26 {
+    letter_for(later).bytes[1..] == signed_decimal(later / 26 + 1)
+  }
 }
 
 pub fn Inquiry.still_open(self) -> List<Candidate> {
@@ -241,7 +267,17 @@ pub fn Inquiry.doors(self) -> List<Address> {
 
 // The namesakes that the answers allow, though the rest of the call doesn't lead to them.
 pub fn Inquiry.unlisted_doors(self) -> List<Address> {
+  claim every candidate in @candidates {
+    every rival in @rivals_of(candidate.place.address) {
+      result.has(rival) == @candidates.all(other => other.place.address != rival)
+    }
+  }
+
   rivals = @candidates.flat_map(candidate => @rivals_of(candidate.place.address))
+  prove every candidate in @candidates {
+    every rival in @rivals_of(candidate.place.address) { rivals.has(rival) }
+  }
+
   rivals.filter(rival => @letter_of(rival) is none)
 }
 
