@@ -70,3 +70,25 @@ test "no landmark of its town is closer to a door than its nearest" {
     }
   }
 }
+
+// The proofs tell doors and answers apart by their values, but a trainee only has their labels.
+test "no two towns, names, endings or landmarks read the same" {
+  expect Set.of(Town.all.map(town => Text(town.label))).size == Town.all.size
+  expect Set.of(Name.all.map(name => Text(name.label))).size == Name.all.size
+  expect Set.of(Kind.all.map(kind => Text(kind.label))).size == Kind.all.size
+  expect Set.of(Landmark.all.map(landmark => Text(landmark.label))).size == Landmark.all.size
+}
+
+// Whether `other` has an end on each side of the line that `block` lies along.
+fn straddles(block: Block, other: Block) -> Bool {
+  (a, b) = (block.start, block.end)
+  sides = [other.start, other.end].map(p => (b.x - a.x) * (p.y - a.y) - (b.y - a.y) * (p.x - a.x))
+  sides[0] * sides[1] < 0
+}
+
+test "streets only cross at corners, so the map shows no junction that the finder can't find" {
+  blocks = streets.flat_map(street => street.blocks)
+  for block in blocks {
+    expect blocks.all(other => not (straddles(block, other) and straddles(other, block)))
+  }
+}

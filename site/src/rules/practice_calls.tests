@@ -26,3 +26,27 @@ test "any number gives a call, and always the same one" (number: Int) {
 
 expect numbered(1).opening()
   == "The baby’s coming early. We’re at forty-six Birch Street, near Hill."
+
+test "a call's true cross street is at its door, and is among the readings of its line" (
+  number: Int,
+) {
+  call = numbered(number)
+  block = call.door.block
+  expect [block.start, block.end].any(corner => call.cross.crosses(call.door.street, corner))
+  expect inquire(call.line, []).crosses.any(reading => reading.street == call.cross)
+}
+
+test "the offered questions settle a call at the caller's door, in whatever order they're asked" (
+  number: Int,
+  picks: [u8; 4],
+) {
+  call = numbered(number)
+  var heard = List<Answer>()
+  for choice in picks {
+    topics = inquire(call.line, heard).topics()
+    if topics.is_empty() { break }
+    heard.push(call.answer(topics[choice % topics.size]))
+  }
+
+  expect inquire(call.line, heard).settled?.address == call.door
+}

@@ -68,3 +68,42 @@ test "a reading's words account for all that was typed, and spell the street" (
     expect unicode.words(reading.words.map(word => word.typed).join(" ")) == unicode.words(typed)
   }
 }
+
+// The claims on a reading's words compare them with this, so it mustn't drop anything else.
+expect single_spaced(" Bi2rch!\u{a0} \t St. ") == "Bi2rch! St."
+
+test "every street is read with no doubt by its name, in any usual form, and by its nickname" {
+  for street in district.streets {
+    name = street.name.label
+    forms: List<Text> = [
+      name,
+      street.label().upper_ascii(),
+      " {name}  {street.kind.short}. ",
+      street.nickname else name,
+    ]
+    for typed in forms {
+      expect of_street(typed, district.streets)
+          .filter(it => it.street == street)
+          .map(it => it.doubt)
+        == [0]
+    }
+  }
+}
+
+test "every landmark is read with no doubt, and no other is taken for it" {
+  for landmark in Landmark.all {
+    exact = of_cross_street(landmark.label, district.streets).filter(reading => reading.doubt == 0)
+    expect exact.size >= 2 and exact.all(reading => reading.basis == Basis.landmark(landmark))
+  }
+}
+
+test "each short form is filled in for its own ending, and is a change from any other" {
+  (short, full) =
+    each(("St", "Street"), ("Rd", "Road"), ("Ln", "Lane"), ("Ave", "Avenue"), ("Wy", "Way"))
+  for street in district.streets {
+    for reading in of_street("{street.name.label} {short}", [street]) {
+      ending = reading.words[1]
+      expect ending.mark == if ending.shown == full { :filled_in } else { :changed }
+    }
+  }
+}

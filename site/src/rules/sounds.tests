@@ -31,6 +31,34 @@ expect alikes("Maple") == "Cable"
 expect alikes("Merry") == "Berry Cherry Ferry"
 expect alikes("Wellington") == "" and alikes("") == "" and alikes("???") == ""
 
+test "each name can be taken for every other in its family" {
+  family = each(
+    "Beach Beech Peach",
+    "Bell Fell Well",
+    "Berry Cherry Ferry",
+    "Birch Church Perch",
+    "Bridge Ridge",
+    "Cable Stable",
+    "Clark Lark",
+    "Elm Helm",
+    "Gill Hill Mill",
+    "Lark Park",
+    "Manor Tanner",
+    "Pine Vine",
+  )
+  for heard in family.words() {
+    for real in family.words() { expect confusion(heard, real) is not none }
+  }
+}
+
+test "names that sound alike have different hints" {
+  for name in Name.all {
+    for other in Name.all.filter(it => it != name and confusion(it.label, name.label) is not none) {
+      expect other.hint != name.hint
+    }
+  }
+}
+
 expect letters_of("  Nob’s   RÓW! ") == "nobs row"
 
 expect is_typing_slip("brich", "birch") and is_typing_slip("chrch", "church")
