@@ -46,6 +46,34 @@ test "a card shows the door's block, and the corner that matched" {
   expect tab.attribute(css(".track i"), "style")?.contains("33%") == true
 }
 
+test "a long list is shown whole, with a pin for each card" {
+  tab = open_tab("/")
+  enter(tab, "fifteen", "Bark Road", "Merry")
+  expect tab.is_visible("10 possible places")
+  expect tab.texts(css(".place .letter")).join("") == "ABCDEFGHIJ"
+  expect tab.texts(css(".pin text")).join("") == "JIHGFEDCBA"
+}
+
+test "a landmark's corner is the one in bold, at either end of the block" {
+  tab = open_tab("/")
+  enter(tab, "22", "the Parade", "the Clock")
+  expect tab.texts(css(".corner")) == ["Hill Road", "Bell Street"]
+  expect tab.texts(css(".corner.matched")) == ["Hill Road"]
+
+  tab.type("House number", "2")
+  expect tab.texts(css(".corner")) == ["the street’s end", "Hill Road"]
+  expect tab.texts(css(".corner.matched")) == ["Hill Road"]
+}
+
+test "a street or a cross street that leads to no place is struck out too" {
+  tab = open_tab("/")
+
+  // Only Aldermoor's Church Street has a 2 by a Gill, a Hill or a Mill.
+  enter(tab, "2", "Birch", "Mill")
+  expect tab.texts(css(".alikes .meets")) == ["2", "Church Street", "Hill Road"]
+  expect tab.count(css(".dead-end")) == 6
+}
+
 test "each field lists its readings, and strikes out those that meet nothing" {
   tab = open_tab("/")
   expect tab.texts(css(".alikes .meets")) == [

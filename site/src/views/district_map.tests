@@ -1,11 +1,16 @@
 import test_tabs { css, open_tab }
+import ../rules/district { address_in }
 import ./reading_back { enter }
 
 with test_tabs
 
+fn pin_at(spot: Point) -> Text { "translate({spot.x} {spot.y})" }
+
 test "each place has a pin, and so does a namesake that isn't a place" {
   tab = open_tab("/")
   expect tab.texts(css(".pin text")) == ["=", "D", "C", "B", "A"]
+  expect tab.attribute(css(".pin.twin .spot"), "transform")
+    == pin_at(address_in(:corrowick, 14, :church).door())
   expect tab.count(css("polyline.street-reading")) == 5
     and tab.count(css("polyline.cross-reading")) == 4
 }

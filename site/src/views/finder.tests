@@ -63,6 +63,32 @@ test "one caller's town is never used for the next" {
   expect tab.count(css(".noted")) == 0 and towns_listed(tab)[..2] == ["Aldermoor", "Dunmarsh"]
 }
 
+test "nor is it kept when a street changes, or an example is tried" {
+  tab = open_tab("/")
+  tab.click("Dunmarsh")
+  match each("Street", "Near", "example") {
+    "Street" => tab.type("Street", "Birch")
+    "Near" => tab.type("Near", "Mill Lane")
+    else => tab.click("forty Birch Street near Mill")
+  }
+
+  expect tab.is_visible("4 possible places") and tab.count(css(".settled")) == 0
+}
+
+test "taking back one answer keeps the other, and reopens just the places that it had ruled out" {
+  tab = open_tab("/")
+  tab.click("Aldermoor")
+  tab.click("Birch Street")
+  expect tab.count(css(".settled")) == 1 and tab.count(css(".namesake.resolved")) == 1
+  expect tab.texts(css(".ruled-out small"))
+    == ["The caller said Aldermoor.", "The caller said Aldermoor.", "The caller said Birch Street."]
+
+  tab.click("Take back the town")
+  expect towns_listed(tab) == ["Aldermoor", "Dunmarsh"]
+  expect tab.count(css(".settled")) == 0 and tab.count(css(".namesake.resolved")) == 0
+  expect tab.texts(css(".replies button")) == ["Aldermoor", "Dunmarsh", "Can’t say"]
+}
+
 test "a double click answers one question, and not the next one too" {
   tab = open_tab("/")
   tab.double_click("Aldermoor")

@@ -66,6 +66,27 @@ test "sending to an address that's in two towns has to be confirmed" {
   expect tab.attribute(css(".found"), "transform") == "translate({caller.x} {caller.y})"
 }
 
+test "the warning stays when the caller can't name the town, and Escape sends nobody" {
+  tab = take_first_call()
+  ask(tab, "town")
+  ask(tab, "number")
+
+  // Dunmarsh's 64 Birch Street has no card, since it's a block from Mill Road.
+  tab.click("Send to 64 Birch Street, Aldermoor")
+  expect tab.is_visible("64 Birch Street is in Dunmarsh too")
+  tab.press("escape")
+  expect not tab.is_visible("Keep asking")
+  expect score(tab) == ["0 of 0", "0"] and tab.count(css(".drive")) == 0
+}
+
+test "swapping the streets keeps the caller's answers" {
+  tab = take_first_call()
+  ask(tab, "number")
+  enter(tab, "7", "Ridge", "Tanner")
+  tab.click("Swap the streets")
+  expect tab.value("Street") == "Tanner" and tab.is_visible("No place is left")
+}
+
 test "a guess isn't counted, whether it's right or next door" {
   (number, title) = each((64, "Right door, by luck"), (46, "Wrong door"))
   tab = take_first_call()
