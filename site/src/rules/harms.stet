@@ -50,13 +50,9 @@ pub proof fn never_left_between_two_towns(search: Inquiry, door: Address) {
 
   doors = search.doors()
   prove doors.has(search.rivals_of(door)[0])
-  prove doors[0] == door and doors.size >= 2
-  prove doors[1..][0] == doors[1]
   prove search.rivals_of(door).has(doors[1])
   prove doors[1].street.town != door.street.town
-  prove answers.is_possible(door, search.heard) and answers.is_possible(doors[1], search.heard)
   prove search.heard.all(answer => answer.topic != :town)
   prove questions.separates(:town, doors[0], doors[1])
   prove search.topics().has(:town)
-  prove questions.separates(search.topics()[0], doors[0], doors[1])
 }

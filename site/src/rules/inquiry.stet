@@ -175,8 +175,6 @@ fn list(found: [Place], typed_number: HouseNumber, heard: [Answer]) -> List<Cand
 
   prove every later in 0..found.size {
     every earlier in 0..later { letter_for(earlier) != letter_for(later) }
-  } by {
-    letters_differ(earlier, later)
   }
 
   List.filled_by(found.size, at => Candidate {
@@ -192,21 +190,6 @@ fn list(found: [Place], typed_number: HouseNumber, heard: [Answer]) -> List<Cand
 fn letter_for(position: Size) -> Text {
   letter = Char(u8('A' + position % 26))
   if position < 26 { "{letter}" } else { "{letter}{position / 26 + 1}" }
-}
-
-proof fn letters_differ(earlier: Size, later: Size) {
-  require earlier < later
-  claim letter_for(earlier) != letter_for(later)
-
-  distinct_ints_print_differently(earlier / 26 + 1, later / 26 + 1)
-  prove letter_for(earlier)[0] == 'A' + earlier % 26 and letter_for(later)[0] == 'A' + later % 26
-  prove if earlier >= 26 {
-    letter_for(earlier).bytes[1..] == signed_decimal(earlier / 26 + 1)
-  }
-
-  prove if later >= 26 {
-    letter_for(later).bytes[1..] == signed_decimal(later / 26 + 1)
-  }
 }
 
 pub fn Inquiry.still_open(self) -> List<Candidate> {

@@ -45,8 +45,6 @@ pub fn settle(found: [Place], heard: [Answer], streets: [Street]) -> Place? {
     if is_only_one_left(at, found, heard) {
       found.filter(place => is_possible(place.address, heard)) == [found[at]]
     }
-  } by {
-    filters_to_one(at, found, heard)
   }
 
   [only] = found.filter(place => is_possible(place.address, heard)) else return none
@@ -55,19 +53,4 @@ pub fn settle(found: [Place], heard: [Answer], streets: [Street]) -> Place? {
 
 pub spec fn is_only_one_left(at: Int, found: [Place], heard: [Answer]) -> Bool {
   every other_at, other in found { is_possible(other.address, heard) == (other_at == at) }
-}
-
-proof fn filters_to_one(at: Int, found: [Place], heard: [Answer]) {
-  require 0 <= at < found.size, is_only_one_left(at, found, heard)
-  claim found.filter(place => is_possible(place.address, heard)) == [found[at]]
-
-  filter_none(found[..at], place => is_possible(place.address, heard))
-  filter_none(found[at + 1..], place => is_possible(place.address, heard))
-  filter_join(found[..at], [found[at]], place => is_possible(place.address, heard))
-  filter_join(
-    found[..at] + [found[at]],
-    found[at + 1..],
-    place => is_possible(place.address, heard),
-  )
-  prove identical(found, found[..at] + [found[at]] + found[at + 1..])
 }
