@@ -24,31 +24,56 @@ and the screens are in site/src/views.
 
 ## The rules, and what's proved
 
-**Every place is a real door, near its cross street.** It's proved that, whatever is typed, a
-place's number is within a block of one of the district's streets, and that the block ends at the
-matched cross street, which is a different street of the same town. It's also proved that no door
-where the readings meet is left out. Which names and numbers count as sound-alikes is a judgment
-that's only tested, and so is the district's own data.
+The screens draw an `Inquiry`, which only inquiry.stet can make. The proofs go from what was typed and
+answered to that value. harms.stet says what must never happen to a caller.
 
-**Each departure from what was typed is highlighted.** It's proved that a word is marked exactly when
-it differs from the typed word that it's paired with, apart from capitals. The pairing and the
-drawing are only tested.
+**Every place is a real door, near its cross street.**
+- Proved: a place's number is within a block of one of the district's streets, and the block ends at
+  the matched cross street, which is another street of the same town. If that was given as a
+  landmark, the block ends at the landmark's own corner.
+- Proved: every street of the district that counts as like what was typed is read, and so is every
+  such number, with the typed number first. Each door where those readings meet has just one card,
+  with its own letter, and the least doubtful come first. A number in plain digits is read as itself.
+- Only tested: which names and numbers count as alike and how doubtful they are, telling a street's
+  name from its ending, numbers in words, and the district's data. Of that data, it's proved only
+  that no town has two streets with the same name and ending.
+
+**Each departure from what was typed is highlighted.**
+- Proved: a card's words pair the typed number's value, and all that was typed for each street apart
+  from its spacing, with that card's own number, street and cross street. A word is marked exactly
+  when the two differ, apart from capitals. The lighter mark is only given to an ending that was
+  left out, or typed in its short form or with a full stop.
+- Only tested: that tidying the spaces drops nothing else, the list of short forms, and the drawing.
 
 **Identical addresses in different towns are shown separately, and never chosen between silently.**
-It's proved that every place has its own entry, that only a caller's answer sets one aside, and that
-every identical address in another town is found. It's proved that a call is settled only when the
-answers leave one place and rule out each of those other addresses. That the cards, the map and the
-warning before a dispatch show all this is only tested.
+- Proved: each card carries every identical address in the district. A place is set aside exactly
+  when an answer that was given rules it out, and its card holds such an answer. An answer rules out
+  just the doors that disagree with it, and "can't say" rules out none.
+- Proved: a call is settled exactly when the answers leave one place, and rule out its address in
+  every other town. So a truthful caller's call is never settled at their address in the wrong town,
+  nor at any other door if their own is on a card. If their door is on no card, a lone place with
+  another address can be settled, which is why it's read back to them.
+- Proved, of every handler: a practice call's ambulance isn't sent to an address that's still
+  possible in another town without a yes to a dialog. That rests on Stet's experimental model of pages.
+- Only tested: which of a town's landmarks is nearest to a door, what the dialog says, that the
+  screens pass on the current fields and answers, and that the cards and the map show all this.
 
-**The question is a useful one.** It's proved that the suggested question hasn't been asked, and
-separates the two leading doors whenever a new question can.
+**The question is a useful one.**
+- Proved: the questions on offer are just those that haven't been asked and on which the remaining
+  doors differ, and the first separates the two leading doors whenever any of them can. Until a
+  caller can't say, there always is one while two places are open, or one and its namesake. The
+  replies on offer are just those that the remaining doors would give.
+- Only tested: which of several such questions comes first, and its wording.
 
-**Practice is fair.** It's proved that a caller's answer never rules out their own door, and that
-only the right door, once settled, is judged confirmed. Each call is checked, as it's made up, to
-lead to the caller's door. That the suggested questions then settle it is tested on 150 calls.
+**Practice is fair.**
+- Proved: a caller answers what was asked, and never rules out their own door. Only the right door,
+  once settled, is judged confirmed, and only a confirmed call adds to the credit or the streak.
+- Checked on every call, as it's made up: its line leads to the caller's door. It's proved that no
+  call skips that check.
+- Only tested: that a call is always found, and that the questions then settle it, in any order.
 
-The proofs are about calls that return. The routes, the drive times and the saved record are only
-tested. Nobody has listened to Listen, since the test browser has no voices.
+The proofs are about calls that return. The directory, the routes, the drive times and saving the
+record are only tested. Nobody has listened to Listen, since the test browser has no voices.
 
 ## Where the brief was silent
 
@@ -56,7 +81,8 @@ tested. Nobody has listened to Listen, since the test browser has no voices.
 - A cross street alone never settles a town, since it may have been misheard too. If the address is
   in another town, its card says so, and the caller has to rule that town out.
 - "40" is no departure from "forty". A word that was only filled in, such as "Street" for "St" or
-  for nothing, is underlined in yellow, and any other change has a full highlight.
+  for nothing, is underlined in yellow, and any other change has a full highlight. That includes an
+  ending with anything more in it than a full stop, such as "21st".
 - House numbers run from 1 to 999, with no letters. Odd and even sides aren't told apart.
 - In the finder, changing a field clears the answers, since it may be a new caller. In a practice
   call it keeps them.
