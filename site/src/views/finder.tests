@@ -55,6 +55,24 @@ test "a lone place still needs its town if the address is in two" {
   )
 }
 
+test "naming the town of an address that has no card doesn't settle the call at another door" {
+  tab = open_tab("/")
+  enter(tab, "30", "Church Street", "Fell")
+  twin = "Same address in Corrowick, though the rest of the call doesn’t fit it."
+  expect tab.is_visible(twin)
+
+  // Only 13 Church Street has a card in Corrowick, but nobody has said that the 30 was misheard.
+  tab.click("Corrowick")
+  expect next_step(tab) == "“Say the number a digit at a time. Is it one-three or three-oh?”"
+  expect tab.is_visible("One place fits, but 30 Church Street, Corrowick isn’t ruled out.")
+  expect tab.is_visible(twin) and tab.count(css(".pin.twin")) == 1
+
+  tab.click("30")
+  expect tab.is_visible(
+    "30 Church Street, Corrowick fits the answers. Ask for the street and cross street again."
+  )
+}
+
 test "one caller's town is never used for the next" {
   tab = open_tab("/")
   tab.click("Dunmarsh")
