@@ -26,6 +26,12 @@ pub proof fn never_settled_at_the_wrong_door(search: Inquiry, caller: Address) {
   claim every candidate in search.candidates {
     if candidate.namesakes.has(caller) { search.settled != some(candidate.place) }
   }
+
+  // Once a card has named their door as the same address elsewhere, the call isn't settled at any
+  // other, even after that card has been set aside.
+  claim every candidate in search.candidates {
+    if candidate.namesakes.has(caller) and search.settled is some(place) { place.address == caller }
+  }
 }
 
 // So long as the caller has been able to answer, there's a question on the screen that tells the
