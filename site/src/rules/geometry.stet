@@ -8,13 +8,14 @@ pub fn point_near(x: F64, y: F64) -> Point {
 }
 
 pub fn Point.distance_to(self, other: Point) -> F64 {
-  (across, down) = (F64(other.x - @x), F64(other.y - @y))
+  (across, down) = (F64(other.x) - F64(@x), F64(other.y) - F64(@y))
   (across * across + down * down).sqrt()
 }
 
 // The spot that's `share` of the way to `other`, where 0 is here and 1 is there.
 pub fn Point.toward(self, other: Point, share: F64) -> Point {
-  point_near(F64(@x) + F64(other.x - @x) * share, F64(@y) + F64(other.y - @y) * share)
+  (x, y) = (F64(@x), F64(@y))
+  point_near(x + (F64(other.x) - x) * share, y + (F64(other.y) - y) * share)
 }
 
 expect Point { x: 1, y: 1 }.distance_to(Point { x: 4, y: 5 }) == 5.0

@@ -56,9 +56,29 @@ pub proof fn never_left_between_two_towns(search: Inquiry, door: Address) {
 
   doors = search.doors()
   prove doors.has(search.rivals_of(door)[0])
+
+  // An answer on the town or a landmark would have ruled out the door or its rival. Any other
+  // treats namesakes alike, so no card that's been set aside has a rival left.
+  twin = search.rivals_of(door)[0]
+  prove twin.street.town != door.street.town
+  prove search.heard.all(answer => not answer.rules_out(door))
+  prove search.heard.all(answer => not answer.rules_out(twin))
+  prove search.heard.all(answer => answer.topic != :town)
+  prove search.heard.all(answer => answer.topic != :landmark)
+  prove every candidate in search.candidates {
+    every other in candidate.namesakes {
+      every answer in search.heard {
+        answer.rules_out(other) == answer.rules_out(candidate.place.address)
+      }
+    }
+  }
+
+  prove every candidate in search.candidates {
+    candidate.ruled_out_by is none or search.rivals_of(candidate.place.address).is_empty()
+  }
+
   prove search.rivals_of(door).has(doors[1])
   prove doors[1].street.town != door.street.town
-  prove search.heard.all(answer => answer.topic != :town)
   prove questions.separates(:town, doors[0], doors[1])
   prove search.topics().has(:town)
 }

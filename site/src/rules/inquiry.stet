@@ -71,6 +71,20 @@ pub type Inquiry {
       }
     }
   }
+  // Nor does it choose over any other card's namesake, even if that card has been set aside.
+  claim if @settled is some(place) {
+    every candidate in @candidates {
+      every other in candidate.namesakes {
+        other == place.address or @heard.any(answer => answer.rules_out(other))
+      }
+    }
+  }
+
+spec fn outlasts_namesakes(door: Address, candidates: [Candidate], heard: [Answer]) -> Bool {
+  every candidate in candidates {
+    every other in candidate.namesakes { other == door or not answers.is_possible(other, heard) }
+  }
+}
 
 spec fn is_likeliest_first(candidates: [Candidate]) -> Bool {
   every later in 0..candidates.size {
@@ -127,13 +141,13 @@ pub fn inquire(typed: Typed, heard: [Answer]) -> Inquiry {
       and candidate.place.cross.pairs_up(readings.single_spaced(typed.cross))
   }
 
-  // It doesn't hold back once one place is left, and its namesakes are ruled out.
+  // It doesn't hold back once one place is left, and every namesake is ruled out.
   claim every at, candidate in result.candidates {
     is_last = every other_at, other in result.candidates {
       (other.ruled_out_by is none) == (other_at == at)
     }
 
-    if is_last and candidate.namesakes.all(other => not answers.is_possible(other, heard)) {
+    if is_last and outlasts_namesakes(candidate.place.address, result.candidates, heard) {
       result.settled == some(candidate.place)
     }
   }
@@ -154,8 +168,14 @@ pub fn inquire(typed: Typed, heard: [Answer]) -> Inquiry {
   }
 
   prove every at in 0..candidates.size {
+    if outlasts_namesakes(found[at].address, candidates, heard) {
+      verdict.has_no_rival(found[at].address, found, heard, district.streets)
+    }
+  }
+
+  prove every at in 0..candidates.size {
     if verdict.is_only_one_left(at, found, heard)
-        and candidates[at].namesakes.all(other => not answers.is_possible(other, heard)) {
+        and outlasts_namesakes(found[at].address, candidates, heard) {
       settled == some(found[at])
     }
   }
@@ -221,22 +241,23 @@ pub fn Inquiry.letter_of(self, address: Address) -> Text? {
   @candidates.first_where(candidate => candidate.place.address == address)?.letter
 }
 
-// The doors that a question has to tell apart: the open places, and then their rivals.
+// The doors that a question has to tell apart: the open places, and then every card's rivals.
 pub fn Inquiry.doors(self) -> List<Address> {
   spec open = @still_open().map(candidate => candidate.place.address)
   claim open.is_prefix_of(result)
-  claim every door in open {
-    every rival in @rivals_of(door) { result.has(rival) }
+  claim every candidate in @candidates {
+    every rival in @rivals_of(candidate.place.address) { result.has(rival) }
   }
 
   claim every rival in result[open.size..] {
-    any door in open { @rivals_of(door).has(rival) }
+    not open.has(rival)
+      and any candidate in @candidates { @rivals_of(candidate.place.address).has(rival) }
   }
 
   var doors = @still_open().map(candidate => candidate.place.address)
-  rivals = doors.flat_map(door => @rivals_of(door))
-  prove every door in open {
-    every rival in @rivals_of(door) { rivals.has(rival) }
+  rivals = @candidates.flat_map(candidate => @rivals_of(candidate.place.address))
+  prove every candidate in @candidates {
+    every rival in @rivals_of(candidate.place.address) { rivals.has(rival) }
   }
 
   for at, rival in rivals {

@@ -65,6 +65,27 @@ test "true answers lead to the caller's own door, whichever candidate that is" (
   }
 }
 
+test "true answers never settle a caller elsewhere, once a card has named their door" (
+  number: u8,
+  picks: [u8; 4],
+) {
+  (street, cross) =
+    each(("Church", "Fell"), ("Birch", "Berry"), ("Bell", "Vine"), ("Ferry", "Park"))
+  typed = Typed { number: "{number % 70 + 1}", street, cross }
+  for door in inquire(typed, []).unlisted_doors() {
+    var heard = List<Answer>()
+    for choice in picks {
+      topics = inquire(typed, heard).topics()
+      if topics.is_empty() { break }
+      topic = topics[choice % topics.size]
+      heard.push(Answer { topic, fact: fact_about(door, topic) })
+      expect inquire(typed, heard).settled is none
+    }
+
+    expect inquire(typed, heard).doors() == [door]
+  }
+}
+
 test "no typing breaks the search" (typed: Typed, heard: List<Answer>) {
   _ = inquire(typed, heard).topics()
 }

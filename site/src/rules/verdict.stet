@@ -29,14 +29,22 @@ pub fn settle(found: [Place], heard: [Answer], streets: [Street]) -> Place? {
     }
   }
 
+  // Setting a place aside doesn't set its namesakes aside. They have to be ruled out too.
+  claim if result is some(place) {
+    every listed in found {
+      every other in places.namesakes(listed.address, streets) {
+        other == place.address or heard.any(answer => answer.rules_out(other))
+      }
+    }
+  }
+
   // It doesn't hold back once there's no doubt left.
   claim if found.filter(place => is_possible(place.address, heard)) is [only] {
-    if rival_doors(only.address, heard, streets).is_empty() { result == some(only) }
+    if has_no_rival(only.address, found, heard, streets) { result == some(only) }
   }
 
   claim every at, place in found {
-    if is_only_one_left(at, found, heard)
-        and places.namesakes(place.address, streets).all(other => not is_possible(other, heard)) {
+    if is_only_one_left(at, found, heard) and has_no_rival(place.address, found, heard, streets) {
       result == some(place)
     }
   }
@@ -48,7 +56,24 @@ pub fn settle(found: [Place], heard: [Answer], streets: [Street]) -> Place? {
   }
 
   [only] = found.filter(place => is_possible(place.address, heard)) else return none
-  if rival_doors(only.address, heard, streets).is_empty() { only } else { none }
+  is_alone = found.all(place => {
+    rival_doors(place.address, heard, streets).all(rival => rival == only.address)
+  })
+
+  if is_alone { only } else { none }
+}
+
+pub spec fn has_no_rival(
+  door: Address,
+  found: [Place],
+  heard: [Answer],
+  streets: [Street],
+) -> Bool {
+  every place in found {
+    every other in places.namesakes(place.address, streets) {
+      other == door or not is_possible(other, heard)
+    }
+  }
 }
 
 pub spec fn is_only_one_left(at: Int, found: [Place], heard: [Answer]) -> Bool {

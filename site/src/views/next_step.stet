@@ -1,5 +1,6 @@
 // What to do next: ask a question, read back the one place that's left, or start again.
 import icons { Icon }
+import ../rules/addresses { Address }
 import ../rules/answers { Topic }
 import ../rules/inquiry { Inquiry, inquire }
 import ../rules/numbers
@@ -69,9 +70,15 @@ view Question(search: Inquiry, ask: view(Topic)) {
   </header>
   <p class="say">"“{questions.prompt(topic, search.doors())}”"</p>
   if search.still_open() is [only] {
-    <p class="muted">"One place fits, but {only.place.address.label()} is in another town too."</p>
+    <p class="muted">"One place fits, but {lingering_doubt(only.place.address, search)}."</p>
   }
   ask(topic)
+}
+
+// Why the last open place isn't settled yet.
+fn lingering_doubt(door: Address, search: Inquiry) -> Text {
+  if not search.rivals_of(door).is_empty() { return "{door.label()} is in another town too" }
+  "{questions.either(search.unlisted_doors().map(other => other.full_label()))} isn’t ruled out"
 }
 
 view ReadBack(place: Place) {

@@ -67,3 +67,4 @@ mark.filled-in {
 .ruled-out li { display: flex; flex-wrap: wrap; align-items: center; gap: 0 0.6rem; margin: 0 }
 .ruled-out .letter { width: 1.4rem; height: 1.4rem; background: var(--accent); color: var(--foreground); font-size: 0.75rem }
 .ruled-out small { margin-inline-start: auto }
+.ruled-out .namesake { flex-basis: 100%; margin: 0.3rem 0 0 }

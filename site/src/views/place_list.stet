@@ -33,7 +33,8 @@ pub view PlaceList(search: Inquiry, controls: view(Address)) {
   </section>
 }
 
-// A place that an answer sets aside stays in view, with the answer that did it.
+// A place that an answer sets aside stays in view, with the answer that did it. So does its
+// namesake, if that's still possible and has no card of its own.
 view RuledOut(search: Inquiry) {
   <ul class="ruled-out" aria-label="Ruled out">
     for candidate in search.candidates {
@@ -42,6 +43,9 @@ view RuledOut(search: Inquiry) {
         <span class="letter">{candidate.letter}</span>
         <s>{candidate.place.address.full_label()}</s>
         <small>"The caller said {answer.fact?.label() else "otherwise"}."</small>
+        for other in candidate.namesakes if search.unlisted_doors().has(other) key other.town() {
+          <Namesake search={search} other={other}/>
+        }
       </li>
     }
   </ul>
