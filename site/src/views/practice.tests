@@ -95,6 +95,22 @@ test "a guess isn't counted, whether it's right or next door" {
   expect tab.is_visible(title) and score(tab) == ["0 of 1", "0"]
 }
 
+test "a guess isn't counted when it's typed into the fields either" {
+  tab = open_tab("/")
+  tab.store(:local, "record", `{"calls": 59, "confirmed": 0, "streak": 0}`)
+  tab.reload()
+  tab.click("Practice calls")
+  expect tab.texts(css(".caller b")) == ["thirty-eight", "Bell Street", "Dark"]
+  enter(tab, "thirty-eight", "Bell Street", "Dark")
+  expect towns_listed(tab) == ["Aldermoor", "Corrowick"]
+
+  // Copying the second card makes the first one go away, though nothing has been asked.
+  enter(tab, "38", "Fell Street", "Clark Road")
+  expect tab.count(css(".settled")) == 1
+  tab.click("Send to 38 Fell Street, Corrowick")
+  expect score(tab) == ["0 of 60", "0"] and tab.is_visible("Right door, by luck")
+}
+
 test "a correction or a look at another screen keeps the answers, and the next call doesn't" {
   tab = take_first_call()
   ask(tab, "street")
