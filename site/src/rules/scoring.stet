@@ -1,7 +1,8 @@
 // Judges a dispatch, and keeps the trainee's record.
 import json { Json }
 import ./addresses { Address }
-import ./places { Place }
+import ./inquiry { Inquiry, inquire }
+import ./practice_calls { Call }
 
 pub table Outcome | title: Str {
   confirmed       | "Right door"
@@ -10,17 +11,25 @@ pub table Outcome | title: Str {
   wrong_town      | "Wrong town"
 }
 
-// `settled` is the place that the trainee's questions had come down to, if they had.
-pub fn judge(sent: Address, caller: Address, settled: Place?) -> Outcome {
+// `findings` are what the trainee had on her screen.
+pub fn judge(sent: Address, call: Call, findings: Inquiry) -> Outcome {
   // A guess never earns full credit, and the wrong door never earns any.
   claim (result == :confirmed)
-    == (sent == caller and settled is some(place) and place.address == sent)
-  claim (result is :wrong_door | :wrong_town) == (sent != caller)
-  claim (result == :wrong_town) == (sent.street.town != caller.street.town)
+    == (sent == call.door and findings.settled is some(place) and place.address == sent)
+  claim (result is :wrong_door | :wrong_town) == (sent != call.door)
+  claim (result == :wrong_town) == (sent.street.town != call.door.street.town)
 
-  if sent.town() != caller.town() { return :wrong_town }
-  if sent != caller { return :wrong_door }
-  if settled?.address == sent { :confirmed } else { :lucky }
+  // Whatever was typed, credit means that the caller ruled out every other door that the line fits.
+  claim if result == :confirmed {
+    every candidate in inquire(call.line, findings.heard).candidates {
+      door = candidate.place.address
+      door == sent or findings.heard.any(answer => answer.rules_out(door))
+    }
+  }
+
+  if sent.town() != call.door.town() { return :wrong_town }
+  if sent != call.door { return :wrong_door }
+  if findings.settled?.address == sent { :confirmed } else { :lucky }
 }
 
 // The streak counts the confirmed calls since the last one that wasn't.

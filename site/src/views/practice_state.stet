@@ -54,7 +54,7 @@ pub action send(door: Address) {
 
 fn send_crew(door: Address, findings: Inquiry) {
   if @dispatch is not none { return }
-  outcome = scoring.judge(door, @call.door, findings.settled)
+  outcome = scoring.judge(door, @call, findings)
   @dispatch = Dispatch { door, outcome }
   @saved.change(it => it = it.after(outcome))
 }
