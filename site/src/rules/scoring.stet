@@ -15,7 +15,9 @@ pub table Outcome | title: Str {
 pub fn judge(sent: Address, call: Call, findings: Inquiry) -> Outcome {
   // A guess never earns full credit, and the wrong door never earns any.
   claim (result == :confirmed)
-    == (sent == call.door and findings.settled is some(place) and place.address == sent)
+    == (sent == call.door
+      and findings.settled?.address == sent
+      and inquire(call.line, findings.heard).settled?.address == sent)
   claim (result is :wrong_door | :wrong_town) == (sent != call.door)
   claim (result == :wrong_town) == (sent.street.town != call.door.street.town)
 
@@ -29,7 +31,11 @@ pub fn judge(sent: Address, call: Call, findings: Inquiry) -> Outcome {
 
   if sent.town() != call.door.town() { return :wrong_town }
   if sent != call.door { return :wrong_door }
-  if findings.settled?.address == sent { :confirmed } else { :lucky }
+  if findings.settled?.address != sent { return :lucky }
+
+  // Typing something else can make a door go away too, so the answers have to settle the line
+  // itself.
+  if inquire(call.line, findings.heard).settled?.address == sent { :confirmed } else { :lucky }
 }
 
 // The streak counts the confirmed calls since the last one that wasn't.

@@ -32,8 +32,7 @@ fn account(dispatch: Dispatch, caller: Address) -> Text {
   drive = routes.from_station(dispatch.door).minutes().with_noun("minute", "minutes")
   match dispatch.outcome {
     :confirmed => "The crew arrived in {drive}. You ruled out every other place first."
-    :lucky =>
-      "The crew arrived in {drive}, but another door was still possible. Ask until one is left."
+    :lucky => "The crew arrived in {drive}, but the call still fitted another door. Type it as it sounds, and ask until one is left."
     :wrong_door | :wrong_town => {
       detour = routes.between(dispatch.door, caller).minutes().with_noun("minute", "minutes")
       "The crew took {drive} to reach {dispatch.door.full_label()}, and needed another {detour} to find the caller."

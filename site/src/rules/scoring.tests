@@ -1,0 +1,26 @@
+import ./answers { Answer }
+
+test "asking until one place is left earns credit, even if the answers are typed in as corrections" (
+  number: Int,
+  picks: [u8; 4],
+  makes_corrections: Bool,
+) {
+  call = practice_calls.numbered(number)
+  var typed = copy call.line, heard = List<Answer>()
+  for choice in picks {
+    expect judge(call.door, call, inquire(typed, heard))
+      == if inquire(typed, heard).settled is none { :lucky } else { :confirmed }
+
+    topics = inquire(typed, heard).topics()
+    if topics.is_empty() { break }
+    answer = call.answer(topics[choice % topics.size])
+    if makes_corrections and answer.fact is some(fact) {
+      if fact is :number(_) { typed.number = fact.label() }
+      if fact is :street(_, _) { typed.street = fact.label() }
+    }
+
+    heard.push(answer)
+  }
+
+  expect judge(call.door, call, inquire(typed, heard)) == :confirmed
+}
