@@ -28,6 +28,8 @@ test "what isn't a house number is refused, and not guessed at" {
     "oh",
     "ten hundred",
     "forty forty",
+    "four and five",
+    "five and twenty",
     "one hundred one fourteen",
     "hundred hundred",
     "99999999999999999999999",
