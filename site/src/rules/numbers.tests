@@ -45,6 +45,15 @@ test "every number reads back from its words, and from its digits said singly" {
   }
 }
 
+test "“and” joins hundreds to the rest, and never runs two numbers together" {
+  for first in 1..=999 {
+    for second in 1..=99 {
+      joined: HouseNumber? = if first % 100 == 0 { first + second } else { none }
+      expect parse("{in_words(first)} and {in_words(second)}") == joined
+    }
+  }
+}
+
 test "no typing breaks the reader" (typed: Text) { _ = parse(typed) }
 
 expect in_words(142) == "one hundred and forty-two" and digit_by_digit(40) == "four-oh"
