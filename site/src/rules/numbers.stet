@@ -17,10 +17,13 @@ pub fn parse(typed: Str) -> HouseNumber? {
   if text.starts_with("-") { return none }
 
   spaced = text.replace("-", " ").replace("fourty", "forty").replace("zero", "oh")
-  words = spaced.words().list().filter(word => word != "and")
+  words = spaced.words().list()
   at = words.find("hundred") else return HouseNumber.of(try read_groups(words))
   hundreds = if at == 0 or words[..at] == ["a"] { 1 } else { try read_groups(words[..at]) }
-  rest = if at + 1 == words.size { 0 } else { try read_groups(words[at + 1..]) }
+
+  // Anywhere else, "and" stands between two numbers, which mustn't be run together.
+  after = words[at + 1..].strip_prefix(["and"]) else words[at + 1..]
+  rest = if after.is_empty() { 0 } else { try read_groups(after) }
   if rest > 99 { return none }
   HouseNumber.of(hundreds * 100 + rest)
 }
