@@ -29,6 +29,8 @@ expect alikes("Mill") == "Mill Gill Hill"
 expect alikes("Elm") == "Elm Helm"
 expect alikes("Maple") == "Cable"
 expect alikes("Merry") == "Berry Cherry Ferry"
+expect alikes(each("Bury", "Bery", "Mary")) == "Berry Cherry Ferry"
+expect alikes("Very") == "Cherry Ferry Berry"
 expect alikes("Wellington") == "" and alikes("") == "" and alikes("???") == ""
 
 test "each name can be taken for every other in its family" {
