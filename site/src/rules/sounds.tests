@@ -53,6 +53,28 @@ test "each name can be taken for every other in its family" {
   }
 }
 
+// Each pair is two ways to spell one sound. "$" is the end of the name.
+const respellings: List<(Text, Text)> = [
+  ("ll", "l"), ("nn", "n"), ("rr", "r"), ("y$", "ie$"), ("y$", "ey$"), ("y$", "ee$"), ("y$", "i$"),
+  ("ea", "ee"), ("ee", "ie"), ("ir", "ur"), ("ur", "er"), ("erc", "irc"), ("ch$", "tch$"),
+  ("k$", "c$"), ("ca", "ka"), ("cl", "kl"), ("dge", "j"), ("ine", "yne"), ("ime", "yme"),
+  ("or$", "er$"), ("er$", "a$"), ("ble", "bel"), ("fe", "phe"), ("we", "whe"),
+]
+
+test "a name sounds the same when one or two of its sounds are spelled another way" {
+  // The "y" of "Quay" is no sound of its own.
+  for name in Name.all.filter(it => it != :quay) {
+    for first in respellings {
+      for second in respellings {
+        once = "{name.label.lower_ascii()}$".replace(first.0, first.1)
+        twice = if second.0 == first.0 { once } else { once.replace(second.0, second.1) }
+        typed = twice.replace("$", "")
+        expect sounds_of(typed) == sounds_of(name.label)
+      }
+    }
+  }
+}
+
 test "names that sound alike have different hints" {
   for name in Name.all {
     for other in Name.all.filter(it => it != name and confusion(it.label, name.label) is not none) {
