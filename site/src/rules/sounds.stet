@@ -53,8 +53,13 @@ data Rule { spelling: Text, sounds: List<Sound> }
 
 fn rule(spelling: Str, sounds: [Sound]) -> Rule { Rule { spelling, sounds } }
 
+// "Bury", "very" and "Mary" rhyme with "Berry", and don't have the vowels of "Perch" and "Park".
+const rhymes_with_berry: List<Rule> = ["ar", "er", "err", "ur"].flat_map(start => {
+  ["y", "i", "ie", "ey", "ee"].map(end => rule("{start}{end}$", [:dress, :r, :fleece]))
+})
+
 // The first rule that fits wins. "^" is the start of the name and "$" is its end.
-const rules: List<Rule> = [
+const rules: List<Rule> = rhymes_with_berry + [
   rule("^quay", [:k, :fleece]), rule("^kn", [:n]), rule("^wr", [:r]), rule("^y", [:y]),
   rule("able$", [:face, :b, :l]), rule("aple$", [:face, :p, :l]), rule("abel$", [:face, :b, :l]),
   rule("ey$", [:fleece]), rule("y$", [:fleece]), rule("ie$", [:fleece]), rule("ow$", [:goat]),
