@@ -29,6 +29,17 @@ test "another question can be asked, and the suggestion comes back after it" {
   expect next_step(tab) == "“Which town are you in: Aldermoor, Dunmarsh or Brackwell?”"
 }
 
+test "the question picked for one caller doesn't replace the suggestion for the next" {
+  tab = open_tab("/")
+  tab.type("House number", "46")
+  tab.click("Ask about the number")
+  tab.click("forty Birch Street near Mill")
+
+  // The two leading places are both 40 Birch Street, so the number wouldn't separate them.
+  expect towns_listed(tab)[..2] == ["Aldermoor", "Dunmarsh"]
+  expect next_step(tab) == "“Which town are you in: Aldermoor, Dunmarsh, Brackwell or Corrowick?”"
+}
+
 test "a caller who can't name the town is asked for a landmark, and nothing is guessed" {
   tab = open_tab("/")
   tab.click("Ask about the street")
