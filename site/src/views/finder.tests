@@ -40,6 +40,18 @@ test "the question picked for one caller doesn't replace the suggestion for the 
   expect next_step(tab) == "“Which town are you in: Aldermoor, Dunmarsh, Brackwell or Corrowick?”"
 }
 
+test "a new call starts on its own suggestion, whatever was picked before" {
+  tab = open_tab("/")
+  (before, after) = (examples[each(0..examples.size)], examples[each(0..examples.size)])
+  enter(tab, before.number, before.street, "{before.cross}.")
+  offered = inquire(before, []).topics()
+  tab.click("Ask about the {offered[each(1..offered.size)].name}")
+  tab.click("{after.number} {after.street} near {after.cross}")
+
+  search = inquire(after, [])
+  expect next_step(tab) == "“{questions.prompt(search.topics()[0], search.doors())}”"
+}
+
 test "a caller who can't name the town is asked for a landmark, and nothing is guessed" {
   tab = open_tab("/")
   tab.click("Ask about the street")
