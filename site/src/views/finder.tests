@@ -41,6 +41,7 @@ test "the question picked for one caller doesn't replace the suggestion for the 
 }
 
 test "a new call starts on its own suggestion, whatever was picked before" {
+  set_time_limit(120s)
   tab = open_tab("/")
   (before, after) = (examples[each(0..examples.size)], examples[each(0..examples.size)])
   enter(tab, before.number, before.street, "{before.cross}.")

@@ -39,7 +39,8 @@ pub view NextStep(search: Inquiry, ask: view(Topic), on.swap) {
         "No question is left that tells these doors apart, and the finder won’t guess."
       </p>
     } else {
-      <Question search={search} key={search.topics()}>
+      // A question that the trainee picked only stands until the words or the answers change.
+      <Question search={search} key={(search.typed, search.heard)}>
         view ask(topic) { ask(topic) }
       </Question>
     }
