@@ -55,7 +55,6 @@ pub proof fn never_left_between_two_towns(search: Inquiry, door: Address) {
     and search.rivals_of(door).any(rival => questions.separates(topic, door, rival))
 
   doors = search.doors()
-  prove doors.has(search.rivals_of(door)[0])
 
   // An answer on the town or a landmark would have ruled out the door or its rival. Any other
   // treats namesakes alike, so no card that's been set aside has a rival left.
@@ -64,7 +63,6 @@ pub proof fn never_left_between_two_towns(search: Inquiry, door: Address) {
   prove search.heard.all(answer => not answer.rules_out(door))
   prove search.heard.all(answer => not answer.rules_out(twin))
   prove search.heard.all(answer => answer.topic != :town)
-  prove search.heard.all(answer => answer.topic != :landmark)
   prove every candidate in search.candidates {
     every other in candidate.namesakes {
       every answer in search.heard {
@@ -78,7 +76,5 @@ pub proof fn never_left_between_two_towns(search: Inquiry, door: Address) {
   }
 
   prove search.rivals_of(door).has(doors[1])
-  prove doors[1].street.town != door.street.town
-  prove questions.separates(:town, doors[0], doors[1])
   prove search.topics().has(:town)
 }
