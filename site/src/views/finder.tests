@@ -173,3 +173,15 @@ test "every example has a question to ask" {
     expect tab.is_visible("Ask the caller")
   }
 }
+
+test "a real address isn't lost because its cross street is a few corners away" {
+  tab = open_tab("/")
+  enter(tab, "64", "Fell Street", "Ridge Road")
+  expect towns_listed(tab) == ["Dunmarsh"] and tab.count(css(".settled")) == 0
+  expect next_step(tab) == "“Which town are you in: Dunmarsh or Corrowick?”"
+  expect tab.is_visible("One place fits, but 64 Fell Street, Corrowick isn’t ruled out.")
+
+  tab.click("Dunmarsh")
+  expect next_step(tab)
+    == "“That’s four-six Helm Avenue, in Dunmarsh, near Bridge Road. Is that right?”"
+}
