@@ -1,7 +1,9 @@
 // What must never happen to a caller, stated without looking at how the finder works.
 import ./addresses { Address }
 import ./answers { Answer, Topic, fact_about }
+import ./district
 import ./inquiry { Inquiry }
+import ./numbers
 import ./questions
 
 spec fn is_truthful(heard: [Answer], caller: Address) -> Bool {
@@ -32,6 +34,19 @@ pub proof fn never_settled_at_the_wrong_door(search: Inquiry, caller: Address) {
   claim every candidate in search.candidates {
     if candidate.namesakes.has(caller) and search.settled is some(place) { place.address == caller }
   }
+}
+
+// If their own number and street were typed, it doesn't matter what cross street they gave.
+pub proof fn never_loses_the_address_that_was_given(search: Inquiry, caller: Address) {
+  require is_truthful(search.heard, caller)
+  require district.streets.has(caller.street)
+  require caller.street.address(caller.number) == some(caller)
+  require numbers.parse(search.typed.number) == some(caller.number)
+  require search.typed.street == caller.street.label()
+    or search.typed.street == caller.street.name.label
+    or caller.street.nickname == some(search.typed.street)
+
+  claim if search.settled is some(place) { place.address == caller }
 }
 
 // So long as the caller has been able to answer, there's a question on the screen that tells the

@@ -1,3 +1,4 @@
+import ./addresses { Street }
 import ./answers { Fact, fact_about }
 import ./towns { Town }
 
@@ -88,4 +89,52 @@ test "true answers never settle a caller elsewhere, once a card has named their 
 
 test "no typing breaks the search" (typed: Typed, heard: List<Answer>) {
   _ = inquire(typed, heard).topics()
+}
+
+// The ways to write a street that leave no doubt which one is meant.
+fn ways_to_write(street: Street) -> List<Text> {
+  (name, kind) = (street.name.label, street.kind)
+  nickname = street.nickname else name
+  [
+    street.label(),
+    name,
+    "THE {name}  {kind.short}.",
+    "{name}-{kind.label}".lower_ascii(),
+    "{name}{kind.short}",
+    "{name[..2]} {name[2..]}, {kind.label[..2]}",
+    nickname,
+    nickname.replace("the ", ""),
+    nickname.replace(" ", ""),
+  ]
+}
+
+test "a caller whose own address was typed stays in play, whatever corner they name" (
+  street_pick: u8,
+  door_pick: u8,
+  way_pick: u8,
+  picks: [u8; 4],
+) {
+  street = district.streets[street_pick % district.streets.size]
+  block = street.blocks[door_pick % street.blocks.size]
+  door = street.address(block.low + door_pick % (block.high - block.low + 1))
+    else panic("it's on the block")
+  ways = ways_to_write(street)
+  for cross in district.streets.filter(other => other.town == street.town) {
+    typed = Typed {
+      number: "{door.number}",
+      street: ways[way_pick % ways.size],
+      cross: cross.label(),
+    }
+
+    var search = inquire(typed, [])
+    for choice in picks {
+      topics = search.topics()
+      if topics.is_empty() { break }
+      topic = topics[choice % topics.size]
+      search = inquire(typed, search.heard + [Answer { topic, fact: fact_about(door, topic) }])
+    }
+
+    expect search.doors().has(door)
+    expect search.settled?.address == search.letter_of(door).map(_ => door)
+  }
 }
