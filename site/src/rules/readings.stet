@@ -4,6 +4,7 @@ import ./addresses { Street }
 import ./geometry { Point }
 import ./names { Kind }
 import ./sounds
+import ./spellings
 import ./towns { Landmark }
 import ./wording { Word }
 
@@ -90,6 +91,7 @@ pub fn of_street(typed: Str, streets: [Street]) -> List<StreetReading> {
   }
 
   heard = split(typed)
+  usual = respelling(heard, streets)
   var found = List<StreetReading>()
   for at, street in streets {
     invariant every reading in found { streets[..at].has(reading.street) }
@@ -97,7 +99,8 @@ pub fn of_street(typed: Str, streets: [Street]) -> List<StreetReading> {
       found.all_distinct(reading => reading.street.identity())
     }
 
-    if likeliest(heard, street) is some(reading) { found.push(reading) }
+    reading = likeliest(heard, street) else respelled(heard, usual, street) else continue
+    found.push(reading)
   }
 
   found.sorted_by(reading => reading.doubt)
@@ -116,6 +119,22 @@ fn likeliest(heard: Heard, street: Street) -> StreetReading? {
 
   ways = [by_name(heard, street), by_nickname(heard, street)].filter_map(way => way)
   ways.min_by(reading => reading.doubt)
+}
+
+// "fell-street" and "Elm Av" spell a street, but can't be sounded as they stand. They find all that
+// their usual spelling does.
+fn respelling(heard: Heard, streets: [Street]) -> Heard? {
+  usual = split(try streets.filter_map(street => spellings.usual(heard.whole, street)).first())
+  if bare(usual.name) == bare(heard.name) { none } else { usual }
+}
+
+fn respelled(heard: Heard, usual: Heard?, street: Street) -> StreetReading? {
+  claim if result is some(reading) {
+    identical(reading.street, street) and reading.pairs_up(heard.whole)
+  }
+
+  reading = try likeliest(try usual, street)
+  renamed(heard, street, reading.basis, reading.doubt)
 }
 
 // A cross street can also be given by the landmark on its corner.

@@ -90,6 +90,24 @@ test "every street is read with no doubt by its name, in any usual form, and by 
   }
 }
 
+test "a name finds all that it usually does, wherever its spaces and punctuation are" {
+  gap = each(" ", "-", ".")
+  for street in district.streets {
+    for usual in [street.label(), street.nickname else street.name.label] {
+      (letters, expected) = (usual.replace(" ", ""), of_street(usual, district.streets))
+      for at in 0..letters.size {
+        found = of_street("{letters[..at]}{gap}{letters[at..]}", district.streets)
+        expect expected.all(reading => found.any(other => other.street == reading.street))
+      }
+    }
+  }
+}
+
+expect listed(of_street("Elm Av", district.streets))
+  == listed(of_street("Elm Ave", district.streets))
+
+expect marks("fell-street") == [:changed]
+
 test "every landmark is read with no doubt, and no other is taken for it" {
   for landmark in Landmark.all {
     exact = of_cross_street(landmark.label, district.streets).filter(reading => reading.doubt == 0)
