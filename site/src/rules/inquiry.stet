@@ -35,6 +35,7 @@ pub type Inquiry {
   pub readonly streets: List<StreetReading>,
   pub readonly crosses: List<StreetReading>,
   pub readonly candidates: List<Candidate>,
+  pub readonly as_typed: List<Address>,
   pub readonly settled: Place?,
 }
   // No two cards have the same address in the same town.
@@ -53,6 +54,13 @@ pub type Inquiry {
   claim every candidate in @candidates {
     candidate.namesakes == places.namesakes(candidate.place.address, district.streets)
   }
+  // The doors as typed depend on the number and the street alone, and none is left out.
+  claim @as_typed
+    == if numbers.parse(@typed.number) is some(number) {
+      places.as_typed(number, @typed.street, district.streets)
+    } else {
+      []
+    }
   // A settled place is the only one that's still open.
   claim if @settled is some(place) {
     @candidates.any(candidate => candidate.place == place)
@@ -79,6 +87,8 @@ pub type Inquiry {
       }
     }
   }
+  // Nor over a door as typed, with a card or without one.
+  claim if @settled is some(place) { verdict.outlasts(place.address, @as_typed, @heard) }
 
 spec fn outlasts_namesakes(door: Address, candidates: [Candidate], heard: [Answer]) -> Bool {
   every candidate in candidates {
@@ -141,13 +151,16 @@ pub fn inquire(typed: Typed, heard: [Answer]) -> Inquiry {
       and candidate.place.cross.pairs_up(readings.single_spaced(typed.cross))
   }
 
-  // It doesn't hold back once one place is left, and every namesake is ruled out.
+  // It doesn't hold back once one place is left, and every namesake and other door as typed is
+  // ruled out.
   claim every at, candidate in result.candidates {
     is_last = every other_at, other in result.candidates {
       (other.ruled_out_by is none) == (other_at == at)
     }
 
-    if is_last and outlasts_namesakes(candidate.place.address, result.candidates, heard) {
+    if is_last
+        and outlasts_namesakes(candidate.place.address, result.candidates, heard)
+        and verdict.outlasts(candidate.place.address, result.as_typed, heard) {
       result.settled == some(candidate.place)
     }
   }
@@ -159,7 +172,13 @@ pub fn inquire(typed: Typed, heard: [Answer]) -> Inquiry {
   crosses = readings.of_cross_street(typed.cross, district.streets)
   found = places.find(house_numbers, streets, crosses)
   candidates = if number is some(value) { list(found, value, heard) } else { [] }
-  settled = verdict.settle(found, heard, district.streets)
+  as_typed = if number is some(value) {
+    places.as_typed(value, typed.street, district.streets)
+  } else {
+    []
+  }
+
+  settled = verdict.settle(found, as_typed, heard, district.streets)
   prove candidates.size == found.size
   prove every at in 0..candidates.size {
     if every other_at, other in candidates { (other.ruled_out_by is none) == (other_at == at) } {
@@ -175,12 +194,13 @@ pub fn inquire(typed: Typed, heard: [Answer]) -> Inquiry {
 
   prove every at in 0..candidates.size {
     if verdict.is_only_one_left(at, found, heard)
-        and outlasts_namesakes(found[at].address, candidates, heard) {
+        and outlasts_namesakes(found[at].address, candidates, heard)
+        and verdict.outlasts(found[at].address, as_typed, heard) {
       settled == some(found[at])
     }
   }
 
-  Inquiry { typed, heard, house_numbers, streets, crosses, candidates, settled }
+  Inquiry { typed, heard, house_numbers, streets, crosses, candidates, as_typed, settled }
 }
 
 fn list(found: [Place], typed_number: HouseNumber, heard: [Answer]) -> List<Candidate> {
@@ -241,7 +261,27 @@ pub fn Inquiry.letter_of(self, address: Address) -> Text? {
   @candidates.first_where(candidate => candidate.place.address == address)?.letter
 }
 
-// The doors that a question has to tell apart: the open places, and then every card's rivals.
+// The doors as typed that the cross street doesn't fit. They're named, but they aren't places.
+pub fn Inquiry.named_apart(self) -> List<Address> {
+  claim every door in result { @as_typed.has(door) }
+  claim every door in @as_typed {
+    result.has(door)
+      == (@typed.is_complete() and @candidates.all(candidate => candidate.place.address != door))
+  }
+
+  if not @typed.is_complete() { return [] }
+  @as_typed.filter(door => @letter_of(door) is none)
+}
+
+pub fn Inquiry.apart_in_play(self) -> List<Address> {
+  claim every door in result { @named_apart().has(door) }
+  claim every door in @named_apart() { result.has(door) == answers.is_possible(door, @heard) }
+
+  @named_apart().filter(door => answers.is_possible(door, @heard))
+}
+
+// The doors that a question has to tell apart: the open places, then every card's rivals, and then
+// those that are named apart and still in play.
 pub fn Inquiry.doors(self) -> List<Address> {
   spec open = @still_open().map(candidate => candidate.place.address)
   claim open.is_prefix_of(result)
@@ -249,9 +289,10 @@ pub fn Inquiry.doors(self) -> List<Address> {
     every rival in @rivals_of(candidate.place.address) { result.has(rival) }
   }
 
-  claim every rival in result[open.size..] {
-    not open.has(rival)
-      and any candidate in @candidates { @rivals_of(candidate.place.address).has(rival) }
+  claim every door in @apart_in_play() { result.has(door) }
+  claim every door in result[open.size..] {
+    is_rival = any candidate in @candidates { @rivals_of(candidate.place.address).has(door) }
+    not open.has(door) and (is_rival or @apart_in_play().has(door))
   }
 
   var doors = @still_open().map(candidate => candidate.place.address)
@@ -260,16 +301,18 @@ pub fn Inquiry.doors(self) -> List<Address> {
     every rival in @rivals_of(candidate.place.address) { rivals.has(rival) }
   }
 
-  for at, rival in rivals {
-    invariant every earlier in rivals[..at] { doors.has(earlier) }
+  others = rivals + @apart_in_play()
+  for at, other in others {
+    invariant every earlier in others[..at] { doors.has(earlier) }
 
-    if not doors.has(rival) { doors.push(rival) }
+    if not doors.has(other) { doors.push(other) }
   }
 
   doors
 }
 
-// The namesakes that the answers allow, though the rest of the call doesn't lead to them.
+// The namesakes and doors as typed that the answers allow, though the rest of the call doesn't lead
+// to them.
 pub fn Inquiry.unlisted_doors(self) -> List<Address> {
   claim every candidate in @candidates {
     every rival in @rivals_of(candidate.place.address) {
@@ -277,12 +320,9 @@ pub fn Inquiry.unlisted_doors(self) -> List<Address> {
     }
   }
 
-  rivals = @candidates.flat_map(candidate => @rivals_of(candidate.place.address))
-  prove every candidate in @candidates {
-    every rival in @rivals_of(candidate.place.address) { rivals.has(rival) }
-  }
+  claim every door in @apart_in_play() { result.has(door) }
 
-  rivals.filter(rival => @letter_of(rival) is none)
+  @doors().filter(door => @letter_of(door) is none)
 }
 
 // The questions that would help, with the suggested one first.

@@ -138,3 +138,19 @@ test "a caller whose own address was typed stays in play, whatever corner they n
     expect search.settled?.address == search.letter_of(door).map(_ => door)
   }
 }
+
+fn apart(number: Str, street: Str, cross: Str) -> List<Text> {
+  inquire(Typed { number, street, cross }, []).named_apart().map(door => door.full_label())
+}
+
+expect apart("110", "the Ropewalk", "Helm Avenue") == ["110 Quay Street, Dunmarsh"]
+expect apart("a hundred and ten", "quay st.", "zzz") == ["110 Quay Street, Dunmarsh"]
+expect apart("60", "Birch", "zzz") == ["60 Birch Street, Aldermoor", "60 Birch Street, Dunmarsh"]
+expect apart("60", "Birch", " ").is_empty()
+expect apart("60", each("Burch", "Birch Road"), "zzz").is_empty()
+
+test "a street of the typed name that hasn't the number holds nothing up" {
+  inquiry = inquire(Typed { number: "42", street: "Church Street", cross: "Tanner" }, [])
+  expect inquiry.settled?.address.full_label() == "42 Church Street, Corrowick"
+  expect inquiry.named_apart().is_empty()
+}

@@ -1,8 +1,9 @@
 // Keeps only the readings of a call that really meet.
-import ./addresses { Address, Street }
+import ./addresses { Address, HouseNumber, Street }
 import ./geometry { Point }
 import ./numbers { NumberReading }
 import ./readings { StreetReading }
+import ./spellings
 
 // A candidate: a door, with the reading of each part that leads to it.
 pub type Place {
@@ -143,5 +144,24 @@ pub fn namesakes(address: Address, streets: [Street]) -> List<Address> {
   streets.filter_map(street => {
     if street.town == address.town() or not street.is_named_like(address.street) { return none }
     street.address(address.number)
+  })
+}
+
+// The doors that have just the number and the street that were typed, whatever they're near.
+pub fn as_typed(number: HouseNumber, typed_street: Str, streets: [Street]) -> List<Address> {
+  claim every door in result {
+    streets.has(door.street)
+      and door.number == number
+      and spellings.spells(typed_street, door.street)
+  }
+
+  claim every street in streets {
+    if spellings.spells(typed_street, street) and street.address(number) is some(door) {
+      result.has(door)
+    }
+  }
+
+  streets.filter_map(street => {
+    if spellings.spells(typed_street, street) { street.address(number) } else { none }
   })
 }

@@ -54,7 +54,9 @@ fn is_fair(call: Call) -> Bool {
   search = inquire(call.line, [])
   search.candidates.size <= most_candidates
     and search.letter_of(call.door) is not none
-    and search.doors().any(other => other.street != call.door.street)
+    and search.candidates.any(
+      other => other.place.address.street != call.door.street or not other.namesakes.is_empty()
+    )
 }
 
 fn make_up(number: Int, edit rng: Rng) -> Call {

@@ -9,7 +9,7 @@ pub fn rival_doors(address: Address, heard: [Answer], streets: [Street]) -> List
   places.namesakes(address, streets).filter(other => is_possible(other, heard))
 }
 
-pub fn settle(found: [Place], heard: [Answer], streets: [Street]) -> Place? {
+pub fn settle(found: [Place], as_typed: [Address], heard: [Answer], streets: [Street]) -> Place? {
   // It's the one place that the caller's answers leave.
   claim if result is some(place) {
     found.has(place)
@@ -38,13 +38,21 @@ pub fn settle(found: [Place], heard: [Answer], streets: [Street]) -> Place? {
     }
   }
 
+  // So does every other door that has the number and the street that were typed.
+  claim if result is some(place) { outlasts(place.address, as_typed, heard) }
+
   // It doesn't hold back once there's no doubt left.
   claim if found.filter(place => is_possible(place.address, heard)) is [only] {
-    if has_no_rival(only.address, found, heard, streets) { result == some(only) }
+    if has_no_rival(only.address, found, heard, streets)
+        and outlasts(only.address, as_typed, heard) {
+      result == some(only)
+    }
   }
 
   claim every at, place in found {
-    if is_only_one_left(at, found, heard) and has_no_rival(place.address, found, heard, streets) {
+    if is_only_one_left(at, found, heard)
+        and has_no_rival(place.address, found, heard, streets)
+        and outlasts(place.address, as_typed, heard) {
       result == some(place)
     }
   }
@@ -60,7 +68,14 @@ pub fn settle(found: [Place], heard: [Answer], streets: [Street]) -> Place? {
     rival_doors(place.address, heard, streets).all(rival => rival == only.address)
   })
 
-  if is_alone { only } else { none }
+  is_as_typed_left = as_typed.any(door => door != only.address and is_possible(door, heard))
+  if is_alone and not is_as_typed_left { only } else { none }
+}
+
+pub spec fn outlasts(door: Address, others: [Address], heard: [Answer]) -> Bool {
+  every other in others {
+    other == door or heard.any(answer => answer.rules_out(other))
+  }
 }
 
 pub spec fn has_no_rival(
