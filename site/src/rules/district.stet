@@ -99,6 +99,13 @@ pub fn corner_label(street: Street, corner: Point) -> Text {
   }
 }
 
+// The streets at the ends of the door's block, in the order of its numbers.
+pub fn cross_streets(address: Address) -> List<Street> {
+  [address.block.start, address.block.end].flat_map(corner => {
+    streets.filter(other => other.crosses(address.street, corner))
+  })
+}
+
 pub fn nearest_landmark(address: Address) -> Landmark {
   // No two towns share one, so it can stand in for the town when a caller doesn't know that.
   claim result.town == address.street.town

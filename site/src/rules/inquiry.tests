@@ -154,3 +154,23 @@ test "a street of the typed name that hasn't the number holds nothing up" {
   expect inquiry.settled?.address.full_label() == "42 Church Street, Corrowick"
   expect inquiry.named_apart().is_empty()
 }
+
+test "each cross street that's offered for a door gives it a card, however its street is written" {
+  way = each(0..ways_to_write(district.streets[0]).size)
+  for street in district.streets {
+    for block in street.blocks {
+      door = street.address(block.low) else panic("it's on the block")
+      offered = district.cross_streets(door)
+      expect not offered.is_empty() and Set.of(offered.map(it => it.label())).size == offered.size
+      for cross in offered {
+        typed = Typed {
+          number: "{block.low}",
+          street: ways_to_write(street)[way],
+          cross: cross.label(),
+        }
+
+        expect inquire(typed, []).letter_of(door) is not none
+      }
+    }
+  }
+}

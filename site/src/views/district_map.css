@@ -22,6 +22,8 @@ polyline.block { stroke: var(--block) }
 .pin.lit .head { scale: 1.4 }
 .pin.twin path { fill: var(--twin) }
 .pin.twin .head { scale: 0.8 }
+.pin.as-typed:not(.ruled-out) path { fill: var(--card); stroke: var(--pin); stroke-width: 3 }
+.pin.as-typed:not(.ruled-out) text { fill: var(--pin) }
 .pin.ruled-out path { fill: light-dark(#8b877d, #8d938f) }
 .pin.ruled-out .head { scale: 0.65 }
 
@@ -34,3 +36,4 @@ i.street-reading { background: var(--street-reading) }
 i.cross-reading { background: var(--cross-reading) }
 i.block { background: var(--block) }
 i.twin { width: 0.7rem; height: 0.7rem; background: var(--twin) }
+i.as-typed { width: 0.7rem; height: 0.7rem; border: 2px solid var(--pin) }

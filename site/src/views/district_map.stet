@@ -2,6 +2,7 @@
 import extra/zoomable { Zoomable }
 import extra/zoomable/zoom { Zoom }
 import ../rules/addresses { Address }
+import ../rules/answers
 import ../rules/geometry { Point, outline }
 import ../rules/inquiry { Candidate, Inquiry }
 import ../rules/readings { StreetReading }
@@ -28,8 +29,19 @@ pub view DistrictMap(search: Inquiry, children: view()) {
         }
         <base_map.Labels shows_numbers={@framing.scale > 1.4}/>
         children()
-        for door in search.doors() if search.letter_of(door) is none key door.full_label() {
+        for door in search.unlisted_doors() if not search.as_typed.has(door) key door.full_label() {
           <g class="pin twin"><Pin door={door} letter="="/></g>
+        }
+        for door in search.named_apart() key door.full_label() {
+          <g
+            class="pin as-typed"
+            class.ruled-out={not answers.is_possible(door, search.heard)}
+            class.lit={spotlight.door == door}
+            on.pointerenter={spotlight.shine_on(door)}
+            on.pointerleave={spotlight.turn_off()}
+          >
+            <Pin door={door} letter="?" neighbors={neighbors_of(door, search.candidates)}/>
+          </g>
         }
         for at, candidate in reverse search.candidates {
           <CandidatePin candidate={candidate} earlier={search.candidates[..at]}/>
@@ -46,6 +58,7 @@ view Legend() {
     <span><i class="cross-reading"></i>"Possible cross street"</span>
     <span><i class="block"></i>"The door’s block"</span>
     <span><i class="twin"></i>"Same address elsewhere"</span>
+    <span><i class="as-typed"></i>"As typed, but not near"</span>
   </figcaption>
 }
 
@@ -57,7 +70,6 @@ view Traced(streets: [StreetReading], kind: Literal) {
 
 view CandidatePin(candidate: Candidate, earlier: [Candidate]) {
   door = candidate.place.address
-  neighbors = earlier.count(other => other.place.address.door().distance_to(door.door()) < 30.0)
 
   <g
     class="pin"
@@ -66,8 +78,12 @@ view CandidatePin(candidate: Candidate, earlier: [Candidate]) {
     on.pointerenter={spotlight.shine_on(door)}
     on.pointerleave={spotlight.turn_off()}
   >
-    <Pin door={door} letter={candidate.letter} neighbors={neighbors}/>
+    <Pin door={door} letter={candidate.letter} neighbors={neighbors_of(door, earlier)}/>
   </g>
+}
+
+fn neighbors_of(door: Address, others: [Candidate]) -> Int {
+  others.count(other => other.place.address.door().distance_to(door.door()) < 30.0)
 }
 
 // A pin leans away from its street, so as not to hide the street's name. It turns by one of these

@@ -55,3 +55,13 @@ test "zooming in shows the blocks' numbers" {
   tab.click("Zoom in")
   expect tab.texts(css("text.numbers"))[..3] == ["17–34", "35–56", "57–74"]
 }
+
+test "a door that's named apart has a pin with no letter, which fades when it's ruled out" {
+  tab = open_tab("/")
+  enter(tab, "64", "Fell Street", "Ridge Road")
+  expect tab.texts(css(".pin text")) == ["?", "A"]
+  expect tab.attribute(css(".pin.as-typed .spot"), "transform")
+    == pin_at(address_in(:corrowick, 64, :fell).door())
+  tab.click("Dunmarsh")
+  expect tab.texts(css(".pin.ruled-out text")) == ["?"]
+}

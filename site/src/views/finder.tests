@@ -1,5 +1,5 @@
 import test_tabs { css, open_tab }
-import ./reading_back { enter, next_step, towns_listed }
+import ./reading_back { enter, named_apart, next_step, towns_listed }
 
 with test_tabs
 
@@ -89,12 +89,11 @@ test "naming the town of an address that has no card doesn't settle the call at 
   tab.click("Corrowick")
   expect next_step(tab) == "“Say the number a digit at a time. Is it one-three or three-oh?”"
   expect tab.is_visible("One place fits, but 30 Church Street, Corrowick isn’t ruled out.")
-  expect tab.is_visible(twin) and tab.count(css(".pin.twin")) == 1
+  expect tab.is_visible(twin) and tab.texts(css(".pin:not(.ruled-out) text")) == ["?", "A"]
 
   tab.click("30")
-  expect tab.is_visible(
-    "30 Church Street, Corrowick fits the answers. Ask for the street and cross street again."
-  )
+  expect next_step(tab)
+    == "30 Church Street, Corrowick: “Is that near Ferry Road, Tanner Road or Cable Way?”"
 }
 
 test "one caller's town is never used for the next" {
@@ -139,13 +138,14 @@ test "a double click answers one question, and not the next one too" {
 
 test "streets given the wrong way round can be swapped" {
   tab = open_tab("/")
-  enter(tab, "7", "Ridge", "Tanner")
-  expect tab.is_visible("No such place")
+  (street, heading) = each(("Fridge", "No such place"), ("Ridge", "Ask for the cross street again"))
+  enter(tab, "7", street, "Tanner")
+  expect tab.is_visible(heading)
   expect tab.is_visible("With the streets the other way round, it could be 1 place.")
   tab.click("Swap the streets")
   expect tab.value("Street") == "Tanner" and towns_listed(tab) == ["Corrowick"]
 
-  enter(tab, "7", "Birch", "Park")
+  enter(tab, "7", "Burch", "Park")
   expect tab.is_visible("No such place") and not tab.is_visible("Swap the streets")
 }
 
@@ -180,8 +180,47 @@ test "a real address isn't lost because its cross street is a few corners away" 
   expect towns_listed(tab) == ["Dunmarsh"] and tab.count(css(".settled")) == 0
   expect next_step(tab) == "“Which town are you in: Dunmarsh or Corrowick?”"
   expect tab.is_visible("One place fits, but 64 Fell Street, Corrowick isn’t ruled out.")
+  expect tab.is_visible("1 possible place") and named_apart(tab) == ["64 Fell Street, Corrowick"]
+  expect tab.texts(css(".apart p")) == [
+    "A real door, as typed, between Church Street and Peach Road. The cross street doesn’t fit it.",
+  ]
 
   tab.click("Dunmarsh")
+  expect tab.texts(css(".apart .resolved small")) == ["The caller said Dunmarsh."]
   expect next_step(tab)
     == "“That’s four-six Helm Avenue, in Dunmarsh, near Bridge Road. Is that right?”"
+}
+
+test "a caller at the door as typed is asked for the cross street again, which gives it a card" {
+  tab = open_tab("/")
+  enter(tab, "64", "Fell Street", "Ridge Road")
+  tab.click("Corrowick")
+  expect tab.count(css(".settled")) == 0 and tab.is_visible("Ask for the cross street again")
+  expect next_step(tab) == "64 Fell Street, Corrowick: “Is that near Church Street or Peach Road?”"
+
+  tab.type("Near", "Peach Road")
+  expect tab.texts(css(".place .word"))[..3] == ["64", "Fell", "Street"]
+  expect towns_listed(tab)[0] == "Corrowick" and named_apart(tab).is_empty()
+}
+
+test "a door as typed is named even when there's no card, and only real streets are offered" {
+  (street, cross) = each(("the Ropewalk", "Helm Avenue"), ("quay st.", "zzz"))
+  tab = open_tab("/")
+  enter(tab, "110", street, cross)
+  expect towns_listed(tab).is_empty() and named_apart(tab) == ["110 Quay Street, Dunmarsh"]
+  expect tab.has_text(css(".apart p"), "between Beach Road and the street’s end.")
+  expect next_step(tab) == "110 Quay Street, Dunmarsh: “Is that near Beach Road?”"
+}
+
+test "each town's door as typed is named separately, once all three fields are filled" {
+  tab = open_tab("/")
+  enter(tab, "60", "Birch", "zzz")
+  expect named_apart(tab) == ["60 Birch Street, Aldermoor", "60 Birch Street, Dunmarsh"]
+  expect tab.texts(css(".say")) == [
+    "60 Birch Street, Aldermoor: “Is that near Mill Lane?”",
+    "60 Birch Street, Dunmarsh: “Is that near Berry Lane or Helm Avenue?”",
+  ]
+
+  tab.type("Near", "")
+  expect named_apart(tab).is_empty() and tab.count(css(".pin")) == 0
 }

@@ -2,6 +2,7 @@
 import icons { Icon }
 import ../rules/addresses { Address }
 import ../rules/answers { Topic }
+import ../rules/district
 import ../rules/inquiry { Inquiry, inquire }
 import ../rules/numbers
 import ../rules/places { Place }
@@ -19,8 +20,19 @@ pub view NextStep(search: Inquiry, ask: view(Topic), on.swap) {
     if not search.typed.is_complete() {
       <h2 class="eyebrow">"Listening"</h2>
       <p class="say">"Type a number, a street and a cross street, just as they sounded."</p>
+    } else if search.still_open().is_empty() and not search.apart_in_play().is_empty() {
+      <h2 class="eyebrow">"Ask for the cross street again"</h2>
+      for door in search.apart_in_play() key door.full_label() {
+        <p class="say">"{door.full_label()}: “Is that near {corners_on_offer(door)}?”"</p>
+      }
+      <NamesakesLeft search={search}/>
+      if search.candidates.is_empty() { <Swap search={search} on.swap={on.swap()}/> }
     } else if search.candidates.is_empty() {
-      <NothingMeets search={search} on.swap={on.swap()}/>
+      <h2 class="eyebrow">"No such place"</h2>
+      <p class="say">
+        "No reading puts that number on a block where those two streets meet. Ask the caller to say it again."
+      </p>
+      <Swap search={search} on.swap={on.swap()}/>
     } else if search.settled is some(place) {
       <ReadBack place={place}/>
     } else if search.still_open().is_empty() {
@@ -28,11 +40,7 @@ pub view NextStep(search: Inquiry, ask: view(Topic), on.swap) {
       <p class="say">
         "The caller’s answers rule out every place. Check what you typed against them."
       </p>
-      for at, door in search.unlisted_doors() key at {
-        <p class="muted">
-          "{door.full_label()} fits the answers. Ask for the street and cross street again."
-        </p>
-      }
+      <NamesakesLeft search={search}/>
     } else if search.topics().is_empty() {
       <h2 class="eyebrow">"Still undecided"</h2>
       <p class="say">
@@ -92,13 +100,21 @@ view ReadBack(place: Place) {
   </p>
 }
 
-view NothingMeets(search: Inquiry, on.swap) {
+fn corners_on_offer(door: Address) -> Text {
+  questions.either(district.cross_streets(door).map(street => street.label()))
+}
+
+view NamesakesLeft(search: Inquiry) {
+  for door in search.unlisted_doors() if not search.as_typed.has(door) key door.full_label() {
+    <p class="muted">
+      "{door.full_label()} fits the answers. Ask for the street and cross street again."
+    </p>
+  }
+}
+
+view Swap(search: Inquiry, on.swap) {
   other_way = inquire(search.typed.swapped(), []).candidates.size
 
-  <h2 class="eyebrow">"No such place"</h2>
-  <p class="say">
-    "No reading puts that number on a block where those two streets meet. Ask the caller to say it again."
-  </p>
   if other_way > 0 {
     <p class="muted">
       "With the streets the other way round, it could be {other_way.with_noun("place", "places")}."

@@ -68,3 +68,12 @@ mark.filled-in {
 .ruled-out .letter { width: 1.4rem; height: 1.4rem; background: var(--accent); color: var(--foreground); font-size: 0.75rem }
 .ruled-out small { margin-inline-start: auto }
 .ruled-out .namesake { flex-basis: 100%; margin: 0.3rem 0 0 }
+
+.apart { display: grid; gap: 0.4rem; margin: 0; padding: 0; list-style: none }
+.apart li { display: flex; gap: 0.75rem; margin: 0; padding: 0.6rem 0.9rem; border: 1px dashed var(--pin); border-radius: 14px }
+.apart li.lit { border-style: solid }
+.apart strong { font: 700 1.1rem/1.3 var(--font-serif) }
+.apart p, .apart small { margin: 0; color: var(--muted-foreground); font-size: 0.82rem }
+.apart .resolved { --pin: var(--muted-foreground); color: var(--muted-foreground) }
+.apart .resolved strong { text-decoration: line-through }
+.query { flex: none; display: grid; place-items: center; width: 1.8rem; height: 1.8rem; border: 2px solid var(--pin); border-radius: 50%; color: var(--pin); font-weight: 700 }

@@ -1,7 +1,7 @@
 // The possible places, each with its departures from what was typed.
 import icons { Icon }
 import ../rules/addresses { Address }
-import ../rules/answers
+import ../rules/answers { Answer }
 import ../rules/district
 import ../rules/expansion
 import ../rules/inquiry { Candidate, Inquiry }
@@ -12,6 +12,7 @@ import ./spotlight
 
 // `controls` draws any buttons that each card should have.
 pub view PlaceList(search: Inquiry, controls: view(Address)) {
+  <NamedApart search={search}/>
   if search.candidates.is_empty() { return }
 
   <section aria-label="Possible places">
@@ -33,6 +34,41 @@ pub view PlaceList(search: Inquiry, controls: view(Address)) {
   </section>
 }
 
+// A door as typed that the cross street doesn't fit has no letter and no controls.
+view NamedApart(search: Inquiry) {
+  doors = search.named_apart()
+
+  if doors.is_empty() { return }
+
+  <ul class="apart" aria-label="As typed, but not near the cross street">
+    for door in doors key door.full_label() { <DoorAsTyped search={search} door={door}/> }
+  </ul>
+}
+
+view DoorAsTyped(search: Inquiry, door: Address) {
+  ends =
+    [door.block.start, door.block.end].map(corner => district.corner_label(door.street, corner))
+  ruled_out_by = search.heard.first_where(answer => answer.rules_out(door))
+
+  <li
+    class.resolved={ruled_out_by is not none}
+    class.lit={spotlight.door == door}
+    on.pointerenter={spotlight.shine_on(door)}
+    on.pointerleave={spotlight.turn_off()}
+  >
+    <span class="query" aria-hidden="true">"?"</span>
+    <div>
+      <strong>{door.full_label()}</strong>
+      <p>"A real door, as typed, between {ends.join(" and ")}. The cross street doesn’t fit it."</p>
+      if ruled_out_by is some(answer) { <Grounds answer={answer}/> }
+    </div>
+  </li>
+}
+
+view Grounds(answer: Answer) {
+  <small>"The caller said {answer.fact?.label() else "otherwise"}."</small>
+}
+
 // A place that an answer sets aside stays in view, with the answer that did it. So does its
 // namesake, if that's still possible and has no card of its own.
 view RuledOut(search: Inquiry) {
@@ -42,7 +78,7 @@ view RuledOut(search: Inquiry) {
       <li>
         <span class="letter">{candidate.letter}</span>
         <s>{candidate.place.address.full_label()}</s>
-        <small>"The caller said {answer.fact?.label() else "otherwise"}."</small>
+        <Grounds answer={answer}/>
         for other in candidate.namesakes if search.unlisted_doors().has(other) key other.town() {
           <Namesake search={search} other={other}/>
         }

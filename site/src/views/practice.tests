@@ -1,6 +1,6 @@
 import test_tabs { BrowserTab, css, open_tab }
 import ../rules/district { address_in }
-import ./reading_back { enter, next_step, towns_listed }
+import ./reading_back { enter, named_apart, next_step, towns_listed }
 
 with test_tabs
 
@@ -77,6 +77,17 @@ test "the warning stays when the caller can't name the town, and Escape sends no
   tab.press("escape")
   expect not tab.is_visible("Keep asking")
   expect score(tab) == ["0 of 0", "0"] and tab.count(css(".drive")) == 0
+}
+
+test "a door that's named apart can't be sent to, and is asked about like any other" {
+  tab = take_first_call()
+  enter(tab, "64", "Fell Street", "Ridge Road")
+  expect named_apart(tab) == ["64 Fell Street, Corrowick"] and tab.count(css(".settled")) == 0
+  expect tab.is_visible("Send to 46 Helm Avenue, Dunmarsh")
+  expect not tab.is_visible("Send to 64 Fell Street, Corrowick")
+
+  ask(tab, "number")
+  expect next_step(tab) == "64 Fell Street, Corrowick: “Is that near Church Street or Peach Road?”"
 }
 
 test "swapping the streets keeps the caller's answers" {

@@ -9,5 +9,7 @@ pub fn enter(tab: BrowserTab, number: Str, street: Str, cross: Str) {
 
 pub fn towns_listed(tab: BrowserTab) -> List<Text> { tab.texts(css(".place .town")) }
 
+pub fn named_apart(tab: BrowserTab) -> List<Text> { tab.texts(css(".apart strong")) }
+
 // The question, or whatever else the next step says.
 pub fn next_step(tab: BrowserTab) -> Text { tab.texts(css(".say")).join(" ") }
