@@ -224,3 +224,11 @@ test "each town's door as typed is named separately, once all three fields are f
   tab.type("Near", "")
   expect named_apart(tab).is_empty() and tab.count(css(".pin")) == 0
 }
+
+test "a caller on Park Road isn't lost when it's heard as Clark Road" {
+  tab = open_tab("/")
+  enter(tab, "10", "Clark Road", "Hill Road")
+  expect towns_listed(tab) == ["Aldermoor", "Brackwell"] and tab.count(css(".settled")) == 0
+  expect tab.texts(css(".change mark")) == ["Park", "Lark", "Gill"]
+  expect named_apart(tab) == ["10 Clark Road, Corrowick"]
+}
