@@ -108,6 +108,32 @@ expect listed(of_street("Elm Av", district.streets))
 
 expect marks("fell-street") == [:changed]
 
+// Whether typing this finds the street by its name, and not by a nickname or a landmark.
+fn finds(typed: Str, street: Street, is_cross: Bool) -> Bool {
+  found = if is_cross { of_cross_street(typed, [street]) } else { of_street(typed, [street]) }
+  found.any(reading => reading.basis == :name)
+}
+
+test "if one of the district's street names finds another, that other finds it" {
+  (is_cross, has_ending) = (each(false, true), each(false, true))
+  var one_way = List<Text>()
+  for a in district.streets {
+    for b in district.streets {
+      (first, second) = if has_ending {
+        (a.label(), b.label())
+      } else {
+        (Text(a.name.label), Text(b.name.label))
+      }
+
+      if finds(first, b, is_cross) and not finds(second, a, is_cross) {
+        one_way.push("{first} finds {second}")
+      }
+    }
+  }
+
+  expect one_way == []
+}
+
 test "every landmark is read with no doubt, and no other is taken for it" {
   for landmark in Landmark.all {
     exact = of_cross_street(landmark.label, district.streets).filter(reading => reading.doubt == 0)
