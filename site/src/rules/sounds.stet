@@ -5,6 +5,7 @@
 // alone, so it costs less to change a consonant.
 
 import unicode
+import ./names { Name }
 
 type Family = stop | hiss | hum | glide | front_vowel | middle_vowel | back_vowel
 
@@ -170,12 +171,18 @@ fn distance(from: [Sound], to: [Sound]) -> Int {
   costs[to.size]
 }
 
+const district_names: List<List<Sound>> = Name.all.map(name => sounds_of(name.label))
+
 // How far apart the names sound, if they're close enough to be confused. It's 0 for "Beech" and
 // "Beach". A longer name can go further wrong and still be recognized.
 pub fn confusion(heard: Str, real: Str) -> Int? {
-  real_sounds = sounds_of(real)
-  apart = distance(sounds_of(heard), real_sounds)
-  if apart <= max(real_sounds.size + 1, 3) { apart } else { none }
+  (heard_sounds, real_sounds) = (sounds_of(heard), sounds_of(real))
+  apart = distance(heard_sounds, real_sounds)
+
+  // Either of two street names can be taken for the other, so the longer one sets the limit.
+  are_both_names = district_names.has(heard_sounds) and district_names.has(real_sounds)
+  length = if are_both_names { max(heard_sounds.size, real_sounds.size) } else { real_sounds.size }
+  if apart <= max(length + 1, 3) { apart } else { none }
 }
 
 // Whether one slip of the fingers, such as "brich" for "birch", tells the two apart.

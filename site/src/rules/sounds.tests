@@ -1,5 +1,3 @@
-import ./names { Name }
-
 // The district's names that could be taken for this one, with the closest first.
 fn alikes(heard: Str) -> Text {
   close = Name.all.filter(name => confusion(heard, name.label) is not none)
@@ -27,6 +25,8 @@ test "different spellings of one sound are no distance apart" {
 expect alikes("Birch") == "Birch Perch Church"
 expect alikes("Mill") == "Mill Gill Hill"
 expect alikes("Elm") == "Elm Helm"
+expect alikes("Helm") == "Helm Elm Fell"
+expect alikes(each("Clark", "Klark", "Clarke")) == "Clark Lark Park"
 expect alikes("Maple") == "Cable"
 expect alikes("Merry") == "Berry Cherry Ferry"
 expect alikes(each("Bury", "Bery", "Mary")) == "Berry Cherry Ferry"
@@ -35,16 +35,16 @@ expect alikes("Wellington") == "" and alikes("") == "" and alikes("???") == ""
 
 test "each name can be taken for every other in its family" {
   family = each(
-    "Beach Beech Peach",
+    "Beach Beech Peach Quay",
     "Bell Fell Well",
     "Berry Cherry Ferry",
     "Birch Church Perch",
     "Bridge Ridge",
     "Cable Stable",
-    "Clark Lark",
+    "Clark Lark Park",
     "Elm Helm",
+    "Fell Helm",
     "Gill Hill Mill",
-    "Lark Park",
     "Manor Tanner",
     "Pine Vine",
   )

@@ -108,18 +108,18 @@ test "a guess isn't counted, whether it's right or next door" {
 
 test "a guess isn't counted when it's typed into the fields either" {
   tab = open_tab("/")
-  tab.store(:local, "record", `{"calls": 59, "confirmed": 0, "streak": 0}`)
+  tab.store(:local, "record", `{"calls": 95, "confirmed": 0, "streak": 0}`)
   tab.reload()
   tab.click("Practice calls")
-  expect tab.texts(css(".caller b")) == ["thirty-eight", "Bell Street", "Dark"]
-  enter(tab, "thirty-eight", "Bell Street", "Dark")
-  expect towns_listed(tab) == ["Aldermoor", "Corrowick"]
+  expect tab.texts(css(".caller b")) == ["seven", "Church Street", "Helm"]
+  enter(tab, "seven", "Church Street", "Helm")
+  expect towns_listed(tab) == ["Corrowick", "Aldermoor"]
 
   // Copying the second card makes the first one go away, though nothing has been asked.
-  enter(tab, "38", "Fell Street", "Clark Road")
+  enter(tab, "7", "Birch Street", "Elm Avenue")
   expect tab.count(css(".settled")) == 1
-  tab.click("Send to 38 Fell Street, Corrowick")
-  expect score(tab) == ["0 of 60", "0"] and tab.is_visible("Right door, by luck")
+  tab.click("Send to 7 Birch Street, Aldermoor")
+  expect score(tab) == ["0 of 96", "0"] and tab.is_visible("Right door, by luck")
 }
 
 test "a correction or a look at another screen keeps the answers, and the next call doesn't" {
