@@ -232,3 +232,29 @@ test "a caller on Park Road isn't lost when it's heard as Clark Road" {
   expect tab.texts(css(".change mark")) == ["Park", "Lark", "Gill"]
   expect named_apart(tab) == ["10 Clark Road, Corrowick"]
 }
+
+test "None of these sets every card aside, and can be taken back" {
+  tab = open_tab("/")
+  tab.click("Ask about the number")
+  tab.click("None of these")
+  expect tab.is_visible("No place is left") and tab.count(css(".settled")) == 0
+  expect tab.texts(css(".noted span")) == ["Number: not 40 or 14"]
+  expect tab.texts(css(".ruled-out small"))
+    == List.filled(4, Text("The caller said it isn’t 40 or 14."))
+
+  tab.click("Take back the number")
+  expect tab.is_visible("4 possible places") and tab.count(css(".noted")) == 0
+}
+
+test "None of these refuses just what was on offer when it was clicked" {
+  tab = open_tab("/")
+  tab.click("Aldermoor")
+  expect tab.texts(css(".replies button"))
+    == ["Birch Street", "Church Street", "None of these", "Can’t say"]
+  tab.click("None of these")
+  tab.click("Take back the town")
+  expect tab.texts(css(".noted span")) == ["Street: not Birch Street or Church Street"]
+  expect tab.texts(css(".ruled-out s")).has("40 Birch Street, Dunmarsh")
+  expect next_step(tab)
+    == "“That’s four-oh Perch Street, in Brackwell, near Gill Road. Is that right?”"
+}
