@@ -1,4 +1,6 @@
 import test_tabs { css, open_tab }
+import ../rules/answers { fact_about }
+import ../rules/district { address_in }
 import ./reading_back { enter, named_apart, next_step, towns_listed }
 
 with test_tabs
@@ -257,4 +259,20 @@ test "None of these refuses just what was on offer when it was clicked" {
   expect tab.texts(css(".ruled-out s")).has("40 Birch Street, Dunmarsh")
   expect next_step(tab)
     == "“That’s four-oh Perch Street, in Brackwell, near Gill Road. Is that right?”"
+}
+
+test "wherever a caller is, their answer can be entered, and leaves just the places that agree" {
+  set_time_limit(120s)
+  topic = Topic.all[each(0..Topic.all.size)]
+  caller = each(address_in(:aldermoor, 22, :church), address_in(:brackwell, 130, :manor))
+  said = fact_about(caller, topic)
+  tab = open_tab("/")
+  enter(tab, "30", "Church Street", "Ferry")
+  tab.click("Ask about the {topic.name}")
+  is_on_offer = tab.texts(css(".replies button")).has(said.label())
+  tab.click(if is_on_offer { said.label() } else { "None of these" })
+
+  cards = inquire(Typed { number: "30", street: "Church Street", cross: "Ferry" }, []).candidates
+  expect tab.texts(css(".place .letter"))
+    == cards.filter(card => fact_about(card.place.address, topic) == said).map(card => card.letter)
 }
