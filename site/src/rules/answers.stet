@@ -42,25 +42,43 @@ pub fn Fact.spoken(self) -> Text {
   }
 }
 
-// `fact` is none if the caller couldn't say.
-pub data Answer { key topic: Topic, fact: Fact? }
+// `none_of` holds what was on offer at the time, so it means the same whatever is taken back later.
+pub type Reply = said(Fact) | none_of(List<Fact>) | cant_say
+
+pub data Answer { topic: Topic, reply: Reply }
+
+// A refusal leaves its topic open, since the doors that it spares may still differ on that.
+pub fn Answer.closes(self, topic: Topic) -> Bool {
+  claim result == (@topic == topic and @reply is :said(_) | :cant_say)
+
+  @topic == topic and @reply is not :none_of(_)
+}
 
 pub fn Answer.rules_out(self, address: Address) -> Bool {
   // A caller is never ruled out by telling the truth, or by not knowing.
-  claim if @fact is none or @fact == some(fact_about(address, @topic)) { not result }
+  claim if @reply == :cant_say or @reply == Reply.said(fact_about(address, @topic)) { not result }
+
+  // A refusal rules out just the doors whose answer it names.
+  claim if @reply is :none_of(refused) {
+    result == any fact in refused { fact == fact_about(address, @topic) }
+  }
 
   // Any other answer rules out just the doors that disagree with it.
-  claim match (@topic, @fact) {
-    (:town, some(:town(town))) => result == (address.street.town != town)
-    (:street, some(:street(name, kind))) =>
+  claim match (@topic, @reply) {
+    (:town, :said(:town(town))) => result == (address.street.town != town)
+    (:street, :said(:street(name, kind))) =>
       result == (address.street.name != name or address.street.kind != kind)
-    (:number, some(:number(number))) => result == (address.number != number)
-    (:landmark, some(:landmark(landmark))) =>
+    (:number, :said(:number(number))) => result == (address.number != number)
+    (:landmark, :said(:landmark(landmark))) =>
       result == (district.nearest_landmark(address) != landmark)
     else => true
   }
 
-  @fact is some(fact) and fact != fact_about(address, @topic)
+  match @reply {
+    :said(fact) => fact != fact_about(address, @topic)
+    :none_of(refused) => refused.has(fact_about(address, @topic))
+    :cant_say => false
+  }
 }
 
 pub fn is_possible(address: Address, heard: [Answer]) -> Bool {

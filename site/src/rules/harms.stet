@@ -8,7 +8,12 @@ import ./questions
 
 spec fn is_truthful(heard: [Answer], caller: Address) -> Bool {
   every answer in heard {
-    answer.fact is none or answer.fact == some(fact_about(caller, answer.topic))
+    truth = fact_about(caller, answer.topic)
+    match answer.reply {
+      :said(fact) => fact == truth
+      :none_of(refused) => not refused.has(truth)
+      :cant_say => true
+    }
   }
 }
 
@@ -52,7 +57,7 @@ pub proof fn never_loses_the_address_that_was_given(search: Inquiry, caller: Add
 // So long as the caller has been able to answer, there's a question on the screen that tells the
 // two leading places apart.
 pub proof fn never_left_without_a_question(search: Inquiry) {
-  require search.heard.all(answer => answer.fact is not none)
+  require search.heard.all(answer => answer.reply != :cant_say)
 
   claim if search.still_open() is [first, second, ..] {
     search.topics().first() is some(topic)
@@ -62,7 +67,7 @@ pub proof fn never_left_without_a_question(search: Inquiry) {
 
 // If one place is left, the question tells it from the same address in another town.
 pub proof fn never_left_between_two_towns(search: Inquiry, door: Address) {
-  require search.heard.all(answer => answer.fact is not none)
+  require search.heard.all(answer => answer.reply != :cant_say)
   require search.still_open() is [only] and identical(only.place.address, door)
   require not search.rivals_of(door).is_empty()
 
@@ -71,25 +76,12 @@ pub proof fn never_left_between_two_towns(search: Inquiry, door: Address) {
 
   doors = search.doors()
 
-  // An answer on the town or a landmark would have ruled out the door or its rival. Any other
-  // treats namesakes alike, so no card that's been set aside has a rival left.
+  // An answer that named a town would have ruled out the door or its rival.
   twin = search.rivals_of(door)[0]
   prove twin.street.town != door.street.town
   prove search.heard.all(answer => not answer.rules_out(door))
   prove search.heard.all(answer => not answer.rules_out(twin))
-  prove search.heard.all(answer => answer.topic != :town)
-  prove every candidate in search.candidates {
-    every other in candidate.namesakes {
-      every answer in search.heard {
-        answer.rules_out(other) == answer.rules_out(candidate.place.address)
-      }
-    }
-  }
-
-  prove every candidate in search.candidates {
-    candidate.ruled_out_by is none or search.rivals_of(candidate.place.address).is_empty()
-  }
-
-  prove search.rivals_of(door).has(doors[1])
+  prove search.heard.all(answer => not answer.closes(:town))
+  prove doors[1] == twin
   prove search.topics().has(:town)
 }

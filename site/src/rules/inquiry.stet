@@ -280,8 +280,8 @@ pub fn Inquiry.apart_in_play(self) -> List<Address> {
   @named_apart().filter(door => answers.is_possible(door, @heard))
 }
 
-// The doors that a question has to tell apart: the open places, then every card's rivals, and then
-// those that are named apart and still in play.
+// The doors that a question has to tell apart: the open places, their rivals, every other card's,
+// and then those that are named apart and still in play.
 pub fn Inquiry.doors(self) -> List<Address> {
   spec open = @still_open().map(candidate => candidate.place.address)
   claim open.is_prefix_of(result)
@@ -289,6 +289,7 @@ pub fn Inquiry.doors(self) -> List<Address> {
     every rival in @rivals_of(candidate.place.address) { result.has(rival) }
   }
 
+  claim if open is [only] and @rivals_of(only) is [rival, ..] { result.get(1) == some(rival) }
   claim every door in @apart_in_play() { result.has(door) }
   claim every door in result[open.size..] {
     is_rival = any candidate in @candidates { @rivals_of(candidate.place.address).has(door) }
@@ -301,7 +302,7 @@ pub fn Inquiry.doors(self) -> List<Address> {
     every rival in @rivals_of(candidate.place.address) { rivals.has(rival) }
   }
 
-  others = rivals + @apart_in_play()
+  others = doors.flat_map(door => @rivals_of(door)) + rivals + @apart_in_play()
   for at, other in others {
     invariant every earlier in others[..at] { doors.has(earlier) }
 
@@ -327,9 +328,9 @@ pub fn Inquiry.unlisted_doors(self) -> List<Address> {
 
 // The questions that would help, with the suggested one first.
 pub fn Inquiry.topics(self) -> List<Topic> {
-  // It offers just the questions that haven't been asked, and whose answers could matter.
+  // It offers just the questions that no answer has closed, and whose answers could matter.
   claim every topic in Topic.all {
-    is_new = @heard.all(answer => answer.topic != topic)
+    is_new = @heard.all(answer => not answer.closes(topic))
     result.has(topic)
       == (is_new and @doors().any(door => questions.separates(topic, @doors()[0], door)))
   }

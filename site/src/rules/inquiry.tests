@@ -1,10 +1,10 @@
 import ./addresses { Street }
-import ./answers { Fact, fact_about }
+import ./answers { fact_about }
 import ./towns { Town }
 
 const forty_birch = Typed { number: "forty", street: "Birch Street", cross: "Mill" }
 
-fn in_town(town: Town) -> Answer { Answer { topic: :town, fact: Fact.town(town) } }
+fn in_town(town: Town) -> Answer { Answer { topic: :town, reply: :said(:town(town)) } }
 
 fn open_letters(inquiry: Inquiry) -> Text {
   inquiry.still_open().map(candidate => candidate.letter).join("")
@@ -12,7 +12,7 @@ fn open_letters(inquiry: Inquiry) -> Text {
 
 test "answers narrow the places, which keep their letters" {
   expect open_letters(inquire(forty_birch, [])) == "ABCD"
-  expect open_letters(inquire(forty_birch, [Answer { topic: :town, fact: none }])) == "ABCD"
+  expect open_letters(inquire(forty_birch, [Answer { topic: :town, reply: :cant_say }])) == "ABCD"
   expect open_letters(inquire(forty_birch, [in_town(:aldermoor)])) == "AD"
   expect inquire(forty_birch, [in_town(:aldermoor)]).settled is none
   expect inquire(forty_birch, [in_town(:dunmarsh)]).settled?.address.full_label()
@@ -59,7 +59,7 @@ test "true answers lead to the caller's own door, whichever candidate that is" (
 
     var heard = List<Answer>()
     while inquire(typed, heard).topics().first() is some(topic) {
-      heard.push(Answer { topic, fact: fact_about(door, topic) })
+      heard.push(Answer { topic, reply: :said(fact_about(door, topic)) })
     }
 
     expect inquire(typed, heard).settled?.address == door
@@ -79,7 +79,7 @@ test "true answers never settle a caller elsewhere, once a card has named their 
       topics = inquire(typed, heard).topics()
       if topics.is_empty() { break }
       topic = topics[choice % topics.size]
-      heard.push(Answer { topic, fact: fact_about(door, topic) })
+      heard.push(Answer { topic, reply: :said(fact_about(door, topic)) })
       expect inquire(typed, heard).settled is none
     }
 
@@ -131,7 +131,8 @@ test "a caller whose own address was typed stays in play, whatever corner they n
       topics = search.topics()
       if topics.is_empty() { break }
       topic = topics[choice % topics.size]
-      search = inquire(typed, search.heard + [Answer { topic, fact: fact_about(door, topic) }])
+      search =
+        inquire(typed, search.heard + [Answer { topic, reply: :said(fact_about(door, topic)) }])
     }
 
     expect search.doors().has(door)
@@ -171,6 +172,38 @@ test "each cross street that's offered for a door gives it a card, however its s
 
         expect inquire(typed, []).letter_of(door) is not none
       }
+    }
+  }
+}
+
+type Move = answer_truly(u8) | refuse(u8) | take_back(u8)
+type Moves = List<Move> where it.size <= 8
+
+test "whatever is refused and taken back, there's a question until one door is left" (
+  number: u8,
+  door_pick: u8,
+  moves: Moves,
+) {
+  (street, cross) =
+    each(("Church", "Fell"), ("Birch", "Mill"), ("Beach", "Bell"), ("Clark", "Ferry"))
+  typed = Typed { number: "{number % 70 + 1}", street, cross }
+  var heard = List<Answer>()
+  for move in moves {
+    search = inquire(typed, heard)
+    (doors, topics) = (search.doors(), search.topics())
+    expect topics.is_empty() == (doors.size < 2)
+    expect (search.settled is not none) == (doors.size == 1 and search.still_open().size == 1)
+    match move {
+      :answer_truly(pick) if not topics.is_empty() => {
+        topic = topics[pick % topics.size]
+        heard.push(Answer { topic, reply: :said(fact_about(doors[door_pick % doors.size], topic)) })
+      }
+      :refuse(pick) if not topics.is_empty() => {
+        heard.push(questions.none_of_these(topics[pick % topics.size], doors))
+        expect inquire(typed, heard).doors().is_empty()
+      }
+      :take_back(pick) if not heard.is_empty() => heard.remove(pick % heard.size)
+      else => {}
     }
   }
 }

@@ -121,10 +121,11 @@ pub fn Call.answer(self, topic: Topic) -> Answer {
 
   // They answer what was asked, and only a visitor can't name the town.
   claim result.topic == topic
-  claim (result.fact is none) == (@is_visitor and topic == :town)
+  claim (result.reply == :cant_say) == (@is_visitor and topic == :town)
+  claim result.reply is not :none_of(_)
 
   Answer {
     topic,
-    fact: if @is_visitor and topic == :town { none } else { fact_about(@door, topic) },
+    reply: if @is_visitor and topic == :town { :cant_say } else { :said(fact_about(@door, topic)) },
   }
 }

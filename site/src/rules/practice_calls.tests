@@ -8,7 +8,7 @@ test "asking the suggested questions settles every call at the caller's door, in
     }
 
     expect inquire(call.line, heard).settled?.address == call.door
-    expect heard.count(answer => answer.fact is not none) <= 3
+    expect heard.count(answer => answer.reply != :cant_say) <= 3
   }
 }
 

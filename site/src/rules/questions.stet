@@ -6,25 +6,25 @@ pub fn separates(topic: Topic, a: Address, b: Address) -> Bool {
   fact_about(a, topic) != fact_about(b, topic)
 }
 
-// The topics that haven't been asked about, and on which the doors don't all agree.
+// The topics that no answer has closed, and on which the doors don't all agree.
 pub fn worth_asking(doors: [Address], heard: [Answer]) -> List<Topic> {
   Topic.all.filter(topic => {
-    heard.all(answer => answer.topic != topic)
+    heard.all(answer => not answer.closes(topic))
       and doors.any(door => separates(topic, doors[0], door))
   })
 }
 
 // `doors` has the likeliest first.
 pub fn suggest(doors: [Address], heard: [Answer]) -> Topic? {
-  // Nobody is asked the same thing twice, or a question whose answer can't matter.
+  // Nobody is asked what they've answered or can't say, or a question whose answer can't matter.
   claim if result is some(topic) {
-    heard.all(answer => answer.topic != topic)
+    heard.all(answer => not answer.closes(topic))
       and doors.any(door => separates(topic, doors[0], door))
   }
 
   // If any new question would separate the two leading doors, the suggested one does.
   claim every topic in Topic.all {
-    is_new = heard.all(answer => answer.topic != topic)
+    is_new = heard.all(answer => not answer.closes(topic))
     if is_new and doors.size >= 2 and separates(topic, doors[0], doors[1]) {
       result is some(chosen) and separates(chosen, doors[0], doors[1])
     }
@@ -59,6 +59,18 @@ pub fn choices(topic: Topic, doors: [Address]) -> List<Fact> {
   facts
 }
 
+// The caller's answer is none of those choices.
+pub fn none_of_these(topic: Topic, doors: [Address]) -> Answer {
+  claim result.topic == topic and result.reply is :none_of(_)
+
+  // It rules out any door whose answer was on offer, among these doors or not, and no other.
+  claim every door: Address {
+    result.rules_out(door) == doors.any(offered => not separates(topic, offered, door))
+  }
+
+  Answer { topic, reply: :none_of(choices(topic, doors)) }
+}
+
 pub fn prompt(topic: Topic, doors: [Address]) -> Text {
   spoken = choices(topic, doors).map(fact => fact.spoken())
   match topic {
@@ -68,6 +80,8 @@ pub fn prompt(topic: Topic, doors: [Address]) -> Text {
     :landmark => "Which are you nearest to: {either(spoken)}?"
   }
 }
+
+pub fn any_of(facts: [Fact]) -> Text { either(facts.map(fact => fact.label())) }
 
 // As in "a, b or c".
 pub fn either(options: [Text]) -> Text {

@@ -8,9 +8,9 @@ test "identical addresses are told apart by their town, or failing that by a lan
   doors = [address_in(:aldermoor, 40, :birch), address_in(:dunmarsh, 40, :birch)]
   expect asked(doors, []) == "Which town are you in: Aldermoor or Dunmarsh?"
 
-  no_town = Answer { topic: :town, fact: none }
+  no_town = Answer { topic: :town, reply: :cant_say }
   expect asked(doors, [no_town]) == "Which are you nearest to: the Maltings or the Pump?"
-  expect asked(doors, [no_town, Answer { topic: :landmark, fact: none }]) is none
+  expect asked(doors, [no_town, Answer { topic: :landmark, reply: :cant_say }]) is none
 }
 
 test "streets are told apart by hints, and numbers by their digits" {

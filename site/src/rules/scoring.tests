@@ -14,7 +14,7 @@ test "asking until one place is left earns credit, even if the answers are typed
     topics = inquire(typed, heard).topics()
     if topics.is_empty() { break }
     answer = call.answer(topics[choice % topics.size])
-    if makes_corrections and answer.fact is some(fact) {
+    if makes_corrections and answer.reply is :said(fact) {
       if fact is :number(_) { typed.number = fact.label() }
       if fact is :street(_, _) { typed.street = fact.label() }
     }

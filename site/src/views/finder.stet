@@ -1,6 +1,6 @@
 // The screen for looking up any address, where the trainee notes the caller's answers herself.
 import icons { Icon }
-import ../rules/answers { Answer, Fact, Topic }
+import ../rules/answers { Answer, Topic }
 import ../rules/inquiry { Typed, inquire }
 import ../rules/questions
 import ./district_map { DistrictMap }
@@ -35,12 +35,10 @@ fn try_example(example: Typed) {
   Window.scroll_into_view("heard-number")
 }
 
-fn note(topic: Topic, fact: Fact?) {
-  forget(topic)
-  @heard.push(Answer { topic, fact })
-}
+// A topic can be asked about again after a refusal, which then stands beside the new answer.
+fn note(answer: Answer) { @heard.push(answer) }
 
-fn forget(topic: Topic) { @heard.retain(answer => answer.topic != topic) }
+fn forget(answer: Answer) { @heard.retain(other => other != answer) }
 
 pub view Finder() {
   <div class="desk">
@@ -79,9 +77,12 @@ view Examples() {
 view Replies(topic: Topic) {
   <div class="replies" role="group" aria-label="The caller’s answer">
     for fact in questions.choices(topic, @current.doors()) key fact.label() {
-      <button on.click={note(topic, fact)}>{fact.label()}</button>
+      <button on.click={note(Answer { topic, reply: :said(fact) })}>{fact.label()}</button>
     }
-    <button class="ghost" on.click={note(topic, none)}>"Can’t say"</button>
+    <button class="ghost" on.click={note(questions.none_of_these(topic, @current.doors()))}>
+      "None of these"
+    </button>
+    <button class="ghost" on.click={note(Answer { topic, reply: :cant_say })}>"Can’t say"</button>
   </div>
 }
 
@@ -89,17 +90,27 @@ view Noted() {
   if @heard.is_empty() { return }
 
   <ul class="noted" aria-label="Answers so far">
-    for answer in @heard {
+    for answer in @heard key (answer.topic, label_of(answer)) {
+      is_shared = @heard.count(other => other.topic == answer.topic) > 1
+      which = if is_shared { ": {label_of(answer)}" } else { "" }
       <li>
-        <span>"{answer.topic.label}: " <b>{answer.fact?.label() else "can’t say"}</b></span>
+        <span>"{answer.topic.label}: " <b>{label_of(answer)}</b></span>
         <button
           class="ghost icon small"
-          aria-label="Take back the {answer.topic.name}"
-          on.click={forget(answer.topic)}
+          aria-label="Take back the {answer.topic.name}{which}"
+          on.click={forget(answer)}
         >
           <Icon name={icons.x}/>
         </button>
       </li>
     }
   </ul>
+}
+
+fn label_of(answer: Answer) -> Text {
+  match answer.reply {
+    :said(fact) => fact.label()
+    :none_of(refused) => "not {questions.any_of(refused)}"
+    :cant_say => "can’t say"
+  }
 }

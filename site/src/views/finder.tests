@@ -129,7 +129,8 @@ test "taking back one answer keeps the other, and reopens just the places that i
   tab.click("Take back the town")
   expect towns_listed(tab) == ["Aldermoor", "Dunmarsh"]
   expect tab.count(css(".settled")) == 0 and tab.count(css(".namesake.resolved")) == 0
-  expect tab.texts(css(".replies button")) == ["Aldermoor", "Dunmarsh", "Can’t say"]
+  expect tab.texts(css(".replies button"))
+    == ["Aldermoor", "Dunmarsh", "None of these", "Can’t say"]
 }
 
 test "a double click answers one question, and not the next one too" {
@@ -275,4 +276,35 @@ test "wherever a caller is, their answer can be entered, and leaves just the pla
   cards = inquire(Typed { number: "30", street: "Church Street", cross: "Ferry" }, []).candidates
   expect tab.texts(css(".place .letter"))
     == cards.filter(card => fact_about(card.place.address, topic) == said).map(card => card.letter)
+}
+
+test "None of these rules out the doors without a card too" {
+  tab = open_tab("/")
+  enter(tab, "64", "Fell Street", "Ridge Road")
+  tab.click("None of these")
+  expect tab.is_visible("No place is left")
+  expect tab.texts(css(".apart small")) == ["The caller said it isn’t Dunmarsh or Corrowick."]
+
+  tab.click("22 the Parade near the Clock")
+  tab.click("None of these")
+  expect tab.is_visible("No place is left") and tab.count(css(".pin.twin")) == 0
+}
+
+test "a refused question comes back if the doors that it spared differ, and the refusal stands" {
+  tab = open_tab("/")
+  tab.click("Ask about the number")
+  tab.click("14")
+  tab.click("None of these")
+  tab.click("Take back the number")
+  expect next_step(tab) == "“Which town are you in: Dunmarsh or Brackwell?”"
+
+  tab.click("None of these")
+  expect tab.texts(css(".noted span"))
+    == ["Town: not Aldermoor or Corrowick", "Town: not Dunmarsh or Brackwell"]
+  tab.click("Take back the town: not Dunmarsh or Brackwell")
+  tab.click("Can’t say")
+  expect towns_listed(tab) == ["Dunmarsh", "Brackwell"]
+  tab.click("Take back the town: not Aldermoor or Corrowick")
+  expect tab.texts(css(".noted span")) == ["Town: can’t say"]
+    and tab.is_visible("4 possible places")
 }

@@ -48,7 +48,7 @@ pub view NextStep(search: Inquiry, ask: view(Topic), on.swap) {
       </p>
     } else {
       // A question that the trainee picked only stands until the words or the answers change.
-      <Question search={search} key={(search.typed, search.topics())}>
+      <Question search={search} key={(search.typed, search.heard.size, search.topics())}>
         view ask(topic) { ask(topic) }
       </Question>
     }

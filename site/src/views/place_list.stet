@@ -6,6 +6,7 @@ import ../rules/district
 import ../rules/expansion
 import ../rules/inquiry { Candidate, Inquiry }
 import ../rules/places { Place }
+import ../rules/questions
 import ../rules/readings { StreetReading }
 import ../rules/wording { Word }
 import ./spotlight
@@ -66,7 +67,11 @@ view DoorAsTyped(search: Inquiry, door: Address) {
 }
 
 view Grounds(answer: Answer) {
-  <small>"The caller said {answer.fact?.label() else "otherwise"}."</small>
+  match answer.reply {
+    :said(fact) => <small>"The caller said {fact.label()}."</small>
+    :none_of(refused) => <small>"The caller said it isn’t {questions.any_of(refused)}."</small>
+    :cant_say => {}
+  }
 }
 
 // A place that an answer sets aside stays in view, with the answer that did it. So does its

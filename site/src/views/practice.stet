@@ -104,7 +104,11 @@ view Transcript() {
       <li>
         <p class="asked">{exchange.question}</p>
         <p class="answered">
-          "“{exchange.answer.fact?.spoken() else "I don’t know, I’m only visiting"}.”"
+          if exchange.answer.reply is :said(fact) {
+            "“{fact.spoken()}.”"
+          } else {
+            "“I don’t know, I’m only visiting.”"
+          }
         </p>
       </li>
     }

@@ -28,6 +28,7 @@ test "asking until one place is left earns full credit, which is saved" {
   expect towns_listed(tab) == ["Aldermoor"] and tab.count(css(".settled")) == 0
 
   // Dunmarsh has a 64 Birch Street too.
+  expect not tab.is_visible("None of these")
   expect next_step(tab) == "“Which are you nearest to: the Maltings or the Pump?”"
   tab.click("Ask this")
   tab.click("Send to 64 Birch Street, Aldermoor")
