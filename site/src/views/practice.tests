@@ -139,10 +139,23 @@ test "a correction or a look at another screen keeps the answers, and the next c
   expect tab.count(css(".answered")) == 0 and tab.count(css(".drive")) == 0
 }
 
-test "two tabs both add to the record" {
-  tabs = [take_first_call(), take_first_call()]
-  for tab in tabs { tab.click("Send to 46 Perch Street, Brackwell") }
-  expect score(tabs[0]) == ["0 of 2", "0"] and score(tabs[1]) == ["0 of 2", "0"]
+const not_counted =
+  "This send wasn’t counted. Each call counts once, the first time that it’s sent."
+
+test "a call that's open in two tabs counts once, by its first send" {
+  (first, second) = (take_first_call(), take_first_call())
+  first.click("Send to 46 Perch Street, Brackwell")
+  ask(second, "number")
+  ask(second, "landmark")
+  second.click("Send to 64 Birch Street, Aldermoor")
+  expect score(first) == ["0 of 1", "0"] and score(second) == ["0 of 1", "0"]
+  expect second.is_visible("Right door") and second.is_visible(not_counted)
+  expect first.is_visible("Wrong town") and not first.is_visible(not_counted)
+
+  for tab in [first, second] {
+    tab.click("Take the next call")
+    expect tab.is_visible("Call 2 · a bad line")
+  }
 }
 
 test "practice goes on when the record is damaged or can't be saved" {
