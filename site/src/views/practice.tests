@@ -158,6 +158,33 @@ test "a call that's open in two tabs counts once, by its first send" {
   }
 }
 
+type Turns = List<Bool> where it.size <= 10
+
+test "however two tabs take turns, each call is counted once and none is skipped" (turns: Turns) {
+  set_time_limit(120s)
+  tabs = [open_tab("/"), open_tab("/")]
+  for tab in tabs { tab.click("Practice calls") }
+
+  // In its turn, a tab sends its call, or takes the next if it already has.
+  var on_the_line = [1, 1], sent = Set<Int>()
+  for is_second in turns {
+    at = if is_second { 1 } else { 0 }
+    tab = tabs[at]
+    if tab.is_visible("Take the next call") {
+      tab.click("Take the next call")
+      on_the_line[at] = sent.size + 1
+    } else {
+      enter(tab, "7", "Tanner", "Ridge")
+      tab.click("Send to 7 Tanner Road, Corrowick")
+      expect tab.is_visible(not_counted) == sent.has(on_the_line[at])
+      sent.add(on_the_line[at])
+    }
+
+    expect tab.is_visible("Call {on_the_line[at]} · a bad line")
+    expect tabs.all(other => score(other) == ["0 of {sent.size}", "0"])
+  }
+}
+
 test "practice goes on when the record is damaged or can't be saved" {
   tab = open_tab("/")
   tab.store(:local, "record", `{"calls": -5, "confirmed": 9}`)
