@@ -47,21 +47,35 @@ pub Record is Json
 // This only stops a record that was edited by hand from overflowing.
 const most_calls = 1_000_000_000
 
-pub fn Record.after(self, outcome: Outcome) -> Record {
-  // Every call is counted. Only a confirmed one earns credit, and any other ends the streak.
-  claim if @calls < most_calls {
-    result.calls == @calls + 1
+// Calls are counted in order, so the record says which ones have been.
+pub fn Record.next_call(self) -> Int {
+  claim result == @calls + 1
+
+  @calls + 1
+}
+
+// Returns whether this send was counted.
+pub fn Record.count(edit self, call_number: Int, outcome: Outcome) -> Bool {
+  // Just the first call that hasn't been counted can be, and any other leaves the record alone.
+  claim result == (call_number == old @calls + 1 and call_number <= most_calls)
+  claim if not result { identical(self, old self) }
+
+  // Only a confirmed call earns credit, and any other ends the streak.
+  claim if result {
+    @calls == call_number
       and if outcome == :confirmed {
-        result.confirmed == @confirmed + 1 and result.streak == @streak + 1
+        @confirmed == old @confirmed + 1 and @streak == old @streak + 1
       } else {
-        result.confirmed == @confirmed and result.streak == 0
+        @confirmed == old @confirmed and @streak == 0
       }
   }
 
-  if @calls == most_calls { return self }
-  if outcome != :confirmed { return Record { ..self, calls: @calls + 1, streak: 0 } }
-  Record { calls: @calls + 1, confirmed: @confirmed + 1, streak: @streak + 1 }
-}
+  if call_number != @next_call() or @calls == most_calls { return false }
+  self = if outcome == :confirmed {
+    Record { calls: call_number, confirmed: @confirmed + 1, streak: @streak + 1 }
+  } else {
+    Record { ..self, calls: call_number, streak: 0 }
+  }
 
-expect Record {}.after(:confirmed).after(:lucky).after(:confirmed).after(:confirmed)
-  == Record { calls: 4, confirmed: 3, streak: 2 }
+  true
+}

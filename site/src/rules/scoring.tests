@@ -24,3 +24,16 @@ test "asking until one place is left earns credit, even if the answers are typed
 
   expect judge(call.door, call, inquire(typed, heard)) == :confirmed
 }
+
+test "only a call's first send goes on the record" {
+  var record = Record {}
+  sends: List<(Int, Outcome)> = [
+    (1, :confirmed), (2, :lucky), (2, :confirmed), (4, :confirmed), (3, :confirmed),
+    (4, :confirmed), (1, :wrong_town),
+  ]
+  var counted = List<Bool>()
+  for (number, outcome) in sends { counted.push(record.count(number, outcome)) }
+
+  expect counted == [true, true, false, false, true, true, false]
+  expect record == Record { calls: 4, confirmed: 3, streak: 2 }
+}

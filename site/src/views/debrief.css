@@ -4,6 +4,7 @@ section { --tone: var(--destructive); display: grid; gap: 0.9rem; border-color: 
 
 h2 { margin: 0 0 0.3rem; color: var(--tone); font: 700 1.7rem var(--font-serif) }
 p { margin: 0 }
+.not-counted { margin-top: 0.5rem; font-weight: 700 }
 
 dl { display: grid; grid-template-columns: auto 1fr; align-items: baseline; gap: 0.3rem 1rem; margin: 0 }
 dt { color: var(--muted-foreground); font-size: 0.82rem }

@@ -11,6 +11,11 @@ pub view Debrief(call: Call, dispatch: Dispatch, on.next) {
     <div role="status">
       <h2>{dispatch.outcome.title}</h2>
       <p class="account">{account(dispatch, call.door)}</p>
+      if not dispatch.is_counted {
+        <p class="not-counted">
+          "This send wasn’t counted. Each call counts once, the first time that it’s sent."
+        </p>
+      }
     </div>
     <dl>
       <dt>"It sounded like"</dt>

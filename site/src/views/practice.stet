@@ -10,6 +10,8 @@ import ./place_list { PlaceList }
 import ./practice_state
 
 pub view Practice() {
+  task catch_up { practice_state.catch_up() }
+
   search = practice_state.search
 
   <div class="desk">

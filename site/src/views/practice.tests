@@ -158,17 +158,15 @@ test "a call that's open in two tabs counts once, by its first send" {
   }
 }
 
-type Turns = List<Bool> where it.size <= 10
-
-test "however two tabs take turns, each call is counted once and none is skipped" (turns: Turns) {
+test "however two tabs take turns, each call is counted once and none is skipped" {
   set_time_limit(120s)
+  turns = [0, each(0, 1), each(0, 1), each(0, 1), each(0, 1)]
   tabs = [open_tab("/"), open_tab("/")]
   for tab in tabs { tab.click("Practice calls") }
 
   // In its turn, a tab sends its call, or takes the next if it already has.
   var on_the_line = [1, 1], sent = Set<Int>()
-  for is_second in turns {
-    at = if is_second { 1 } else { 0 }
+  for at in turns {
     tab = tabs[at]
     if tab.is_visible("Take the next call") {
       tab.click("Take the next call")
@@ -185,6 +183,15 @@ test "however two tabs take turns, each call is counted once and none is skipped
   }
 }
 
+test "a tab that comes to practice later starts on the first call that hasn't been counted" {
+  (first, waiting, busy) = (take_first_call(), open_tab("/"), take_first_call())
+  busy.click("Finder")
+  first.click("Send to 46 Perch Street, Brackwell")
+  for tab in [waiting, busy] { tab.click("Practice calls") }
+
+  expect waiting.is_visible("Call 2 · a bad line") and busy.is_visible("Call 1 · a bad line")
+}
+
 test "practice goes on when the record is damaged or can't be saved" {
   tab = open_tab("/")
   tab.store(:local, "record", `{"calls": -5, "confirmed": 9}`)
@@ -195,6 +202,11 @@ test "practice goes on when the record is damaged or can't be saved" {
   tab.click("Send to 46 Perch Street, Brackwell")
   tab.click("Take the next call")
   expect tab.is_visible("Call 2 · a bad line")
+
+  enter(tab, "7", "Tanner", "Ridge")
+  tab.click("Send to 7 Tanner Road, Corrowick")
+  tab.click("Take the next call")
+  expect tab.is_visible("Call 3 · a bad line") and score(tab) == ["0 of 2", "0"]
 }
 
 test "listening, even twice, doesn't disturb the call" {

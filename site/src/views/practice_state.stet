@@ -10,13 +10,13 @@ import ../rules/scoring { Outcome, Record }
 import ./earpiece
 
 pub data Exchange { key topic: Topic, question: Text, answer: Answer }
-pub data Dispatch { door: Address, outcome: Outcome }
+pub data Dispatch { door: Address, outcome: Outcome, is_counted: Bool }
 
 live saved = storage.slot("record", Record {})
 pub live record = @saved.value
 
 // A reload brings back the call that was unfinished, so a hard one can't be dodged.
-pub var call = practice_calls.numbered(@record.calls + 1)
+pub var call = practice_calls.numbered(@record.next_call())
 pub var exchanges: List<Exchange> = []
 pub var dispatch: Dispatch? = none
 var typed = Typed {}
@@ -55,13 +55,22 @@ pub action send(door: Address) {
 fn send_crew(door: Address, findings: Inquiry) {
   if @dispatch is not none { return }
   outcome = scoring.judge(door, @call, findings)
-  @dispatch = Dispatch { door, outcome }
-  @saved.change(it => it = it.after(outcome))
+  number = @call.number
+  is_counted = @saved.change(it => it.count(number, outcome))
+  @dispatch = Dispatch { door, outcome, is_counted }
+}
+
+// Another tab may have counted the call while this one showed some other screen.
+pub fn catch_up() {
+  is_untouched = @typed == Typed {} and @exchanges.is_empty()
+  if is_untouched and @call.number != @record.next_call() {
+    @call = practice_calls.numbered(@record.next_call())
+  }
 }
 
 pub fn take_next_call() {
   earpiece.hush()
-  @call = practice_calls.numbered(max(@call.number, @record.calls) + 1)
+  @call = practice_calls.numbered(@record.next_call())
   @typed = Typed {}
   @exchanges = []
   @dispatch = none
