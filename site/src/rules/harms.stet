@@ -5,6 +5,7 @@ import ./district
 import ./inquiry { Inquiry }
 import ./numbers
 import ./questions
+import ./spellings
 
 spec fn is_truthful(heard: [Answer], caller: Address) -> Bool {
   every answer in heard {
@@ -47,11 +48,17 @@ pub proof fn never_loses_the_address_that_was_given(search: Inquiry, caller: Add
   require district.streets.has(caller.street)
   require caller.street.address(caller.number) == some(caller)
   require numbers.parse(search.typed.number) == some(caller.number)
+  require spellings.spells(search.typed.street, caller.street) returns _
   require search.typed.street == caller.street.label()
     or search.typed.street == caller.street.name.label
     or caller.street.nickname == some(search.typed.street)
+    or spellings.spells(search.typed.street, caller.street)
 
   claim if search.settled is some(place) { place.address == caller }
+
+  prove spellings.spells(search.typed.street, caller.street)
+  prove search.as_typed.has(caller)
+  prove search.heard.all(answer => not answer.rules_out(caller))
 }
 
 // So long as the caller has been able to answer, there's a question on the screen that tells the

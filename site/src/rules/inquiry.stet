@@ -6,6 +6,7 @@ import ./numbers { NumberReading }
 import ./places { Place }
 import ./questions
 import ./readings { StreetReading }
+import ./spellings
 import ./verdict
 import ./wording { Word }
 
@@ -55,12 +56,18 @@ pub type Inquiry {
     candidate.namesakes == places.namesakes(candidate.place.address, district.streets)
   }
   // The doors as typed depend on the number and the street alone, and none is left out.
-  claim @as_typed
-    == if numbers.parse(@typed.number) is some(number) {
-      places.as_typed(number, @typed.street, district.streets)
-    } else {
-      []
+  claim every door in @as_typed {
+    district.streets.has(door.street)
+      and numbers.parse(@typed.number) == some(door.number)
+      and spellings.spells(@typed.street, door.street)
+  }
+  claim if numbers.parse(@typed.number) is some(number) {
+    every street in district.streets {
+      if spellings.spells(@typed.street, street) and street.address(number) is some(door) {
+        @as_typed.has(door)
+      }
     }
+  }
   // A settled place is the only one that's still open.
   claim if @settled is some(place) {
     @candidates.any(candidate => candidate.place == place)
@@ -280,8 +287,8 @@ pub fn Inquiry.apart_in_play(self) -> List<Address> {
   @named_apart().filter(door => answers.is_possible(door, @heard))
 }
 
-// The doors that a question has to tell apart: the open places, their rivals, every other card's,
-// and then those that are named apart and still in play.
+// The doors that a question has to tell apart: the open places, every card's rivals, and then those
+// that are named apart and still in play. A lone place's own rivals come before any other card's.
 pub fn Inquiry.doors(self) -> List<Address> {
   spec open = @still_open().map(candidate => candidate.place.address)
   claim open.is_prefix_of(result)
@@ -302,14 +309,32 @@ pub fn Inquiry.doors(self) -> List<Address> {
     every rival in @rivals_of(candidate.place.address) { rivals.has(rival) }
   }
 
-  others = doors.flat_map(door => @rivals_of(door)) + rivals + @apart_in_play()
+  prove every rival in rivals {
+    any candidate in @candidates { @rivals_of(candidate.place.address).has(rival) }
+  }
+
+  own_rivals = if doors is [only] { @rivals_of(only) } else { [] }
+  prove every rival in own_rivals { rivals.has(rival) and not doors.has(rival) }
+  add_missing(edit doors, own_rivals)
+  add_missing(edit doors, rivals)
+  prove every door in doors[open.size..] { rivals.has(door) and not open.has(door) }
+  add_missing(edit doors, @apart_in_play())
+  doors
+}
+
+fn add_missing(edit doors: List<Address>, others: [Address]) {
+  claim (old doors).is_prefix_of(doors)
+  claim every other in others { doors.has(other) }
+  claim every added in doors[old doors.size..] { others.has(added) and not (old doors).has(added) }
+  claim if others is [first, ..] and not (old doors).has(first) {
+    doors.get(old doors.size) == some(first)
+  }
+
   for at, other in others {
     invariant every earlier in others[..at] { doors.has(earlier) }
 
     if not doors.has(other) { doors.push(other) }
   }
-
-  doors
 }
 
 // The namesakes and doors as typed that the answers allow, though the rest of the call doesn't lead

@@ -48,11 +48,7 @@ pub Record is Json
 const most_calls = 1_000_000_000
 
 // Calls are counted in order, so the record says which ones have been.
-pub fn Record.next_call(self) -> Int {
-  claim result == @calls + 1
-
-  @calls + 1
-}
+pub fn Record.next_call(self) -> Int { @calls + 1 }
 
 // Returns whether this send was counted.
 pub fn Record.count(edit self, call_number: Int, outcome: Outcome) -> Bool {

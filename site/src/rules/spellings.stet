@@ -4,7 +4,12 @@ import ./addresses { Street }
 import ./names { Kind }
 
 // Whether what was typed is the street's name or its nickname.
-pub fn spells(typed: Str, street: Street) -> Bool { usual(typed, street) is not none }
+pub fn spells(typed: Str, street: Street) -> Bool {
+  claim if typed == street.label() or typed == street.name.label { result }
+  claim if street.nickname is some(nickname) and typed == nickname { result }
+
+  usual(typed, street) is not none
+}
 
 // How that name is usually written, if it is: "Fell Street" for "fell-st", and "Fell" for "FELL".
 pub fn usual(typed: Str, street: Street) -> Text? {

@@ -49,10 +49,9 @@ view NamedApart(search: Inquiry) {
 view DoorAsTyped(search: Inquiry, door: Address) {
   ends =
     [door.block.start, door.block.end].map(corner => district.corner_label(door.street, corner))
-  ruled_out_by = search.heard.first_where(answer => answer.rules_out(door))
 
   <li
-    class.resolved={ruled_out_by is not none}
+    class.resolved={not answers.is_possible(door, search.heard)}
     class.lit={spotlight.door == door}
     on.pointerenter={spotlight.shine_on(door)}
     on.pointerleave={spotlight.turn_off()}
@@ -61,7 +60,9 @@ view DoorAsTyped(search: Inquiry, door: Address) {
     <div>
       <strong>{door.full_label()}</strong>
       <p>"A real door, as typed, between {ends.join(" and ")}. The cross street doesn’t fit it."</p>
-      if ruled_out_by is some(answer) { <Grounds answer={answer}/> }
+      if search.heard.first_where(answer => answer.rules_out(door)) is some(answer) {
+        <Grounds answer={answer}/>
+      }
     </div>
   </li>
 }
