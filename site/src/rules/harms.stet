@@ -56,7 +56,6 @@ pub proof fn never_loses_the_address_that_was_given(search: Inquiry, caller: Add
 
   claim if search.settled is some(place) { place.address == caller }
 
-  prove spellings.spells(search.typed.street, caller.street)
   prove search.as_typed.has(caller)
   prove search.heard.all(answer => not answer.rules_out(caller))
 }

@@ -220,10 +220,6 @@ fn list(found: [Place], typed_number: HouseNumber, heard: [Answer]) -> List<Cand
 
   claim result.all_distinct(candidate => candidate.letter)
 
-  prove every later in 0..found.size {
-    every earlier in 0..later { letter_for(earlier) != letter_for(later) }
-  }
-
   List.filled_by(found.size, at => Candidate {
     letter: letter_for(at),
     place: found[at],
@@ -317,7 +313,6 @@ pub fn Inquiry.doors(self) -> List<Address> {
   prove every rival in own_rivals { rivals.has(rival) and not doors.has(rival) }
   add_missing(edit doors, own_rivals)
   add_missing(edit doors, rivals)
-  prove every door in doors[open.size..] { rivals.has(door) and not open.has(door) }
   add_missing(edit doors, @apart_in_play())
   doors
 }
@@ -330,9 +325,7 @@ fn add_missing(edit doors: List<Address>, others: [Address]) {
     doors.get(old doors.size) == some(first)
   }
 
-  for at, other in others {
-    invariant every earlier in others[..at] { doors.has(earlier) }
-
+  for other in others {
     if not doors.has(other) { doors.push(other) }
   }
 }
