@@ -23,21 +23,32 @@ Chromium. Running it needs Node 22.15 or later, and its tests need Chromium too.
 The rules are plain functions in site/src/rules, where inquiry.stet is the place to start. The state
 and the screens are in site/src/views.
 
-## Open questions for the owner
+## How a call goes
 
-1. **Should a lone place be settled with no question, when the address as typed exists too?** A
-   caller at 64 Fell Street, Corrowick says "near Ridge Road", which is one block too far. The page
-   goes straight to reading back 46 Helm Avenue, Dunmarsh, and never mentions 64 Fell Street. About
-   one in eight calls that name a farther corner of their own street is settled at once at another
-   door. The highlights and the read-back are the only guards. The page could name the typed
-   address and ask about it, as it does for the same address in another town.
-2. **Should the finder have a "None of these" reply?** If a caller names a town or a street that
-   isn't on offer, the trainee can only click "Can't say", and the wrong places stay open.
-3. **Should two tabs share one practice call?** Each has its own copy, so the same call can be sent
-   from both. It's then counted twice, and the next call is skipped. A reload brings back an
-   unfinished call, but not what had been typed or asked.
-4. **Should sounding alike work both ways?** A longer name may be misheard further, so "Park" finds
-   Clark Road, but "Clark" doesn't find Park Road.
+**Doors as typed.** A door as typed is a real door, in any town, with the typed number, on a street
+whose name or nickname is what was typed.
+- Capitals, accents, spacing, punctuation and a leading "the" don't matter. The street's ending may
+  be left out, or shortened to its short form or its first two letters or more, but not different. A
+  nickname is typed whole.
+- **Sound-alikes don't count.** If the number or the street was misheard or misspelled, and the cross
+  street is wrong too, the caller's door may never be named, and another can be settled.
+- Once all three fields are filled, each door as typed that has no card is named apart, with its town
+  and its block's ends, and has a "?" on the map. It has no letter, isn't counted as a possible
+  place, and can't be settled or sent to.
+- It's in the questions and replies until an answer rules it out, and nothing is settled meanwhile.
+  When no card is open, the next step is to ask for its cross street again.
+
+**Sounding alike** works both ways between the district's own street names, in Street and in Near:
+"Park" finds Clark Road, and "Clark" or "Klark" finds Park Road.
+
+**"None of these"** is a reply to every question in the finder. It rules out just the doors whose
+answer was on offer when it was clicked, with a card or without, and is listed and taken back like
+any answer. If taking back another answer reopens doors that differ on the same thing, the question
+comes back, and the refusal stands beside its new answer.
+
+**A practice call counts once,** on its first send from any tab. A later send shows its result, says
+that it wasn't counted, and leaves the record and the streak alone. The next call is always the
+first that hasn't been counted. A reload brings that one up, without what was typed and asked.
 
 ## The rules, and what's proved
 
@@ -51,9 +62,18 @@ answered to that value. harms.stet says what must never happen to a caller.
 - Proved: every street of the district that counts as like what was typed is read, and so is every
   such number, with the typed number first. Each door where those readings meet has just one card,
   with its own letter, and the least doubtful come first. A number in plain digits is read as itself.
-- Only tested: which names and numbers count as alike and how doubtful they are, telling a street's
-  name from its ending, numbers in words, and the district's data. Of that data, it's proved only
-  that no town has two streets with the same name and ending.
+- Only tested: which names and numbers count as alike and how doubtful they are, that street names
+  find each other both ways, telling a street's name from its ending, numbers in words, and the
+  district's data. Of that data, it's proved only that no town has two streets with the same name and
+  ending.
+
+**The address that the caller gave is never lost.**
+- Proved: a truthful caller whose number was typed, with their street's name, full name or nickname,
+  is never settled at another door, whatever is in Near. Once the fields are filled, the doors named
+  apart are just the doors as typed that have no card, and each is among those that the questions
+  tell apart until an answer rules it out.
+- Only tested: which other spellings count as typed, reading a number in words, that each cross
+  street on offer gives the door a card, and that the list, the next step and the map show all this.
 
 **Each departure from what was typed is highlighted.**
 - Proved: a card's words pair the typed number's value, and all that was typed for each street apart
@@ -65,28 +85,35 @@ answered to that value. harms.stet says what must never happen to a caller.
 **Identical addresses in different towns are shown separately, and never chosen between silently.**
 - Proved: each card carries every identical address in the district. A place is set aside exactly
   when an answer that was given rules it out, and its card holds such an answer. An answer rules out
-  just the doors that disagree with it, and "can't say" rules out none.
+  just the doors that disagree with it, "none of these" just those whose answer was on offer, and
+  "can't say" none.
 - Proved: a call is settled exactly when the answers leave one place, and rule out every other door
-  that a card names as the same address in another town, even a card that's been set aside. So a
-  truthful caller's call is never settled at the wrong door if any card shows or names their own.
-  If none does, another place can be settled, which is why it's read back to them.
+  as typed, and every other that a card names as the same address in another town, even a card that's
+  been set aside. So a truthful caller's call is never settled at the wrong door if the page shows or
+  names their own. If it doesn't, another place can be settled, which is why it's read back to them.
 - Proved, of every handler: a practice call's ambulance isn't sent to an address that's still
   possible in another town without a yes to a dialog. That rests on Stet's experimental model of pages.
 - Only tested: which of a town's landmarks is nearest to a door, what the dialog says, that the
-  screens pass on the current fields and answers, and that the cards and the map show all this.
+  screens pass on the current fields, answers and replies on offer, and that the cards and the map
+  show all this.
 
 **The question is a useful one.**
-- Proved: the questions on offer are just those that haven't been asked and on which the remaining
-  doors differ, and the first separates the two leading doors whenever any of them can. Until a
-  caller can't say, there always is one while two places are open, or one and its namesake. The
-  replies on offer are just those that the remaining doors would give.
+- Proved: the questions on offer are just those on which the remaining doors differ, and that have
+  had no reply but "none of these". The first separates the two leading doors whenever any of them
+  can. Until a caller can't say, there always is one while two places are open, or one and its
+  namesake. The answers on offer are just those that the remaining doors would give.
 - Only tested: which of several such questions comes first, its wording, that a new call starts on
-  it, and that there's one while a set-aside card's namesake is all that holds up the last place.
+  it, and that there's one while a door as typed, or a set-aside card's namesake, is all that holds
+  up the last place.
 
 **Practice is fair.**
 - Proved: a caller answers what was asked, and never rules out their own door. Only the right door is
   judged confirmed, and only once it's settled on the screen and the answers rule out every other
   door that the caller's line fits. Only a confirmed call adds to the credit or the streak.
+- Proved: the record only takes a send of the first call that it hasn't counted, so it counts none
+  twice and skips none. That the screen gives it the right call's number and then moves on to the
+  right call, in one tab or two, is only tested. A browser has no lock on its storage, so if two tabs
+  send within a few milliseconds, both may seem to count, though the record keeps just one.
 - Checked on every call, as it's made up: its line leads to the caller's door. It's proved that no
   call skips that check.
 - Only tested: that a call is always found, and that the questions then settle it and earn the
@@ -103,11 +130,13 @@ record are only tested. Nobody has listened to Listen, since the test browser ha
 - "40" is no departure from "forty". A word that was only filled in, such as "Street" for "St" or
   for nothing, is underlined in yellow, and any other change has a full highlight. That includes an
   ending with anything more in it than a full stop, such as "21st".
+- Any spelling that counts as typed, such as "fell-street" or "Elm Av", finds all that the usual one
+  does, in Street and in Near.
 - House numbers run from 1 to 999, with no letters. Odd and even sides aren't told apart. "And" can
   only follow "hundred", so "four and five" is refused.
 - In the finder, changing a field clears the answers, since it may be a new caller. In a practice
   call it keeps them.
-- Everyone who practices in one tab gets the same calls, in the same order.
+- Everyone who practices gets the same calls, in the same order.
 
 ## Stet's parts
 
