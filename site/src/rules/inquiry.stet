@@ -361,5 +361,7 @@ pub fn Inquiry.topics(self) -> List<Topic> {
 
   doors = @doors()
   suggested = questions.suggest(doors, @heard)
-  questions.worth_asking(doors, @heard).sorted_by(topic => topic != suggested)
+  topics = questions.worth_asking(doors, @heard).sorted_by(topic => topic != suggested)
+  prove if suggested is some(topic) { topics.has(topic) and topics[0] == topic }
+  topics
 }
