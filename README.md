@@ -25,6 +25,26 @@ and the screens are in site/src/views.
 
 ## How a call goes
 
+**"Doesn't know."** House number and Near each have this switch, which empties and locks its field.
+Turning one on turns the other off, Clear turns both off, and switching counts as changing a field.
+Street is always needed, and a field that's merely blank still waits.
+
+**With no cross street,** every real door where a number reading meets a street reading has a card,
+least doubtful first. The card and the read-back say that no cross street was given, and give the
+block's ends. Nothing says "near".
+
+**With no number,** the places are corners, and nothing gives one a house number.
+- Each corner where a reading of Street meets a reading of Near has one card, by its least doubtful
+  pair. A landmark in Near means its own corner only.
+- The same two streets meeting in another town are a namesake, with all the rules of a door's.
+- The questions are town, landmark and street. A number answer rules out no corner.
+- The street question asks which street is at their corner, and keeps just the corners that a street
+  of that name reaches. It offers the pairs' streets that don't reach every corner in play, and comes
+  back while there are any, unless the caller can't say.
+
+**Two landmarks.** If the farther of a town's landmarks is at most 1.1 times as far from a place as
+the nearer, both are offered, and neither answer rules the place out.
+
 **Doors as typed.** A door as typed is a real door, in any town, with the typed number, on a street
 whose name or nickname is what was typed.
 - Capitals, accents, spacing, punctuation and a leading "the" don't matter. The street's ending may
@@ -36,15 +56,23 @@ whose name or nickname is what was typed.
   and its block's ends, and has a "?" on the map. It has no letter, isn't counted as a possible
   place, and can't be settled or sent to.
 - It's in the questions and replies until an answer rules it out, and nothing is settled meanwhile.
-  When no card is open, the next step is to ask for its cross street again.
+  When no card is open, the next step is to ask for its cross street again. In the finder, each
+  street on offer is a button, which puts it in Near and keeps the answers.
 
 **Sounding alike** works both ways between the district's own street names, in Street and in Near:
 "Park" finds Clark Road, and "Clark" or "Klark" finds Park Road.
 
-**"None of these"** is a reply to every question in the finder. It rules out just the doors whose
-answer was on offer when it was clicked, with a card or without, and is listed and taken back like
-any answer. If taking back another answer reopens doors that differ on the same thing, the question
-comes back, and the refusal stands beside its new answer.
+**"None of these"** is a reply to every question in the finder. It rules out just the places that
+had any true answer on offer when it was clicked, with a card or without, and is listed and taken
+back like any answer. If taking back another answer reopens places that differ on the same thing, the
+question comes back, and the refusal stands beside its new answer.
+
+**One practice call in three has a part missing,** the number as often as the cross street. The caller
+says so, and the trainee sets the switch. A corner's caller can't say a number, and names a street at
+their corner, an offered one if they can. A door is wrong for a caller at a corner, and the other way
+round.
+
+**On the map,** no pin covers another's letter, and pins keep off street names where there's room.
 
 **A practice call counts once,** on its first send from any tab. A later send shows its result, says
 that it wasn't counted, and leaves the record and the streak alone. The next call is always the
