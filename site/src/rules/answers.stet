@@ -14,13 +14,14 @@ pub table Topic | label: Str {
 
 pub type Fact = town(Town) | street(Name, Kind) | number(HouseNumber) | landmark(Landmark)
 
-// What someone standing at this door would say.
-pub fn fact_about(address: Address, topic: Topic) -> Fact {
+// All that someone standing at this door could truly say.
+pub fn facts_about(address: Address, topic: Topic) -> List<Fact> {
   match topic {
-    :town => :town(address.town())
-    :street => :street(address.street.name, address.street.kind)
-    :number => :number(address.number)
-    :landmark => :landmark(district.nearest_landmark(address))
+    :town => [:town(address.town())]
+    :street => [:street(address.street.name, address.street.kind)]
+    :number => [:number(address.number)]
+    :landmark =>
+      district.nearest_landmarks(address.town(), address.door()).map(it => Fact.landmark(it))
   }
 }
 
@@ -56,11 +57,12 @@ pub fn Answer.closes(self, topic: Topic) -> Bool {
 
 pub fn Answer.rules_out(self, address: Address) -> Bool {
   // A caller is never ruled out by telling the truth, or by not knowing.
-  claim if @reply == :cant_say or @reply == Reply.said(fact_about(address, @topic)) { not result }
+  claim if @reply == :cant_say { not result }
+  claim if @reply is :said(fact) and facts_about(address, @topic).has(fact) { not result }
 
-  // A refusal rules out just the doors whose answer it names.
+  // A refusal rules out just the doors that have any true answer among those it names.
   claim if @reply is :none_of(refused) {
-    result == any fact in refused { fact == fact_about(address, @topic) }
+    result == any fact in refused { facts_about(address, @topic).has(fact) }
   }
 
   // Any other answer rules out just the doors that disagree with it.
@@ -70,13 +72,14 @@ pub fn Answer.rules_out(self, address: Address) -> Bool {
       result == (address.street.name != name or address.street.kind != kind)
     (:number, :said(:number(number))) => result == (address.number != number)
     (:landmark, :said(:landmark(landmark))) =>
-      result == (district.nearest_landmark(address) != landmark)
+      result == not district.nearest_landmarks(address.town(), address.door()).has(landmark)
     else => true
   }
 
+  truths = facts_about(address, @topic)
   match @reply {
-    :said(fact) => fact != fact_about(address, @topic)
-    :none_of(refused) => refused.has(fact_about(address, @topic))
+    :said(fact) => not truths.has(fact)
+    :none_of(refused) => refused.any(fact => truths.has(fact))
     :cant_say => false
   }
 }

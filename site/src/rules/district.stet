@@ -106,13 +106,26 @@ pub fn cross_streets(address: Address) -> List<Street> {
   })
 }
 
-pub fn nearest_landmark(address: Address) -> Landmark {
+// The landmarks that someone at this point could call the nearest, with the truly nearest first.
+pub fn nearest_landmarks(town: Town, point: Point) -> List<Landmark> {
   // No two towns share one, so it can stand in for the town when a caller doesn't know that.
-  claim result.town == address.street.town
+  // A farther one counts if it's at most 1.1 times as far, which is 1.21 times when squared.
+  claim every landmark in Landmark.all {
+    is_near_enough = every other in Landmark.all {
+      if other.town == town {
+        100 * point.squared_distance_to(landmark.corner())
+          <= 121 * point.squared_distance_to(other.corner())
+      }
+    }
 
-  local = Landmark.all.filter(landmark => landmark.town == address.town())
-  local.min_by(landmark => landmark.corner().distance_to(address.door()))
-    else panic("every town has a landmark")
+    result.has(landmark) == (landmark.town == town and is_near_enough)
+  }
+
+  local = Landmark.all
+    .filter(landmark => landmark.town == town)
+    .sorted_by(landmark => point.squared_distance_to(landmark.corner()))
+  least = point.squared_distance_to(local[0].corner())
+  local.filter(landmark => 100 * point.squared_distance_to(landmark.corner()) <= 121 * least)
 }
 
 pub const station = Point { x: 430, y: 398 }

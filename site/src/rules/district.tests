@@ -54,19 +54,23 @@ test "a block's corners are named by the streets that meet it" {
   expect corner_label(address.street, address.block.end) == "Elm Avenue / Hill Road"
 }
 
-expect nearest_landmark(address_in(:aldermoor, 14, :church)) == :clock
-expect nearest_landmark(address_in(:aldermoor, 40, :birch)) == :maltings
+fn landmarks_of(address: Address) -> List<Landmark> {
+  nearest_landmarks(address.town(), address.door())
+}
 
-test "no landmark of its town is closer to a door than its nearest" {
+expect landmarks_of(address_in(:aldermoor, 14, :church)) == [:clock]
+expect landmarks_of(address_in(:aldermoor, 40, :birch)) == [:maltings]
+expect landmarks_of(address_in(:corrowick, 40, :clark)) == [:depot, :keep]
+
+test "a door has its town's nearer landmark, and the other too if that's at most 1.1 times as far" {
   for street in streets {
     for number in 1..=999 {
       address = street.address(number) else continue
-      door = address.door()
-      apart =
-        Landmark.all.map(it => (it.corner().x - door.x).pow(2) + (it.corner().y - door.y).pow(2))
-      for other in Landmark.all.filter(it => it.town == street.town) {
-        expect apart[Int(nearest_landmark(address))] <= apart[Int(other)]
-      }
+      away = Landmark.all.map(it => it.corner().distance_to(address.door()))
+      local = Landmark.all.filter(it => it.town == street.town).sorted_by(it => away[Int(it)])
+      [nearer, farther] = local else panic("each town has two")
+      is_midway = away[Int(farther)] <= 1.1 * away[Int(nearer)]
+      expect landmarks_of(address) == local[..if is_midway { 2 } else { 1 }]
     }
   }
 }

@@ -12,6 +12,12 @@ pub fn Point.distance_to(self, other: Point) -> F64 {
   (across * across + down * down).sqrt()
 }
 
+// This is exact, so it can be compared without a rounding error.
+pub fn Point.squared_distance_to(self, other: Point) -> Int {
+  (across, down) = (other.x - @x, other.y - @y)
+  across * across + down * down
+}
+
 // The spot that's `share` of the way to `other`, where 0 is here and 1 is there.
 pub fn Point.toward(self, other: Point, share: F64) -> Point {
   (x, y) = (F64(@x), F64(@y))

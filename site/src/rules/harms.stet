@@ -1,6 +1,6 @@
 // What must never happen to a caller, stated without looking at how the finder works.
 import ./addresses { Address }
-import ./answers { Answer, Topic, fact_about }
+import ./answers { Answer, Topic, facts_about }
 import ./district
 import ./inquiry { Inquiry }
 import ./numbers
@@ -9,10 +9,10 @@ import ./spellings
 
 spec fn is_truthful(heard: [Answer], caller: Address) -> Bool {
   every answer in heard {
-    truth = fact_about(caller, answer.topic)
+    truths = facts_about(caller, answer.topic)
     match answer.reply {
-      :said(fact) => fact == truth
-      :none_of(refused) => not refused.has(truth)
+      :said(fact) => truths.has(fact)
+      :none_of(refused) => truths.all(truth => not refused.has(truth))
       :cant_say => true
     }
   }

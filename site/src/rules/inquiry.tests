@@ -1,10 +1,16 @@
 import ./addresses { Street }
-import ./answers { fact_about }
+import ./answers { facts_about }
 import ./towns { Town }
 
 const forty_birch = Typed { number: "forty", street: "Birch Street", cross: "Mill" }
 
 fn in_town(town: Town) -> Answer { Answer { topic: :town, reply: :said(:town(town)) } }
+
+// One of the things that a caller at the door could truly say.
+fn truly(door: Address, topic: Topic, choice: u8) -> Answer {
+  truths = facts_about(door, topic)
+  Answer { topic, reply: :said(truths[choice % truths.size]) }
+}
 
 fn open_letters(inquiry: Inquiry) -> Text {
   inquiry.still_open().map(candidate => candidate.letter).join("")
@@ -42,6 +48,7 @@ test "true answers lead to the caller's own door, whichever candidate that is" (
   street_pick: u8,
   cross_pick: u8,
   number: u8,
+  choice: u8,
 ) {
   street = district.streets[street_pick % district.streets.size]
   crossing = district.streets.filter(
@@ -59,7 +66,7 @@ test "true answers lead to the caller's own door, whichever candidate that is" (
 
     var heard = List<Answer>()
     while inquire(typed, heard).topics().first() is some(topic) {
-      heard.push(Answer { topic, reply: :said(fact_about(door, topic)) })
+      heard.push(truly(door, topic, choice))
     }
 
     expect inquire(typed, heard).settled?.address == door
@@ -79,7 +86,7 @@ test "true answers never settle a caller elsewhere, once a card has named their 
       topics = inquire(typed, heard).topics()
       if topics.is_empty() { break }
       topic = topics[choice % topics.size]
-      heard.push(Answer { topic, reply: :said(fact_about(door, topic)) })
+      heard.push(truly(door, topic, choice / 4))
       expect inquire(typed, heard).settled is none
     }
 
@@ -131,8 +138,7 @@ test "a caller whose own address was typed stays in play, whatever corner they n
       topics = search.topics()
       if topics.is_empty() { break }
       topic = topics[choice % topics.size]
-      search =
-        inquire(typed, search.heard + [Answer { topic, reply: :said(fact_about(door, topic)) }])
+      search = inquire(typed, search.heard + [truly(door, topic, choice / 4)])
     }
 
     expect search.doors().has(door)
@@ -196,7 +202,7 @@ test "whatever is refused and taken back, there's a question until one door is l
     match move {
       :answer_truly(pick) if not topics.is_empty() => {
         topic = topics[pick % topics.size]
-        heard.push(Answer { topic, reply: :said(fact_about(doors[door_pick % doors.size], topic)) })
+        heard.push(truly(doors[door_pick % doors.size], topic, pick / 4))
       }
       :refuse(pick) if not topics.is_empty() => {
         heard.push(questions.none_of_these(topics[pick % topics.size], doors))

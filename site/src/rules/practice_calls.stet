@@ -1,7 +1,7 @@
 // Makes up practice calls: a real door, heard badly.
 import random { Rng }
 import ./addresses { Address, HouseNumber, Street }
-import ./answers { Answer, Topic, fact_about }
+import ./answers { Answer, Topic, facts_about }
 import ./district
 import ./inquiry { Typed, inquire }
 import ./names { Name }
@@ -126,6 +126,10 @@ pub fn Call.answer(self, topic: Topic) -> Answer {
 
   Answer {
     topic,
-    reply: if @is_visitor and topic == :town { :cant_say } else { :said(fact_about(@door, topic)) },
+    reply: if @is_visitor and topic == :town {
+      :cant_say
+    } else {
+      :said(facts_about(@door, topic)[0])
+    },
   }
 }

@@ -1,9 +1,11 @@
 // Chooses the question that best tells the remaining doors apart.
 import ./addresses { Address }
-import ./answers { Answer, Fact, Topic, fact_about }
+import ./answers { Answer, Fact, Topic, facts_about }
 
+// Whether a caller at one of the two could give an answer that rules out the other.
 pub fn separates(topic: Topic, a: Address, b: Address) -> Bool {
-  fact_about(a, topic) != fact_about(b, topic)
+  (of_a, of_b) = (facts_about(a, topic), facts_about(b, topic))
+  of_a.any(fact => not of_b.has(fact)) or of_b.any(fact => not of_a.has(fact))
 }
 
 // The topics that no answer has closed, and on which the doors don't all agree.
@@ -47,12 +49,11 @@ fn pairs_left_together(topic: Topic, doors: [Address]) -> Int {
 
 // The answers that the doors would give, each once, in the doors' order.
 pub fn choices(topic: Topic, doors: [Address]) -> List<Fact> {
-  claim every door in doors { result.has(fact_about(door, topic)) }
-  claim every fact in result { doors.any(door => fact_about(door, topic) == fact) }
+  claim every door in doors { facts_about(door, topic).all(fact => result.has(fact)) }
+  claim every fact in result { doors.any(door => facts_about(door, topic).has(fact)) }
 
   var facts = List<Fact>()
-  for door in doors {
-    fact = fact_about(door, topic)
+  for fact in doors.flat_map(door => facts_about(door, topic)) {
     if not facts.has(fact) { facts.push(fact) }
   }
 
@@ -63,9 +64,9 @@ pub fn choices(topic: Topic, doors: [Address]) -> List<Fact> {
 pub fn none_of_these(topic: Topic, doors: [Address]) -> Answer {
   claim result.topic == topic and result.reply is :none_of(_)
 
-  // It rules out any door whose answer was on offer, among these doors or not, and no other.
+  // It rules out any door that had a true answer on offer, among these doors or not, and no other.
   claim every door: Address {
-    result.rules_out(door) == doors.any(offered => not separates(topic, offered, door))
+    result.rules_out(door) == choices(topic, doors).any(fact => facts_about(door, topic).has(fact))
   }
 
   Answer { topic, reply: :none_of(choices(topic, doors)) }

@@ -44,3 +44,10 @@ test "of the questions that split the leading two, the one that splits the rest 
 
 expect suggest([], []) is none and suggest([address_in(:aldermoor, 40, :birch)], []) is none
 expect either(["a", "b", "c"]) == "a, b or c" and either(["a"]) == "a"
+
+test "a midway door is refused with either of its landmarks" {
+  midway = address_in(:corrowick, 40, :clark)
+  other = each(address_in(:corrowick, 20, :ridge), address_in(:corrowick, 1, :cable))
+  expect choices(:landmark, [other]).size == 1 and separates(:landmark, midway, other)
+  expect none_of_these(:landmark, [other]).rules_out(midway)
+}

@@ -1,5 +1,5 @@
 import test_tabs { css, open_tab }
-import ../rules/answers { fact_about }
+import ../rules/answers { facts_about }
 import ../rules/district { address_in }
 import ./reading_back { enter, named_apart, next_step, towns_listed }
 
@@ -266,7 +266,7 @@ test "wherever a caller is, their answer can be entered, and leaves just the pla
   set_time_limit(120s)
   topic = Topic.all[each(0..Topic.all.size)]
   caller = each(address_in(:aldermoor, 22, :church), address_in(:brackwell, 130, :manor))
-  said = fact_about(caller, topic)
+  said = facts_about(caller, topic)[0]
   tab = open_tab("/")
   enter(tab, "30", "Church Street", "Ferry")
   tab.click("Ask about the {topic.name}")
@@ -275,7 +275,9 @@ test "wherever a caller is, their answer can be entered, and leaves just the pla
 
   cards = inquire(Typed { number: "30", street: "Church Street", cross: "Ferry" }, []).candidates
   expect tab.texts(css(".place .letter"))
-    == cards.filter(card => fact_about(card.place.address, topic) == said).map(card => card.letter)
+    == cards
+      .filter(card => facts_about(card.place.address, topic).has(said))
+      .map(card => card.letter)
 }
 
 test "None of these rules out the doors without a card too" {
@@ -307,4 +309,21 @@ test "a refused question comes back if the doors that it spared differ, and the 
   tab.click("Take back the town: not Aldermoor or Corrowick")
   expect tab.texts(css(".noted span")) == ["Town: can’t say"]
     and tab.is_visible("4 possible places")
+}
+
+test "either landmark settles a door that's midway, and None of these rules it out" {
+  tab = open_tab("/")
+  enter(tab, "40", "Clark Road", "Ferry Road")
+  expect towns_listed(tab) == ["Corrowick", "Brackwell"]
+  tab.click("Ask about the landmark")
+  expect next_step(tab) == "“Which are you nearest to: the Depot, the Keep or the Gasworks?”"
+
+  reply = each("the Depot", "the Keep", "None of these")
+  tab.click(reply)
+  if reply == "None of these" {
+    expect tab.texts(css(".ruled-out s")) == ["40 Clark Road, Corrowick", "40 Lark Road, Brackwell"]
+  } else {
+    expect next_step(tab)
+      == "“That’s four-oh Clark Road, in Corrowick, near Ferry Road. Is that right?”"
+  }
 }
