@@ -1,6 +1,8 @@
 // The screen for looking up any address, where the trainee notes the caller's answers herself.
 import icons { Icon }
+import ../rules/addresses { Address }
 import ../rules/answers { Answer, Topic }
+import ../rules/district
 import ../rules/inquiry { Typed, inquire }
 import ../rules/questions
 import ./district_map { DistrictMap }
@@ -24,6 +26,9 @@ fn retype(words: Typed) {
   @typed = words
   @heard = []
 }
+
+// This is the same caller, so the answers stand.
+fn correct_cross_street(label: Str) { @typed.cross = label }
 
 fn clear() {
   retype(Typed {})
@@ -52,6 +57,7 @@ pub view Finder() {
       </section>
       <NextStep search={@current} on.swap={retype(@typed.swapped())}>
         view ask(topic) { <Replies topic={topic}/> }
+        view offer(door) { <CrossStreets door={door}/> }
       </NextStep>
       <Noted/>
       <PlaceList search={@current}/>
@@ -83,6 +89,14 @@ view Replies(topic: Topic) {
       "None of these"
     </button>
     <button class="ghost" on.click={note(Answer { topic, reply: :cant_say })}>"Can’t say"</button>
+  </div>
+}
+
+view CrossStreets(door: Address) {
+  <div class="replies" role="group" aria-label="Cross streets of {door.full_label()}">
+    for street in district.cross_streets(door) key street.label() {
+      <button on.click={correct_cross_street(street.label())}>{street.label()}</button>
+    }
   </div>
 }
 

@@ -1,7 +1,7 @@
 import test_tabs { css, open_tab }
 import ../rules/answers { facts_about }
 import ../rules/district { address_in }
-import ./reading_back { enter, named_apart, next_step, towns_listed }
+import ./reading_back { cards, enter, named_apart, next_step, towns_listed }
 
 with test_tabs
 
@@ -326,4 +326,22 @@ test "either landmark settles a door that's midway, and None of these rules it o
     expect next_step(tab)
       == "“That’s four-oh Clark Road, in Corrowick, near Ferry Road. Is that right?”"
   }
+}
+
+test "clicking an offered cross street puts it in Near, and keeps the answers" {
+  tab = open_tab("/")
+  enter(tab, "64", "Fell Street", "Ridge Road")
+  tab.click("Corrowick")
+  expect tab.texts(css(".replies button")) == ["Church Street", "Peach Road"]
+  tab.click("Peach Road")
+  expect tab.value("Near") == "Peach Road" and tab.texts(css(".noted span")) == ["Town: Corrowick"]
+  expect cards(tab) == ["64 Fell Street Peach Road", "54 Fell Street Peach Road"]
+  expect towns_listed(tab) == ["Corrowick", "Corrowick"]
+}
+
+test "a cross street that's offered for two towns' doors chooses neither" {
+  tab = open_tab("/")
+  enter(tab, "46", "Church Street", "zzz")
+  tab.click(css(`[aria-label$="Corrowick"] button`, text: "Ferry Road"))
+  expect towns_listed(tab)[..2] == ["Aldermoor", "Corrowick"] and tab.count(css(".noted")) == 0
 }

@@ -8,8 +8,9 @@ import ../rules/numbers
 import ../rules/places { Place }
 import ../rules/questions
 
-// `ask` draws the controls for putting a question to the caller.
-pub view NextStep(search: Inquiry, ask: view(Topic), on.swap) {
+// `ask` draws the controls for putting a question to the caller, and `offer` any for the cross
+// streets of a door that's named apart.
+pub view NextStep(search: Inquiry, ask: view(Topic), offer: view(Address), on.swap) {
   <section
     class="panel"
     aria-label="Next step"
@@ -24,6 +25,7 @@ pub view NextStep(search: Inquiry, ask: view(Topic), on.swap) {
       <h2 class="eyebrow">"Ask for the cross street again"</h2>
       for door in search.apart_in_play() key door.full_label() {
         <p class="say">"{door.full_label()}: “Is that near {corners_on_offer(door)}?”"</p>
+        offer(door)
       }
       <NamesakesLeft search={search}/>
       if search.candidates.is_empty() { <Swap search={search} on.swap={on.swap()}/> }

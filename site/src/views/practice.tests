@@ -89,6 +89,7 @@ test "a door that's named apart can't be sent to, and is asked about like any ot
 
   ask(tab, "number")
   expect next_step(tab) == "64 Fell Street, Corrowick: “Is that near Church Street or Peach Road?”"
+  expect tab.count(css(`[aria-label="Next step"] button`)) == 0
 }
 
 test "swapping the streets keeps the caller's answers" {

@@ -7,6 +7,13 @@ pub fn enter(tab: BrowserTab, number: Str, street: Str, cross: Str) {
   tab.type("Near", cross)
 }
 
+// The words of each open card's address.
+pub fn cards(tab: BrowserTab) -> List<Text> {
+  List.filled_by(tab.count(css(".place")), at => {
+    tab.texts(css(".place:nth-child({at + 1}) .word")).join(" ")
+  })
+}
+
 pub fn towns_listed(tab: BrowserTab) -> List<Text> { tab.texts(css(".place .town")) }
 
 pub fn named_apart(tab: BrowserTab) -> List<Text> { tab.texts(css(".apart strong")) }
