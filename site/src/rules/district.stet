@@ -99,6 +99,12 @@ pub fn corner_label(street: Street, corner: Point) -> Text {
   }
 }
 
+// As in "between Mill Road and Berry Lane".
+pub fn block_ends(address: Address) -> Text {
+  ends = [address.block.start, address.block.end].map(end => corner_label(address.street, end))
+  "between {ends.join(" and ")}"
+}
+
 // The streets at the ends of the door's block, in the order of its numbers.
 pub fn cross_streets(address: Address) -> List<Street> {
   [address.block.start, address.block.end].flat_map(corner => {

@@ -7,7 +7,7 @@ pub table Part | label: Str     | hint: Str                                     
   cross        | "Near"         | "A cross street, or a landmark on the corner." | "No street or landmark here sounds like that."
 }
 
-// A reading is `untried` until all three parts have been typed.
+// A reading is `untried` until every part that the caller knows has been typed.
 pub type Fate = untried | meets | dead_end
 
 pub data Alike { key label: Text, fate: Fate }
@@ -40,7 +40,8 @@ fn fate_of(label: Str, part: Part, search: Inquiry) -> Fate {
   if is_used { :meets } else { :dead_end }
 }
 
-// How many ways there are to pick one reading of each part.
+// How many ways there are to pick one reading of each part that was given.
 pub fn combinations(search: Inquiry) -> Int {
-  alikes(search, :number).size * alikes(search, :street).size * alikes(search, :cross).size
+  crosses = if search.typed.cross is none { 1 } else { alikes(search, :cross).size }
+  alikes(search, :number).size * alikes(search, :street).size * crosses
 }

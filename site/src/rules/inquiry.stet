@@ -10,14 +10,27 @@ import ./spellings
 import ./verdict
 import ./wording { Word }
 
-// The three parts of a call, exactly as they were typed.
-pub data Typed { number: Text = "", street: Text = "", cross: Text = "" }
+// The three parts of a call, exactly as they were typed. A part that the caller doesn't know is
+// none, where one that's merely blank is still to come.
+pub data Typed { number: Text = "", street: Text = "", cross: Text? = "" }
 
 pub fn Typed.is_complete(self) -> Bool {
-  numbers.parse(@number) is not none and not @street.is_blank() and not @cross.is_blank()
+  numbers.parse(@number) is not none and not @street.is_blank() and @cross?.is_blank() != true
 }
 
-pub fn Typed.swapped(self) -> Typed { Typed { ..self, street: @cross, cross: @street } }
+// There's nothing to swap with a cross street that isn't known.
+pub fn Typed.swapped(self) -> Typed {
+  cross = @cross else return self
+  Typed { ..self, street: cross, cross: @street }
+}
+
+pub fn Typed.label(self) -> Text {
+  if @cross is some(cross) {
+    "{@number} {@street} near {cross}"
+  } else {
+    "{@number} {@street}, no cross street"
+  }
+}
 
 // A place as it's listed. It keeps its letter while the caller's answers rule others out.
 pub data Candidate {
@@ -121,19 +134,30 @@ pub fn inquire(typed: Typed, heard: [Answer]) -> Inquiry {
   }
 
   claim result.streets == readings.of_street(typed.street, district.streets)
-  claim result.crosses == readings.of_cross_street(typed.cross, district.streets)
+  claim if typed.cross is some(cross) {
+    result.crosses == readings.of_cross_street(cross, district.streets)
+  } else {
+    result.crosses.is_empty()
+  }
 
   // The cards are for just the doors where those readings meet.
   claim every candidate in result.candidates {
-    result.house_numbers.has(candidate.place.number)
-      and result.streets.has(candidate.place.street)
-      and result.crosses.has(candidate.place.cross)
+    result.house_numbers.has(candidate.place.number) and result.streets.has(candidate.place.street)
+  }
+
+  // A card is near one of the cross street's readings, and near nothing if none was given.
+  claim every candidate in result.candidates {
+    if candidate.place.near is some(near) {
+      result.crosses.has(near.cross)
+    } else {
+      typed.cross is none
+    }
   }
 
   claim every street in result.streets {
     every reading in result.house_numbers {
       if street.street.address(reading.number) is some(door) {
-        if result.crosses.any(cross => places.comes_to(cross, door)) {
+        if typed.cross is none or result.crosses.any(cross => places.comes_to(cross, door)) {
           result.candidates.any(candidate => candidate.place.address == door)
         }
       }
@@ -143,7 +167,7 @@ pub fn inquire(typed: Typed, heard: [Answer]) -> Inquiry {
   // Whatever is typed, a crew is only ever sent to streets that are on the map.
   claim every candidate in result.candidates {
     district.streets.has(candidate.place.address.street)
-      and district.streets.has(candidate.place.cross.street)
+      and if candidate.place.near is some(near) { district.streets.has(near.cross.street) }
   }
 
   // A letter means one card, in the list, on the map and in "listed as B".
@@ -155,7 +179,9 @@ pub fn inquire(typed: Typed, heard: [Answer]) -> Inquiry {
       and candidate.number_word.typed == "{value}"
       and candidate.number_word.shown == "{candidate.place.address.number}"
       and candidate.place.street.pairs_up(readings.single_spaced(typed.street))
-      and candidate.place.cross.pairs_up(readings.single_spaced(typed.cross))
+      and if candidate.place.near is some(near) {
+        typed.cross is some(cross) and near.cross.pairs_up(readings.single_spaced(cross))
+      }
   }
 
   // It doesn't hold back once one place is left, and every namesake and other door as typed is
@@ -176,8 +202,13 @@ pub fn inquire(typed: Typed, heard: [Answer]) -> Inquiry {
   number = numbers.parse(typed.number)
   house_numbers = if number is some(value) { numbers.readings(value) } else { [] }
   streets = readings.of_street(typed.street, district.streets)
-  crosses = readings.of_cross_street(typed.cross, district.streets)
-  found = places.find(house_numbers, streets, crosses)
+  crosses = if typed.cross is some(cross) {
+    readings.of_cross_street(cross, district.streets)
+  } else {
+    []
+  }
+
+  found = places.find(house_numbers, streets, if typed.cross is none { none } else { crosses[..] })
   candidates = if number is some(value) { list(found, value, heard) } else { [] }
   as_typed = if number is some(value) {
     places.as_typed(value, typed.street, district.streets)

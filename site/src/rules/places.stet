@@ -8,23 +8,41 @@ import ./spellings
 // A candidate: a door, with the reading of each part that leads to it.
 pub type Place {
   pub readonly address: Address,
-  pub readonly corner: Point,
   pub readonly number: NumberReading,
   pub readonly street: StreetReading,
-  pub readonly cross: StreetReading,
+  pub readonly near: Meeting?,
 }
   claim @address.number == @number.number and @address.street == @street.street
   // "Near" means that the door's own block ends at the cross street.
-  claim @corner == @address.block.start or @corner == @address.block.end
+  claim if @near is some(near) {
+    near.corner == @address.block.start or near.corner == @address.block.end
+  }
+  // A crew is never told to look for a cross street in another town, or for the street itself.
+  claim if @near is some(near) {
+    near.cross.street.town == @street.street.town and near.cross.street != @street.street
+  }
+
+// A reading of the cross street, and the corner where it comes to a place.
+pub type Meeting { pub readonly cross: StreetReading, pub readonly corner: Point }
   claim any block in @cross.street.blocks { block.start == @corner or block.end == @corner }
   // A landmark stands for its own corner, and not for the rest of its street.
   claim if @cross.basis is :landmark(landmark) { @corner == landmark.corner() }
-  // A crew is never told to look for a cross street in another town, or for the street itself.
-  claim @cross.street.town == @address.street.town and @cross.street != @address.street
 
-pub fn Place.doubt(self) -> Int { @number.slip.doubt + @street.doubt + @cross.doubt }
+pub fn Place.doubt(self) -> Int {
+  @number.slip.doubt + @street.doubt + (@near?.cross.doubt else 0)
+}
 
 pub fn Place.is_near(self, cross: StreetReading) -> Bool { meeting(@address, cross) is not none }
+
+// If the caller knows no cross street, `crosses` is none, and any door fits.
+pub spec fn fits(crosses: [StreetReading]?, address: Address) -> Bool {
+  if crosses is some(given) { given.any(cross => comes_to(cross, address)) } else { true }
+}
+
+// A place is near one of the cross streets that were given, and near nothing if none was.
+pub spec fn Place.is_by(self, crosses: [StreetReading]?) -> Bool {
+  if crosses is some(given) { @near is some(near) and given.has(near.cross) } else { @near is none }
+}
 
 // It's another street of the town, and comes to an end of the door's block. If it was given as a
 // landmark, that end has to be the landmark's corner.
@@ -48,30 +66,29 @@ fn meeting(address: Address, cross: StreetReading) -> Point? {
 }
 
 // A block that lies between two of the cross streets is still one place, by the likelier of them.
-fn place_at(number: NumberReading, street: StreetReading, crosses: [StreetReading]) -> Place? {
+fn place_at(number: NumberReading, street: StreetReading, crosses: [StreetReading]?) -> Place? {
   address = try street.street.address(number.number)
-  near = crosses.filter(cross => meeting(address, cross) is not none)
-  cross = try near.min_by(cross => cross.doubt)
-  Place { address, corner: try meeting(address, cross), number, street, cross }
+  given = crosses else return Place { address, number, street, near: none }
+  meeting_it = given.filter(cross => meeting(address, cross) is not none)
+  cross = try meeting_it.min_by(cross => cross.doubt)
+  Place { address, number, street, near: Meeting { cross, corner: try meeting(address, cross) } }
 }
 
 // Every place where the readings meet, with the least doubtful first.
 pub fn find(
   house_numbers: [NumberReading],
   streets: [StreetReading],
-  crosses: [StreetReading],
+  crosses: [StreetReading]?,
 ) -> List<Place> {
   claim every place in result {
-    house_numbers.has(place.number) and streets.has(place.street) and crosses.has(place.cross)
+    house_numbers.has(place.number) and streets.has(place.street) and place.is_by(crosses)
   }
 
   // No door that fits is left out, so neither is one that shares its address with another town's.
   claim every street in streets {
     every number in house_numbers {
       if street.street.address(number.number) is some(address) {
-        if crosses.any(cross => comes_to(cross, address)) {
-          result.any(place => place.address == address)
-        }
+        if fits(crosses, address) { result.any(place => place.address == address) }
       }
     }
   }
@@ -103,17 +120,15 @@ pub fn find(
 fn places_on(
   street: StreetReading,
   house_numbers: [NumberReading],
-  crosses: [StreetReading],
+  crosses: [StreetReading]?,
 ) -> List<Place> {
   claim every place in result {
-    house_numbers.has(place.number) and place.street == street and crosses.has(place.cross)
+    house_numbers.has(place.number) and place.street == street and place.is_by(crosses)
   }
 
   claim every number in house_numbers {
     if street.street.address(number.number) is some(address) {
-      if crosses.any(cross => comes_to(cross, address)) {
-        result.any(place => place.address == address)
-      }
+      if fits(crosses, address) { result.any(place => place.address == address) }
     }
   }
 

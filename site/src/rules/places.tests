@@ -10,7 +10,9 @@ fn search(number: HouseNumber, street: Str, cross: Str) -> List<Place> {
 }
 
 fn listed(found: [Place]) -> List<Text> {
-  found.map(place => "{place.address.full_label()} near {place.cross.street.label()}")
+  found.map(
+    place => "{place.address.full_label()} near {place.near?.cross.street.label() else "nothing"}"
+  )
 }
 
 test "forty Birch Street near Mill might be fourteen Church Street near Hill" {

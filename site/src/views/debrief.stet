@@ -19,7 +19,7 @@ pub view Debrief(call: Call, dispatch: Dispatch, on.next) {
     </div>
     <dl>
       <dt>"It sounded like"</dt>
-      <dd>"{call.line.number} {call.line.street} near {call.line.cross}"</dd>
+      <dd>{call.line.label()}</dd>
       <dt>"The caller was at"</dt>
       <dd class="truth">
         "{call.door.label()} near {call.cross.label()}, {call.door.town().label}"

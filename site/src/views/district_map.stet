@@ -4,7 +4,7 @@ import extra/zoomable/zoom { Zoom }
 import ../rules/addresses { Address }
 import ../rules/answers
 import ../rules/geometry { Point, outline }
-import ../rules/inquiry { Candidate, Inquiry }
+import ../rules/inquiry { Candidate, Inquiry, Typed }
 import ../rules/readings { StreetReading }
 import ./base_map
 import ./spotlight
@@ -48,17 +48,23 @@ pub view DistrictMap(search: Inquiry, children: view()) {
         }
       </svg>
     </Zoomable>
-    if not (search.streets.is_empty() and search.crosses.is_empty()) { <Legend/> }
+    if not (search.streets.is_empty() and search.crosses.is_empty()) {
+      <Legend typed={search.typed}/>
+    }
   </figure>
 }
 
-view Legend() {
+view Legend(typed: Typed) {
   <figcaption>
     <span><i class="street-reading"></i>"Possible street"</span>
-    <span><i class="cross-reading"></i>"Possible cross street"</span>
+    if typed.cross is not none {
+      <span><i class="cross-reading"></i>"Possible cross street"</span>
+    }
     <span><i class="block"></i>"The door’s block"</span>
     <span><i class="twin"></i>"Same address elsewhere"</span>
-    <span><i class="as-typed"></i>"As typed, but not near"</span>
+    if typed.cross is not none {
+      <span><i class="as-typed"></i>"As typed, but not near"</span>
+    }
   </figcaption>
 }
 

@@ -2,13 +2,17 @@
 .field { display: grid; gap: 0.5rem; align-content: start; min-width: 0 }
 label { gap: 0.3rem }
 
-input {
+input:not([role=switch]) {
   width: 100%;
   height: 2.7rem;
   padding-inline: 0.6rem;
   background: var(--paper);
   font: 1.3rem var(--font-serif);
 }
+
+input:disabled:not([role=switch]) { border-style: dashed; background: var(--muted) }
+
+.unknown { display: flex; align-items: center; gap: 0.4rem; font-size: 0.8rem; font-weight: 400; white-space: nowrap }
 
 .alikes { min-height: 3.1rem; font-size: 0.78rem }
 .alikes p { margin: 0; color: var(--muted-foreground) }

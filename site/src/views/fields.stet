@@ -23,20 +23,28 @@ pub view Fields(search: Inquiry, on.type: Typed) {
       part={:cross}
       text={typed.cross}
       on.type={on.type(Typed { ..typed, cross: value })}
-    />
+    >
+      <Switch
+        what="cross street"
+        is_on={typed.cross is none}
+        on.switch={on.type(Typed { ..typed, cross: if value { none } else { "" } })}
+      />
+    </Field>
   </div>
 }
 
-view Field(search: Inquiry, part: Part, text: Str, on.type: Text) {
+// `text` is none if the caller doesn't know this part.
+view Field(search: Inquiry, part: Part, text: Text?, children: view(), on.type: Text) {
   live alikes = expansion.alikes(search, part)
-  live is_stuck = @alikes.is_empty() and not text.is_blank()
+  live is_stuck = @alikes.is_empty() and text?.is_blank() == false
 
   <div class="field">
     <label>
       <span class="eyebrow">{part.label}</span>
       <input
         id="heard-{part.name}"
-        value={text}
+        value={text else ""}
+        disabled={text is none}
         on.input={on.type(value)}
         on.keydown.enter={move_on_from(part)}
         maxlength="60"
@@ -45,10 +53,11 @@ view Field(search: Inquiry, part: Part, text: Str, on.type: Text) {
         aria-describedby="alikes-{part.name}"
       />
     </label>
+    children()
     <div id="alikes-{part.name}" class="alikes">
       if @alikes.is_empty() {
         <p class.stuck={@is_stuck}>
-          if @is_stuck { {part.complaint} } else { {part.hint} }
+          if @is_stuck { {part.complaint} } else if text is not none { {part.hint} }
         </p>
       } else {
         <ul aria-label="{part.label} could be">
@@ -57,6 +66,19 @@ view Field(search: Inquiry, part: Part, text: Str, on.type: Text) {
       }
     </div>
   </div>
+}
+
+view Switch(what: Str, is_on: Bool, on.switch: Bool) {
+  <label class="unknown">
+    <input
+      type="checkbox"
+      role="switch"
+      aria-label="Doesn’t know the {what}"
+      checked={is_on}
+      on.change={on.switch(checked)}
+    />
+    "Doesn’t know"
+  </label>
 }
 
 fn move_on_from(part: Part) {

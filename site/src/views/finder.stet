@@ -15,6 +15,7 @@ const examples: List<Typed> = [
   Typed { number: "thirty", street: "Bark Road", cross: "Merry" },
   Typed { number: "22", street: "the Parade", cross: "the Clock" },
   Typed { number: "nineteen", street: "Beach", cross: "Bell" },
+  Typed { number: "forty", street: "Birch Street", cross: none },
 ]
 
 var typed = examples[0]
@@ -73,9 +74,7 @@ view Examples() {
   <div class="examples">
     <p>"Try"</p>
     for at, example in examples key at {
-      <button class="link" on.click={try_example(example)}>
-        "{example.number} {example.street} near {example.cross}"
-      </button>
+      <button class="link" on.click={try_example(example)}>{example.label()}</button>
     }
   </div>
 }

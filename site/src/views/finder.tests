@@ -1,7 +1,7 @@
 import test_tabs { css, open_tab }
 import ../rules/answers { facts_about }
 import ../rules/district { address_in }
-import ./reading_back { cards, enter, named_apart, next_step, towns_listed }
+import ./reading_back { cards, enter, enter_call, named_apart, next_step, towns_listed }
 
 with test_tabs
 
@@ -46,10 +46,10 @@ test "a new call starts on its own suggestion, whatever was picked before" {
   set_time_limit(120s)
   tab = open_tab("/")
   (before, after) = (examples[each(0..examples.size)], examples[each(0..examples.size)])
-  enter(tab, before.number, before.street, "{before.cross}.")
+  enter_call(tab, Typed { ..before, street: "{before.street}." })
   offered = inquire(before, []).topics()
   tab.click("Ask about the {offered[each(1..offered.size)].name}")
-  tab.click("{after.number} {after.street} near {after.cross}")
+  tab.click(after.label())
 
   search = inquire(after, [])
   expect next_step(tab) == "“{questions.prompt(search.topics()[0], search.doors())}”"
@@ -172,7 +172,7 @@ test "Enter moves on to the next field" {
 test "every example has a question to ask" {
   tab = open_tab("/")
   for example in examples {
-    tab.click("{example.number} {example.street} near {example.cross}")
+    tab.click(example.label())
     expect tab.is_visible("Ask the caller")
   }
 }

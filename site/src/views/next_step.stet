@@ -3,7 +3,7 @@ import icons { Icon }
 import ../rules/addresses { Address }
 import ../rules/answers { Topic }
 import ../rules/district
-import ../rules/inquiry { Inquiry, inquire }
+import ../rules/inquiry { Inquiry, Typed, inquire }
 import ../rules/numbers
 import ../rules/places { Place }
 import ../rules/questions
@@ -20,7 +20,7 @@ pub view NextStep(search: Inquiry, ask: view(Topic), offer: view(Address), on.sw
   >
     if not search.typed.is_complete() {
       <h2 class="eyebrow">"Listening"</h2>
-      <p class="say">"Type a number, a street and a cross street, just as they sounded."</p>
+      <p class="say">"Type {parts_needed(search.typed)}, just as they sounded."</p>
     } else if search.still_open().is_empty() and not search.apart_in_play().is_empty() {
       <h2 class="eyebrow">"Ask for the cross street again"</h2>
       for door in search.apart_in_play() key door.full_label() {
@@ -31,9 +31,7 @@ pub view NextStep(search: Inquiry, ask: view(Topic), offer: view(Address), on.sw
       if search.candidates.is_empty() { <Swap search={search} on.swap={on.swap()}/> }
     } else if search.candidates.is_empty() {
       <h2 class="eyebrow">"No such place"</h2>
-      <p class="say">
-        "No reading puts that number on a block where those two streets meet. Ask the caller to say it again."
-      </p>
+      <p class="say">"No reading {what_fails(search.typed)}. Ask the caller to say it again."</p>
       <Swap search={search} on.swap={on.swap()}/>
     } else if search.settled is some(place) {
       <ReadBack place={place}/>
@@ -55,6 +53,19 @@ pub view NextStep(search: Inquiry, ask: view(Topic), offer: view(Address), on.sw
       </Question>
     }
   </section>
+}
+
+fn parts_needed(typed: Typed) -> Str {
+  if typed.cross is none {
+    "a number and a street"
+  } else {
+    "a number, a street and a cross street"
+  }
+}
+
+fn what_fails(typed: Typed) -> Str {
+  if typed.cross is none { return "puts that number on that street" }
+  "puts that number on a block where those two streets meet"
 }
 
 view Question(search: Inquiry, ask: view(Topic)) {
@@ -94,11 +105,16 @@ fn lingering_doubt(door: Address, search: Inquiry) -> Text {
 
 view ReadBack(place: Place) {
   address = place.address
+  bearings = if place.near is some(near) {
+    "near {near.cross.street.label()}"
+  } else {
+    "{district.block_ends(address)}. No cross street was given"
+  }
 
   <h2 class="eyebrow"><Icon name={icons.circle_check}/>"One place is left. Read it back"</h2>
   <p class="say">
     "“That’s {numbers.digit_by_digit(address.number)} {address.street.label()}, "
-    "in {address.town().label}, near {place.cross.street.label()}. Is that right?”"
+    "in {address.town().label}, {bearings}. Is that right?”"
   </p>
 }
 
@@ -107,10 +123,10 @@ fn corners_on_offer(door: Address) -> Text {
 }
 
 view NamesakesLeft(search: Inquiry) {
+  parts = if search.typed.cross is none { "street" } else { "street and cross street" }
+
   for door in search.unlisted_doors() if not search.as_typed.has(door) key door.full_label() {
-    <p class="muted">
-      "{door.full_label()} fits the answers. Ask for the street and cross street again."
-    </p>
+    <p class="muted">"{door.full_label()} fits the answers. Ask for the {parts} again."</p>
   }
 }
 

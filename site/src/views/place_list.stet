@@ -47,9 +47,6 @@ view NamedApart(search: Inquiry) {
 }
 
 view DoorAsTyped(search: Inquiry, door: Address) {
-  ends =
-    [door.block.start, door.block.end].map(corner => district.corner_label(door.street, corner))
-
   <li
     class.resolved={not answers.is_possible(door, search.heard)}
     class.lit={spotlight.door == door}
@@ -59,7 +56,7 @@ view DoorAsTyped(search: Inquiry, door: Address) {
     <span class="query" aria-hidden="true">"?"</span>
     <div>
       <strong>{door.full_label()}</strong>
-      <p>"A real door, as typed, between {ends.join(" and ")}. The cross street doesn’t fit it."</p>
+      <p>"A real door, as typed, {district.block_ends(door)}. The cross street doesn’t fit it."</p>
       if search.heard.first_where(answer => answer.rules_out(door)) is some(answer) {
         <Grounds answer={answer}/>
       }
@@ -109,7 +106,11 @@ view PlaceCard(search: Inquiry, candidate: Candidate, children: view()) {
           <Marked word={candidate.number_word}/>
           <Words words={place.street.words}/>
           " "
-          <span class="cross">"near" <Words words={place.cross.words}/></span>
+          if place.near is some(near) {
+            <span class="cross">"near" <Words words={near.cross.words}/></span>
+          } else {
+            <span class="cross">{district.block_ends(place.address)}</span>
+          }
         </p>
         <div class="aside">
           <strong class="town">{place.address.town().label}</strong>children()
@@ -146,7 +147,13 @@ view Marked(word: Word) {
 fn reasons(place: Place) -> List<Text> {
   slip = place.number.slip
   number: Text? = if slip == :exact { none } else { "{slip.reason}." }
-  [number, local_name(place.street), local_name(place.cross)].filter_map(reason => reason)
+  cross: Text? = if place.near is some(near) {
+    local_name(near.cross)
+  } else {
+    "No cross street was given."
+  }
+
+  [number, local_name(place.street), cross].filter_map(reason => reason)
 }
 
 fn local_name(reading: StreetReading) -> Text? {
@@ -163,7 +170,7 @@ view BlockStrip(place: Place) {
   block = address.block
 
   <div class="strip">
-    <span class="corner" class.matched={place.corner == block.start}>
+    <span class="corner" class.matched={place.near?.corner == block.start}>
       {district.corner_label(address.street, block.start)}
     </span>
     <span class="range">
@@ -174,7 +181,7 @@ view BlockStrip(place: Place) {
       </span>
       <span>{block.high}</span>
     </span>
-    <span class="corner" class.matched={place.corner == block.end}>
+    <span class="corner" class.matched={place.near?.corner == block.end}>
       {district.corner_label(address.street, block.end)}
     </span>
   </div>

@@ -84,7 +84,7 @@ view Line() {
     </dl>
     <p class="caller">
       "“{call.trouble} "<Crackle/>" we’re at "<b>{call.line.number}</b>" "<Crackle/>" "
-      <b>{call.line.street}</b>" "<Crackle/>" near "<b>{call.line.cross}</b>"”"
+      <b>{call.line.street}</b>" "<Crackle/>" near "<b>{call.line.cross else ""}</b>"”"
     </p>
     if @is_mute {
       <small role="status">"This browser has no voice to read the call with."</small>

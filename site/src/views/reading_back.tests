@@ -1,10 +1,21 @@
 // Helpers for page tests.
 import test_tabs { BrowserTab, css }
+import ../rules/inquiry { Typed }
 
 pub fn enter(tab: BrowserTab, number: Str, street: Str, cross: Str) {
   tab.type("House number", number)
   tab.type("Street", street)
   tab.type("Near", cross)
+}
+
+pub const no_cross = "Doesn’t know the cross street"
+
+// Sets the fields and the switches, whatever they were.
+pub fn enter_call(tab: BrowserTab, typed: Typed) {
+  if tab.is_checked(no_cross) != (typed.cross is none) { tab.click(no_cross) }
+  tab.type("House number", typed.number)
+  tab.type("Street", typed.street)
+  if typed.cross is some(cross) { tab.type("Near", cross) }
 }
 
 // The words of each open card's address.
