@@ -7,9 +7,10 @@ import ./views/finder { Finder }
 import ./views/practice { Practice }
 import ./views/practice_state
 
-// No crew is sent to an address that may be in another town, unless the trainee has said to go on.
-claim before practice_state.send_crew(door, findings) {
-  findings.rivals_of(door).is_empty() or dialog.confirm returned true
+// No crew is sent to an address or a corner that may be in another town, unless the trainee has
+// said to go on.
+claim before practice_state.send_crew(spot, findings) {
+  findings.rivals_of(spot).is_empty() or dialog.confirm returned true
 }
 
 claim never uses scoring.judge except [practice_state.send_crew]

@@ -53,8 +53,6 @@ pub fn Street.address(self, number: HouseNumber) -> Address? {
 
 pub fn Address.town(self) -> Town { @street.town }
 
-pub spec fn Address.identity(self) -> ((Town, Name, Kind), Int) { (@street.identity(), @number) }
-
 pub fn Address.label(self) -> Text { "{@number} {@street.label()}" }
 
 pub fn Address.full_label(self) -> Text { "{@label()}, {@town().label}" }

@@ -1,8 +1,9 @@
-// What a caller can be asked about, and which doors each answer leaves possible.
-import ./addresses { Address, HouseNumber }
+// What a caller can be asked about, and which spots each answer leaves possible.
+import ./addresses { HouseNumber, Street }
 import ./district
 import ./names { Kind, Name }
 import ./numbers
+import ./spots { Spot }
 import ./towns { Landmark, Town }
 
 pub table Topic | label: Str {
@@ -14,14 +15,18 @@ pub table Topic | label: Str {
 
 pub type Fact = town(Town) | street(Name, Kind) | number(HouseNumber) | landmark(Landmark)
 
-// All that someone standing at this door could truly say.
-pub fn facts_about(address: Address, topic: Topic) -> List<Fact> {
-  match topic {
-    :town => [:town(address.town())]
-    :street => [:street(address.street.name, address.street.kind)]
-    :number => [:number(address.number)]
-    :landmark =>
-      district.nearest_landmarks(address.town(), address.door()).map(it => Fact.landmark(it))
+pub fn street_fact(street: Street) -> Fact { :street(street.name, street.kind) }
+
+// All that someone standing here could truly say.
+pub fn facts_about(spot: Spot, topic: Topic) -> List<Fact> {
+  match (topic, spot) {
+    (:town, _) => [:town(spot.town())]
+    (:street, :door(address)) => [street_fact(address.street)]
+    (:street, :corner(corner)) => district.streets_at(spot.town(), corner.point).map(street_fact)
+    (:number, :door(address)) => [:number(address.number)]
+    (:number, :corner(_)) => []
+    (:landmark, _) =>
+      district.nearest_landmarks(spot.town(), spot.point()).map(it => Fact.landmark(it))
   }
 }
 
@@ -48,35 +53,47 @@ pub type Reply = said(Fact) | none_of(List<Fact>) | cant_say
 
 pub data Answer { topic: Topic, reply: Reply }
 
-// A refusal leaves its topic open, since the doors that it spares may still differ on that.
-pub fn Answer.closes(self, topic: Topic) -> Bool {
-  claim result == (@topic == topic and @reply is :said(_) | :cant_say)
-
-  @topic == topic and @reply is not :none_of(_)
+// A refusal leaves its topic open, since the spots that it spares may still differ on that. So does
+// naming one street at a corner, which has others.
+pub fn Answer.closes(self, topic: Topic, spot: Spot) -> Bool {
+  @topic == topic and match @reply {
+    :said(_) => not (topic == :street and spot is :corner(_))
+    :none_of(_) => false
+    :cant_say => true
+  }
 }
 
-pub fn Answer.rules_out(self, address: Address) -> Bool {
+pub fn Answer.rules_out(self, spot: Spot) -> Bool {
   // A caller is never ruled out by telling the truth, or by not knowing.
   claim if @reply == :cant_say { not result }
-  claim if @reply is :said(fact) and facts_about(address, @topic).has(fact) { not result }
+  claim if @reply is :said(fact) and facts_about(spot, @topic).has(fact) { not result }
 
-  // A refusal rules out just the doors that have any true answer among those it names.
+  // A refusal rules out just the spots that have any true answer among those it names.
   claim if @reply is :none_of(refused) {
-    result == any fact in refused { facts_about(address, @topic).has(fact) }
+    result == any fact in refused { facts_about(spot, @topic).has(fact) }
   }
 
-  // Any other answer rules out just the doors that disagree with it.
-  claim match (@topic, @reply) {
-    (:town, :said(:town(town))) => result == (address.street.town != town)
-    (:street, :said(:street(name, kind))) =>
+  // Any other answer rules out just the spots that disagree with it.
+  claim match (@topic, @reply, spot) {
+    (:town, :said(:town(town)), _) => result == (spot.town() != town)
+    (:street, :said(:street(name, kind)), :door(address)) =>
       result == (address.street.name != name or address.street.kind != kind)
-    (:number, :said(:number(number))) => result == (address.number != number)
-    (:landmark, :said(:landmark(landmark))) =>
-      result == not district.nearest_landmarks(address.town(), address.door()).has(landmark)
+    (:street, :said(:street(name, kind)), :corner(corner)) => result
+      == not any street in district.streets {
+        street.name == name
+          and street.kind == kind
+          and street.town == spot.town()
+          and street.reaches(corner.point)
+      }
+    (:number, :said(:number(number)), :door(address)) => result == (address.number != number)
+    (:number, _, :corner(_)) => not result
+    (:landmark, :said(:landmark(landmark)), _) =>
+      result == not district.nearest_landmarks(spot.town(), spot.point()).has(landmark)
     else => true
   }
 
-  truths = facts_about(address, @topic)
+  if @topic == :number and spot is :corner(_) { return false }
+  truths = facts_about(spot, @topic)
   match @reply {
     :said(fact) => not truths.has(fact)
     :none_of(refused) => refused.any(fact => truths.has(fact))
@@ -84,6 +101,6 @@ pub fn Answer.rules_out(self, address: Address) -> Bool {
   }
 }
 
-pub fn is_possible(address: Address, heard: [Answer]) -> Bool {
-  heard.all(answer => not answer.rules_out(address))
+pub fn is_possible(spot: Spot, heard: [Answer]) -> Bool {
+  heard.all(answer => not answer.rules_out(spot))
 }

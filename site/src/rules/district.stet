@@ -89,6 +89,10 @@ fn house_number(digits: Str) -> HouseNumber {
   digits.to_int() else panic("a street's plan has a block that isn't like 1-20")
 }
 
+pub fn streets_at(town: Town, corner: Point) -> List<Street> {
+  streets.filter(street => street.town == town and street.reaches(corner))
+}
+
 // The names of the streets that meet `street` at one of its corners, such as "Mill Lane".
 pub fn corner_label(street: Street, corner: Point) -> Text {
   others = streets.filter(other => other.crosses(street, corner))

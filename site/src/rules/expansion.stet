@@ -31,7 +31,7 @@ pub fn alikes(search: Inquiry, part: Part) -> List<Alike> {
 fn fate_of(label: Str, part: Part, search: Inquiry) -> Fate {
   if not search.typed.is_complete() { return :untried }
   is_used = search.candidates.any(candidate => match part {
-    :number => "{candidate.place.address.number}" == label
+    :number => "{candidate.place.number.number}" == label
     :street => candidate.place.street.spoken() == label
     :cross =>
       search.crosses.any(cross => cross.spoken() == label and candidate.place.is_near(cross))

@@ -6,8 +6,9 @@ import ./inquiry { Inquiry }
 import ./numbers
 import ./questions
 import ./spellings
+import ./spots { Spot }
 
-spec fn is_truthful(heard: [Answer], caller: Address) -> Bool {
+spec fn is_truthful(heard: [Answer], caller: Spot) -> Bool {
   every answer in heard {
     truths = facts_about(caller, answer.topic)
     match answer.reply {
@@ -19,12 +20,13 @@ spec fn is_truthful(heard: [Answer], caller: Address) -> Bool {
 }
 
 // These hold for a caller who tells the truth, or says that they don't know.
-pub proof fn never_settled_at_the_wrong_door(search: Inquiry, caller: Address) {
+pub proof fn never_settled_at_the_wrong_door(search: Inquiry, caller: Spot) {
   require is_truthful(search.heard, caller)
 
-  // If their door is on a card, it stays open, and the call is never settled anywhere else.
+  // If their door or corner is on a card, it stays open, and the call is never settled anywhere
+  // else.
   claim every candidate in search.candidates {
-    if candidate.place.address == caller {
+    if candidate.place.spot.is_same(caller) {
       candidate.ruled_out_by is none
         and (search.settled is none or search.settled == some(candidate.place))
     }
@@ -32,19 +34,23 @@ pub proof fn never_settled_at_the_wrong_door(search: Inquiry, caller: Address) {
 
   // Even if it isn't on a card, the call is never settled at their address in the wrong town.
   claim every candidate in search.candidates {
-    if candidate.namesakes.has(caller) { search.settled != some(candidate.place) }
+    if candidate.namesakes.any(other => other.is_same(caller)) {
+      search.settled != some(candidate.place)
+    }
   }
 
   // Once a card has named their door as the same address elsewhere, the call isn't settled at any
   // other, even after that card has been set aside.
   claim every candidate in search.candidates {
-    if candidate.namesakes.has(caller) and search.settled is some(place) { place.address == caller }
+    if candidate.namesakes.any(other => other.is_same(caller)) and search.settled is some(place) {
+      place.spot.is_same(caller)
+    }
   }
 }
 
 // If their own number and street were typed, it doesn't matter what cross street they gave.
 pub proof fn never_loses_the_address_that_was_given(search: Inquiry, caller: Address) {
-  require is_truthful(search.heard, caller)
+  require is_truthful(search.heard, :door(caller))
   require district.streets.has(caller.street)
   require caller.street.address(caller.number) == some(caller)
   require numbers.parse(search.typed.number) == some(caller.number)
@@ -54,10 +60,10 @@ pub proof fn never_loses_the_address_that_was_given(search: Inquiry, caller: Add
     or caller.street.nickname == some(search.typed.street)
     or spellings.spells(search.typed.street, caller.street)
 
-  claim if search.settled is some(place) { place.address == caller }
+  claim if search.settled is some(place) { place.spot == Spot.door(caller) }
 
   prove search.as_typed.has(caller)
-  prove search.heard.all(answer => not answer.rules_out(caller))
+  prove search.heard.all(answer => not answer.rules_out(:door(caller)))
 }
 
 // So long as the caller has been able to answer, there's a question on the screen that tells the
@@ -67,27 +73,27 @@ pub proof fn never_left_without_a_question(search: Inquiry) {
 
   claim if search.still_open() is [first, second, ..] {
     search.topics().first() is some(topic)
-      and questions.separates(topic, first.place.address, second.place.address)
+      and questions.separates(topic, first.place.spot, second.place.spot)
   }
 }
 
 // If one place is left, the question tells it from the same address in another town.
-pub proof fn never_left_between_two_towns(search: Inquiry, door: Address) {
+pub proof fn never_left_between_two_towns(search: Inquiry, door: Spot) {
   require search.heard.all(answer => answer.reply != :cant_say)
-  require search.still_open() is [only] and identical(only.place.address, door)
+  require search.still_open() is [only] and identical(only.place.spot, door)
   require not search.rivals_of(door).is_empty()
 
   claim search.topics().first() is some(topic)
     and search.rivals_of(door).any(rival => questions.separates(topic, door, rival))
 
-  doors = search.doors()
+  doors = search.in_play()
 
   // An answer that named a town would have ruled out the door or its rival.
   twin = search.rivals_of(door)[0]
-  prove twin.street.town != door.street.town
+  prove twin.town() != door.town()
   prove search.heard.all(answer => not answer.rules_out(door))
   prove search.heard.all(answer => not answer.rules_out(twin))
-  prove search.heard.all(answer => not answer.closes(:town))
+  prove search.heard.all(answer => not answer.closes(:town, door))
   prove doors[1] == twin
   prove search.topics().has(:town)
 }

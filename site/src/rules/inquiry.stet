@@ -7,6 +7,7 @@ import ./places { Place }
 import ./questions
 import ./readings { StreetReading }
 import ./spellings
+import ./spots { Spot }
 import ./verdict
 import ./wording { Word }
 
@@ -38,7 +39,7 @@ pub data Candidate {
   place: Place,
   number_word: Word,
   ruled_out_by: Answer?,
-  namesakes: List<Address>,
+  namesakes: List<Spot>,
 }
 
 // Only this file can make or change one, so no screen can pick a place or drop a warning from it.
@@ -53,20 +54,20 @@ pub type Inquiry {
   pub readonly settled: Place?,
 }
   // No two cards have the same address in the same town.
-  claim @candidates.all_distinct(candidate => candidate.place.address.identity())
+  claim @candidates.all_distinct(candidate => candidate.place.spot.identity())
   claim is_likeliest_first(@candidates)
   // A place is set aside only by an answer that was given and rules it out, and otherwise none
   // does.
   claim every candidate in @candidates {
     if candidate.ruled_out_by is some(answer) {
-      @heard.has(answer) and answer.rules_out(candidate.place.address)
+      @heard.has(answer) and answer.rules_out(candidate.place.spot)
     } else {
-      @heard.all(answer => not answer.rules_out(candidate.place.address))
+      @heard.all(answer => not answer.rules_out(candidate.place.spot))
     }
   }
   // Each card carries every identical address in the district.
   claim every candidate in @candidates {
-    candidate.namesakes == places.namesakes(candidate.place.address, district.streets)
+    candidate.namesakes == places.namesakes(candidate.place.spot, district.streets)
   }
   // The doors as typed depend on the number and the street alone, and none is left out.
   claim every door in @as_typed {
@@ -88,31 +89,25 @@ pub type Inquiry {
         candidate => (candidate.ruled_out_by is none) == (candidate.place == place)
       )
   }
-  // The page never chooses a town: the caller has ruled out the same address in each of the others.
-  claim if @settled is some(place) {
-    every street in district.streets {
-      is_twin = street.town != place.address.street.town
-        and street.name == place.address.street.name
-        and street.kind == place.address.street.kind
-      if is_twin and street.address(place.address.number) is some(other) {
-        @heard.any(answer => answer.rules_out(other))
-      }
-    }
-  }
+  // The page never chooses a town: the caller has ruled out the same address or corner in each of
+  // the others.
+  claim if @settled is some(place) { verdict.outlasts_twins(place.spot, district.streets, @heard) }
   // Nor does it choose over any other card's namesake, even if that card has been set aside.
   claim if @settled is some(place) {
     every candidate in @candidates {
       every other in candidate.namesakes {
-        other == place.address or @heard.any(answer => answer.rules_out(other))
+        other.is_same(place.spot) or @heard.any(answer => answer.rules_out(other))
       }
     }
   }
   // Nor over a door as typed, with a card or without one.
-  claim if @settled is some(place) { verdict.outlasts(place.address, @as_typed, @heard) }
+  claim if @settled is some(place) { verdict.outlasts(place.spot, @as_typed, @heard) }
 
-spec fn outlasts_namesakes(door: Address, candidates: [Candidate], heard: [Answer]) -> Bool {
+spec fn outlasts_namesakes(spot: Spot, candidates: [Candidate], heard: [Answer]) -> Bool {
   every candidate in candidates {
-    every other in candidate.namesakes { other == door or not answers.is_possible(other, heard) }
+    every other in candidate.namesakes {
+      other.is_same(spot) or not answers.is_possible(other, heard)
+    }
   }
 }
 
@@ -158,7 +153,7 @@ pub fn inquire(typed: Typed, heard: [Answer]) -> Inquiry {
     every reading in result.house_numbers {
       if street.street.address(reading.number) is some(door) {
         if typed.cross is none or result.crosses.any(cross => places.comes_to(cross, door)) {
-          result.candidates.any(candidate => candidate.place.address == door)
+          result.candidates.any(candidate => candidate.place.spot == Spot.door(door))
         }
       }
     }
@@ -166,7 +161,7 @@ pub fn inquire(typed: Typed, heard: [Answer]) -> Inquiry {
 
   // Whatever is typed, a crew is only ever sent to streets that are on the map.
   claim every candidate in result.candidates {
-    district.streets.has(candidate.place.address.street)
+    district.streets.has(candidate.place.street.street)
       and if candidate.place.near is some(near) { district.streets.has(near.cross.street) }
   }
 
@@ -177,7 +172,7 @@ pub fn inquire(typed: Typed, heard: [Answer]) -> Inquiry {
   claim every candidate in result.candidates {
     numbers.parse(typed.number) is some(value)
       and candidate.number_word.typed == "{value}"
-      and candidate.number_word.shown == "{candidate.place.address.number}"
+      and candidate.number_word.shown == "{candidate.place.number.number}"
       and candidate.place.street.pairs_up(readings.single_spaced(typed.street))
       and if candidate.place.near is some(near) {
         typed.cross is some(cross) and near.cross.pairs_up(readings.single_spaced(cross))
@@ -192,8 +187,8 @@ pub fn inquire(typed: Typed, heard: [Answer]) -> Inquiry {
     }
 
     if is_last
-        and outlasts_namesakes(candidate.place.address, result.candidates, heard)
-        and verdict.outlasts(candidate.place.address, result.as_typed, heard) {
+        and outlasts_namesakes(candidate.place.spot, result.candidates, heard)
+        and verdict.outlasts(candidate.place.spot, result.as_typed, heard) {
       result.settled == some(candidate.place)
     }
   }
@@ -225,15 +220,15 @@ pub fn inquire(typed: Typed, heard: [Answer]) -> Inquiry {
   }
 
   prove every at in 0..candidates.size {
-    if outlasts_namesakes(found[at].address, candidates, heard) {
-      verdict.has_no_rival(found[at].address, found, heard, district.streets)
+    if outlasts_namesakes(found[at].spot, candidates, heard) {
+      verdict.has_no_rival(found[at].spot, found, heard, district.streets)
     }
   }
 
   prove every at in 0..candidates.size {
     if verdict.is_only_one_left(at, found, heard)
-        and outlasts_namesakes(found[at].address, candidates, heard)
-        and verdict.outlasts(found[at].address, as_typed, heard) {
+        and outlasts_namesakes(found[at].spot, candidates, heard)
+        and verdict.outlasts(found[at].spot, as_typed, heard) {
       settled == some(found[at])
     }
   }
@@ -246,7 +241,7 @@ fn list(found: [Place], typed_number: HouseNumber, heard: [Answer]) -> List<Cand
   claim result.size == found.size
   claim every at, candidate in result {
     candidate.place == found[at]
-      and (candidate.ruled_out_by is none) == answers.is_possible(found[at].address, heard)
+      and (candidate.ruled_out_by is none) == answers.is_possible(found[at].spot, heard)
   }
 
   claim result.all_distinct(candidate => candidate.letter)
@@ -254,9 +249,9 @@ fn list(found: [Place], typed_number: HouseNumber, heard: [Answer]) -> List<Cand
   List.filled_by(found.size, at => Candidate {
     letter: letter_for(at),
     place: found[at],
-    number_word: wording.number_word(typed_number, found[at].address.number),
-    ruled_out_by: heard.first_where(answer => answer.rules_out(found[at].address)),
-    namesakes: places.namesakes(found[at].address, district.streets),
+    number_word: wording.number_word(typed_number, found[at].number.number),
+    ruled_out_by: heard.first_where(answer => answer.rules_out(found[at].spot)),
+    namesakes: places.namesakes(found[at].spot, district.streets),
   })
 }
 
@@ -268,31 +263,31 @@ fn letter_for(position: Size) -> Text {
 
 pub fn Inquiry.still_open(self) -> List<Candidate> {
   claim every candidate in @candidates {
-    result.has(candidate) == answers.is_possible(candidate.place.address, @heard)
+    result.has(candidate) == answers.is_possible(candidate.place.spot, @heard)
   }
 
   claim every candidate in result { @candidates.has(candidate) }
-  claim result.all_distinct(candidate => candidate.place.address.identity())
+  claim result.all_distinct(candidate => candidate.place.spot.identity())
   claim is_likeliest_first(result)
 
   @candidates.filter(candidate => candidate.ruled_out_by is none)
 }
 
-pub fn Inquiry.rivals_of(self, address: Address) -> List<Address> {
-  claim result == places.namesakes(address, district.streets)
-    .filter(other => answers.is_possible(other, @heard))
+pub fn Inquiry.rivals_of(self, spot: Spot) -> List<Spot> {
+  claim result
+    == places.namesakes(spot, district.streets).filter(other => answers.is_possible(other, @heard))
 
-  verdict.rival_doors(address, @heard, district.streets)
+  verdict.rivals(spot, @heard, district.streets)
 }
 
-pub fn Inquiry.letter_of(self, address: Address) -> Text? {
+pub fn Inquiry.letter_of(self, spot: Spot) -> Text? {
   claim if result is some(letter) {
-    @candidates.any(candidate => candidate.place.address == address and candidate.letter == letter)
+    @candidates.any(candidate => candidate.place.spot.is_same(spot) and candidate.letter == letter)
   } else {
-    @candidates.all(candidate => candidate.place.address != address)
+    @candidates.all(candidate => not candidate.place.spot.is_same(spot))
   }
 
-  @candidates.first_where(candidate => candidate.place.address == address)?.letter
+  @candidates.first_where(candidate => candidate.place.spot.is_same(spot))?.letter
 }
 
 // The doors as typed that the cross street doesn't fit. They're named, but they aren't places.
@@ -300,99 +295,112 @@ pub fn Inquiry.named_apart(self) -> List<Address> {
   claim every door in result { @as_typed.has(door) }
   claim every door in @as_typed {
     result.has(door)
-      == (@typed.is_complete() and @candidates.all(candidate => candidate.place.address != door))
+      == (@typed.is_complete()
+        and @candidates.all(candidate => candidate.place.spot != Spot.door(door)))
   }
 
   if not @typed.is_complete() { return [] }
-  @as_typed.filter(door => @letter_of(door) is none)
+  @as_typed.filter(door => @letter_of(:door(door)) is none)
 }
 
 pub fn Inquiry.apart_in_play(self) -> List<Address> {
   claim every door in result { @named_apart().has(door) }
-  claim every door in @named_apart() { result.has(door) == answers.is_possible(door, @heard) }
+  claim every door in @named_apart() {
+    result.has(door) == answers.is_possible(:door(door), @heard)
+  }
 
-  @named_apart().filter(door => answers.is_possible(door, @heard))
+  @named_apart().filter(door => answers.is_possible(:door(door), @heard))
 }
 
-// The doors that a question has to tell apart: the open places, every card's rivals, and then those
-// that are named apart and still in play. A lone place's own rivals come before any other card's.
-pub fn Inquiry.doors(self) -> List<Address> {
-  spec open = @still_open().map(candidate => candidate.place.address)
+// The spots that a question has to tell apart: the open places, every card's rivals, and then the
+// doors that are named apart and still in play. A lone place's own rivals come before any other
+// card's.
+pub fn Inquiry.in_play(self) -> List<Spot> {
+  spec open = @still_open().map(candidate => candidate.place.spot)
   claim open.is_prefix_of(result)
   claim every candidate in @candidates {
-    every rival in @rivals_of(candidate.place.address) { result.has(rival) }
+    every rival in @rivals_of(candidate.place.spot) { result.has(rival) }
   }
 
   claim if open is [only] and @rivals_of(only) is [rival, ..] { result.get(1) == some(rival) }
-  claim every door in @apart_in_play() { result.has(door) }
-  claim every door in result[open.size..] {
-    is_rival = any candidate in @candidates { @rivals_of(candidate.place.address).has(door) }
-    not open.has(door) and (is_rival or @apart_in_play().has(door))
+  claim every door in @apart_in_play() { result.has(:door(door)) }
+  claim every spot in result[open.size..] {
+    is_rival = any candidate in @candidates { @rivals_of(candidate.place.spot).has(spot) }
+    not open.has(spot) and (is_rival or (spot is :door(door) and @apart_in_play().has(door)))
   }
 
-  var doors = @still_open().map(candidate => candidate.place.address)
-  rivals = @candidates.flat_map(candidate => @rivals_of(candidate.place.address))
+  var in_play = @still_open().map(candidate => candidate.place.spot)
+  rivals = @candidates.flat_map(candidate => @rivals_of(candidate.place.spot))
   prove every candidate in @candidates {
-    every rival in @rivals_of(candidate.place.address) { rivals.has(rival) }
+    every rival in @rivals_of(candidate.place.spot) { rivals.has(rival) }
   }
 
   prove every rival in rivals {
-    any candidate in @candidates { @rivals_of(candidate.place.address).has(rival) }
+    any candidate in @candidates { @rivals_of(candidate.place.spot).has(rival) }
   }
 
-  own_rivals = if doors is [only] { @rivals_of(only) } else { [] }
-  prove every rival in own_rivals { rivals.has(rival) and not doors.has(rival) }
-  add_missing(edit doors, own_rivals)
-  add_missing(edit doors, rivals)
-  add_missing(edit doors, @apart_in_play())
-  doors
+  own_rivals = if in_play is [only] { @rivals_of(only) } else { [] }
+  prove every rival in own_rivals { rivals.has(rival) and not in_play.has(rival) }
+  add_missing(edit in_play, own_rivals)
+  add_missing(edit in_play, rivals)
+  add_missing(edit in_play, @apart_in_play().map(door => Spot.door(door)))
+  in_play
 }
 
-fn add_missing(edit doors: List<Address>, others: [Address]) {
-  claim (old doors).is_prefix_of(doors)
-  claim every other in others { doors.has(other) }
-  claim every added in doors[old doors.size..] { others.has(added) and not (old doors).has(added) }
-  claim if others is [first, ..] and not (old doors).has(first) {
-    doors.get(old doors.size) == some(first)
+fn add_missing(edit in_play: List<Spot>, others: [Spot]) {
+  claim (old in_play).is_prefix_of(in_play)
+  claim every other in others { in_play.has(other) }
+  claim every added in in_play[old in_play.size..] {
+    others.has(added) and not (old in_play).has(added)
+  }
+
+  claim if others is [first, ..] and not (old in_play).has(first) {
+    in_play.get(old in_play.size) == some(first)
   }
 
   for other in others {
-    if not doors.has(other) { doors.push(other) }
+    if not in_play.has(other) { in_play.push(other) }
   }
 }
 
 // The namesakes and doors as typed that the answers allow, though the rest of the call doesn't lead
 // to them.
-pub fn Inquiry.unlisted_doors(self) -> List<Address> {
+pub fn Inquiry.unlisted(self) -> List<Spot> {
   claim every candidate in @candidates {
-    every rival in @rivals_of(candidate.place.address) {
-      result.has(rival) == @candidates.all(other => other.place.address != rival)
+    every rival in @rivals_of(candidate.place.spot) {
+      result.has(rival) == @candidates.all(other => not other.place.spot.is_same(rival))
     }
   }
 
-  claim every door in @apart_in_play() { result.has(door) }
+  claim every door in @apart_in_play() { result.has(:door(door)) }
 
-  @doors().filter(door => @letter_of(door) is none)
+  @in_play().filter(spot => @letter_of(spot) is none)
+}
+
+// Those of them that aren't named apart.
+pub fn Inquiry.unlisted_namesakes(self) -> List<Spot> {
+  @unlisted().filter(spot => not (spot is :door(door) and @as_typed.has(door)))
 }
 
 // The questions that would help, with the suggested one first.
 pub fn Inquiry.topics(self) -> List<Topic> {
   // It offers just the questions that no answer has closed, and whose answers could matter.
   claim every topic in Topic.all {
-    is_new = @heard.all(answer => not answer.closes(topic))
-    result.has(topic)
-      == (is_new and @doors().any(door => questions.separates(topic, @doors()[0], door)))
+    result.has(topic) == any spot in @in_play() {
+      @heard.all(answer => not answer.closes(topic, spot))
+        and @in_play().any(other => questions.separates(topic, spot, other))
+    }
   }
 
-  // If any of them would separate the two leading doors, the one on the screen does.
-  claim if @doors() is [first, second, ..]
+  // If any of them would separate the two leading spots, the one on the screen does.
+  claim if @in_play() is [first, second, ..]
       and result.any(topic => questions.separates(topic, first, second)) {
     questions.separates(result[0], first, second)
   }
 
-  doors = @doors()
-  suggested = questions.suggest(doors, @heard)
-  topics = questions.worth_asking(doors, @heard).sorted_by(topic => topic != suggested)
+  in_play = @in_play()
+  suggested = questions.suggest(in_play, @heard)
+  topics = questions.worth_asking(in_play, @heard).sorted_by(topic => topic != suggested)
   prove if suggested is some(topic) { topics.has(topic) and topics[0] == topic }
   topics
 }

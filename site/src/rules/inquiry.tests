@@ -7,7 +7,7 @@ const forty_birch = Typed { number: "forty", street: "Birch Street", cross: "Mil
 fn in_town(town: Town) -> Answer { Answer { topic: :town, reply: :said(:town(town)) } }
 
 // One of the things that a caller at the door could truly say.
-fn truly(door: Address, topic: Topic, choice: u8) -> Answer {
+fn truly(door: Spot, topic: Topic, choice: u8) -> Answer {
   truths = facts_about(door, topic)
   Answer { topic, reply: :said(truths[choice % truths.size]) }
 }
@@ -21,7 +21,7 @@ test "answers narrow the places, which keep their letters" {
   expect open_letters(inquire(forty_birch, [Answer { topic: :town, reply: :cant_say }])) == "ABCD"
   expect open_letters(inquire(forty_birch, [in_town(:aldermoor)])) == "AD"
   expect inquire(forty_birch, [in_town(:aldermoor)]).settled is none
-  expect inquire(forty_birch, [in_town(:dunmarsh)]).settled?.address.full_label()
+  expect inquire(forty_birch, [in_town(:dunmarsh)]).settled?.spot.full_label()
     == "40 Birch Street, Dunmarsh"
 }
 
@@ -29,7 +29,7 @@ test "a lone place isn't settled while its address is in another town too" {
   typed = Typed { number: "22", street: "the Parade", cross: "the Clock" }
   inquiry = inquire(typed, [])
   expect open_letters(inquiry) == "A" and inquiry.settled is none
-  expect inquiry.doors().map(door => door.town()) == [:aldermoor, :corrowick]
+  expect inquiry.in_play().map(door => door.town()) == [:aldermoor, :corrowick]
   expect inquiry.topics() == [:town, :landmark]
 
   expect inquire(typed, [in_town(:aldermoor)]).settled is not none
@@ -38,7 +38,7 @@ test "a lone place isn't settled while its address is in another town too" {
 
 test "a lone place with no namesake is settled at once" {
   inquiry = inquire(Typed { number: "7", street: "Tanner Road", cross: "Ridge" }, [])
-  expect inquiry.settled?.address.full_label() == "7 Tanner Road, Corrowick"
+  expect inquiry.settled?.spot.full_label() == "7 Tanner Road, Corrowick"
   expect inquiry.topics().is_empty()
 }
 
@@ -61,15 +61,15 @@ test "true answers lead to the caller's own door, whichever candidate that is" (
 
   candidates = inquire(typed, []).candidates
   for candidate in candidates {
-    door = candidate.place.address
-    expect candidates.count(other => other.place.address == door) == 1
+    door = candidate.place.spot
+    expect candidates.count(other => other.place.spot == door) == 1
 
     var heard = List<Answer>()
     while inquire(typed, heard).topics().first() is some(topic) {
       heard.push(truly(door, topic, choice))
     }
 
-    expect inquire(typed, heard).settled?.address == door
+    expect inquire(typed, heard).settled?.spot == door
   }
 }
 
@@ -80,7 +80,7 @@ test "true answers never settle a caller elsewhere, once a card has named their 
   (street, cross) =
     each(("Church", "Fell"), ("Birch", "Berry"), ("Bell", "Vine"), ("Ferry", "Park"))
   typed = Typed { number: "{number % 70 + 1}", street, cross }
-  for door in inquire(typed, []).unlisted_doors() {
+  for door in inquire(typed, []).unlisted() {
     var heard = List<Answer>()
     for choice in picks {
       topics = inquire(typed, heard).topics()
@@ -90,7 +90,7 @@ test "true answers never settle a caller elsewhere, once a card has named their 
       expect inquire(typed, heard).settled is none
     }
 
-    expect inquire(typed, heard).doors() == [door]
+    expect inquire(typed, heard).in_play() == [door]
   }
 }
 
@@ -125,6 +125,7 @@ test "a caller whose own address was typed stays in play, whatever corner they n
   block = street.blocks[door_pick % street.blocks.size]
   door = street.address(block.low + door_pick % (block.high - block.low + 1))
     else panic("it's on the block")
+  spot = Spot.door(door)
   ways = ways_to_write(street)
   for cross in district.streets.filter(other => other.town == street.town) {
     typed = Typed {
@@ -138,11 +139,11 @@ test "a caller whose own address was typed stays in play, whatever corner they n
       topics = search.topics()
       if topics.is_empty() { break }
       topic = topics[choice % topics.size]
-      search = inquire(typed, search.heard + [truly(door, topic, choice / 4)])
+      search = inquire(typed, search.heard + [truly(spot, topic, choice / 4)])
     }
 
-    expect search.doors().has(door)
-    expect search.settled?.address == search.letter_of(door).map(_ => door)
+    expect search.in_play().has(spot)
+    expect search.settled?.spot == search.letter_of(spot).map(_ => spot)
   }
 }
 
@@ -158,7 +159,7 @@ expect apart("60", each("Burch", "Birch Road"), "zzz").is_empty()
 
 test "a street of the typed name that hasn't the number holds nothing up" {
   inquiry = inquire(Typed { number: "42", street: "Church Street", cross: "Tanner" }, [])
-  expect inquiry.settled?.address.full_label() == "42 Church Street, Corrowick"
+  expect inquiry.settled?.spot.full_label() == "42 Church Street, Corrowick"
   expect inquiry.named_apart().is_empty()
 }
 
@@ -176,7 +177,7 @@ test "each cross street that's offered for a door gives it a card, however its s
           cross: cross.label(),
         }
 
-        expect inquire(typed, []).letter_of(door) is not none
+        expect inquire(typed, []).letter_of(:door(door)) is not none
       }
     }
   }
@@ -196,7 +197,7 @@ test "whatever is refused and taken back, there's a question until one door is l
   var heard = List<Answer>()
   for move in moves {
     search = inquire(typed, heard)
-    (doors, topics) = (search.doors(), search.topics())
+    (doors, topics) = (search.in_play(), search.topics())
     expect topics.is_empty() == (doors.size < 2)
     expect (search.settled is not none) == (doors.size == 1 and search.still_open().size == 1)
     match move {
@@ -206,7 +207,7 @@ test "whatever is refused and taken back, there's a question until one door is l
       }
       :refuse(pick) if not topics.is_empty() => {
         heard.push(questions.none_of_these(topics[pick % topics.size], doors))
-        expect inquire(typed, heard).doors().is_empty()
+        expect inquire(typed, heard).in_play().is_empty()
       }
       :take_back(pick) if not heard.is_empty() => heard.remove(pick % heard.size)
       else => {}

@@ -4,18 +4,21 @@ import ./geometry { Point }
 import ./numbers { NumberReading }
 import ./readings { StreetReading }
 import ./spellings
+import ./spots { Corner, Spot }
 
 // A candidate: a door, with the reading of each part that leads to it.
 pub type Place {
-  pub readonly address: Address,
+  pub readonly spot: Spot,
   pub readonly number: NumberReading,
   pub readonly street: StreetReading,
   pub readonly near: Meeting?,
 }
-  claim @address.number == @number.number and @address.street == @street.street
+  claim @spot is :door(address)
+    and address.number == @number.number
+    and address.street == @street.street
   // "Near" means that the door's own block ends at the cross street.
-  claim if @near is some(near) {
-    near.corner == @address.block.start or near.corner == @address.block.end
+  claim if @spot is :door(address) and @near is some(near) {
+    near.corner == address.block.start or near.corner == address.block.end
   }
   // A crew is never told to look for a cross street in another town, or for the street itself.
   claim if @near is some(near) {
@@ -32,7 +35,9 @@ pub fn Place.doubt(self) -> Int {
   @number.slip.doubt + @street.doubt + (@near?.cross.doubt else 0)
 }
 
-pub fn Place.is_near(self, cross: StreetReading) -> Bool { meeting(@address, cross) is not none }
+pub fn Place.is_near(self, cross: StreetReading) -> Bool {
+  @spot is :door(address) and meeting(address, cross) is not none
+}
 
 // If the caller knows no cross street, `crosses` is none, and any door fits.
 pub spec fn fits(crosses: [StreetReading]?, address: Address) -> Bool {
@@ -68,10 +73,15 @@ fn meeting(address: Address, cross: StreetReading) -> Point? {
 // A block that lies between two of the cross streets is still one place, by the likelier of them.
 fn place_at(number: NumberReading, street: StreetReading, crosses: [StreetReading]?) -> Place? {
   address = try street.street.address(number.number)
-  given = crosses else return Place { address, number, street, near: none }
+  given = crosses else return Place { spot: :door(address), number, street, near: none }
   meeting_it = given.filter(cross => meeting(address, cross) is not none)
   cross = try meeting_it.min_by(cross => cross.doubt)
-  Place { address, number, street, near: Meeting { cross, corner: try meeting(address, cross) } }
+  Place {
+    spot: :door(address),
+    number,
+    street,
+    near: Meeting { cross, corner: try meeting(address, cross) },
+  }
 }
 
 // Every place where the readings meet, with the least doubtful first.
@@ -88,7 +98,7 @@ pub fn find(
   claim every street in streets {
     every number in house_numbers {
       if street.street.address(number.number) is some(address) {
-        if fits(crosses, address) { result.any(place => place.address == address) }
+        if fits(crosses, address) { result.any(place => place.spot == Spot.door(address)) }
       }
     }
   }
@@ -96,7 +106,7 @@ pub fn find(
   // No door is listed twice.
   claim if house_numbers.all_distinct(reading => reading.number)
       and streets.all_distinct(reading => reading.street.identity()) {
-    result.all_distinct(place => place.address.identity())
+    result.all_distinct(place => place.spot.identity())
   }
 
   claim every later in 0..result.size {
@@ -108,7 +118,7 @@ pub fn find(
     invariant every place in found { streets[..at].has(place.street) }
     invariant if house_numbers.all_distinct(reading => reading.number)
         and streets.all_distinct(reading => reading.street.identity()) {
-      found.all_distinct(place => place.address.identity())
+      found.all_distinct(place => place.spot.identity())
     }
 
     found.append(places_on(street, house_numbers, crosses))
@@ -128,19 +138,41 @@ fn places_on(
 
   claim every number in house_numbers {
     if street.street.address(number.number) is some(address) {
-      if fits(crosses, address) { result.any(place => place.address == address) }
+      if fits(crosses, address) { result.any(place => place.spot == Spot.door(address)) }
     }
   }
 
   claim if house_numbers.all_distinct(reading => reading.number) {
-    result.all_distinct(place => place.address.number)
+    result.all_distinct(place => place.spot.identity())
   }
 
   house_numbers.filter_map(number => place_at(number, street, crosses))
 }
 
+// The spots in other towns that go by this one's name.
+pub fn namesakes(spot: Spot, streets: [Street]) -> List<Spot> {
+  match spot {
+    :door(address) => same_address(address, streets).map(other => Spot.door(other))
+    :corner(corner) => same_streets(corner, streets).map(other => Spot.corner(other))
+  }
+}
+
+// The corners in other towns where streets of these two names meet.
+fn same_streets(corner: Corner, streets: [Street]) -> List<Corner> {
+  claim every other: Corner {
+    result.has(other)
+      == (streets.has(other.street) and streets.has(other.cross) and other.is_namesake_of(corner))
+  }
+
+  elsewhere = streets.filter(street => street.town != corner.street.town)
+  crosses = elsewhere.filter(cross => cross.is_named_like(corner.cross))
+  elsewhere
+    .filter(street => street.is_named_like(corner.street))
+    .flat_map(street => crosses.flat_map(cross => spots.corners_of(street, cross)))
+}
+
 // The doors in other towns that have this very address, whatever streets they're near.
-pub fn namesakes(address: Address, streets: [Street]) -> List<Address> {
+fn same_address(address: Address, streets: [Street]) -> List<Address> {
   claim every other in result {
     streets.has(other.street)
       and other.number == address.number

@@ -1,5 +1,5 @@
 import ./addresses { HouseNumber }
-import ./district
+import ./district { corner_in }
 
 fn search(number: HouseNumber, street: Str, cross: Str) -> List<Place> {
   find(
@@ -11,7 +11,7 @@ fn search(number: HouseNumber, street: Str, cross: Str) -> List<Place> {
 
 fn listed(found: [Place]) -> List<Text> {
   found.map(
-    place => "{place.address.full_label()} near {place.near?.cross.street.label() else "nothing"}"
+    place => "{place.spot.full_label()} near {place.near?.cross.street.label() else "nothing"}"
   )
 }
 
@@ -38,8 +38,7 @@ test "streets that never meet give no place" {
 
 test "a block between two fitting cross streets is listed once, by the closer fit" {
   expect listed(search(33, "Park Road", "Hell"))[0] == "33 Park Road, Aldermoor near Bell Street"
-  expect search(33, "Park Road", "Hell").count(place => place.address.label() == "33 Park Road")
-    == 1
+  expect search(33, "Park Road", "Hell").count(place => place.spot.label() == "33 Park Road") == 1
 }
 
 test "a landmark finds only the blocks at its own corner" {
@@ -62,7 +61,8 @@ test "every door is found, with no doubt, from its true address and either cross
 
         number = block.high
         found = search(number, street.label(), cross.label())
-        same = found.filter(place => place.address == street.address(number))
+        same =
+          found.filter(place => place.spot == street.address(number).map(door => Spot.door(door)))
         expect same.map(place => place.doubt()) == [0]
       }
     }
@@ -72,9 +72,15 @@ test "every door is found, with no doubt, from its true address and either cross
 test "a namesake needs the same number, name and ending" {
   towns_with = [(40, 0), (72, 0), (10, 7)].map(((number, index)) => {
     address = district.streets[index].address(number) else panic("no such address")
-    namesakes(address, district.streets).map(other => other.full_label())
+    namesakes(:door(address), district.streets).map(other => other.full_label())
   })
 
   // Dunmarsh's Birch Street stops at 70, and its Mill is a Road where Aldermoor's is a Lane.
   expect towns_with == [["40 Birch Street, Dunmarsh"], [], []]
+}
+
+test "a corner's namesake has the same two streets, endings and all" {
+  expect namesakes(corner_in(:aldermoor, :ferry, :church), district.streets)
+    == [corner_in(:corrowick, :ferry, :church)]
+  expect namesakes(corner_in(:aldermoor, :birch, :mill), district.streets).is_empty()
 }

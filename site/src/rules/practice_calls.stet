@@ -7,13 +7,14 @@ import ./inquiry { Typed, inquire }
 import ./names { Name }
 import ./numbers
 import ./sounds
+import ./spots { Spot }
 import ./towns { Landmark }
 
 // `line` is what the caller seems to say. A visitor doesn't know which town this is.
 pub data Call {
   number: Int,
   trouble: Text,
-  door: Address,
+  spot: Spot,
   cross: Street,
   line: Typed,
   is_visitor: Bool,
@@ -40,7 +41,7 @@ const most_candidates = 6
 // The same number always gives the same call. Calls are made up at random until one is fair.
 pub fn numbered(number: Int) -> Call {
   // Typing the line as it sounds puts the caller's door on a card.
-  claim inquire(result.line, []).candidates.any(candidate => candidate.place.address == result.door)
+  claim inquire(result.line, []).candidates.any(candidate => candidate.place.spot == result.spot)
 
   var rng = random.new(number)
   loop {
@@ -49,13 +50,14 @@ pub fn numbered(number: Int) -> Call {
   }
 }
 
-// The line leads to the caller's door, among a few others that aren't all on its street.
+// The line leads to the caller's own card, among a few others that aren't all on its street.
 fn is_fair(call: Call) -> Bool {
-  search = inquire(call.line, [])
-  search.candidates.size <= most_candidates
-    and search.letter_of(call.door) is not none
-    and search.candidates.any(
-      other => other.place.address.street != call.door.street or not other.namesakes.is_empty()
+  cards = inquire(call.line, []).candidates
+  own = cards.first_where(card => card.place.spot == call.spot) else return false
+  cards.size <= most_candidates
+    and cards.any(
+      other => other.place.street.street != own.place.street.street
+        or not other.namesakes.is_empty()
     )
 }
 
@@ -76,7 +78,14 @@ fn make_up(number: Int, edit rng: Rng) -> Call {
     cross: garble_cross(door, cross, edit rng),
   }
 
-  Call { number, trouble: pick(troubles, edit rng), door, cross, line, is_visitor: rng.chance(0.3) }
+  Call {
+    number,
+    trouble: pick(troubles, edit rng),
+    spot: :door(door),
+    cross,
+    line,
+    is_visitor: rng.chance(0.3),
+  }
 }
 
 fn garble_number(real: HouseNumber, edit rng: Rng) -> HouseNumber {
@@ -117,7 +126,7 @@ pub fn Call.opening(self) -> Text {
 
 pub fn Call.answer(self, topic: Topic) -> Answer {
   // The caller never misleads the trainee.
-  claim not result.rules_out(@door)
+  claim not result.rules_out(@spot)
 
   // They answer what was asked, and only a visitor can't name the town.
   claim result.topic == topic
@@ -129,7 +138,7 @@ pub fn Call.answer(self, topic: Topic) -> Answer {
     reply: if @is_visitor and topic == :town {
       :cant_say
     } else {
-      :said(facts_about(@door, topic)[0])
+      :said(facts_about(@spot, topic)[0])
     },
   }
 }

@@ -7,15 +7,15 @@ test "asking the suggested questions settles every call at the caller's door, in
       heard.push(call.answer(topic))
     }
 
-    expect inquire(call.line, heard).settled?.address == call.door
+    expect inquire(call.line, heard).settled?.spot == call.spot
     expect heard.count(answer => answer.reply != :cant_say) <= 3
   }
 }
 
 test "the likeliest place is often the wrong one, so guessing doesn't pay" {
-  right = List.filled_by(100, number => numbered(number)).count(call => {
-    inquire(call.line, []).candidates[0].place.address == call.door
-  })
+  right = List
+    .filled_by(100, number => numbered(number))
+    .count(call => { inquire(call.line, []).candidates[0].place.spot == call.spot })
 
   expect 15 <= right <= 60
 }
@@ -31,8 +31,9 @@ test "a call's true cross street is at its door, and is among the readings of it
   number: Int,
 ) {
   call = numbered(number)
-  block = call.door.block
-  expect [block.start, block.end].any(corner => call.cross.crosses(call.door.street, corner))
+  :door(door) = call.spot else panic("every call is from a door")
+  block = door.block
+  expect [block.start, block.end].any(corner => call.cross.crosses(door.street, corner))
   expect inquire(call.line, []).crosses.any(reading => reading.street == call.cross)
 }
 
@@ -48,5 +49,5 @@ test "the offered questions settle a call at the caller's door, in whatever orde
     heard.push(call.answer(topics[choice % topics.size]))
   }
 
-  expect inquire(call.line, heard).settled?.address == call.door
+  expect inquire(call.line, heard).settled?.spot == call.spot
 }

@@ -1,81 +1,106 @@
-// Chooses the question that best tells the remaining doors apart.
-import ./addresses { Address }
-import ./answers { Answer, Fact, Topic, facts_about }
+// Chooses the question that best tells the remaining spots apart.
+import ./answers { Answer, Fact, Topic, facts_about, street_fact }
+import ./spots { Spot }
 
-// Whether a caller at one of the two could give an answer that rules out the other.
-pub fn separates(topic: Topic, a: Address, b: Address) -> Bool {
-  (of_a, of_b) = (facts_about(a, topic), facts_about(b, topic))
-  of_a.any(fact => not of_b.has(fact)) or of_b.any(fact => not of_a.has(fact))
+// The answers that a spot could put on offer. Of a corner's streets, those are the two in its name.
+pub fn offers(spot: Spot, topic: Topic) -> List<Fact> {
+  if topic == :street and spot is :corner(corner) {
+    return [street_fact(corner.street), street_fact(corner.cross)]
+  }
+
+  facts_about(spot, topic)
 }
 
-// The topics that no answer has closed, and on which the doors don't all agree.
-pub fn worth_asking(doors: [Address], heard: [Answer]) -> List<Topic> {
-  Topic.all.filter(topic => {
-    heard.all(answer => not answer.closes(topic))
-      and doors.any(door => separates(topic, doors[0], door))
+// Whether one of the two offers an answer that isn't true of the other.
+pub fn separates(topic: Topic, a: Spot, b: Spot) -> Bool {
+  tells_from(topic, a, b) or tells_from(topic, b, a)
+}
+
+fn tells_from(topic: Topic, spot: Spot, other: Spot) -> Bool {
+  truths = facts_about(other, topic)
+  offers(spot, topic).any(fact => not truths.has(fact))
+}
+
+// No answer has closed the topic, and the spots don't all agree on it.
+pub fn is_worth_asking(topic: Topic, in_play: [Spot], heard: [Answer]) -> Bool {
+  in_play.any(spot => {
+    heard.all(answer => not answer.closes(topic, spot))
+      and in_play.any(other => separates(topic, spot, other))
   })
 }
 
-// `doors` has the likeliest first.
-pub fn suggest(doors: [Address], heard: [Answer]) -> Topic? {
-  // Nobody is asked what they've answered or can't say, or a question whose answer can't matter.
-  claim if result is some(topic) {
-    heard.all(answer => not answer.closes(topic))
-      and doors.any(door => separates(topic, doors[0], door))
-  }
+pub fn worth_asking(in_play: [Spot], heard: [Answer]) -> List<Topic> {
+  Topic.all.filter(topic => is_worth_asking(topic, in_play, heard))
+}
 
-  // If any new question would separate the two leading doors, the suggested one does.
+// `in_play` has the likeliest first.
+pub fn suggest(in_play: [Spot], heard: [Answer]) -> Topic? {
+  // Nobody is asked what they've answered or can't say, or a question whose answer can't matter.
+  claim if result is some(topic) { is_worth_asking(topic, in_play, heard) }
+
+  // If any such question would separate the two leading spots, the suggested one does.
   claim every topic in Topic.all {
-    is_new = heard.all(answer => not answer.closes(topic))
-    if is_new and doors.size >= 2 and separates(topic, doors[0], doors[1]) {
-      result is some(chosen) and separates(chosen, doors[0], doors[1])
+    if in_play is [first, second, ..]
+        and is_worth_asking(topic, in_play, heard)
+        and separates(topic, first, second) {
+      result is some(chosen) and separates(chosen, first, second)
     }
   }
 
-  if doors.size < 2 { return none }
-  useful = worth_asking(doors, heard)
-  decisive = useful.filter(topic => separates(topic, doors[0], doors[1]))
-  if decisive.is_empty() { sharpest(useful, doors) } else { sharpest(decisive, doors) }
+  if in_play.size < 2 { return none }
+  useful = worth_asking(in_play, heard)
+  decisive = useful.filter(topic => separates(topic, in_play[0], in_play[1]))
+  if decisive.is_empty() { sharpest(useful, in_play) } else { sharpest(decisive, in_play) }
 }
 
 // A landmark is the last resort, since a frightened caller is a poor judge of distance.
-fn sharpest(topics: [Topic], doors: [Address]) -> Topic? {
-  topics.min_by(topic => (topic == :landmark, pairs_left_together(topic, doors)))
+fn sharpest(topics: [Topic], in_play: [Spot]) -> Topic? {
+  topics.min_by(topic => (topic == :landmark, pairs_left_together(topic, in_play)))
 }
 
-fn pairs_left_together(topic: Topic, doors: [Address]) -> Int {
-  doors.sum(a => doors.count(b => not separates(topic, a, b)))
+fn pairs_left_together(topic: Topic, in_play: [Spot]) -> Int {
+  in_play.sum(a => in_play.count(b => not separates(topic, a, b)))
 }
 
-// The answers that the doors would give, each once, in the doors' order.
-pub fn choices(topic: Topic, doors: [Address]) -> List<Fact> {
-  claim every door in doors { facts_about(door, topic).all(fact => result.has(fact)) }
-  claim every fact in result { doors.any(door => facts_about(door, topic).has(fact)) }
+// The answers that the spots offer, each once, in the spots' order.
+pub fn choices(topic: Topic, in_play: [Spot]) -> List<Fact> {
+  // A street that reaches every corner is left out, since naming it would rule out none.
+  claim every fact: Fact {
+    reaches_all = topic == :street
+      and in_play.all(spot => spot is :corner(_) and facts_about(spot, topic).has(fact))
+    result.has(fact) == (in_play.any(spot => offers(spot, topic).has(fact)) and not reaches_all)
+  }
 
   var facts = List<Fact>()
-  for fact in doors.flat_map(door => facts_about(door, topic)) {
+  for fact in in_play.flat_map(spot => offers(spot, topic)) {
     if not facts.has(fact) { facts.push(fact) }
   }
 
-  facts
+  if topic != :street { return facts }
+  facts.filter(
+    fact => in_play.any(spot => spot is :door(_) or not facts_about(spot, topic).has(fact))
+  )
 }
 
 // The caller's answer is none of those choices.
-pub fn none_of_these(topic: Topic, doors: [Address]) -> Answer {
+pub fn none_of_these(topic: Topic, in_play: [Spot]) -> Answer {
   claim result.topic == topic and result.reply is :none_of(_)
 
-  // It rules out any door that had a true answer on offer, among these doors or not, and no other.
-  claim every door: Address {
-    result.rules_out(door) == choices(topic, doors).any(fact => facts_about(door, topic).has(fact))
+  // It rules out any spot that had a true answer on offer, in play or not, and no other.
+  claim every spot: Spot {
+    result.rules_out(spot)
+      == choices(topic, in_play).any(fact => facts_about(spot, topic).has(fact))
   }
 
-  Answer { topic, reply: :none_of(choices(topic, doors)) }
+  Answer { topic, reply: :none_of(choices(topic, in_play)) }
 }
 
-pub fn prompt(topic: Topic, doors: [Address]) -> Text {
-  spoken = choices(topic, doors).map(fact => fact.spoken())
+pub fn prompt(topic: Topic, in_play: [Spot]) -> Text {
+  spoken = choices(topic, in_play).map(fact => fact.spoken())
   match topic {
     :town => "Which town are you in: {either(spoken)}?"
+    :street if in_play is [:corner(_), ..] =>
+      "Which street is at your corner: {spoken.join(", or ")}?"
     :street => "Is that {spoken.join(", or ")}?"
     :number => "Say the number a digit at a time. Is it {either(spoken)}?"
     :landmark => "Which are you nearest to: {either(spoken)}?"

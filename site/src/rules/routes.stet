@@ -1,7 +1,7 @@
 // The ambulance's way through the district.
-import ./addresses { Address }
 import ./district
 import ./geometry { Point }
+import ./spots { Spot }
 
 const map_units_a_minute = 90.0
 
@@ -9,16 +9,17 @@ pub data Route { points: List<Point>, length: F64 }
 
 pub fn Route.minutes(self) -> Int { (@length / map_units_a_minute).ceil().to_int_clamped(1, 99) }
 
-pub fn from_station(to: Address) -> Route { shortest(district.station, to.door(), driveways(to)) }
+pub fn from_station(to: Spot) -> Route { shortest(district.station, to.point(), driveways(to)) }
 
-pub fn between(from: Address, to: Address) -> Route {
+pub fn between(from: Spot, to: Spot) -> Route {
   var extra = driveways(from) + driveways(to)
-  if from.block == to.block { extra.push((from.door(), to.door())) }
-  shortest(from.door(), to.door(), extra)
+  if (from, to) is (:door(a), :door(b)) and a.block == b.block { extra.push((a.door(), b.door())) }
+  shortest(from.point(), to.point(), extra)
 }
 
-// A door joins the roads at both ends of its block.
-fn driveways(address: Address) -> List<(Point, Point)> {
+// A door joins the roads at both ends of its block, and a corner is on them already.
+fn driveways(spot: Spot) -> List<(Point, Point)> {
+  :door(address) = spot else return []
   [(address.block.start, address.door()), (address.door(), address.block.end)]
 }
 
@@ -43,5 +44,5 @@ fn shortest(start: Point, goal: Point, extra: [(Point, Point)]) -> Route {
     }
   }
 
-  panic("every door is joined to the station")
+  panic("every spot is joined to the station")
 }

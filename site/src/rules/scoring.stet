@@ -1,41 +1,53 @@
 // Judges a dispatch, and keeps the trainee's record.
 import json { Json }
-import ./addresses { Address }
 import ./inquiry { Inquiry, inquire }
 import ./practice_calls { Call }
+import ./spots { Spot }
 
-pub table Outcome | title: Str {
-  confirmed       | "Right door"
-  lucky           | "Right door, by luck"
-  wrong_door      | "Wrong door"
-  wrong_town      | "Wrong town"
+pub type Outcome = confirmed | lucky | wrong_place | wrong_town
+
+pub fn Outcome.title(self, sent: Spot) -> Text {
+  match self {
+    :confirmed => "Right {sent.noun()}"
+    :lucky => "Right {sent.noun()}, by luck"
+    :wrong_place => "Wrong {sent.noun()}"
+    :wrong_town => "Wrong town"
+  }
+}
+
+fn is_settled_at(search: Inquiry, spot: Spot) -> Bool {
+  search.settled is some(place) and place.spot.is_same(spot)
 }
 
 // `findings` are what the trainee had on her screen.
-pub fn judge(sent: Address, call: Call, findings: Inquiry) -> Outcome {
-  // A guess never earns full credit, and the wrong door never earns any.
+pub fn judge(sent: Spot, call: Call, findings: Inquiry) -> Outcome {
+  // A guess never earns full credit, and the wrong place never earns any.
   claim (result == :confirmed)
-    == (sent == call.door
-      and findings.settled?.address == sent
-      and inquire(call.line, findings.heard).settled?.address == sent)
-  claim (result is :wrong_door | :wrong_town) == (sent != call.door)
-  claim (result == :wrong_town) == (sent.street.town != call.door.street.town)
+    == (sent.is_same(call.spot)
+      and findings.settled?.spot.is_same(sent) == true
+      and inquire(call.line, findings.heard).settled?.spot.is_same(sent) == true)
+  claim (result is :wrong_place | :wrong_town) == not sent.is_same(call.spot)
+  claim (result == :wrong_town) == (sent.town() != call.spot.town())
 
-  // Whatever was typed, credit means that the caller ruled out every other door that the line fits.
+  // A door is wrong for a caller at a corner, and the other way round.
+  claim if (sent is :door(_)) != (call.spot is :door(_)) { result is :wrong_place | :wrong_town }
+
+  // Whatever was typed, credit means that the caller ruled out every other place that the line
+  // fits.
   claim if result == :confirmed {
     every candidate in inquire(call.line, findings.heard).candidates {
-      door = candidate.place.address
-      door == sent or findings.heard.any(answer => answer.rules_out(door))
+      spot = candidate.place.spot
+      spot.is_same(sent) or findings.heard.any(answer => answer.rules_out(spot))
     }
   }
 
-  if sent.town() != call.door.town() { return :wrong_town }
-  if sent != call.door { return :wrong_door }
-  if findings.settled?.address != sent { return :lucky }
+  if sent.town() != call.spot.town() { return :wrong_town }
+  if not sent.is_same(call.spot) { return :wrong_place }
+  if not is_settled_at(findings, sent) { return :lucky }
 
-  // Typing something else can make a door go away too, so the answers have to settle the line
+  // Typing something else can make a place go away too, so the answers have to settle the line
   // itself.
-  if inquire(call.line, findings.heard).settled?.address == sent { :confirmed } else { :lucky }
+  if is_settled_at(inquire(call.line, findings.heard), sent) { :confirmed } else { :lucky }
 }
 
 // The streak counts the confirmed calls since the last one that wasn't.

@@ -8,7 +8,7 @@ test "asking until one place is left earns credit, even if the answers are typed
   call = practice_calls.numbered(number)
   var typed = copy call.line, heard = List<Answer>()
   for choice in picks {
-    expect judge(call.door, call, inquire(typed, heard))
+    expect judge(call.spot, call, inquire(typed, heard))
       == if inquire(typed, heard).settled is none { :lucky } else { :confirmed }
 
     topics = inquire(typed, heard).topics()
@@ -22,7 +22,7 @@ test "asking until one place is left earns credit, even if the answers are typed
     heard.push(answer)
   }
 
-  expect judge(call.door, call, inquire(typed, heard)) == :confirmed
+  expect judge(call.spot, call, inquire(typed, heard)) == :confirmed
 }
 
 test "only a call's first send goes on the record" {

@@ -1,11 +1,11 @@
 // The map, with the streets that were read, and a pin on each door.
 import extra/zoomable { Zoomable }
 import extra/zoomable/zoom { Zoom }
-import ../rules/addresses { Address }
 import ../rules/answers
 import ../rules/geometry { Point, outline }
 import ../rules/inquiry { Candidate, Inquiry, Typed }
 import ../rules/readings { StreetReading }
+import ../rules/spots { Spot }
 import ./base_map
 import ./spotlight
 
@@ -24,19 +24,20 @@ pub view DistrictMap(search: Inquiry, children: view()) {
         <Traced streets={search.crosses} kind="cross-reading"/>
         <Traced streets={search.streets} kind="street-reading"/>
         for candidate in search.still_open() {
-          block = candidate.place.address.block
-          <polyline class="block" points={outline([block.start, block.end])}/>
+          :door(address) = candidate.place.spot else continue
+          <polyline class="block" points={outline([address.block.start, address.block.end])}/>
         }
         <base_map.Labels shows_numbers={@framing.scale > 1.4}/>
         children()
-        for door in search.unlisted_doors() if not search.as_typed.has(door) key door.full_label() {
+        for door in search.unlisted_namesakes() key door.full_label() {
           <g class="pin twin"><Pin door={door} letter="="/></g>
         }
-        for door in search.named_apart() key door.full_label() {
+        for address in search.named_apart() key address.full_label() {
+          door = Spot.door(address)
           <g
             class="pin as-typed"
             class.ruled-out={not answers.is_possible(door, search.heard)}
-            class.lit={spotlight.door == door}
+            class.lit={spotlight.spot == door}
             on.pointerenter={spotlight.shine_on(door)}
             on.pointerleave={spotlight.turn_off()}
           >
@@ -75,12 +76,12 @@ view Traced(streets: [StreetReading], kind: Literal) {
 }
 
 view CandidatePin(candidate: Candidate, earlier: [Candidate]) {
-  door = candidate.place.address
+  door = candidate.place.spot
 
   <g
     class="pin"
     class.ruled-out={candidate.ruled_out_by is not none}
-    class.lit={spotlight.door == door}
+    class.lit={spotlight.spot == door}
     on.pointerenter={spotlight.shine_on(door)}
     on.pointerleave={spotlight.turn_off()}
   >
@@ -88,18 +89,19 @@ view CandidatePin(candidate: Candidate, earlier: [Candidate]) {
   </g>
 }
 
-fn neighbors_of(door: Address, others: [Candidate]) -> Int {
-  others.count(other => other.place.address.door().distance_to(door.door()) < 30.0)
+fn neighbors_of(door: Spot, others: [Candidate]) -> Int {
+  others.count(other => other.place.spot.point().distance_to(door.point()) < 30.0)
 }
 
 // A pin leans away from its street, so as not to hide the street's name. It turns by one of these
 // angles too, according to how many close `neighbors` came before it.
 const fanned = [0, 180, 60, 240, 300, 120]
 
-view Pin(door: Address, letter: Str, neighbors: Int = 0) {
-  at = door.door()
+view Pin(door: Spot, letter: Str, neighbors: Int = 0) {
+  at = door.point()
 
-  is_north_south = door.block.start.writing_angle(door.block.end).abs() > 45.0
+  is_north_south =
+    door is :door(address) and address.block.start.writing_angle(address.block.end).abs() > 45.0
   lean = (if is_north_south { 70 } else { 0 }) + fanned[neighbors % fanned.size]
 
   <g class="spot" transform="translate({at.x} {at.y})">

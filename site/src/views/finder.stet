@@ -81,10 +81,10 @@ view Examples() {
 
 view Replies(topic: Topic) {
   <div class="replies" role="group" aria-label="The caller’s answer">
-    for fact in questions.choices(topic, @current.doors()) key fact.label() {
+    for fact in questions.choices(topic, @current.in_play()) key fact.label() {
       <button on.click={note(Answer { topic, reply: :said(fact) })}>{fact.label()}</button>
     }
-    <button class="ghost" on.click={note(questions.none_of_these(topic, @current.doors()))}>
+    <button class="ghost" on.click={note(questions.none_of_these(topic, @current.in_play()))}>
       "None of these"
     </button>
     <button class="ghost" on.click={note(Answer { topic, reply: :cant_say })}>"Can’t say"</button>

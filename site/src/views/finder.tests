@@ -1,6 +1,6 @@
 import test_tabs { css, open_tab }
 import ../rules/answers { facts_about }
-import ../rules/district { address_in }
+import ../rules/district { door_in }
 import ./reading_back { cards, enter, enter_call, named_apart, next_step, towns_listed }
 
 with test_tabs
@@ -52,7 +52,7 @@ test "a new call starts on its own suggestion, whatever was picked before" {
   tab.click(after.label())
 
   search = inquire(after, [])
-  expect next_step(tab) == "“{questions.prompt(search.topics()[0], search.doors())}”"
+  expect next_step(tab) == "“{questions.prompt(search.topics()[0], search.in_play())}”"
 }
 
 test "a caller who can't name the town is asked for a landmark, and nothing is guessed" {
@@ -265,7 +265,7 @@ test "None of these refuses just what was on offer when it was clicked" {
 test "wherever a caller is, their answer can be entered, and leaves just the places that agree" {
   set_time_limit(120s)
   topic = Topic.all[each(0..Topic.all.size)]
-  caller = each(address_in(:aldermoor, 22, :church), address_in(:brackwell, 130, :manor))
+  caller = each(door_in(:aldermoor, 22, :church), door_in(:brackwell, 130, :manor))
   said = facts_about(caller, topic)[0]
   tab = open_tab("/")
   enter(tab, "30", "Church Street", "Ferry")
@@ -275,9 +275,7 @@ test "wherever a caller is, their answer can be entered, and leaves just the pla
 
   cards = inquire(Typed { number: "30", street: "Church Street", cross: "Ferry" }, []).candidates
   expect tab.texts(css(".place .letter"))
-    == cards
-      .filter(card => facts_about(card.place.address, topic).has(said))
-      .map(card => card.letter)
+    == cards.filter(card => facts_about(card.place.spot, topic).has(said)).map(card => card.letter)
 }
 
 test "None of these rules out the doors without a card too" {

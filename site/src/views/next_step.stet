@@ -7,6 +7,7 @@ import ../rules/inquiry { Inquiry, Typed, inquire }
 import ../rules/numbers
 import ../rules/places { Place }
 import ../rules/questions
+import ../rules/spots { Spot }
 
 // `ask` draws the controls for putting a question to the caller, and `offer` any for the cross
 // streets of a door that's named apart.
@@ -44,7 +45,7 @@ pub view NextStep(search: Inquiry, ask: view(Topic), offer: view(Address), on.sw
     } else if search.topics().is_empty() {
       <h2 class="eyebrow">"Still undecided"</h2>
       <p class="say">
-        "No question is left that tells these doors apart, and the finder won’t guess."
+        "No question is left that tells these places apart, and the finder won’t guess."
       </p>
     } else {
       // A question that the trainee picked only stands until the words or the answers change.
@@ -90,32 +91,33 @@ view Question(search: Inquiry, ask: view(Topic)) {
       </div>
     }
   </header>
-  <p class="say">"“{questions.prompt(topic, search.doors())}”"</p>
+  <p class="say">"“{questions.prompt(topic, search.in_play())}”"</p>
   if search.still_open() is [only] {
-    <p class="muted">"One place fits, but {lingering_doubt(only.place.address, search)}."</p>
+    <p class="muted">"One place fits, but {lingering_doubt(only.place.spot, search)}."</p>
   }
   ask(topic)
 }
 
 // Why the last open place isn't settled yet.
-fn lingering_doubt(door: Address, search: Inquiry) -> Text {
-  if not search.rivals_of(door).is_empty() { return "{door.label()} is in another town too" }
-  "{questions.either(search.unlisted_doors().map(other => other.full_label()))} isn’t ruled out"
+fn lingering_doubt(spot: Spot, search: Inquiry) -> Text {
+  if not search.rivals_of(spot).is_empty() { return "{spot.phrase()} is in another town too" }
+  "{questions.either(search.unlisted().map(other => other.full_phrase()))} isn’t ruled out"
 }
 
 view ReadBack(place: Place) {
-  address = place.address
-  bearings = if place.near is some(near) {
-    "near {near.cross.street.label()}"
-  } else {
-    "{district.block_ends(address)}. No cross street was given"
-  }
-
   <h2 class="eyebrow"><Icon name={icons.circle_check}/>"One place is left. Read it back"</h2>
-  <p class="say">
-    "“That’s {numbers.digit_by_digit(address.number)} {address.street.label()}, "
-    "in {address.town().label}, {bearings}. Is that right?”"
-  </p>
+  <p class="say">"“That’s {spoken(place)}. Is that right?”"</p>
+}
+
+fn spoken(place: Place) -> Text {
+  town = place.spot.town().label
+  :door(address) = place.spot else return "{place.spot.phrase()}, in {town}"
+  door = "{numbers.digit_by_digit(address.number)} {address.street.label()}, in {town}"
+  if place.near is some(near) {
+    "{door}, near {near.cross.street.label()}"
+  } else {
+    "{door}, {district.block_ends(address)}. No cross street was given"
+  }
 }
 
 fn corners_on_offer(door: Address) -> Text {
@@ -125,8 +127,8 @@ fn corners_on_offer(door: Address) -> Text {
 view NamesakesLeft(search: Inquiry) {
   parts = if search.typed.cross is none { "street" } else { "street and cross street" }
 
-  for door in search.unlisted_doors() if not search.as_typed.has(door) key door.full_label() {
-    <p class="muted">"{door.full_label()} fits the answers. Ask for the {parts} again."</p>
+  for spot in search.unlisted_namesakes() key spot.full_label() {
+    <p class="muted">"{spot.full_label()} fits the answers. Ask for the {parts} again."</p>
   }
 }
 

@@ -8,11 +8,12 @@ import ../rules/inquiry { Candidate, Inquiry }
 import ../rules/places { Place }
 import ../rules/questions
 import ../rules/readings { StreetReading }
+import ../rules/spots { Spot }
 import ../rules/wording { Word }
 import ./spotlight
 
 // `controls` draws any buttons that each card should have.
-pub view PlaceList(search: Inquiry, controls: view(Address)) {
+pub view PlaceList(search: Inquiry, controls: view(Spot)) {
   <NamedApart search={search}/>
   if search.candidates.is_empty() { return }
 
@@ -26,9 +27,7 @@ pub view PlaceList(search: Inquiry, controls: view(Address)) {
     </header>
     <ol>
       for candidate in search.still_open() {
-        <PlaceCard search={search} candidate={candidate}>
-          controls(candidate.place.address)
-        </PlaceCard>
+        <PlaceCard search={search} candidate={candidate}>controls(candidate.place.spot)</PlaceCard>
       }
     </ol>
     <RuledOut search={search}/>
@@ -47,17 +46,19 @@ view NamedApart(search: Inquiry) {
 }
 
 view DoorAsTyped(search: Inquiry, door: Address) {
+  spot = Spot.door(door)
+
   <li
-    class.resolved={not answers.is_possible(door, search.heard)}
-    class.lit={spotlight.door == door}
-    on.pointerenter={spotlight.shine_on(door)}
+    class.resolved={not answers.is_possible(spot, search.heard)}
+    class.lit={spotlight.spot == spot}
+    on.pointerenter={spotlight.shine_on(spot)}
     on.pointerleave={spotlight.turn_off()}
   >
     <span class="query" aria-hidden="true">"?"</span>
     <div>
       <strong>{door.full_label()}</strong>
       <p>"A real door, as typed, {district.block_ends(door)}. The cross street doesn’t fit it."</p>
-      if search.heard.first_where(answer => answer.rules_out(door)) is some(answer) {
+      if search.heard.first_where(answer => answer.rules_out(spot)) is some(answer) {
         <Grounds answer={answer}/>
       }
     </div>
@@ -80,9 +81,9 @@ view RuledOut(search: Inquiry) {
       answer = candidate.ruled_out_by else continue
       <li>
         <span class="letter">{candidate.letter}</span>
-        <s>{candidate.place.address.full_label()}</s>
+        <s>{candidate.place.spot.full_label()}</s>
         <Grounds answer={answer}/>
-        for other in candidate.namesakes if search.unlisted_doors().has(other) key other.town() {
+        for other in candidate.namesakes if search.unlisted().has(other) key other.town() {
           <Namesake search={search} other={other}/>
         }
       </li>
@@ -95,8 +96,8 @@ view PlaceCard(search: Inquiry, candidate: Candidate, children: view()) {
 
   <li
     class="place panel"
-    class.lit={spotlight.door == place.address}
-    on.pointerenter={spotlight.shine_on(place.address)}
+    class.lit={spotlight.spot == place.spot}
+    on.pointerenter={spotlight.shine_on(place.spot)}
     on.pointerleave={spotlight.turn_off()}
   >
     <span class="letter">{candidate.letter}</span>
@@ -108,12 +109,12 @@ view PlaceCard(search: Inquiry, candidate: Candidate, children: view()) {
           " "
           if place.near is some(near) {
             <span class="cross">"near" <Words words={near.cross.words}/></span>
-          } else {
-            <span class="cross">{district.block_ends(place.address)}</span>
+          } else if place.spot is :door(address) {
+            <span class="cross">{district.block_ends(address)}</span>
           }
         </p>
         <div class="aside">
-          <strong class="town">{place.address.town().label}</strong>children()
+          <strong class="town">{place.spot.town().label}</strong>children()
         </div>
       </div>
       <BlockStrip place={place}/>
@@ -166,7 +167,7 @@ fn local_name(reading: StreetReading) -> Text? {
 
 // The door's block from end to end, with the matched corner in bold.
 view BlockStrip(place: Place) {
-  address = place.address
+  :door(address) = place.spot else return
   block = address.block
 
   <div class="strip">
@@ -187,7 +188,7 @@ view BlockStrip(place: Place) {
   </div>
 }
 
-view Namesake(search: Inquiry, other: Address) {
+view Namesake(search: Inquiry, other: Spot) {
   where_listed = if search.letter_of(other) is some(letter) {
     "listed as {letter}"
   } else {

@@ -39,12 +39,12 @@ pub view Practice() {
         </NextStep>
         <Transcript/>
         <PlaceList search={search}>
-          view controls(door) {
+          view controls(spot) {
             <button
               class="small"
               class.primary={search.settled is not none}
-              aria-label="Send to {door.full_label()}"
-              on.click={practice_state.send(door)}
+              aria-label="Send to {spot.full_phrase()}"
+              on.click={practice_state.send(spot)}
             >
               <Icon name={icons.ambulance}/>"Send"
             </button>
@@ -56,7 +56,7 @@ pub view Practice() {
       if practice_state.dispatch is some(dispatch) {
         // The search is cleared away, to leave the map to the ambulance.
         <DistrictMap search={inquire(Typed {}, [])}>
-          <Journey sent={dispatch.door} caller={practice_state.call.door}/>
+          <Journey sent={dispatch.spot} caller={practice_state.call.spot}/>
         </DistrictMap>
       } else {
         <DistrictMap search={search}/>

@@ -1,16 +1,16 @@
 // The practice call that's on the line, and what the trainee has done with it.
 import storage
 import widgets/dialog
-import ../rules/addresses { Address }
 import ../rules/answers { Answer, Topic }
 import ../rules/inquiry { Inquiry, Typed, inquire }
 import ../rules/practice_calls
 import ../rules/questions
 import ../rules/scoring { Outcome, Record }
+import ../rules/spots { Spot }
 import ./earpiece
 
 pub data Exchange { key topic: Topic, question: Text, answer: Answer }
-pub data Dispatch { door: Address, outcome: Outcome, is_counted: Bool }
+pub data Dispatch { spot: Spot, outcome: Outcome, is_counted: Bool }
 
 live saved = storage.slot("record", Record {})
 pub live record = @saved.value
@@ -30,34 +30,34 @@ pub fn retype(words: Typed) {
 
 pub fn ask(topic: Topic) {
   if @exchanges.any(exchange => exchange.topic == topic) { return }
-  question = questions.prompt(topic, @search.doors())
+  question = questions.prompt(topic, @search.in_play())
   @exchanges.push(Exchange { topic, question, answer: @call.answer(topic) })
 }
 
-pub action send(door: Address) {
+pub action send(spot: Spot) {
   skip if running
 
   findings = @search
-  other_towns = findings.rivals_of(door).map(rival => Text(rival.town().label))
+  other_towns = findings.rivals_of(spot).map(rival => Text(rival.town().label))
   if not other_towns.is_empty() {
     is_sure = await dialog.confirm(
-      "{door.label()} is in {other_towns.join(" and ")} too",
+      "{spot.label()} is in {other_towns.join(" and ")} too",
       detail: "Nothing that the caller has said rules that out.",
-      accept: "Send to {door.town().label} anyway",
+      accept: "Send to {spot.town().label} anyway",
       decline: "Keep asking",
     )
     if not is_sure { return }
   }
 
-  send_crew(door, findings)
+  send_crew(spot, findings)
 }
 
-fn send_crew(door: Address, findings: Inquiry) {
+fn send_crew(spot: Spot, findings: Inquiry) {
   if @dispatch is not none { return }
-  outcome = scoring.judge(door, @call, findings)
+  outcome = scoring.judge(spot, @call, findings)
   number = @call.number
   is_counted = @saved.change(it => it.count(number, outcome))
-  @dispatch = Dispatch { door, outcome, is_counted }
+  @dispatch = Dispatch { spot, outcome, is_counted }
 }
 
 // Another tab may have counted the call while this one showed some other screen.

@@ -1,8 +1,8 @@
-// The door that the pointer is on, which both its card and its pin show.
-import ../rules/addresses { Address }
+// The spot that the pointer is on, which both its card and its pin show.
+import ../rules/spots { Spot }
 
-pub var door: Address? = none
+pub var spot: Spot? = none
 
-pub fn shine_on(address: Address) { @door = address }
+pub fn shine_on(target: Spot) { @spot = target }
 
-pub fn turn_off() { @door = none }
+pub fn turn_off() { @spot = none }
