@@ -31,10 +31,13 @@ pub fn alikes(search: Inquiry, part: Part) -> List<Alike> {
 fn fate_of(label: Str, part: Part, search: Inquiry) -> Fate {
   if not search.typed.is_complete() { return :untried }
   is_used = search.candidates.any(candidate => match part {
-    :number => "{candidate.place.number.number}" == label
-    :street => candidate.place.street.spoken() == label
-    :cross =>
-      search.crosses.any(cross => cross.spoken() == label and candidate.place.is_near(cross))
+    :number => candidate.number_word?.shown == label
+    :street => search.streets.any(
+      street => street.spoken() == label and candidate.place.is_on(street, search.crosses)
+    )
+    :cross => search.crosses.any(
+      cross => cross.spoken() == label and candidate.place.is_near(cross, search.streets)
+    )
   })
 
   if is_used { :meets } else { :dead_end }
@@ -42,6 +45,7 @@ fn fate_of(label: Str, part: Part, search: Inquiry) -> Fate {
 
 // How many ways there are to pick one reading of each part that was given.
 pub fn combinations(search: Inquiry) -> Int {
+  numbers = if search.typed.number is none { 1 } else { alikes(search, :number).size }
   crosses = if search.typed.cross is none { 1 } else { alikes(search, :cross).size }
-  alikes(search, :number).size * alikes(search, :street).size * crosses
+  numbers * alikes(search, :street).size * crosses
 }

@@ -3,7 +3,6 @@ import ./addresses { Address }
 import ./answers { Answer, Topic, facts_about }
 import ./district
 import ./inquiry { Inquiry }
-import ./numbers
 import ./questions
 import ./spellings
 import ./spots { Spot }
@@ -53,7 +52,7 @@ pub proof fn never_loses_the_address_that_was_given(search: Inquiry, caller: Add
   require is_truthful(search.heard, :door(caller))
   require district.streets.has(caller.street)
   require caller.street.address(caller.number) == some(caller)
-  require numbers.parse(search.typed.number) == some(caller.number)
+  require search.typed.house_number() == some(caller.number)
   require spellings.spells(search.typed.street, caller.street) returns _
   require search.typed.street == caller.street.label()
     or search.typed.street == caller.street.name.label

@@ -13,10 +13,24 @@ import ./wording { Word }
 
 // The three parts of a call, exactly as they were typed. A part that the caller doesn't know is
 // none, where one that's merely blank is still to come.
-pub data Typed { number: Text = "", street: Text = "", cross: Text? = "" }
+pub data Typed { number: Text? = "", street: Text = "", cross: Text? = "" }
+  where number is not none or cross is not none
+
+pub fn Typed.house_number(self) -> HouseNumber? { numbers.parse(try @number) }
 
 pub fn Typed.is_complete(self) -> Bool {
-  numbers.parse(@number) is not none and not @street.is_blank() and @cross?.is_blank() != true
+  (@number is none or @house_number() is not none)
+    and not @street.is_blank()
+    and @cross?.is_blank() != true
+}
+
+// These two flip a "Doesn't know" switch. Turning one on turns the other off.
+pub fn Typed.with_number_unknown(self, is_unknown: Bool) -> Typed {
+  Typed { ..self, number: if is_unknown { none } else { "" }, cross: @cross else "" }
+}
+
+pub fn Typed.with_cross_unknown(self, is_unknown: Bool) -> Typed {
+  Typed { ..self, number: @number else "", cross: if is_unknown { none } else { "" } }
 }
 
 // There's nothing to swap with a cross street that isn't known.
@@ -26,18 +40,20 @@ pub fn Typed.swapped(self) -> Typed {
 }
 
 pub fn Typed.label(self) -> Text {
-  if @cross is some(cross) {
-    "{@number} {@street} near {cross}"
+  street = if @cross is some(cross) {
+    "{@street} near {cross}"
   } else {
-    "{@number} {@street}, no cross street"
+    "{@street}, no cross street"
   }
+
+  if @number is some(number) { "{number} {street}" } else { "{street}, no number" }
 }
 
 // A place as it's listed. It keeps its letter while the caller's answers rule others out.
 pub data Candidate {
   key letter: Text,
   place: Place,
-  number_word: Word,
+  number_word: Word?,
   ruled_out_by: Answer?,
   namesakes: List<Spot>,
 }
@@ -53,7 +69,14 @@ pub type Inquiry {
   pub readonly as_typed: List<Address>,
   pub readonly settled: Place?,
 }
-  // No two cards have the same address in the same town.
+  // The places are corners just when the caller knows no number, and a corner is never given one.
+  claim every candidate in @candidates {
+    (candidate.place.spot is :corner(_)) == (@typed.number is none)
+      and (candidate.number_word is none) == (@typed.number is none)
+  }
+  // No place is near a cross street unless one was given.
+  claim every candidate in @candidates { (candidate.place.near is none) == (@typed.cross is none) }
+  // No two cards have the same address in the same town, or the same corner.
   claim @candidates.all_distinct(candidate => candidate.place.spot.identity())
   claim is_likeliest_first(@candidates)
   // A place is set aside only by an answer that was given and rules it out, and otherwise none
@@ -65,17 +88,17 @@ pub type Inquiry {
       @heard.all(answer => not answer.rules_out(candidate.place.spot))
     }
   }
-  // Each card carries every identical address in the district.
+  // Each card carries every identical address or corner in the district.
   claim every candidate in @candidates {
     candidate.namesakes == places.namesakes(candidate.place.spot, district.streets)
   }
   // The doors as typed depend on the number and the street alone, and none is left out.
   claim every door in @as_typed {
     district.streets.has(door.street)
-      and numbers.parse(@typed.number) == some(door.number)
+      and @typed.house_number() == some(door.number)
       and spellings.spells(@typed.street, door.street)
   }
-  claim if numbers.parse(@typed.number) is some(number) {
+  claim if @typed.house_number() is some(number) {
     every street in district.streets {
       if spellings.spells(@typed.street, street) and street.address(number) is some(door) {
         @as_typed.has(door)
@@ -122,7 +145,7 @@ spec fn is_likeliest_first(candidates: [Candidate]) -> Bool {
 pub fn inquire(typed: Typed, heard: [Answer]) -> Inquiry {
   // It keeps every answer, and reads each field against the whole district.
   claim result.typed == typed and result.heard == heard
-  claim if numbers.parse(typed.number) is some(value) {
+  claim if typed.house_number() is some(value) {
     result.house_numbers == numbers.readings(value)
   } else {
     result.house_numbers.is_empty()
@@ -135,18 +158,11 @@ pub fn inquire(typed: Typed, heard: [Answer]) -> Inquiry {
     result.crosses.is_empty()
   }
 
-  // The cards are for just the doors where those readings meet.
+  // The cards are for just the places where those readings meet.
   claim every candidate in result.candidates {
-    result.house_numbers.has(candidate.place.number) and result.streets.has(candidate.place.street)
-  }
-
-  // A card is near one of the cross street's readings, and near nothing if none was given.
-  claim every candidate in result.candidates {
-    if candidate.place.near is some(near) {
-      result.crosses.has(near.cross)
-    } else {
-      typed.cross is none
-    }
+    result.streets.has(candidate.place.street)
+      and (if candidate.place.number is some(number) { result.house_numbers.has(number) })
+      and (if candidate.place.near is some(near) { result.crosses.has(near.cross) })
   }
 
   claim every street in result.streets {
@@ -157,6 +173,15 @@ pub fn inquire(typed: Typed, heard: [Answer]) -> Inquiry {
         }
       }
     }
+  }
+
+  // With no number, each corner where they meet has a card, by its least doubtful pair.
+  claim if typed.number is none {
+    places.has_every_corner(
+      result.candidates.map(candidate => candidate.place),
+      result.streets,
+      result.crosses,
+    )
   }
 
   // Whatever is typed, a crew is only ever sent to streets that are on the map.
@@ -170,10 +195,16 @@ pub fn inquire(typed: Typed, heard: [Answer]) -> Inquiry {
 
   // A card's words set all that was typed beside the very address that the card is for.
   claim every candidate in result.candidates {
-    numbers.parse(typed.number) is some(value)
-      and candidate.number_word.typed == "{value}"
-      and candidate.number_word.shown == "{candidate.place.number.number}"
-      and candidate.place.street.pairs_up(readings.single_spaced(typed.street))
+    if candidate.place.spot is :door(address) {
+      typed.house_number() is some(value)
+        and candidate.number_word is some(word)
+        and word.typed == "{value}"
+        and word.shown == "{address.number}"
+    }
+  }
+
+  claim every candidate in result.candidates {
+    candidate.place.street.pairs_up(readings.single_spaced(typed.street))
       and if candidate.place.near is some(near) {
         typed.cross is some(cross) and near.cross.pairs_up(readings.single_spaced(cross))
       }
@@ -194,7 +225,7 @@ pub fn inquire(typed: Typed, heard: [Answer]) -> Inquiry {
   }
 
   proof district.streets_are_distinct()
-  number = numbers.parse(typed.number)
+  number = typed.house_number()
   house_numbers = if number is some(value) { numbers.readings(value) } else { [] }
   streets = readings.of_street(typed.street, district.streets)
   crosses = if typed.cross is some(cross) {
@@ -203,8 +234,13 @@ pub fn inquire(typed: Typed, heard: [Answer]) -> Inquiry {
     []
   }
 
-  found = places.find(house_numbers, streets, if typed.cross is none { none } else { crosses[..] })
-  candidates = if number is some(value) { list(found, value, heard) } else { [] }
+  found = if typed.number is none {
+    places.find_corners(streets, crosses)
+  } else {
+    places.find(house_numbers, streets, if typed.cross is none { none } else { crosses[..] })
+  }
+
+  candidates = list(found, number, heard)
   as_typed = if number is some(value) {
     places.as_typed(value, typed.street, district.streets)
   } else {
@@ -236,7 +272,7 @@ pub fn inquire(typed: Typed, heard: [Answer]) -> Inquiry {
   Inquiry { typed, heard, house_numbers, streets, crosses, candidates, as_typed, settled }
 }
 
-fn list(found: [Place], typed_number: HouseNumber, heard: [Answer]) -> List<Candidate> {
+fn list(found: [Place], typed_number: HouseNumber?, heard: [Answer]) -> List<Candidate> {
   // Every place has its own entry, and only an answer can set one aside.
   claim result.size == found.size
   claim every at, candidate in result {
@@ -249,10 +285,14 @@ fn list(found: [Place], typed_number: HouseNumber, heard: [Answer]) -> List<Cand
   List.filled_by(found.size, at => Candidate {
     letter: letter_for(at),
     place: found[at],
-    number_word: wording.number_word(typed_number, found[at].number.number),
+    number_word: number_word(typed_number, found[at]),
     ruled_out_by: heard.first_where(answer => answer.rules_out(found[at].spot)),
     namesakes: places.namesakes(found[at].spot, district.streets),
   })
+}
+
+fn number_word(typed_number: HouseNumber?, place: Place) -> Word? {
+  wording.number_word(try typed_number, try place.number?.number)
 }
 
 // A to Z, and then A2 to Z2.

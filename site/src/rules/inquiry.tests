@@ -1,6 +1,7 @@
 import ./addresses { Street }
 import ./answers { facts_about }
-import ./towns { Town }
+import ./geometry { Point }
+import ./towns { Landmark, Town }
 
 const forty_birch = Typed { number: "forty", street: "Birch Street", cross: "Mill" }
 
@@ -183,17 +184,22 @@ test "each cross street that's offered for a door gives it a card, however its s
   }
 }
 
+// The whole call, and then the same call with no cross street, and with no number.
+fn less_known(typed: Typed) -> [Typed; 3] {
+  [typed, typed.with_cross_unknown(true), typed.with_number_unknown(true)]
+}
+
 type Move = answer_truly(u8) | refuse(u8) | take_back(u8)
 type Moves = List<Move> where it.size <= 8
 
-test "whatever is refused and taken back, there's a question until one door is left" (
+test "whatever is refused and taken back, there's a question until one place is left" (
   number: u8,
   door_pick: u8,
   moves: Moves,
 ) {
   (street, cross) =
     each(("Church", "Fell"), ("Birch", "Mill"), ("Beach", "Bell"), ("Clark", "Ferry"))
-  typed = Typed { number: "{number % 70 + 1}", street, cross }
+  typed = less_known(Typed { number: "{number % 70 + 1}", street, cross })[each(0..3)]
   var heard = List<Answer>()
   for move in moves {
     search = inquire(typed, heard)
@@ -211,6 +217,90 @@ test "whatever is refused and taken back, there's a question until one door is l
       }
       :take_back(pick) if not heard.is_empty() => heard.remove(pick % heard.size)
       else => {}
+    }
+  }
+}
+
+const streets_to_type: List<Text> = district.streets.map(street => street.label())
+  + district.streets.map(street => street.nickname else street.name.label)
+  + ["Hell", "Merry", "Bark Lane", "Pill"]
+
+const crosses_to_type: List<Text> = streets_to_type + Landmark.all.map(it => Text(it.label))
+
+test "knowing less never loses a place" (number: u8, street_pick: u8) {
+  street = streets_to_type[street_pick % streets_to_type.size]
+  for cross in crosses_to_type {
+    [whole, no_cross, no_number] = less_known(Typed { number: "{number % 70 + 1}", street, cross })
+    for card in inquire(whole, []).candidates {
+      expect inquire(no_cross, []).letter_of(card.place.spot) is not none
+      expect inquire(no_number, []).candidates
+        .any(other => other.place.spot.point() == card.place.near?.corner)
+    }
+  }
+}
+
+test "with no cross street, every door as typed has a card, so none is named apart" {
+  for street in district.streets {
+    for way in ways_to_write(street) {
+      search = inquire(Typed { number: "{street.blocks[0].high}", street: way, cross: none }, [])
+      expect not search.as_typed.is_empty() and search.named_apart().is_empty()
+    }
+  }
+}
+
+// The least doubt with which each corner can be reached, found by trying every point of the map.
+fn corners_slowly(search: Inquiry) -> Map<Point, Int> {
+  var doubts = Map<Point, Int>()
+  for point in Set.of(district.streets.flat_map(street => street.corners())) {
+    for street in search.streets.filter(it => it.street.corners().has(point)) {
+      for cross in search.crosses.filter(it => it.street.corners().has(point)) {
+        if cross.street == street.street { continue }
+        if cross.basis is :landmark(landmark) and landmark.corner() != point { continue }
+        doubt = street.doubt + cross.doubt
+        doubts[point] = min(doubt, doubts.get(point) else doubt)
+      }
+    }
+  }
+
+  doubts
+}
+
+test "each corner has one card by its least doubtful pair, and any true answers settle it" (
+  street_pick: u8,
+  picks: [u8; 8],
+) {
+  street = streets_to_type[street_pick % streets_to_type.size]
+  for cross in crosses_to_type {
+    typed = Typed { number: none, street, cross }
+    start = inquire(typed, [])
+    expected = corners_slowly(start)
+    expect start.candidates.size == expected.size
+    for card in start.candidates {
+      expect expected.get(card.place.spot.point()) == card.place.doubt()
+    }
+
+    // The caller may be at a namesake, and may name a street that's at their corner but not on
+    // offer.
+    for caller in start.in_play() {
+      var search = copy start
+      for turn in 0..16 {
+        topics = search.topics()
+        if topics.is_empty() { break }
+        choice = picks[turn % 8]
+        topic = topics[choice % topics.size]
+        offered = questions.choices(topic, search.in_play())
+        useful = facts_about(caller, topic).filter(fact => offered.has(fact))
+        answer = if turn < 4 {
+          truly(caller, topic, choice / 4)
+        } else {
+          Answer { topic, reply: :said(useful[0]) }
+        }
+
+        search = inquire(typed, search.heard + [answer])
+      }
+
+      expect search.in_play() == [caller]
+      expect search.settled?.spot == search.letter_of(caller).map(_ => caller)
     }
   }
 }

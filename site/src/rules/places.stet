@@ -6,16 +6,21 @@ import ./readings { StreetReading }
 import ./spellings
 import ./spots { Corner, Spot }
 
-// A candidate: a door, with the reading of each part that leads to it.
+// A candidate: a door or a corner, with the reading of each part that leads to it.
 pub type Place {
   pub readonly spot: Spot,
-  pub readonly number: NumberReading,
+  pub readonly number: NumberReading?,
   pub readonly street: StreetReading,
   pub readonly near: Meeting?,
 }
-  claim @spot is :door(address)
-    and address.number == @number.number
-    and address.street == @street.street
+  claim match @spot {
+    :door(address) => @number?.number == some(address.number) and address.street == @street.street
+    :corner(corner) => @number is none
+      and corner.street == @street.street
+      and @near is some(near)
+      and corner.cross == near.cross.street
+      and corner.point == near.corner
+  }
   // "Near" means that the door's own block ends at the cross street.
   claim if @spot is :door(address) and @near is some(near) {
     near.corner == address.block.start or near.corner == address.block.end
@@ -32,11 +37,26 @@ pub type Meeting { pub readonly cross: StreetReading, pub readonly corner: Point
   claim if @cross.basis is :landmark(landmark) { @corner == landmark.corner() }
 
 pub fn Place.doubt(self) -> Int {
-  @number.slip.doubt + @street.doubt + (@near?.cross.doubt else 0)
+  (@number?.slip.doubt else 0) + @street.doubt + (@near?.cross.doubt else 0)
 }
 
-pub fn Place.is_near(self, cross: StreetReading) -> Bool {
-  @spot is :door(address) and meeting(address, cross) is not none
+// A reading may lead to a place whose card gives a likelier one.
+pub fn Place.is_near(self, cross: StreetReading, streets: [StreetReading]) -> Bool {
+  match @spot {
+    :door(address) => meeting(address, cross) is not none
+    :corner(_) => streets.any(street => @is_where(street, cross))
+  }
+}
+
+pub fn Place.is_on(self, street: StreetReading, crosses: [StreetReading]) -> Bool {
+  match @spot {
+    :door(_) => @street == street
+    :corner(_) => crosses.any(cross => @is_where(street, cross))
+  }
+}
+
+fn Place.is_where(self, street: StreetReading, cross: StreetReading) -> Bool {
+  corners_where(street, cross).any(other => other.spot.is_same(@spot))
 }
 
 // If the caller knows no cross street, `crosses` is none, and any door fits.
@@ -84,14 +104,17 @@ fn place_at(number: NumberReading, street: StreetReading, crosses: [StreetReadin
   }
 }
 
-// Every place where the readings meet, with the least doubtful first.
+// Every door where the readings meet, with the least doubtful first.
 pub fn find(
   house_numbers: [NumberReading],
   streets: [StreetReading],
   crosses: [StreetReading]?,
 ) -> List<Place> {
   claim every place in result {
-    house_numbers.has(place.number) and streets.has(place.street) and place.is_by(crosses)
+    place.number is some(number)
+      and house_numbers.has(number)
+      and streets.has(place.street)
+      and place.is_by(crosses)
   }
 
   // No door that fits is left out, so neither is one that shares its address with another town's.
@@ -133,7 +156,10 @@ fn places_on(
   crosses: [StreetReading]?,
 ) -> List<Place> {
   claim every place in result {
-    house_numbers.has(place.number) and place.street == street and place.is_by(crosses)
+    place.number is some(number)
+      and house_numbers.has(number)
+      and place.street == street
+      and place.is_by(crosses)
   }
 
   claim every number in house_numbers {
@@ -147,6 +173,67 @@ fn places_on(
   }
 
   house_numbers.filter_map(number => place_at(number, street, crosses))
+}
+
+// The two streets meet at the point, which has to be the landmark's if the cross street is given by
+// one.
+pub spec fn meet_at(street: StreetReading, cross: StreetReading, point: Point) -> Bool {
+  street.street.reaches(point)
+    and cross.street.crosses(street.street, point)
+    and cross.allows(point)
+}
+
+// No corner is left out, and no pair that meets there is less doubtful than its place's.
+pub spec fn has_every_corner(
+  found: [Place],
+  streets: [StreetReading],
+  crosses: [StreetReading],
+) -> Bool {
+  every street in streets {
+    every cross in crosses {
+      every point: Point {
+        if meet_at(street, cross, point) {
+          any place in found {
+            place.spot.is_corner_at(street.street.town, point)
+              and place.doubt() <= street.doubt + cross.doubt
+          }
+        }
+      }
+    }
+  }
+}
+
+// Every corner where the readings meet, once, with the least doubtful first.
+pub fn find_corners(streets: [StreetReading], crosses: [StreetReading]) -> List<Place> {
+  claim every place in result {
+    place.spot is :corner(_) and streets.has(place.street) and place.is_by(crosses)
+  }
+
+  claim has_every_corner(result, streets, crosses)
+  claim result.all_distinct(place => place.spot.identity())
+  claim every later in 0..result.size {
+    every earlier in 0..later { result[earlier].doubt() <= result[later].doubt() }
+  }
+
+  pairs = streets.flat_map(street => crosses.flat_map(cross => corners_where(street, cross)))
+  var found = List<Place>()
+  for place in pairs.sorted_by(place => place.doubt()) {
+    if not found.any(other => other.spot.is_same(place.spot)) { found.push(place) }
+  }
+
+  found
+}
+
+fn corners_where(street: StreetReading, cross: StreetReading) -> List<Place> {
+  spots.corners_of(street.street, cross.street).filter_map(corner => {
+    if not cross.allows(corner.point) { return none }
+    Place {
+      spot: :corner(corner),
+      number: none,
+      street,
+      near: Meeting { cross, corner: corner.point },
+    }
+  })
 }
 
 // The spots in other towns that go by this one's name.

@@ -121,7 +121,7 @@ fn pick<T: Copy>(options: [T], edit rng: Rng) -> T {
 }
 
 pub fn Call.opening(self) -> Text {
-  "{@trouble}. We’re at {@line.number} {@line.street}, near {@line.cross else ""}."
+  "{@trouble}. We’re at {@line.number else ""} {@line.street}, near {@line.cross else ""}."
 }
 
 pub fn Call.answer(self, topic: Topic) -> Answer {

@@ -61,6 +61,10 @@ pub fn Spot.is_same(self, other: Spot) -> Bool {
   }
 }
 
+pub spec fn Spot.is_corner_at(self, town: Town, point: Point) -> Bool {
+  self is :corner(corner) and corner.street.town == town and corner.point == point
+}
+
 // What tells a spot from all others, to someone who stands there.
 pub spec fn Spot.identity(self) -> (Town, (Name, Kind, Int)?, Point?) {
   match self {

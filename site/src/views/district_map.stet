@@ -1,4 +1,4 @@
-// The map, with the streets that were read, and a pin on each door.
+// The map, with the streets that were read, and a pin on each place.
 import extra/zoomable { Zoomable }
 import extra/zoomable/zoom { Zoom }
 import ../rules/answers
@@ -61,9 +61,13 @@ view Legend(typed: Typed) {
     if typed.cross is not none {
       <span><i class="cross-reading"></i>"Possible cross street"</span>
     }
-    <span><i class="block"></i>"The door’s block"</span>
-    <span><i class="twin"></i>"Same address elsewhere"</span>
-    if typed.cross is not none {
+    if typed.number is none {
+      <span><i class="twin"></i>"Same corner elsewhere"</span>
+    } else {
+      <span><i class="block"></i>"The door’s block"</span>
+      <span><i class="twin"></i>"Same address elsewhere"</span>
+    }
+    if typed.number is not none and typed.cross is not none {
       <span><i class="as-typed"></i>"As typed, but not near"</span>
     }
   </figcaption>

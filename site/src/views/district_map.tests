@@ -1,6 +1,6 @@
 import test_tabs { css, open_tab }
 import ../rules/district { address_in }
-import ./reading_back { enter }
+import ./reading_back { enter, enter_call }
 
 with test_tabs
 
@@ -64,4 +64,11 @@ test "a door that's named apart has a pin with no letter, which fades when it's 
     == pin_at(address_in(:corrowick, 64, :fell).door())
   tab.click("Dunmarsh")
   expect tab.texts(css(".pin.ruled-out text")) == ["?"]
+}
+
+test "a corner's pin is on the corner, and no block is colored" {
+  tab = open_tab("/")
+  enter_call(tab, Typed { number: none, street: "Tanner", cross: "Ridge" })
+  expect tab.attribute(css(".spot"), "transform") == "translate(115 652)"
+  expect tab.count(css("polyline.block")) == 0
 }

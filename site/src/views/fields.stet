@@ -23,22 +23,27 @@ pub view Fields(search: Inquiry, on.type: Typed) {
       part={:cross}
       text={typed.cross}
       on.type={on.type(Typed { ..typed, cross: value })}
-    >
-      <Switch
-        what="cross street"
-        is_on={typed.cross is none}
-        on.switch={on.type(Typed { ..typed, cross: if value { none } else { "" } })}
-      />
-    </Field>
+    />
+    // These come last, so that Tab still goes from one field straight to the next.
+    <Switch
+      what="house number"
+      is_on={typed.number is none}
+      on.switch={on.type(typed.with_number_unknown(value))}
+    />
+    <Switch
+      what="cross street"
+      is_on={typed.cross is none}
+      on.switch={on.type(typed.with_cross_unknown(value))}
+    />
   </div>
 }
 
 // `text` is none if the caller doesn't know this part.
-view Field(search: Inquiry, part: Part, text: Text?, children: view(), on.type: Text) {
+view Field(search: Inquiry, part: Part, text: Text?, on.type: Text) {
   live alikes = expansion.alikes(search, part)
   live is_stuck = @alikes.is_empty() and text?.is_blank() == false
 
-  <div class="field">
+  <div class="field" style.--position="{Int(part) + 1}">
     <label>
       <span class="eyebrow">{part.label}</span>
       <input
@@ -53,7 +58,6 @@ view Field(search: Inquiry, part: Part, text: Text?, children: view(), on.type: 
         aria-describedby="alikes-{part.name}"
       />
     </label>
-    children()
     <div id="alikes-{part.name}" class="alikes">
       if @alikes.is_empty() {
         <p class.stuck={@is_stuck}>

@@ -1,6 +1,8 @@
 // Calls with a part that the caller doesn't know.
 import test_tabs { css, open_tab }
-import ./reading_back { cards, enter_call, named_apart, next_step, no_cross, towns_listed }
+import ./reading_back {
+  cards, enter_call, named_apart, next_step, no_cross, no_number, towns_listed,
+}
 
 with test_tabs
 
@@ -48,4 +50,118 @@ test "with no cross street, the next step never asks for one" {
   enter_call(tab, Typed { number: "22", street: "the Parade", cross: none })
   tab.click("Corrowick")
   expect tab.is_visible("22 Church Street, Corrowick fits the answers. Ask for the street again.")
+}
+
+test "turning one switch on turns the other off, and Clear turns both off" {
+  tab = open_tab("/")
+  (first, second) = each((no_number, no_cross), (no_cross, no_number))
+  tab.click(first)
+  tab.click(second)
+  expect tab.is_checked(second) and not tab.is_checked(first) and tab.is_visible("Listening")
+  expect ["House number", "Street", "Near"].map(field => tab.value(field))
+    == ["", "Birch Street", ""]
+  expect tab.is_disabled("House number") == (second == no_number)
+  expect tab.is_disabled("Near") == (second == no_cross)
+
+  tab.click("Clear")
+  expect not tab.is_checked(second)
+    and not tab.is_disabled("Near")
+    and tab.is_focused("House number")
+}
+
+test "with no number, the places are corners" {
+  tab = open_tab("/")
+  tab.click("Dunmarsh")
+  tab.click(no_number)
+  expect cards(tab) == [
+    "Birch Street Mill Lane",
+    "Birch Street Mill Road",
+    "Perch Street Gill Road",
+    "Church Street Hill Road",
+  ]
+  expect towns_listed(tab) == ["Aldermoor", "Dunmarsh", "Brackwell", "Aldermoor"]
+  expect tab.texts(css(".address"))[0] == "Corner of Birch Street and Mill Lane"
+  expect tab.texts(css(".change mark")) == ["Perch", "Gill", "Church", "Hill"]
+  expect not tab.texts(css(".place")).join("").bytes.any(byte => byte.is_digit())
+  expect tab.texts(css(".segmented button")) == ["Street", "Town", "Landmark"]
+  expect tab.has_text(css("main"), "from 12 readings")
+
+  tab.click("Mill Road")
+  expect next_step(tab)
+    == "“That’s the corner of Birch Street and Mill Road, in Dunmarsh. Is that right?”"
+}
+
+test "a corner isn't settled while the same two streets meet in another town" {
+  tab = open_tab("/")
+  enter_call(tab, Typed { number: none, street: "the Parade", cross: "Ferry" })
+  expect cards(tab) == ["Church Street Ferry Road"] and towns_listed(tab) == ["Aldermoor"]
+  expect tab.texts(css(".namesake"))
+    == ["Same corner in Corrowick, though the rest of the call doesn’t fit it."]
+  expect tab.is_visible(
+    "One place fits, but the corner of Church Street and Ferry Road is in another town too."
+  )
+  expect tab.texts(css(".pin text")) == ["=", "A"] and tab.count(css(".settled")) == 0
+
+  tab.click("Corrowick")
+  expect tab.count(css(".settled")) == 0
+  expect tab.is_visible(
+    "Corner of Church Street and Ferry Road, Corrowick fits the answers. Ask for the street and cross street again."
+  )
+
+  tab.click("Take back the town")
+  tab.click("Aldermoor")
+  expect tab.count(css(".settled")) == 1
+}
+
+test "a corner where several readings meet has one card, and none of them is struck out" {
+  tab = open_tab("/")
+  enter_call(tab, Typed { number: none, street: "Church Street", cross: "the Depot" })
+  expect next_step(tab)
+    == "“That’s the corner of Church Street and Tanner Road, in Corrowick. Is that right?”"
+  expect cards(tab).size == 1
+
+  // "Beach" could be Quay Street too, which is the other street at the Anchor. "Anchor" could be
+  // Manor.
+  enter_call(tab, Typed { number: none, street: "Beach", cross: "the Anchor" })
+  expect cards(tab) == ["Beach Road Quay Street", "Beech Road Manor Road"]
+  expect tab.texts(css(".meets"))
+    == ["Beach Road", "Beech Road", "Quay Street", "the Anchor", "Manor Road"]
+}
+
+test "the street question comes back until one corner is left" {
+  tab = open_tab("/")
+  tab.click("Bridge Road near Fell, no number")
+  expect cards(tab).sorted()
+    == ["Bridge Road Bell Street", "Bridge Road Helm Avenue", "Ridge Road Fell Street"]
+  tab.click("Bridge Road")
+  expect towns_listed(tab) == ["Dunmarsh", "Dunmarsh"]
+  expect tab.texts(css(".replies button"))
+    == ["Bell Street", "Helm Avenue", "None of these", "Can’t say"]
+
+  tab.click("Helm Avenue")
+  expect next_step(tab)
+    == "“That’s the corner of Bridge Road and Helm Avenue, in Dunmarsh. Is that right?”"
+  tab.click("Take back the street: Helm Avenue")
+  tab.click("Can’t say")
+  expect tab.is_visible("Still undecided") and cards(tab).size == 2
+}
+
+test "with no number, the next step never asks for one" {
+  tab = open_tab("/")
+  enter_call(tab, Typed { number: none, street: "Birch", cross: "" })
+  expect next_step(tab) == "Type a street and a cross street, just as they sounded."
+
+  enter_call(tab, Typed { number: none, street: "the Depot", cross: "Church" })
+  expect next_step(tab)
+    == "No reading has a corner where those two streets meet. Ask the caller to say it again."
+  tab.click("Swap the streets")
+  expect towns_listed(tab) == ["Corrowick"] and tab.is_checked(no_number)
+}
+
+test "Tab goes from field to field, so a space that's typed next can't flip a switch" {
+  tab = open_tab("/")
+  tab.press_in("House number", "tab")
+  expect tab.is_focused("Street")
+  tab.press("tab")
+  expect tab.is_focused("Near")
 }

@@ -16,6 +16,7 @@ const examples: List<Typed> = [
   Typed { number: "22", street: "the Parade", cross: "the Clock" },
   Typed { number: "nineteen", street: "Beach", cross: "Bell" },
   Typed { number: "forty", street: "Birch Street", cross: none },
+  Typed { number: none, street: "Bridge Road", cross: "Fell" },
 ]
 
 var typed = examples[0]

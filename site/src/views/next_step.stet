@@ -57,14 +57,13 @@ pub view NextStep(search: Inquiry, ask: view(Topic), offer: view(Address), on.sw
 }
 
 fn parts_needed(typed: Typed) -> Str {
-  if typed.cross is none {
-    "a number and a street"
-  } else {
-    "a number, a street and a cross street"
-  }
+  if typed.number is none { return "a street and a cross street" }
+  if typed.cross is none { return "a number and a street" }
+  "a number, a street and a cross street"
 }
 
 fn what_fails(typed: Typed) -> Str {
+  if typed.number is none { return "has a corner where those two streets meet" }
   if typed.cross is none { return "puts that number on that street" }
   "puts that number on a block where those two streets meet"
 }

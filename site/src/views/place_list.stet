@@ -104,10 +104,12 @@ view PlaceCard(search: Inquiry, candidate: Candidate, children: view()) {
     <div class="details">
       <div class="heading">
         <p class="address">
-          <Marked word={candidate.number_word}/>
+          if candidate.number_word is some(word) { <Marked word={word}/> } else { "Corner of" }
           <Words words={place.street.words}/>
           " "
-          if place.near is some(near) {
+          if place.spot is :corner(_) and place.near is some(near) {
+            "and" <Words words={near.cross.words}/>
+          } else if place.near is some(near) {
             <span class="cross">"near" <Words words={near.cross.words}/></span>
           } else if place.spot is :door(address) {
             <span class="cross">{district.block_ends(address)}</span>
@@ -146,7 +148,7 @@ view Marked(word: Word) {
 
 // Why the place was offered, where the highlighting alone doesn't say.
 fn reasons(place: Place) -> List<Text> {
-  slip = place.number.slip
+  slip = place.number?.slip else :exact
   number: Text? = if slip == :exact { none } else { "{slip.reason}." }
   cross: Text? = if place.near is some(near) {
     local_name(near.cross)
@@ -199,6 +201,6 @@ view Namesake(search: Inquiry, other: Spot) {
 
   <p class="namesake" class.resolved={not is_open}>
     <Icon name={icons.signpost}/>
-    "Same address in {other.town().label}, {if is_open { where_listed } else { "ruled out by the caller" }}."
+    "Same {if other is :door(_) { "address" } else { "corner" }} in {other.town().label}, {if is_open { where_listed } else { "ruled out by the caller" }}."
   </p>
 }

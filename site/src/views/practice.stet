@@ -83,7 +83,7 @@ view Line() {
       <div><dt>"In a row"</dt><dd>{record.streak}</dd></div>
     </dl>
     <p class="caller">
-      "“{call.trouble} "<Crackle/>" we’re at "<b>{call.line.number}</b>" "<Crackle/>" "
+      "“{call.trouble} "<Crackle/>" we’re at "<b>{call.line.number else ""}</b>" "<Crackle/>" "
       <b>{call.line.street}</b>" "<Crackle/>" near "<b>{call.line.cross else ""}</b>"”"
     </p>
     if @is_mute {

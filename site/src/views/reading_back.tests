@@ -8,12 +8,14 @@ pub fn enter(tab: BrowserTab, number: Str, street: Str, cross: Str) {
   tab.type("Near", cross)
 }
 
+pub const no_number = "Doesn’t know the house number"
 pub const no_cross = "Doesn’t know the cross street"
 
 // Sets the fields and the switches, whatever they were.
 pub fn enter_call(tab: BrowserTab, typed: Typed) {
   if tab.is_checked(no_cross) != (typed.cross is none) { tab.click(no_cross) }
-  tab.type("House number", typed.number)
+  if tab.is_checked(no_number) != (typed.number is none) { tab.click(no_number) }
+  if typed.number is some(number) { tab.type("House number", number) }
   tab.type("Street", typed.street)
   if typed.cross is some(cross) { tab.type("Near", cross) }
 }
