@@ -1,10 +1,12 @@
-test "asking the suggested questions settles every call at the caller's door, in three at most" {
+import ./district { corner_in }
+
+test "asking the suggested questions settles every call at the caller's place, in three at most" {
   for number in 1..=150 {
     call = numbered(number)
     var heard = List<Answer>()
     expect inquire(call.line, heard).settled is none
     while inquire(call.line, heard).topics().first() is some(topic) {
-      heard.push(call.answer(topic))
+      heard.push(call.answer(topic, inquire(call.line, heard)))
     }
 
     expect inquire(call.line, heard).settled?.spot == call.spot
@@ -27,17 +29,47 @@ test "any number gives a call, and always the same one" (number: Int) {
 expect numbered(1).opening()
   == "The baby’s coming early. We’re at forty-six Birch Street, near Hill."
 
-test "a call's true cross street is at its door, and is among the readings of its line" (
+expect numbered(2).opening()
+  == "Someone’s fainted on the doorstep. We’re at thirty-seven Fine Lane. I don’t know the cross street."
+
+expect numbered(5).opening()
+  == "There’s been a crash. We’re on Park Road, near Tanner. I don’t know the house number."
+
+test "a call's true cross street is at its place, and is among the readings of its line" (
   number: Int,
 ) {
   call = numbered(number)
-  :door(door) = call.spot else panic("every call is from a door")
-  block = door.block
-  expect [block.start, block.end].any(corner => call.cross.crosses(door.street, corner))
-  expect inquire(call.line, []).crosses.any(reading => reading.street == call.cross)
+  cross = call.cross else return
+  expect inquire(call.line, []).crosses.any(reading => reading.street == cross)
+  expect match call.spot {
+    :door(door) => [door.block.start, door.block.end].any(end => cross.crosses(door.street, end))
+    :corner(corner) => corner.cross == cross
+  }
 }
 
-test "the offered questions settle a call at the caller's door, in whatever order they're asked" (
+test "a third of the calls have a part missing, and each kind comes from all over the district" {
+  calls = List.filled_by(300, at => numbered(at + 1))
+  for kind in [
+    calls.filter(call => call.line.number is none),
+    calls.filter(call => call.line.cross is none),
+  ] {
+    expect kind.size == 50 and kind[0].number <= 12
+    expect Set.of(kind.map(call => call.spot.town())).size == 4
+    expect Set.of(kind.map(call => call.spot.point())).size >= 20
+  }
+}
+
+test "a corner's caller names an offered street if they can, and otherwise each of theirs in turn" {
+  call = Call { ..numbered(5), spot: corner_in(:dunmarsh, :bridge, :helm) }
+  helm = Typed { number: none, street: "Helm", cross: "Birch" }
+  expect call.answer(:street, inquire(helm, [])).reply == :said(:street(:helm, :avenue))
+
+  var heard = List<Answer>()
+  for _ in 0..3 { heard.push(call.answer(:street, inquire(Typed {}, heard))) }
+  expect Set.of(heard).size == 3
+}
+
+test "the offered questions settle a call at the caller's place, in whatever order they're asked" (
   number: Int,
   picks: [u8; 4],
 ) {
@@ -46,7 +78,7 @@ test "the offered questions settle a call at the caller's door, in whatever orde
   for choice in picks {
     topics = inquire(call.line, heard).topics()
     if topics.is_empty() { break }
-    heard.push(call.answer(topics[choice % topics.size]))
+    heard.push(call.answer(topics[choice % topics.size], inquire(call.line, heard)))
   }
 
   expect inquire(call.line, heard).settled?.spot == call.spot

@@ -1,4 +1,6 @@
-import ./answers { Answer }
+import ./answers { Answer, street_fact }
+import ./district { corner_in, door_in }
+import ./inquiry { Typed }
 
 test "asking until one place is left earns credit, even if the answers are typed in as corrections" (
   number: Int,
@@ -13,16 +15,32 @@ test "asking until one place is left earns credit, even if the answers are typed
 
     topics = inquire(typed, heard).topics()
     if topics.is_empty() { break }
-    answer = call.answer(topics[choice % topics.size])
+    answer = call.answer(topics[choice % topics.size], inquire(typed, heard))
     if makes_corrections and answer.reply is :said(fact) {
       if fact is :number(_) { typed.number = fact.label() }
-      if fact is :street(_, _) { typed.street = fact.label() }
+
+      // A corner's caller may name either street, so the one to correct is the one that it sounds
+      // like.
+      is_heard_as_street = inquire(typed, []).streets.any(it => street_fact(it.street) == fact)
+      if fact is :street(_, _) {
+        if is_heard_as_street { typed.street = fact.label() } else { typed.cross = fact.label() }
+      }
     }
 
     heard.push(answer)
   }
 
   expect judge(call.spot, call, inquire(typed, heard)) == :confirmed
+}
+
+test "a corner is right by any two of its streets, and a door isn't a corner" {
+  (corner, door) = (corner_in(:corrowick, :church, :cable), door_in(:corrowick, 48, :church))
+  line = Typed { number: none, street: "Church Street", cross: "the Depot" }
+  call = Call { ..practice_calls.numbered(5), spot: corner, line }
+  findings = inquire(line, [])
+  expect judge(corner_in(:corrowick, :tanner, :church), call, findings) == :confirmed
+  expect judge(door, call, findings) == :wrong_place
+  expect judge(corner, Call { ..call, spot: door }, findings) == :wrong_place
 }
 
 test "only a call's first send goes on the record" {

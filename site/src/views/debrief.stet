@@ -21,9 +21,7 @@ pub view Debrief(call: Call, dispatch: Dispatch, on.next) {
       <dt>"It sounded like"</dt>
       <dd>{call.line.label()}</dd>
       <dt>"The caller was at"</dt>
-      <dd class="truth">
-        "{call.spot.label()} near {call.cross.label()}, {call.spot.town().label}"
-      </dd>
+      <dd class="truth">{call.truth()}</dd>
     </dl>
     <div>
       <button class="primary" autofocus on.click={on.next()}>

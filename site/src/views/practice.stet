@@ -83,8 +83,16 @@ view Line() {
       <div><dt>"In a row"</dt><dd>{record.streak}</dd></div>
     </dl>
     <p class="caller">
-      "“{call.trouble} "<Crackle/>" we’re at "<b>{call.line.number else ""}</b>" "<Crackle/>" "
-      <b>{call.line.street}</b>" "<Crackle/>" near "<b>{call.line.cross else ""}</b>"”"
+      "“{call.trouble} "<Crackle/>
+      if call.line.number is some(number) {
+        " we’re at "<b>{number}</b>" "<Crackle/>" "
+      } else {
+        " we’re on "
+      }
+      <b>{call.line.street}</b>
+      if call.line.cross is some(cross) { " "<Crackle/>" near "<b>{cross}</b> }
+      if call.apology() is some(apology) { " "<Crackle/>" "<b>{apology}</b> }
+      "”"
     </p>
     if @is_mute {
       <small role="status">"This browser has no voice to read the call with."</small>
@@ -102,12 +110,14 @@ view Transcript() {
   if practice_state.exchanges.is_empty() { return }
 
   <ol class="transcript" aria-label="The call so far" aria-live="polite">
-    for exchange in practice_state.exchanges {
+    for at, exchange in practice_state.exchanges key at {
       <li>
         <p class="asked">{exchange.question}</p>
         <p class="answered">
           if exchange.answer.reply is :said(fact) {
             "“{fact.spoken()}.”"
+          } else if exchange.answer.topic == :number {
+            "“I can’t see a number, we’re on a corner.”"
           } else {
             "“I don’t know, I’m only visiting.”"
           }

@@ -1,6 +1,9 @@
 import test_tabs { BrowserTab, css, open_tab }
-import ../rules/district { address_in }
-import ./reading_back { enter, named_apart, next_step, towns_listed }
+import ../rules/district { address_in, corner_in }
+import ../rules/practice_calls
+import ./reading_back {
+  enter, enter_call, named_apart, next_step, no_cross, no_number, towns_listed,
+}
 
 with test_tabs
 
@@ -228,4 +231,78 @@ test "a miss ends the streak, and keeps the total" {
   enter(tab, "7", "Tanner", "Ridge")
   tab.click("Send to 7 Tanner Road, Corrowick")
   expect score(tab) == ["4 of 6", "0"]
+}
+
+fn take_call(number: Int) -> BrowserTab {
+  tab = open_tab("/")
+  tab.store(:local, "record", "\{\"calls\": {number - 1}, \"confirmed\": 0, \"streak\": 0}")
+  tab.reload()
+  tab.click("Practice calls")
+  tab
+}
+
+test "a call with a part missing earns credit, once the switch is set and it's been settled" {
+  set_time_limit(120s)
+  (number, title, truth) = each(
+    (2, "Right door", "37 Vine Lane between Bell Street and Ferry Road, Aldermoor"),
+    (5, "Right corner", "Corner of Lark Road and Manor Road, Brackwell"),
+    (11, "Right corner", "Corner of Ferry Road and Church Street, Aldermoor"),
+  )
+  call = practice_calls.numbered(number)
+  tab = take_call(number)
+  expect tab.texts(css(".caller b")).last() == call.apology()
+  expect not tab.is_checked(no_number) and not tab.is_checked(no_cross)
+  enter_call(tab, call.line)
+  while tab.is_visible("Ask this") { tab.click("Ask this") }
+
+  tab.click("Send to {call.spot.full_phrase()}")
+  expect tab.is_visible(title) and score(tab) == ["1 of {number}", "1"]
+  expect tab.texts(css(".truth")) == [truth]
+  expect tab.has_text(css(".leads"), "near") == (number != 2)
+  point = call.spot.point()
+  expect tab.attribute(css(".drive"), "points")?.ends_with(" {point.x},{point.y}") == true
+
+  tab.click("Take the next call")
+  expect not tab.is_checked(no_number) and not tab.is_checked(no_cross)
+  expect tab.is_focused("House number")
+}
+
+test "a corner's caller can't say a number, and a door on their street earns nothing" {
+  tab = take_call(5)
+  enter(tab, "65", "Lark Road", "Manor")
+  ask(tab, "number")
+  expect tab.texts(css(".answered")) == ["“I can’t see a number, we’re on a corner.”"]
+  tab.click("Send to 65 Lark Road, Brackwell")
+  expect tab.is_visible("Wrong door") and score(tab) == ["0 of 5", "0"]
+  corner = corner_in(:brackwell, :lark, :manor).point()
+  expect tab.attribute(css(".found"), "transform") == "translate({corner.x} {corner.y})"
+  expect tab.count(css(".detour")) == 1
+}
+
+test "a corner earns nothing from a caller at a door, and setting the switch keeps the answers" {
+  tab = take_first_call()
+  ask(tab, "number")
+  tab.click(no_number)
+  expect tab.count(css(".answered")) == 1 and tab.count(css(".ruled-out li")) == 0
+  tab.click("Send to the corner of Birch Street and Mill Lane, Aldermoor")
+  expect tab.is_visible("Wrong corner") and score(tab) == ["0 of 1", "0"]
+}
+
+test "sending to a corner that's in two towns has to be confirmed" {
+  tab = take_call(11)
+  enter_call(tab, practice_calls.numbered(11).line)
+  tab.click("Send to the corner of Ferry Road and Church Street, Aldermoor")
+  expect tab.is_visible("Corner of Ferry Road and Church Street is in Corrowick too")
+  tab.click("Send to Aldermoor anyway")
+  expect tab.is_visible("Right corner, by luck") and score(tab) == ["0 of 11", "0"]
+}
+
+test "a corner's caller can be asked for a street twice" {
+  tab = take_call(101)
+  enter_call(tab, practice_calls.numbered(101).line)
+  ask(tab, "street")
+  ask(tab, "street")
+  expect tab.texts(css(".answered"))
+    == ["“Birch Street, as in the silver tree.”", "“Mill Lane, as in grinding flour.”"]
+  expect tab.count(css(".settled")) == 1
 }

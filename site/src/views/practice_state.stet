@@ -9,7 +9,7 @@ import ../rules/scoring { Outcome, Record }
 import ../rules/spots { Spot }
 import ./earpiece
 
-pub data Exchange { key topic: Topic, question: Text, answer: Answer }
+pub data Exchange { question: Text, answer: Answer }
 pub data Dispatch { spot: Spot, outcome: Outcome, is_counted: Bool }
 
 live saved = storage.slot("record", Record {})
@@ -29,9 +29,9 @@ pub fn retype(words: Typed) {
 }
 
 pub fn ask(topic: Topic) {
-  if @exchanges.any(exchange => exchange.topic == topic) { return }
+  if not @search.topics().has(topic) { return }
   question = questions.prompt(topic, @search.in_play())
-  @exchanges.push(Exchange { topic, question, answer: @call.answer(topic) })
+  @exchanges.push(Exchange { question, answer: @call.answer(topic, @search) })
 }
 
 pub action send(spot: Spot) {
