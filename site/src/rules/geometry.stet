@@ -24,6 +24,16 @@ pub fn Point.toward(self, other: Point, share: F64) -> Point {
   point_near(x + (F64(other.x) - x) * share, y + (F64(other.y) - y) * share)
 }
 
+// How far it is to the nearest part of the line from `start` to `end`.
+pub fn Point.distance_to_line(self, start: Point, end: Point) -> F64 {
+  if start == end { return @distance_to(start) }
+  along = (@x - start.x) * (end.x - start.x) + (@y - start.y) * (end.y - start.y)
+  share = F64(along) / F64(start.squared_distance_to(end))
+  @distance_to(start.toward(end, share.clamp(0.0, 1.0)))
+}
+
+expect Point { x: 4, y: 3 }.distance_to_line(Point { x: 0, y: 0 }, Point { x: 8, y: 0 }) == 3.0
+expect Point { x: 12, y: 3 }.distance_to_line(Point { x: 0, y: 0 }, Point { x: 8, y: 0 }) == 5.0
 expect Point { x: 1, y: 1 }.distance_to(Point { x: 4, y: 5 }) == 5.0
 expect Point { x: 10, y: 0 }.toward(Point { x: 30, y: 8 }, 0.25) == Point { x: 15, y: 2 }
 

@@ -2,7 +2,8 @@
 import icons { Icon }
 import ../rules/addresses { Block, Street }
 import ../rules/district
-import ../rules/geometry { Point, outline }
+import ../rules/geometry { Point, outline, point_near }
+import ../rules/pins { Sign }
 import ../rules/towns { Landmark, Town }
 
 const river = "M505 -10 C470 90 530 170 498 270 S520 420 492 520 S510 690 486 810"
@@ -52,22 +53,11 @@ view CountryRoads(layer: Literal) {
   }
 }
 
-// These go on top of the highlights, so that they can still be read.
-pub view Labels(shows_numbers: Bool) {
+// These go on top of the highlights, so that they can still be read. The streets' names go on top
+// of the children too.
+pub view Labels(shows_numbers: Bool, children: view()) {
   for town in Town.all {
-    <text class="town-name" x={town.x + 10.0} y={town.y - 157.0}>{town.label}</text>
-  }
-  for at, street in district.streets key at {
-    <Along
-      block={signposted(street)}
-      kind="street-name"
-      text="{street.name.label} {street.kind.short}"
-    />
-    if shows_numbers {
-      for block in street.blocks if block != signposted(street) key block.low {
-        <Along block={block} kind="numbers" text="{block.low}–{block.high}"/>
-      }
-    }
+    <text class="town-name" x={title_of(town).x} y={title_of(town).y}>{town.label}</text>
   }
   for landmark in Landmark.all {
     <Badge at={landmark.corner()} label={landmark.label} icon={icon_of(landmark)}/>
@@ -75,7 +65,52 @@ pub view Labels(shows_numbers: Bool) {
   <g class="station">
     <Badge at={district.station} label="Station" icon={icons.ambulance}/>
   </g>
+  children()
+  for at, street in district.streets key at {
+    <Along block={signposted(street)} kind="street-name" text={short_name(street)}/>
+    if shows_numbers {
+      for block in street.blocks if block != signposted(street) key block.low {
+        <Along block={block} kind="numbers" text="{block.low}–{block.high}"/>
+      }
+    }
+  }
 }
+
+// Where those labels and the streets lie, for the pins to keep off. A label's length is an
+// estimate.
+pub const signs: List<Sign> = district.streets.map(street_sign)
+  + Town.all.map(town => level_sign(title_of(town), 19 * town.label.size / 2, 9.0))
+  + Landmark.all.flat_map(badge_signs)
+  + district.streets.flat_map(street => street.blocks.map(it => Sign {
+    start: it.start,
+    end: it.end,
+    radius: 4.0,
+  }))
+
+fn street_sign(street: Street) -> Sign {
+  block = signposted(street)
+  half = 3.0 * F64(short_name(street).size) / block.start.distance_to(block.end)
+  (start, end) =
+    (block.start.toward(block.end, 0.5 - half), block.start.toward(block.end, 0.5 + half))
+  Sign { start, end, radius: 7.0, is_street_name: true }
+}
+
+fn badge_signs(landmark: Landmark) -> List<Sign> {
+  (at, half) = (landmark.corner(), 3 * landmark.label.size)
+  [level_sign(at, 0, 12.0), level_sign(Point { x: at.x + 13 + half, y: at.y + 25 }, half, 7.0)]
+}
+
+fn level_sign(middle: Point, half: Int, radius: F64) -> Sign {
+  Sign {
+    start: Point { ..middle, x: middle.x - half },
+    end: Point { ..middle, x: middle.x + half },
+    radius,
+  }
+}
+
+fn title_of(town: Town) -> Point { point_near(town.x + 10.0, town.y - 157.0) }
+
+fn short_name(street: Street) -> Text { "{street.name.label} {street.kind.short}" }
 
 // A street's name goes on whichever of its end blocks is clear of the landmarks.
 fn signposted(street: Street) -> Block {

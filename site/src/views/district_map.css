@@ -16,16 +16,22 @@ polyline.street-reading { stroke: var(--street-reading) }
 polyline.cross-reading { stroke: var(--cross-reading) }
 polyline.block { stroke: var(--block) }
 
-.pin path { fill: var(--pin); stroke: light-dark(#fff, #141917); stroke-width: 2 }
+.pin, .stem { --ink: var(--pin) }
+.twin { --ink: var(--twin) }
+.ruled-out { --ink: light-dark(#736f66, #8d938f) }
+
+.stem polyline { stroke: var(--ink); stroke-width: 2.5 }
+.stem circle { fill: var(--ink) }
+
+/* A head is scaled about its own middle, so it stays in the room that it was given. */
+.pin circle { fill: var(--ink); stroke: light-dark(#fff, #141917); stroke-width: 2 }
 .pin text { fill: var(--pin-text); font-size: 16px; font-weight: 700; text-anchor: middle; dominant-baseline: central }
+.pin text.long { font-size: 14px }
 .pin .head { animation: drop 0.3s ease-out; transition: scale 0.15s; filter: drop-shadow(0 2px 2px #0005) }
-.pin.lit .head { scale: 1.4 }
-.pin.twin path { fill: var(--twin) }
-.pin.twin .head { scale: 0.8 }
-.pin.as-typed:not(.ruled-out) path { fill: var(--card); stroke: var(--pin); stroke-width: 3 }
+.pin.twin .head, .pin.ruled-out .head { scale: 0.85 }
+.pin.lit .head { scale: 1.3 }
+.pin.as-typed:not(.ruled-out) circle { fill: var(--card); stroke: var(--pin); stroke-width: 3 }
 .pin.as-typed:not(.ruled-out) text { fill: var(--pin) }
-.pin.ruled-out path { fill: light-dark(#8b877d, #8d938f) }
-.pin.ruled-out .head { scale: 0.65 }
 
 @keyframes drop { from { opacity: 0; translate: 0 -14px } }
 

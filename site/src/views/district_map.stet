@@ -2,8 +2,9 @@
 import extra/zoomable { Zoomable }
 import extra/zoomable/zoom { Zoom }
 import ../rules/answers
-import ../rules/geometry { Point, outline }
-import ../rules/inquiry { Candidate, Inquiry, Typed }
+import ../rules/geometry { outline }
+import ../rules/inquiry { Inquiry, Typed }
+import ../rules/pins { Pin }
 import ../rules/readings { StreetReading }
 import ../rules/spots { Spot }
 import ./base_map
@@ -12,6 +13,9 @@ import ./spotlight
 // Its children are drawn over the streets, and under the pins.
 pub view DistrictMap(search: Inquiry, children: view()) {
   var framing = Zoom.new()
+  live marked = markers(search)
+  live tips = @marked.map(it => it.spot.point())
+  live laid_out = pins.lay_out(@tips, base_map.signs)
 
   <figure class="map">
     <Zoomable label="Map of Wendmouth" zoom={edit @framing} most={4.0}>
@@ -27,25 +31,13 @@ pub view DistrictMap(search: Inquiry, children: view()) {
           :door(address) = candidate.place.spot else continue
           <polyline class="block" points={outline([address.block.start, address.block.end])}/>
         }
-        <base_map.Labels shows_numbers={@framing.scale > 1.4}/>
+        <base_map.Labels shows_numbers={@framing.scale > 1.4}>
+          // The stems go under all the heads, so that none crosses a letter.
+          for at, it in @marked key it.spot.full_label() { <Stem marker={it} pin={@laid_out[at]}/> }
+        </base_map.Labels>
         children()
-        for door in search.unlisted_namesakes() key door.full_label() {
-          <g class="pin twin"><Pin door={door} letter="="/></g>
-        }
-        for address in search.named_apart() key address.full_label() {
-          door = Spot.door(address)
-          <g
-            class="pin as-typed"
-            class.ruled-out={not answers.is_possible(door, search.heard)}
-            class.lit={spotlight.spot == door}
-            on.pointerenter={spotlight.shine_on(door)}
-            on.pointerleave={spotlight.turn_off()}
-          >
-            <Pin door={door} letter="?" neighbors={neighbors_of(door, search.candidates)}/>
-          </g>
-        }
-        for at, candidate in reverse search.candidates {
-          <CandidatePin candidate={candidate} earlier={search.candidates[..at]}/>
+        for at, it in reverse @marked key it.spot.full_label() {
+          <Head marker={it} pin={@laid_out[at]}/>
         }
       </svg>
     </Zoomable>
@@ -79,43 +71,45 @@ view Traced(streets: [StreetReading], kind: Literal) {
   }
 }
 
-view CandidatePin(candidate: Candidate, earlier: [Candidate]) {
-  door = candidate.place.spot
+table Role | class: Literal {
+  card     | "listed"
+  as_typed | "as-typed"
+  twin     | "twin"
+}
 
-  <g
-    class="pin"
-    class.ruled-out={candidate.ruled_out_by is not none}
-    class.lit={spotlight.spot == door}
-    on.pointerenter={spotlight.shine_on(door)}
-    on.pointerleave={spotlight.turn_off()}
-  >
-    <Pin door={door} letter={candidate.letter} neighbors={neighbors_of(door, earlier)}/>
+data Marker { spot: Spot, letter: Text, role: Role, is_ruled_out: Bool }
+
+// The namesakes come last, since they're the only ones that an answer takes off the map.
+fn markers(search: Inquiry) -> List<Marker> {
+  search.candidates.map(card => marker(search, card.place.spot, card.letter, :card))
+    + search.named_apart().map(door => marker(search, :door(door), "?", :as_typed))
+    + search.unlisted_namesakes().map(spot => marker(search, spot, "=", :twin))
+}
+
+fn marker(search: Inquiry, spot: Spot, letter: Str, role: Role) -> Marker {
+  Marker { spot, letter, role, is_ruled_out: not answers.is_possible(spot, search.heard) }
+}
+
+view Stem(marker: Marker, pin: Pin) {
+  <g class="stem {marker.role.class}" class.ruled-out={marker.is_ruled_out}>
+    <polyline points={outline([pin.tip, pin.head])}/>
+    <circle class="spot" r="3" transform="translate({pin.tip.x} {pin.tip.y})"/>
   </g>
 }
 
-fn neighbors_of(door: Spot, others: [Candidate]) -> Int {
-  others.count(other => other.place.spot.point().distance_to(door.point()) < 30.0)
-}
-
-// A pin leans away from its street, so as not to hide the street's name. It turns by one of these
-// angles too, according to how many close `neighbors` came before it.
-const fanned = [0, 180, 60, 240, 300, 120]
-
-view Pin(door: Spot, letter: Str, neighbors: Int = 0) {
-  at = door.point()
-
-  is_north_south =
-    door is :door(address) and address.block.start.writing_angle(address.block.end).abs() > 45.0
-  lean = (if is_north_south { 70 } else { 0 }) + fanned[neighbors % fanned.size]
-
-  <g class="spot" transform="translate({at.x} {at.y})">
-    <title>{door.full_label()}</title>
+view Head(marker: Marker, pin: Pin) {
+  <g
+    class="pin {marker.role.class}"
+    class.ruled-out={marker.is_ruled_out}
+    class.lit={spotlight.spot == marker.spot}
+    transform="translate({pin.head.x} {pin.head.y})"
+    on.pointerenter={spotlight.shine_on(marker.spot)}
+    on.pointerleave={spotlight.turn_off()}
+  >
+    <title>{marker.spot.full_label()}</title>
     <g class="head">
-      <path
-        transform="rotate({lean})"
-        d="M0 0 C-4 -11 -14 -16 -14 -28 A14 14 0 1 1 14 -28 C14 -16 4 -11 0 0 Z"
-      />
-      <text transform="rotate({lean}) translate(0 -28) rotate({-lean})">{letter}</text>
+      <circle r={pins.head_radius}/>
+      <text class.long={marker.letter.size > 1}>{marker.letter}</text>
     </g>
   </g>
 }

@@ -1,5 +1,6 @@
-import test_tabs { css, open_tab }
+import test_tabs { BrowserTab, css, open_tab, wait }
 import ../rules/district { address_in }
+import ../rules/geometry { Point }
 import ./reading_back { enter, enter_call }
 
 with test_tabs
@@ -9,7 +10,7 @@ fn pin_at(spot: Point) -> Text { "translate({spot.x} {spot.y})" }
 test "each place has a pin, and so does a namesake that isn't a place" {
   tab = open_tab("/")
   expect tab.texts(css(".pin text")) == ["=", "D", "C", "B", "A"]
-  expect tab.attribute(css(".pin.twin .spot"), "transform")
+  expect tab.attribute(css(".stem.twin .spot"), "transform")
     == pin_at(address_in(:corrowick, 14, :church).door())
   expect tab.count(css("polyline.street-reading")) == 5
     and tab.count(css("polyline.cross-reading")) == 4
@@ -24,14 +25,31 @@ test "a pin stands on its block, as far along as its number" {
   expect tab.attribute(css(".spot"), "transform") == "translate(66 653)"
 }
 
-test "pins for neighboring doors lean different ways" {
-  tab = open_tab("/")
+// The middle of each match, and half of its width, as the browser has drawn them.
+fn discs(tab: BrowserTab, selector: Str) -> List<(F64, F64, F64)> {
+  tab.bounding_boxes(css(selector)).map(box => {
+    (box.x + box.width / 2.0, box.y + box.height / 2.0, box.width / 2.0)
+  })
+}
 
-  // Three towns each have a 15 and a 19 a few doors apart.
-  enter(tab, "nineteen", "Beach", "Bell")
-  expect tab.count(css(".pin")) == 6
-  expect tab.count(css(`.pin path[transform="rotate(70)"]`)) == 3
-  expect tab.count(css(`.pin path[transform="rotate(250)"]`)) == 3
+test "no pin's head covers another, and each letter fits its head, even with 29 cards" {
+  tab = open_tab("/")
+  (typed, count) = each(
+    (Typed { number: "nineteen", street: "Beach", cross: "Bell" }, 6),
+    (Typed { number: "15", street: "Hell", cross: none }, 29),
+  )
+  enter_call(tab, typed)
+
+  // This leaves some of the pins open, and some ruled out.
+  tab.click("Ask about the town")
+  tab.click("Dunmarsh")
+  wait(1s)
+  (heads, letters) = (discs(tab, ".pin circle"), discs(tab, ".pin text"))
+  expect heads.size == count and tab.count(css(".pin.ruled-out")) > 0
+  for at, (x, y, radius) in heads {
+    expect letters[at].2 < radius
+    expect heads[..at].all(other => (other.0 - x).hypot(other.1 - y) > other.2 + radius)
+  }
 }
 
 test "pointing at a card lights its pin" {
@@ -60,7 +78,7 @@ test "a door that's named apart has a pin with no letter, which fades when it's 
   tab = open_tab("/")
   enter(tab, "64", "Fell Street", "Ridge Road")
   expect tab.texts(css(".pin text")) == ["?", "A"]
-  expect tab.attribute(css(".pin.as-typed .spot"), "transform")
+  expect tab.attribute(css(".stem.as-typed .spot"), "transform")
     == pin_at(address_in(:corrowick, 64, :fell).door())
   tab.click("Dunmarsh")
   expect tab.texts(css(".pin.ruled-out text")) == ["?"]
