@@ -1,6 +1,7 @@
 // What a caller can be asked about, and which spots each answer leaves possible.
 import ./addresses { HouseNumber, Street }
 import ./district
+import ./geometry { Point }
 import ./names { Kind, Name }
 import ./numbers
 import ./spots { Spot }
@@ -17,12 +18,28 @@ pub type Fact = town(Town) | street(Name, Kind) | number(HouseNumber) | landmark
 
 pub fn street_fact(street: Street) -> Fact { :street(street.name, street.kind) }
 
+fn streets_at(town: Town, point: Point, streets: [Street]) -> List<Fact> {
+  claim every fact in result {
+    streets.any(
+      street => street_fact(street) == fact and street.town == town and street.reaches(point)
+    )
+  }
+
+  claim every street in streets {
+    if street.town == town and street.reaches(point) { result.has(street_fact(street)) }
+  }
+
+  streets.filter_map(street => {
+    if street.town == town and street.reaches(point) { street_fact(street) } else { none }
+  })
+}
+
 // All that someone standing here could truly say.
 pub fn facts_about(spot: Spot, topic: Topic) -> List<Fact> {
   match (topic, spot) {
     (:town, _) => [:town(spot.town())]
     (:street, :door(address)) => [street_fact(address.street)]
-    (:street, :corner(corner)) => district.streets_at(spot.town(), corner.point).map(street_fact)
+    (:street, :corner(corner)) => streets_at(spot.town(), corner.point, district.streets)
     (:number, :door(address)) => [:number(address.number)]
     (:number, :corner(_)) => []
     (:landmark, _) =>

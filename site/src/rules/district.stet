@@ -2,6 +2,7 @@
 import ./geometry { Point }
 import ./names { Kind, Name }
 import ./addresses { Address, Block, HouseNumber, Street }
+import ./spots { Corner }
 import ./towns { Landmark, Town }
 
 // A plan lists a street's corners in order, with each block's house numbers between them.
@@ -69,6 +70,21 @@ pub proof fn streets_are_distinct() {
   prove has_no_repeats
 }
 
+const has_no_second_meetings: Bool = meet_once_at_most(streets)
+
+fn meet_once_at_most(all: [Street]) -> Bool {
+  all.all(street => all.all(cross => spots.corners_of(street, cross).size <= 1))
+}
+
+// No two streets meet twice, so one of a corner's two always tells it from the rest of its town's.
+pub proof fn streets_meet_once(corner: Corner, point: Point) {
+  require streets.has(corner.street) and streets.has(corner.cross)
+
+  claim if corner.street.reaches(point) and corner.cross.reaches(point) { point == corner.point }
+
+  prove has_no_second_meetings
+}
+
 fn street(town: Town, name: Name, kind: Kind, plan: Str, nickname: Str = "") -> Street {
   words = plan.words().list()
   var blocks = List<Block>()
@@ -87,10 +103,6 @@ fn street(town: Town, name: Name, kind: Kind, plan: Str, nickname: Str = "") -> 
 
 fn house_number(digits: Str) -> HouseNumber {
   digits.to_int() else panic("a street's plan has a block that isn't like 1-20")
-}
-
-pub fn streets_at(town: Town, corner: Point) -> List<Street> {
-  streets.filter(street => street.town == town and street.reaches(corner))
 }
 
 // The names of the streets that meet `street` at one of its corners, such as "Mill Lane".
@@ -123,19 +135,21 @@ pub fn nearest_landmarks(town: Town, point: Point) -> List<Landmark> {
   claim every landmark in Landmark.all {
     is_near_enough = every other in Landmark.all {
       if other.town == town {
-        100 * point.squared_distance_to(landmark.corner())
-          <= 121 * point.squared_distance_to(other.corner())
+        100 * landmark.squared_distance_to(point) <= 121 * other.squared_distance_to(point)
       }
     }
 
     result.has(landmark) == (landmark.town == town and is_near_enough)
   }
 
-  local = Landmark.all
-    .filter(landmark => landmark.town == town)
-    .sorted_by(landmark => point.squared_distance_to(landmark.corner()))
-  least = point.squared_distance_to(local[0].corner())
-  local.filter(landmark => 100 * point.squared_distance_to(landmark.corner()) <= 121 * least)
+  local = Landmark.all.filter(landmark => landmark.town == town)
+  near_enough = local.filter(landmark => {
+    local.all(
+      other => 100 * landmark.squared_distance_to(point) <= 121 * other.squared_distance_to(point)
+    )
+  })
+
+  near_enough.sorted_by(landmark => landmark.squared_distance_to(point))
 }
 
 pub const station = Point { x: 430, y: 398 }

@@ -45,12 +45,6 @@ test "every block ends at a cross street, so every door can be found" {
   }
 }
 
-test "two streets meet at one corner at most, so their names are enough for it" {
-  for street in streets {
-    expect streets.all(cross => spots.corners_of(street, cross).size <= 1)
-  }
-}
-
 test "every landmark stands where streets of its town meet" {
   for landmark in Landmark.all {
     expect streets.count(

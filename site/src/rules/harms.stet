@@ -1,8 +1,9 @@
 // What must never happen to a caller, stated without looking at how the finder works.
 import ./addresses { Address }
-import ./answers { Answer, Topic, facts_about }
+import ./answers { Answer, Topic, facts_about, street_fact }
 import ./district
-import ./inquiry { Inquiry }
+import ./inquiry { Candidate, Inquiry, Typed, inquire }
+import ./places
 import ./questions
 import ./spellings
 import ./spots { Spot }
@@ -65,6 +66,44 @@ pub proof fn never_loses_the_address_that_was_given(search: Inquiry, caller: Add
   prove search.heard.all(answer => not answer.rules_out(:door(caller)))
 }
 
+// Knowing less never loses a place. Each card of a whole call has one for its door with no cross
+// street, and one for its corner with no number.
+pub proof fn no_cross_street_loses_no_door(typed: Typed, heard: [Answer]) {
+  require typed.number is not none
+
+  claim if inquire(typed, heard) returns whole
+      and inquire(Typed { ..typed, cross: none }, heard) returns less {
+    every card in whole.candidates {
+      less.candidates.any(other => other.place.spot == card.place.spot)
+    }
+  }
+}
+
+pub proof fn no_number_loses_no_corner(typed: Typed, heard: [Answer], card: Candidate) {
+  require typed.cross is not none
+
+  claim if inquire(typed, heard) returns whole
+      and inquire(Typed { ..typed, number: none }, heard) returns less {
+    if whole.candidates.has(card) {
+      card.place.near is some(near)
+        and less.candidates.any(
+          other => other.place.spot.is_corner_at(card.place.spot.town(), near.corner)
+        )
+    }
+  }
+
+  if inquire(typed, heard) returns whole
+      and inquire(Typed { ..typed, number: none }, heard) returns less {
+    if whole.candidates.has(card) and card.place.near is some(near) {
+      prove less.streets.has(card.place.street) and less.crosses.has(near.cross)
+      prove places.meet_at(card.place.street, near.cross, near.corner)
+      prove less.candidates.any(
+        other => other.place.spot.is_corner_at(card.place.street.street.town, near.corner)
+      )
+    }
+  }
+}
+
 // So long as the caller has been able to answer, there's a question on the screen that tells the
 // two leading places apart.
 pub proof fn never_left_without_a_question(search: Inquiry) {
@@ -73,6 +112,49 @@ pub proof fn never_left_without_a_question(search: Inquiry) {
   claim if search.still_open() is [first, second, ..] {
     search.topics().first() is some(topic)
       and questions.separates(topic, first.place.spot, second.place.spot)
+  }
+
+  open = search.still_open()
+  if open.size < 2 { return }
+  (a, b) = (open[0].place.spot, open[1].place.spot)
+  prove search.in_play()[0] == a and search.in_play()[1] == b
+  prove search.candidates.has(open[0]) and search.candidates.has(open[1])
+  can_be_told_apart(a, b, search.heard)
+  prove any topic in Topic.all {
+    search.topics().has(topic) and questions.separates(topic, a, b)
+  }
+}
+
+// Two different doors, or two different corners, differ on something that no answer has closed.
+proof fn can_be_told_apart(a: Spot, b: Spot, heard: [Answer]) {
+  require heard.all(answer => answer.reply != :cant_say)
+  require heard.all(answer => not answer.rules_out(a))
+  require heard.all(answer => not answer.rules_out(b))
+  require a.identity() != b.identity() and (a is :door(_)) == (b is :door(_))
+  require if a is :corner(corner) {
+    district.streets.has(corner.street) and district.streets.has(corner.cross)
+  }
+
+  claim any topic in [Topic.town, Topic.street, Topic.number] {
+    questions.separates(topic, a, b) and heard.all(answer => not answer.closes(topic, a))
+  }
+
+  if a.town() != b.town() {
+    prove questions.separates(:town, a, b)
+    prove heard.all(answer => not answer.closes(:town, a))
+  } else if (a, b) is (:corner(corner), :corner(other)) {
+    district.streets_are_distinct()
+    district.streets_meet_once(corner, other.point)
+    truths = facts_about(b, :street)
+    prove if truths.has(street_fact(corner.street)) { corner.street.reaches(other.point) }
+    prove if truths.has(street_fact(corner.cross)) { corner.cross.reaches(other.point) }
+    prove questions.separates(:street, a, b)
+  } else if (a, b) is (:door(door), :door(other)) and door.number != other.number {
+    prove questions.separates(:number, a, b)
+    prove heard.all(answer => not answer.closes(:number, a))
+  } else {
+    prove questions.separates(:street, a, b)
+    prove heard.all(answer => not answer.closes(:street, a))
   }
 }
 
@@ -94,5 +176,6 @@ pub proof fn never_left_between_two_towns(search: Inquiry, door: Spot) {
   prove search.heard.all(answer => not answer.rules_out(twin))
   prove search.heard.all(answer => not answer.closes(:town, door))
   prove doors[1] == twin
+  prove doors[0] == door and questions.separates(:town, door, twin)
   prove search.topics().has(:town)
 }

@@ -2,6 +2,7 @@
 import ./addresses { Address, HouseNumber }
 import ./answers { Answer, Topic }
 import ./district
+import ./geometry { Point }
 import ./numbers { NumberReading }
 import ./places { Place }
 import ./questions
@@ -76,6 +77,11 @@ pub type Inquiry {
   }
   // No place is near a cross street unless one was given.
   claim every candidate in @candidates { (candidate.place.near is none) == (@typed.cross is none) }
+  // Whatever is typed, a crew is only ever sent to streets that are on the map.
+  claim every candidate in @candidates {
+    district.streets.has(candidate.place.street.street)
+      and if candidate.place.near is some(near) { district.streets.has(near.cross.street) }
+  }
   // No two cards have the same address in the same town, or the same corner.
   claim @candidates.all_distinct(candidate => candidate.place.spot.identity())
   claim is_likeliest_first(@candidates)
@@ -176,18 +182,17 @@ pub fn inquire(typed: Typed, heard: [Answer]) -> Inquiry {
   }
 
   // With no number, each corner where they meet has a card, by its least doubtful pair.
-  claim if typed.number is none {
-    places.has_every_corner(
-      result.candidates.map(candidate => candidate.place),
-      result.streets,
-      result.crosses,
-    )
-  }
-
-  // Whatever is typed, a crew is only ever sent to streets that are on the map.
-  claim every candidate in result.candidates {
-    district.streets.has(candidate.place.street.street)
-      and if candidate.place.near is some(near) { district.streets.has(near.cross.street) }
+  claim every street in result.streets {
+    every cross in result.crosses {
+      every point: Point {
+        if typed.number is none and places.meet_at(street, cross, point) {
+          any candidate in result.candidates {
+            candidate.place.spot.is_corner_at(street.street.town, point)
+              and candidate.place.doubt() <= street.doubt + cross.doubt
+          }
+        }
+      }
+    }
   }
 
   // A letter means one card, in the list, on the map and in "listed as B".
@@ -249,6 +254,7 @@ pub fn inquire(typed: Typed, heard: [Answer]) -> Inquiry {
 
   settled = verdict.settle(found, as_typed, heard, district.streets)
   prove candidates.size == found.size
+  prove every place in found { candidates.any(candidate => candidate.place == place) }
   prove every at in 0..candidates.size {
     if every other_at, other in candidates { (other.ruled_out_by is none) == (other_at == at) } {
       verdict.is_only_one_left(at, found, heard)

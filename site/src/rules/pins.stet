@@ -44,6 +44,8 @@ fn find_room(tip: Point, earlier: [Pin], signs: [Sign]) -> Point {
 
   var heads = List<Point>(), rings = 0
   loop {
+    invariant heads.all(head => is_free(head, earlier))
+
     heads.append(ring_around(tip, rings).filter(head => is_free(head, earlier)))
     rings += 1
     if rings < near_rings { continue }

@@ -14,7 +14,9 @@ pub type Place {
   pub readonly near: Meeting?,
 }
   claim match @spot {
-    :door(address) => @number?.number == some(address.number) and address.street == @street.street
+    :door(address) => @number?.number == some(address.number)
+      and address.street == @street.street
+      and @street.street.address(address.number) == some(address)
     :corner(corner) => @number is none
       and corner.street == @street.street
       and @near is some(near)
@@ -27,7 +29,8 @@ pub type Place {
   }
   // A crew is never told to look for a cross street in another town, or for the street itself.
   claim if @near is some(near) {
-    near.cross.street.town == @street.street.town and near.cross.street != @street.street
+    near.cross.street.town == @street.street.town
+      and not near.cross.street.is_named_like(@street.street)
   }
 
 // A reading of the cross street, and the corner where it comes to a place.
@@ -184,7 +187,7 @@ pub spec fn meet_at(street: StreetReading, cross: StreetReading, point: Point) -
 }
 
 // No corner is left out, and no pair that meets there is less doubtful than its place's.
-pub spec fn has_every_corner(
+spec fn has_every_corner(
   found: [Place],
   streets: [StreetReading],
   crosses: [StreetReading],
@@ -216,28 +219,81 @@ pub fn find_corners(streets: [StreetReading], crosses: [StreetReading]) -> List<
   }
 
   pairs = streets.flat_map(street => crosses.flat_map(cross => corners_where(street, cross)))
+  prove has_every_corner(pairs, streets, crosses)
+  likeliest_of_each(pairs)
+}
+
+// The least doubtful place at each corner, in order.
+fn likeliest_of_each(all: [Place]) -> List<Place> {
+  proved require all.all(place => place.spot is :corner(_))
+  claim every place in result { all.has(place) }
+  claim every place in all {
+    result.any(kept => kept.spot.is_same(place.spot) and kept.doubt() <= place.doubt())
+  }
+
+  claim result.all_distinct(place => place.spot.identity())
+  claim every later in 0..result.size {
+    every earlier in 0..later { result[earlier].doubt() <= result[later].doubt() }
+  }
+
+  sorted = all.sorted_by(place => place.doubt())
   var found = List<Place>()
-  for place in pairs.sorted_by(place => place.doubt()) {
-    if not found.any(other => other.spot.is_same(place.spot)) { found.push(place) }
+  for at, place in sorted {
+    invariant every kept in found { sorted[..at].has(kept) }
+    invariant every seen in sorted[..at] {
+      found.any(kept => kept.spot.is_same(seen.spot) and kept.doubt() <= seen.doubt())
+    }
+
+    invariant found.all_distinct(kept => kept.spot.identity())
+    invariant every later in 0..found.size {
+      every earlier in 0..later { found[earlier].doubt() <= found[later].doubt() }
+    }
+
+    prove every kept in found { kept.doubt() <= place.doubt() }
+    if not found.any(kept => kept.spot.is_same(place.spot)) { found.push(place) }
   }
 
   found
 }
 
 fn corners_where(street: StreetReading, cross: StreetReading) -> List<Place> {
-  spots.corners_of(street.street, cross.street).filter_map(corner => {
-    if not cross.allows(corner.point) { return none }
-    Place {
-      spot: :corner(corner),
-      number: none,
-      street,
-      near: Meeting { cross, corner: corner.point },
+  claim every place in result {
+    place.spot is :corner(_) and place.street == street and place.near?.cross == some(cross)
+  }
+
+  claim every point: Point {
+    if meet_at(street, cross, point) {
+      result.any(
+        place => place.spot.is_corner_at(street.street.town, point)
+          and place.doubt() == street.doubt + cross.doubt
+      )
     }
+  }
+
+  meant = spots.corners_of(street.street, cross.street).filter(corner => cross.allows(corner.point))
+  prove every point: Point {
+    if meet_at(street, cross, point) { meant.any(corner => corner.point == point) }
+  }
+
+  meant.map(corner => Place {
+    spot: :corner(corner),
+    number: none,
+    street,
+    near: Meeting { cross, corner: corner.point },
   })
 }
 
 // The spots in other towns that go by this one's name.
 pub fn namesakes(spot: Spot, streets: [Street]) -> List<Spot> {
+  claim every other in result { other.town() != spot.town() }
+  claim if spot is :door(address) {
+    every other in same_address(address, streets) { result.has(:door(other)) }
+  }
+
+  claim if spot is :corner(corner) {
+    every other in same_streets(corner, streets) { result.has(:corner(other)) }
+  }
+
   match spot {
     :door(address) => same_address(address, streets).map(other => Spot.door(other))
     :corner(corner) => same_streets(corner, streets).map(other => Spot.corner(other))
@@ -246,16 +302,30 @@ pub fn namesakes(spot: Spot, streets: [Street]) -> List<Spot> {
 
 // The corners in other towns where streets of these two names meet.
 fn same_streets(corner: Corner, streets: [Street]) -> List<Corner> {
-  claim every other: Corner {
-    result.has(other)
-      == (streets.has(other.street) and streets.has(other.cross) and other.is_namesake_of(corner))
+  claim every other in result {
+    streets.has(other.street) and streets.has(other.cross) and other.is_namesake_of(corner)
   }
 
-  elsewhere = streets.filter(street => street.town != corner.street.town)
-  crosses = elsewhere.filter(cross => cross.is_named_like(corner.cross))
-  elsewhere
-    .filter(street => street.is_named_like(corner.street))
-    .flat_map(street => crosses.flat_map(cross => spots.corners_of(street, cross)))
+  claim every other: Corner {
+    if streets.has(other.street) and streets.has(other.cross) and other.is_namesake_of(corner) {
+      result.has(other)
+    }
+  }
+
+  elsewhere = streets.filter(
+    street => street.town != corner.street.town and street.is_named_like(corner.street)
+  )
+  crosses = streets.filter(cross => cross.is_named_like(corner.cross))
+  elsewhere.flat_map(street => corners_with_any(street, crosses))
+}
+
+fn corners_with_any(street: Street, crosses: [Street]) -> List<Corner> {
+  claim every corner in result { corner.street == street and crosses.has(corner.cross) }
+  claim every corner: Corner {
+    if corner.street == street and crosses.has(corner.cross) { result.has(corner) }
+  }
+
+  crosses.flat_map(cross => spots.corners_of(street, cross))
 }
 
 // The doors in other towns that have this very address, whatever streets they're near.

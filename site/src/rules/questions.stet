@@ -71,14 +71,17 @@ pub fn choices(topic: Topic, in_play: [Spot]) -> List<Fact> {
     result.has(fact) == (in_play.any(spot => offers(spot, topic).has(fact)) and not reaches_all)
   }
 
+  offered = in_play.flat_map(spot => offers(spot, topic))
   var facts = List<Fact>()
-  for fact in in_play.flat_map(spot => offers(spot, topic)) {
+  for at, fact in offered {
+    invariant every seen: Fact { facts.has(seen) == offered[..at].has(seen) }
+
     if not facts.has(fact) { facts.push(fact) }
   }
 
   if topic != :street { return facts }
   facts.filter(
-    fact => in_play.any(spot => spot is :door(_) or not facts_about(spot, topic).has(fact))
+    fact => not in_play.all(spot => spot is :corner(_) and facts_about(spot, topic).has(fact))
   )
 }
 

@@ -27,7 +27,16 @@ pub fn corners_of(street: Street, cross: Street) -> List<Corner> {
   }
 
   var found = List<Corner>()
-  for point in street.blocks.flat_map(block => [block.start, block.end]) {
+  ends = street.blocks.map(block => block.start) + street.blocks.map(block => block.end)
+  prove every point: Point {
+    if street.reaches(point) { ends.has(point) }
+  }
+
+  for at, point in ends {
+    invariant every seen in ends[..at] {
+      if cross.crosses(street, seen) { found.any(corner => corner.point == seen) }
+    }
+
     if cross.crosses(street, point) and found.all(corner => corner.point != point) {
       found.push(Corner { street, cross, point })
     }

@@ -36,3 +36,7 @@ pub table Landmark | label: Str      | town: Town | cell: Str {
 }
 
 pub fn Landmark.corner(self) -> Point { @town.corner(@cell) }
+
+pub fn Landmark.squared_distance_to(self, point: Point) -> Int {
+  @corner().squared_distance_to(point)
+}
