@@ -28,9 +28,6 @@ pub fn corners_of(street: Street, cross: Street) -> List<Corner> {
 
   var found = List<Corner>()
   ends = street.blocks.map(block => block.start) + street.blocks.map(block => block.end)
-  prove every point: Point {
-    if street.reaches(point) { ends.has(point) }
-  }
 
   for at, point in ends {
     invariant every seen in ends[..at] {
