@@ -245,6 +245,7 @@ pub fn inquire(typed: Typed, heard: [Answer]) -> Inquiry {
     places.find(house_numbers, streets, if typed.cross is none { none } else { crosses[..] })
   }
 
+  prove found.all_distinct(place => place.spot.identity())
   candidates = list(found, number, heard)
   as_typed = if number is some(value) {
     places.as_typed(value, typed.street, district.streets)
