@@ -73,6 +73,12 @@ pub data Answer { topic: Topic, reply: Reply }
 // A refusal leaves its topic open, since the spots that it spares may still differ on that. So does
 // naming one street at a corner, which has others.
 pub fn Answer.closes(self, topic: Topic, spot: Spot) -> Bool {
+  claim if spot is :corner(_) and topic == :street {
+    result == (@topic == topic and @reply == :cant_say)
+  } else {
+    result == (@topic == topic and @reply is :said(_) | :cant_say)
+  }
+
   @topic == topic and match @reply {
     :said(_) => not (topic == :street and spot is :corner(_))
     :none_of(_) => false
