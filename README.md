@@ -6,9 +6,10 @@ keeps only the places where they really meet in the made-up district of Wendmout
 question that tells them apart. It's for practice, and not for real calls.
 
 - **Finder.** Type a number, a street and a cross street as they sounded. Nicknames ("the Parade")
-  and corner landmarks ("the Clock") work too. Ask the suggested question, and click the answer.
+  and corner landmarks ("the Clock") work too, and the caller may not know the number or the cross
+  street. Ask the suggested question, and click the answer.
 - **Practice calls.** A made-up caller is garbled. Type what you heard, question them, and send the
-  ambulance. Only a door that your questions had settled counts, and typing a guess into the fields
+  ambulance. Only a place that your questions had settled counts, and typing a guess into the fields
   doesn't settle it. Your record stays in the browser.
 - **Directory.** Every block, with its numbers, corners and local names.
 
@@ -72,7 +73,8 @@ says so, and the trainee sets the switch. A corner's caller can't say a number, 
 their corner, an offered one if they can. A door is wrong for a caller at a corner, and the other way
 round.
 
-**On the map,** no pin covers another's letter, and pins keep off street names where there's room.
+**On the map,** no pin covers another's letter, and pins keep off street names where there's room. A
+pin's stem leads to its door or corner, and runs under any name that's written there.
 
 **A practice call counts once,** on its first send from any tab. A later send shows its result, says
 that it wasn't counted, and leaves the record and the streak alone. The next call is always the
@@ -83,17 +85,26 @@ first that hasn't been counted. A reload brings that one up, without what was ty
 The screens draw an `Inquiry`, which only inquiry.stet can make. The proofs go from what was typed and
 answered to that value. harms.stet says what must never happen to a caller.
 
-**Every place is a real door, near its cross street.**
-- Proved: a place's number is within a block of one of the district's streets, and the block ends at
-  the matched cross street, which is another street of the same town. If that was given as a
-  landmark, the block ends at the landmark's own corner.
+**Every place is a real door or a real corner.**
+- Proved: a door's number is within a block of one of the district's streets. If a cross street was
+  given, the block ends at the matched one, which is another street of the same town. A corner is
+  where its two streets meet. If the cross street was given as a landmark, that's at the landmark's
+  own corner.
 - Proved: every street of the district that counts as like what was typed is read, and so is every
-  such number, with the typed number first. Each door where those readings meet has just one card,
-  with its own letter, and the least doubtful come first. A number in plain digits is read as itself.
+  such number, with the typed number first. Each door where those readings meet has just one card, and
+  with no number so does each corner, by its least doubtful pair. Each card has its own letter, and
+  the least doubtful come first. A number in plain digits is read as itself.
 - Only tested: which names and numbers count as alike and how doubtful they are, that street names
   find each other both ways, telling a street's name from its ending, numbers in words, and the
   district's data. Of that data, it's proved only that no town has two streets with the same name and
-  ending.
+  ending, and that no two streets meet twice.
+
+**Knowing less never loses a place, and nothing is made up.**
+- Proved: each card of a whole call has a card for its door with Near unknown, and one for its matched
+  corner with the number unknown.
+- Proved: the places are corners, which hold no number, just when the number is unknown. A place has
+  no cross street just when Near is unknown.
+- Only tested: the switches, and the words of the cards, the read-back and the debrief.
 
 **The address that the caller gave is never lost.**
 - Proved: a truthful caller whose number was typed, with their street's name, full name or nickname,
@@ -105,47 +116,56 @@ answered to that value. harms.stet says what must never happen to a caller.
 
 **Each departure from what was typed is highlighted.**
 - Proved: a card's words pair the typed number's value, and all that was typed for each street apart
-  from its spacing, with that card's own number, street and cross street. A word is marked exactly
+  from its spacing, with that card's own number, street and cross street, where it has them. A word is marked exactly
   when the two differ, apart from capitals. The lighter mark is only given to an ending that was
   left out, or typed in its short form or with a full stop.
 - Only tested: that tidying the spaces drops nothing else, the list of short forms, and the drawing.
 
-**Identical addresses in different towns are shown separately, and never chosen between silently.**
-- Proved: each card carries every identical address in the district. A place is set aside exactly
-  when an answer that was given rules it out, and its card holds such an answer. An answer rules out
-  just the doors that disagree with it, "none of these" just those whose answer was on offer, and
-  "can't say" none.
+**Identical addresses and corners in different towns are shown separately, and never chosen between silently.**
+- Proved: each card carries every identical address or corner in the district. A place is set aside
+  exactly when an answer that was given rules it out, and its card holds such an answer. An answer
+  rules out just the places that it isn't true of, "none of these" just those that had a true answer
+  on offer, and "can't say" none. A number rules out no corner, any street that reaches a corner is
+  true of it, and so is any landmark of a place's town that's at most 1.1 times as far as the nearest.
 - Proved: a call is settled exactly when the answers leave one place, and rule out every other door
-  as typed, and every other that a card names as the same address in another town, even a card that's
-  been set aside. So a truthful caller's call is never settled at the wrong door if the page shows or
-  names their own. If it doesn't, another place can be settled, which is why it's read back to them.
-- Proved, of every handler: a practice call's ambulance isn't sent to an address that's still
-  possible in another town without a yes to a dialog. That rests on Stet's experimental model of pages.
-- Only tested: which of a town's landmarks is nearest to a door, what the dialog says, that the
-  screens pass on the current fields, answers and replies on offer, and that the cards and the map
+  as typed, and every namesake that a card names, even a card that's been set aside. So a truthful
+  caller's call is never settled at the wrong place if the page shows or names their own door or
+  corner. If it doesn't, another place can be settled, which is why it's read back to them.
+- Proved, of every handler: a practice call's ambulance isn't sent to an address or a corner that's
+  still possible in another town without a yes to a dialog. That rests on Stet's experimental model of
+  pages.
+- Only tested: where doors and landmarks lie on the map and how far apart, what the dialog says, that
+  the screens pass on the current fields, answers and replies on offer, and that the cards and the map
   show all this.
 
 **The question is a useful one.**
-- Proved: the questions on offer are just those on which the remaining doors differ, and that have
-  had no reply but "none of these". The first separates the two leading doors whenever any of them
-  can. Until a caller can't say, there always is one while two places are open, or one and its
-  namesake. The answers on offer are just those that the remaining doors would give.
-- Only tested: which of several such questions comes first, its wording, that a new call starts on
-  it, and that there's one while a door as typed, or a set-aside card's namesake, is all that holds
-  up the last place.
+- Proved: the questions on offer are just those on which the remaining places differ, and that have
+  had no reply but "none of these" or a street at a corner. The first separates the two leading places
+  whenever any of them can. Until a caller can't say, there always is one while two places are open,
+  or one and its namesake. The answers on offer are just those that the remaining places offer, less
+  any street that reaches every remaining corner.
+- Only tested: that a corner offers just its pair's streets, which of several such questions comes
+  first, its wording, that a new call starts on it, and that there's one while a door as typed, or a
+  set-aside card's namesake, is all that holds up the last place.
+
+**Every pin's letter can be read.**
+- Proved: each spot that's laid out gets a head that's whole on the map and clear of every other.
+- Only tested: that the heads are drawn there at that size, that a letter fits its head, and that
+  heads keep off street names, whose lengths are estimated.
 
 **Practice is fair.**
-- Proved: a caller answers what was asked, and never rules out their own door. Only the right door is
-  judged confirmed, and only once it's settled on the screen and the answers rule out every other
-  door that the caller's line fits. Only a confirmed call adds to the credit or the streak.
+- Proved: a caller answers what was asked, with an offered answer if one is true, and never rules out
+  their own place. Only the right place is judged confirmed, and only once it's settled on the screen
+  and the answers rule out every other place that the caller's line fits. A door is never right for a
+  corner, nor a corner for a door. Only a confirmed call adds to the credit or the streak.
 - Proved: the record only takes a send of the first call that it hasn't counted, so it counts none
   twice and skips none. That the screen gives it the right call's number and then moves on to the
   right call, in one tab or two, is only tested. A browser has no lock on its storage, so if two tabs
   send within a few milliseconds, both may seem to count, though the record keeps just one.
-- Checked on every call, as it's made up: its line leads to the caller's door. It's proved that no
+- Checked on every call, as it's made up: its line leads to the caller's place. It's proved that no
   call skips that check.
-- Only tested: that a call is always found, and that the questions then settle it and earn the
-  credit, in any order.
+- Only tested: that a call is always found, how many have a part missing, and that the questions then
+  settle it and earn the credit, in any order.
 
 The proofs are about calls that return. The directory, the routes, the drive times and saving the
 record are only tested. Nobody has listened to Listen, since the test browser has no voices.
@@ -164,7 +184,12 @@ record are only tested. Nobody has listened to Listen, since the test browser ha
   only follow "hundred", so "four and five" is refused.
 - In the finder, changing a field clears the answers, since it may be a new caller. In a practice
   call it keeps them.
-- Everyone who practices gets the same calls, in the same order.
+- Everyone who practices gets the same calls, in the same order. Calls 2, 8, 14 and so on have no
+  cross street, and calls 5, 11, 17 and so on have no number.
+- A corner is the same place whichever two of its streets name it. Of two equally doubtful pairs, its
+  card has the first that was read. Mill Lane and Mill Road are different names.
+- A practice caller who's midway names the nearer landmark, unless only the other is on offer. One at
+  a corner who can't name an offered street names one that they haven't yet.
 
 ## Stet's parts
 
