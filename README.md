@@ -116,12 +116,12 @@ answered to that value. harms.stet says what must never happen to a caller.
 
 **Each departure from what was typed is highlighted.**
 - Proved: a card's words pair the typed number's value, and all that was typed for each street apart
-  from its spacing, with that card's own number, street and cross street, where it has them. A word is marked exactly
-  when the two differ, apart from capitals. The lighter mark is only given to an ending that was
-  left out, or typed in its short form or with a full stop.
+  from its spacing, with that card's own number, street and cross street, where it has them. A word is
+  marked exactly when the two differ, apart from capitals. The lighter mark is only given to an ending
+  that was left out, or typed in its short form or with a full stop.
 - Only tested: that tidying the spaces drops nothing else, the list of short forms, and the drawing.
 
-**Identical addresses and corners in different towns are shown separately, and never chosen between silently.**
+**The same address or corner in two towns is shown separately, and never chosen between silently.**
 - Proved: each card carries every identical address or corner in the district. A place is set aside
   exactly when an answer that was given rules it out, and its card holds such an answer. An answer
   rules out just the places that it isn't true of, "none of these" just those that had a true answer
