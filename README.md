@@ -43,6 +43,19 @@ block's ends. Nothing says "near".
   of that name reaches. It offers the pairs' streets that don't reach every corner in play, and comes
   back while there are any, unless the caller can't say.
 
+**A long list starts short,** in the finder and in practice. The five least doubtful open cards are
+always in view. Later ones fold away behind a button under the last card, such as "Show 10 more",
+which shows them all and then reads "Show fewer". With five open cards or fewer, there's no button.
+- A folded card has no pin, no red block and no Send button. Set-aside places and doors named apart
+  are never folded.
+- Folding changes only what's in view. Cards keep their letters and their order, and the heading, the
+  questions, the replies, settling and credit take in every open card. So "listed as H" can name a
+  folded card.
+- As answers set cards aside, folded ones move up, and taking an answer back can fold them again.
+- A list that was opened stays open through answers, take-backs and a look at another screen. Changing
+  a field or a switch, Clear, an example and the next practice call each start it short again. So do
+  swapping the streets and clicking an offered cross street, since they change a field.
+
 **Two landmarks.** If the farther of a town's landmarks is at most 1.1 times as far from a place as
 the nearer, both are offered, and neither answer rules the place out.
 
