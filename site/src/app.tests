@@ -46,9 +46,10 @@ test "a card shows the door's block, and the corner that matched" {
   expect tab.attribute(css(".track i"), "style")?.contains("33%") == true
 }
 
-test "a long list is shown whole, with a pin for each card" {
+test "a long list can be shown whole, with a pin for each card" {
   tab = open_tab("/")
   enter(tab, "fifteen", "Bark Road", "Merry")
+  tab.click("Show 5 more")
   expect tab.is_visible("10 possible places")
   expect tab.texts(css(".place .letter")).join("") == "ABCDEFGHIJ"
   expect tab.texts(css(".pin text")).join("") == "JIHGFEDCBA"

@@ -10,6 +10,7 @@ test "with no cross street, every door where the readings meet has a card" {
   tab = open_tab("/")
   tab.click(no_cross)
   expect tab.value("Near") == "" and tab.is_disabled("Near")
+  tab.click("Show 2 more")
   expect cards(tab) == [
     "40 Birch Street", "40 Birch Street", "14 Birch Street", "40 Perch Street", "40 Church Street",
     "14 Church Street", "14 Church Street",

@@ -3,6 +3,7 @@ import icons { Icon }
 import ../rules/addresses { Address }
 import ../rules/answers { Answer, Topic }
 import ../rules/district
+import ../rules/folding { Extent }
 import ../rules/inquiry { Typed, inquire }
 import ../rules/questions
 import ./district_map { DistrictMap }
@@ -21,16 +22,21 @@ const examples: List<Typed> = [
 
 var typed = examples[0]
 var heard: List<Answer> = []
+var extent = Extent.short
 live current = inquire(@typed, @heard)
 
 // New words may be a new caller, and the last one's answers mustn't choose that one's town.
 fn retype(words: Typed) {
   @typed = words
   @heard = []
+  @extent = :short
 }
 
 // This is the same caller, so the answers stand.
-fn correct_cross_street(label: Str) { @typed.cross = label }
+fn correct_cross_street(label: Str) {
+  @typed.cross = label
+  @extent = :short
+}
 
 fn clear() {
   retype(Typed {})
@@ -62,7 +68,7 @@ pub view Finder() {
         view offer(door) { <CrossStreets door={door}/> }
       </NextStep>
       <Noted/>
-      <PlaceList search={@current}/>
+      <PlaceList search={@current} extent={@extent} on.toggle={@extent = @extent.toggled()}/>
     </div>
     <div class="beside">
       <DistrictMap search={@current}/>

@@ -4,6 +4,7 @@ import ../rules/addresses { Address }
 import ../rules/answers { Answer }
 import ../rules/district
 import ../rules/expansion
+import ../rules/folding { Extent, Toggle }
 import ../rules/inquiry { Candidate, Inquiry }
 import ../rules/places { Place }
 import ../rules/questions
@@ -13,7 +14,9 @@ import ../rules/wording { Word }
 import ./spotlight
 
 // `controls` draws any buttons that each card should have.
-pub view PlaceList(search: Inquiry, controls: view(Spot)) {
+pub view PlaceList(search: Inquiry, extent: Extent, controls: view(Spot), on.toggle) {
+  live cards = folding.fold(search, extent)
+
   <NamedApart search={search}/>
   if search.candidates.is_empty() { return }
 
@@ -26,12 +29,23 @@ pub view PlaceList(search: Inquiry, controls: view(Spot)) {
       </p>
     </header>
     <ol>
-      for candidate in search.still_open() {
+      for candidate in @cards.in_view {
         <PlaceCard search={search} candidate={candidate}>controls(candidate.place.spot)</PlaceCard>
       }
     </ol>
+    if @cards.toggle is some(toggle) { <FoldButton toggle={toggle} on.toggle={on.toggle()}/> }
     <RuledOut search={search}/>
   </section>
+}
+
+// It's one button whichever way it reads, so it keeps the focus.
+view FoldButton(toggle: Toggle, on.toggle) {
+  <button class="fold" aria-expanded={toggle == :show_fewer} on.click={on.toggle()}>
+    match toggle {
+      :show_more(count) => <Icon name={icons.chevron_down}/>"Show {count} more"
+      :show_fewer => <Icon name={icons.chevron_up}/>"Show fewer"
+    }
+  </button>
 }
 
 // A door as typed that the cross street doesn't fit has no letter and no controls.

@@ -38,7 +38,11 @@ pub view Practice() {
           }
         </NextStep>
         <Transcript/>
-        <PlaceList search={search}>
+        <PlaceList
+          search={search}
+          extent={practice_state.extent}
+          on.toggle={practice_state.toggle_list()}
+        >
           view controls(spot) {
             <button
               class="small"

@@ -2,7 +2,8 @@ import test_tabs { BrowserTab, css, open_tab }
 import ../rules/district { address_in, corner_in }
 import ../rules/practice_calls
 import ./reading_back {
-  enter, enter_call, named_apart, next_step, no_cross, no_number, towns_listed,
+  enter, enter_call, fold_button, letters, named_apart, next_step, no_cross, no_number,
+  towns_listed,
 }
 
 with test_tabs
@@ -305,4 +306,49 @@ test "a corner's caller can be asked for a street twice" {
   expect tab.texts(css(".answered"))
     == ["“Birch Street, as in the silver tree.”", "“Mill Lane, as in grinding flour.”"]
   expect tab.count(css(".settled")) == 1
+}
+
+const lark_road = Typed { number: "fifty-three", street: "Lark Road", cross: none }
+
+test "a long list starts short, each card in view has Send, and one that was folded earns credit" {
+  is_opened = each(false, true)
+  tab = take_call(7)
+  enter_call(tab, lark_road)
+  expect letters(tab) == "ABCDE" and fold_button(tab) == "Show 4 more"
+  expect tab.texts(css(".place button")) == List.filled(5, Text("Send"))
+  expect not tab.is_visible("Send to 63 Clark Road, Corrowick")
+  if is_opened {
+    tab.click("Show 4 more")
+    expect letters(tab) == "ABCDEFGHI" and tab.count(css(".place button")) == 9
+  }
+
+  ask(tab, "street")
+  expect letters(tab) == "CHI" and fold_button(tab) == "" and tab.count(css(".place button")) == 3
+  ask(tab, "number")
+  expect letters(tab) == "I"
+  tab.click("Send to 63 Clark Road, Corrowick")
+  expect tab.is_visible("Right door") and score(tab) == ["1 of 7", "1"]
+}
+
+test "an opened list stays open through an answer, until a field changes or the next call comes" {
+  tab = take_call(1)
+  enter_call(tab, lark_road)
+  tab.click("Show 4 more")
+
+  // This caller can't name the town, so no card is set aside. The finder's list is its own.
+  ask(tab, "town")
+  tab.click("Finder")
+  tab.click("forty Birch Street, no cross street")
+  expect fold_button(tab) == "Show 2 more"
+  tab.click("Practice calls")
+  expect letters(tab) == "ABCDEFGHI" and fold_button(tab) == "Show fewer"
+
+  tab.type("House number", "53")
+  expect letters(tab) == "ABCDE" and tab.count(css(".answered")) == 1
+
+  tab.click("Show 4 more")
+  tab.click("Send to 63 Clark Road, Corrowick")
+  tab.click("Take the next call")
+  enter_call(tab, lark_road)
+  expect letters(tab) == "ABCDE" and fold_button(tab) == "Show 4 more"
 }

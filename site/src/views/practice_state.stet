@@ -2,6 +2,7 @@
 import storage
 import widgets/dialog
 import ../rules/answers { Answer, Topic }
+import ../rules/folding { Extent }
 import ../rules/inquiry { Inquiry, Typed, inquire }
 import ../rules/practice_calls
 import ../rules/questions
@@ -19,14 +20,19 @@ pub live record = @saved.value
 pub var call = practice_calls.numbered(@record.next_call())
 pub var exchanges: List<Exchange> = []
 pub var dispatch: Dispatch? = none
+pub var extent = Extent.short
 var typed = Typed {}
 
 pub live search = inquire(@typed, @exchanges.map(exchange => exchange.answer))
 
 // The caller is still the same, so correcting a field keeps the answers.
 pub fn retype(words: Typed) {
-  if @dispatch is none { @typed = words }
+  if @dispatch is not none { return }
+  @typed = words
+  @extent = :short
 }
+
+pub fn toggle_list() { @extent = @extent.toggled() }
 
 pub fn ask(topic: Topic) {
   if not @search.topics().has(topic) { return }
@@ -73,6 +79,7 @@ pub fn take_next_call() {
   @call = practice_calls.numbered(@record.next_call())
   @typed = Typed {}
   @exchanges = []
+  @extent = :short
   @dispatch = none
   Window.focus("heard-number")
 }

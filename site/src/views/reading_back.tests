@@ -20,7 +20,13 @@ pub fn enter_call(tab: BrowserTab, typed: Typed) {
   if typed.cross is some(cross) { tab.type("Near", cross) }
 }
 
-// The words of each open card's address.
+// The letters of the open cards that are in view.
+pub fn letters(tab: BrowserTab) -> Text { tab.texts(css(".place .letter")).join("") }
+
+// What the button under the last card reads, or nothing if there isn't one.
+pub fn fold_button(tab: BrowserTab) -> Text { tab.texts(css(".fold")).join(" ") }
+
+// The words of each of those cards' addresses.
 pub fn cards(tab: BrowserTab) -> List<Text> {
   List.filled_by(tab.count(css(".place")), at => {
     tab.texts(css(".place:nth-child({at + 1}) .word")).join(" ")

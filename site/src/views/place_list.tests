@@ -1,0 +1,146 @@
+// Folding a long list, in the finder.
+import test_tabs { BrowserTab, css, open_tab }
+import ../rules/inquiry { Typed }
+import ./reading_back { cards, enter, enter_call, fold_button, letters, no_cross }
+
+with test_tabs
+
+fn look_up(number: Str, street: Str) -> BrowserTab {
+  tab = open_tab("/")
+  enter_call(tab, Typed { number: Text(number), street, cross: none })
+  tab
+}
+
+fn expect_park_road_short(tab: BrowserTab) {
+  expect tab.is_visible("15 possible places")
+  expect letters(tab) == "ABCDE" and fold_button(tab) == "Show 10 more"
+  expect cards(tab)
+    == ["15 Park Road", "50 Park Road", "19 Park Road", "15 Lark Road", "16 Park Road"]
+}
+
+test "a long list starts with five cards, and one click shows the rest or folds them again" {
+  tab = look_up("15", "Park Road")
+  expect_park_road_short(tab)
+
+  tab.click("Show 10 more")
+  expect letters(tab) == "ABCDEFGHIJKLMNO" and cards(tab).last() == "51 Clark Road"
+  expect tab.is_visible("15 possible places")
+
+  tab.click("Show fewer")
+  expect_park_road_short(tab)
+}
+
+test "folded cards are asked about, move up into view, and fold again on a take-back" {
+  tab = look_up("15", "Park Road")
+  tab.click("Ask about the town")
+  expect tab.texts(css(".replies button"))
+    == ["Aldermoor", "Brackwell", "Corrowick", "None of these", "Can’t say"]
+  expect not tab.texts(css(".place .town")).has("Corrowick")
+
+  tab.click("Corrowick")
+  expect letters(tab) == "HLMNO" and fold_button(tab) == ""
+  expect tab.texts(css(".ruled-out .letter")).join("") == "ABCDEFGIJK"
+
+  tab.click("Take back the town")
+  expect_park_road_short(tab)
+}
+
+test "an opened list stays open through an answer, and a new number starts it short" {
+  tab = look_up("15", "Park Road")
+  tab.click("Show 10 more")
+  tab.click("Ask about the town")
+  tab.click("Can’t say")
+  expect letters(tab) == "ABCDEFGHIJKLMNO" and fold_button(tab) == "Show fewer"
+
+  tab.type("House number", "50")
+  expect tab.is_visible("9 possible places")
+  expect letters(tab) == "ABCDE" and fold_button(tab) == "Show 4 more"
+}
+
+test "it stays open through a spell with nothing to fold, and a look at another screen" {
+  tab = look_up("15", "Park Road")
+  tab.click("Show 10 more")
+  tab.click("Ask about the town")
+  tab.click("Corrowick")
+  expect letters(tab) == "HLMNO" and fold_button(tab) == ""
+
+  tab.click("Directory")
+  tab.click("Finder")
+  tab.click("Take back the town")
+  expect letters(tab) == "ABCDEFGHIJKLMNO" and fold_button(tab) == "Show fewer"
+}
+
+test "a sixth card is folded, and five have no button" {
+  tab = look_up("thirty", "Bark Road")
+  expect letters(tab) == "ABCDE"
+  tab.click("Show 1 more")
+  expect letters(tab) == "ABCDEF" and cards(tab).last() == "13 Clark Road"
+
+  enter_call(tab, Typed { number: "13", street: "Cable Way", cross: none })
+  expect letters(tab) == "ABCDE" and fold_button(tab) == ""
+}
+
+test "the button works from the keyboard, and keeps the focus" {
+  key = each("enter", "space")
+  tab = look_up("15", "Park Road")
+  expect tab.attribute("Show 10 more", "aria-expanded") == "false"
+  tab.press_in("Show 10 more", key)
+  expect tab.is_focused("Show fewer") and tab.count(css(".place")) == 15
+  expect tab.attribute("Show fewer", "aria-expanded") == "true"
+
+  tab.press(key)
+  expect tab.is_focused("Show 10 more") and tab.count(css(".place")) == 5
+}
+
+test "a field, a switch, Clear and an example each start the list short again" {
+  tab = open_tab("/")
+  enter(tab, "fifteen", "Bark Road", "Merry")
+  tab.click("Show 5 more")
+  match each("Street", "Near", "switch", "Clear", "example") {
+    "Street" => tab.type("Street", "Bark Rd")
+    "Near" => tab.type("Near", "merry")
+    "switch" => tab.click(no_cross)
+    "Clear" => {
+      tab.click("Clear")
+      enter(tab, "fifteen", "Bark Road", "Merry")
+    }
+    else => {
+      // Trying the same example again changes no field.
+      tab.click("forty Birch Street, no cross street")
+      tab.click("Show 2 more")
+      tab.click("forty Birch Street, no cross street")
+    }
+  }
+
+  expect letters(tab) == "ABCDE" and tab.attribute(css(".fold"), "aria-expanded") == "false"
+}
+
+test "an offered cross street changes Near, so it starts the list short too" {
+  tab = open_tab("/")
+  enter(tab, "13", "Bell", "Park")
+  tab.click("Show 1 more")
+  tab.click("Ask about the town")
+  tab.click("Dunmarsh")
+  tab.click("Vine Lane")
+  tab.click("Take back the town")
+  expect letters(tab) == "ABCDE" and fold_button(tab) == "Show 2 more"
+}
+
+test "each question, its replies and what they lead to are the same, short or open" {
+  set_time_limit(120s)
+  (topic, reply) = (each("town", "street", "number", "landmark"), each(0, 1))
+  (short, whole) = (look_up("15", "Park Road"), look_up("15", "Park Road"))
+  whole.click("Show 10 more")
+  for tab in [short, whole] { tab.click("Ask about the {topic}") }
+  expect all_but_cards(short) == all_but_cards(whole)
+
+  // These are the last answer on offer, and "None of these".
+  replies = short.texts(css(".replies button"))
+  for tab in [short, whole] { tab.click(replies[replies.size - 3 + reply]) }
+  expect all_but_cards(short) == all_but_cards(whole)
+  expect letters(short) == letters(whole).first_bytes(5)
+}
+
+fn all_but_cards(tab: BrowserTab) -> List<Text> {
+  tab.texts(css(`[aria-label="Next step"], h2, .noted, .ruled-out li, .apart`))
+}
