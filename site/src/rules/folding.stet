@@ -1,6 +1,7 @@
 // Which cards of a long list are in view. It only reads an Inquiry, so it can't change a question,
 // a reply or a verdict.
 import ./inquiry { Candidate, Inquiry }
+import ./spots { Spot }
 
 const short_size = 5
 
@@ -15,6 +16,8 @@ pub fn Extent.toggled(self) -> Extent {
 pub type Toggle = show_more(count: Int) | show_fewer
 
 pub data Folding { in_view: List<Candidate>, folded: List<Candidate>, toggle: Toggle? }
+
+pub fn Folding.hides(self, spot: Spot) -> Bool { @folded.any(card => card.place.spot == spot) }
 
 pub fn fold(search: Inquiry, extent: Extent) -> Folding {
   spec open = search.still_open()

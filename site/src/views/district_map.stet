@@ -1,7 +1,8 @@
-// The map, with the streets that were read, and a pin on each place.
+// The map, with the streets that were read, and a pin on each place that isn't folded away.
 import extra/zoomable { Zoomable }
 import extra/zoomable/zoom { Zoom }
 import ../rules/answers
+import ../rules/folding { Extent }
 import ../rules/geometry { outline }
 import ../rules/inquiry { Inquiry, Typed }
 import ../rules/pins { Pin }
@@ -11,8 +12,11 @@ import ./base_map
 import ./spotlight
 
 // Its children are drawn over the streets, and under the pins.
-pub view DistrictMap(search: Inquiry, children: view()) {
+pub view DistrictMap(search: Inquiry, extent: Extent, children: view()) {
   var framing = Zoom.new()
+  live cards = folding.fold(search, extent)
+
+  // A folded card's pin keeps its room, so that no other pin moves when it comes into view.
   live marked = markers(search)
   live tips = @marked.map(it => it.spot.point())
   live laid_out = pins.lay_out(@tips, base_map.signs)
@@ -22,21 +26,23 @@ pub view DistrictMap(search: Inquiry, children: view()) {
       <svg
         viewBox="0 0 1000 800"
         role="img"
-        aria-label="Four towns, with a pin on each possible place"
+        aria-label="Four towns, with a pin on each place that’s in view in the list"
       >
         <base_map.Scenery/>
         <Traced streets={search.crosses} kind="cross-reading"/>
         <Traced streets={search.streets} kind="street-reading"/>
-        for candidate in search.still_open() {
+        for candidate in @cards.in_view {
           :door(address) = candidate.place.spot else continue
           <polyline class="block" points={outline([address.block.start, address.block.end])}/>
         }
         <base_map.Labels shows_numbers={@framing.scale > 1.4}>
           // The stems go under all the heads, so that none crosses a letter.
-          for at, it in @marked key it.spot.full_label() { <Stem marker={it} pin={@laid_out[at]}/> }
+          for at, it in @marked if not @cards.hides(it.spot) key it.spot.full_label() {
+            <Stem marker={it} pin={@laid_out[at]}/>
+          }
         </base_map.Labels>
         children()
-        for at, it in reverse @marked key it.spot.full_label() {
+        for at, it in reverse @marked if not @cards.hides(it.spot) key it.spot.full_label() {
           <Head marker={it} pin={@laid_out[at]}/>
         }
       </svg>

@@ -1,7 +1,7 @@
 import test_tabs { BrowserTab, css, open_tab, wait }
 import ../rules/district { address_in }
 import ../rules/geometry { Point }
-import ./reading_back { enter, enter_call }
+import ./reading_back { enter, enter_call, fold_button, pinned }
 
 with test_tabs
 
@@ -39,6 +39,7 @@ test "no pin's head covers another, and each letter fits its head, even with 29 
     (Typed { number: "15", street: "Hell", cross: none }, 29),
   )
   enter_call(tab, typed)
+  if fold_button(tab) != "" { tab.click(css(".fold")) }
 
   // This leaves some of the pins open, and some ruled out.
   tab.click("Ask about the town")
@@ -89,4 +90,46 @@ test "a corner's pin is on the corner, and no block is colored" {
   enter_call(tab, Typed { number: none, street: "Tanner", cross: "Ridge" })
   expect tab.attribute(css(".spot"), "transform") == "translate(115 652)"
   expect tab.count(css("polyline.block")) == 0
+}
+
+// How many stems and red blocks there are.
+fn stems_and_blocks(tab: BrowserTab) -> (Int, Int) {
+  (tab.count(css(".stem")), tab.count(css("polyline.block")))
+}
+
+test "a folded card has no pin and no red block, and opening the list moves no pin" {
+  tab = open_tab("/")
+  enter_call(tab, Typed { number: "15", street: "Park Road", cross: none })
+  expect pinned(tab) == "ABCDE" and stems_and_blocks(tab) == (5, 5)
+  fifth = css(".pin:nth-last-child(5)")
+  room = tab.attribute(fifth, "transform")
+
+  tab.click("Show 10 more")
+  expect pinned(tab) == "ABCDEFGHIJKLMNO" and stems_and_blocks(tab) == (15, 15)
+  expect room is not none and tab.attribute(fifth, "transform") == room
+
+  tab.click("Show fewer")
+  expect pinned(tab) == "ABCDE" and stems_and_blocks(tab) == (5, 5)
+
+  // A card that's been set aside has its pin, even if it was folded.
+  tab.click("Ask about the town")
+  tab.click("Corrowick")
+  expect tab.texts(css(".pin:not(.ruled-out) text")) == ["O", "N", "M", "L", "H"]
+  expect pinned(tab) == "ABCDEFGHIJKLMNO" and stems_and_blocks(tab) == (15, 5)
+
+  tab.click("Take back the town")
+  expect pinned(tab) == "ABCDE" and stems_and_blocks(tab) == (5, 5)
+}
+
+test "set-aside cards, doors named apart and namesakes keep their pins while cards are folded" {
+  tab = open_tab("/")
+  enter(tab, "13", "Fell", "Birch")
+  expect pinned(tab) == "ABCDE?===" and fold_button(tab) == "Show 4 more"
+
+  enter_call(tab, Typed { number: "15", street: "Perch Street", cross: none })
+  tab.click("Ask about the town")
+  tab.click("Aldermoor")
+  expect tab.texts(css(".pin:not(.ruled-out) text")).reversed() == tab.texts(css(".place .letter"))
+  expect tab.texts(css(".pin.ruled-out text")).reversed() == tab.texts(css(".ruled-out .letter"))
+  expect fold_button(tab) == "Show 5 more" and tab.count(css(".pin.ruled-out")) == 18
 }

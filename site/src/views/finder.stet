@@ -71,7 +71,7 @@ pub view Finder() {
       <PlaceList search={@current} extent={@extent} on.toggle={@extent = @extent.toggled()}/>
     </div>
     <div class="beside">
-      <DistrictMap search={@current}/>
+      <DistrictMap search={@current} extent={@extent}/>
       <Examples/>
     </div>
   </div>

@@ -59,11 +59,11 @@ pub view Practice() {
     <div class="beside">
       if practice_state.dispatch is some(dispatch) {
         // The search is cleared away, to leave the map to the ambulance.
-        <DistrictMap search={inquire(Typed {}, [])}>
+        <DistrictMap search={inquire(Typed {}, [])} extent={:short}>
           <Journey sent={dispatch.spot} caller={practice_state.call.spot}/>
         </DistrictMap>
       } else {
-        <DistrictMap search={search}/>
+        <DistrictMap search={search} extent={practice_state.extent}/>
       }
     </div>
   </div>

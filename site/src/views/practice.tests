@@ -2,7 +2,7 @@ import test_tabs { BrowserTab, css, open_tab }
 import ../rules/district { address_in, corner_in }
 import ../rules/practice_calls
 import ./reading_back {
-  enter, enter_call, fold_button, letters, named_apart, next_step, no_cross, no_number,
+  enter, enter_call, fold_button, letters, named_apart, next_step, no_cross, no_number, pinned,
   towns_listed,
 }
 
@@ -315,11 +315,12 @@ test "a long list starts short, each card in view has Send, and one that was fol
   tab = take_call(7)
   enter_call(tab, lark_road)
   expect letters(tab) == "ABCDE" and fold_button(tab) == "Show 4 more"
-  expect tab.texts(css(".place button")) == List.filled(5, Text("Send"))
+  expect tab.texts(css(".place button")) == List.filled(5, Text("Send")) and pinned(tab) == "ABCDE"
   expect not tab.is_visible("Send to 63 Clark Road, Corrowick")
   if is_opened {
     tab.click("Show 4 more")
     expect letters(tab) == "ABCDEFGHI" and tab.count(css(".place button")) == 9
+    expect pinned(tab) == "ABCDEFGHI"
   }
 
   ask(tab, "street")

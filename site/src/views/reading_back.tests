@@ -23,6 +23,9 @@ pub fn enter_call(tab: BrowserTab, typed: Typed) {
 // The letters of the open cards that are in view.
 pub fn letters(tab: BrowserTab) -> Text { tab.texts(css(".place .letter")).join("") }
 
+// What's on the map's pins. The first card's is drawn last, on top of the others.
+pub fn pinned(tab: BrowserTab) -> Text { tab.texts(css(".pin text")).reversed().join("") }
+
 // What the button under the last card reads, or nothing if there isn't one.
 pub fn fold_button(tab: BrowserTab) -> Text { tab.texts(css(".fold")).join(" ") }
 
