@@ -49,7 +49,7 @@ mark.filled-in {
 .track { flex: 1; position: relative; height: 5px; border-radius: 3px; background: var(--accent) }
 .track i { position: absolute; top: 50%; width: 11px; height: 11px; border-radius: 50%; background: var(--pin); translate: -50% -50% }
 
-.fold { border: 1px solid var(--border); background: var(--card) }
+.fold { border: 1px solid var(--border); background: var(--card); scroll-margin-block: 8rem 1rem }
 .fold:hover { background: var(--accent) }
 
 .reasons { color: var(--muted-foreground); font-size: 0.82rem }

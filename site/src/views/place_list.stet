@@ -40,7 +40,13 @@ pub view PlaceList(search: Inquiry, extent: Extent, controls: view(Spot), on.tog
 
 // It's one button whichever way it reads, so it keeps the focus.
 view FoldButton(toggle: Toggle, on.toggle) {
-  <button class="fold" aria-expanded={toggle == :show_fewer} on.click={on.toggle()}>
+  fn press() {
+    // Folding pulls the button up the page, which can leave it above the window.
+    if toggle == :show_fewer { Window.scroll_into_view("fold") }
+    on.toggle()
+  }
+
+  <button id="fold" class="fold" aria-expanded={toggle == :show_fewer} on.click={press()}>
     match toggle {
       :show_more(count) => <Icon name={icons.chevron_down}/>"Show {count} more"
       :show_fewer => <Icon name={icons.chevron_up}/>"Show fewer"

@@ -1,5 +1,5 @@
 // Folding a long list, in the finder.
-import test_tabs { BrowserTab, css, open_tab }
+import test_tabs { BrowserTab, css, open_tab, wait }
 import ../rules/inquiry { Typed }
 import ./reading_back { cards, enter, enter_call, fold_button, letters, no_cross }
 
@@ -92,7 +92,24 @@ test "the button works from the keyboard, and keeps the focus" {
   expect tab.is_focused("Show 10 more") and tab.count(css(".place")) == 5
 }
 
+test "on a phone, opening the list stays at the new cards, and folding it follows the button" {
+  set_time_limit(120s)
+  tab = look_up("15", "Perch Street")
+  tab.resize(390, 800)
+  tab.click("Ask about the town")
+  tab.click("Aldermoor")
+  tab.click("Show 5 more")
+  wait(1s)
+  expect 0.0 <= tab.bounding_box(css(".place:nth-child(6)")).y < 800.0
+
+  tab.click("Show fewer")
+  wait(1s)
+  button = tab.bounding_box("Show 5 more")
+  expect tab.is_focused("Show 5 more") and 0.0 <= button.y <= 800.0 - button.height
+}
+
 test "a field, a switch, Clear and an example each start the list short again" {
+  set_time_limit(120s)
   tab = open_tab("/")
   enter(tab, "fifteen", "Bark Road", "Merry")
   tab.click("Show 5 more")

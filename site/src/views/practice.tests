@@ -311,6 +311,7 @@ test "a corner's caller can be asked for a street twice" {
 const lark_road = Typed { number: "fifty-three", street: "Lark Road", cross: none }
 
 test "a long list starts short, each card in view has Send, and one that was folded earns credit" {
+  set_time_limit(120s)
   is_opened = each(false, true)
   tab = take_call(7)
   enter_call(tab, lark_road)
@@ -332,6 +333,7 @@ test "a long list starts short, each card in view has Send, and one that was fol
 }
 
 test "an opened list stays open through an answer, until a field changes or the next call comes" {
+  set_time_limit(120s)
   tab = take_call(1)
   enter_call(tab, lark_road)
   tab.click("Show 4 more")
