@@ -2,6 +2,7 @@
 import ./addresses { Address }
 import ./answers { Answer, Topic, facts_about, street_fact }
 import ./district
+import ./folding { Extent, fold }
 import ./inquiry { Candidate, Inquiry, Typed, inquire }
 import ./places
 import ./questions
@@ -178,4 +179,35 @@ pub proof fn never_left_between_two_towns(search: Inquiry, door: Spot) {
   prove doors[1] == twin
   prove doors[0] == door and questions.separates(:town, door, twin)
   prove search.topics().has(:town)
+}
+
+// Folding never puts a place that the answers allow out of reach.
+pub proof fn never_more_than_a_click_away(search: Inquiry, extent: Extent) {
+  spec now = fold(search, extent)
+
+  claim every card in search.candidates {
+    if search.heard.all(answer => not answer.rules_out(card.place.spot)) {
+      now.in_view.has(card)
+        or (now.toggle is some(:show_more(_)) and fold(search, extent.toggled()).in_view.has(card))
+    }
+  }
+
+  // Nor does it hide a place behind a more doubtful one, or the place that's being read back.
+  claim every shown in now.in_view {
+    every hidden in now.folded { shown.place.doubt() <= hidden.place.doubt() }
+  }
+
+  claim if search.settled is some(place) { now.in_view.any(card => card.place == place) }
+}
+
+// The map only loses the pins of open cards that are out of view.
+pub proof fn never_hides_another_pin(search: Inquiry, extent: Extent) {
+  spec now = fold(search, extent)
+
+  claim every card in search.candidates {
+    now.hides(card.place.spot) == (card.ruled_out_by is none and not now.in_view.has(card))
+  }
+
+  claim every door in search.named_apart() { not now.hides(:door(door)) }
+  claim every spot in search.unlisted_namesakes() { not now.hides(spot) }
 }
