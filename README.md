@@ -47,7 +47,7 @@ block's ends. Nothing says "near".
 always in view. Later ones fold away behind a button under the last card, such as "Show 10 more",
 which shows them all and then reads "Show fewer". With five open cards or fewer, there's no button.
 - A folded card has no pin, no red block and no Send button. Set-aside places and doors named apart
-  are never folded.
+  are never folded, and a namesake with no card keeps its "=" on the map.
 - Folding changes only what's in view. Cards keep their letters and their order, and the heading, the
   questions, the replies, settling and credit take in every open card. So "listed as H" can name a
   folded card.
@@ -161,6 +161,15 @@ answered to that value. harms.stet says what must never happen to a caller.
   first, its wording, that a new call starts on it, and that there's one while a door as typed, or a
   set-aside card's namesake, is all that holds up the last place.
 
+**Every open card is in view, or one click away.**
+- Proved: a short list has the five least doubtful open cards, in order, and an opened one has them
+  all. There's a button just when more than five are open, and "Show more" has the number folded. A
+  settled place is in view. The only pins left off the map are those of the open cards out of view.
+- Folding can't change a question, a reply, settling or credit, since their rules are never told
+  whether the list is short. That's how the code is laid out, and is tested, but no claim says it.
+- Only tested: that the list and the map draw just that, the button's words and focus, and when a list
+  starts short again.
+
 **Every pin's letter can be read.**
 - Proved: each spot that's laid out gets a head that's whole on the map and clear of every other.
 - Only tested: that the heads are drawn there at that size, that a letter fits its head, and that
@@ -209,4 +218,5 @@ record are only tested. Nobody has listened to Listen, since the test browser ha
 The page uses the starter's look, icons, tabs, dialog, extra/zoomable and extra/data_table. It leaves
 out two that might have fitted. The combobox would lead a trainee to pick a real name, when she
 should type what she heard. extra/diff_view compares files and documents, where an address needs a
-few words marked in one line.
+few words marked in one line. A long list folds by a plain button, since `<details>` has its own above
+what it shows.
