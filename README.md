@@ -218,5 +218,5 @@ record are only tested. Nobody has listened to Listen, since the test browser ha
 The page uses the starter's look, icons, tabs, dialog, extra/zoomable and extra/data_table. It leaves
 out two that might have fitted. The combobox would lead a trainee to pick a real name, when she
 should type what she heard. extra/diff_view compares files and documents, where an address needs a
-few words marked in one line. A long list folds by a plain button, since `<details>` has its own above
-what it shows.
+few words marked in one line. A long list folds by a plain button, since a `<details>` would put the
+button above the later cards, and not under the last.
