@@ -95,102 +95,110 @@ first that hasn't been counted. A reload brings that one up, without what was ty
 
 ## The rules, and what's proved
 
-The screens draw an `Inquiry`, which only inquiry.stet can make. The proofs go from what was typed and
-answered to that value. harms.stet says what must never happen to a caller.
+The proofs go from what was typed and answered to the places, questions and verdict that the screens
+are given. harms.stet says what must never happen to a caller. A *namesake* is the same address or
+corner in another town, and a place is *settled* when the page offers it to be read back.
+
+These gaps apply to every rule below.
+- **The screens are only tested.** That covers what the list, the map and the dialog show, all their
+  wording, and that the screens hand the rules the current fields, switches and answers.
+- **The district's data is only tested,** with where things lie on the map. Of that data, it's proved
+  only that no town has two streets with the same name and ending, and that no two streets meet twice.
+- The proofs don't rule out a crash or a hang.
 
 **Every place is a real door or a real corner.**
-- Proved: a door's number is within a block of one of the district's streets. If a cross street was
-  given, the block ends at the matched one, which is another street of the same town. A corner is
-  where its two streets meet. If the cross street was given as a landmark, that's at the landmark's
-  own corner.
-- Proved: every street of the district that counts as like what was typed is read, and so is every
-  such number, with the typed number first. Each door where those readings meet has just one card, and
-  with no number so does each corner, by its least doubtful pair. Each card has its own letter, and
-  the least doubtful come first. A number in plain digits is read as itself.
+- Proved: a door's number lies in a real block of its street. If a cross street was given, that block
+  ends at the matched one, which is another street of the same town. A corner is where its two streets
+  meet. A landmark in Near matches only its own corner.
+- Proved: every street and number that counts as like what was typed is tried, with the typed number
+  first. Each door where they meet has just one card. With no number so does each corner, under its
+  least doubtful pair of streets. Each card has its own letter, and the least doubtful come first. A
+  number in plain digits is read as itself.
 - Only tested: which names and numbers count as alike and how doubtful they are, that street names
-  find each other both ways, telling a street's name from its ending, numbers in words, and the
-  district's data. Of that data, it's proved only that no town has two streets with the same name and
-  ending, and that no two streets meet twice.
+  find each other both ways, telling a street's name from its ending, and numbers in words.
 
 **Knowing less never loses a place, and nothing is made up.**
-- Proved: each card of a whole call has a card for its door with Near unknown, and one for its matched
-  corner with the number unknown.
-- Proved: the places are corners, which hold no number, just when the number is unknown. A place has
+- Proved: if a door has a card with all three fields filled, it still has one when Near is unknown.
+  Its matched corner has one when the number is unknown.
+- Proved: the places are corners, with no house number, just when the number is unknown. A place has
   no cross street just when Near is unknown.
-- Only tested: the switches, and the words of the cards, the read-back and the debrief.
 
 **The address that the caller gave is never lost.**
-- Proved: a truthful caller whose number was typed, with their street's name, full name or nickname,
-  is never settled at another door, whatever is in Near. Once the fields are filled, the doors named
-  apart are just the doors as typed that have no card, and each is among those that the questions
-  tell apart until an answer rules it out.
-- Only tested: which other spellings count as typed, reading a number in words, that each cross
-  street on offer gives the door a card, and that the list, the next step and the map show all this.
+- Proved: if a truthful caller's own number is typed, with their street's name, full name or nickname,
+  the call is never settled at another door, whatever is in Near.
+- Proved: once the fields count as filled, the doors named apart are just the doors as typed that have
+  no card. The questions take in each of them until an answer rules it out.
+- Only tested: when the fields count as filled, which other spellings count as typed, and that each
+  cross street on offer gives the door a card.
 
 **Each departure from what was typed is highlighted.**
-- Proved: a card's words pair the typed number's value, and all that was typed for each street apart
-  from its spacing, with that card's own number, street and cross street, where it has them. A word is
-  marked exactly when the two differ, apart from capitals. The lighter mark is only given to an ending
-  that was left out, or typed in its short form or with a full stop.
-- Only tested: that tidying the spaces drops nothing else, the list of short forms, and the drawing.
+- Proved: a card sets its own number, street and cross street beside what was typed for each, and a
+  word is marked exactly when the two differ. Capitals and extra spaces don't count, and numbers are
+  compared by value. The lighter mark is only for an ending that was left out, or typed in its short
+  form or with a full stop.
+- Only tested: that tidying the spaces drops nothing else, and the list of short forms.
 
 **The same address or corner in two towns is shown separately, and never chosen between silently.**
-- Proved: each card carries every identical address or corner in the district. A place is set aside
-  exactly when an answer that was given rules it out, and its card holds such an answer. An answer
-  rules out just the places that it isn't true of, "none of these" just those that had a true answer
-  on offer, and "can't say" none. A number rules out no corner, any street that reaches a corner is
-  true of it, and so is any landmark of a place's town that's at most 1.1 times as far as the nearest.
-- Proved: a call is settled exactly when the answers leave one place, and rule out every other door
-  as typed, and every namesake that a card names, even a card that's been set aside. So a truthful
-  caller's call is never settled at the wrong place if the page shows or names their own door or
-  corner. If it doesn't, another place can be settled, which is why it's read back to them.
-- Proved, of every handler: a practice call's ambulance isn't sent to an address or a corner that's
-  still possible in another town without a yes to a dialog. That rests on Stet's experimental model of
-  pages.
-- Only tested: where doors and landmarks lie on the map and how far apart, what the dialog says, that
-  the screens pass on the current fields, answers and replies on offer, and that the cards and the map
-  show all this.
+- Proved: each card carries all its namesakes.
+- Proved: a place is set aside exactly when an answer rules it out, and its card holds such an answer.
+  An answer rules out just the places that it isn't true of. "None of these" rules out just those that
+  had a true answer on offer, and "Can't say" rules out none. A number rules out no corner. Any street
+  that reaches a corner is true of it, and landmarks go by "Two landmarks" above.
+- Proved: a call is settled exactly when the answers leave one place, and also rule out every other
+  door as typed and every other namesake, even a set-aside card's. So a truthful caller's call is never
+  settled at the wrong place if the page shows or names their own. **If it doesn't, another place can
+  be settled,** which is why it's read back to them.
+- Proved: in practice, the ambulance isn't sent to a place whose namesake is still possible without a
+  yes to a dialog. That rests on Stet's experimental model of pages.
 
-**The question is a useful one.**
-- Proved: the questions on offer are just those on which the remaining places differ, and that have
-  had no reply but "none of these" or a street at a corner. The first separates the two leading places
-  whenever any of them can. Until a caller can't say, there always is one while two places are open,
-  or one and its namesake. The answers on offer are just those that the remaining places offer, less
-  any street that reaches every remaining corner.
-- Only tested: that a corner offers just its pair's streets, which of several such questions comes
-  first, its wording, that a new call starts on it, and that there's one while a door as typed, or a
-  set-aside card's namesake, is all that holds up the last place.
+**The question is a useful one.** The places *in play* are the open cards, and any namesakes and doors
+named apart that no answer has ruled out.
+- Proved: a question is offered just when the places in play count as differing on it, and it hasn't
+  been answered. It can come back after "None of these", or after a street is named at a corner.
+- Proved: if any question on offer counts as telling the two leading places apart, the first one does.
+  Until a caller can't say, there's always a question while two places are open, or one and its
+  namesake.
+- Proved: the replies are those that the places in play offer, less any street that reaches every
+  corner in play.
+- Only tested: when two places count as differing, and which replies a place offers. So the proofs
+  alone don't rule out a useless question or a stray reply.
+- Also only tested: which of several such questions comes first, that a new call starts on it, and
+  that there's one when only a door as typed, or a set-aside card's namesake, holds up the last place.
 
 **Every open card is in view, or one click away.**
 - Proved: a short list has the five least doubtful open cards, in order, and an opened one has them
   all. There's a button just when more than five are open, and "Show more" has the number folded. A
-  settled place is in view. The only pins left off the map are those of the open cards out of view.
-- Folding can't change a question, a reply, settling or credit, since their rules are never told
-  whether the list is short. That's how the code is laid out, and is tested, but no claim says it.
-- Only tested: that the list and the map draw just that, the button's words and focus, and when a list
-  starts short again.
+  settled place is in view. Folding takes away the pins of the folded cards, and no others.
+- Only tested: that folding changes no question, reply, settling or credit. Their rules are never told
+  whether the list is short, but no claim says so.
+- Also only tested: that "Show fewer" folds the list again, that the button keeps the focus, and when
+  a list starts short again.
 
 **Every pin's letter can be read.**
-- Proved: each spot that's laid out gets a head that's whole on the map and clear of every other.
-- Only tested: that the heads are drawn there at that size, that a letter fits its head, and that
-  heads keep off street names, whose lengths are estimated.
+- Proved: each pin's head is given room inside the map, clear of every other head.
+- Only tested: that a letter fits its head, and that heads keep off street names, whose lengths are
+  estimated.
+- Neither proved nor tested: that nothing else covers a pin. On a phone the zoom buttons can, as
+  REVIEWS.md shows.
 
 **Practice is fair.**
-- Proved: a caller answers what was asked, with an offered answer if one is true, and never rules out
-  their own place. Only the right place is judged confirmed, and only once it's settled on the screen
-  and the answers rule out every other place that the caller's line fits. A door is never right for a
-  corner, nor a corner for a door. Only a confirmed call adds to the credit or the streak.
-- Proved: the record only takes a send of the first call that it hasn't counted, so it counts none
-  twice and skips none. That the screen gives it the right call's number and then moves on to the
-  right call, in one tab or two, is only tested. A browser has no lock on its storage, so if two tabs
-  send within a few milliseconds, both may seem to count, though the record keeps just one.
-- Checked on every call, as it's made up: its line leads to the caller's place. It's proved that no
+- Proved: a caller never rules out their own place. They answer what was asked, with an offered reply
+  if one is true, except that a visitor can't name the town, and a corner's caller can't give a number.
+- Proved: a send is judged confirmed just when it's to the right place, that place is settled on the
+  screen, and the same answers settle it for the caller's own words too. A door is never right for a
+  corner, nor a corner for a door.
+- Proved: the record takes only the first call that it hasn't counted, so it counts none twice and
+  skips none. It adds to the credit and the streak only when it's told that the call was confirmed.
+- Checked on every call, as it's made up: the caller's words lead to their place. It's proved that no
   call skips that check.
-- Only tested: that a call is always found, how many have a part missing, and that the questions then
+- Only tested: that the record is told the right call and the right result, and that the right call
+  comes next, in one tab or two. If two tabs send within a few milliseconds, both may seem to count,
+  though the record keeps just one.
+- Also only tested: that a call is always found, how many have a part missing, and that the questions
   settle it and earn the credit, in any order.
 
-The proofs are about calls that return. The directory, the routes, the drive times and saving the
-record are only tested. Nobody has listened to Listen, since the test browser has no voices.
+The directory, the routes, the drive times and saving the record are only tested. Nobody has listened
+to Listen, since the test browser has no voices.
 
 ## Where the brief was silent
 
