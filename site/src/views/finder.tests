@@ -343,3 +343,28 @@ test "a cross street that's offered for two towns' doors chooses neither" {
   tab.click(css(`[aria-label$="Corrowick"] button`, text: "Ferry Road"))
   expect towns_listed(tab)[..2] == ["Aldermoor", "Corrowick"] and tab.count(css(".noted")) == 0
 }
+
+test "a slip of the fingers doesn't settle a call in the wrong town" {
+  tab = open_tab("/")
+  enter(tab, "57", "Rige Road", "Berry Lane")
+  expect cards(tab) == ["57 Bridge Road Berry Lane", "57 Ridge Road Ferry Road"]
+  expect towns_listed(tab) == ["Dunmarsh", "Corrowick"] and tab.count(css(".settled")) == 0
+  expect tab.texts(css(".change mark")) == ["Bridge", "Ridge", "Ferry", "Road"]
+
+  tab.click("Dunmarsh")
+  expect next_step(tab)
+    == "“That’s five-seven Bridge Road, in Dunmarsh, near Berry Lane. Is that right?”"
+}
+
+test "a slip of the fingers in Near loses no card" {
+  tab = open_tab("/")
+  enter(tab, "20", "Bell Street", "Rige Road")
+  expect cards(tab) == ["20 Bell Street Bridge Road", "20 Fell Street Ridge Road"]
+  expect towns_listed(tab) == ["Dunmarsh", "Corrowick"]
+
+  // "Tanner" could be the Anchor, and "Quay" the Keep.
+  enter(tab, "80", "Beach Road", "Tannr")
+  expect tab.has_text(css(".leads"), "Locals call that corner “the Anchor”.")
+  enter(tab, "20", "Ridge Road", "TheQuay")
+  expect tab.has_text(css(".leads"), "Locals call that corner “the Keep”.")
+}
