@@ -1,4 +1,5 @@
 import ./district
+import ./names { Name }
 
 fn listed(found: [StreetReading]) -> List<Text> {
   found.map(reading => "{reading.street.label()}, {reading.street.town.label} {reading.doubt}")
@@ -90,17 +91,86 @@ test "every street is read with no doubt by its name, in any usual form, and by 
   }
 }
 
+// The streets that are read in Street and in Near, where a landmark's are only read at its corner.
+fn found_by(typed: Str) -> List<Text> {
+  in_street = of_street(typed, district.streets).map(it => "on {place_of(it)}")
+  in_street + of_cross_street(typed, district.streets).map(it => "near {place_of(it)}")
+}
+
+fn place_of(reading: StreetReading) -> Text {
+  corner: Text = if reading.basis is :landmark(landmark) { " at {landmark.label}" } else { "" }
+  "{reading.street.label()}, {reading.street.town.label}{corner}"
+}
+
+// What the right spelling finds, and the typed one doesn't.
+fn lost_by(typed: Str, right: Str) -> List<Text> {
+  found = found_by(typed)
+  found_by(right).filter(it => not found.has(it))
+}
+
 test "a name finds all that it usually does, wherever its spaces and punctuation are" {
+  set_time_limit(120s)
   gap = each(" ", "-", ".")
   for street in district.streets {
-    for usual in [street.label(), street.nickname else street.name.label] {
-      (letters, expected) = (usual.replace(" ", ""), of_street(usual, district.streets))
+    for usual in [
+      street.label(),
+      street.nickname else street.name.label,
+      "the {street.name.label}",
+    ] {
+      letters = usual.replace(" ", "")
       for at in 0..letters.size {
-        found = of_street("{letters[..at]}{gap}{letters[at..]}", district.streets)
-        expect expected.all(reading => found.any(other => other.street == reading.street))
+        expect lost_by("{letters[..at]}{gap}{letters[at..]}", usual) == []
       }
     }
   }
+}
+
+type Letter = u8 where 'a' <= it <= 'z'
+type Slip = add(Letter) | drop | change(Letter) | swap
+
+fn mistype(word: Str, slip: Slip, pick: u8) -> Text {
+  at = pick % (
+    word.size + match slip {
+      :add(_) => 1
+      :swap => -1
+      else => 0
+    }
+  )
+  match slip {
+    :add(letter) => "{word[..at]}{Char(letter)}{word[at..]}"
+    :drop => "{word[..at]}{word[at + 1..]}"
+    :change(letter) => "{word[..at]}{Char(letter)}{word[at + 1..]}"
+    :swap => "{word[..at]}{word[at + 1..at + 2]}{word[at..at + 1]}{word[at + 2..]}"
+  }
+}
+
+const street_names: List<Text> = Name.all.map(name => name.label.lower_ascii())
+
+const local_names: List<Text> = (
+  district.streets.filter_map(street => street.nickname) + Landmark.all.map(it => Text(it.label))
+).map(name => name.lower_ascii().replace("the ", ""))
+
+test "a name with a slip finds all that the right spelling does" (
+  slip: Slip,
+  pick: u8,
+  ending_pick: u8,
+) {
+  set_time_limit(120s)
+  endings: List<Text> = ["", " Road", " St", " Ln.", " Close"]
+  for name in street_names + local_names {
+    typed = mistype(name, slip, pick)
+    is_forgiven = name.size >= 5 or slip == :swap
+    if not is_forgiven or street_names.has(typed) { continue }
+
+    ending: Text = if street_names.has(name) { endings[ending_pick % endings.size] } else { "" }
+    expect lost_by("{typed}{ending}", "{name}{ending}") == []
+  }
+}
+
+// "Peach" is one letter from "Perch", but doesn't go on to find what "Perch" does.
+test "the district's own names aren't slips of each other" {
+  (typed, other) = each(("Peach", "Birch"), ("Perch", "Beach"), ("Beach", "Perch"))
+  expect found_by(typed).all(it => not it.contains(other))
 }
 
 expect listed(of_street("Elm Av", district.streets))
