@@ -76,6 +76,13 @@ whose name or nickname is what was typed.
 **Sounding alike** works both ways between the district's own street names, in Street and in Near:
 "Park" finds Clark Road, and "Clark" or "Klark" finds Park Road.
 
+**A slip** is one letter added, dropped or changed, or two neighbors swapped. A name with a slip finds
+all that the right spelling does, in Street and in Near, and so does a nickname or a landmark. "Rige
+Road" finds Bridge Road, since "Ridge Road" does.
+- In a name of four letters or fewer only a swap is a slip, since one wrong letter makes another word.
+- The district's own names aren't slips of each other here, so "Peach" doesn't find all that "Perch"
+  does.
+
 **"None of these"** is a reply to every question in the finder. It rules out just the places that
 had any true answer on offer when it was clicked, with a card or without, and is listed and taken
 back like any answer. If taking back another answer reopens places that differ on the same thing, the

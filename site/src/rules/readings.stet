@@ -2,7 +2,7 @@
 import unicode
 import ./addresses { Street }
 import ./geometry { Point }
-import ./names { Kind }
+import ./names { Kind, Name }
 import ./sounds
 import ./spellings
 import ./towns { Landmark }
@@ -32,6 +32,47 @@ fn split(typed: Str) -> Heard {
 fn kind_of(ending: Str) -> Kind? {
   letters = sounds.letters_of(ending)
   Kind.all.first_where(kind => letters == kind.name or letters == kind.short.lower_ascii())
+}
+
+// One way to take what was typed: "Rige Road" can be meant as "Ridge Road", at some added doubt.
+type Spelling { typed: Heard, meant: Heard, doubt: Int }
+
+// What was typed as it stands, and then each usual spelling that it's taken for, likeliest first.
+fn spellings_of(typed: Str, streets: [Street]) -> List<Spelling> {
+  claim every spelling in result { spelling.typed.whole == single_spaced(typed) }
+  claim result.any(spelling => spelling.meant == split(typed))
+
+  heard = split(typed)
+  var found: List<Spelling> = [Spelling { typed: heard, meant: heard, doubt: 0 }]
+  for (usual, doubt) in respellings(heard, streets).sorted_by(it => it.1) {
+    meant = split(usual)
+    if not found.any(other => other.meant.whole.equals_no_case_ascii(meant.whole)) {
+      found.push(Spelling { typed: heard, meant, doubt })
+    }
+  }
+
+  found
+}
+
+// "fell-street" and "Elm Av" spell a street, but can't be sounded as they stand. Nor can a slip.
+fn respellings(heard: Heard, streets: [Street]) -> List<(Text, Int)> {
+  names = Name.all.map(name => Text(name.label))
+  local_names = streets.filter_map(street => street.nickname)
+    + Landmark.all.map(landmark => Text(landmark.label))
+
+  streets.filter_map(street => spellings.usual(heard.whole, street)).map(usual => (usual, 0))
+    + taken_for(heard.name, names).map(((name, doubt)) => ("{name} {heard.ending}", doubt))
+    + taken_for(heard.whole, local_names)
+}
+
+// Those of the names that were mistyped as this. None is a slip for another, as "Peach" for
+// "Perch".
+fn taken_for(typed: Str, names: [Text]) -> List<(Text, Int)> {
+  heard = bare(typed)
+  if names.any(name => bare(name) == heard) { return [] }
+  names
+    .filter(name => sounds.is_typing_slip(heard, bare(name)))
+    .map(name => (name, typing_slip_doubt))
 }
 
 // What the caller is taken to have called the street.
@@ -85,13 +126,19 @@ pub fn of_street(typed: Str, streets: [Street]) -> List<StreetReading> {
     result.all_distinct(reading => reading.street.identity())
   }
 
-  // A street whose name or nickname is like what was typed is read, whichever town it's in.
+  // A street whose name or nickname is like what was typed, or like any spelling that that's taken
+  // for, is read, whichever town it's in.
   claim every street in streets {
     if is_like(split(typed), street) { result.any(reading => reading.street == street) }
   }
 
-  heard = split(typed)
-  usual = respelling(heard, streets)
+  claim every street in streets {
+    if spellings_of(typed, streets).any(spelling => is_like(spelling.meant, street)) {
+      result.any(reading => reading.street == street)
+    }
+  }
+
+  ways = spellings_of(typed, streets)
   var found = List<StreetReading>()
   for at, street in streets {
     invariant every reading in found { streets[..at].has(reading.street) }
@@ -99,8 +146,7 @@ pub fn of_street(typed: Str, streets: [Street]) -> List<StreetReading> {
       found.all_distinct(reading => reading.street.identity())
     }
 
-    reading = likeliest(heard, street) else respelled(heard, usual, street) else continue
-    found.push(reading)
+    found.push(first_to_fit(ways, street) else continue)
   }
 
   found.sorted_by(reading => reading.doubt)
@@ -111,30 +157,28 @@ spec fn is_like(heard: Heard, street: Street) -> Bool {
     or (street.nickname is some(nickname) and doubt_between(heard.whole, nickname) is not none)
 }
 
-fn likeliest(heard: Heard, street: Street) -> StreetReading? {
-  claim (result is not none) == is_like(heard, street)
+fn first_to_fit(ways: [Spelling], street: Street) -> StreetReading? {
+  claim (result is not none) == ways.any(spelling => is_like(spelling.meant, street))
   claim if result is some(reading) {
-    identical(reading.street, street) and reading.pairs_up(heard.whole)
+    identical(reading.street, street)
+      and ways.any(spelling => reading.pairs_up(spelling.typed.whole))
   }
 
-  ways = [by_name(heard, street), by_nickname(heard, street)].filter_map(way => way)
+  for spelling in ways {
+    if likeliest(spelling, street) is some(reading) { return reading }
+  }
+
+  none
+}
+
+fn likeliest(spelling: Spelling, street: Street) -> StreetReading? {
+  claim (result is not none) == is_like(spelling.meant, street)
+  claim if result is some(reading) {
+    identical(reading.street, street) and reading.pairs_up(spelling.typed.whole)
+  }
+
+  ways = [by_name(spelling, street), by_nickname(spelling, street)].filter_map(way => way)
   ways.min_by(reading => reading.doubt)
-}
-
-// "fell-street" and "Elm Av" spell a street, but can't be sounded as they stand. They find all that
-// their usual spelling does.
-fn respelling(heard: Heard, streets: [Street]) -> Heard? {
-  usual = split(try streets.filter_map(street => spellings.usual(heard.whole, street)).first())
-  if bare(usual.name) == bare(heard.name) { none } else { usual }
-}
-
-fn respelled(heard: Heard, usual: Heard?, street: Street) -> StreetReading? {
-  claim if result is some(reading) {
-    identical(reading.street, street) and reading.pairs_up(heard.whole)
-  }
-
-  reading = try likeliest(try usual, street)
-  renamed(heard, street, reading.basis, reading.doubt)
 }
 
 // A cross street can also be given by the landmark on its corner.
@@ -147,6 +191,7 @@ pub fn of_cross_street(typed: Str, streets: [Street]) -> List<StreetReading> {
   claim every landmark in Landmark.all {
     every street in streets {
       is_named = doubt_between(single_spaced(typed), landmark.label) is not none
+        or names_landmark(spellings_of(typed, streets), landmark)
       if is_named and street.reaches(landmark.corner()) {
         result.any(
           reading => reading.street == street and reading.basis == Basis.landmark(landmark)
@@ -155,34 +200,70 @@ pub fn of_cross_street(typed: Str, streets: [Street]) -> List<StreetReading> {
     }
   }
 
-  heard = split(typed)
-  var found = of_street(typed, streets)
-  for landmark in Landmark.all {
-    doubt = doubt_between(heard.whole, landmark.label) else continue
-    for street in streets {
-      if street.reaches(landmark.corner()) {
-        found.push(renamed(heard, street, :landmark(landmark), doubt))
-      }
+  ways = spellings_of(typed, streets)
+  prove every landmark in Landmark.all {
+    if doubt_between(single_spaced(typed), landmark.label) is not none {
+      names_landmark(ways, landmark)
     }
   }
 
+  var found = of_street(typed, streets)
+  for landmark in Landmark.all { found.append(at_landmark(ways, landmark, streets)) }
+
   found.sorted_by(reading => reading.doubt)
+}
+
+spec fn names_landmark(ways: [Spelling], landmark: Landmark) -> Bool {
+  ways.any(spelling => doubt_between(spelling.meant.whole, landmark.label) is not none)
+}
+
+// The streets at the landmark's corner, by the first of the spellings that's like it.
+fn at_landmark(ways: [Spelling], landmark: Landmark, streets: [Street]) -> List<StreetReading> {
+  claim every reading in result {
+    streets.has(reading.street) and ways.any(spelling => reading.pairs_up(spelling.typed.whole))
+  }
+
+  claim every street in streets {
+    if names_landmark(ways, landmark) and street.reaches(landmark.corner()) {
+      result.any(reading => reading.street == street and reading.basis == Basis.landmark(landmark))
+    }
+  }
+
+  for spelling in ways {
+    doubt = spelling.doubt_as(landmark.label) else continue
+    at_corner = streets.filter(street => street.reaches(landmark.corner()))
+    return at_corner.map(street => renamed(spelling.typed, street, :landmark(landmark), doubt))
+  }
+
+  []
 }
 
 const wrong_ending_doubt = 2
 const typing_slip_doubt = 3
 
-fn by_name(heard: Heard, street: Street) -> StreetReading? {
-  name_doubt = try doubt_between(heard.name, street.name.label)
-  agrees = heard.ending.is_empty() or kind_of(heard.ending) == street.kind
-  words = [wording.word(heard.name, street.name.label), wording.ending(heard.ending, street.kind)]
-  doubt = name_doubt + (if agrees { 0 } else { wrong_ending_doubt })
+fn by_name(spelling: Spelling, street: Street) -> StreetReading? {
+  (typed, meant) = (spelling.typed, spelling.meant)
+  name_doubt = try doubt_between(meant.name, street.name.label)
+  agrees = meant.ending.is_empty() or kind_of(meant.ending) == street.kind
+  doubt = spelling.doubt + name_doubt + (if agrees { 0 } else { wrong_ending_doubt })
+
+  // In "fell-street", the ending isn't a word of its own.
+  if typed.ending.is_empty() != meant.ending.is_empty() {
+    return renamed(typed, street, :name, doubt)
+  }
+
+  words = [wording.word(typed.name, street.name.label), wording.ending(typed.ending, street.kind)]
   StreetReading { street, basis: :name, doubt, words }
 }
 
-fn by_nickname(heard: Heard, street: Street) -> StreetReading? {
+fn by_nickname(spelling: Spelling, street: Street) -> StreetReading? {
   nickname = try street.nickname
-  renamed(heard, street, :nickname(nickname), try doubt_between(heard.whole, nickname))
+  renamed(spelling.typed, street, :nickname(nickname), try spelling.doubt_as(nickname))
+}
+
+// A nickname or a landmark is compared whole, since it has no ending.
+fn Spelling.doubt_as(self, local_name: Str) -> Int? {
+  @doubt + try doubt_between(@meant.whole, local_name)
 }
 
 // The street is shown by the name on its sign, which is what a crew will look for.
