@@ -368,3 +368,20 @@ test "a slip of the fingers in Near loses no card" {
   enter(tab, "20", "Ridge Road", "TheQuay")
   expect tab.has_text(css(".leads"), "Locals call that corner “the Keep”.")
 }
+
+test "two spellings of one sound name the same doors, which are still different addresses" {
+  tab = open_tab("/")
+  enter(tab, "47", "Beach Road", "Well Street")
+  expect cards(tab) == ["47 Beach Road Bell Street"] and towns_listed(tab) == ["Dunmarsh"]
+  expect named_apart(tab) == ["47 Beech Road, Brackwell"]
+  expect tab.count(css(".namesake")) == 0 and tab.count(css(".settled")) == 0
+  tab.click("Dunmarsh")
+  expect tab.count(css(".settled")) == 1
+
+  enter(tab, "47", "Beech Road", "Well Street")
+  expect named_apart(tab) == ["47 Beech Road, Brackwell"]
+  expect tab.texts(css(".change mark")) == ["Beach", "Bell"]
+
+  enter(tab, "70", "Clarke Road", "Fell Street")
+  expect named_apart(tab) == ["70 Clark Road, Corrowick"]
+}

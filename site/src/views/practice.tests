@@ -355,3 +355,21 @@ test "an opened list stays open through an answer, until a field changes or the 
   enter_call(tab, lark_road)
   expect letters(tab) == "ABCDE" and fold_button(tab) == "Show 4 more"
 }
+
+test "a call that's typed as it sounds isn't settled until it would earn credit" {
+  tab = open_tab("/")
+  tab.store(:local, "record", `{"calls": 596, "confirmed": 596, "streak": 596}`)
+  tab.reload()
+  tab.click("Practice calls")
+  expect tab.texts(css(".caller b")) == ["eighty-two", "Beach Road", "Well"]
+  enter(tab, "eighty-two", "Beech Road", "Well")
+  ask(tab, "town")
+  ask(tab, "street")
+  expect tab.count(css(".settled")) == 0
+  expect tab.is_visible("One place fits, but 82 Beach Road, Dunmarsh isn’t ruled out.")
+
+  expect next_step(tab).starts_with("“Say the number")
+  tab.click("Ask this")
+  tab.click("Send to 28 Beach Road, Dunmarsh")
+  expect tab.is_visible("Right door") and score(tab) == ["597 of 597", "597"]
+}
