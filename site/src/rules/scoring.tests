@@ -1,6 +1,8 @@
 import ./answers { Answer, street_fact }
 import ./district { corner_in, door_in }
 import ./inquiry { Typed }
+import ./names { Name }
+import ./sounds { spelled_otherwise }
 
 test "asking until one place is left earns credit, even if the answers are typed in as corrections" (
   number: Int,
@@ -31,6 +33,34 @@ test "asking until one place is left earns credit, even if the answers are typed
   }
 
   expect judge(call.spot, call, inquire(typed, heard)) == :confirmed
+}
+
+// The words with a street's name spelled another way, if they begin with one.
+fn as_it_sounds(words: Str, pick: Int) -> Text {
+  name = Name.all.first_where(it => words.cut(' ').0 == it.label) else return words
+  others = spelled_otherwise(name)
+  if others.is_empty() { words } else { words.replace(name.label, others[pick % others.size]) }
+}
+
+test "a call that's typed as it sounds is settled by its questions, and then earns credit" {
+  set_time_limit(120s)
+  pick = each(0, 1)
+  for number in 1..=600 {
+    call = practice_calls.numbered(number)
+    var search = inquire(
+      Typed {
+        ..call.line,
+        street: as_it_sounds(call.line.street, pick),
+        cross: call.line.cross.map(cross => as_it_sounds(cross, pick)),
+      },
+      [],
+    )
+    while search.topics().first() is some(topic) {
+      search = inquire(search.typed, search.heard + [call.answer(topic, search)])
+    }
+
+    expect (number, judge(call.spot, call, search)) == (number, Outcome.confirmed)
+  }
 }
 
 test "a corner is right by any two of its streets, and a door isn't a corner" {

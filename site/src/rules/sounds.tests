@@ -59,7 +59,16 @@ const respellings: List<(Text, Text)> = [
   ("ea", "ee"), ("ee", "ie"), ("ir", "ur"), ("ur", "er"), ("erc", "irc"), ("ch$", "tch$"),
   ("k$", "c$"), ("ca", "ka"), ("cl", "kl"), ("dge", "j"), ("ine", "yne"), ("ime", "yme"),
   ("or$", "er$"), ("er$", "a$"), ("ble", "bel"), ("fe", "phe"), ("we", "whe"),
+  ("ee", "ea"), ("k$", "ke$"),
 ]
+
+// Other ways to spell one of the district's street names, which no ear could tell from it.
+pub fn spelled_otherwise(name: Name) -> List<Text> {
+  if name == :quay { return ["key", "kee"] }
+  marked = "{name.label.lower_ascii()}$"
+  fitting = respellings.filter(pair => marked.contains(pair.0))
+  fitting.map(pair => marked.replace(pair.0, pair.1).replace("$", ""))
+}
 
 test "a name sounds the same when one or two of its sounds are spelled another way" {
   // The "y" of "Quay" is no sound of its own.
