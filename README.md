@@ -60,12 +60,12 @@ which shows them all and then reads "Show fewer". With five open cards or fewer,
 the nearer, both are offered, and neither answer rules the place out.
 
 **Doors as typed.** A door as typed is a real door, in any town, with the typed number, on a street
-whose name or nickname is what was typed.
+whose name or nickname is what was typed, or sounds exactly like it.
 - Capitals, accents, spacing, punctuation and a leading "the" don't matter. The street's ending may
   be left out, or shortened to its short form or its first two letters or more, but not different. A
   nickname is typed whole.
-- **Sound-alikes don't count.** If the number or the street was misheard or misspelled, and the cross
-  street is wrong too, the caller's door may never be named, and another can be settled.
+- **Names that are only similar don't count.** If the number or the street was misheard or mistyped,
+  and the cross street is wrong too, the caller's door may never be named, and another can be settled.
 - Once all three fields are filled, each door as typed that has no card is named apart, with its town
   and its block's ends, and has a "?" on the map. It has no letter, isn't counted as a possible
   place, and can't be settled or sent to.
@@ -75,6 +75,14 @@ whose name or nickname is what was typed.
 
 **Sounding alike** works both ways between the district's own street names, in Street and in Near:
 "Park" finds Clark Road, and "Clark" or "Klark" finds Park Road.
+
+**Sounding exactly alike** means that the spelling rules in sounds.stet give the same sounds. A name that
+sounds exactly like a street's name or nickname counts as that name typed, for the places found and for
+doors as typed. So a practice call that's typed that way, and settled, earns credit.
+- Beech Road and Beach Road are still different addresses. A card highlights the spelling, and the one
+  that was typed counts as the less doubtful.
+- The rules know regular English spelling and a few odd words, in one accent. They miss others, so
+  "the Parrade" counts only as a slip.
 
 **A slip** is one letter added, dropped or changed, or two neighbors swapped. A name with a slip finds
 all that the right spelling does, in Street and in Near, and so does a nickname or a landmark. "Rige

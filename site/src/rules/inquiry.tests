@@ -201,7 +201,8 @@ expect apart("110", "the Ropewalk", "Helm Avenue") == ["110 Quay Street, Dunmars
 expect apart("a hundred and ten", "quay st.", "zzz") == ["110 Quay Street, Dunmarsh"]
 expect apart("60", "Birch", "zzz") == ["60 Birch Street, Aldermoor", "60 Birch Street, Dunmarsh"]
 expect apart("60", "Birch", " ").is_empty()
-expect apart("60", each("Burch", "Birch Road"), "zzz").is_empty()
+expect apart("60", "Burch", "zzz") == apart("60", "Birch", "zzz")
+expect apart("60", each("Search", "Brich", "Birch Road"), "zzz").is_empty()
 
 test "a street of the typed name that hasn't the number holds nothing up" {
   inquiry = inquire(Typed { number: "42", street: "Church Street", cross: "Tanner" }, [])

@@ -365,7 +365,8 @@ pub fn as_typed(number: HouseNumber, typed_street: Str, streets: [Street]) -> Li
     }
   }
 
+  written = spellings.Written(typed_street)
   streets.filter_map(street => {
-    if spellings.spells(typed_street, street) { street.address(number) } else { none }
+    if written.usual(street) is not none { street.address(number) } else { none }
   })
 }

@@ -3,7 +3,7 @@ import unicode
 import ./addresses { Street }
 import ./geometry { Point }
 import ./names { Kind, Name }
-import ./sounds
+import ./sounds { bare }
 import ./spellings
 import ./towns { Landmark }
 import ./wording { Word }
@@ -54,25 +54,27 @@ fn spellings_of(typed: Str, streets: [Street]) -> List<Spelling> {
   found
 }
 
-// "fell-street" and "Elm Av" spell a street, but can't be sounded as they stand. Nor can a slip.
+// "fell-street" and "Elm Av" spell a street, but can't be sounded as they stand. "Purch" sounds
+// like "Perch", but only "Perch" is a letter from "Peach".
 fn respellings(heard: Heard, streets: [Street]) -> List<(Text, Int)> {
-  names = Name.all.map(name => Text(name.label))
+  written = spellings.Written(heard.whole)
+  same_sounding = sounds.names_that_sound_as(bare(heard.name))
+  names = same_sounding.map(name => (Text(name.label), spellings.same_sound_doubt))
+    + mistyped_as(heard.name, Name.all.map(name => Text(name.label)))
   local_names = streets.filter_map(street => street.nickname)
     + Landmark.all.map(landmark => Text(landmark.label))
 
-  streets.filter_map(street => spellings.usual(heard.whole, street)).map(usual => (usual, 0))
-    + taken_for(heard.name, names).map(((name, doubt)) => ("{name} {heard.ending}", doubt))
-    + taken_for(heard.whole, local_names)
+  streets.filter_map(street => written.usual(street))
+    + names.map(((name, doubt)) => ("{name} {heard.ending}", doubt))
+    + mistyped_as(heard.whole, local_names)
 }
 
-// Those of the names that were mistyped as this. None is a slip for another, as "Peach" for
-// "Perch".
-fn taken_for(typed: Str, names: [Text]) -> List<(Text, Int)> {
+// Those of the names that this is a slip for. None is a slip for another, as "Peach" for "Perch".
+fn mistyped_as(typed: Str, names: [Text]) -> List<(Text, Int)> {
   heard = bare(typed)
   if names.any(name => bare(name) == heard) { return [] }
-  names
-    .filter(name => sounds.is_typing_slip(heard, bare(name)))
-    .map(name => (name, typing_slip_doubt))
+  meant = names.filter(name => sounds.is_typing_slip(heard, bare(name)))
+  meant.map(name => (name, typing_slip_doubt))
 }
 
 // What the caller is taken to have called the street.
@@ -279,9 +281,4 @@ fn doubt_between(typed: Str, real: Str) -> Int? {
   if heard == name { return 0 }
   if sounds.confusion(heard, name) is some(apart) { return max(apart, 1) }
   if sounds.is_typing_slip(heard, name) { typing_slip_doubt } else { none }
-}
-
-fn bare(name: Str) -> Text {
-  letters = sounds.letters_of(name)
-  letters.strip_prefix("the ") else letters
 }

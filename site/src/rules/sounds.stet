@@ -59,8 +59,14 @@ const rhymes_with_berry: List<Rule> = ["ar", "er", "err", "ur"].flat_map(start =
   ["y", "i", "ie", "ey", "ee"].map(end => rule("{start}{end}$", [:dress, :r, :fleece]))
 })
 
+// These sound like a word of a nickname, though the rules below wouldn't say so.
+const irregular_words: List<Rule> = [
+  rule("^flowery$", [:f, :l, :mouth, :r, :fleece]),
+  rule("^roe$", [:r, :goat]),
+]
+
 // The first rule that fits wins. "^" is the start of the name and "$" is its end.
-const rules: List<Rule> = rhymes_with_berry + [
+const rules: List<Rule> = irregular_words + rhymes_with_berry + [
   rule("^quay", [:k, :fleece]), rule("^kn", [:n]), rule("^wr", [:r]), rule("^y", [:y]),
   rule("able$", [:face, :b, :l]), rule("aple$", [:face, :p, :l]), rule("abel$", [:face, :b, :l]),
   rule("ey$", [:fleece]), rule("y$", [:fleece]), rule("ie$", [:fleece]), rule("ow$", [:goat]),
@@ -101,6 +107,12 @@ pub fn letters_of(text: Str) -> Text {
   }
 
   letters.words().list().map(word => Text(word)).join(" ")
+}
+
+// Those letters, less a leading "the".
+pub fn bare(name: Str) -> Text {
+  letters = letters_of(name)
+  letters.strip_prefix("the ") else letters
 }
 
 // These are split off a compound, so that the "e" in "Ropewalk" is silent as it is in "rope".
@@ -172,6 +184,15 @@ fn distance(from: [Sound], to: [Sound]) -> Int {
 }
 
 const district_names: List<List<Sound>> = Name.all.map(name => sounds_of(name.label))
+
+// Whether no ear could tell the two apart.
+pub fn are_same(heard: Str, real: Str) -> Bool { sounds_of(heard) == sounds_of(real) }
+
+// The district's names that sound exactly like this.
+pub fn names_that_sound_as(heard: Str) -> List<Name> {
+  heard_sounds = sounds_of(heard)
+  Name.all.filter(name => district_names[Int(name)] == heard_sounds)
+}
 
 // How far apart the names sound, if they're close enough to be confused. It's 0 for "Beech" and
 // "Beach". A longer name can go further wrong and still be recognized.

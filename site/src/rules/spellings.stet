@@ -1,27 +1,63 @@
-// Tells a street's own name, however it's written, from a name that only sounds like it.
+// Tells a street's own name, however it's spelled, from a name that only sounds a little like it.
 import unicode
 import ./addresses { Street }
-import ./names { Kind }
+import ./names { Kind, Name }
+import ./sounds
 
-// Whether what was typed is the street's name or its nickname.
+// A name that's spelled another way is a little more doubtful than one that's spelled as on its
+// sign.
+pub const same_sound_doubt = 1
+
+// Whether what was typed is the street's name or its nickname, or sounds exactly like it.
 pub fn spells(typed: Str, street: Street) -> Bool {
   claim if typed == street.label() or typed == street.name.label { result }
   claim if street.nickname is some(nickname) and typed == nickname { result }
 
-  usual(typed, street) is not none
+  Written(typed).usual(street) is not none
 }
 
-// How that name is usually written, if it is: "Fell Street" for "fell-st", and "Fell" for "FELL".
-pub fn usual(typed: Str, street: Street) -> Text? {
-  (written, name) = (squeezed(typed), street.name.label)
-  if written == squeezed(name) { return Text(name) }
-  if street.nickname is some(nickname) and written == squeezed(nickname) { return nickname }
-  if written == squeezed(street.label()) { return street.label() }
-  if is_short_for(try written.strip_prefix(squeezed(name)), street.kind) {
-    street.label()
-  } else {
-    none
+// What was typed, made ready to compare with every street. Each of `starts` is a name that its
+// letters begin by sounding like, with the letters that are left over.
+pub type Written { typed: Text, letters: Text, starts: List<(Name, Text)> }
+
+pub fn Written.new(typed: Str) -> Written {
+  claim result.letters == squeezed(typed)
+
+  letters = squeezed(typed)
+  var starts = List<(Name, Text)>()
+  for at in 1..=letters.bytes.skip(0, plain_letters) {
+    for name in sounds.names_that_sound_as(letters[..at]) { starts.push((name, letters[at..])) }
   }
+
+  Written { typed, letters, starts }
+}
+
+// Any other letter or digit has no sound here, but it makes a different name.
+const plain_letters = ascii_set_where(byte => byte is 'a'..='z')
+
+// How the street is usually written, if this spells it, and the doubt that the spelling adds.
+// That's "Fell Street" for "fell-st", and "Fell" for "FELL" or "Phell".
+pub fn Written.usual(self, street: Street) -> (Text, Int)? {
+  (name, label) = (street.name.label, street.label())
+  if @letters == squeezed(name) { return (Text(name), 0) }
+  if @letters == squeezed(label) { return (label, 0) }
+  if street.nickname is some(nickname) {
+    if @letters == squeezed(nickname) { return (nickname, 0) }
+    if @sounds_as(nickname) { return (nickname, same_sound_doubt) }
+  }
+
+  (_, ending) = try @starts.first_where(((start, rest)) => {
+    start == street.name and (rest.is_empty() or is_short_for(rest, street.kind))
+  })
+
+  doubt = if @letters.starts_with(squeezed(name)) { 0 } else { same_sound_doubt }
+  (if ending.is_empty() { Text(name) } else { label }, doubt)
+}
+
+// A word's end can change its sound, so this tries the letters with their spaces and without.
+fn Written.sounds_as(self, nickname: Str) -> Bool {
+  @letters.bytes.all(byte => plain_letters.has(byte))
+    and [@letters, sounds.bare(@typed)].any(words => sounds.are_same(words, sounds.bare(nickname)))
 }
 
 // One letter isn't enough, or "Wells" would be Well Street.

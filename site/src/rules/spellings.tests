@@ -19,12 +19,15 @@ test "capitals, spacing, punctuation, a leading the and a shortened ending don't
   expect spelled_by(typed) == "Fell Street, Corrowick"
 }
 
-test "a different ending, a sound-alike, or any other letter or digit does" {
+test "a different ending, a name that's only similar, or any other letter or digit does" {
   typed = each(
     "Fell Road",
     "Fell Rd",
     "Fell Close",
-    "Fel Street",
+    "Hell Street",
+    "Flel Street",
+    "Fel2 Street",
+    "Phel Road",
     "Fells",
     "Fell Streets",
     "Fell 21st",
@@ -34,6 +37,7 @@ test "a different ending, a sound-alike, or any other letter or digit does" {
     "",
     "the Parade Road",
     "the Soapwalk",
+    "the Paraid 2",
     "the Clock",
   )
   expect spelled_by(typed) == ""
@@ -43,7 +47,8 @@ expect spelled_by(each("the Ropewalk", "rope walk", "TheRopewalk")) == "Quay Str
 expect spelled_by("Nob’s Row") == "Manor Road, Brackwell"
 expect spelled_by("Mill") == "Mill Lane, Aldermoor; Mill Road, Dunmarsh"
 expect spelled_by("Mill Ln") == "Mill Lane, Aldermoor"
-expect spelled_by("Beech") == "Beech Road, Brackwell"
+expect spelled_by(each("Fel Street", "phell", "the Fel-St.")) == "Fell Street, Corrowick"
+expect spelled_by(each("Beech", "Beach Rd")) == "Beech Road, Brackwell; Beach Road, Dunmarsh"
 
 // A nickname belongs to one town's street.
 expect spelled_by("parade") == "Church Street, Aldermoor"
