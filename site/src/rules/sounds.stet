@@ -85,6 +85,10 @@ const rules: List<Rule> = irregular_words + rhymes_with_berry + [
   rule("u", [:strut]),
 ]
 
+// Each byte's rules are those that begin with it, so that a letter needn't try them all.
+const rules_by_start: List<List<Rule>> =
+  List.filled_by(256, byte => rules.filter(rule => Int(rule.spelling[0]) == byte))
+
 // The vowel that a silent "e" makes of a letter, as in "vine".
 table long_vowel(letter: u8) -> Sound? {
   'a'        => :face
@@ -143,7 +147,7 @@ fn sounds_of(name: Str) -> List<Sound> {
 fn first_sounds(text: Str) -> (Int, List<Sound>) {
   has_silent_e = text.size == 4 and text.ends_with("e$") and long_vowel(text[1]) is none
   if has_silent_e and long_vowel(text[0]) is some(vowel) { return (1, [vowel]) }
-  if rules.first_where(rule => text.starts_with(rule.spelling)) is some(found) {
+  if rules_by_start[text[0]].first_where(rule => text.starts_with(rule.spelling)) is some(found) {
     return (found.spelling.size, found.sounds)
   }
 

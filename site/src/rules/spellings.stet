@@ -25,12 +25,15 @@ pub fn Written.new(typed: Str) -> Written {
 
   letters = squeezed(typed)
   var starts = List<(Name, Text)>()
-  for at in 1..=letters.bytes.skip(0, plain_letters) {
+  for at in 1..=min(letters.bytes.skip(0, plain_letters), longest_spelling) {
     for name in sounds.names_that_sound_as(letters[..at]) { starts.push((name, letters[at..])) }
   }
 
   Written { typed, letters, starts }
 }
+
+// No name has more than six letters, and sounding every start of a long text would be slow.
+const longest_spelling = 12
 
 // Any other letter or digit has no sound here, but it makes a different name.
 const plain_letters = ascii_set_where(byte => byte is 'a'..='z')
