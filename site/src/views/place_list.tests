@@ -1,7 +1,7 @@
 // Folding a long list, in the finder.
 import test_tabs { BrowserTab, css, open_tab, wait }
 import ../rules/inquiry { Typed }
-import ./reading_back { cards, enter, enter_call, fold_button, letters, no_cross }
+import ./reading_back { cards, enter, enter_call, fold_button, letters, no_cross, pinned }
 
 with test_tabs
 
@@ -78,6 +78,32 @@ test "a sixth card is folded, and five have no button" {
 
   enter_call(tab, Typed { number: "13", street: "Cable Way", cross: none })
   expect letters(tab) == "ABCDE" and fold_button(tab) == ""
+}
+
+test "a short list runs on until no address in view has a folded card in another town" {
+  (number, street, in_view, button) = each(
+    ("15", "Fell", "ABCDEF", "Show 18 more"),
+    ("15", "Perch Street", "ABCDEF", "Show 22 more"),
+    ("60", "Church", "ABCDEFG", "Show 7 more"),
+    ("56", "Bell Street", "ABCDEFGH", "Show 4 more"),
+    ("40", "Pine Lane", "ABCDEF", ""),
+  )
+  tab = look_up(number, street)
+  expect letters(tab) == in_view and fold_button(tab) == button
+  expect pinned(tab).replace("=", "") == in_view
+}
+
+test "a pair that's wholly beyond the fold stays there, and a set-aside card brings none up" {
+  tab = look_up("forty", "Birch Street")
+  expect letters(tab) == "ABCDE"
+  tab.click("Show 2 more")
+  expect cards(tab)[5..] == ["14 Church Street", "14 Church Street"]
+
+  // The folded card is 50 Birch Street, which is set aside in Dunmarsh.
+  enter_call(tab, Typed { number: "60", street: "Church", cross: none })
+  tab.click("Ask about the town")
+  tab.click("Aldermoor")
+  expect letters(tab) == "ACEHJ" and fold_button(tab) == "Show 1 more"
 }
 
 test "the button works from the keyboard, and keeps the focus" {
