@@ -1,5 +1,6 @@
 import ./answers { Answer }
 import ./inquiry { Typed, inquire }
+import ./names { Name }
 import ./towns { Town }
 
 fn door(number: Str, street: Str) -> Typed { Typed { number: Text(number), street, cross: none } }
@@ -26,4 +27,42 @@ test "five open cards or fewer have no button, and those set aside take up no ro
 
   corrowick = Answer { topic: :town, reply: :said(:town(Town.corrowick)) }
   expect outline(door("15", "Park Road"), [corrowick], extent) == ("HLMNO", "", none)
+}
+
+// The fewest cards from five up that leave no address or corner both in view and folded.
+fn short_size_slowly(cards: [Candidate]) -> Int {
+  labels = cards.map(card => card.place.spot.label())
+  for size in 5..cards.size {
+    if labels[size..].all(label => not labels[..size].has(label)) { return size }
+  }
+
+  cards.size
+}
+
+test "a short list ends at the first point from five on that parts no two towns' cards" (
+  number: u8,
+  town: Town?,
+) {
+  set_time_limit(120s)
+  heard: List<Answer> = if town is some(it) {
+    [Answer { topic: :town, reply: :none_of([:town(it)]) }]
+  } else {
+    []
+  }
+
+  for name in Name.all {
+    doors = door("{number % 70 + 1}", name.label)
+    corners = Typed {
+      number: none,
+      street: name.label,
+      cross: Text(Name.all[number % Name.all.size].label),
+    }
+
+    for typed in [doors, corners] {
+      search = inquire(typed, heard)
+      (open, short) = (search.still_open(), fold(search, :short))
+      expect letters(short.in_view) == letters(open[..short_size_slowly(open)])
+      expect (fold(search, :whole).toggle is none) == short.folded.is_empty()
+    }
+  }
 }

@@ -211,3 +211,27 @@ pub proof fn never_hides_another_pin(search: Inquiry, extent: Extent) {
   claim every door in search.named_apart() { not now.hides(:door(door)) }
   claim every spot in search.unlisted_namesakes() { not now.hides(spot) }
 }
+
+// Folding never picks a town. If an open card is in view, so is each open card for the same address
+// or corner in another town, with its pin.
+pub proof fn never_folds_away_the_other_town(
+  search: Inquiry,
+  extent: Extent,
+  shown: Candidate,
+  other: Candidate,
+) {
+  require search.still_open().has(other) and reads_the_same(shown.place.spot, other.place.spot)
+
+  spec now = fold(search, extent)
+
+  claim if now.in_view.has(shown) { now.in_view.has(other) and not now.hides(other.place.spot) }
+}
+
+spec fn reads_the_same(a: Spot, b: Spot) -> Bool {
+  a.town() != b.town() and match (a, b) {
+    (:door(door), :door(twin)) =>
+      door.number == twin.number and door.street.is_named_like(twin.street)
+    (:corner(corner), :corner(twin)) => twin.is_namesake_of(corner)
+    else => false
+  }
+}
