@@ -44,13 +44,15 @@ block's ends. Nothing says "near".
   back while there are any, unless the caller can't say.
 
 **A long list starts short,** in the finder and in practice. The five least doubtful open cards are
-always in view. Later ones fold away behind a button under the last card, such as "Show 10 more",
-which shows them all and then reads "Show fewer". With five open cards or fewer, there's no button.
+always in view. The list runs on past them, in order, just until no card in view has its address or
+corner on a folded card. Later ones fold away behind a button under the last card, such as "Show 10
+more", which shows them all and then reads "Show fewer". With nothing to fold, there's no button.
+- Only open cards make the list run on. A pair that's wholly beyond its end folds, and so can a card
+  whose namesake has been set aside or has no card.
 - A folded card has no pin, no red block and no Send button. Set-aside places and doors named apart
   are never folded, and a namesake with no card keeps its "=" on the map.
 - Folding changes only what's in view. Cards keep their letters and their order, and the heading, the
-  questions, the replies, settling and credit take in every open card. So "listed as H" can name a
-  folded card.
+  questions, the replies, settling and credit take in every open card.
 - As answers set cards aside, folded ones move up, and taking an answer back can fold them again.
 - A list that was opened stays open through answers, take-backs and a look at another screen. Changing
   a field or a switch, Clear, an example and the next practice call each start it short again. So do
@@ -181,9 +183,12 @@ named apart that no answer has ruled out.
   that there's one when only a door as typed, or a set-aside card's namesake, holds up the last place.
 
 **Every open card is in view, or one click away.**
-- Proved: a short list has the five least doubtful open cards, in order, and an opened one has them
-  all. There's a button just when more than five are open, and "Show more" has the number folded. A
-  settled place is in view. Folding takes away the pins of the folded cards, and no others.
+- Proved: a short list has the five least doubtful open cards, in order, and runs on no further than
+  their namesakes need. An opened one has them all. There's a button just when the short list folds
+  something, and "Show more" has the number folded. A settled place is in view. Folding takes away the
+  pins of the folded cards, and no others.
+- Proved: if an open card is in view, so is each open card for the same address or corner in another
+  town, with its pin.
 - Only tested: that folding changes no question, reply, settling or credit. Their rules are never told
   whether the list is short, but no claim says so.
 - Also only tested: that "Show fewer" folds the list again, that the button keeps the focus, and when

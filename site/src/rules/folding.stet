@@ -3,7 +3,7 @@
 import ./inquiry { Candidate, Inquiry }
 import ./spots { Spot }
 
-const short_size = 5
+const fewest_in_view = 5
 
 // How much of the list the trainee has asked to see.
 pub type Extent = short | whole
@@ -21,27 +21,48 @@ pub fn Folding.hides(self, spot: Spot) -> Bool { @folded.any(card => card.place.
 
 pub fn fold(search: Inquiry, extent: Extent) -> Folding {
   spec open = search.still_open()
+  spec size = short_size(open)
 
-  // The open cards keep their order, and a short list has the first five.
+  // The open cards keep their order, and a short list has the first of them.
   claim result.in_view + result.folded == open
-  claim result.in_view.size == if extent == :short { min(open.size, 5) } else { open.size }
+  claim result.in_view.size == if extent == :short { size } else { open.size }
 
   // There's a button just when there's something to fold, and it gives the number folded.
   claim match result.toggle {
-    none => open.size <= 5
-    some(:show_more(count)) => open.size > 5 and extent == :short and count == result.folded.size
-    some(:show_fewer) => open.size > 5 and extent == :whole
+    none => open.size == size
+    some(:show_more(count)) => open.size > size and extent == :short and count == result.folded.size
+    some(:show_fewer) => open.size > size and extent == :whole
   }
 
   cards = search.still_open()
-  if cards.size <= short_size { return Folding { in_view: cards, folded: [], toggle: none } }
+  kept = short_size(cards)
+  if kept == cards.size { return Folding { in_view: cards, folded: [], toggle: none } }
 
   match extent {
     :short => Folding {
-      in_view: cards[..short_size],
-      folded: cards[short_size..],
-      toggle: Toggle.show_more(cards.size - short_size),
+      in_view: cards[..kept],
+      folded: cards[kept..],
+      toggle: Toggle.show_more(cards.size - kept),
     }
     :whole => Folding { in_view: cards, folded: [], toggle: Toggle.show_fewer }
   }
+}
+
+// A short list has five cards, and runs on just until it parts no card from its namesake's.
+fn short_size(cards: [Candidate]) -> Int {
+  claim min(cards.size, 5) <= result <= cards.size
+  claim not parts_namesakes(cards, result)
+  claim every size in 5..result { parts_namesakes(cards, size) }
+
+  var size = min(cards.size, fewest_in_view)
+  while parts_namesakes(cards, size) { size += 1 }
+
+  size
+}
+
+// Whether any of the first `size` cards has its address or corner on a later one.
+fn parts_namesakes(cards: [Candidate], size: Int) -> Bool {
+  cards[..size].any(shown => {
+    cards[size..].any(folded => shown.namesakes.any(other => other.is_same(folded.place.spot)))
+  })
 }

@@ -221,10 +221,29 @@ pub proof fn never_folds_away_the_other_town(
   other: Candidate,
 ) {
   require search.still_open().has(other) and reads_the_same(shown.place.spot, other.place.spot)
+  require places.namesakes(shown.place.spot, district.streets) returns _
 
   spec now = fold(search, extent)
 
   claim if now.in_view.has(shown) { now.in_view.has(other) and not now.hides(other.place.spot) }
+
+  if not now.in_view.has(shown) { return }
+  prove search.candidates.has(shown) and search.candidates.has(other)
+  twins = places.namesakes(shown.place.spot, district.streets)
+  prove shown.namesakes == twins
+  if (shown.place.spot, other.place.spot) is (:door(door), :door(twin)) {
+    prove district.streets.has(twin.street)
+    prove twin.street.address(door.number) == some(twin)
+    prove twins.has(other.place.spot)
+  } else if (shown.place.spot, other.place.spot) is (:corner(corner), :corner(twin)) {
+    prove district.streets.has(twin.street) and district.streets.has(twin.cross)
+    prove twins.has(other.place.spot)
+  }
+
+  prove shown.namesakes.has(other.place.spot)
+  prove other.place.spot.is_same(other.place.spot)
+  prove not now.folded.has(other)
+  never_hides_another_pin(search, extent)
 }
 
 spec fn reads_the_same(a: Spot, b: Spot) -> Bool {
