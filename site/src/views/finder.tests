@@ -385,3 +385,42 @@ test "two spellings of one sound name the same doors, which are still different 
   enter(tab, "70", "Clarke Road", "Fell Street")
   expect named_apart(tab) == ["70 Clark Road, Corrowick"]
 }
+
+test "an ending that's spelled as it sounds, or has a slip, finds the same cards" {
+  set_time_limit(120s)
+  (number, street, cross, right_street, right_cross, count) = each(
+    ("15", "Park Rode", "", "Park Road", "", 15),
+    ("13", "Cable Weigh", "", "Cable Way", "", 5),
+    ("forty", "Birch Stret", "Mill Lain", "Birch Street", "Mill Lane", 4),
+  )
+  tab = open_tab("/")
+  var listed = List<List<Text>>()
+  for (on, near) in [(right_street, right_cross), (street, cross)] {
+    enter_call(tab, Typed {
+      number: Text(number),
+      street: on,
+      cross: if near == "" { none } else { Text(near) },
+    })
+
+    if tab.count(css(".fold")) > 0 { tab.click(css(".fold")) }
+    listed.push(cards(tab) + towns_listed(tab))
+  }
+
+  expect cards(tab).size == count and listed[0] == listed[1]
+}
+
+test "a misspelled ending gets the full highlight, and has the same doors as typed" {
+  tab = open_tab("/")
+  enter_call(tab, Typed { number: "15", street: "Park Rode", cross: none })
+  expect tab.texts(css(".place:first-child .change del")) == ["Rode"]
+  expect tab.texts(css(".place:first-child mark:not(.filled-in)")) == ["Road"]
+
+  enter_call(tab, Typed { number: "64", street: "Fell Stret", cross: "Ridge Rode" })
+  expect named_apart(tab) == ["64 Fell Street, Corrowick"] and tab.count(css(".settled")) == 0
+}
+
+test "a nickname's last word isn't lost for being like an ending" {
+  tab = open_tab("/")
+  enter_call(tab, Typed { number: "30", street: "Nobs Row", cross: none })
+  expect cards(tab) == ["30 Manor Road", "13 Manor Road", "130 Manor Road"]
+}
