@@ -167,6 +167,58 @@ test "a name with a slip finds all that the right spelling does" (
   }
 }
 
+table homophones(kind: Kind) -> Str {
+  :street => "Streat Strete Streete"
+  :road   => "Rode Rhode Rowed"
+  :lane   => "Lain Layne Laine"
+  :avenue => "Avenew Avenoo Avvennew"
+  :way    => "Weigh Whey Whay"
+}
+
+// The street's name may be its own, a sound-alike or mistyped, and the ending may be another's.
+fn expect_to_count_as(ending: Str, kind: Kind, name: Str) {
+  (typed, right) = ("{name} {ending}", "{name} {kind.label}")
+  expect (typed, lost_by(typed, right)) == (typed, [])
+  for street in district.streets {
+    expect spellings.spells(typed, street) == spellings.spells(right, street)
+    expect spellings.spells("{name}-{ending}", street) == spellings.spells(right, street)
+  }
+
+  is_usual = [kind.label, kind.short].any(usual => usual.equals_no_case_ascii(ending))
+  for reading in of_street(typed, district.streets) {
+    if reading.basis == :name and not is_usual {
+      expect reading.words.map(word => word.typed) == [name, ending]
+      expect reading.words[1].mark == :changed
+    }
+  }
+}
+
+const names_to_try: List<Text> = street_names + ["Bark", "Rige", "Purch", "the Fell"]
+
+test "an ending that sounds exactly like a real one counts as that one" {
+  set_time_limit(120s)
+  kind = Kind.all[each(0..Kind.all.size)]
+  for ending in homophones(kind).words() {
+    for name in names_to_try { expect_to_count_as(ending, kind, name) }
+  }
+}
+
+test "an ending with a slip counts as the real one" (
+  kind: Kind,
+  slip: Slip,
+  pick: u8,
+  name_pick: u8,
+) {
+  name = names_to_try[name_pick % names_to_try.size]
+  expect_to_count_as(mistype(kind.name, slip, pick), kind, name)
+}
+
+expect lost_by(each("Park Cloze", "Park Clsoe"), "Park Close") == []
+
+// The last word is like "Lane" or "Way", and is still tried as the name or a part of it.
+expect found_by("the Line").has("on Lime Lane, Dunmarsh")
+expect found_by("Qu ay").has("on Quay Street, Dunmarsh")
+
 // "Peach" is one letter from "Perch", but doesn't go on to find what "Perch" does.
 test "the district's own names aren't slips of each other" {
   (typed, other) = each(("Peach", "Birch"), ("Perch", "Beach"), ("Beach", "Perch"))
