@@ -64,8 +64,8 @@ the nearer, both are offered, and neither answer rules the place out.
 **Doors as typed.** A door as typed is a real door, in any town, with the typed number, on a street
 whose name or nickname is what was typed, or sounds exactly like it.
 - Capitals, accents, spacing, punctuation and a leading "the" don't matter. The street's ending may
-  be left out, or shortened to its short form or its first two letters or more, but not different. A
-  nickname is typed whole.
+  be left out, misspelled, or shortened to its short form or its first two letters or more, but not
+  different. A nickname is typed whole.
 - **Names that are only similar don't count.** If the number or the street was misheard or mistyped,
   and the cross street is wrong too, the caller's door may never be named, and another can be settled.
 - Once all three fields are filled, each door as typed that has no card is named apart, with its town
@@ -92,6 +92,12 @@ Road" finds Bridge Road, since "Ridge Road" does.
 - In a name of four letters or fewer only a swap is a slip, since one wrong letter makes another word.
 - The district's own names aren't slips of each other here, so "Peach" doesn't find all that "Perch"
   does.
+
+**A misspelled ending** counts as the real one if it sounds exactly like it or is one slip from it,
+however short the ending is. That holds in Street and in Near, and for doors as typed, so "Park Rode"
+and "Park Roaf" are Park Road. It gets the full highlight.
+- A slip in a short form, such as "Rs" for "Rd", isn't forgiven.
+- The words are tried as they stand too, so "the Line" still finds Lime Lane.
 
 **"None of these"** is a reply to every question in the finder. It rules out just the places that
 had any true answer on offer when it was clicked, with a card or without, and is listed and taken

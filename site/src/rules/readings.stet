@@ -21,12 +21,21 @@ pub fn single_spaced(typed: Str) -> Text { unicode.words(typed).map(word => Text
 fn split(typed: Str) -> Heard {
   claim result.whole == single_spaced(typed)
 
-  words = unicode.words(typed).map(word => Text(word))
-  whole = words.join(" ")
-  last = words.last() else ""
-  is_ending = kind_of(last) is not none or other_endings.has(sounds.letters_of(last))
-  if words.size < 2 or not is_ending { return Heard { whole, name: whole, ending: "" } }
-  Heard { whole, name: words[..words.size - 1].join(" "), ending: last }
+  heard = split_off_last_word(typed)
+  is_ending =
+    kind_of(heard.ending) is not none or other_endings.has(sounds.letters_of(heard.ending))
+  if is_ending { heard } else { Heard { whole: heard.whole, name: heard.whole, ending: "" } }
+}
+
+fn split_off_last_word(typed: Str) -> Heard {
+  claim result.whole == single_spaced(typed)
+
+  whole = single_spaced(typed)
+  if whole.cut_last(' ') is (name, some(last)) and not last.is_empty() {
+    Heard { whole, name, ending: last }
+  } else {
+    Heard { whole, name: whole, ending: "" }
+  }
 }
 
 fn kind_of(ending: Str) -> Kind? {
@@ -37,25 +46,45 @@ fn kind_of(ending: Str) -> Kind? {
 // One way to take what was typed: "Rige Road" can be meant as "Ridge Road", at some added doubt.
 type Spelling { typed: Heard, meant: Heard, doubt: Int }
 
-// What was typed as it stands, and then each usual spelling that it's taken for, likeliest first.
+// Each way to take what was typed, with the likeliest first.
 fn spellings_of(typed: Str, streets: [Street]) -> List<Spelling> {
   claim every spelling in result { spelling.typed.whole == single_spaced(typed) }
   claim result.any(spelling => spelling.meant == split(typed))
 
   heard = split(typed)
-  var found: List<Spelling> = [Spelling { typed: heard, meant: heard, doubt: 0 }]
-  for (usual, doubt) in respellings(heard, streets).sorted_by(it => it.1) {
+  mended = if heard.ending.is_empty() { with_real_ending(typed) } else { [] }
+  starts = mended + [Spelling { typed: heard, meant: heard, doubt: 0 }]
+  starts.flat_map(start => with_usual_spellings(start, streets))
+}
+
+// "Park Rode" is meant as "Park Road". It's still tried as it stands, since "the Line" may be Lime.
+fn with_real_ending(typed: Str) -> List<Spelling> {
+  claim every spelling in result { spelling.typed.whole == single_spaced(typed) }
+
+  heard = split_off_last_word(typed)
+  letters = sounds.letters_of(heard.ending)
+  kinds = Kind.all.filter(kind => spellings.stands_for(letters, kind))
+  endings = kinds.map(kind => Text(kind.label))
+    + other_endings.filter(ending => spellings.misspells(letters, ending))
+  endings.map(ending => Spelling { typed: heard, meant: split("{heard.name} {ending}"), doubt: 0 })
+}
+
+fn with_usual_spellings(start: Spelling, streets: [Street]) -> List<Spelling> {
+  claim result.has(start) and result.all(spelling => spelling.typed == start.typed)
+
+  var found: List<Spelling> = [start]
+  for (usual, doubt) in respellings(start.meant, streets).sorted_by(it => it.1) {
     meant = split(usual)
     if not found.any(other => other.meant.whole.equals_no_case_ascii(meant.whole)) {
-      found.push(Spelling { typed: heard, meant, doubt })
+      found.push(Spelling { ..start, meant, doubt })
     }
   }
 
   found
 }
 
-// "fell-street" and "Elm Av" spell a street, but can't be sounded as they stand. "Purch" sounds
-// like "Perch", but only "Perch" is a letter from "Peach".
+// "fell-street" spells a street, but can't be sounded as it stands. "Purch" sounds like "Perch",
+// but only "Perch" is a letter from "Peach".
 fn respellings(heard: Heard, streets: [Street]) -> List<(Text, Int)> {
   written = spellings.Written(heard.whole)
   same_sounding = sounds.names_that_sound_as(bare(heard.name))

@@ -179,14 +179,14 @@ table homophones(kind: Kind) -> Str {
 fn expect_to_count_as(ending: Str, kind: Kind, name: Str) {
   (typed, right) = ("{name} {ending}", "{name} {kind.label}")
   expect (typed, lost_by(typed, right)) == (typed, [])
-  for street in district.streets {
-    expect spellings.spells(typed, street) == spellings.spells(right, street)
-    expect spellings.spells("{name}-{ending}", street) == spellings.spells(right, street)
+  for street in district.streets.filter(it => spellings.spells(right, it)) {
+    expect spellings.spells(typed, street) and spellings.spells("{name}-{ending}", street)
   }
 
   is_usual = [kind.label, kind.short].any(usual => usual.equals_no_case_ascii(ending))
+  by_name = of_street(right, district.streets).filter(it => it.basis == :name).map(it => it.street)
   for reading in of_street(typed, district.streets) {
-    if reading.basis == :name and not is_usual {
+    if by_name.has(reading.street) and not is_usual {
       expect reading.words.map(word => word.typed) == [name, ending]
       expect reading.words[1].mark == :changed
     }
@@ -213,10 +213,14 @@ test "an ending with a slip counts as the real one" (
   expect_to_count_as(mistype(kind.name, slip, pick), kind, name)
 }
 
+// This sounds like "Mill" even when it's taken as one word.
+expect marks("Mill Lne") == [:as_typed, :changed]
+
 expect lost_by(each("Park Cloze", "Park Clsoe"), "Park Close") == []
 
 // The last word is like "Lane" or "Way", and is still tried as the name or a part of it.
 expect found_by("the Line").has("on Lime Lane, Dunmarsh")
+expect found_by("the Whey").has("on Quay Street, Dunmarsh")
 expect found_by("Qu ay").has("on Quay Street, Dunmarsh")
 
 // "Peach" is one letter from "Perch", but doesn't go on to find what "Perch" does.

@@ -59,14 +59,8 @@ const rhymes_with_berry: List<Rule> = ["ar", "er", "err", "ur"].flat_map(start =
   ["y", "i", "ie", "ey", "ee"].map(end => rule("{start}{end}$", [:dress, :r, :fleece]))
 })
 
-// These sound like a word of a nickname, though the rules below wouldn't say so.
-const irregular_words: List<Rule> = [
-  rule("^flowery$", [:f, :l, :mouth, :r, :fleece]),
-  rule("^roe$", [:r, :goat]),
-]
-
 // The first rule that fits wins. "^" is the start of the name and "$" is its end.
-const rules: List<Rule> = irregular_words + rhymes_with_berry + [
+const rules: List<Rule> = rhymes_with_berry + [
   rule("^quay", [:k, :fleece]), rule("^kn", [:n]), rule("^wr", [:r]), rule("^y", [:y]),
   rule("able$", [:face, :b, :l]), rule("aple$", [:face, :p, :l]), rule("abel$", [:face, :b, :l]),
   rule("ey$", [:fleece]), rule("y$", [:fleece]), rule("ie$", [:fleece]), rule("ow$", [:goat]),
@@ -189,8 +183,24 @@ fn distance(from: [Sound], to: [Sound]) -> Int {
 
 const district_names: List<List<Sound>> = Name.all.map(name => sounds_of(name.label))
 
-// Whether no ear could tell the two apart.
-pub fn are_same(heard: Str, real: Str) -> Bool { sounds_of(heard) == sounds_of(real) }
+// Whether no ear could tell these lower-case words apart.
+pub fn are_same(heard: Str, real: Str) -> Bool {
+  sounds_of(regular(heard)) == sounds_of(regular(real))
+}
+
+// The rules would miss that these words sound like an ending, or like a word of a nickname.
+fn regular(words: Str) -> Text {
+  respelled = words.words().list().map(word => Text(match word {
+    "avenue" => "avenew"
+    "flowery" => "floury"
+    "rhode" | "rowed" => "road"
+    "roe" => "row"
+    "weigh" | "whey" => "way"
+    else => word
+  }))
+
+  respelled.join(" ")
+}
 
 // The district's names that sound exactly like this.
 pub fn names_that_sound_as(heard: Str) -> List<Name> {
@@ -211,12 +221,12 @@ pub fn confusion(heard: Str, real: Str) -> Int? {
 }
 
 // Whether one slip of the fingers, such as "brich" for "birch", tells the two apart.
-pub fn is_typing_slip(typed: Str, real: Str) -> Bool {
+pub fn is_typing_slip(typed: Str, real: Str, is_ending: Bool = false) -> Bool {
   start = typed.bytes.common_prefix(real.bytes).size
   end = typed.bytes[start..].common_suffix(real.bytes[start..]).size
   (wrong, right) = (typed.bytes[start..typed.size - end], real.bytes[start..real.size - end])
   if wrong.size == 2 { return wrong.reversed() == right }
 
-  // In a short name, one wrong letter makes a different word.
-  real.size >= 5 and wrong.size <= 1 and right.size <= 1
+  // In a short name, one wrong letter makes a different word. The endings are too few to mix up.
+  (is_ending or real.size >= 5) and wrong.size <= 1 and right.size <= 1
 }

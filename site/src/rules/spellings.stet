@@ -50,17 +50,33 @@ pub fn Written.usual(self, street: Street) -> (Text, Int)? {
   }
 
   (_, ending) = try @starts.first_where(((start, rest)) => {
-    start == street.name and (rest.is_empty() or is_short_for(rest, street.kind))
+    start == street.name and (rest.is_empty() or @ends_with(rest, street.kind))
   })
 
   doubt = if @letters.starts_with(squeezed(name)) { 0 } else { same_sound_doubt }
   (if ending.is_empty() { Text(name) } else { label }, doubt)
 }
 
+// A slip has to be in the last word, or "Milk Lane" would be "Mil" and a slip for "Lane".
+fn Written.ends_with(self, rest: Str, kind: Kind) -> Bool {
+  is_in_last_word = sounds.letters_of(@typed).ends_with(rest)
+  if is_in_last_word { stands_for(rest, kind) } else { is_short_for(rest, kind) }
+}
+
 // A word's end can change its sound, so this tries the letters with their spaces and without.
 fn Written.sounds_as(self, nickname: Str) -> Bool {
   @letters.bytes.all(byte => plain_letters.has(byte))
     and [@letters, sounds.bare(@typed)].any(words => sounds.are_same(words, sounds.bare(nickname)))
+}
+
+// Whether these lower-case letters count as the ending.
+pub fn stands_for(letters: Str, kind: Kind) -> Bool {
+  is_short_for(letters, kind) or misspells(letters, kind.name)
+}
+
+// Whether they sound exactly like the ending, or are one slip from it.
+pub fn misspells(letters: Str, ending: Str) -> Bool {
+  sounds.is_typing_slip(letters, ending, is_ending: true) or sounds.are_same(letters, ending)
 }
 
 // One letter isn't enough, or "Wells" would be Well Street.

@@ -29,7 +29,10 @@ test "a different ending, a name that's only similar, or any other letter or dig
     "Fel2 Street",
     "Phel Road",
     "Fells",
-    "Fell Streets",
+    "Fell Streeter",
+    "Felt Street",
+    "Fell Rode",
+    "Fell Street 2",
     "Fell 21st",
     "Fell St東",
     "Street",
@@ -48,6 +51,7 @@ expect spelled_by("Nob’s Row") == "Manor Road, Brackwell"
 expect spelled_by("Mill") == "Mill Lane, Aldermoor; Mill Road, Dunmarsh"
 expect spelled_by("Mill Ln") == "Mill Lane, Aldermoor"
 expect spelled_by(each("Fel Street", "phell", "the Fel-St.")) == "Fell Street, Corrowick"
+expect spelled_by(each("Fell Streets", "Fel Sstreet", "FellStreat")) == "Fell Street, Corrowick"
 expect spelled_by(each("Beech", "Beach Rd")) == "Beech Road, Brackwell; Beach Road, Dunmarsh"
 
 // A nickname belongs to one town's street.
