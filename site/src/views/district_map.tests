@@ -1,4 +1,4 @@
-import test_tabs { BrowserTab, css, open_tab, wait }
+import test_tabs { BrowserTab, css, open_blank_tab, open_tab, wait }
 import ../rules/district { address_in }
 import ../rules/geometry { Point }
 import ./reading_back { enter, enter_call, fold_button, pinned }
@@ -51,6 +51,35 @@ test "no pin's head covers another, and each letter fits its head, even with 29 
     expect letters[at].2 < radius
     expect heads[..at].all(other => (other.0 - x).hypot(other.1 - y) > other.2 + radius)
   }
+}
+
+fn open_window(width: Int, has_touch: Bool) -> BrowserTab {
+  tab = open_blank_tab()
+  if has_touch { tab.add_touch_screen() }
+  tab.resize(width, 800)
+  tab.visit("/")
+  tab
+}
+
+test "on a phone, the zoom buttons don't hide a pin in the south of Dunmarsh, and still zoom" {
+  set_time_limit(120s)
+  tab = open_window(each(390, 360), true)
+  for (number, street, cross) in [
+    ("80", "Bridge Road", "Quay Street"), ("90", "Beach Road", "Quay"),
+  ] {
+    enter(tab, number, street, cross)
+    wait(1s)
+    letter = tab.bounding_box(css(".pin text", text: "A"))
+    expect tab.bounding_boxes(css(".map button")).all(button => not button.overlaps(letter))
+  }
+
+  whole = tab.bounding_box(css(".land")).width
+  tab.tap("Zoom in")
+  wait(1s)
+  expect (tab.bounding_box(css(".land")).width - 2.0 * whole).abs() < 1.0
+  tab.tap("Show all")
+  wait(1s)
+  expect (tab.bounding_box(css(".land")).width - whole).abs() < 1.0
 }
 
 test "pointing at a card lights its pin" {
