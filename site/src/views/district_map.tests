@@ -82,6 +82,28 @@ test "on a phone, the zoom buttons don't hide a pin in the south of Dunmarsh, an
   expect (tab.bounding_box(css(".land")).width - whole).abs() < 1.0
 }
 
+// A pin's head can be put anywhere on the map, so all of the map has to be clear.
+test "with the whole map showing, nothing is on top of the pins, at any width" {
+  set_time_limit(120s)
+  tab = open_window(360, each(true, false))
+  if each(false, true) { tab.click("Practice calls") }
+  enter_call(tab, Typed { number: "15", street: "Hell", cross: none })
+  expect tab.count(css(".pin")) > 0 and tab.count(css(".pin ~ :not(.pin)")) == 0
+
+  for width in [360, 390, 600, 768, 991, 992, 1366, 2560] {
+    tab.resize(width, 800)
+    wait(1s)
+    (map, frame) = (tab.bounding_box(css(".land")), tab.bounding_box(css(".map")))
+    expect 0.0 <= frame.x <= map.x and map.x + map.width <= frame.x + frame.width <= F64(width)
+    expect frame.y <= map.y and map.y + map.height <= frame.y + frame.height
+
+    // These are all the elements that neither hold the map nor are drawn in it.
+    others = tab.bounding_boxes(css("body :not(:has(.land), :has(> .land) *)"))
+    expect others.size > 50
+    expect (width, others.count(other => other.overlaps(map))) == (width, 0)
+  }
+}
+
 test "pointing at a card lights its pin" {
   tab = open_tab("/")
   tab.hover(css(".place .town", text: "Dunmarsh"))
