@@ -110,7 +110,8 @@ their corner, an offered one if they can. A door is wrong for a caller at a corn
 round.
 
 **On the map,** no pin covers another's letter, and pins keep off street names where there's room. A
-pin's stem leads to its door or corner, and runs under any name that's written there.
+pin's stem leads to its door or corner, and runs under any name that's written there. The zoom buttons
+are below the map, so with the whole map showing nothing covers a pin, from 360 pixels wide up.
 
 **A practice call counts once,** on its first send from any tab. A later send shows its result, says
 that it wasn't counted, and leaves the record and the streak alone. The next call is always the
@@ -204,8 +205,8 @@ named apart that no answer has ruled out.
 - Proved: each pin's head is given room inside the map, clear of every other head.
 - Only tested: that a letter fits its head, and that heads keep off street names, whose lengths are
   estimated.
-- Neither proved nor tested: that nothing else covers a pin. On a phone the zoom buttons can, as
-  REVIEWS.md shows.
+- Also only tested: that nothing else lies on the map, at eight widths from 360 pixels up, with touch
+  and with a mouse.
 
 **Practice is fair.**
 - Proved: a caller never rules out their own place. They answer what was asked, with an offered reply

@@ -2,12 +2,20 @@
   --street-reading: light-dark(#8fdcc2, #1d7a62);
   --cross-reading: light-dark(#a9cdf7, #2f5f9c);
   --block: light-dark(#ff9f92, #b8453a);
+  display: grid;
+  grid-template: "frame frame" auto "key buttons" auto / minmax(0, 1fr) auto;
+  align-items: center;
   margin: 0;
   overflow: hidden;
   border: 1px solid var(--border);
   border-radius: 14px;
   background: var(--card);
 }
+
+/* A pin can be anywhere on the map, so the zoom buttons go below it, beside the key. */
+.map :global(.zoomable) { display: contents }
+.map :global(.zoomable-frame) { grid-area: frame }
+.map :global(.zoomable-buttons) { position: static; grid-area: buttons; align-self: start; margin: 0.3rem }
 
 svg { display: block; width: 100%; user-select: none }
 
@@ -35,7 +43,7 @@ polyline.block { stroke: var(--block) }
 
 @keyframes drop { from { opacity: 0; translate: 0 -14px } }
 
-figcaption { display: flex; flex-wrap: wrap; gap: 0.2rem 1.1rem; margin: 0; padding: 0.5rem 0.9rem; color: var(--muted-foreground); font-size: 0.8rem }
+figcaption { grid-area: key; display: flex; flex-wrap: wrap; gap: 0.2rem 1.1rem; margin: 0; padding: 0.5rem 0.9rem; color: var(--muted-foreground); font-size: 0.8rem }
 figcaption span { display: flex; align-items: center; gap: 0.4rem }
 i { width: 1.2rem; height: 0.55rem; border-radius: 1rem }
 i.street-reading { background: var(--street-reading) }
