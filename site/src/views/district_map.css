@@ -34,6 +34,8 @@ polyline.block { stroke: var(--block) }
 /* A head is scaled about its own middle, so it stays in the room that it was given. */
 .pin circle { fill: var(--ink); stroke: light-dark(#fff, #141917); stroke-width: 2 }
 .pin text { fill: var(--pin-text); font-size: 16px; font-weight: 700; text-anchor: middle; dominant-baseline: central }
+/* A phone draws the map at a third of its size, so there a letter fills its head. */
+@media (width < 40rem) { .pin text { font-size: 22px } }
 .pin text.long { font-size: 14px }
 .pin .head { animation: drop 0.3s ease-out; transition: scale 0.15s; filter: drop-shadow(0 2px 2px #0005) }
 .pin.twin .head, .pin.ruled-out .head { scale: 0.85 }
