@@ -159,7 +159,7 @@ test "a name with a slip finds all that the right spelling does" (
   endings: List<Text> = ["", " Road", " St", " Ln.", " Close"]
   for name in street_names + local_names {
     typed = mistype(name, slip, pick)
-    is_forgiven = name.size >= 5 or slip == :swap
+    is_forgiven = name.size >= 5 or slip == :swap or sounds.confusion(typed, name) is not none
     if not is_forgiven or street_names.has(typed) { continue }
 
     ending: Text = if street_names.has(name) { endings[ending_pick % endings.size] } else { "" }

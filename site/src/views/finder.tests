@@ -356,6 +356,12 @@ test "a slip of the fingers doesn't settle a call in the wrong town" {
     == "“That’s five-seven Bridge Road, in Dunmarsh, near Berry Lane. Is that right?”"
 }
 
+test "nor does a slip of the fingers in a short name that still sounds like it" {
+  tab = open_tab("/")
+  enter(tab, "20", "Fekl Street", "Bridge Road")
+  expect cards(tab).has("20 Bell Street Bridge Road") and tab.count(css(".settled")) == 0
+}
+
 test "a slip of the fingers in Near loses no card" {
   tab = open_tab("/")
   enter(tab, "20", "Bell Street", "Rige Road")
