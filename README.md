@@ -89,7 +89,8 @@ doors as typed. So a practice call that's typed that way, and settled, earns cre
 **A slip** is one letter added, dropped or changed, or two neighbors swapped. A name with a slip finds
 all that the right spelling does, in Street and in Near, and so does a nickname or a landmark. "Rige
 Road" finds Bridge Road, since "Ridge Road" does.
-- In a name of four letters or fewer only a swap is a slip, since one wrong letter makes another word.
+- In a name of four letters or fewer, one wrong letter can make another word. So there a slip is only
+  forgiven if it's a swap or still sounds like the name: "Fekl" is taken for Fell, and "Fxll" isn't.
 - The district's own names aren't slips of each other here, so "Peach" doesn't find all that "Perch"
   does.
 

@@ -98,11 +98,15 @@ fn respellings(heard: Heard, streets: [Street]) -> List<(Text, Int)> {
     + mistyped_as(heard.whole, local_names)
 }
 
-// Those of the names that this is a slip for. None is a slip for another, as "Peach" for "Perch".
+// Those of the names that this is a forgiven slip for. None is a slip for another, as "Peach" would
+// be for "Perch".
 fn mistyped_as(typed: Str, names: [Text]) -> List<(Text, Int)> {
   heard = bare(typed)
   if names.any(name => bare(name) == heard) { return [] }
-  meant = names.filter(name => sounds.is_typing_slip(heard, bare(name)))
+  meant = names.filter(name => {
+    sounds.is_one_slip_from(heard, bare(name)) and doubt_between(typed, name) is not none
+  })
+
   meant.map(name => (name, typing_slip_doubt))
 }
 

@@ -225,7 +225,8 @@ expect found_by("Qu ay").has("on Quay Street, Dunmarsh")
 
 // "Peach" is one letter from "Perch", but doesn't go on to find what "Perch" does.
 test "the district's own names aren't slips of each other" {
-  (typed, other) = each(("Peach", "Birch"), ("Perch", "Beach"), ("Beach", "Perch"))
+  (typed, other) =
+    each(("Peach", "Birch"), ("Perch", "Beach"), ("Beach", "Perch"), ("Well", "Helm"))
   expect found_by(typed).all(it => not it.contains(other))
 }
 

@@ -76,7 +76,7 @@ pub fn stands_for(letters: Str, kind: Kind) -> Bool {
 
 // Whether they sound exactly like the ending, or are one slip from it.
 pub fn misspells(letters: Str, ending: Str) -> Bool {
-  sounds.is_typing_slip(letters, ending, is_ending: true) or sounds.are_same(letters, ending)
+  sounds.is_one_slip_from(letters, ending) or sounds.are_same(letters, ending)
 }
 
 // One letter isn't enough, or "Wells" would be Well Street.

@@ -32,13 +32,14 @@ fn discs(tab: BrowserTab, selector: Str) -> List<(F64, F64, F64)> {
   })
 }
 
-test "no pin's head covers another, and each letter fits its head, even with 29 cards" {
+test "no pin's head covers another, and each letter fits its head, even with 54 cards" {
   set_time_limit(120s)
   tab = open_tab("/")
   if each(false, true) { tab.resize(360, 800) }
   (typed, count) = each(
     (Typed { number: "nineteen", street: "Beach", cross: "Bell" }, 6),
-    (Typed { number: "15", street: "Hell", cross: none }, 29),
+    (Typed { number: "15", street: "Hell", cross: none }, 41),
+    (Typed { number: "15", street: "Pelch", cross: none }, 54),
   )
   enter_call(tab, typed)
   if fold_button(tab) != "" { tab.click(css(".fold")) }
