@@ -78,19 +78,20 @@ whose name or nickname is what was typed, or sounds exactly like it.
 **Sounding alike** works both ways between the district's own street names, in Street and in Near:
 "Park" finds Clark Road, and "Clark" or "Klark" finds Park Road.
 
-**Sounding exactly alike** means that the spelling rules in sounds.stet give the same sounds. A name that
-sounds exactly like a street's name or nickname counts as that name typed, for the places found and for
-doors as typed. So a practice call that's typed that way, and settled, earns credit.
+**Sounding exactly alike** means that the spelling rules in sounds.stet give the same sounds. A name
+that sounds exactly like a street's name or nickname counts as that name typed, for the places found
+and for doors as typed. So a practice call that's typed that way, and settled, earns credit.
 - Beech Road and Beach Road are still different addresses. A card highlights the spelling, and the one
   that was typed counts as the less doubtful.
 - The rules know regular English spelling and a few odd words, in one accent. They miss others, so
-  "the Parrade" counts only as a slip.
+  "the Parrade" counts only as a slip. For doors as typed, a name can't run past twelve letters.
 
 **A slip** is one letter added, dropped or changed, or two neighbors swapped. A name with a slip finds
 all that the right spelling does, in Street and in Near, and so does a nickname or a landmark. "Rige
 Road" finds Bridge Road, since "Ridge Road" does.
 - In a name of four letters or fewer, one wrong letter can make another word. So there a slip is only
   forgiven if it's a swap or still sounds like the name: "Fekl" is taken for Fell, and "Fxll" isn't.
+- A mistyped name needs a space before its ending, so "Rige-Road" finds nothing.
 - The district's own names aren't slips of each other here, so "Peach" doesn't find all that "Perch"
   does.
 
@@ -142,6 +143,13 @@ These gaps apply to every rule below.
 - Only tested: which names and numbers count as alike and how doubtful they are, that street names
   find each other both ways, telling a street's name from its ending, and numbers in words.
 
+**A spelling never finds less than the name that it's taken for.**
+- Proved: a street is read if it's like what was typed, or like any usual spelling that this is taken
+  for. In Near, so is each street at the corner of any such landmark.
+- Only tested: which spellings a slip, a sound or an ending is taken for, and that these lead to all
+  that the right spelling finds. The tests draw slips in every name, nickname, landmark and ending,
+  and try other spellings of each street's sound.
+
 **Knowing less never loses a place, and nothing is made up.**
 - Proved: if a door has a card with all three fields filled, it still has one when Near is unknown.
   Its matched corner has one when the number is unknown.
@@ -192,9 +200,9 @@ named apart that no answer has ruled out.
 
 **Every open card is in view, or one click away.**
 - Proved: a short list has the five least doubtful open cards, in order, and runs on no further than
-  their namesakes need. An opened one has them all. There's a button just when the short list folds
-  something, and "Show more" has the number folded. A settled place is in view. Folding takes away the
-  pins of the folded cards, and no others.
+  the namesakes on its cards need. An opened one has them all. There's a button just when the short
+  list folds something, and "Show more" has the number folded. A settled place is in view. Folding
+  takes away the pins of the folded cards, and no others.
 - Proved: if an open card is in view, so is each open card for the same address or corner in another
   town, with its pin.
 - Only tested: that folding changes no question, reply, settling or credit. Their rules are never told
@@ -223,7 +231,8 @@ named apart that no answer has ruled out.
   comes next, in one tab or two. If two tabs send within a few milliseconds, both may seem to count,
   though the record keeps just one.
 - Also only tested: that a call is always found, how many have a part missing, and that the questions
-  settle it and earn the credit, in any order.
+  settle it and earn the credit, in any order. The first 600 calls are also tested with their streets'
+  names spelled as they sound.
 
 The directory, the routes, the drive times and saving the record are only tested. Nobody has listened
 to Listen, since the test browser has no voices.
