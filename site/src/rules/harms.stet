@@ -228,9 +228,7 @@ pub proof fn never_folds_away_the_other_town(
   claim if now.in_view.has(shown) { now.in_view.has(other) and not now.hides(other.place.spot) }
 
   if not now.in_view.has(shown) { return }
-  prove search.candidates.has(shown) and search.candidates.has(other)
   twins = places.namesakes(shown.place.spot, district.streets)
-  prove shown.namesakes == twins
   if (shown.place.spot, other.place.spot) is (:door(door), :door(twin)) {
     prove district.streets.has(twin.street)
     prove twin.street.address(door.number) == some(twin)
@@ -239,11 +237,6 @@ pub proof fn never_folds_away_the_other_town(
     prove district.streets.has(twin.street) and district.streets.has(twin.cross)
     prove twins.has(other.place.spot)
   }
-
-  prove shown.namesakes.has(other.place.spot)
-  prove other.place.spot.is_same(other.place.spot)
-  prove not now.folded.has(other)
-  never_hides_another_pin(search, extent)
 }
 
 spec fn reads_the_same(a: Spot, b: Spot) -> Bool {
