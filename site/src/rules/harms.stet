@@ -78,6 +78,19 @@ pub proof fn no_cross_street_loses_no_door(typed: Typed, heard: [Answer]) {
       less.candidates.any(other => other.place.spot == card.place.spot)
     }
   }
+
+  // Near has no say in how the other two fields are read.
+  if inquire(typed, heard) returns whole
+      and inquire(Typed { ..typed, cross: none }, heard) returns less {
+    prove less.streets == whole.streets and less.house_numbers == whole.house_numbers
+    prove every card in whole.candidates {
+      less.streets.has(card.place.street)
+        and card.place.number is some(number)
+        and less.house_numbers.has(number)
+        and card.place.street.street.address(number.number) is some(door)
+        and card.place.spot == Spot.door(door)
+    }
+  }
 }
 
 pub proof fn no_number_loses_no_corner(typed: Typed, heard: [Answer], card: Candidate) {
