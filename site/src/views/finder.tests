@@ -148,7 +148,7 @@ test "streets given the wrong way round can be swapped" {
   tab.click("Swap the streets")
   expect tab.value("Street") == "Tanner" and towns_listed(tab) == ["Corrowick"]
 
-  enter(tab, "7", "Burch", "Park")
+  enter(tab, "7", "Search", "Park")
   expect tab.is_visible("No such place") and not tab.is_visible("Swap the streets")
 }
 
