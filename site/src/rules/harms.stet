@@ -90,6 +90,10 @@ pub proof fn no_cross_street_loses_no_door(typed: Typed, heard: [Answer]) {
         and card.place.street.street.address(number.number) is some(door)
         and card.place.spot == Spot.door(door)
     }
+
+    prove every card in whole.candidates {
+      less.candidates.any(other => other.place.spot == card.place.spot)
+    }
   }
 }
 
