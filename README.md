@@ -258,6 +258,14 @@ to Listen, since the test browser has no voices.
 - A practice caller who's midway names the nearer landmark, unless only the other is on offer. One at
   a corner who can't name an offered street names one that they haven't yet.
 
+## Limits
+
+- In a dark high-contrast theme, a filled-in ending may be invisible.
+- Pin letters are small on a phone until the map is zoomed.
+- A shortened ending can find more than the full one. 20 / Ridge Road / Quay St is settled near Fell
+  Street, since "Quay St" sounds like the Keep, but with "Quay Street" there's no card.
+- A number in spaced digits, such as "1 4", is refused.
+
 ## Stet's parts
 
 The page uses the starter's look, icons, tabs, dialog, extra/zoomable and extra/data_table. It leaves
