@@ -1,5 +1,5 @@
 import test_tabs { css, open_tab }
-import ./views/reading_back { enter, towns_listed }
+import ./views/page_helpers { enter, towns_listed }
 
 with test_tabs
 

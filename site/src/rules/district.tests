@@ -1,24 +1,5 @@
 // The search's proofs hold for any streets. These tests check that the district's own make sense.
-import ./spots { Spot }
-
-pub fn street_in(town: Town, name: Name) -> Street {
-  streets.first_where(street => street.town == town and street.name == name)
-    else panic("no such street")
-}
-
-pub fn address_in(town: Town, number: HouseNumber, name: Name) -> Address {
-  street_in(town, name).address(number) else panic("no such address")
-}
-
-pub fn door_in(town: Town, number: HouseNumber, name: Name) -> Spot {
-  :door(address_in(town, number, name))
-}
-
-pub fn corner_in(town: Town, name: Name, cross: Name) -> Spot {
-  [corner] =
-    spots.corners_of(street_in(town, name), street_in(town, cross)) else panic("no such corner")
-  :corner(corner)
-}
+import ./helpers { address_in, street_in }
 
 test "no town has two streets of one name" {
   for street in streets {

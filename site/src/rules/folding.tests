@@ -3,8 +3,6 @@ import ./inquiry { Typed, inquire }
 import ./names { Name }
 import ./towns { Town }
 
-fn door(number: Str, street: Str) -> Typed { Typed { number: Text(number), street, cross: none } }
-
 // The letters in view, the letters folded, and the button.
 fn outline(typed: Typed, heard: [Answer], extent: Extent) -> (Text, Text, Toggle?) {
   folding = fold(inquire(typed, heard), extent)
@@ -14,19 +12,22 @@ fn outline(typed: Typed, heard: [Answer], extent: Extent) -> (Text, Text, Toggle
 fn letters(cards: [Candidate]) -> Text { cards.map(card => card.letter).join("") }
 
 test "a short list has the first five cards, and a whole one has them all" {
-  park = door("15", "Park Road")
+  park = Typed { number: "15", street: "Park Road", cross: none }
   expect outline(park, [], :short) == ("ABCDE", "FGHIJKLMNO", some(:show_more(10)))
   expect outline(park, [], :whole) == ("ABCDEFGHIJKLMNO", "", some(:show_fewer))
-  expect outline(door("thirty", "Bark Road"), [], :short) == ("ABCDE", "F", some(:show_more(1)))
+  expect outline(Typed { number: "thirty", street: "Bark Road", cross: none }, [], :short)
+    == ("ABCDE", "F", some(:show_more(1)))
 }
 
 test "five open cards or fewer have no button, and those set aside take up no room" {
   extent = each(Extent.short, Extent.whole)
   expect outline(Typed {}, [], extent) == ("", "", none)
-  expect outline(door("13", "Cable Way"), [], extent) == ("ABCDE", "", none)
+  expect outline(Typed { number: "13", street: "Cable Way", cross: none }, [], extent)
+    == ("ABCDE", "", none)
 
   corrowick = Answer { topic: :town, reply: :said(:town(Town.corrowick)) }
-  expect outline(door("15", "Park Road"), [corrowick], extent) == ("HLMNO", "", none)
+  expect outline(Typed { number: "15", street: "Park Road", cross: none }, [corrowick], extent)
+    == ("HLMNO", "", none)
 }
 
 // The fewest cards from five up that leave no address or corner both in view and folded.
@@ -51,7 +52,7 @@ test "a short list ends at the first point from five on that parts no two towns'
   }
 
   for name in Name.all {
-    doors = door("{number % 70 + 1}", name.label)
+    doors = Typed { number: "{number % 70 + 1}", street: name.label, cross: none }
     corners = Typed {
       number: none,
       street: name.label,

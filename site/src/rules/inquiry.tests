@@ -1,7 +1,7 @@
 import ./addresses { Street }
 import ./answers { facts_about }
 import ./geometry { Point }
-import ./sounds { spelled_otherwise }
+import ./helpers { spelled_otherwise }
 import ./towns { Landmark, Town }
 
 const forty_birch = Typed { number: "forty", street: "Birch Street", cross: "Mill" }
@@ -165,7 +165,7 @@ fn same_sounding(street: Street) -> List<(Text, Text)> {
 }
 
 // Whether the first has a card for each place that the second does, and the same doors as typed.
-fn expect_to_count_as(typed: Typed, right: Typed) {
+fn expect_no_place_lost(typed: Typed, right: Typed) {
   (found, expected) = (inquire(typed, []), inquire(right, []))
   expect found.as_typed.map(door => door.full_label())
     == expected.as_typed.map(door => door.full_label())
@@ -178,13 +178,13 @@ test "a name that sounds exactly like a street's counts as that name, in Street 
   for street in district.streets {
     number = "{street.blocks[0].high}"
     for (typed, right) in same_sounding(street) {
-      expect_to_count_as(
+      expect_no_place_lost(
         Typed { number, street: typed, cross: none },
         Typed { number, street: right, cross: none },
       )
 
       for other in district.streets.filter(it => not spots.corners_of(it, street).is_empty()) {
-        expect_to_count_as(
+        expect_no_place_lost(
           Typed { number: none, street: other.label(), cross: typed },
           Typed { number: none, street: other.label(), cross: right },
         )

@@ -1,5 +1,6 @@
 import ./addresses { HouseNumber }
-import ./district { corner_in }
+import ./district
+import ./helpers { corner_in }
 
 fn search(number: HouseNumber, street: Str, cross: Str) -> List<Place> {
   find(

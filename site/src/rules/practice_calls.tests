@@ -1,4 +1,4 @@
-import ./district { corner_in }
+import ./helpers { corner_in }
 
 test "asking the suggested questions settles every call at the caller's place, in three at most" {
   for number in 1..=150 {

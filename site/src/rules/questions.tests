@@ -1,5 +1,5 @@
 import ./answers { Reply }
-import ./district { corner_in, door_in }
+import ./helpers { corner_in, door_in }
 
 fn asked(doors: [Spot], heard: [Answer]) -> Text? {
   suggest(doors, heard).map(topic => prompt(topic, doors))

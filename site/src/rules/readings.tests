@@ -176,7 +176,7 @@ table homophones(kind: Kind) -> Str {
 }
 
 // The street's name may be its own, a sound-alike or mistyped, and the ending may be another's.
-fn expect_to_count_as(ending: Str, kind: Kind, name: Str) {
+fn expect_same_ending(ending: Str, kind: Kind, name: Str) {
   (typed, right) = ("{name} {ending}", "{name} {kind.label}")
   expect (typed, lost_by(typed, right)) == (typed, [])
   for street in district.streets.filter(it => spellings.spells(right, it)) {
@@ -199,7 +199,7 @@ test "an ending that sounds exactly like a real one counts as that one" {
   set_time_limit(120s)
   kind = Kind.all[each(0..Kind.all.size)]
   for ending in homophones(kind).words() {
-    for name in names_to_try { expect_to_count_as(ending, kind, name) }
+    for name in names_to_try { expect_same_ending(ending, kind, name) }
   }
 }
 
@@ -210,7 +210,7 @@ test "an ending with a slip counts as the real one" (
   name_pick: u8,
 ) {
   name = names_to_try[name_pick % names_to_try.size]
-  expect_to_count_as(mistype(kind.name, slip, pick), kind, name)
+  expect_same_ending(mistype(kind.name, slip, pick), kind, name)
 }
 
 // This sounds like "Mill" even when it's taken as one word.

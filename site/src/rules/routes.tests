@@ -1,4 +1,4 @@
-import ./district { corner_in, door_in }
+import ./helpers { corner_in, door_in }
 import ./towns { Town }
 
 test "the station reaches every block" {

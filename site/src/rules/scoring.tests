@@ -1,8 +1,8 @@
 import ./answers { Answer, street_fact }
-import ./district { corner_in, door_in }
+import ./helpers { corner_in, door_in }
+import ./helpers { spelled_otherwise }
 import ./inquiry { Typed }
 import ./names { Name }
-import ./sounds { spelled_otherwise }
 
 test "asking until one place is left earns credit, even if the answers are typed in as corrections" (
   number: Int,

@@ -1,3 +1,5 @@
+import ./helpers { same_sounds }
+
 // The district's names that could be taken for this one, with the closest first.
 fn alikes(heard: Str) -> Text {
   close = Name.all.filter(name => confusion(heard, name.label) is not none)
@@ -53,28 +55,11 @@ test "each name can be taken for every other in its family" {
   }
 }
 
-// Each pair is two ways to spell one sound. "$" is the end of the name.
-const respellings: List<(Text, Text)> = [
-  ("ll", "l"), ("nn", "n"), ("rr", "r"), ("y$", "ie$"), ("y$", "ey$"), ("y$", "ee$"), ("y$", "i$"),
-  ("ea", "ee"), ("ee", "ie"), ("ir", "ur"), ("ur", "er"), ("erc", "irc"), ("ch$", "tch$"),
-  ("k$", "c$"), ("ca", "ka"), ("cl", "kl"), ("dge", "j"), ("ine", "yne"), ("ime", "yme"),
-  ("or$", "er$"), ("er$", "a$"), ("ble", "bel"), ("fe", "phe"), ("we", "whe"),
-  ("ee", "ea"), ("k$", "ke$"),
-]
-
-// Other ways to spell one of the district's street names, which no ear could tell from it.
-pub fn spelled_otherwise(name: Name) -> List<Text> {
-  if name == :quay { return ["key", "kee"] }
-  marked = "{name.label.lower_ascii()}$"
-  fitting = respellings.filter(pair => marked.contains(pair.0))
-  fitting.map(pair => marked.replace(pair.0, pair.1).replace("$", ""))
-}
-
 test "a name sounds the same when one or two of its sounds are spelled another way" {
   // The "y" of "Quay" is no sound of its own.
   for name in Name.all.filter(it => it != :quay) {
-    for first in respellings {
-      for second in respellings {
+    for first in same_sounds {
+      for second in same_sounds {
         once = "{name.label.lower_ascii()}$".replace(first.0, first.1)
         twice = if second.0 == first.0 { once } else { once.replace(second.0, second.1) }
         typed = twice.replace("$", "")

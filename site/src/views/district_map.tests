@@ -1,7 +1,7 @@
 import test_tabs { BrowserTab, css, open_blank_tab, open_tab, wait }
-import ../rules/district { address_in }
 import ../rules/geometry { Point }
-import ./reading_back { enter, enter_call, fold_button, pinned }
+import ../rules/helpers { address_in }
+import ./page_helpers { enter, fold_button, pinned }
 
 with test_tabs
 
@@ -36,12 +36,12 @@ test "no pin's head covers another, and each letter fits its head, even with 54 
   set_time_limit(120s)
   tab = open_tab("/")
   if each(false, true) { tab.resize(360, 800) }
-  (typed, count) = each(
-    (Typed { number: "nineteen", street: "Beach", cross: "Bell" }, 6),
-    (Typed { number: "15", street: "Hell", cross: none }, 41),
-    (Typed { number: "15", street: "Pelch", cross: none }, 54),
+  (number, street, cross, count) = each(
+    ("nineteen", "Beach", some(Text("Bell")), 6),
+    ("15", "Hell", none, 41),
+    ("15", "Pelch", none, 54),
   )
-  enter_call(tab, typed)
+  enter(tab, number, street, cross)
   if fold_button(tab) != "" { tab.click(css(".fold")) }
 
   // This leaves some of the pins open, and some ruled out.
@@ -90,7 +90,7 @@ test "with the whole map showing, nothing is on top of the pins, at any width" {
   set_time_limit(120s)
   tab = open_window(360, each(true, false))
   if each(false, true) { tab.click("Practice calls") }
-  enter_call(tab, Typed { number: "15", street: "Hell", cross: none })
+  enter(tab, "15", "Hell", none)
   expect tab.count(css(".pin")) > 0 and tab.count(css(".pin ~ :not(.pin)")) == 0
 
   for width in [360, 390, 600, 768, 991, 992, 1366, 2560] {
@@ -141,7 +141,7 @@ test "a door that's named apart has a pin with no letter, which fades when it's 
 
 test "a corner's pin is on the corner, and no block is colored" {
   tab = open_tab("/")
-  enter_call(tab, Typed { number: none, street: "Tanner", cross: "Ridge" })
+  enter(tab, none, "Tanner", "Ridge")
   expect tab.attribute(css(".spot"), "transform") == "translate(115 652)"
   expect tab.count(css("polyline.block")) == 0
 }
@@ -153,7 +153,7 @@ fn stems_and_blocks(tab: BrowserTab) -> (Int, Int) {
 
 test "a folded card has no pin and no red block, and opening the list moves no pin" {
   tab = open_tab("/")
-  enter_call(tab, Typed { number: "15", street: "Park Road", cross: none })
+  enter(tab, "15", "Park Road", none)
   expect pinned(tab) == "ABCDE" and stems_and_blocks(tab) == (5, 5)
   fifth = css(".pin:nth-last-child(5)")
   room = tab.attribute(fifth, "transform")
@@ -180,7 +180,7 @@ test "set-aside cards, doors named apart and namesakes keep their pins while car
   enter(tab, "13", "Fell", "Birch")
   expect pinned(tab) == "ABCDE?===" and fold_button(tab) == "Show 4 more"
 
-  enter_call(tab, Typed { number: "15", street: "Perch Street", cross: none })
+  enter(tab, "15", "Perch Street", none)
   tab.click("Ask about the town")
   tab.click("Aldermoor")
   expect tab.texts(css(".pin:not(.ruled-out) text")).reversed() == tab.texts(css(".place .letter"))

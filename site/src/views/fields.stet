@@ -1,6 +1,6 @@
 // The three fields, each with the readings that it expands to.
-import ../rules/inquiry { Inquiry, Typed }
 import ../rules/expansion { Alike, Part }
+import ../rules/inquiry { Inquiry, Typed }
 
 pub view Fields(search: Inquiry, on.type: Typed) {
   typed = search.typed

@@ -1,8 +1,6 @@
 // Calls with a part that the caller doesn't know.
 import test_tabs { css, open_tab }
-import ./reading_back {
-  cards, enter_call, named_apart, next_step, no_cross, no_number, towns_listed,
-}
+import ./page_helpers { cards, enter, named_apart, next_step, no_cross, no_number, towns_listed }
 
 with test_tabs
 
@@ -41,14 +39,14 @@ test "switching clears the answers, and a Near that's merely blank still waits" 
 
 test "with no cross street, the next step never asks for one" {
   tab = open_tab("/")
-  enter_call(tab, Typed { number: "40", street: "", cross: none })
+  enter(tab, "40", "", none)
   expect next_step(tab) == "Type a number and a street, just as they sounded."
 
-  enter_call(tab, Typed { number: "400", street: "Birch", cross: none })
+  enter(tab, "400", "Birch", none)
   expect next_step(tab)
     == "No reading puts that number on that street. Ask the caller to say it again."
 
-  enter_call(tab, Typed { number: "22", street: "the Parade", cross: none })
+  enter(tab, "22", "the Parade", none)
   tab.click("Corrowick")
   expect tab.is_visible("22 Church Street, Corrowick fits the answers. Ask for the street again.")
 }
@@ -94,7 +92,7 @@ test "with no number, the places are corners" {
 
 test "a corner isn't settled while the same two streets meet in another town" {
   tab = open_tab("/")
-  enter_call(tab, Typed { number: none, street: "the Parade", cross: "Ferry" })
+  enter(tab, none, "the Parade", "Ferry")
   expect cards(tab) == ["Church Street Ferry Road"] and towns_listed(tab) == ["Aldermoor"]
   expect tab.texts(css(".namesake"))
     == ["Same corner in Corrowick, though the rest of the call doesn’t fit it."]
@@ -116,14 +114,14 @@ test "a corner isn't settled while the same two streets meet in another town" {
 
 test "a corner where several readings meet has one card, and none of them is struck out" {
   tab = open_tab("/")
-  enter_call(tab, Typed { number: none, street: "Church Street", cross: "the Depot" })
+  enter(tab, none, "Church Street", "the Depot")
   expect next_step(tab)
     == "“That’s the corner of Church Street and Tanner Road, in Corrowick. Is that right?”"
   expect cards(tab).size == 1
 
   // "Beach" could be Quay Street too, which is the other street at the Anchor. "Anchor" could be
   // Manor.
-  enter_call(tab, Typed { number: none, street: "Beach", cross: "the Anchor" })
+  enter(tab, none, "Beach", "the Anchor")
   expect cards(tab) == ["Beach Road Quay Street", "Beech Road Manor Road"]
   expect tab.texts(css(".meets"))
     == ["Beach Road", "Beech Road", "Quay Street", "the Anchor", "Manor Road"]
@@ -149,10 +147,10 @@ test "the street question comes back until one corner is left" {
 
 test "with no number, the next step never asks for one" {
   tab = open_tab("/")
-  enter_call(tab, Typed { number: none, street: "Birch", cross: "" })
+  enter(tab, none, "Birch", "")
   expect next_step(tab) == "Type a street and a cross street, just as they sounded."
 
-  enter_call(tab, Typed { number: none, street: "the Depot", cross: "Church" })
+  enter(tab, none, "the Depot", "Church")
   expect next_step(tab)
     == "No reading has a corner where those two streets meet. Ask the caller to say it again."
   tab.click("Swap the streets")

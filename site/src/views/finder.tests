@@ -1,7 +1,7 @@
 import test_tabs { css, open_tab }
 import ../rules/answers { facts_about }
-import ../rules/district { door_in }
-import ./reading_back { cards, enter, enter_call, named_apart, next_step, towns_listed }
+import ../rules/helpers { door_in }
+import ./page_helpers { cards, enter, named_apart, next_step, towns_listed }
 
 with test_tabs
 
@@ -46,7 +46,7 @@ test "a new call starts on its own suggestion, whatever was picked before" {
   set_time_limit(120s)
   tab = open_tab("/")
   (before, after) = (examples[each(0..examples.size)], examples[each(0..examples.size)])
-  enter_call(tab, Typed { ..before, street: "{before.street}." })
+  enter(tab, before.number, "{before.street}.", before.cross)
   offered = inquire(before, []).topics()
   tab.click("Ask about the {offered[each(1..offered.size)].name}")
   tab.click(after.label())
@@ -402,12 +402,7 @@ test "an ending that's spelled as it sounds, or has a slip, finds the same cards
   tab = open_tab("/")
   var listed = List<List<Text>>()
   for (on, near) in [(right_street, right_cross), (street, cross)] {
-    enter_call(tab, Typed {
-      number: Text(number),
-      street: on,
-      cross: if near == "" { none } else { Text(near) },
-    })
-
+    enter(tab, number, on, if near == "" { none } else { Text(near) })
     if tab.count(css(".fold")) > 0 { tab.click(css(".fold")) }
     listed.push(cards(tab) + towns_listed(tab))
   }
@@ -417,16 +412,16 @@ test "an ending that's spelled as it sounds, or has a slip, finds the same cards
 
 test "a misspelled ending gets the full highlight, and has the same doors as typed" {
   tab = open_tab("/")
-  enter_call(tab, Typed { number: "15", street: "Park Rode", cross: none })
+  enter(tab, "15", "Park Rode", none)
   expect tab.texts(css(".place:first-child .change del")) == ["Rode"]
   expect tab.texts(css(".place:first-child mark:not(.filled-in)")) == ["Road"]
 
-  enter_call(tab, Typed { number: "64", street: "Fell Stret", cross: "Ridge Rode" })
+  enter(tab, "64", "Fell Stret", "Ridge Rode")
   expect named_apart(tab) == ["64 Fell Street, Corrowick"] and tab.count(css(".settled")) == 0
 }
 
 test "a nickname's last word isn't lost for being like an ending" {
   tab = open_tab("/")
-  enter_call(tab, Typed { number: "30", street: "Nobs Row", cross: none })
+  enter(tab, "30", "Nobs Row", none)
   expect cards(tab) == ["30 Manor Road", "13 Manor Road", "130 Manor Road"]
 }

@@ -1,15 +1,8 @@
 // Folding a long list, in the finder.
 import test_tabs { BrowserTab, css, open_tab, wait }
-import ../rules/inquiry { Typed }
-import ./reading_back { cards, enter, enter_call, fold_button, letters, no_cross, pinned }
+import ./page_helpers { cards, enter, fold_button, letters, no_cross, pinned }
 
 with test_tabs
-
-fn look_up(number: Str, street: Str) -> BrowserTab {
-  tab = open_tab("/")
-  enter_call(tab, Typed { number: Text(number), street, cross: none })
-  tab
-}
 
 fn expect_park_road_short(tab: BrowserTab) {
   expect tab.is_visible("15 possible places")
@@ -19,7 +12,8 @@ fn expect_park_road_short(tab: BrowserTab) {
 }
 
 test "a long list starts with five cards, and one click shows the rest or folds them again" {
-  tab = look_up("15", "Park Road")
+  tab = open_tab("/")
+  enter(tab, "15", "Park Road", none)
   expect_park_road_short(tab)
 
   tab.click("Show 10 more")
@@ -31,7 +25,8 @@ test "a long list starts with five cards, and one click shows the rest or folds 
 }
 
 test "folded cards are asked about, move up into view, and fold again on a take-back" {
-  tab = look_up("15", "Park Road")
+  tab = open_tab("/")
+  enter(tab, "15", "Park Road", none)
   tab.click("Ask about the town")
   expect tab.texts(css(".replies button"))
     == ["Aldermoor", "Brackwell", "Corrowick", "None of these", "Can’t say"]
@@ -46,7 +41,8 @@ test "folded cards are asked about, move up into view, and fold again on a take-
 }
 
 test "an opened list stays open through an answer, and a new number starts it short" {
-  tab = look_up("15", "Park Road")
+  tab = open_tab("/")
+  enter(tab, "15", "Park Road", none)
   tab.click("Show 10 more")
   tab.click("Ask about the town")
   tab.click("Can’t say")
@@ -58,7 +54,8 @@ test "an opened list stays open through an answer, and a new number starts it sh
 }
 
 test "it stays open through a spell with nothing to fold, and a look at another screen" {
-  tab = look_up("15", "Park Road")
+  tab = open_tab("/")
+  enter(tab, "15", "Park Road", none)
   tab.click("Show 10 more")
   tab.click("Ask about the town")
   tab.click("Corrowick")
@@ -71,12 +68,13 @@ test "it stays open through a spell with nothing to fold, and a look at another 
 }
 
 test "a sixth card is folded, and five have no button" {
-  tab = look_up("thirty", "Bark Road")
+  tab = open_tab("/")
+  enter(tab, "thirty", "Bark Road", none)
   expect letters(tab) == "ABCDE"
   tab.click("Show 1 more")
   expect letters(tab) == "ABCDEF" and cards(tab).last() == "13 Clark Road"
 
-  enter_call(tab, Typed { number: "13", street: "Cable Way", cross: none })
+  enter(tab, "13", "Cable Way", none)
   expect letters(tab) == "ABCDE" and fold_button(tab) == ""
 }
 
@@ -88,19 +86,21 @@ test "a short list runs on until no address in view has a folded card in another
     ("56", "Bell Street", "ABCDEFGH", "Show 4 more"),
     ("40", "Pine Lane", "ABCDEF", ""),
   )
-  tab = look_up(number, street)
+  tab = open_tab("/")
+  enter(tab, number, street, none)
   expect letters(tab) == in_view and fold_button(tab) == button
   expect pinned(tab).replace("=", "") == in_view
 }
 
 test "a pair that's wholly beyond the fold stays there, and a set-aside card brings none up" {
-  tab = look_up("forty", "Birch Street")
+  tab = open_tab("/")
+  enter(tab, "forty", "Birch Street", none)
   expect letters(tab) == "ABCDE"
   tab.click("Show 2 more")
   expect cards(tab)[5..] == ["14 Church Street", "14 Church Street"]
 
   // The folded card is 50 Birch Street, which is set aside in Dunmarsh.
-  enter_call(tab, Typed { number: "60", street: "Church", cross: none })
+  enter(tab, "60", "Church", none)
   tab.click("Ask about the town")
   tab.click("Aldermoor")
   expect letters(tab) == "ACEHJ" and fold_button(tab) == "Show 1 more"
@@ -108,7 +108,8 @@ test "a pair that's wholly beyond the fold stays there, and a set-aside card bri
 
 test "the button works from the keyboard, and keeps the focus" {
   key = each("enter", "space")
-  tab = look_up("15", "Park Road")
+  tab = open_tab("/")
+  enter(tab, "15", "Park Road", none)
   expect tab.attribute("Show 10 more", "aria-expanded") == "false"
   tab.press_in("Show 10 more", key)
   expect tab.is_focused("Show fewer") and tab.count(css(".place")) == 15
@@ -120,7 +121,8 @@ test "the button works from the keyboard, and keeps the focus" {
 
 test "on a phone, opening the list stays at the new cards, and folding it follows the button" {
   set_time_limit(120s)
-  tab = look_up("15", "Perch Street")
+  tab = open_tab("/")
+  enter(tab, "15", "Perch Street", none)
   tab.resize(390, 800)
   tab.click("Ask about the town")
   tab.click("Aldermoor")
@@ -172,7 +174,8 @@ test "an offered cross street changes Near, so it starts the list short too" {
 test "each question, its replies and what they lead to are the same, short or open" {
   set_time_limit(120s)
   (topic, reply) = (each("town", "street", "number", "landmark"), each(0, 1))
-  (short, whole) = (look_up("15", "Park Road"), look_up("15", "Park Road"))
+  (short, whole) = (open_tab("/"), open_tab("/"))
+  for tab in [short, whole] { enter(tab, "15", "Park Road", none) }
   whole.click("Show 10 more")
   for tab in [short, whole] { tab.click("Ask about the {topic}") }
   expect all_but_cards(short) == all_but_cards(whole)

@@ -1,12 +1,27 @@
 import test_tabs { BrowserTab, css, open_tab }
-import ../rules/district { address_in, corner_in }
+import ../rules/helpers { address_in, corner_in }
 import ../rules/practice_calls
-import ./reading_back {
-  enter, enter_call, fold_button, letters, named_apart, next_step, no_cross, no_number, pinned,
-  towns_listed,
+import ./page_helpers {
+  enter, fold_button, letters, named_apart, next_step, no_cross, no_number, pinned, towns_listed,
 }
 
 with test_tabs
+
+// Comes to the practice screen with a saved record, whose next call is the one with this number.
+// The record is written out as text, so that these tests notice if its form changes.
+fn take_call(number: Int, confirmed: Int = 0, streak: Int = 0) -> BrowserTab {
+  tab = open_tab("/")
+  record = "\{\"calls\": {number - 1}, \"confirmed\": {confirmed}, \"streak\": {streak}}"
+  tab.store(:local, "record", record)
+  tab.reload()
+  tab.click("Practice calls")
+  tab
+}
+
+fn type_as_said(tab: BrowserTab, call_number: Int) {
+  line = practice_calls.numbered(call_number).line
+  enter(tab, line.number, line.street, line.cross)
+}
 
 // The first caller is a visitor at 64 Birch Street, Aldermoor.
 fn take_first_call() -> BrowserTab {
@@ -113,10 +128,7 @@ test "a guess isn't counted, whether it's right or next door" {
 }
 
 test "a guess isn't counted when it's typed into the fields either" {
-  tab = open_tab("/")
-  tab.store(:local, "record", `{"calls": 95, "confirmed": 0, "streak": 0}`)
-  tab.reload()
-  tab.click("Practice calls")
+  tab = take_call(96)
   expect tab.texts(css(".caller b")) == ["seven", "Church Street", "Helm"]
   enter(tab, "seven", "Church Street", "Helm")
   expect towns_listed(tab) == ["Corrowick", "Aldermoor"]
@@ -224,22 +236,11 @@ test "listening, even twice, doesn't disturb the call" {
 }
 
 test "a miss ends the streak, and keeps the total" {
-  tab = open_tab("/")
-  tab.store(:local, "record", `{"calls": 5, "confirmed": 4, "streak": 2}`)
-  tab.reload()
-  tab.click("Practice calls")
+  tab = take_call(6, confirmed: 4, streak: 2)
   expect score(tab) == ["4 of 5", "2"]
   enter(tab, "7", "Tanner", "Ridge")
   tab.click("Send to 7 Tanner Road, Corrowick")
   expect score(tab) == ["4 of 6", "0"]
-}
-
-fn take_call(number: Int) -> BrowserTab {
-  tab = open_tab("/")
-  tab.store(:local, "record", "\{\"calls\": {number - 1}, \"confirmed\": 0, \"streak\": 0}")
-  tab.reload()
-  tab.click("Practice calls")
-  tab
 }
 
 test "a call with a part missing earns credit, once the switch is set and it's been settled" {
@@ -253,7 +254,7 @@ test "a call with a part missing earns credit, once the switch is set and it's b
   tab = take_call(number)
   expect tab.texts(css(".caller b")).last() == call.apology()
   expect not tab.is_checked(no_number) and not tab.is_checked(no_cross)
-  enter_call(tab, call.line)
+  type_as_said(tab, number)
   while tab.is_visible("Ask this") { tab.click("Ask this") }
 
   tab.click("Send to {call.spot.full_phrase()}")
@@ -291,7 +292,7 @@ test "a corner earns nothing from a caller at a door, and setting the switch kee
 
 test "sending to a corner that's in two towns has to be confirmed" {
   tab = take_call(11)
-  enter_call(tab, practice_calls.numbered(11).line)
+  type_as_said(tab, 11)
   tab.click("Send to the corner of Ferry Road and Church Street, Aldermoor")
   expect tab.is_visible("Corner of Ferry Road and Church Street is in Corrowick too")
   tab.click("Send to Aldermoor anyway")
@@ -300,7 +301,7 @@ test "sending to a corner that's in two towns has to be confirmed" {
 
 test "a corner's caller can be asked for a street twice" {
   tab = take_call(101)
-  enter_call(tab, practice_calls.numbered(101).line)
+  type_as_said(tab, 101)
   ask(tab, "street")
   ask(tab, "street")
   expect tab.texts(css(".answered"))
@@ -308,13 +309,11 @@ test "a corner's caller can be asked for a street twice" {
   expect tab.count(css(".settled")) == 1
 }
 
-const lark_road = Typed { number: "fifty-three", street: "Lark Road", cross: none }
-
 test "a long list starts short, each card in view has Send, and one that was folded earns credit" {
   set_time_limit(120s)
   is_opened = each(false, true)
   tab = take_call(7)
-  enter_call(tab, lark_road)
+  enter(tab, "fifty-three", "Lark Road", none)
   expect letters(tab) == "ABCDE" and fold_button(tab) == "Show 4 more"
   expect tab.texts(css(".place button")) == List.filled(5, Text("Send")) and pinned(tab) == "ABCDE"
   expect not tab.is_visible("Send to 63 Clark Road, Corrowick")
@@ -335,7 +334,7 @@ test "a long list starts short, each card in view has Send, and one that was fol
 test "an opened list stays open through an answer, until a field changes or the next call comes" {
   set_time_limit(120s)
   tab = take_call(1)
-  enter_call(tab, lark_road)
+  enter(tab, "fifty-three", "Lark Road", none)
   tab.click("Show 4 more")
 
   // This caller can't name the town, so no card is set aside. The finder's list is its own.
@@ -352,15 +351,12 @@ test "an opened list stays open through an answer, until a field changes or the 
   tab.click("Show 4 more")
   tab.click("Send to 63 Clark Road, Corrowick")
   tab.click("Take the next call")
-  enter_call(tab, lark_road)
+  enter(tab, "fifty-three", "Lark Road", none)
   expect letters(tab) == "ABCDE" and fold_button(tab) == "Show 4 more"
 }
 
 test "a call that's typed as it sounds isn't settled until it would earn credit" {
-  tab = open_tab("/")
-  tab.store(:local, "record", `{"calls": 596, "confirmed": 596, "streak": 596}`)
-  tab.reload()
-  tab.click("Practice calls")
+  tab = take_call(597, confirmed: 596, streak: 596)
   expect tab.texts(css(".caller b")) == ["eighty-two", "Beach Road", "Well"]
   enter(tab, "eighty-two", "Beech Road", "Well")
   ask(tab, "town")

@@ -1,23 +1,16 @@
-// Helpers for page tests.
+// Helpers that fill in the page, and tell what it shows.
 import test_tabs { BrowserTab, css }
-import ../rules/inquiry { Typed }
-
-pub fn enter(tab: BrowserTab, number: Str, street: Str, cross: Str) {
-  tab.type("House number", number)
-  tab.type("Street", street)
-  tab.type("Near", cross)
-}
 
 pub const no_number = "Doesn’t know the house number"
 pub const no_cross = "Doesn’t know the cross street"
 
-// Sets the fields and the switches, whatever they were.
-pub fn enter_call(tab: BrowserTab, typed: Typed) {
-  if tab.is_checked(no_cross) != (typed.cross is none) { tab.click(no_cross) }
-  if tab.is_checked(no_number) != (typed.number is none) { tab.click(no_number) }
-  if typed.number is some(number) { tab.type("House number", number) }
-  tab.type("Street", typed.street)
-  if typed.cross is some(cross) { tab.type("Near", cross) }
+// Sets the fields and the switches, whatever they were. A part that's none isn't known.
+pub fn enter(tab: BrowserTab, number: Text?, street: Str, cross: Text?) {
+  if tab.is_checked(no_cross) != (cross is none) { tab.click(no_cross) }
+  if tab.is_checked(no_number) != (number is none) { tab.click(no_number) }
+  if number is some(text) { tab.type("House number", text) }
+  tab.type("Street", street)
+  if cross is some(text) { tab.type("Near", text) }
 }
 
 // The letters of the open cards that are in view.
