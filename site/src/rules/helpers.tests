@@ -1,8 +1,11 @@
 // Helpers that the tests of several files share. Those that work the page are in
 // views/page_helpers.tests.
 import ./addresses { Address, HouseNumber, Street }
+import ./answers { Answer, Topic }
 import ./district
+import ./inquiry { Inquiry, inquire }
 import ./names { Name }
+import ./practice_calls { Call }
 import ./spots { Spot }
 import ./towns { Town }
 
@@ -23,6 +26,39 @@ pub fn corner_in(town: Town, name: Name, cross: Name) -> Spot {
   [corner] =
     spots.corners_of(street_in(town, name), street_in(town, cross)) else panic("no such corner")
   :corner(corner)
+}
+
+// Picks that always take the suggested question. There are more than any call needs.
+pub const as_suggested: List<u8> = List.filled(16, u8(0))
+
+// Asks until there's no question left, or no pick. Each pick chooses among the questions on offer,
+// and `take_turn` gives the inquiry as it stands once that one has been answered.
+pub fn keep_asking(
+  start: Inquiry,
+  picks: [u8],
+  take_turn: fn(Inquiry, Topic, u8) -> Inquiry,
+) -> Inquiry {
+  var inquiry = copy start
+  for pick in picks {
+    topics = inquiry.topics()
+    if topics.is_empty() { break }
+    inquiry = take_turn(inquiry, topics[pick % topics.size], pick)
+  }
+
+  inquiry
+}
+
+pub fn with_answer(inquiry: Inquiry, answer: Answer) -> Inquiry {
+  inquire(inquiry.typed, inquiry.heard + [answer])
+}
+
+// The same, where the answers are a practice caller's.
+pub fn question_caller(call: Call, start: Inquiry, picks: [u8]) -> Inquiry {
+  keep_asking(
+    start,
+    picks,
+    (inquiry, topic, _) => with_answer(inquiry, call.answer(topic, inquiry)),
+  )
 }
 
 // Each pair is two ways to spell one sound. "$" is the end of the name.

@@ -1,7 +1,7 @@
 import ./addresses { Street }
 import ./answers { facts_about }
 import ./geometry { Point }
-import ./helpers { spelled_otherwise }
+import ./helpers { as_suggested, keep_asking, spelled_otherwise, with_answer }
 import ./towns { Landmark, Town }
 
 const forty_birch = Typed { number: "forty", street: "Birch Street", cross: "Mill" }
@@ -61,17 +61,16 @@ test "true answers lead to the caller's own door, whichever candidate that is" (
   cross = crossing[cross_pick % crossing.size]
   typed = Typed { number: "{number % 70 + 1}", street: street.name.label, cross: cross.name.label }
 
-  candidates = inquire(typed, []).candidates
-  for candidate in candidates {
+  start = inquire(typed, [])
+  for candidate in start.candidates {
     door = candidate.place.spot
-    expect candidates.count(other => other.place.spot == door) == 1
+    expect start.candidates.count(other => other.place.spot == door) == 1
 
-    var heard = List<Answer>()
-    while inquire(typed, heard).topics().first() is some(topic) {
-      heard.push(truly(door, topic, choice))
-    }
+    end = keep_asking(start, as_suggested, (inquiry, topic, _) => {
+      with_answer(inquiry, truly(door, topic, choice))
+    })
 
-    expect inquire(typed, heard).settled?.spot == door
+    expect end.settled?.spot == door and end.topics().is_empty()
   }
 }
 
@@ -82,17 +81,15 @@ test "true answers never settle a caller elsewhere, once a card has named their 
   (street, cross) =
     each(("Church", "Fell"), ("Birch", "Berry"), ("Bell", "Vine"), ("Ferry", "Park"))
   typed = Typed { number: "{number % 70 + 1}", street, cross }
-  for door in inquire(typed, []).unlisted() {
-    var heard = List<Answer>()
-    for choice in picks {
-      topics = inquire(typed, heard).topics()
-      if topics.is_empty() { break }
-      topic = topics[choice % topics.size]
-      heard.push(truly(door, topic, choice / 4))
-      expect inquire(typed, heard).settled is none
-    }
+  start = inquire(typed, [])
+  for door in start.unlisted() {
+    end = keep_asking(start, picks, (inquiry, topic, pick) => {
+      next = with_answer(inquiry, truly(door, topic, pick / 4))
+      expect next.settled is none
+      next
+    })
 
-    expect inquire(typed, heard).in_play() == [door]
+    expect end.in_play() == [door]
   }
 }
 
@@ -136,16 +133,12 @@ test "a caller whose own address was typed stays in play, whatever corner they n
       cross: cross.label(),
     }
 
-    var search = inquire(typed, [])
-    for choice in picks {
-      topics = search.topics()
-      if topics.is_empty() { break }
-      topic = topics[choice % topics.size]
-      search = inquire(typed, search.heard + [truly(spot, topic, choice / 4)])
-    }
+    end = keep_asking(inquire(typed, []), picks, (inquiry, topic, pick) => {
+      with_answer(inquiry, truly(spot, topic, pick / 4))
+    })
 
-    expect search.in_play().has(spot)
-    expect search.settled?.spot == search.letter_of(spot).map(_ => spot)
+    expect end.in_play().has(spot)
+    expect end.settled?.spot == end.letter_of(spot).map(_ => spot)
   }
 }
 
@@ -328,25 +321,15 @@ test "each corner has one card by its least doubtful pair, and any true answers 
     // The caller may be at a namesake, and may name a street that's at their corner but not on
     // offer.
     for caller in start.in_play() {
-      var search = copy start
-      for turn in 0..16 {
-        topics = search.topics()
-        if topics.is_empty() { break }
-        choice = picks[turn % 8]
-        topic = topics[choice % topics.size]
-        offered = questions.choices(topic, search.in_play())
+      end = keep_asking(start, picks.list() + picks.list(), (inquiry, topic, pick) => {
+        if inquiry.heard.size < 4 { return with_answer(inquiry, truly(caller, topic, pick / 4)) }
+        offered = questions.choices(topic, inquiry.in_play())
         useful = facts_about(caller, topic).filter(fact => offered.has(fact))
-        answer = if turn < 4 {
-          truly(caller, topic, choice / 4)
-        } else {
-          Answer { topic, reply: :said(useful[0]) }
-        }
+        with_answer(inquiry, Answer { topic, reply: :said(useful[0]) })
+      })
 
-        search = inquire(typed, search.heard + [answer])
-      }
-
-      expect search.in_play() == [caller]
-      expect search.settled?.spot == search.letter_of(caller).map(_ => caller)
+      expect end.in_play() == [caller]
+      expect end.settled?.spot == end.letter_of(caller).map(_ => caller)
     }
   }
 }

@@ -1,16 +1,14 @@
-import ./helpers { corner_in }
+import ./helpers { as_suggested, corner_in, question_caller }
 
 test "asking the suggested questions settles every call at the caller's place, in three at most" {
   for number in 1..=150 {
     call = numbered(number)
-    var heard = List<Answer>()
-    expect inquire(call.line, heard).settled is none
-    while inquire(call.line, heard).topics().first() is some(topic) {
-      heard.push(call.answer(topic, inquire(call.line, heard)))
-    }
+    start = inquire(call.line, [])
+    expect start.settled is none
 
-    expect inquire(call.line, heard).settled?.spot == call.spot
-    expect heard.count(answer => answer.reply != :cant_say) <= 3
+    end = question_caller(call, start, as_suggested)
+    expect end.settled?.spot == call.spot and end.topics().is_empty()
+    expect end.heard.count(answer => answer.reply != :cant_say) <= 3
   }
 }
 
@@ -74,12 +72,5 @@ test "the offered questions settle a call at the caller's place, in whatever ord
   picks: [u8; 4],
 ) {
   call = numbered(number)
-  var heard = List<Answer>()
-  for choice in picks {
-    topics = inquire(call.line, heard).topics()
-    if topics.is_empty() { break }
-    heard.push(call.answer(topics[choice % topics.size], inquire(call.line, heard)))
-  }
-
-  expect inquire(call.line, heard).settled?.spot == call.spot
+  expect question_caller(call, inquire(call.line, []), picks).settled?.spot == call.spot
 }

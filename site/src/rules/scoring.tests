@@ -1,8 +1,27 @@
 import ./answers { Answer, street_fact }
-import ./helpers { corner_in, door_in }
-import ./helpers { spelled_otherwise }
+import ./helpers {
+  as_suggested, corner_in, door_in, keep_asking, question_caller, spelled_otherwise,
+}
 import ./inquiry { Typed }
 import ./names { Name }
+
+// What was typed, with the caller's answer put in the field that it's about.
+fn corrected(inquiry: Inquiry, answer: Answer) -> Typed {
+  typed = inquiry.typed
+  :said(fact) = answer.reply else return typed
+  match fact {
+    :number(_) => Typed { ..typed, number: fact.label() }
+
+    // A corner's caller may name either street, so the one to correct is the one that it sounds
+    // like.
+    :street(_, _) if inquiry.streets.any(it => street_fact(it.street) == fact) => Typed {
+      ..typed,
+      street: fact.label(),
+    }
+    :street(_, _) => Typed { ..typed, cross: fact.label() }
+    else => typed
+  }
+}
 
 test "asking until one place is left earns credit, even if the answers are typed in as corrections" (
   number: Int,
@@ -10,29 +29,16 @@ test "asking until one place is left earns credit, even if the answers are typed
   makes_corrections: Bool,
 ) {
   call = practice_calls.numbered(number)
-  var typed = copy call.line, heard = List<Answer>()
-  for choice in picks {
-    expect judge(call.spot, call, inquire(typed, heard))
-      == if inquire(typed, heard).settled is none { :lucky } else { :confirmed }
+  end = keep_asking(inquire(call.line, []), picks, (inquiry, topic, _) => {
+    expect judge(call.spot, call, inquiry)
+      == if inquiry.settled is none { :lucky } else { :confirmed }
 
-    topics = inquire(typed, heard).topics()
-    if topics.is_empty() { break }
-    answer = call.answer(topics[choice % topics.size], inquire(typed, heard))
-    if makes_corrections and answer.reply is :said(fact) {
-      if fact is :number(_) { typed.number = fact.label() }
+    answer = call.answer(topic, inquiry)
+    typed = if makes_corrections { corrected(inquiry, answer) } else { inquiry.typed }
+    inquire(typed, inquiry.heard + [answer])
+  })
 
-      // A corner's caller may name either street, so the one to correct is the one that it sounds
-      // like.
-      is_heard_as_street = inquire(typed, []).streets.any(it => street_fact(it.street) == fact)
-      if fact is :street(_, _) {
-        if is_heard_as_street { typed.street = fact.label() } else { typed.cross = fact.label() }
-      }
-    }
-
-    heard.push(answer)
-  }
-
-  expect judge(call.spot, call, inquire(typed, heard)) == :confirmed
+  expect end.settled is not none and judge(call.spot, call, end) == :confirmed
 }
 
 // The words with a street's name spelled another way, if they begin with one.
@@ -47,19 +53,15 @@ test "a call that's typed as it sounds is settled by its questions, and then ear
   pick = each(0, 1)
   for number in 1..=600 {
     call = practice_calls.numbered(number)
-    var search = inquire(
-      Typed {
-        ..call.line,
-        street: as_it_sounds(call.line.street, pick),
-        cross: call.line.cross.map(cross => as_it_sounds(cross, pick)),
-      },
-      [],
-    )
-    while search.topics().first() is some(topic) {
-      search = inquire(search.typed, search.heard + [call.answer(topic, search)])
+    typed = Typed {
+      ..call.line,
+      street: as_it_sounds(call.line.street, pick),
+      cross: call.line.cross.map(cross => as_it_sounds(cross, pick)),
     }
 
-    expect (number, judge(call.spot, call, search)) == (number, Outcome.confirmed)
+    end = question_caller(call, inquire(typed, []), as_suggested)
+    expect end.topics().is_empty()
+    expect (number, judge(call.spot, call, end)) == (number, Outcome.confirmed)
   }
 }
 
