@@ -12,7 +12,7 @@ test "no pin's head is on a street's name, in the calls that have the most cards
   expect hides_no_name(cards.map(card => card.place.spot.point()))
 }
 
-test "nor is it with a pin on every corner at once" {
+test "no pin's head is on a street's name, with a pin on every corner at once" {
   corners = Set.of(district.streets.flat_map(street => street.corners()))
   expect hides_no_name(corners.keys())
 }

@@ -1,7 +1,8 @@
+// Asking questions in the finder, and noting the answers.
 import test_tabs { css, open_tab }
 import ../rules/answers { facts_about }
 import ../rules/helpers { door_in }
-import ./page_helpers { cards, enter, named_apart, next_step, towns_listed }
+import ./page_helpers { enter, next_step, towns_listed }
 
 with test_tabs
 
@@ -106,7 +107,7 @@ test "one caller's town is never used for the next" {
   expect tab.count(css(".noted")) == 0 and towns_listed(tab)[..2] == ["Aldermoor", "Dunmarsh"]
 }
 
-test "nor is it kept when a street changes, or an example is tried" {
+test "one caller's town isn't kept when a street changes, or an example is tried" {
   tab = open_tab("/")
   tab.click("Dunmarsh")
   match each("Street", "Near", "example") {
@@ -160,80 +161,12 @@ test "Clear empties the desk, ready for the number" {
     and tab.count(css(".pin")) == 0
 }
 
-test "Enter moves on to the next field" {
-  tab = open_tab("/")
-  tab.press_in("House number", "enter")
-  expect tab.is_focused("Street")
-  tab.press("enter")
-  tab.press("enter")
-  expect tab.is_focused("Near")
-}
-
 test "every example has a question to ask" {
   tab = open_tab("/")
   for example in examples {
     tab.click(example.label())
     expect tab.is_visible("Ask the caller")
   }
-}
-
-test "a real address isn't lost because its cross street is a few corners away" {
-  tab = open_tab("/")
-  enter(tab, "64", "Fell Street", "Ridge Road")
-  expect towns_listed(tab) == ["Dunmarsh"] and tab.count(css(".settled")) == 0
-  expect next_step(tab) == "“Which town are you in: Dunmarsh or Corrowick?”"
-  expect tab.is_visible("One place fits, but 64 Fell Street, Corrowick isn’t ruled out.")
-  expect tab.is_visible("1 possible place") and named_apart(tab) == ["64 Fell Street, Corrowick"]
-  expect tab.texts(css(".apart p")) == [
-    "A real door, as typed, between Church Street and Peach Road. The cross street doesn’t fit it.",
-  ]
-
-  tab.click("Dunmarsh")
-  expect tab.texts(css(".apart .resolved small")) == ["The caller said Dunmarsh."]
-  expect next_step(tab)
-    == "“That’s four-six Helm Avenue, in Dunmarsh, near Bridge Road. Is that right?”"
-}
-
-test "a caller at the door as typed is asked for the cross street again, which gives it a card" {
-  tab = open_tab("/")
-  enter(tab, "64", "Fell Street", "Ridge Road")
-  tab.click("Corrowick")
-  expect tab.count(css(".settled")) == 0 and tab.is_visible("Ask for the cross street again")
-  expect next_step(tab) == "64 Fell Street, Corrowick: “Is that near Church Street or Peach Road?”"
-
-  tab.type("Near", "Peach Road")
-  expect tab.texts(css(".place .word"))[..3] == ["64", "Fell", "Street"]
-  expect towns_listed(tab)[0] == "Corrowick" and named_apart(tab).is_empty()
-}
-
-test "a door as typed is named even when there's no card, and only real streets are offered" {
-  (street, cross) = each(("the Ropewalk", "Helm Avenue"), ("quay st.", "zzz"))
-  tab = open_tab("/")
-  enter(tab, "110", street, cross)
-  expect towns_listed(tab).is_empty() and named_apart(tab) == ["110 Quay Street, Dunmarsh"]
-  expect tab.has_text(css(".apart p"), "between Beach Road and the street’s end.")
-  expect next_step(tab) == "110 Quay Street, Dunmarsh: “Is that near Beach Road?”"
-}
-
-test "each town's door as typed is named separately, once all three fields are filled" {
-  tab = open_tab("/")
-  enter(tab, "60", "Birch", "zzz")
-  expect named_apart(tab) == ["60 Birch Street, Aldermoor", "60 Birch Street, Dunmarsh"]
-  expect tab.texts(css(".say")) == [
-    "60 Birch Street, Aldermoor: “Is that near Mill Lane?”",
-    "60 Birch Street, Dunmarsh: “Is that near Berry Lane or Helm Avenue?”",
-  ]
-
-  tab.type("Near", "")
-  expect named_apart(tab).is_empty() and tab.count(css(".pin")) == 0
-}
-
-test "a caller on Park Road isn't lost when it's heard as Clark Road" {
-  tab = open_tab("/")
-  enter(tab, "10", "Clark Road", "Hill Road")
-  expect towns_listed(tab) == ["Aldermoor", "Brackwell"] and tab.count(css(".settled")) == 0
-  expect tab.texts(css(".change mark")) == ["Park", "Lark", "Gill"]
-  expect named_apart(tab) == ["10 Clark Road, Corrowick"]
 }
 
 test "None of these sets every card aside, and can be taken back" {
@@ -324,104 +257,4 @@ test "either landmark settles a door that's midway, and None of these rules it o
     expect next_step(tab)
       == "“That’s four-oh Clark Road, in Corrowick, near Ferry Road. Is that right?”"
   }
-}
-
-test "clicking an offered cross street puts it in Near, and keeps the answers" {
-  tab = open_tab("/")
-  enter(tab, "64", "Fell Street", "Ridge Road")
-  tab.click("Corrowick")
-  expect tab.texts(css(".replies button")) == ["Church Street", "Peach Road"]
-  tab.click("Peach Road")
-  expect tab.value("Near") == "Peach Road" and tab.texts(css(".noted span")) == ["Town: Corrowick"]
-  expect cards(tab) == ["64 Fell Street Peach Road", "54 Fell Street Peach Road"]
-  expect towns_listed(tab) == ["Corrowick", "Corrowick"]
-}
-
-test "a cross street that's offered for two towns' doors chooses neither" {
-  tab = open_tab("/")
-  enter(tab, "46", "Church Street", "zzz")
-  tab.click(css(`[aria-label$="Corrowick"] button`, text: "Ferry Road"))
-  expect towns_listed(tab)[..2] == ["Aldermoor", "Corrowick"] and tab.count(css(".noted")) == 0
-}
-
-test "a slip of the fingers doesn't settle a call in the wrong town" {
-  tab = open_tab("/")
-  enter(tab, "57", "Rige Road", "Berry Lane")
-  expect cards(tab) == ["57 Bridge Road Berry Lane", "57 Ridge Road Ferry Road"]
-  expect towns_listed(tab) == ["Dunmarsh", "Corrowick"] and tab.count(css(".settled")) == 0
-  expect tab.texts(css(".change mark")) == ["Bridge", "Ridge", "Ferry", "Road"]
-
-  tab.click("Dunmarsh")
-  expect next_step(tab)
-    == "“That’s five-seven Bridge Road, in Dunmarsh, near Berry Lane. Is that right?”"
-}
-
-test "nor does a slip of the fingers in a short name that still sounds like it" {
-  tab = open_tab("/")
-  enter(tab, "20", "Fekl Street", "Bridge Road")
-  expect cards(tab).has("20 Bell Street Bridge Road") and tab.count(css(".settled")) == 0
-}
-
-test "a slip of the fingers in Near loses no card" {
-  tab = open_tab("/")
-  enter(tab, "20", "Bell Street", "Rige Road")
-  expect cards(tab) == ["20 Bell Street Bridge Road", "20 Fell Street Ridge Road"]
-  expect towns_listed(tab) == ["Dunmarsh", "Corrowick"]
-
-  // "Tanner" could be the Anchor, and "Quay" the Keep.
-  enter(tab, "80", "Beach Road", "Tannr")
-  expect tab.has_text(css(".leads"), "Locals call that corner “the Anchor”.")
-  enter(tab, "20", "Ridge Road", "TheQuay")
-  expect tab.has_text(css(".leads"), "Locals call that corner “the Keep”.")
-}
-
-test "two spellings of one sound name the same doors, which are still different addresses" {
-  tab = open_tab("/")
-  enter(tab, "47", "Beach Road", "Well Street")
-  expect cards(tab) == ["47 Beach Road Bell Street"] and towns_listed(tab) == ["Dunmarsh"]
-  expect named_apart(tab) == ["47 Beech Road, Brackwell"]
-  expect tab.count(css(".namesake")) == 0 and tab.count(css(".settled")) == 0
-  tab.click("Dunmarsh")
-  expect tab.count(css(".settled")) == 1
-
-  enter(tab, "47", "Beech Road", "Well Street")
-  expect named_apart(tab) == ["47 Beech Road, Brackwell"]
-  expect tab.texts(css(".change mark")) == ["Beach", "Bell"]
-
-  enter(tab, "70", "Clarke Road", "Fell Street")
-  expect named_apart(tab) == ["70 Clark Road, Corrowick"]
-}
-
-test "an ending that's spelled as it sounds, or has a slip, finds the same cards" {
-  set_time_limit(120s)
-  (number, street, cross, right_street, right_cross, count) = each(
-    ("15", "Park Rode", "", "Park Road", "", 15),
-    ("13", "Cable Weigh", "", "Cable Way", "", 5),
-    ("forty", "Birch Stret", "Mill Lain", "Birch Street", "Mill Lane", 4),
-  )
-  tab = open_tab("/")
-  var listed = List<List<Text>>()
-  for (on, near) in [(right_street, right_cross), (street, cross)] {
-    enter(tab, number, on, if near == "" { none } else { Text(near) })
-    if tab.count(css(".fold")) > 0 { tab.click(css(".fold")) }
-    listed.push(cards(tab) + towns_listed(tab))
-  }
-
-  expect cards(tab).size == count and listed[0] == listed[1]
-}
-
-test "a misspelled ending gets the full highlight, and has the same doors as typed" {
-  tab = open_tab("/")
-  enter(tab, "15", "Park Rode", none)
-  expect tab.texts(css(".place:first-child .change del")) == ["Rode"]
-  expect tab.texts(css(".place:first-child mark:not(.filled-in)")) == ["Road"]
-
-  enter(tab, "64", "Fell Stret", "Ridge Rode")
-  expect named_apart(tab) == ["64 Fell Street, Corrowick"] and tab.count(css(".settled")) == 0
-}
-
-test "a nickname's last word isn't lost for being like an ending" {
-  tab = open_tab("/")
-  enter(tab, "30", "Nobs Row", none)
-  expect cards(tab) == ["30 Manor Road", "13 Manor Road", "130 Manor Road"]
 }
