@@ -24,6 +24,7 @@ test "what isn't a house number is refused, and not guessed at" {
     "-four",
     "40b",
     "4.5",
+    "1 4",
     "forty birch",
     "oh",
     "ten hundred",

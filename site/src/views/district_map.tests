@@ -187,3 +187,23 @@ test "set-aside cards, doors named apart and namesakes keep their pins while car
   expect tab.texts(css(".pin.ruled-out text")).reversed() == tab.texts(css(".ruled-out .letter"))
   expect fold_button(tab) == "Show 5 more" and tab.count(css(".pin.ruled-out")) == 18
 }
+
+test "the key explains just the marks that this kind of call can have" {
+  tab = open_tab("/")
+  key = css("figcaption span")
+  enter(tab, "40", "Birch", "Mill")
+  expect tab.texts(key) == [
+    "Possible street",
+    "Possible cross street",
+    "The door’s block",
+    "Same address elsewhere",
+    "As typed, but not near",
+  ]
+
+  enter(tab, "40", "Birch", none)
+  expect tab.texts(key) == ["Possible street", "The door’s block", "Same address elsewhere"]
+  enter(tab, none, "Birch", "Mill")
+  expect tab.texts(key) == ["Possible street", "Possible cross street", "Same corner elsewhere"]
+  tab.click("Clear")
+  expect tab.count(css("figcaption")) == 0
+}

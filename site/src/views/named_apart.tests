@@ -72,3 +72,16 @@ test "a cross street that's offered for two towns' doors chooses neither" {
   tab.click(css(`[aria-label$="Corrowick"] button`, text: "Ferry Road"))
   expect towns_listed(tab)[..2] == ["Aldermoor", "Corrowick"] and tab.count(css(".noted")) == 0
 }
+
+// README.md gives this as a limit.
+test "only the number that was typed names a door apart, so a misheard one can settle elsewhere" {
+  tab = open_tab("/")
+  enter(tab, "14", "Gill Road", "Well Street")
+  expect cards(tab) == ["40 Mill Road Bell Street"] and towns_listed(tab) == ["Dunmarsh"]
+  expect named_apart(tab) == ["14 Gill Road, Brackwell"]
+  expect next_step(tab) == "“Which town are you in: Dunmarsh or Brackwell?”"
+
+  tab.type("House number", "forty")
+  expect cards(tab) == ["40 Mill Road Bell Street"] and towns_listed(tab) == ["Dunmarsh"]
+  expect named_apart(tab).is_empty() and tab.count(css(".settled")) == 1
+}

@@ -156,6 +156,17 @@ test "a correction or a look at another screen keeps the answers, and the next c
   expect tab.count(css(".answered")) == 0 and tab.count(css(".drive")) == 0
 }
 
+test "a reload brings back the unfinished call, without what was typed and asked" {
+  tab = take_first_call()
+  tab.click("Ask this")
+  expect tab.count(css(".answered")) == 1
+
+  tab.reload()
+  tab.click("Practice calls")
+  expect tab.is_visible("Call 1 · a bad line") and tab.value("Street") == ""
+  expect tab.count(css(".answered")) == 0 and score(tab) == ["0 of 0", "0"]
+}
+
 const not_counted =
   "This send wasn’t counted. Each call counts once, the first time that it’s sent."
 

@@ -1,6 +1,6 @@
 // Calls whose streets are misheard, misspelled or mistyped.
 import test_tabs { css, open_tab }
-import ./page_helpers { cards, enter, named_apart, next_step, towns_listed }
+import ./page_helpers { cards, enter, letters, named_apart, next_step, towns_listed }
 
 with test_tabs
 
@@ -92,4 +92,63 @@ test "a nickname's last word isn't lost for being like an ending" {
   tab = open_tab("/")
   enter(tab, "30", "Nobs Row", none)
   expect cards(tab) == ["30 Manor Road", "13 Manor Road", "130 Manor Road"]
+}
+
+test "of two spellings of one sound, the one that was typed comes first and has no highlight" {
+  (typed, other, towns) =
+    each(("Beech", "Beach", "Brackwell Dunmarsh"), ("Beach", "Beech", "Dunmarsh Brackwell"))
+  tab = open_tab("/")
+  enter(tab, "70", "{typed} Road", none)
+  expect tab.is_visible("7 possible places") and letters(tab).starts_with("AB")
+  expect cards(tab)[..2] == ["70 {typed} Road", "70 {other} Road"]
+  expect towns_listed(tab)[..2].join(" ") == towns
+  expect tab.count(css(".place:nth-child(1) mark")) == 0
+  expect tab.texts(css(".place:nth-child(2) .change mark")) == [other]
+}
+
+test "a swap in a short name, a hyphen before an ending and a slip in an ending are forgiven" {
+  tab = open_tab("/")
+  enter(tab, "20", "Flel Street", none)
+  expect tab.is_visible("6 possible places") and letters(tab).starts_with("A")
+  expect (cards(tab)[0], towns_listed(tab)[0]) == ("20 Fell Street", "Corrowick")
+
+  enter(tab, "57", "Ridge-Road", none)
+  expect tab.is_visible("6 possible places")
+  enter(tab, "15", "Park Roaf", none)
+  expect tab.is_visible("15 possible places")
+}
+
+test "a slip isn't forgiven in a short name that it changes, before a hyphen or in a short form" {
+  (number, street) = each(("20", "Fxll Street"), ("57", "Rige-Road"), ("15", "Park Rs"))
+  tab = open_tab("/")
+  enter(tab, Text(number), street, none)
+  expect cards(tab).is_empty()
+  expect tab.texts(css("#alikes-street .stuck")) == ["No street or nickname here sounds like that."]
+}
+
+test "a door is named apart for an exact sound-alike of its street, but not for a slip" {
+  tab = open_tab("/")
+  enter(tab, "70", "the Paraid", "Hill Road")
+  expect cards(tab) == ["17 Church Street Hill Road"] and towns_listed(tab) == ["Aldermoor"]
+  expect named_apart(tab) == ["70 Church Street, Aldermoor"]
+  tab.type("Street", "the Parrade")
+  expect cards(tab) == ["17 Church Street Hill Road"] and towns_listed(tab) == ["Aldermoor"]
+  expect named_apart(tab).is_empty()
+
+  enter(tab, "10", "Mil Lane", "Ferry Road")
+  expect named_apart(tab) == ["10 Mill Lane, Aldermoor"]
+  tab.type("Street", "Milk Lane")
+  expect named_apart(tab).is_empty() and tab.is_visible("No such place")
+}
+
+// README.md gives this as a limit. "Quay St" sounds like the Keep, and "Quay Street" doesn't.
+test "a shortened ending can find more than the full one" {
+  tab = open_tab("/")
+  enter(tab, "20", "Ridge Road", "Quay St")
+  expect next_step(tab)
+    == "“That’s two-oh Ridge Road, in Corrowick, near Fell Street. Is that right?”"
+
+  tab.type("Near", "Quay Street")
+  expect cards(tab).is_empty() and named_apart(tab) == ["20 Ridge Road, Corrowick"]
+  expect next_step(tab) == "20 Ridge Road, Corrowick: “Is that near Fell Street or Ferry Road?”"
 }
