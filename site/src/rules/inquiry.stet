@@ -1,6 +1,7 @@
 // Puts the rules together: from what was typed and answered, to all that the page shows.
 import ./addresses { Address, HouseNumber }
 import ./answers { Answer, Topic }
+import ./cleaning { single_spaced }
 import ./district
 import ./geometry { Point }
 import ./numbers { NumberReading }
@@ -209,9 +210,9 @@ pub fn inquire(typed: Typed, heard: [Answer]) -> Inquiry {
   }
 
   claim every candidate in result.candidates {
-    candidate.place.street.pairs_up(readings.single_spaced(typed.street))
+    candidate.place.street.pairs_up(single_spaced(typed.street))
       and if candidate.place.near is some(near) {
-        typed.cross is some(cross) and near.cross.pairs_up(readings.single_spaced(cross))
+        typed.cross is some(cross) and near.cross.pairs_up(single_spaced(cross))
       }
   }
 

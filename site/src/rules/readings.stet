@@ -1,9 +1,9 @@
 // Expands a street's name, as it was heard, into the streets that the caller could have meant.
-import unicode
 import ./addresses { Street }
+import ./cleaning { bare, letters_of, single_spaced }
 import ./geometry { Point }
 import ./names { Kind, Name }
-import ./sounds { bare }
+import ./sounds
 import ./spellings
 import ./towns { Landmark }
 import ./wording { Word }
@@ -15,15 +15,11 @@ type Heard { whole: Text, name: Text, ending: Text }
 // Callers use these too, though no street here has one.
 const other_endings: List<Text> = ["close", "court", "crescent", "drive", "place", "terrace"]
 
-// The spaces between words are all that a reading may drop from what was typed.
-pub fn single_spaced(typed: Str) -> Text { unicode.words(typed).map(word => Text(word)).join(" ") }
-
 fn split(typed: Str) -> Heard {
   claim result.whole == single_spaced(typed)
 
   heard = split_off_last_word(typed)
-  is_ending =
-    kind_of(heard.ending) is not none or other_endings.has(sounds.letters_of(heard.ending))
+  is_ending = kind_of(heard.ending) is not none or other_endings.has(letters_of(heard.ending))
   if is_ending { heard } else { Heard { whole: heard.whole, name: heard.whole, ending: "" } }
 }
 
@@ -39,7 +35,7 @@ fn split_off_last_word(typed: Str) -> Heard {
 }
 
 fn kind_of(ending: Str) -> Kind? {
-  letters = sounds.letters_of(ending)
+  letters = letters_of(ending)
   Kind.all.first_where(kind => letters == kind.name or letters == kind.short.lower_ascii())
 }
 
@@ -62,7 +58,7 @@ fn with_real_ending(typed: Str) -> List<Spelling> {
   claim every spelling in result { spelling.typed.whole == single_spaced(typed) }
 
   heard = split_off_last_word(typed)
-  letters = sounds.letters_of(heard.ending)
+  letters = letters_of(heard.ending)
   kinds = Kind.all.filter(kind => spellings.stands_for(letters, kind))
   endings = kinds.map(kind => Text(kind.label))
     + other_endings.filter(ending => spellings.misspells(letters, ending))

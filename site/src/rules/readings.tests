@@ -1,3 +1,4 @@
+import unicode
 import ./district
 import ./names { Name }
 
@@ -69,9 +70,6 @@ test "a reading's words account for all that was typed, and spell the street" (
     expect unicode.words(reading.words.map(word => word.typed).join(" ")) == unicode.words(typed)
   }
 }
-
-// The claims on a reading's words compare them with this, so it mustn't drop anything else.
-expect single_spaced(" Bi2rch!\u{a0} \t St. ") == "Bi2rch! St."
 
 test "every street is read with no doubt by its name, in any usual form, and by its nickname" {
   for street in district.streets {

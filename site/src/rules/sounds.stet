@@ -4,7 +4,7 @@
 // cheapest way to turn one's sounds into the other's. A bad line blurs consonants and leaves vowels
 // alone, so it costs less to change a consonant.
 
-import unicode
+import ./cleaning { letters_of }
 import ./names { Name }
 
 type Family = stop | hiss | hum | glide | front_vowel | middle_vowel | back_vowel
@@ -91,26 +91,6 @@ table long_vowel(letter: u8) -> Sound? {
   'o'        => :goat
   'u'        => :goose
   else       => none
-}
-
-// Lower-case letters with single spaces between words. Accents and punctuation are dropped.
-pub fn letters_of(text: Str) -> Text {
-  var letters = ""
-  for byte in unicode.nfd(text).lower_ascii().bytes {
-    if byte is 'a'..='z' {
-      letters.push(byte)
-    } else if byte.is_space() or byte == '-' {
-      letters.push(' ')
-    }
-  }
-
-  letters.words().list().map(word => Text(word)).join(" ")
-}
-
-// Those letters, less a leading "the".
-pub fn bare(name: Str) -> Text {
-  letters = letters_of(name)
-  letters.strip_prefix("the ") else letters
 }
 
 // These are split off a compound, so that the "e" in "Ropewalk" is silent as it is in "rope".

@@ -77,8 +77,6 @@ test "names that sound alike have different hints" {
   }
 }
 
-expect letters_of("  Nob’s   RÓW! ") == "nobs row"
-
 expect is_typing_slip("brich", "birch") and is_typing_slip("chrch", "church")
 expect not is_typing_slip("mall", "mill") and not is_typing_slip("perch", "birch")
 

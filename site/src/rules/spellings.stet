@@ -1,6 +1,6 @@
 // Tells a street's own name, however it's spelled, from a name that only sounds a little like it.
-import unicode
 import ./addresses { Street }
+import ./cleaning { bare, letters_of, squeezed }
 import ./names { Kind, Name }
 import ./sounds
 
@@ -59,14 +59,14 @@ pub fn Written.usual(self, street: Street) -> (Text, Int)? {
 
 // A slip has to be in the last word, or "Milk Lane" would be "Mil" and a slip for "Lane".
 fn Written.ends_with(self, rest: Str, kind: Kind) -> Bool {
-  is_in_last_word = sounds.letters_of(@typed).ends_with(rest)
+  is_in_last_word = letters_of(@typed).ends_with(rest)
   if is_in_last_word { stands_for(rest, kind) } else { is_short_for(rest, kind) }
 }
 
 // A word's end can change its sound, so this tries the letters with their spaces and without.
 fn Written.sounds_as(self, nickname: Str) -> Bool {
   @letters.bytes.all(byte => plain_letters.has(byte))
-    and [@letters, sounds.bare(@typed)].any(words => sounds.are_same(words, sounds.bare(nickname)))
+    and [@letters, bare(@typed)].any(words => sounds.are_same(words, bare(nickname)))
 }
 
 // Whether these lower-case letters count as the ending.
@@ -82,14 +82,4 @@ pub fn misspells(letters: Str, ending: Str) -> Bool {
 // One letter isn't enough, or "Wells" would be Well Street.
 fn is_short_for(ending: Str, kind: Kind) -> Bool {
   ending == kind.short.lower_ascii() or (ending.size >= 2 and kind.name.starts_with(ending))
-}
-
-// Without its capitals, accents, spacing, punctuation or a leading "the".
-fn squeezed(text: Str) -> Text {
-  var kept = ""
-  for char in unicode.nfd(text).lower_ascii().chars {
-    if unicode.is_letter(char) or unicode.is_digit(char) { kept.push_char(char) }
-  }
-
-  kept.strip_prefix("the") else kept
 }
