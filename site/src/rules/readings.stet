@@ -1,8 +1,10 @@
 // Expands a street's name, as it was heard, into the streets that the caller could have meant.
 import ./addresses { Street }
 import ./cleaning { bare, letters_of, single_spaced }
+import ./doubts
 import ./geometry { Point }
 import ./names { Kind, Name }
+import ./slips
 import ./sounds
 import ./spellings
 import ./towns { Landmark }
@@ -84,7 +86,7 @@ fn with_usual_spellings(start: Spelling, streets: [Street]) -> List<Spelling> {
 fn respellings(heard: Heard, streets: [Street]) -> List<(Text, Int)> {
   written = spellings.Written(heard.whole)
   same_sounding = sounds.names_that_sound_as(bare(heard.name))
-  names = same_sounding.map(name => (Text(name.label), spellings.same_sound_doubt))
+  names = same_sounding.map(name => (Text(name.label), doubts.same_sound))
     + mistyped_as(heard.name, Name.all.map(name => Text(name.label)))
   local_names = streets.filter_map(street => street.nickname)
     + Landmark.all.map(landmark => Text(landmark.label))
@@ -94,16 +96,8 @@ fn respellings(heard: Heard, streets: [Street]) -> List<(Text, Int)> {
     + mistyped_as(heard.whole, local_names)
 }
 
-// Those of the names that this is a forgiven slip for. None is a slip for another, as "Peach" would
-// be for "Perch".
 fn mistyped_as(typed: Str, names: [Text]) -> List<(Text, Int)> {
-  heard = bare(typed)
-  if names.any(name => bare(name) == heard) { return [] }
-  meant = names.filter(name => {
-    sounds.is_one_slip_from(heard, bare(name)) and doubt_between(typed, name) is not none
-  })
-
-  meant.map(name => (name, typing_slip_doubt))
+  slips.names_meant(typed, names).map(name => (name, doubts.slip))
 }
 
 // What the caller is taken to have called the street.
@@ -184,8 +178,8 @@ pub fn of_street(typed: Str, streets: [Street]) -> List<StreetReading> {
 }
 
 spec fn is_like(heard: Heard, street: Street) -> Bool {
-  doubt_between(heard.name, street.name.label) is not none
-    or (street.nickname is some(nickname) and doubt_between(heard.whole, nickname) is not none)
+  doubts.between(heard.name, street.name.label) is not none
+    or (street.nickname is some(nickname) and doubts.between(heard.whole, nickname) is not none)
 }
 
 fn first_to_fit(ways: [Spelling], street: Street) -> StreetReading? {
@@ -221,7 +215,7 @@ pub fn of_cross_street(typed: Str, streets: [Street]) -> List<StreetReading> {
   claim every reading in of_street(typed, streets) { result.has(reading) }
   claim every landmark in Landmark.all {
     every street in streets {
-      is_named = doubt_between(single_spaced(typed), landmark.label) is not none
+      is_named = doubts.between(single_spaced(typed), landmark.label) is not none
         or names_landmark(spellings_of(typed, streets), landmark)
       if is_named and street.reaches(landmark.corner()) {
         result.any(
@@ -233,7 +227,7 @@ pub fn of_cross_street(typed: Str, streets: [Street]) -> List<StreetReading> {
 
   ways = spellings_of(typed, streets)
   prove every landmark in Landmark.all {
-    if doubt_between(single_spaced(typed), landmark.label) is not none {
+    if doubts.between(single_spaced(typed), landmark.label) is not none {
       names_landmark(ways, landmark)
     }
   }
@@ -245,7 +239,7 @@ pub fn of_cross_street(typed: Str, streets: [Street]) -> List<StreetReading> {
 }
 
 spec fn names_landmark(ways: [Spelling], landmark: Landmark) -> Bool {
-  ways.any(spelling => doubt_between(spelling.meant.whole, landmark.label) is not none)
+  ways.any(spelling => doubts.between(spelling.meant.whole, landmark.label) is not none)
 }
 
 // The streets at the landmark's corner, by the first of the spellings that's like it.
@@ -269,14 +263,11 @@ fn at_landmark(ways: [Spelling], landmark: Landmark, streets: [Street]) -> List<
   []
 }
 
-const wrong_ending_doubt = 2
-const typing_slip_doubt = 3
-
 fn by_name(spelling: Spelling, street: Street) -> StreetReading? {
   (typed, meant) = (spelling.typed, spelling.meant)
-  name_doubt = try doubt_between(meant.name, street.name.label)
+  name_doubt = try doubts.between(meant.name, street.name.label)
   agrees = meant.ending.is_empty() or kind_of(meant.ending) == street.kind
-  doubt = spelling.doubt + name_doubt + (if agrees { 0 } else { wrong_ending_doubt })
+  doubt = spelling.doubt + name_doubt + (if agrees { 0 } else { doubts.wrong_ending })
 
   // In "fell-street", the ending isn't a word of its own.
   if typed.ending.is_empty() != meant.ending.is_empty() {
@@ -294,7 +285,7 @@ fn by_nickname(spelling: Spelling, street: Street) -> StreetReading? {
 
 // A nickname or a landmark is compared whole, since it has no ending.
 fn Spelling.doubt_as(self, local_name: Str) -> Int? {
-  @doubt + try doubt_between(@meant.whole, local_name)
+  @doubt + try doubts.between(@meant.whole, local_name)
 }
 
 // The street is shown by the name on its sign, which is what a crew will look for.
@@ -302,12 +293,4 @@ fn renamed(heard: Heard, street: Street, basis: Basis, doubt: Int) -> StreetRead
   proved require if basis is :nickname(nickname) { street.nickname == some(nickname) }
 
   StreetReading { street, basis, doubt, words: [wording.word(heard.whole, street.label())] }
-}
-
-fn doubt_between(typed: Str, real: Str) -> Int? {
-  (heard, name) = (bare(typed), bare(real))
-  if heard.is_empty() { return none }
-  if heard == name { return 0 }
-  if sounds.confusion(heard, name) is some(apart) { return max(apart, 1) }
-  if sounds.is_typing_slip(heard, name) { typing_slip_doubt } else { none }
 }

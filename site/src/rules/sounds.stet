@@ -199,17 +199,3 @@ pub fn confusion(heard: Str, real: Str) -> Int? {
   length = if are_both_names { max(heard_sounds.size, real_sounds.size) } else { real_sounds.size }
   if apart <= max(length + 1, 3) { apart } else { none }
 }
-
-// Whether one slip of the fingers, such as "brich" for "birch", tells the two apart.
-pub fn is_one_slip_from(typed: Str, real: Str) -> Bool {
-  start = typed.bytes.common_prefix(real.bytes).size
-  end = typed.bytes[start..].common_suffix(real.bytes[start..]).size
-  (wrong, right) = (typed.bytes[start..typed.size - end], real.bytes[start..real.size - end])
-  if wrong.size == 2 { wrong.reversed() == right } else { wrong.size <= 1 and right.size <= 1 }
-}
-
-// Whether it's a slip that's forgiven however it sounds. In a short name, one wrong letter makes a
-// different word, so there the letters can only be swapped.
-pub fn is_typing_slip(typed: Str, real: Str) -> Bool {
-  is_one_slip_from(typed, real) and (real.size >= 5 or typed.bytes.sorted() == real.bytes.sorted())
-}

@@ -77,9 +77,6 @@ test "names that sound alike have different hints" {
   }
 }
 
-expect is_typing_slip("brich", "birch") and is_typing_slip("chrch", "church")
-expect not is_typing_slip("mall", "mill") and not is_typing_slip("perch", "birch")
-
 test "the distance is the same both ways, and 0 only for the same sounds" (
   a: List<Sound>,
   b: List<Sound>,
@@ -88,7 +85,4 @@ test "the distance is the same both ways, and 0 only for the same sounds" (
   expect (distance(a, b) == 0) == (a == b)
 }
 
-test "whatever is typed sounds like itself" (typed: Text, other: Text) {
-  expect confusion(typed, typed) == 0
-  expect is_typing_slip(typed, other) or typed != other or typed.size < 5
-}
+test "whatever is typed sounds like itself" (typed: Text) { expect confusion(typed, typed) == 0 }

@@ -1,12 +1,10 @@
 // Tells a street's own name, however it's spelled, from a name that only sounds a little like it.
 import ./addresses { Street }
 import ./cleaning { bare, letters_of, squeezed }
+import ./doubts
 import ./names { Kind, Name }
+import ./slips
 import ./sounds
-
-// A name that's spelled another way is a little more doubtful than one that's spelled as on its
-// sign.
-pub const same_sound_doubt = 1
 
 // Whether what was typed is the street's name or its nickname, or sounds exactly like it.
 pub fn spells(typed: Str, street: Street) -> Bool {
@@ -46,14 +44,14 @@ pub fn Written.usual(self, street: Street) -> (Text, Int)? {
   if @letters == squeezed(label) { return (label, 0) }
   if street.nickname is some(nickname) {
     if @letters == squeezed(nickname) { return (nickname, 0) }
-    if @sounds_as(nickname) { return (nickname, same_sound_doubt) }
+    if @sounds_as(nickname) { return (nickname, doubts.same_sound) }
   }
 
   (_, ending) = try @starts.first_where(((start, rest)) => {
     start == street.name and (rest.is_empty() or @ends_with(rest, street.kind))
   })
 
-  doubt = if @letters.starts_with(squeezed(name)) { 0 } else { same_sound_doubt }
+  doubt = if @letters.starts_with(squeezed(name)) { 0 } else { doubts.same_sound }
   (if ending.is_empty() { Text(name) } else { label }, doubt)
 }
 
@@ -76,7 +74,7 @@ pub fn stands_for(letters: Str, kind: Kind) -> Bool {
 
 // Whether they sound exactly like the ending, or are one slip from it.
 pub fn misspells(letters: Str, ending: Str) -> Bool {
-  sounds.is_one_slip_from(letters, ending) or sounds.are_same(letters, ending)
+  slips.is_one_slip_from(letters, ending) or sounds.are_same(letters, ending)
 }
 
 // One letter isn't enough, or "Wells" would be Well Street.
