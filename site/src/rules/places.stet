@@ -365,8 +365,5 @@ pub fn as_typed(number: HouseNumber, typed_street: Str, streets: [Street]) -> Li
     }
   }
 
-  written = spellings.Written(typed_street)
-  streets.filter_map(street => {
-    if written.usual(street) is not none { street.address(number) } else { none }
-  })
+  spellings.streets_spelled_by(typed_street, streets).filter_map(street => street.address(number))
 }

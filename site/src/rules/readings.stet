@@ -1,109 +1,17 @@
 // Expands a street's name, as it was heard, into the streets that the caller could have meant.
 import ./addresses { Street }
-import ./cleaning { bare, letters_of, single_spaced }
+import ./cleaning { single_spaced }
 import ./doubts
 import ./geometry { Point }
-import ./names { Kind, Name }
-import ./slips
-import ./sounds
-import ./spellings
+import ./spellings { Spelling, spellings_of }
 import ./towns { Landmark }
 import ./wording { Word }
-
-// What was typed for a street, with a last word such as "Rd" set apart.
-type Heard { whole: Text, name: Text, ending: Text }
-  claim if @ending.is_empty() { @whole == @name } else { @whole == "{@name} {@ending}" }
-
-// Callers use these too, though no street here has one.
-const other_endings: List<Text> = ["close", "court", "crescent", "drive", "place", "terrace"]
-
-fn split(typed: Str) -> Heard {
-  claim result.whole == single_spaced(typed)
-
-  heard = split_off_last_word(typed)
-  is_ending = kind_of(heard.ending) is not none or other_endings.has(letters_of(heard.ending))
-  if is_ending { heard } else { Heard { whole: heard.whole, name: heard.whole, ending: "" } }
-}
-
-fn split_off_last_word(typed: Str) -> Heard {
-  claim result.whole == single_spaced(typed)
-
-  whole = single_spaced(typed)
-  if whole.cut_last(' ') is (name, some(last)) and not last.is_empty() {
-    Heard { whole, name, ending: last }
-  } else {
-    Heard { whole, name: whole, ending: "" }
-  }
-}
-
-fn kind_of(ending: Str) -> Kind? {
-  letters = letters_of(ending)
-  Kind.all.first_where(kind => letters == kind.name or letters == kind.short.lower_ascii())
-}
-
-// One way to take what was typed: "Rige Road" can be meant as "Ridge Road", at some added doubt.
-type Spelling { typed: Heard, meant: Heard, doubt: Int }
-
-// Each way to take what was typed, with the likeliest first.
-fn spellings_of(typed: Str, streets: [Street]) -> List<Spelling> {
-  claim every spelling in result { spelling.typed.whole == single_spaced(typed) }
-  claim result.any(spelling => spelling.meant == split(typed))
-
-  heard = split(typed)
-  mended = if heard.ending.is_empty() { with_real_ending(typed) } else { [] }
-  starts = mended + [Spelling { typed: heard, meant: heard, doubt: 0 }]
-  starts.flat_map(start => with_usual_spellings(start, streets))
-}
-
-// "Park Rode" is meant as "Park Road". It's still tried as it stands, since "the Line" may be Lime.
-fn with_real_ending(typed: Str) -> List<Spelling> {
-  claim every spelling in result { spelling.typed.whole == single_spaced(typed) }
-
-  heard = split_off_last_word(typed)
-  letters = letters_of(heard.ending)
-  kinds = Kind.all.filter(kind => spellings.stands_for(letters, kind))
-  endings = kinds.map(kind => Text(kind.label))
-    + other_endings.filter(ending => spellings.misspells(letters, ending))
-  endings.map(ending => Spelling { typed: heard, meant: split("{heard.name} {ending}"), doubt: 0 })
-}
-
-fn with_usual_spellings(start: Spelling, streets: [Street]) -> List<Spelling> {
-  claim result.has(start) and result.all(spelling => spelling.typed == start.typed)
-
-  var found: List<Spelling> = [start]
-  for (usual, doubt) in respellings(start.meant, streets).sorted_by(it => it.1) {
-    meant = split(usual)
-    if not found.any(other => other.meant.whole.equals_no_case_ascii(meant.whole)) {
-      found.push(Spelling { ..start, meant, doubt })
-    }
-  }
-
-  found
-}
-
-// "fell-street" spells a street, but can't be sounded as it stands. "Purch" sounds like "Perch",
-// but only "Perch" is a letter from "Peach".
-fn respellings(heard: Heard, streets: [Street]) -> List<(Text, Int)> {
-  written = spellings.Written(heard.whole)
-  same_sounding = sounds.names_that_sound_as(bare(heard.name))
-  names = same_sounding.map(name => (Text(name.label), doubts.same_sound))
-    + mistyped_as(heard.name, Name.all.map(name => Text(name.label)))
-  local_names = streets.filter_map(street => street.nickname)
-    + Landmark.all.map(landmark => Text(landmark.label))
-
-  streets.filter_map(street => written.usual(street))
-    + names.map(((name, doubt)) => ("{name} {heard.ending}", doubt))
-    + mistyped_as(heard.whole, local_names)
-}
-
-fn mistyped_as(typed: Str, names: [Text]) -> List<(Text, Int)> {
-  slips.names_meant(typed, names).map(name => (name, doubts.slip))
-}
+import ./written { Written }
 
 // What the caller is taken to have called the street.
 pub type Basis = name | nickname(Text) | landmark(Landmark)
 
-// Doubt is 0 for an exact match, and grows with each thing that would have to be misheard.
+// Doubt is 0 for an exact match, and grows with each thing that would have to be miswords.
 pub type StreetReading {
   pub readonly street: Street,
   pub readonly basis: Basis,
@@ -154,7 +62,7 @@ pub fn of_street(typed: Str, streets: [Street]) -> List<StreetReading> {
   // A street whose name or nickname is like what was typed, or like any spelling that that's taken
   // for, is read, whichever town it's in.
   claim every street in streets {
-    if is_like(split(typed), street) { result.any(reading => reading.street == street) }
+    if is_like(Written(typed), street) { result.any(reading => reading.street == street) }
   }
 
   claim every street in streets {
@@ -177,9 +85,9 @@ pub fn of_street(typed: Str, streets: [Street]) -> List<StreetReading> {
   found.sorted_by(reading => reading.doubt)
 }
 
-spec fn is_like(heard: Heard, street: Street) -> Bool {
-  doubts.between(heard.name, street.name.label) is not none
-    or (street.nickname is some(nickname) and doubts.between(heard.whole, nickname) is not none)
+spec fn is_like(words: Written, street: Street) -> Bool {
+  doubts.between(words.name, street.name.label) is not none
+    or (street.nickname is some(nickname) and doubts.between(words.whole, nickname) is not none)
 }
 
 fn first_to_fit(ways: [Spelling], street: Street) -> StreetReading? {
@@ -255,7 +163,7 @@ fn at_landmark(ways: [Spelling], landmark: Landmark, streets: [Street]) -> List<
   }
 
   for spelling in ways {
-    doubt = spelling.doubt_as(landmark.label) else continue
+    doubt = doubt_as(spelling, landmark.label) else continue
     at_corner = streets.filter(street => street.reaches(landmark.corner()))
     return at_corner.map(street => renamed(spelling.typed, street, :landmark(landmark), doubt))
   }
@@ -266,7 +174,7 @@ fn at_landmark(ways: [Spelling], landmark: Landmark, streets: [Street]) -> List<
 fn by_name(spelling: Spelling, street: Street) -> StreetReading? {
   (typed, meant) = (spelling.typed, spelling.meant)
   name_doubt = try doubts.between(meant.name, street.name.label)
-  agrees = meant.ending.is_empty() or kind_of(meant.ending) == street.kind
+  agrees = meant.ending.is_empty() or meant.kind() == street.kind
   doubt = spelling.doubt + name_doubt + (if agrees { 0 } else { doubts.wrong_ending })
 
   // In "fell-street", the ending isn't a word of its own.
@@ -280,17 +188,17 @@ fn by_name(spelling: Spelling, street: Street) -> StreetReading? {
 
 fn by_nickname(spelling: Spelling, street: Street) -> StreetReading? {
   nickname = try street.nickname
-  renamed(spelling.typed, street, :nickname(nickname), try spelling.doubt_as(nickname))
+  renamed(spelling.typed, street, :nickname(nickname), try doubt_as(spelling, nickname))
 }
 
 // A nickname or a landmark is compared whole, since it has no ending.
-fn Spelling.doubt_as(self, local_name: Str) -> Int? {
-  @doubt + try doubts.between(@meant.whole, local_name)
+fn doubt_as(spelling: Spelling, local_name: Str) -> Int? {
+  spelling.doubt + try doubts.between(spelling.meant.whole, local_name)
 }
 
 // The street is shown by the name on its sign, which is what a crew will look for.
-fn renamed(heard: Heard, street: Street, basis: Basis, doubt: Int) -> StreetReading {
+fn renamed(typed: Written, street: Street, basis: Basis, doubt: Int) -> StreetReading {
   proved require if basis is :nickname(nickname) { street.nickname == some(nickname) }
 
-  StreetReading { street, basis, doubt, words: [wording.word(heard.whole, street.label())] }
+  StreetReading { street, basis, doubt, words: [wording.word(typed.whole, street.label())] }
 }

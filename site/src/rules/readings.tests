@@ -1,6 +1,7 @@
 import unicode
 import ./district
-import ./names { Name }
+import ./names { Kind, Name }
+import ./sounds
 
 fn listed(found: [StreetReading]) -> List<Text> {
   found.map(reading => "{reading.street.label()}, {reading.street.town.label} {reading.doubt}")

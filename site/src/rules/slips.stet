@@ -26,6 +26,12 @@ pub fn is_forgiven(typed: Str, name: Str) -> Bool {
 // "Peach" would be for "Perch".
 pub fn names_meant(typed: Str, names: [Text]) -> List<Text> {
   letters = bare(typed)
-  if names.any(name => bare(name) == letters) { return [] }
-  names.filter(name => is_forgiven(letters, bare(name)))
+  var meant = List<Text>()
+  for name in names {
+    real = bare(name)
+    if real == letters { return [] }
+    if is_forgiven(letters, real) { meant.push(name) }
+  }
+
+  meant
 }

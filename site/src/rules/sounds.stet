@@ -7,45 +7,45 @@
 import ./cleaning { letters_of }
 import ./names { Name }
 
-type Family = stop | hiss | hum | glide | front_vowel | middle_vowel | back_vowel
+pub type Family = stop | hiss | hum | glide | front_vowel | middle_vowel | back_vowel
 
-table Sound | family: Family {
-  p         | :stop
-  b         | :stop
-  t         | :stop
-  d         | :stop
-  k         | :stop
-  g         | :stop
-  f         | :hiss
-  v         | :hiss
-  th        | :hiss
-  s         | :hiss
-  sh        | :hiss
-  ch        | :hiss
-  j         | :hiss
-  h         | :hiss
-  m         | :hum
-  n         | :hum
-  ng        | :hum
-  l         | :glide
-  r         | :glide
-  w         | :glide
-  y         | :glide
+pub table Sound | family: Family {
+  p             | :stop
+  b             | :stop
+  t             | :stop
+  d             | :stop
+  k             | :stop
+  g             | :stop
+  f             | :hiss
+  v             | :hiss
+  th            | :hiss
+  s             | :hiss
+  sh            | :hiss
+  ch            | :hiss
+  j             | :hiss
+  h             | :hiss
+  m             | :hum
+  n             | :hum
+  ng            | :hum
+  l             | :glide
+  r             | :glide
+  w             | :glide
+  y             | :glide
   // Each vowel is named for a word that has it.
-  kit       | :front_vowel
-  dress     | :front_vowel
-  fleece    | :front_vowel
-  face      | :front_vowel
-  trap      | :middle_vowel
-  strut     | :middle_vowel
-  start     | :middle_vowel
-  nurse     | :middle_vowel
-  price     | :middle_vowel
-  lot       | :back_vowel
-  north     | :back_vowel
-  goat      | :back_vowel
-  goose     | :back_vowel
-  mouth     | :back_vowel
+  kit           | :front_vowel
+  dress         | :front_vowel
+  fleece        | :front_vowel
+  face          | :front_vowel
+  trap          | :middle_vowel
+  strut         | :middle_vowel
+  start         | :middle_vowel
+  nurse         | :middle_vowel
+  price         | :middle_vowel
+  lot           | :back_vowel
+  north         | :back_vowel
+  goat          | :back_vowel
+  goose         | :back_vowel
+  mouth         | :back_vowel
 }
 
 fn Sound.is_vowel(self) -> Bool { @family is :front_vowel | :middle_vowel | :back_vowel }
@@ -163,10 +163,8 @@ fn distance(from: [Sound], to: [Sound]) -> Int {
 
 const district_names: List<List<Sound>> = Name.all.map(name => sounds_of(name.label))
 
-// Whether no ear could tell these lower-case words apart.
-pub fn are_same(heard: Str, real: Str) -> Bool {
-  sounds_of(regular(heard)) == sounds_of(regular(real))
-}
+// If two texts have the same exact sounds, no ear could tell them apart.
+pub fn exact_sounds_of(words: Str) -> List<Sound> { sounds_of(regular(words)) }
 
 // The rules would miss that these words sound like an ending, or like a word of a nickname.
 fn regular(words: Str) -> Text {
