@@ -50,7 +50,7 @@ pub table Sound | family: Family {
 
 fn Sound.is_vowel(self) -> Bool { @family is :front_vowel | :middle_vowel | :back_vowel }
 
-data Rule { spelling: Text, sounds: List<Sound> }
+data Rule { spelling: Text, sounds: List<Sound>, is_exact_only: Bool = false }
 
 fn rule(spelling: Str, sounds: [Sound]) -> Rule { Rule { spelling, sounds } }
 
@@ -59,9 +59,27 @@ const rhymes_with_berry: List<Rule> = ["ar", "er", "err", "ur"].flat_map(start =
   ["y", "i", "ie", "ey", "ee"].map(end => rule("{start}{end}$", [:dress, :r, :fleece]))
 })
 
-// The first rule that fits wins. "^" is the start of the name and "$" is its end.
-const rules: List<Rule> = rhymes_with_berry + [
-  rule("^quay", [:k, :fleece]), rule("^kn", [:n]), rule("^wr", [:r]), rule("^y", [:y]),
+// This is for a whole word that sounds exactly like an ending, or like a word of a nickname. It has
+// no say in which names are merely alike, so "the Whey" can still be taken for Quay.
+fn exact_only(word: Str, sounds: [Sound]) -> Rule {
+  Rule { spelling: "^{word}$", sounds, is_exact_only: true }
+}
+
+// Every word that the regular rules would get wrong is patched here.
+const odd_words: List<Rule> = rhymes_with_berry + [
+  rule("^quay", [:k, :fleece]),
+  exact_only("avenue", [:trap, :v, :dress, :n, :goose]),
+  exact_only("flowery", [:f, :l, :mouth, :r, :fleece]),
+  exact_only("rhode", [:r, :goat, :d]),
+  exact_only("rowed", [:r, :goat, :d]),
+  exact_only("roe", [:r, :goat]),
+  exact_only("weigh", [:w, :face]),
+  exact_only("whey", [:w, :face]),
+]
+
+// The first rule that fits wins. "^" is the start of a word and "$" is its end.
+const rules: List<Rule> = odd_words + [
+  rule("^kn", [:n]), rule("^wr", [:r]), rule("^y", [:y]),
   rule("able$", [:face, :b, :l]), rule("aple$", [:face, :p, :l]), rule("abel$", [:face, :b, :l]),
   rule("ey$", [:fleece]), rule("y$", [:fleece]), rule("ie$", [:fleece]), rule("ow$", [:goat]),
   rule("er$", [:strut]), rule("or$", [:strut]), rule("our$", [:strut]), rule("a$", [:strut]),
@@ -96,7 +114,7 @@ table long_vowel(letter: u8) -> Sound? {
 // These are split off a compound, so that the "e" in "Ropewalk" is silent as it is in "rope".
 const compound_endings: List<Text> = ["walk", "works", "house", "wood", "field"]
 
-fn sounds_of(name: Str) -> List<Sound> {
+fn sounds_of(name: Str, is_exact: Bool = false) -> List<Sound> {
   var letters = letters_of(name), sounds = List<Sound>()
   for ending in compound_endings { letters = letters.replace(ending, " {ending}") }
 
@@ -104,7 +122,7 @@ fn sounds_of(name: Str) -> List<Sound> {
     marked = "^{word}$"
     var at = 0
     while at < marked.size {
-      (length, next) = first_sounds(marked[at..])
+      (length, next) = first_sounds(marked[at..], is_exact)
       at += length
 
       // A doubled letter is said once.
@@ -118,11 +136,12 @@ fn sounds_of(name: Str) -> List<Sound> {
 }
 
 // The sounds that the text begins with, and how many letters spell them.
-fn first_sounds(text: Str) -> (Int, List<Sound>) {
+fn first_sounds(text: Str, is_exact: Bool) -> (Int, List<Sound>) {
   has_silent_e = text.size == 4 and text.ends_with("e$") and long_vowel(text[1]) is none
   if has_silent_e and long_vowel(text[0]) is some(vowel) { return (1, [vowel]) }
-  if rules_by_start[text[0]].first_where(rule => text.starts_with(rule.spelling)) is some(found) {
-    return (found.spelling.size, found.sounds)
+  for rule in rules_by_start[text[0]] {
+    if rule.is_exact_only and not is_exact { continue }
+    if text.starts_with(rule.spelling) { return (rule.spelling.size, rule.sounds) }
   }
 
   if Sound.from_name(text[..1]) is some(consonant) { (1, [consonant]) } else { (1, []) }
@@ -164,21 +183,7 @@ fn distance(from: [Sound], to: [Sound]) -> Int {
 const district_names: List<List<Sound>> = Name.all.map(name => sounds_of(name.label))
 
 // If two texts have the same exact sounds, no ear could tell them apart.
-pub fn exact_sounds_of(words: Str) -> List<Sound> { sounds_of(regular(words)) }
-
-// The rules would miss that these words sound like an ending, or like a word of a nickname.
-fn regular(words: Str) -> Text {
-  respelled = words.words().list().map(word => Text(match word {
-    "avenue" => "avenew"
-    "flowery" => "floury"
-    "rhode" | "rowed" => "road"
-    "roe" => "row"
-    "weigh" | "whey" => "way"
-    else => word
-  }))
-
-  respelled.join(" ")
-}
+pub fn exact_sounds_of(words: Str) -> List<Sound> { sounds_of(words, is_exact: true) }
 
 // The district's names that sound exactly like this.
 pub fn names_that_sound_as(heard: Str) -> List<Name> {

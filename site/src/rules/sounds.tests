@@ -13,6 +13,20 @@ expect sounds_of("Birch") == [:b, :nurse, :ch] and sounds_of("Church") == [:ch, 
 expect sounds_of("Knight") == [:n, :price, :t] and sounds_of("Vine") == [:v, :price, :n]
 expect sounds_of("Cherry") == [:ch, :dress, :r, :fleece]
 
+test "an odd word has the same exact sounds as the word that it's heard for" {
+  (odd, real) = each(
+    ("avenue", "avenew"),
+    ("flowery", "floury"),
+    ("rhode", "road"),
+    ("rowed", "road"),
+    ("roe", "row"),
+    ("weigh", "way"),
+    ("whey", "way"),
+  )
+  expect exact_sounds_of(odd) == exact_sounds_of(real) and exact_sounds_of(real) == sounds_of(real)
+  expect sounds_of(odd) != sounds_of(real)
+}
+
 test "different spellings of one sound are no distance apart" {
   (heard, real) = each(
     ("Beech", "Beach"),
