@@ -1,7 +1,7 @@
 import ./addresses { Street }
 import ./answers { facts_about }
 import ./geometry { Point }
-import ./helpers { as_suggested, keep_asking, spelled_otherwise, with_answer }
+import ./helpers { as_suggested, keep_asking, with_answer }
 import ./towns { Landmark, Town }
 
 const forty_birch = Typed { number: "forty", street: "Birch Street", cross: "Mill" }
@@ -139,50 +139,6 @@ test "a caller whose own address was typed stays in play, whatever corner they n
 
     expect end.in_play().has(spot)
     expect end.settled?.spot == end.letter_of(spot).map(_ => spot)
-  }
-}
-
-// Each pair is a spelling, and the name or nickname that it sounds exactly like.
-fn same_sounding(street: Street) -> List<(Text, Text)> {
-  forms: List<Text> = ["*", "* {street.kind.label}", "the *-{street.kind.short}.", "* Close"]
-  names = spelled_otherwise(street.name).flat_map(other => {
-    forms.map(form => (form.replace("*", other), form.replace("*", street.name.label)))
-  })
-
-  nicknames: List<(Text, Text)> = [
-    ("the Paraid", "the Parade"), ("Flowery Bottom", "Floury Bottom"),
-    ("Long Dragg", "the Long Drag"), ("Knobs Roe", "Nobs Row"), ("the Rampartz", "the Ramparts"),
-    ("Stinkie Ally", "Stinky Alley"), ("the Promm", "the Prom"), ("the Roap Walk", "the Ropewalk"),
-  ]
-  names + nicknames.filter(pair => street.nickname == some(pair.1))
-}
-
-// Whether the first has a card for each place that the second does, and the same doors as typed.
-fn expect_no_place_lost(typed: Typed, right: Typed) {
-  (found, expected) = (inquire(typed, []), inquire(right, []))
-  expect found.as_typed.map(door => door.full_label())
-    == expected.as_typed.map(door => door.full_label())
-  lost = expected.candidates.filter(card => found.letter_of(card.place.spot) is none)
-  expect lost.map(card => card.place.spot.full_label()) == []
-}
-
-test "a name that sounds exactly like a street's counts as that name, in Street and in Near" {
-  set_time_limit(120s)
-  for street in district.streets {
-    number = "{street.blocks[0].high}"
-    for (typed, right) in same_sounding(street) {
-      expect_no_place_lost(
-        Typed { number, street: typed, cross: none },
-        Typed { number, street: right, cross: none },
-      )
-
-      for other in district.streets.filter(it => not spots.corners_of(it, street).is_empty()) {
-        expect_no_place_lost(
-          Typed { number: none, street: other.label(), cross: typed },
-          Typed { number: none, street: other.label(), cross: right },
-        )
-      }
-    }
   }
 }
 

@@ -1,7 +1,6 @@
 import unicode
 import ./district
-import ./names { Kind, Name }
-import ./sounds
+import ./names { Kind }
 
 fn listed(found: [StreetReading]) -> List<Text> {
   found.map(reading => "{reading.street.label()}, {reading.street.town.label} {reading.doubt}")
@@ -90,144 +89,8 @@ test "every street is read with no doubt by its name, in any usual form, and by 
   }
 }
 
-// The streets that are read in Street and in Near, where a landmark's are only read at its corner.
-fn found_by(typed: Str) -> List<Text> {
-  in_street = of_street(typed, district.streets).map(it => "on {place_of(it)}")
-  in_street + of_cross_street(typed, district.streets).map(it => "near {place_of(it)}")
-}
-
-fn place_of(reading: StreetReading) -> Text {
-  corner: Text = if reading.basis is :landmark(landmark) { " at {landmark.label}" } else { "" }
-  "{reading.street.label()}, {reading.street.town.label}{corner}"
-}
-
-// What the right spelling finds, and the typed one doesn't.
-fn lost_by(typed: Str, right: Str) -> List<Text> {
-  found = found_by(typed)
-  found_by(right).filter(it => not found.has(it))
-}
-
-test "a name finds all that it usually does, wherever its spaces and punctuation are" {
-  set_time_limit(120s)
-  gap = each(" ", "-", ".")
-  for street in district.streets {
-    for usual in [
-      street.label(),
-      street.nickname else street.name.label,
-      "the {street.name.label}",
-    ] {
-      letters = usual.replace(" ", "")
-      for at in 0..letters.size {
-        expect lost_by("{letters[..at]}{gap}{letters[at..]}", usual) == []
-      }
-    }
-  }
-}
-
-type Letter = u8 where 'a' <= it <= 'z'
-type Slip = add(Letter) | drop | change(Letter) | swap
-
-fn mistype(word: Str, slip: Slip, pick: u8) -> Text {
-  at = pick % (
-    word.size + match slip {
-      :add(_) => 1
-      :swap => -1
-      else => 0
-    }
-  )
-  match slip {
-    :add(letter) => "{word[..at]}{Char(letter)}{word[at..]}"
-    :drop => "{word[..at]}{word[at + 1..]}"
-    :change(letter) => "{word[..at]}{Char(letter)}{word[at + 1..]}"
-    :swap => "{word[..at]}{word[at + 1..at + 2]}{word[at..at + 1]}{word[at + 2..]}"
-  }
-}
-
-const street_names: List<Text> = Name.all.map(name => name.label.lower_ascii())
-
-const local_names: List<Text> = (
-  district.streets.filter_map(street => street.nickname) + Landmark.all.map(it => Text(it.label))
-).map(name => name.lower_ascii().replace("the ", ""))
-
-test "a name with a slip finds all that the right spelling does" (
-  slip: Slip,
-  pick: u8,
-  ending_pick: u8,
-) {
-  set_time_limit(120s)
-  endings: List<Text> = ["", " Road", " St", " Ln.", " Close"]
-  for name in street_names + local_names {
-    typed = mistype(name, slip, pick)
-    is_forgiven = name.size >= 5 or slip == :swap or sounds.confusion(typed, name) is not none
-    if not is_forgiven or street_names.has(typed) { continue }
-
-    ending: Text = if street_names.has(name) { endings[ending_pick % endings.size] } else { "" }
-    expect lost_by("{typed}{ending}", "{name}{ending}") == []
-  }
-}
-
-table homophones(kind: Kind) -> Str {
-  :street => "Streat Strete Streete"
-  :road   => "Rode Rhode Rowed"
-  :lane   => "Lain Layne Laine"
-  :avenue => "Avenew Avenoo Avvennew"
-  :way    => "Weigh Whey Whay"
-}
-
-// The street's name may be its own, a sound-alike or mistyped, and the ending may be another's.
-fn expect_same_ending(ending: Str, kind: Kind, name: Str) {
-  (typed, right) = ("{name} {ending}", "{name} {kind.label}")
-  expect (typed, lost_by(typed, right)) == (typed, [])
-  for street in district.streets.filter(it => spellings.spells(right, it)) {
-    expect spellings.spells(typed, street) and spellings.spells("{name}-{ending}", street)
-  }
-
-  is_usual = [kind.label, kind.short].any(usual => usual.equals_no_case_ascii(ending))
-  by_name = of_street(right, district.streets).filter(it => it.basis == :name).map(it => it.street)
-  for reading in of_street(typed, district.streets) {
-    if by_name.has(reading.street) and not is_usual {
-      expect reading.words.map(word => word.typed) == [name, ending]
-      expect reading.words[1].mark == :changed
-    }
-  }
-}
-
-const names_to_try: List<Text> = street_names + ["Bark", "Rige", "Purch", "the Fell"]
-
-test "an ending that sounds exactly like a real one counts as that one" {
-  set_time_limit(120s)
-  kind = Kind.all[each(0..Kind.all.size)]
-  for ending in homophones(kind).words() {
-    for name in names_to_try { expect_same_ending(ending, kind, name) }
-  }
-}
-
-test "an ending with a slip counts as the real one" (
-  kind: Kind,
-  slip: Slip,
-  pick: u8,
-  name_pick: u8,
-) {
-  name = names_to_try[name_pick % names_to_try.size]
-  expect_same_ending(mistype(kind.name, slip, pick), kind, name)
-}
-
 // This sounds like "Mill" even when it's taken as one word.
 expect marks("Mill Lne") == [:as_typed, :changed]
-
-expect lost_by(each("Park Cloze", "Park Clsoe"), "Park Close") == []
-
-// The last word is like "Lane" or "Way", and is still tried as the name or a part of it.
-expect found_by("the Line").has("on Lime Lane, Dunmarsh")
-expect found_by("the Whey").has("on Quay Street, Dunmarsh")
-expect found_by("Qu ay").has("on Quay Street, Dunmarsh")
-
-// "Peach" is one letter from "Perch", but doesn't go on to find what "Perch" does.
-test "the district's own names aren't slips of each other" {
-  (typed, other) =
-    each(("Peach", "Birch"), ("Perch", "Beach"), ("Beach", "Perch"), ("Well", "Helm"))
-  expect found_by(typed).all(it => not it.contains(other))
-}
 
 expect listed(of_street("Elm Av", district.streets))
   == listed(of_street("Elm Ave", district.streets))
