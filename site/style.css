@@ -12,8 +12,8 @@
   --highlighter: #ffdf5e;
   --pin: light-dark(#c8372d, #ff7a6b);
   --pin-text: light-dark(#fff, #230805);
-  --twin: light-dark(#5b3fb0, #c2b1ff);
-  --twin-soft: light-dark(#f0ebff, #272140);
+  --namesake: light-dark(#5b3fb0, #c2b1ff);
+  --namesake-soft: light-dark(#f0ebff, #272140);
 }
 
 body { background: var(--paper) }

@@ -62,4 +62,4 @@ pub fn Address.share_of_block(self) -> F64 {
   (F64(@number - @block.low) + 0.5) / F64(@block.high - @block.low + 1)
 }
 
-pub fn Address.door(self) -> Point { @block.start.toward(@block.end, @share_of_block()) }
+pub fn Address.point(self) -> Point { @block.start.toward(@block.end, @share_of_block()) }

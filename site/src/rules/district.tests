@@ -47,7 +47,7 @@ test "a block's corners are named by the streets that meet it" {
 }
 
 fn landmarks_of(address: Address) -> List<Landmark> {
-  nearest_landmarks(address.town(), address.door())
+  nearest_landmarks(address.town(), address.point())
 }
 
 expect landmarks_of(address_in(:aldermoor, 14, :church)) == [:clock]
@@ -58,7 +58,7 @@ test "a door has its town's nearer landmark, and the other too if that's at most
   for street in streets {
     for number in 1..=999 {
       address = street.address(number) else continue
-      away = Landmark.all.map(it => it.corner().distance_to(address.door()))
+      away = Landmark.all.map(it => it.corner().distance_to(address.point()))
       local = Landmark.all.filter(it => it.town == street.town).sorted_by(it => away[Int(it)])
       [nearer, farther] = local else panic("each town has two")
       is_midway = away[Int(farther)] <= 1.1 * away[Int(nearer)]

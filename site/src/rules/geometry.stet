@@ -1,6 +1,6 @@
 import math
 
-// A spot on the district's map, which is 1000 units wide. y grows southward.
+// A point on the district's map, which is 1000 units wide. y grows southward.
 pub data Point { x: Int, y: Int }
 
 pub fn point_near(x: F64, y: F64) -> Point {
@@ -18,7 +18,7 @@ pub fn Point.squared_distance_to(self, other: Point) -> Int {
   across * across + down * down
 }
 
-// The spot that's `share` of the way to `other`, where 0 is here and 1 is there.
+// The point that's `share` of the way to `other`, where 0 is here and 1 is there.
 pub fn Point.toward(self, other: Point, share: F64) -> Point {
   (x, y) = (F64(@x), F64(@y))
   point_near(x + (F64(other.x) - x) * share, y + (F64(other.y) - y) * share)

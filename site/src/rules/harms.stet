@@ -21,7 +21,7 @@ spec fn is_truthful(heard: [Answer], caller: Spot) -> Bool {
 }
 
 // These hold for a caller who tells the truth, or says that they don't know.
-pub proof fn never_settled_at_the_wrong_door(search: Inquiry, caller: Spot) {
+pub proof fn never_settled_at_the_wrong_place(search: Inquiry, caller: Spot) {
   require is_truthful(search.heard, caller)
 
   // If their door or corner is on a card, it stays open, and the call is never settled anywhere
@@ -33,14 +33,14 @@ pub proof fn never_settled_at_the_wrong_door(search: Inquiry, caller: Spot) {
     }
   }
 
-  // Even if it isn't on a card, the call is never settled at their address in the wrong town.
+  // Even if it isn't on a card, the call is never settled at its namesake in the wrong town.
   claim every candidate in search.candidates {
     if candidate.namesakes.any(other => other.is_same(caller)) {
       search.settled != some(candidate.place)
     }
   }
 
-  // Once a card has named their door as the same address elsewhere, the call isn't settled at any
+  // Once a card has named their door or corner as a namesake, the call isn't settled at any
   // other, even after that card has been set aside.
   claim every candidate in search.candidates {
     if candidate.namesakes.any(other => other.is_same(caller)) and search.settled is some(place) {
@@ -176,25 +176,25 @@ proof fn can_be_told_apart(a: Spot, b: Spot, heard: [Answer]) {
   }
 }
 
-// If one place is left, the question tells it from the same address in another town.
-pub proof fn never_left_between_two_towns(search: Inquiry, door: Spot) {
+// If one place is left, the question tells it from its namesake in another town.
+pub proof fn never_left_between_two_towns(search: Inquiry, spot: Spot) {
   require search.heard.all(answer => answer.reply != :cant_say)
-  require search.still_open() is [only] and identical(only.place.spot, door)
-  require not search.rivals_of(door).is_empty()
+  require search.still_open() is [only] and identical(only.place.spot, spot)
+  require not search.namesakes_in_play(spot).is_empty()
 
   claim search.topics().first() is some(topic)
-    and search.rivals_of(door).any(rival => questions.separates(topic, door, rival))
+    and search.namesakes_in_play(spot).any(namesake => questions.separates(topic, spot, namesake))
 
-  doors = search.in_play()
+  in_play = search.in_play()
 
-  // An answer that named a town would have ruled out the door or its rival.
-  twin = search.rivals_of(door)[0]
-  prove twin.town() != door.town()
-  prove search.heard.all(answer => not answer.rules_out(door))
-  prove search.heard.all(answer => not answer.rules_out(twin))
-  prove search.heard.all(answer => not answer.closes(:town, door))
-  prove doors[1] == twin
-  prove doors[0] == door and questions.separates(:town, door, twin)
+  // An answer that named a town would have ruled out the place or its namesake.
+  namesake = search.namesakes_in_play(spot)[0]
+  prove namesake.town() != spot.town()
+  prove search.heard.all(answer => not answer.rules_out(spot))
+  prove search.heard.all(answer => not answer.rules_out(namesake))
+  prove search.heard.all(answer => not answer.closes(:town, spot))
+  prove in_play[1] == namesake
+  prove in_play[0] == spot and questions.separates(:town, spot, namesake)
   prove search.topics().has(:town)
 }
 
@@ -226,7 +226,7 @@ pub proof fn never_hides_another_pin(search: Inquiry, extent: Extent) {
   }
 
   claim every door in search.named_apart() { not now.hides(:door(door)) }
-  claim every spot in search.unlisted_namesakes() { not now.hides(spot) }
+  claim every spot in search.namesakes_without_card() { not now.hides(spot) }
 }
 
 // Folding never picks a town. If an open card is in view, so is each open card for the same address
@@ -245,22 +245,22 @@ pub proof fn never_folds_away_the_other_town(
   claim if now.in_view.has(shown) { now.in_view.has(other) and not now.hides(other.place.spot) }
 
   if not now.in_view.has(shown) { return }
-  twins = places.namesakes(shown.place.spot, district.streets)
-  if (shown.place.spot, other.place.spot) is (:door(door), :door(twin)) {
-    prove district.streets.has(twin.street)
-    prove twin.street.address(door.number) == some(twin)
-    prove twins.has(other.place.spot)
-  } else if (shown.place.spot, other.place.spot) is (:corner(corner), :corner(twin)) {
-    prove district.streets.has(twin.street) and district.streets.has(twin.cross)
-    prove twins.has(other.place.spot)
+  namesakes = places.namesakes(shown.place.spot, district.streets)
+  if (shown.place.spot, other.place.spot) is (:door(door), :door(namesake)) {
+    prove district.streets.has(namesake.street)
+    prove namesake.street.address(door.number) == some(namesake)
+    prove namesakes.has(other.place.spot)
+  } else if (shown.place.spot, other.place.spot) is (:corner(corner), :corner(namesake)) {
+    prove district.streets.has(namesake.street) and district.streets.has(namesake.cross)
+    prove namesakes.has(other.place.spot)
   }
 }
 
 spec fn reads_the_same(a: Spot, b: Spot) -> Bool {
   a.town() != b.town() and match (a, b) {
-    (:door(door), :door(twin)) =>
-      door.number == twin.number and door.street.is_named_like(twin.street)
-    (:corner(corner), :corner(twin)) => twin.is_namesake_of(corner)
+    (:door(door), :door(namesake)) =>
+      door.number == namesake.number and door.street.is_named_like(namesake.street)
+    (:corner(corner), :corner(namesake)) => namesake.is_namesake_of(corner)
     else => false
   }
 }

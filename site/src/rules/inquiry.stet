@@ -121,7 +121,9 @@ pub type Inquiry {
   }
   // The page never chooses a town: the caller has ruled out the same address or corner in each of
   // the others.
-  claim if @settled is some(place) { verdict.outlasts_twins(place.spot, district.streets, @heard) }
+  claim if @settled is some(place) {
+    verdict.own_namesakes_are_ruled_out(place.spot, district.streets, @heard)
+  }
   // Nor does it choose over any other card's namesake, even if that card has been set aside.
   claim if @settled is some(place) {
     every candidate in @candidates {
@@ -131,9 +133,15 @@ pub type Inquiry {
     }
   }
   // Nor over a door as typed, with a card or without one.
-  claim if @settled is some(place) { verdict.outlasts(place.spot, @as_typed, @heard) }
+  claim if @settled is some(place) {
+    verdict.doors_as_typed_are_ruled_out(place.spot, @as_typed, @heard)
+  }
 
-spec fn outlasts_namesakes(spot: Spot, candidates: [Candidate], heard: [Answer]) -> Bool {
+spec fn listed_namesakes_are_ruled_out(
+  spot: Spot,
+  candidates: [Candidate],
+  heard: [Answer],
+) -> Bool {
   every candidate in candidates {
     every other in candidate.namesakes {
       other.is_same(spot) or not answers.is_possible(other, heard)
@@ -224,8 +232,8 @@ pub fn inquire(typed: Typed, heard: [Answer]) -> Inquiry {
     }
 
     if is_last
-        and outlasts_namesakes(candidate.place.spot, result.candidates, heard)
-        and verdict.outlasts(candidate.place.spot, result.as_typed, heard) {
+        and listed_namesakes_are_ruled_out(candidate.place.spot, result.candidates, heard)
+        and verdict.doors_as_typed_are_ruled_out(candidate.place.spot, result.as_typed, heard) {
       result.settled == some(candidate.place)
     }
   }
@@ -264,15 +272,15 @@ pub fn inquire(typed: Typed, heard: [Answer]) -> Inquiry {
   }
 
   prove every at in 0..candidates.size {
-    if outlasts_namesakes(found[at].spot, candidates, heard) {
-      verdict.has_no_rival(found[at].spot, found, heard, district.streets)
+    if listed_namesakes_are_ruled_out(found[at].spot, candidates, heard) {
+      verdict.found_namesakes_are_ruled_out(found[at].spot, found, heard, district.streets)
     }
   }
 
   prove every at in 0..candidates.size {
     if verdict.is_only_one_left(at, found, heard)
-        and outlasts_namesakes(found[at].spot, candidates, heard)
-        and verdict.outlasts(found[at].spot, as_typed, heard) {
+        and listed_namesakes_are_ruled_out(found[at].spot, candidates, heard)
+        and verdict.doors_as_typed_are_ruled_out(found[at].spot, as_typed, heard) {
       settled == some(found[at])
     }
   }
@@ -321,11 +329,11 @@ pub fn Inquiry.still_open(self) -> List<Candidate> {
   @candidates.filter(candidate => candidate.ruled_out_by is none)
 }
 
-pub fn Inquiry.rivals_of(self, spot: Spot) -> List<Spot> {
+pub fn Inquiry.namesakes_in_play(self, spot: Spot) -> List<Spot> {
   claim result
     == places.namesakes(spot, district.streets).filter(other => answers.is_possible(other, @heard))
 
-  verdict.rivals(spot, @heard, district.streets)
+  verdict.namesakes_in_play(spot, @heard, district.streets)
 }
 
 pub fn Inquiry.letter_of(self, spot: Spot) -> Text? {
@@ -351,7 +359,7 @@ pub fn Inquiry.named_apart(self) -> List<Address> {
   @as_typed.filter(door => @letter_of(:door(door)) is none)
 }
 
-pub fn Inquiry.apart_in_play(self) -> List<Address> {
+pub fn Inquiry.named_apart_in_play(self) -> List<Address> {
   claim every door in result { @named_apart().has(door) }
   claim every door in @named_apart() {
     result.has(door) == answers.is_possible(:door(door), @heard)
@@ -360,38 +368,45 @@ pub fn Inquiry.apart_in_play(self) -> List<Address> {
   @named_apart().filter(door => answers.is_possible(:door(door), @heard))
 }
 
-// The spots that a question has to tell apart: the open places, every card's rivals, and then the
-// doors that are named apart and still in play. A lone place's own rivals come before any other
-// card's.
+// The spots that a question has to tell apart: the open places, every card's namesakes, and then
+// the doors that are named apart and still in play. A lone place's own namesakes come before any
+// other card's.
 pub fn Inquiry.in_play(self) -> List<Spot> {
   spec open = @still_open().map(candidate => candidate.place.spot)
   claim open.is_prefix_of(result)
   claim every candidate in @candidates {
-    every rival in @rivals_of(candidate.place.spot) { result.has(rival) }
+    every namesake in @namesakes_in_play(candidate.place.spot) { result.has(namesake) }
   }
 
-  claim if open is [only] and @rivals_of(only) is [rival, ..] { result.get(1) == some(rival) }
-  claim every door in @apart_in_play() { result.has(:door(door)) }
+  claim if open is [only] and @namesakes_in_play(only) is [namesake, ..] {
+    result.get(1) == some(namesake)
+  }
+
+  claim every door in @named_apart_in_play() { result.has(:door(door)) }
   claim every spot in result[open.size..] {
-    is_rival = any candidate in @candidates { @rivals_of(candidate.place.spot).has(spot) }
-    not open.has(spot) and (is_rival or (spot is :door(door) and @apart_in_play().has(door)))
+    is_namesake = any candidate in @candidates {
+      @namesakes_in_play(candidate.place.spot).has(spot)
+    }
+
+    not open.has(spot)
+      and (is_namesake or (spot is :door(door) and @named_apart_in_play().has(door)))
   }
 
   var in_play = @still_open().map(candidate => candidate.place.spot)
-  rivals = @candidates.flat_map(candidate => @rivals_of(candidate.place.spot))
+  namesakes = @candidates.flat_map(candidate => @namesakes_in_play(candidate.place.spot))
   prove every candidate in @candidates {
-    every rival in @rivals_of(candidate.place.spot) { rivals.has(rival) }
+    every namesake in @namesakes_in_play(candidate.place.spot) { namesakes.has(namesake) }
   }
 
-  prove every rival in rivals {
-    any candidate in @candidates { @rivals_of(candidate.place.spot).has(rival) }
+  prove every namesake in namesakes {
+    any candidate in @candidates { @namesakes_in_play(candidate.place.spot).has(namesake) }
   }
 
-  own_rivals = if in_play is [only] { @rivals_of(only) } else { [] }
-  prove every rival in own_rivals { rivals.has(rival) and not in_play.has(rival) }
-  add_missing(edit in_play, own_rivals)
-  add_missing(edit in_play, rivals)
-  add_missing(edit in_play, @apart_in_play().map(door => Spot.door(door)))
+  own_namesakes = if in_play is [only] { @namesakes_in_play(only) } else { [] }
+  prove every namesake in own_namesakes { namesakes.has(namesake) and not in_play.has(namesake) }
+  add_missing(edit in_play, own_namesakes)
+  add_missing(edit in_play, namesakes)
+  add_missing(edit in_play, @named_apart_in_play().map(door => Spot.door(door)))
   in_play
 }
 
@@ -413,21 +428,21 @@ fn add_missing(edit in_play: List<Spot>, others: [Spot]) {
 
 // The namesakes and doors as typed that the answers allow, though the rest of the call doesn't lead
 // to them.
-pub fn Inquiry.unlisted(self) -> List<Spot> {
+pub fn Inquiry.in_play_without_card(self) -> List<Spot> {
   claim every candidate in @candidates {
-    every rival in @rivals_of(candidate.place.spot) {
-      result.has(rival) == @candidates.all(other => not other.place.spot.is_same(rival))
+    every namesake in @namesakes_in_play(candidate.place.spot) {
+      result.has(namesake) == @candidates.all(other => not other.place.spot.is_same(namesake))
     }
   }
 
-  claim every door in @apart_in_play() { result.has(:door(door)) }
+  claim every door in @named_apart_in_play() { result.has(:door(door)) }
 
   @in_play().filter(spot => @letter_of(spot) is none)
 }
 
 // Those of them that aren't named apart.
-pub fn Inquiry.unlisted_namesakes(self) -> List<Spot> {
-  @unlisted().filter(spot => not (spot is :door(door) and @as_typed.has(door)))
+pub fn Inquiry.namesakes_without_card(self) -> List<Spot> {
+  @in_play_without_card().filter(spot => not (spot is :door(door) and @as_typed.has(door)))
 }
 
 // The questions that would help, with the suggested one first.

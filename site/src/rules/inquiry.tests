@@ -8,9 +8,9 @@ const forty_birch = Typed { number: "forty", street: "Birch Street", cross: "Mil
 
 fn in_town(town: Town) -> Answer { Answer { topic: :town, reply: :said(:town(town)) } }
 
-// One of the things that a caller at the door could truly say.
-fn truly(door: Spot, topic: Topic, choice: u8) -> Answer {
-  truths = facts_about(door, topic)
+// One of the things that a caller at the spot could truly say.
+fn truly(spot: Spot, topic: Topic, choice: u8) -> Answer {
+  truths = facts_about(spot, topic)
   Answer { topic, reply: :said(truths[choice % truths.size]) }
 }
 
@@ -82,7 +82,7 @@ test "true answers never settle a caller elsewhere, once a card has named their 
     each(("Church", "Fell"), ("Birch", "Berry"), ("Bell", "Vine"), ("Ferry", "Park"))
   typed = Typed { number: "{number % 70 + 1}", street, cross }
   start = inquire(typed, [])
-  for door in start.unlisted() {
+  for door in start.in_play_without_card() {
     end = keep_asking(start, picks, (inquiry, topic, pick) => {
       next = with_answer(inquiry, truly(door, topic, pick / 4))
       expect next.settled is none
@@ -189,7 +189,7 @@ type Moves = List<Move> where it.size <= 8
 
 test "whatever is refused and taken back, there's a question until one place is left" (
   number: u8,
-  door_pick: u8,
+  spot_pick: u8,
   moves: Moves,
 ) {
   (street, cross) =
@@ -198,16 +198,16 @@ test "whatever is refused and taken back, there's a question until one place is 
   var heard = List<Answer>()
   for move in moves {
     search = inquire(typed, heard)
-    (doors, topics) = (search.in_play(), search.topics())
-    expect topics.is_empty() == (doors.size < 2)
-    expect (search.settled is not none) == (doors.size == 1 and search.still_open().size == 1)
+    (in_play, topics) = (search.in_play(), search.topics())
+    expect topics.is_empty() == (in_play.size < 2)
+    expect (search.settled is not none) == (in_play.size == 1 and search.still_open().size == 1)
     match move {
       :answer_truly(pick) if not topics.is_empty() => {
         topic = topics[pick % topics.size]
-        heard.push(truly(doors[door_pick % doors.size], topic, pick / 4))
+        heard.push(truly(in_play[spot_pick % in_play.size], topic, pick / 4))
       }
       :refuse(pick) if not topics.is_empty() => {
-        heard.push(questions.none_of_these(topics[pick % topics.size], doors))
+        heard.push(questions.none_of_these(topics[pick % topics.size], in_play))
         expect inquire(typed, heard).in_play().is_empty()
       }
       :take_back(pick) if not heard.is_empty() => heard.remove(pick % heard.size)

@@ -17,7 +17,7 @@ test "a head keeps off a street's name if there's room, and covers one sooner th
   expect lay_out([tip], [everywhere])[0].head.distance_to(tip) < 30.0
 }
 
-test "there's room for more pins than any call has, even on one spot at the map's edge" {
+test "there's room for more pins than any call has, even on one point at the map's edge" {
   heads = lay_out(List.filled(60, Point { x: 2, y: 798 }), []).map(pin => pin.head)
   expect Set.of(heads).size == 60
 }

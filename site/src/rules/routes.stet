@@ -13,14 +13,17 @@ pub fn from_station(to: Spot) -> Route { shortest(district.station, to.point(), 
 
 pub fn between(from: Spot, to: Spot) -> Route {
   var extra = driveways(from) + driveways(to)
-  if (from, to) is (:door(a), :door(b)) and a.block == b.block { extra.push((a.door(), b.door())) }
+  if (from, to) is (:door(a), :door(b)) and a.block == b.block {
+    extra.push((a.point(), b.point()))
+  }
+
   shortest(from.point(), to.point(), extra)
 }
 
 // A door joins the roads at both ends of its block, and a corner is on them already.
 fn driveways(spot: Spot) -> List<(Point, Point)> {
   :door(address) = spot else return []
-  [(address.block.start, address.door()), (address.door(), address.block.end)]
+  [(address.block.start, address.point()), (address.point(), address.block.end)]
 }
 
 // Dijkstra's search. The district is small enough for a plain list to serve as its queue.

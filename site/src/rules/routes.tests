@@ -5,7 +5,7 @@ test "the station reaches every block" {
   for street in district.streets {
     for block in street.blocks {
       door = street.address(block.low) else panic("it's on the block")
-      expect from_station(:door(door)).points.last() == door.door()
+      expect from_station(:door(door)).points.last() == door.point()
     }
   }
 }

@@ -53,7 +53,7 @@ pub fn Spot.town(self) -> Town {
 
 pub fn Spot.point(self) -> Point {
   match self {
-    :door(address) => address.door()
+    :door(address) => address.point()
     :corner(corner) => corner.point
   }
 }

@@ -6,7 +6,7 @@ import ./spots { Corner, Spot }
 
 // The same address or corner in other towns, where no answer has ruled it out. A cross street alone
 // never rules one out, since it may have been misheard and the wrong town costs the most time.
-pub fn rivals(spot: Spot, heard: [Answer], streets: [Street]) -> List<Spot> {
+pub fn namesakes_in_play(spot: Spot, heard: [Answer], streets: [Street]) -> List<Spot> {
   places.namesakes(spot, streets).filter(other => is_possible(other, heard))
 }
 
@@ -19,7 +19,7 @@ pub fn settle(found: [Place], as_typed: [Address], heard: [Answer], streets: [St
   }
 
   // The caller has said something that rules out each identical address or corner in another town.
-  claim if result is some(place) { outlasts_twins(place.spot, streets, heard) }
+  claim if result is some(place) { own_namesakes_are_ruled_out(place.spot, streets, heard) }
 
   // Setting a place aside doesn't set its namesakes aside. They have to be ruled out too.
   claim if result is some(place) {
@@ -31,19 +31,20 @@ pub fn settle(found: [Place], as_typed: [Address], heard: [Answer], streets: [St
   }
 
   // So does every other door that has the number and the street that were typed.
-  claim if result is some(place) { outlasts(place.spot, as_typed, heard) }
+  claim if result is some(place) { doors_as_typed_are_ruled_out(place.spot, as_typed, heard) }
 
   // It doesn't hold back once there's no doubt left.
   claim if found.filter(place => is_possible(place.spot, heard)) is [only] {
-    if has_no_rival(only.spot, found, heard, streets) and outlasts(only.spot, as_typed, heard) {
+    if found_namesakes_are_ruled_out(only.spot, found, heard, streets)
+        and doors_as_typed_are_ruled_out(only.spot, as_typed, heard) {
       result == some(only)
     }
   }
 
   claim every at, place in found {
     if is_only_one_left(at, found, heard)
-        and has_no_rival(place.spot, found, heard, streets)
-        and outlasts(place.spot, as_typed, heard) {
+        and found_namesakes_are_ruled_out(place.spot, found, heard, streets)
+        and doors_as_typed_are_ruled_out(place.spot, as_typed, heard) {
       result == some(place)
     }
   }
@@ -56,7 +57,7 @@ pub fn settle(found: [Place], as_typed: [Address], heard: [Answer], streets: [St
 
   [only] = found.filter(place => is_possible(place.spot, heard)) else return none
   is_alone = found.all(place => {
-    rivals(place.spot, heard, streets).all(rival => rival.is_same(only.spot))
+    namesakes_in_play(place.spot, heard, streets).all(namesake => namesake.is_same(only.spot))
   })
 
   is_as_typed_left =
@@ -64,13 +65,15 @@ pub fn settle(found: [Place], as_typed: [Address], heard: [Answer], streets: [St
   if is_alone and not is_as_typed_left { only } else { none }
 }
 
-pub spec fn outlasts_twins(spot: Spot, streets: [Street], heard: [Answer]) -> Bool {
+// The spot's own address or corner is ruled out in every other town. This goes through the streets
+// for itself, so it doesn't rest on the code that finds namesakes.
+pub spec fn own_namesakes_are_ruled_out(spot: Spot, streets: [Street], heard: [Answer]) -> Bool {
   match spot {
     :door(address) => every street in streets {
-      is_twin = street.town != address.street.town
+      is_namesake = street.town != address.street.town
         and street.name == address.street.name
         and street.kind == address.street.kind
-      if is_twin and street.address(address.number) is some(other) {
+      if is_namesake and street.address(address.number) is some(other) {
         heard.any(answer => answer.rules_out(:door(other)))
       }
     }
@@ -82,13 +85,19 @@ pub spec fn outlasts_twins(spot: Spot, streets: [Street], heard: [Answer]) -> Bo
   }
 }
 
-pub spec fn outlasts(spot: Spot, others: [Address], heard: [Answer]) -> Bool {
+// Every door as typed is ruled out, unless it's the spot itself.
+pub spec fn doors_as_typed_are_ruled_out(spot: Spot, others: [Address], heard: [Answer]) -> Bool {
   every other in others {
     Spot.door(other) == spot or heard.any(answer => answer.rules_out(:door(other)))
   }
 }
 
-pub spec fn has_no_rival(spot: Spot, found: [Place], heard: [Answer], streets: [Street]) -> Bool {
+pub spec fn found_namesakes_are_ruled_out(
+  spot: Spot,
+  found: [Place],
+  heard: [Answer],
+  streets: [Street],
+) -> Bool {
   every place in found {
     every other in places.namesakes(place.spot, streets) {
       other.is_same(spot) or not is_possible(other, heard)

@@ -25,7 +25,7 @@ polyline.cross-reading { stroke: var(--cross-reading) }
 polyline.block { stroke: var(--block) }
 
 .pin, .stem { --ink: var(--pin) }
-.twin { --ink: var(--twin) }
+.namesake-mark { --ink: var(--namesake) }
 .ruled-out { --ink: light-dark(#736f66, #8d938f) }
 
 .stem polyline { stroke: var(--ink); stroke-width: 2.5 }
@@ -38,7 +38,7 @@ polyline.block { stroke: var(--block) }
 @media (width < 40rem) { .pin text { font-size: 22px } }
 .pin text.long { font-size: 14px }
 .pin .head { animation: drop 0.3s ease-out; transition: scale 0.15s; filter: drop-shadow(0 2px 2px #0005) }
-.pin.twin .head, .pin.ruled-out .head { scale: 0.85 }
+.pin.namesake-mark .head, .pin.ruled-out .head { scale: 0.85 }
 .pin.lit .head { scale: 1.3 }
 .pin.as-typed:not(.ruled-out) circle { fill: var(--card); stroke: var(--pin); stroke-width: 3 }
 .pin.as-typed:not(.ruled-out) text { fill: var(--pin) }
@@ -51,5 +51,5 @@ i { width: 1.2rem; height: 0.55rem; border-radius: 1rem }
 i.street-reading { background: var(--street-reading) }
 i.cross-reading { background: var(--cross-reading) }
 i.block { background: var(--block) }
-i.twin { width: 0.7rem; height: 0.7rem; background: var(--twin) }
+i.namesake-mark { width: 0.7rem; height: 0.7rem; background: var(--namesake) }
 i.as-typed { width: 0.7rem; height: 0.7rem; border: 2px solid var(--pin) }

@@ -60,10 +60,10 @@ view Legend(typed: Typed) {
       <span><i class="cross-reading"></i>"Possible cross street"</span>
     }
     if typed.number is none {
-      <span><i class="twin"></i>"Same corner elsewhere"</span>
+      <span><i class="namesake-mark"></i>"Same corner elsewhere"</span>
     } else {
       <span><i class="block"></i>"The door’s block"</span>
-      <span><i class="twin"></i>"Same address elsewhere"</span>
+      <span><i class="namesake-mark"></i>"Same address elsewhere"</span>
     }
     if typed.number is not none and typed.cross is not none {
       <span><i class="as-typed"></i>"As typed, but not near"</span>
@@ -80,7 +80,7 @@ view Traced(streets: [StreetReading], kind: Literal) {
 table Role | class: Literal {
   card     | "listed"
   as_typed | "as-typed"
-  twin     | "twin"
+  namesake | "namesake-mark"
 }
 
 data Marker { spot: Spot, letter: Text, role: Role, is_ruled_out: Bool }
@@ -89,7 +89,7 @@ data Marker { spot: Spot, letter: Text, role: Role, is_ruled_out: Bool }
 fn markers(search: Inquiry) -> List<Marker> {
   search.candidates.map(card => marker(search, card.place.spot, card.letter, :card))
     + search.named_apart().map(door => marker(search, :door(door), "?", :as_typed))
-    + search.unlisted_namesakes().map(spot => marker(search, spot, "=", :twin))
+    + search.namesakes_without_card().map(spot => marker(search, spot, "=", :namesake))
 }
 
 fn marker(search: Inquiry, spot: Spot, letter: Str, role: Role) -> Marker {
@@ -99,7 +99,7 @@ fn marker(search: Inquiry, spot: Spot, letter: Str, role: Role) -> Marker {
 view Stem(marker: Marker, pin: Pin) {
   <g class="stem {marker.role.class}" class.ruled-out={marker.is_ruled_out}>
     <polyline points={outline([pin.tip, pin.head])}/>
-    <circle class="spot" r="3" transform="translate({pin.tip.x} {pin.tip.y})"/>
+    <circle class="tip" r="3" transform="translate({pin.tip.x} {pin.tip.y})"/>
   </g>
 }
 

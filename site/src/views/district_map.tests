@@ -5,13 +5,13 @@ import ./page_helpers { enter, fold_button, pinned }
 
 with test_tabs
 
-fn pin_at(spot: Point) -> Text { "translate({spot.x} {spot.y})" }
+fn pin_at(point: Point) -> Text { "translate({point.x} {point.y})" }
 
 test "each place has a pin, and so does a namesake that isn't a place" {
   tab = open_tab("/")
   expect tab.texts(css(".pin text")) == ["=", "D", "C", "B", "A"]
-  expect tab.attribute(css(".stem.twin .spot"), "transform")
-    == pin_at(address_in(:corrowick, 14, :church).door())
+  expect tab.attribute(css(".stem.namesake-mark .tip"), "transform")
+    == pin_at(address_in(:corrowick, 14, :church).point())
   expect tab.count(css("polyline.street-reading")) == 5
     and tab.count(css("polyline.cross-reading")) == 4
 }
@@ -22,7 +22,7 @@ test "a pin stands on its block, as far along as its number" {
 
   // Number 7 of 1 to 20 is 6.5 twentieths of the way from (42, 654) to (115, 652).
   expect tab.attribute(css("polyline.block"), "points") == "42,654 115,652"
-  expect tab.attribute(css(".spot"), "transform") == "translate(66 653)"
+  expect tab.attribute(css(".tip"), "transform") == "translate(66 653)"
 }
 
 // The middle of each match, and half of its width, as the browser has drawn them.
@@ -133,8 +133,8 @@ test "a door that's named apart has a pin with no letter, which fades when it's 
   tab = open_tab("/")
   enter(tab, "64", "Fell Street", "Ridge Road")
   expect tab.texts(css(".pin text")) == ["?", "A"]
-  expect tab.attribute(css(".stem.as-typed .spot"), "transform")
-    == pin_at(address_in(:corrowick, 64, :fell).door())
+  expect tab.attribute(css(".stem.as-typed .tip"), "transform")
+    == pin_at(address_in(:corrowick, 64, :fell).point())
   tab.click("Dunmarsh")
   expect tab.texts(css(".pin.ruled-out text")) == ["?"]
 }
@@ -142,7 +142,7 @@ test "a door that's named apart has a pin with no letter, which fades when it's 
 test "a corner's pin is on the corner, and no block is colored" {
   tab = open_tab("/")
   enter(tab, none, "Tanner", "Ridge")
-  expect tab.attribute(css(".spot"), "transform") == "translate(115 652)"
+  expect tab.attribute(css(".tip"), "transform") == "translate(115 652)"
   expect tab.count(css("polyline.block")) == 0
 }
 

@@ -85,14 +85,14 @@ test "a lone place still needs its town if the address is in two" {
 test "naming the town of an address that has no card doesn't settle the call at another door" {
   tab = open_tab("/")
   enter(tab, "30", "Church Street", "Fell")
-  twin = "Same address in Corrowick, though the rest of the call doesn’t fit it."
-  expect tab.is_visible(twin)
+  namesake = "Same address in Corrowick, though the rest of the call doesn’t fit it."
+  expect tab.is_visible(namesake)
 
   // Only 13 Church Street has a card in Corrowick, but nobody has said that the 30 was misheard.
   tab.click("Corrowick")
   expect next_step(tab) == "“Say the number a digit at a time. Is it one-three or three-oh?”"
   expect tab.is_visible("One place fits, but 30 Church Street, Corrowick isn’t ruled out.")
-  expect tab.is_visible(twin) and tab.texts(css(".pin:not(.ruled-out) text")) == ["?", "A"]
+  expect tab.is_visible(namesake) and tab.texts(css(".pin:not(.ruled-out) text")) == ["?", "A"]
 
   tab.click("30")
   expect next_step(tab)
@@ -220,7 +220,7 @@ test "None of these rules out the doors without a card too" {
 
   tab.click("22 the Parade near the Clock")
   tab.click("None of these")
-  expect tab.is_visible("No place is left") and tab.count(css(".pin.twin")) == 0
+  expect tab.is_visible("No place is left") and tab.count(css(".pin.namesake-mark")) == 0
 }
 
 test "a refused question comes back if the doors that it spared differ, and the refusal stands" {

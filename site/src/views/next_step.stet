@@ -22,9 +22,9 @@ pub view NextStep(search: Inquiry, ask: view(Topic), offer: view(Address), on.sw
     if not search.typed.is_complete() {
       <h2 class="eyebrow">"Listening"</h2>
       <p class="say">"Type {parts_needed(search.typed)}, just as they sounded."</p>
-    } else if search.still_open().is_empty() and not search.apart_in_play().is_empty() {
+    } else if search.still_open().is_empty() and not search.named_apart_in_play().is_empty() {
       <h2 class="eyebrow">"Ask for the cross street again"</h2>
-      for door in search.apart_in_play() key door.full_label() {
+      for door in search.named_apart_in_play() key door.full_label() {
         <p class="say">"{door.full_label()}: “Is that near {corners_on_offer(door)}?”"</p>
         offer(door)
       }
@@ -99,8 +99,11 @@ view Question(search: Inquiry, ask: view(Topic)) {
 
 // Why the last open place isn't settled yet.
 fn lingering_doubt(spot: Spot, search: Inquiry) -> Text {
-  if not search.rivals_of(spot).is_empty() { return "{spot.phrase()} is in another town too" }
-  "{questions.either(search.unlisted().map(other => other.full_phrase()))} isn’t ruled out"
+  if not search.namesakes_in_play(spot).is_empty() {
+    return "{spot.phrase()} is in another town too"
+  }
+
+  "{questions.either(search.in_play_without_card().map(other => other.full_phrase()))} isn’t ruled out"
 }
 
 view ReadBack(place: Place) {
@@ -126,7 +129,7 @@ fn corners_on_offer(door: Address) -> Text {
 view NamesakesLeft(search: Inquiry) {
   parts = if search.typed.cross is none { "street" } else { "street and cross street" }
 
-  for spot in search.unlisted_namesakes() key spot.full_label() {
+  for spot in search.namesakes_without_card() key spot.full_label() {
     <p class="muted">"{spot.full_label()} fits the answers. Ask for the {parts} again."</p>
   }
 }

@@ -60,8 +60,8 @@ mark.filled-in {
   gap: 0.4rem;
   padding: 0.2rem 0.55rem;
   border-radius: 6px;
-  background: var(--twin-soft);
-  color: var(--twin);
+  background: var(--namesake-soft);
+  color: var(--namesake);
   font-size: 0.82rem;
 }
 .namesake.resolved { background: var(--muted); color: var(--muted-foreground) }

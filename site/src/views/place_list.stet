@@ -103,7 +103,9 @@ view RuledOut(search: Inquiry) {
         <span class="letter">{candidate.letter}</span>
         <s>{candidate.place.spot.full_label()}</s>
         <Grounds answer={answer}/>
-        for other in candidate.namesakes if search.unlisted().has(other) key other.town() {
+        for other in candidate.namesakes
+            if search.in_play_without_card().has(other)
+            key other.town() {
           <Namesake search={search} other={other}/>
         }
       </li>

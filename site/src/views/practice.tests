@@ -77,7 +77,7 @@ test "sending to an address that's in two towns has to be confirmed" {
     "The crew took 4 minutes to reach 46 Birch Street, Dunmarsh, and needed another 9 minutes to find the caller.",
   ]
   (sent, caller) =
-    (address_in(:dunmarsh, 46, :birch).door(), address_in(:aldermoor, 64, :birch).door())
+    (address_in(:dunmarsh, 46, :birch).point(), address_in(:aldermoor, 64, :birch).point())
   there = tab.attribute(css(".drive:not(.detour)"), "points") else ""
   back = tab.attribute(css(".detour"), "points") else ""
   expect there.starts_with("430,398 ") and there.ends_with(" {sent.x},{sent.y}")

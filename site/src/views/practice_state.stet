@@ -44,7 +44,7 @@ pub action send(spot: Spot) {
   skip if running
 
   findings = @search
-  other_towns = findings.rivals_of(spot).map(rival => Text(rival.town().label))
+  other_towns = findings.namesakes_in_play(spot).map(namesake => Text(namesake.town().label))
   if not other_towns.is_empty() {
     is_sure = await dialog.confirm(
       "{spot.label()} is in {other_towns.join(" and ")} too",
