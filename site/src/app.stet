@@ -9,8 +9,8 @@ import ./views/practice_state
 
 // No crew is sent to an address or a corner that may be in another town, unless the trainee has
 // said to go on.
-claim before practice_state.send_crew(spot, findings) {
-  findings.namesakes_in_play(spot).is_empty() or dialog.confirm returned true
+claim before practice_state.send_crew(spot, inquiry) {
+  inquiry.namesakes_in_play(spot).is_empty() or dialog.confirm returned true
 }
 
 claim never uses scoring.judge except [practice_state.send_crew]

@@ -124,6 +124,6 @@ pub fn Answer.rules_out(self, spot: Spot) -> Bool {
   }
 }
 
-pub fn is_possible(spot: Spot, heard: [Answer]) -> Bool {
-  heard.all(answer => not answer.rules_out(spot))
+pub fn is_possible(spot: Spot, answers: [Answer]) -> Bool {
+  answers.all(answer => not answer.rules_out(spot))
 }

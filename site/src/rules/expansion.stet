@@ -13,30 +13,30 @@ pub type Fate = untried | meets | dead_end
 pub data Alike { key label: Text, fate: Fate }
 
 // Streets of one name in several towns are one reading here. They're told apart as places.
-pub fn alikes(search: Inquiry, part: Part) -> List<Alike> {
+pub fn alikes(inquiry: Inquiry, part: Part) -> List<Alike> {
   labels = match part {
-    :number => search.house_numbers.map(reading => "{reading.number}")
-    :street => search.streets.map(reading => reading.spoken())
-    :cross => search.crosses.map(reading => reading.spoken())
+    :number => inquiry.house_numbers.map(reading => "{reading.number}")
+    :street => inquiry.streets.map(reading => reading.spoken())
+    :cross => inquiry.crosses.map(reading => reading.spoken())
   }
 
   var listed = List<Alike>()
   for label in Set.of(labels) {
-    listed.push(Alike { label, fate: fate_of(label, part, search) })
+    listed.push(Alike { label, fate: fate_of(label, part, inquiry) })
   }
 
   listed
 }
 
-fn fate_of(label: Str, part: Part, search: Inquiry) -> Fate {
-  if not search.typed.is_complete() { return :untried }
-  is_used = search.candidates.any(candidate => match part {
+fn fate_of(label: Str, part: Part, inquiry: Inquiry) -> Fate {
+  if not inquiry.typed.is_complete() { return :untried }
+  is_used = inquiry.candidates.any(candidate => match part {
     :number => candidate.number_word?.shown == label
-    :street => search.streets.any(
-      street => street.spoken() == label and candidate.place.is_on(street, search.crosses)
+    :street => inquiry.streets.any(
+      street => street.spoken() == label and candidate.place.is_on(street, inquiry.crosses)
     )
-    :cross => search.crosses.any(
-      cross => cross.spoken() == label and candidate.place.is_near(cross, search.streets)
+    :cross => inquiry.crosses.any(
+      cross => cross.spoken() == label and candidate.place.is_near(cross, inquiry.streets)
     )
   })
 
@@ -44,8 +44,8 @@ fn fate_of(label: Str, part: Part, search: Inquiry) -> Fate {
 }
 
 // How many ways there are to pick one reading of each part that was given.
-pub fn combinations(search: Inquiry) -> Int {
-  numbers = if search.typed.number is none { 1 } else { alikes(search, :number).size }
-  crosses = if search.typed.cross is none { 1 } else { alikes(search, :cross).size }
-  numbers * alikes(search, :street).size * crosses
+pub fn combinations(inquiry: Inquiry) -> Int {
+  numbers = if inquiry.typed.number is none { 1 } else { alikes(inquiry, :number).size }
+  crosses = if inquiry.typed.cross is none { 1 } else { alikes(inquiry, :cross).size }
+  numbers * alikes(inquiry, :street).size * crosses
 }

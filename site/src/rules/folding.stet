@@ -19,8 +19,8 @@ pub data Folding { in_view: List<Candidate>, folded: List<Candidate>, toggle: To
 
 pub fn Folding.hides(self, spot: Spot) -> Bool { @folded.any(card => card.place.spot == spot) }
 
-pub fn fold(search: Inquiry, extent: Extent) -> Folding {
-  spec open = search.still_open()
+pub fn fold(inquiry: Inquiry, extent: Extent) -> Folding {
+  spec open = inquiry.still_open()
   spec size = short_size(open)
 
   // The open cards keep their order, and a short list has the first of them.
@@ -34,7 +34,7 @@ pub fn fold(search: Inquiry, extent: Extent) -> Folding {
     some(:show_fewer) => open.size > size and extent == :whole
   }
 
-  cards = search.still_open()
+  cards = inquiry.still_open()
   kept = short_size(cards)
   if kept == cards.size { return Folding { in_view: cards, folded: [], toggle: none } }
 

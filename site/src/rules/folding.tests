@@ -4,8 +4,8 @@ import ./names { Name }
 import ./towns { Town }
 
 // The letters in view, the letters folded, and the button.
-fn outline(typed: Typed, heard: [Answer], extent: Extent) -> (Text, Text, Toggle?) {
-  folding = fold(inquire(typed, heard), extent)
+fn outline(typed: Typed, answers: [Answer], extent: Extent) -> (Text, Text, Toggle?) {
+  folding = fold(inquire(typed, answers), extent)
   (letters(folding.in_view), letters(folding.folded), folding.toggle)
 }
 
@@ -45,7 +45,7 @@ test "a short list ends at the first point from five on that parts no two towns'
   town: Town?,
 ) {
   set_time_limit(120s)
-  heard: List<Answer> = if town is some(it) {
+  answers: List<Answer> = if town is some(it) {
     [Answer { topic: :town, reply: :none_of([:town(it)]) }]
   } else {
     []
@@ -60,10 +60,10 @@ test "a short list ends at the first point from five on that parts no two towns'
     }
 
     for typed in [doors, corners] {
-      search = inquire(typed, heard)
-      (open, short) = (search.still_open(), fold(search, :short))
+      inquiry = inquire(typed, answers)
+      (open, short) = (inquiry.still_open(), fold(inquiry, :short))
       expect letters(short.in_view) == letters(open[..short_size_slowly(open)])
-      expect (fold(search, :whole).toggle is none) == short.folded.is_empty()
+      expect (fold(inquiry, :whole).toggle is none) == short.folded.is_empty()
     }
   }
 }

@@ -9,8 +9,8 @@ import ./questions
 import ./spellings
 import ./spots { Spot }
 
-spec fn is_truthful(heard: [Answer], caller: Spot) -> Bool {
-  every answer in heard {
+spec fn is_truthful(answers: [Answer], caller: Spot) -> Bool {
+  every answer in answers {
     truths = facts_about(caller, answer.topic)
     match answer.reply {
       :said(fact) => truths.has(fact)
@@ -21,67 +21,67 @@ spec fn is_truthful(heard: [Answer], caller: Spot) -> Bool {
 }
 
 // These hold for a caller who tells the truth, or says that they don't know.
-pub proof fn never_settled_at_the_wrong_place(search: Inquiry, caller: Spot) {
-  require is_truthful(search.heard, caller)
+pub proof fn never_settled_at_the_wrong_place(inquiry: Inquiry, caller: Spot) {
+  require is_truthful(inquiry.answers, caller)
 
   // If their door or corner is on a card, it stays open, and the call is never settled anywhere
   // else.
-  claim every candidate in search.candidates {
+  claim every candidate in inquiry.candidates {
     if candidate.place.spot.is_same(caller) {
       candidate.ruled_out_by is none
-        and (search.settled is none or search.settled == some(candidate.place))
+        and (inquiry.settled is none or inquiry.settled == some(candidate.place))
     }
   }
 
   // Even if it isn't on a card, the call is never settled at its namesake in the wrong town.
-  claim every candidate in search.candidates {
+  claim every candidate in inquiry.candidates {
     if candidate.namesakes.any(other => other.is_same(caller)) {
-      search.settled != some(candidate.place)
+      inquiry.settled != some(candidate.place)
     }
   }
 
   // Once a card has named their door or corner as a namesake, the call isn't settled at any
   // other, even after that card has been set aside.
-  claim every candidate in search.candidates {
-    if candidate.namesakes.any(other => other.is_same(caller)) and search.settled is some(place) {
+  claim every candidate in inquiry.candidates {
+    if candidate.namesakes.any(other => other.is_same(caller)) and inquiry.settled is some(place) {
       place.spot.is_same(caller)
     }
   }
 }
 
 // If their own number and street were typed, it doesn't matter what cross street they gave.
-pub proof fn never_loses_the_address_that_was_given(search: Inquiry, caller: Address) {
-  require is_truthful(search.heard, :door(caller))
+pub proof fn never_loses_the_address_that_was_given(inquiry: Inquiry, caller: Address) {
+  require is_truthful(inquiry.answers, :door(caller))
   require district.streets.has(caller.street)
   require caller.street.address(caller.number) == some(caller)
-  require search.typed.house_number() == some(caller.number)
-  require spellings.spells(search.typed.street, caller.street) returns _
-  require search.typed.street == caller.street.label()
-    or search.typed.street == caller.street.name.label
-    or caller.street.nickname == some(search.typed.street)
-    or spellings.spells(search.typed.street, caller.street)
+  require inquiry.typed.house_number() == some(caller.number)
+  require spellings.spells(inquiry.typed.street, caller.street) returns _
+  require inquiry.typed.street == caller.street.label()
+    or inquiry.typed.street == caller.street.name.label
+    or caller.street.nickname == some(inquiry.typed.street)
+    or spellings.spells(inquiry.typed.street, caller.street)
 
-  claim if search.settled is some(place) { place.spot == Spot.door(caller) }
+  claim if inquiry.settled is some(place) { place.spot == Spot.door(caller) }
 
-  prove search.as_typed.has(caller)
-  prove search.heard.all(answer => not answer.rules_out(:door(caller)))
+  prove inquiry.as_typed.has(caller)
+  prove inquiry.answers.all(answer => not answer.rules_out(:door(caller)))
 }
 
 // Knowing less never loses a place. Each card of a whole call has one for its door with no cross
 // street, and one for its corner with no number.
-pub proof fn no_cross_street_loses_no_door(typed: Typed, heard: [Answer]) {
+pub proof fn no_cross_street_loses_no_door(typed: Typed, answers: [Answer]) {
   require typed.number is not none
 
-  claim if inquire(typed, heard) returns whole
-      and inquire(Typed { ..typed, cross: none }, heard) returns less {
+  claim if inquire(typed, answers) returns whole
+      and inquire(Typed { ..typed, cross: none }, answers) returns less {
     every card in whole.candidates {
       less.candidates.any(other => other.place.spot == card.place.spot)
     }
   }
 
   // Near has no say in how the other two fields are read.
-  if inquire(typed, heard) returns whole
-      and inquire(Typed { ..typed, cross: none }, heard) returns less {
+  if inquire(typed, answers) returns whole
+      and inquire(Typed { ..typed, cross: none }, answers) returns less {
     prove less.streets == whole.streets and less.house_numbers == whole.house_numbers
     prove every card in whole.candidates {
       less.streets.has(card.place.street)
@@ -97,11 +97,11 @@ pub proof fn no_cross_street_loses_no_door(typed: Typed, heard: [Answer]) {
   }
 }
 
-pub proof fn no_number_loses_no_corner(typed: Typed, heard: [Answer], card: Candidate) {
+pub proof fn no_number_loses_no_corner(typed: Typed, answers: [Answer], card: Candidate) {
   require typed.cross is not none
 
-  claim if inquire(typed, heard) returns whole
-      and inquire(Typed { ..typed, number: none }, heard) returns less {
+  claim if inquire(typed, answers) returns whole
+      and inquire(Typed { ..typed, number: none }, answers) returns less {
     if whole.candidates.has(card) {
       card.place.near is some(near)
         and less.candidates.any(
@@ -110,8 +110,8 @@ pub proof fn no_number_loses_no_corner(typed: Typed, heard: [Answer], card: Cand
     }
   }
 
-  if inquire(typed, heard) returns whole
-      and inquire(Typed { ..typed, number: none }, heard) returns less {
+  if inquire(typed, answers) returns whole
+      and inquire(Typed { ..typed, number: none }, answers) returns less {
     if whole.candidates.has(card) and card.place.near is some(near) {
       prove less.streets.has(card.place.street) and less.crosses.has(near.cross)
       prove places.meet_at(card.place.street, near.cross, near.corner)
@@ -124,42 +124,42 @@ pub proof fn no_number_loses_no_corner(typed: Typed, heard: [Answer], card: Cand
 
 // So long as the caller has been able to answer, there's a question on the screen that tells the
 // two leading places apart.
-pub proof fn never_left_without_a_question(search: Inquiry) {
-  require search.heard.all(answer => answer.reply != :cant_say)
+pub proof fn never_left_without_a_question(inquiry: Inquiry) {
+  require inquiry.answers.all(answer => answer.reply != :cant_say)
 
-  claim if search.still_open() is [first, second, ..] {
-    search.topics().first() is some(topic)
+  claim if inquiry.still_open() is [first, second, ..] {
+    inquiry.topics().first() is some(topic)
       and questions.separates(topic, first.place.spot, second.place.spot)
   }
 
-  open = search.still_open()
+  open = inquiry.still_open()
   if open.size < 2 { return }
   (a, b) = (open[0].place.spot, open[1].place.spot)
-  prove search.in_play()[0] == a and search.in_play()[1] == b
-  prove search.candidates.has(open[0]) and search.candidates.has(open[1])
-  can_be_told_apart(a, b, search.heard)
+  prove inquiry.in_play()[0] == a and inquiry.in_play()[1] == b
+  prove inquiry.candidates.has(open[0]) and inquiry.candidates.has(open[1])
+  can_be_told_apart(a, b, inquiry.answers)
   prove any topic in Topic.all {
-    search.topics().has(topic) and questions.separates(topic, a, b)
+    inquiry.topics().has(topic) and questions.separates(topic, a, b)
   }
 }
 
 // Two different doors, or two different corners, differ on something that no answer has closed.
-proof fn can_be_told_apart(a: Spot, b: Spot, heard: [Answer]) {
-  require heard.all(answer => answer.reply != :cant_say)
-  require heard.all(answer => not answer.rules_out(a))
-  require heard.all(answer => not answer.rules_out(b))
+proof fn can_be_told_apart(a: Spot, b: Spot, answers: [Answer]) {
+  require answers.all(answer => answer.reply != :cant_say)
+  require answers.all(answer => not answer.rules_out(a))
+  require answers.all(answer => not answer.rules_out(b))
   require a.identity() != b.identity() and (a is :door(_)) == (b is :door(_))
   require if a is :corner(corner) {
     district.streets.has(corner.street) and district.streets.has(corner.cross)
   }
 
   claim any topic in [Topic.town, Topic.street, Topic.number] {
-    questions.separates(topic, a, b) and heard.all(answer => not answer.closes(topic, a))
+    questions.separates(topic, a, b) and answers.all(answer => not answer.closes(topic, a))
   }
 
   if a.town() != b.town() {
     prove questions.separates(:town, a, b)
-    prove heard.all(answer => not answer.closes(:town, a))
+    prove answers.all(answer => not answer.closes(:town, a))
   } else if (a, b) is (:corner(corner), :corner(other)) {
     district.streets_are_distinct()
     district.streets_meet_once(corner, other.point)
@@ -169,43 +169,43 @@ proof fn can_be_told_apart(a: Spot, b: Spot, heard: [Answer]) {
     prove questions.separates(:street, a, b)
   } else if (a, b) is (:door(door), :door(other)) and door.number != other.number {
     prove questions.separates(:number, a, b)
-    prove heard.all(answer => not answer.closes(:number, a))
+    prove answers.all(answer => not answer.closes(:number, a))
   } else {
     prove questions.separates(:street, a, b)
-    prove heard.all(answer => not answer.closes(:street, a))
+    prove answers.all(answer => not answer.closes(:street, a))
   }
 }
 
 // If one place is left, the question tells it from its namesake in another town.
-pub proof fn never_left_between_two_towns(search: Inquiry, spot: Spot) {
-  require search.heard.all(answer => answer.reply != :cant_say)
-  require search.still_open() is [only] and identical(only.place.spot, spot)
-  require not search.namesakes_in_play(spot).is_empty()
+pub proof fn never_left_between_two_towns(inquiry: Inquiry, spot: Spot) {
+  require inquiry.answers.all(answer => answer.reply != :cant_say)
+  require inquiry.still_open() is [only] and identical(only.place.spot, spot)
+  require not inquiry.namesakes_in_play(spot).is_empty()
 
-  claim search.topics().first() is some(topic)
-    and search.namesakes_in_play(spot).any(namesake => questions.separates(topic, spot, namesake))
+  claim inquiry.topics().first() is some(topic)
+    and inquiry.namesakes_in_play(spot).any(namesake => questions.separates(topic, spot, namesake))
 
-  in_play = search.in_play()
+  in_play = inquiry.in_play()
 
   // An answer that named a town would have ruled out the place or its namesake.
-  namesake = search.namesakes_in_play(spot)[0]
+  namesake = inquiry.namesakes_in_play(spot)[0]
   prove namesake.town() != spot.town()
-  prove search.heard.all(answer => not answer.rules_out(spot))
-  prove search.heard.all(answer => not answer.rules_out(namesake))
-  prove search.heard.all(answer => not answer.closes(:town, spot))
+  prove inquiry.answers.all(answer => not answer.rules_out(spot))
+  prove inquiry.answers.all(answer => not answer.rules_out(namesake))
+  prove inquiry.answers.all(answer => not answer.closes(:town, spot))
   prove in_play[1] == namesake
   prove in_play[0] == spot and questions.separates(:town, spot, namesake)
-  prove search.topics().has(:town)
+  prove inquiry.topics().has(:town)
 }
 
 // Folding never puts a place that the answers allow out of reach.
-pub proof fn never_more_than_a_click_away(search: Inquiry, extent: Extent) {
-  spec now = fold(search, extent)
+pub proof fn never_more_than_a_click_away(inquiry: Inquiry, extent: Extent) {
+  spec now = fold(inquiry, extent)
 
-  claim every card in search.candidates {
-    if search.heard.all(answer => not answer.rules_out(card.place.spot)) {
+  claim every card in inquiry.candidates {
+    if inquiry.answers.all(answer => not answer.rules_out(card.place.spot)) {
       now.in_view.has(card)
-        or (now.toggle is some(:show_more(_)) and fold(search, extent.toggled()).in_view.has(card))
+        or (now.toggle is some(:show_more(_)) and fold(inquiry, extent.toggled()).in_view.has(card))
     }
   }
 
@@ -214,33 +214,33 @@ pub proof fn never_more_than_a_click_away(search: Inquiry, extent: Extent) {
     every hidden in now.folded { shown.place.doubt() <= hidden.place.doubt() }
   }
 
-  claim if search.settled is some(place) { now.in_view.any(card => card.place == place) }
+  claim if inquiry.settled is some(place) { now.in_view.any(card => card.place == place) }
 }
 
 // The map only loses the pins of open cards that are out of view.
-pub proof fn never_hides_another_pin(search: Inquiry, extent: Extent) {
-  spec now = fold(search, extent)
+pub proof fn never_hides_another_pin(inquiry: Inquiry, extent: Extent) {
+  spec now = fold(inquiry, extent)
 
-  claim every card in search.candidates {
+  claim every card in inquiry.candidates {
     now.hides(card.place.spot) == (card.ruled_out_by is none and not now.in_view.has(card))
   }
 
-  claim every door in search.named_apart() { not now.hides(:door(door)) }
-  claim every spot in search.namesakes_without_card() { not now.hides(spot) }
+  claim every door in inquiry.named_apart() { not now.hides(:door(door)) }
+  claim every spot in inquiry.namesakes_without_card() { not now.hides(spot) }
 }
 
 // Folding never picks a town. If an open card is in view, so is each open card for the same address
 // or corner in another town, with its pin.
 pub proof fn never_folds_away_the_other_town(
-  search: Inquiry,
+  inquiry: Inquiry,
   extent: Extent,
   shown: Candidate,
   other: Candidate,
 ) {
-  require search.still_open().has(other) and reads_the_same(shown.place.spot, other.place.spot)
+  require inquiry.still_open().has(other) and reads_the_same(shown.place.spot, other.place.spot)
   require places.namesakes(shown.place.spot, district.streets) returns _
 
-  spec now = fold(search, extent)
+  spec now = fold(inquiry, extent)
 
   claim if now.in_view.has(shown) { now.in_view.has(other) and not now.hides(other.place.spot) }
 

@@ -49,7 +49,7 @@ pub fn keep_asking(
 }
 
 pub fn with_answer(inquiry: Inquiry, answer: Answer) -> Inquiry {
-  inquire(inquiry.typed, inquiry.heard + [answer])
+  inquire(inquiry.typed, inquiry.answers + [answer])
 }
 
 // The same, where the answers are a practice caller's.

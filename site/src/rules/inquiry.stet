@@ -1,6 +1,6 @@
 // Puts the rules together: from what was typed and answered, to all that the page shows.
 import ./addresses { Address, HouseNumber }
-import ./answers { Answer, Topic }
+import ./answers { Answer, Topic, is_possible }
 import ./cleaning { single_spaced }
 import ./district
 import ./geometry { Point }
@@ -63,7 +63,7 @@ pub data Candidate {
 // Only this file can make or change one, so no screen can pick a place or drop a warning from it.
 pub type Inquiry {
   pub readonly typed: Typed,
-  pub readonly heard: List<Answer>,
+  pub readonly answers: List<Answer>,
   pub readonly house_numbers: List<NumberReading>,
   pub readonly streets: List<StreetReading>,
   pub readonly crosses: List<StreetReading>,
@@ -90,9 +90,9 @@ pub type Inquiry {
   // does.
   claim every candidate in @candidates {
     if candidate.ruled_out_by is some(answer) {
-      @heard.has(answer) and answer.rules_out(candidate.place.spot)
+      @answers.has(answer) and answer.rules_out(candidate.place.spot)
     } else {
-      @heard.all(answer => not answer.rules_out(candidate.place.spot))
+      @answers.all(answer => not answer.rules_out(candidate.place.spot))
     }
   }
   // Each card carries every identical address or corner in the district.
@@ -122,29 +122,29 @@ pub type Inquiry {
   // The page never chooses a town: the caller has ruled out the same address or corner in each of
   // the others.
   claim if @settled is some(place) {
-    verdict.own_namesakes_are_ruled_out(place.spot, district.streets, @heard)
+    verdict.own_namesakes_are_ruled_out(place.spot, district.streets, @answers)
   }
   // Nor does it choose over any other card's namesake, even if that card has been set aside.
   claim if @settled is some(place) {
     every candidate in @candidates {
       every other in candidate.namesakes {
-        other.is_same(place.spot) or @heard.any(answer => answer.rules_out(other))
+        other.is_same(place.spot) or @answers.any(answer => answer.rules_out(other))
       }
     }
   }
   // Nor over a door as typed, with a card or without one.
   claim if @settled is some(place) {
-    verdict.doors_as_typed_are_ruled_out(place.spot, @as_typed, @heard)
+    verdict.doors_as_typed_are_ruled_out(place.spot, @as_typed, @answers)
   }
 
 spec fn listed_namesakes_are_ruled_out(
   spot: Spot,
   candidates: [Candidate],
-  heard: [Answer],
+  answers: [Answer],
 ) -> Bool {
   every candidate in candidates {
     every other in candidate.namesakes {
-      other.is_same(spot) or not answers.is_possible(other, heard)
+      other.is_same(spot) or not is_possible(other, answers)
     }
   }
 }
@@ -157,9 +157,9 @@ spec fn is_likeliest_first(candidates: [Candidate]) -> Bool {
   }
 }
 
-pub fn inquire(typed: Typed, heard: [Answer]) -> Inquiry {
+pub fn inquire(typed: Typed, answers: [Answer]) -> Inquiry {
   // It keeps every answer, and reads each field against the whole district.
-  claim result.typed == typed and result.heard == heard
+  claim result.typed == typed and result.answers == answers
   claim if typed.house_number() is some(value) {
     result.house_numbers == numbers.readings(value)
   } else {
@@ -232,8 +232,8 @@ pub fn inquire(typed: Typed, heard: [Answer]) -> Inquiry {
     }
 
     if is_last
-        and listed_namesakes_are_ruled_out(candidate.place.spot, result.candidates, heard)
-        and verdict.doors_as_typed_are_ruled_out(candidate.place.spot, result.as_typed, heard) {
+        and listed_namesakes_are_ruled_out(candidate.place.spot, result.candidates, answers)
+        and verdict.doors_as_typed_are_ruled_out(candidate.place.spot, result.as_typed, answers) {
       result.settled == some(candidate.place)
     }
   }
@@ -255,45 +255,45 @@ pub fn inquire(typed: Typed, heard: [Answer]) -> Inquiry {
   }
 
   prove found.all_distinct(place => place.spot.identity())
-  candidates = list(found, number, heard)
+  candidates = list(found, number, answers)
   as_typed = if number is some(value) {
     places.as_typed(value, typed.street, district.streets)
   } else {
     []
   }
 
-  settled = verdict.settle(found, as_typed, heard, district.streets)
+  settled = verdict.settle(found, as_typed, answers, district.streets)
   prove candidates.size == found.size
   prove every place in found { candidates.any(candidate => candidate.place == place) }
   prove every at in 0..candidates.size {
     if every other_at, other in candidates { (other.ruled_out_by is none) == (other_at == at) } {
-      verdict.is_only_one_left(at, found, heard)
+      verdict.is_only_one_left(at, found, answers)
     }
   }
 
   prove every at in 0..candidates.size {
-    if listed_namesakes_are_ruled_out(found[at].spot, candidates, heard) {
-      verdict.found_namesakes_are_ruled_out(found[at].spot, found, heard, district.streets)
+    if listed_namesakes_are_ruled_out(found[at].spot, candidates, answers) {
+      verdict.found_namesakes_are_ruled_out(found[at].spot, found, answers, district.streets)
     }
   }
 
   prove every at in 0..candidates.size {
-    if verdict.is_only_one_left(at, found, heard)
-        and listed_namesakes_are_ruled_out(found[at].spot, candidates, heard)
-        and verdict.doors_as_typed_are_ruled_out(found[at].spot, as_typed, heard) {
+    if verdict.is_only_one_left(at, found, answers)
+        and listed_namesakes_are_ruled_out(found[at].spot, candidates, answers)
+        and verdict.doors_as_typed_are_ruled_out(found[at].spot, as_typed, answers) {
       settled == some(found[at])
     }
   }
 
-  Inquiry { typed, heard, house_numbers, streets, crosses, candidates, as_typed, settled }
+  Inquiry { typed, answers, house_numbers, streets, crosses, candidates, as_typed, settled }
 }
 
-fn list(found: [Place], typed_number: HouseNumber?, heard: [Answer]) -> List<Candidate> {
+fn list(found: [Place], typed_number: HouseNumber?, answers: [Answer]) -> List<Candidate> {
   // Every place has its own entry, and only an answer can set one aside.
   claim result.size == found.size
   claim every at, candidate in result {
     candidate.place == found[at]
-      and (candidate.ruled_out_by is none) == answers.is_possible(found[at].spot, heard)
+      and (candidate.ruled_out_by is none) == is_possible(found[at].spot, answers)
   }
 
   claim result.all_distinct(candidate => candidate.letter)
@@ -302,7 +302,7 @@ fn list(found: [Place], typed_number: HouseNumber?, heard: [Answer]) -> List<Can
     letter: letter_for(at),
     place: found[at],
     number_word: number_word(typed_number, found[at]),
-    ruled_out_by: heard.first_where(answer => answer.rules_out(found[at].spot)),
+    ruled_out_by: answers.first_where(answer => answer.rules_out(found[at].spot)),
     namesakes: places.namesakes(found[at].spot, district.streets),
   })
 }
@@ -319,7 +319,7 @@ fn letter_for(position: Size) -> Text {
 
 pub fn Inquiry.still_open(self) -> List<Candidate> {
   claim every candidate in @candidates {
-    result.has(candidate) == answers.is_possible(candidate.place.spot, @heard)
+    result.has(candidate) == is_possible(candidate.place.spot, @answers)
   }
 
   claim every candidate in result { @candidates.has(candidate) }
@@ -331,9 +331,9 @@ pub fn Inquiry.still_open(self) -> List<Candidate> {
 
 pub fn Inquiry.namesakes_in_play(self, spot: Spot) -> List<Spot> {
   claim result
-    == places.namesakes(spot, district.streets).filter(other => answers.is_possible(other, @heard))
+    == places.namesakes(spot, district.streets).filter(other => is_possible(other, @answers))
 
-  verdict.namesakes_in_play(spot, @heard, district.streets)
+  verdict.namesakes_in_play(spot, @answers, district.streets)
 }
 
 pub fn Inquiry.letter_of(self, spot: Spot) -> Text? {
@@ -362,10 +362,10 @@ pub fn Inquiry.named_apart(self) -> List<Address> {
 pub fn Inquiry.named_apart_in_play(self) -> List<Address> {
   claim every door in result { @named_apart().has(door) }
   claim every door in @named_apart() {
-    result.has(door) == answers.is_possible(:door(door), @heard)
+    result.has(door) == is_possible(:door(door), @answers)
   }
 
-  @named_apart().filter(door => answers.is_possible(:door(door), @heard))
+  @named_apart().filter(door => is_possible(:door(door), @answers))
 }
 
 // The spots that a question has to tell apart: the open places, every card's namesakes, and then
@@ -450,7 +450,7 @@ pub fn Inquiry.topics(self) -> List<Topic> {
   // It offers just the questions that no answer has closed, and whose answers could matter.
   claim every topic in Topic.all {
     result.has(topic) == any spot in @in_play() {
-      @heard.all(answer => not answer.closes(topic, spot))
+      @answers.all(answer => not answer.closes(topic, spot))
         and @in_play().any(other => questions.separates(topic, spot, other))
     }
   }
@@ -462,8 +462,8 @@ pub fn Inquiry.topics(self) -> List<Topic> {
   }
 
   in_play = @in_play()
-  suggested = questions.suggest(in_play, @heard)
-  topics = questions.worth_asking(in_play, @heard).sorted_by(topic => topic != suggested)
+  suggested = questions.suggest(in_play, @answers)
+  topics = questions.worth_asking(in_play, @answers).sorted_by(topic => topic != suggested)
   prove if suggested is some(topic) { topics.has(topic) and topics[0] == topic }
   topics
 }

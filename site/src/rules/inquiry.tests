@@ -93,8 +93,8 @@ test "true answers never settle a caller elsewhere, once a card has named their 
   }
 }
 
-test "no typing breaks the search" (typed: Typed, heard: List<Answer>) {
-  _ = inquire(typed, heard).topics()
+test "no typing breaks an inquiry" (typed: Typed, answers: List<Answer>) {
+  _ = inquire(typed, answers).topics()
 }
 
 // The ways to write a street that leave no doubt which one is meant.
@@ -195,22 +195,22 @@ test "whatever is refused and taken back, there's a question until one place is 
   (street, cross) =
     each(("Church", "Fell"), ("Birch", "Mill"), ("Beach", "Bell"), ("Clark", "Ferry"))
   typed = less_known(Typed { number: "{number % 70 + 1}", street, cross })[each(0..3)]
-  var heard = List<Answer>()
+  var answers = List<Answer>()
   for move in moves {
-    search = inquire(typed, heard)
-    (in_play, topics) = (search.in_play(), search.topics())
+    inquiry = inquire(typed, answers)
+    (in_play, topics) = (inquiry.in_play(), inquiry.topics())
     expect topics.is_empty() == (in_play.size < 2)
-    expect (search.settled is not none) == (in_play.size == 1 and search.still_open().size == 1)
+    expect (inquiry.settled is not none) == (in_play.size == 1 and inquiry.still_open().size == 1)
     match move {
       :answer_truly(pick) if not topics.is_empty() => {
         topic = topics[pick % topics.size]
-        heard.push(truly(in_play[spot_pick % in_play.size], topic, pick / 4))
+        answers.push(truly(in_play[spot_pick % in_play.size], topic, pick / 4))
       }
       :refuse(pick) if not topics.is_empty() => {
-        heard.push(questions.none_of_these(topics[pick % topics.size], in_play))
-        expect inquire(typed, heard).in_play().is_empty()
+        answers.push(questions.none_of_these(topics[pick % topics.size], in_play))
+        expect inquire(typed, answers).in_play().is_empty()
       }
-      :take_back(pick) if not heard.is_empty() => heard.remove(pick % heard.size)
+      :take_back(pick) if not answers.is_empty() => answers.remove(pick % answers.size)
       else => {}
     }
   }
@@ -237,18 +237,18 @@ test "knowing less never loses a place" (number: u8, street_pick: u8) {
 test "with no cross street, every door as typed has a card, so none is named apart" {
   for street in district.streets {
     for way in ways_to_write(street) {
-      search = inquire(Typed { number: "{street.blocks[0].high}", street: way, cross: none }, [])
-      expect not search.as_typed.is_empty() and search.named_apart().is_empty()
+      inquiry = inquire(Typed { number: "{street.blocks[0].high}", street: way, cross: none }, [])
+      expect not inquiry.as_typed.is_empty() and inquiry.named_apart().is_empty()
     }
   }
 }
 
 // The least doubt with which each corner can be reached, found by trying every point of the map.
-fn corners_slowly(search: Inquiry) -> Map<Point, Int> {
+fn corners_slowly(inquiry: Inquiry) -> Map<Point, Int> {
   var doubts = Map<Point, Int>()
   for point in Set.of(district.streets.flat_map(street => street.corners())) {
-    for street in search.streets.filter(it => it.street.corners().has(point)) {
-      for cross in search.crosses.filter(it => it.street.corners().has(point)) {
+    for street in inquiry.streets.filter(it => it.street.corners().has(point)) {
+      for cross in inquiry.crosses.filter(it => it.street.corners().has(point)) {
         if cross.street == street.street { continue }
         if cross.basis is :landmark(landmark) and landmark.corner() != point { continue }
         doubt = street.doubt + cross.doubt
@@ -278,7 +278,7 @@ test "each corner has one card by its least doubtful pair, and any true answers 
     // offer.
     for caller in start.in_play() {
       end = keep_asking(start, picks.list() + picks.list(), (inquiry, topic, pick) => {
-        if inquiry.heard.size < 4 { return with_answer(inquiry, truly(caller, topic, pick / 4)) }
+        if inquiry.answers.size < 4 { return with_answer(inquiry, truly(caller, topic, pick / 4)) }
         offered = questions.choices(topic, inquiry.in_play())
         useful = facts_about(caller, topic).filter(fact => offered.has(fact))
         with_answer(inquiry, Answer { topic, reply: :said(useful[0]) })

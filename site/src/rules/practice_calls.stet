@@ -176,9 +176,9 @@ pub fn Call.truth(self) -> Text {
   "{address.label()} {bearings}, {address.town().label}"
 }
 
-// `search` is what the trainee has on her screen as she asks.
-pub fn Call.answer(self, topic: Topic, search: Inquiry) -> Answer {
-  spec offered = questions.choices(topic, search.in_play())
+// `inquiry` is what the trainee has on her screen as she asks.
+pub fn Call.answer(self, topic: Topic, inquiry: Inquiry) -> Answer {
+  spec offered = questions.choices(topic, inquiry.in_play())
 
   // The caller never misleads the trainee.
   claim not result.rules_out(@spot)
@@ -200,9 +200,9 @@ pub fn Call.answer(self, topic: Topic, search: Inquiry) -> Answer {
   }
 
   // If none is on offer, a street that they haven't named yet is more use than one that they have.
-  choices = questions.choices(topic, search.in_play())
+  choices = questions.choices(topic, inquiry.in_play())
   best = facts_about(@spot, topic).min_by(fact => {
-    (not choices.has(fact), search.heard.has(Answer { topic, reply: :said(fact) }))
+    (not choices.has(fact), inquiry.answers.has(Answer { topic, reply: :said(fact) }))
   })
 
   Answer { topic, reply: :said(best else panic("every spot has a town, a street and a landmark")) }

@@ -8,7 +8,7 @@ test "asking the suggested questions settles every call at the caller's place, i
 
     end = question_caller(call, start, as_suggested)
     expect end.settled?.spot == call.spot and end.topics().is_empty()
-    expect end.heard.count(answer => answer.reply != :cant_say) <= 3
+    expect end.answers.count(answer => answer.reply != :cant_say) <= 3
   }
 }
 
@@ -62,9 +62,9 @@ test "a corner's caller names an offered street if they can, and otherwise each 
   helm = Typed { number: none, street: "Helm", cross: "Birch" }
   expect call.answer(:street, inquire(helm, [])).reply == :said(:street(:helm, :avenue))
 
-  var heard = List<Answer>()
-  for _ in 0..3 { heard.push(call.answer(:street, inquire(Typed {}, heard))) }
-  expect Set.of(heard).size == 3
+  var answers = List<Answer>()
+  for _ in 0..3 { answers.push(call.answer(:street, inquire(Typed {}, answers))) }
+  expect Set.of(answers).size == 3
 }
 
 test "the offered questions settle a call at the caller's place, in whatever order they're asked" (

@@ -22,33 +22,33 @@ fn tells_from(topic: Topic, spot: Spot, other: Spot) -> Bool {
 }
 
 // No answer has closed the topic, and the spots don't all agree on it.
-pub fn is_worth_asking(topic: Topic, in_play: [Spot], heard: [Answer]) -> Bool {
+pub fn is_worth_asking(topic: Topic, in_play: [Spot], answers: [Answer]) -> Bool {
   in_play.any(spot => {
-    heard.all(answer => not answer.closes(topic, spot))
+    answers.all(answer => not answer.closes(topic, spot))
       and in_play.any(other => separates(topic, spot, other))
   })
 }
 
-pub fn worth_asking(in_play: [Spot], heard: [Answer]) -> List<Topic> {
-  Topic.all.filter(topic => is_worth_asking(topic, in_play, heard))
+pub fn worth_asking(in_play: [Spot], answers: [Answer]) -> List<Topic> {
+  Topic.all.filter(topic => is_worth_asking(topic, in_play, answers))
 }
 
 // `in_play` has the likeliest first.
-pub fn suggest(in_play: [Spot], heard: [Answer]) -> Topic? {
+pub fn suggest(in_play: [Spot], answers: [Answer]) -> Topic? {
   // Nobody is asked what they've answered or can't say, or a question whose answer can't matter.
-  claim if result is some(topic) { is_worth_asking(topic, in_play, heard) }
+  claim if result is some(topic) { is_worth_asking(topic, in_play, answers) }
 
   // If any such question would separate the two leading spots, the suggested one does.
   claim every topic in Topic.all {
     if in_play is [first, second, ..]
-        and is_worth_asking(topic, in_play, heard)
+        and is_worth_asking(topic, in_play, answers)
         and separates(topic, first, second) {
       result is some(chosen) and separates(chosen, first, second)
     }
   }
 
   if in_play.size < 2 { return none }
-  useful = worth_asking(in_play, heard)
+  useful = worth_asking(in_play, answers)
   decisive = useful.filter(topic => separates(topic, in_play[0], in_play[1]))
   if decisive.is_empty() { sharpest(useful, in_play) } else { sharpest(decisive, in_play) }
 }

@@ -1,8 +1,8 @@
 import ./answers { Reply }
 import ./helpers { corner_in, door_in }
 
-fn asked(in_play: [Spot], heard: [Answer]) -> Text? {
-  suggest(in_play, heard).map(topic => prompt(topic, in_play))
+fn asked(in_play: [Spot], answers: [Answer]) -> Text? {
+  suggest(in_play, answers).map(topic => prompt(topic, in_play))
 }
 
 test "identical addresses are told apart by their town, or failing that by a landmark" {

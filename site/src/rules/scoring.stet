@@ -15,17 +15,17 @@ pub fn Outcome.title(self, sent: Spot) -> Text {
   }
 }
 
-fn is_settled_at(search: Inquiry, spot: Spot) -> Bool {
-  search.settled is some(place) and place.spot.is_same(spot)
+fn is_settled_at(inquiry: Inquiry, spot: Spot) -> Bool {
+  inquiry.settled is some(place) and place.spot.is_same(spot)
 }
 
-// `findings` are what the trainee had on her screen.
-pub fn judge(sent: Spot, call: Call, findings: Inquiry) -> Outcome {
+// `inquiry` is what the trainee had on her screen.
+pub fn judge(sent: Spot, call: Call, inquiry: Inquiry) -> Outcome {
   // A guess never earns full credit, and the wrong place never earns any.
   claim (result == :confirmed)
     == (sent.is_same(call.spot)
-      and findings.settled?.spot.is_same(sent) == true
-      and inquire(call.line, findings.heard).settled?.spot.is_same(sent) == true)
+      and inquiry.settled?.spot.is_same(sent) == true
+      and inquire(call.line, inquiry.answers).settled?.spot.is_same(sent) == true)
   claim (result is :wrong_place | :wrong_town) == not sent.is_same(call.spot)
   claim (result == :wrong_town) == (sent.town() != call.spot.town())
 
@@ -35,19 +35,19 @@ pub fn judge(sent: Spot, call: Call, findings: Inquiry) -> Outcome {
   // Whatever was typed, credit means that the caller ruled out every other place that the line
   // fits.
   claim if result == :confirmed {
-    every candidate in inquire(call.line, findings.heard).candidates {
+    every candidate in inquire(call.line, inquiry.answers).candidates {
       spot = candidate.place.spot
-      spot.is_same(sent) or findings.heard.any(answer => answer.rules_out(spot))
+      spot.is_same(sent) or inquiry.answers.any(answer => answer.rules_out(spot))
     }
   }
 
   if sent.town() != call.spot.town() { return :wrong_town }
   if not sent.is_same(call.spot) { return :wrong_place }
-  if not is_settled_at(findings, sent) { return :lucky }
+  if not is_settled_at(inquiry, sent) { return :lucky }
 
   // Typing something else can make a place go away too, so the answers have to settle the line
   // itself.
-  if is_settled_at(inquire(call.line, findings.heard), sent) { :confirmed } else { :lucky }
+  if is_settled_at(inquire(call.line, inquiry.answers), sent) { :confirmed } else { :lucky }
 }
 
 // The streak counts the confirmed calls since the last one that wasn't.

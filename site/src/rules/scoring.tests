@@ -35,7 +35,7 @@ test "asking until one place is left earns credit, even if the answers are typed
 
     answer = call.answer(topic, inquiry)
     typed = if makes_corrections { corrected(inquiry, answer) } else { inquiry.typed }
-    inquire(typed, inquiry.heard + [answer])
+    inquire(typed, inquiry.answers + [answer])
   })
 
   expect end.settled is not none and judge(call.spot, call, end) == :confirmed
@@ -69,10 +69,10 @@ test "a corner is right by any two of its streets, and a door isn't a corner" {
   (corner, door) = (corner_in(:corrowick, :church, :cable), door_in(:corrowick, 48, :church))
   line = Typed { number: none, street: "Church Street", cross: "the Depot" }
   call = Call { ..practice_calls.numbered(5), spot: corner, line }
-  findings = inquire(line, [])
-  expect judge(corner_in(:corrowick, :tanner, :church), call, findings) == :confirmed
-  expect judge(door, call, findings) == :wrong_place
-  expect judge(corner, Call { ..call, spot: door }, findings) == :wrong_place
+  inquiry = inquire(line, [])
+  expect judge(corner_in(:corrowick, :tanner, :church), call, inquiry) == :confirmed
+  expect judge(door, call, inquiry) == :wrong_place
+  expect judge(corner, Call { ..call, spot: door }, inquiry) == :wrong_place
 }
 
 test "only a call's first send goes on the record" {

@@ -1,7 +1,7 @@
 // The map, with the streets that were read, and a pin on each place that isn't folded away.
 import extra/zoomable { Zoomable }
 import extra/zoomable/zoom { Zoom }
-import ../rules/answers
+import ../rules/answers { is_possible }
 import ../rules/folding { Extent }
 import ../rules/geometry { outline }
 import ../rules/inquiry { Inquiry, Typed }
@@ -12,12 +12,12 @@ import ./base_map
 import ./spotlight
 
 // Its children are drawn over the streets, and under the pins.
-pub view DistrictMap(search: Inquiry, extent: Extent, children: view()) {
+pub view DistrictMap(inquiry: Inquiry, extent: Extent, children: view()) {
   var framing = Zoom.new()
-  live cards = folding.fold(search, extent)
+  live cards = folding.fold(inquiry, extent)
 
   // A folded card's pin keeps its room, so that no other pin moves when it comes into view.
-  live marked = markers(search)
+  live marked = markers(inquiry)
   live tips = @marked.map(it => it.spot.point())
   live laid_out = pins.lay_out(@tips, base_map.signs)
 
@@ -29,8 +29,8 @@ pub view DistrictMap(search: Inquiry, extent: Extent, children: view()) {
         aria-label="Four towns, with a pin on each place that’s in view in the list"
       >
         <base_map.Scenery/>
-        <Traced streets={search.crosses} kind="cross-reading"/>
-        <Traced streets={search.streets} kind="street-reading"/>
+        <Traced streets={inquiry.crosses} kind="cross-reading"/>
+        <Traced streets={inquiry.streets} kind="street-reading"/>
         for candidate in @cards.in_view {
           :door(address) = candidate.place.spot else continue
           <polyline class="block" points={outline([address.block.start, address.block.end])}/>
@@ -47,8 +47,8 @@ pub view DistrictMap(search: Inquiry, extent: Extent, children: view()) {
         }
       </svg>
     </Zoomable>
-    if not (search.streets.is_empty() and search.crosses.is_empty()) {
-      <Legend typed={search.typed}/>
+    if not (inquiry.streets.is_empty() and inquiry.crosses.is_empty()) {
+      <Legend typed={inquiry.typed}/>
     }
   </figure>
 }
@@ -86,14 +86,14 @@ table Role | class: Literal {
 data Marker { spot: Spot, letter: Text, role: Role, is_ruled_out: Bool }
 
 // The namesakes come last, since they're the only ones that an answer takes off the map.
-fn markers(search: Inquiry) -> List<Marker> {
-  search.candidates.map(card => marker(search, card.place.spot, card.letter, :card))
-    + search.named_apart().map(door => marker(search, :door(door), "?", :as_typed))
-    + search.namesakes_without_card().map(spot => marker(search, spot, "=", :namesake))
+fn markers(inquiry: Inquiry) -> List<Marker> {
+  inquiry.candidates.map(card => marker(inquiry, card.place.spot, card.letter, :card))
+    + inquiry.named_apart().map(door => marker(inquiry, :door(door), "?", :as_typed))
+    + inquiry.namesakes_without_card().map(spot => marker(inquiry, spot, "=", :namesake))
 }
 
-fn marker(search: Inquiry, spot: Spot, letter: Str, role: Role) -> Marker {
-  Marker { spot, letter, role, is_ruled_out: not answers.is_possible(spot, search.heard) }
+fn marker(inquiry: Inquiry, spot: Spot, letter: Str, role: Role) -> Marker {
+  Marker { spot, letter, role, is_ruled_out: not is_possible(spot, inquiry.answers) }
 }
 
 view Stem(marker: Marker, pin: Pin) {

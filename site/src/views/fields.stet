@@ -2,24 +2,24 @@
 import ../rules/expansion { Alike, Part }
 import ../rules/inquiry { Inquiry, Typed }
 
-pub view Fields(search: Inquiry, on.type: Typed) {
-  typed = search.typed
+pub view Fields(inquiry: Inquiry, on.type: Typed) {
+  typed = inquiry.typed
 
   <div class="fields">
     <Field
-      search={search}
+      inquiry={inquiry}
       part={:number}
       text={typed.number}
       on.type={on.type(Typed { ..typed, number: value })}
     />
     <Field
-      search={search}
+      inquiry={inquiry}
       part={:street}
       text={typed.street}
       on.type={on.type(Typed { ..typed, street: value })}
     />
     <Field
-      search={search}
+      inquiry={inquiry}
       part={:cross}
       text={typed.cross}
       on.type={on.type(Typed { ..typed, cross: value })}
@@ -39,8 +39,8 @@ pub view Fields(search: Inquiry, on.type: Typed) {
 }
 
 // `text` is none if the caller doesn't know this part.
-view Field(search: Inquiry, part: Part, text: Text?, on.type: Text) {
-  live alikes = expansion.alikes(search, part)
+view Field(inquiry: Inquiry, part: Part, text: Text?, on.type: Text) {
+  live alikes = expansion.alikes(inquiry, part)
   live is_stuck = @alikes.is_empty() and text?.is_blank() == false
 
   <div class="field" style.--position="{Int(part) + 1}">

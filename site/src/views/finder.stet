@@ -21,14 +21,14 @@ const examples: List<Typed> = [
 ]
 
 var typed = examples[0]
-var heard: List<Answer> = []
+var answers: List<Answer> = []
 var extent = Extent.short
-live current = inquire(@typed, @heard)
+live inquiry = inquire(@typed, @answers)
 
 // New words may be a new caller, and the last one's answers mustn't choose that one's town.
 fn retype(words: Typed) {
   @typed = words
-  @heard = []
+  @answers = []
   @extent = :short
 }
 
@@ -49,9 +49,9 @@ fn try_example(example: Typed) {
 }
 
 // A topic can be asked about again after a refusal, which then stands beside the new answer.
-fn note(answer: Answer) { @heard.push(answer) }
+fn note(answer: Answer) { @answers.push(answer) }
 
-fn forget(answer: Answer) { @heard.retain(other => other != answer) }
+fn forget(answer: Answer) { @answers.retain(other => other != answer) }
 
 pub view Finder() {
   <div class="desk">
@@ -61,17 +61,17 @@ pub view Finder() {
           <h2>"What did the caller seem to say?"</h2>
           <button class="ghost small" on.click={clear()}><Icon name={icons.eraser}/>"Clear"</button>
         </header>
-        <Fields search={@current} on.type={retype(value)}/>
+        <Fields inquiry={@inquiry} on.type={retype(value)}/>
       </section>
-      <NextStep search={@current} on.swap={retype(@typed.swapped())}>
+      <NextStep inquiry={@inquiry} on.swap={retype(@typed.swapped())}>
         view ask(topic) { <Replies topic={topic}/> }
         view offer(door) { <CrossStreets door={door}/> }
       </NextStep>
       <Noted/>
-      <PlaceList search={@current} extent={@extent} on.toggle={@extent = @extent.toggled()}/>
+      <PlaceList inquiry={@inquiry} extent={@extent} on.toggle={@extent = @extent.toggled()}/>
     </div>
     <div class="beside">
-      <DistrictMap search={@current} extent={@extent}/>
+      <DistrictMap inquiry={@inquiry} extent={@extent}/>
       <Examples/>
     </div>
   </div>
@@ -88,10 +88,10 @@ view Examples() {
 
 view Replies(topic: Topic) {
   <div class="replies" role="group" aria-label="The caller’s answer">
-    for fact in questions.choices(topic, @current.in_play()) key fact.label() {
+    for fact in questions.choices(topic, @inquiry.in_play()) key fact.label() {
       <button on.click={note(Answer { topic, reply: :said(fact) })}>{fact.label()}</button>
     }
-    <button class="ghost" on.click={note(questions.none_of_these(topic, @current.in_play()))}>
+    <button class="ghost" on.click={note(questions.none_of_these(topic, @inquiry.in_play()))}>
       "None of these"
     </button>
     <button class="ghost" on.click={note(Answer { topic, reply: :cant_say })}>"Can’t say"</button>
@@ -107,11 +107,11 @@ view CrossStreets(door: Address) {
 }
 
 view Noted() {
-  if @heard.is_empty() { return }
+  if @answers.is_empty() { return }
 
   <ul class="noted" aria-label="Answers so far">
-    for answer in @heard key (answer.topic, label_of(answer)) {
-      is_shared = @heard.count(other => other.topic == answer.topic) > 1
+    for answer in @answers key (answer.topic, label_of(answer)) {
+      is_shared = @answers.count(other => other.topic == answer.topic) > 1
       which = if is_shared { ": {label_of(answer)}" } else { "" }
       <li>
         <span>"{answer.topic.label}: " <b>{label_of(answer)}</b></span>

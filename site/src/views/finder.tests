@@ -52,8 +52,8 @@ test "a new call starts on its own suggestion, whatever was picked before" {
   tab.click("Ask about the {offered[each(1..offered.size)].name}")
   tab.click(after.label())
 
-  search = inquire(after, [])
-  expect next_step(tab) == "“{questions.prompt(search.topics()[0], search.in_play())}”"
+  fresh = inquire(after, [])
+  expect next_step(tab) == "“{questions.prompt(fresh.topics()[0], fresh.in_play())}”"
 }
 
 test "a caller who can't name the town is asked for a landmark, and nothing is guessed" {

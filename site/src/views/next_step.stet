@@ -11,45 +11,45 @@ import ../rules/spots { Spot }
 
 // `ask` draws the controls for putting a question to the caller, and `offer` any for the cross
 // streets of a door that's named apart.
-pub view NextStep(search: Inquiry, ask: view(Topic), offer: view(Address), on.swap) {
+pub view NextStep(inquiry: Inquiry, ask: view(Topic), offer: view(Address), on.swap) {
   <section
     class="panel"
     aria-label="Next step"
     aria-live="polite"
     tabindex="-1"
-    class.settled={search.settled is not none}
+    class.settled={inquiry.settled is not none}
   >
-    if not search.typed.is_complete() {
+    if not inquiry.typed.is_complete() {
       <h2 class="eyebrow">"Listening"</h2>
-      <p class="say">"Type {parts_needed(search.typed)}, just as they sounded."</p>
-    } else if search.still_open().is_empty() and not search.named_apart_in_play().is_empty() {
+      <p class="say">"Type {parts_needed(inquiry.typed)}, just as they sounded."</p>
+    } else if inquiry.still_open().is_empty() and not inquiry.named_apart_in_play().is_empty() {
       <h2 class="eyebrow">"Ask for the cross street again"</h2>
-      for door in search.named_apart_in_play() key door.full_label() {
+      for door in inquiry.named_apart_in_play() key door.full_label() {
         <p class="say">"{door.full_label()}: “Is that near {corners_on_offer(door)}?”"</p>
         offer(door)
       }
-      <NamesakesLeft search={search}/>
-      if search.candidates.is_empty() { <Swap search={search} on.swap={on.swap()}/> }
-    } else if search.candidates.is_empty() {
+      <NamesakesLeft inquiry={inquiry}/>
+      if inquiry.candidates.is_empty() { <Swap inquiry={inquiry} on.swap={on.swap()}/> }
+    } else if inquiry.candidates.is_empty() {
       <h2 class="eyebrow">"No such place"</h2>
-      <p class="say">"No reading {what_fails(search.typed)}. Ask the caller to say it again."</p>
-      <Swap search={search} on.swap={on.swap()}/>
-    } else if search.settled is some(place) {
+      <p class="say">"No reading {what_fails(inquiry.typed)}. Ask the caller to say it again."</p>
+      <Swap inquiry={inquiry} on.swap={on.swap()}/>
+    } else if inquiry.settled is some(place) {
       <ReadBack place={place}/>
-    } else if search.still_open().is_empty() {
+    } else if inquiry.still_open().is_empty() {
       <h2 class="eyebrow">"No place is left"</h2>
       <p class="say">
         "The caller’s answers rule out every place. Check what you typed against them."
       </p>
-      <NamesakesLeft search={search}/>
-    } else if search.topics().is_empty() {
+      <NamesakesLeft inquiry={inquiry}/>
+    } else if inquiry.topics().is_empty() {
       <h2 class="eyebrow">"Still undecided"</h2>
       <p class="say">
         "No question is left that tells these places apart, and the finder won’t guess."
       </p>
     } else {
       // A question that the trainee picked only stands until the words or the answers change.
-      <Question search={search} key={(search.typed, search.heard.size, search.topics())}>
+      <Question inquiry={inquiry} key={(inquiry.typed, inquiry.answers.size, inquiry.topics())}>
         view ask(topic) { ask(topic) }
       </Question>
     }
@@ -68,9 +68,9 @@ fn what_fails(typed: Typed) -> Str {
   "puts that number on a block where those two streets meet"
 }
 
-view Question(search: Inquiry, ask: view(Topic)) {
+view Question(inquiry: Inquiry, ask: view(Topic)) {
   var preferred: Topic? = none
-  topics = search.topics()
+  topics = inquiry.topics()
   topic = @preferred else topics.first() else return
 
   <header>
@@ -90,20 +90,20 @@ view Question(search: Inquiry, ask: view(Topic)) {
       </div>
     }
   </header>
-  <p class="say">"“{questions.prompt(topic, search.in_play())}”"</p>
-  if search.still_open() is [only] {
-    <p class="muted">"One place fits, but {lingering_doubt(only.place.spot, search)}."</p>
+  <p class="say">"“{questions.prompt(topic, inquiry.in_play())}”"</p>
+  if inquiry.still_open() is [only] {
+    <p class="muted">"One place fits, but {lingering_doubt(only.place.spot, inquiry)}."</p>
   }
   ask(topic)
 }
 
 // Why the last open place isn't settled yet.
-fn lingering_doubt(spot: Spot, search: Inquiry) -> Text {
-  if not search.namesakes_in_play(spot).is_empty() {
+fn lingering_doubt(spot: Spot, inquiry: Inquiry) -> Text {
+  if not inquiry.namesakes_in_play(spot).is_empty() {
     return "{spot.phrase()} is in another town too"
   }
 
-  "{questions.either(search.in_play_without_card().map(other => other.full_phrase()))} isn’t ruled out"
+  "{questions.either(inquiry.in_play_without_card().map(other => other.full_phrase()))} isn’t ruled out"
 }
 
 view ReadBack(place: Place) {
@@ -126,16 +126,16 @@ fn corners_on_offer(door: Address) -> Text {
   questions.either(district.cross_streets(door).map(street => street.label()))
 }
 
-view NamesakesLeft(search: Inquiry) {
-  parts = if search.typed.cross is none { "street" } else { "street and cross street" }
+view NamesakesLeft(inquiry: Inquiry) {
+  parts = if inquiry.typed.cross is none { "street" } else { "street and cross street" }
 
-  for spot in search.namesakes_without_card() key spot.full_label() {
+  for spot in inquiry.namesakes_without_card() key spot.full_label() {
     <p class="muted">"{spot.full_label()} fits the answers. Ask for the {parts} again."</p>
   }
 }
 
-view Swap(search: Inquiry, on.swap) {
-  other_way = inquire(search.typed.swapped(), []).candidates.size
+view Swap(inquiry: Inquiry, on.swap) {
+  other_way = inquire(inquiry.typed.swapped(), []).candidates.size
 
   if other_way > 0 {
     <p class="muted">

@@ -1,7 +1,7 @@
 // The possible places, each with its departures from what was typed.
 import icons { Icon }
 import ../rules/addresses { Address }
-import ../rules/answers { Answer }
+import ../rules/answers { Answer, is_possible }
 import ../rules/district
 import ../rules/expansion
 import ../rules/folding { Extent, Toggle }
@@ -14,27 +14,27 @@ import ../rules/wording { Word }
 import ./spotlight
 
 // `controls` draws any buttons that each card should have.
-pub view PlaceList(search: Inquiry, extent: Extent, controls: view(Spot), on.toggle) {
-  live cards = folding.fold(search, extent)
+pub view PlaceList(inquiry: Inquiry, extent: Extent, controls: view(Spot), on.toggle) {
+  live cards = folding.fold(inquiry, extent)
 
-  <NamedApart search={search}/>
-  if search.candidates.is_empty() { return }
+  <NamedApart inquiry={inquiry}/>
+  if inquiry.candidates.is_empty() { return }
 
   <section aria-label="Possible places">
     <header>
-      <h2>{search.still_open().size.with_noun("possible place", "possible places")}</h2>
+      <h2>{inquiry.still_open().size.with_noun("possible place", "possible places")}</h2>
       <p>
-        "from {expansion.combinations(search).with_noun("reading", "readings")} · "
+        "from {expansion.combinations(inquiry).with_noun("reading", "readings")} · "
         <mark>"yellow"</mark>" differs from what you typed"
       </p>
     </header>
     <ol>
       for candidate in @cards.in_view {
-        <PlaceCard search={search} candidate={candidate}>controls(candidate.place.spot)</PlaceCard>
+        <PlaceCard inquiry={inquiry} candidate={candidate}>controls(candidate.place.spot)</PlaceCard>
       }
     </ol>
     if @cards.toggle is some(toggle) { <FoldButton toggle={toggle} on.toggle={on.toggle()}/> }
-    <RuledOut search={search}/>
+    <RuledOut inquiry={inquiry}/>
   </section>
 }
 
@@ -55,21 +55,21 @@ view FoldButton(toggle: Toggle, on.toggle) {
 }
 
 // A door as typed that the cross street doesn't fit has no letter and no controls.
-view NamedApart(search: Inquiry) {
-  doors = search.named_apart()
+view NamedApart(inquiry: Inquiry) {
+  doors = inquiry.named_apart()
 
   if doors.is_empty() { return }
 
   <ul class="apart" aria-label="As typed, but not near the cross street">
-    for door in doors key door.full_label() { <DoorAsTyped search={search} door={door}/> }
+    for door in doors key door.full_label() { <DoorAsTyped inquiry={inquiry} door={door}/> }
   </ul>
 }
 
-view DoorAsTyped(search: Inquiry, door: Address) {
+view DoorAsTyped(inquiry: Inquiry, door: Address) {
   spot = Spot.door(door)
 
   <li
-    class.resolved={not answers.is_possible(spot, search.heard)}
+    class.resolved={not is_possible(spot, inquiry.answers)}
     class.lit={spotlight.spot == spot}
     on.pointerenter={spotlight.shine_on(spot)}
     on.pointerleave={spotlight.turn_off()}
@@ -78,7 +78,7 @@ view DoorAsTyped(search: Inquiry, door: Address) {
     <div>
       <strong>{door.full_label()}</strong>
       <p>"A real door, as typed, {district.block_ends(door)}. The cross street doesn’t fit it."</p>
-      if search.heard.first_where(answer => answer.rules_out(spot)) is some(answer) {
+      if inquiry.answers.first_where(answer => answer.rules_out(spot)) is some(answer) {
         <Grounds answer={answer}/>
       }
     </div>
@@ -95,25 +95,25 @@ view Grounds(answer: Answer) {
 
 // A place that an answer sets aside stays in view, with the answer that did it. So does its
 // namesake, if that's still possible and has no card of its own.
-view RuledOut(search: Inquiry) {
+view RuledOut(inquiry: Inquiry) {
   <ul class="ruled-out" aria-label="Ruled out">
-    for candidate in search.candidates {
+    for candidate in inquiry.candidates {
       answer = candidate.ruled_out_by else continue
       <li>
         <span class="letter">{candidate.letter}</span>
         <s>{candidate.place.spot.full_label()}</s>
         <Grounds answer={answer}/>
         for other in candidate.namesakes
-            if search.in_play_without_card().has(other)
+            if inquiry.in_play_without_card().has(other)
             key other.town() {
-          <Namesake search={search} other={other}/>
+          <Namesake inquiry={inquiry} other={other}/>
         }
       </li>
     }
   </ul>
 }
 
-view PlaceCard(search: Inquiry, candidate: Candidate, children: view()) {
+view PlaceCard(inquiry: Inquiry, candidate: Candidate, children: view()) {
   place = candidate.place
 
   <li
@@ -144,7 +144,7 @@ view PlaceCard(search: Inquiry, candidate: Candidate, children: view()) {
       <BlockStrip place={place}/>
       if reasons(place) is [_, ..] { <p class="reasons">{reasons(place).join(" ")}</p> }
       for other in candidate.namesakes key other.town() {
-        <Namesake search={search} other={other}/>
+        <Namesake inquiry={inquiry} other={other}/>
       }
     </div>
   </li>
@@ -212,14 +212,14 @@ view BlockStrip(place: Place) {
   </div>
 }
 
-view Namesake(search: Inquiry, other: Spot) {
-  where_listed = if search.letter_of(other) is some(letter) {
+view Namesake(inquiry: Inquiry, other: Spot) {
+  where_listed = if inquiry.letter_of(other) is some(letter) {
     "listed as {letter}"
   } else {
     "though the rest of the call doesn’t fit it"
   }
 
-  is_open = answers.is_possible(other, search.heard)
+  is_open = is_possible(other, inquiry.answers)
 
   <p class="namesake" class.resolved={not is_open}>
     <Icon name={icons.signpost}/>

@@ -12,14 +12,14 @@ import ./practice_state
 pub view Practice() {
   task catch_up { practice_state.catch_up() }
 
-  search = practice_state.search
+  inquiry = practice_state.inquiry
 
   <div class="desk">
     <div class="leads">
       <section class="panel intake" aria-label="What you heard">
         <Line/>
         <fieldset disabled={practice_state.dispatch is not none}>
-          <Fields search={search} on.type={practice_state.retype(value)}/>
+          <Fields inquiry={inquiry} on.type={practice_state.retype(value)}/>
         </fieldset>
       </section>
       if practice_state.dispatch is some(dispatch) {
@@ -30,7 +30,7 @@ pub view Practice() {
         />
         <Transcript/>
       } else {
-        <NextStep search={search} on.swap={practice_state.retype(search.typed.swapped())}>
+        <NextStep inquiry={inquiry} on.swap={practice_state.retype(inquiry.typed.swapped())}>
           view ask(topic) {
             <div>
               <button class="primary" on.click={practice_state.ask(topic)}>"Ask this"</button>
@@ -39,14 +39,14 @@ pub view Practice() {
         </NextStep>
         <Transcript/>
         <PlaceList
-          search={search}
+          inquiry={inquiry}
           extent={practice_state.extent}
           on.toggle={practice_state.toggle_list()}
         >
           view controls(spot) {
             <button
               class="small"
-              class.primary={search.settled is not none}
+              class.primary={inquiry.settled is not none}
               aria-label="Send to {spot.full_phrase()}"
               on.click={practice_state.send(spot)}
             >
@@ -58,12 +58,12 @@ pub view Practice() {
     </div>
     <div class="beside">
       if practice_state.dispatch is some(dispatch) {
-        // The search is cleared away, to leave the map to the ambulance.
-        <DistrictMap search={inquire(Typed {}, [])} extent={:short}>
+        // The inquiry is cleared away, to leave the map to the ambulance.
+        <DistrictMap inquiry={inquire(Typed {}, [])} extent={:short}>
           <Journey sent={dispatch.spot} caller={practice_state.call.spot}/>
         </DistrictMap>
       } else {
-        <DistrictMap search={search} extent={practice_state.extent}/>
+        <DistrictMap inquiry={inquiry} extent={practice_state.extent}/>
       }
     </div>
   </div>

@@ -23,7 +23,7 @@ pub var dispatch: Dispatch? = none
 pub var extent = Extent.short
 var typed = Typed {}
 
-pub live search = inquire(@typed, @exchanges.map(exchange => exchange.answer))
+pub live inquiry = inquire(@typed, @exchanges.map(exchange => exchange.answer))
 
 // The caller is still the same, so correcting a field keeps the answers.
 pub fn retype(words: Typed) {
@@ -35,16 +35,17 @@ pub fn retype(words: Typed) {
 pub fn toggle_list() { @extent = @extent.toggled() }
 
 pub fn ask(topic: Topic) {
-  if not @search.topics().has(topic) { return }
-  question = questions.prompt(topic, @search.in_play())
-  @exchanges.push(Exchange { question, answer: @call.answer(topic, @search) })
+  if not @inquiry.topics().has(topic) { return }
+  question = questions.prompt(topic, @inquiry.in_play())
+  @exchanges.push(Exchange { question, answer: @call.answer(topic, @inquiry) })
 }
 
 pub action send(spot: Spot) {
   skip if running
 
-  findings = @search
-  other_towns = findings.namesakes_in_play(spot).map(namesake => Text(namesake.town().label))
+  // The send is judged by the inquiry as it stood before any wait for the dialog.
+  inquiry_at_click = @inquiry
+  other_towns = inquiry_at_click.namesakes_in_play(spot).map(namesake => Text(namesake.town().label))
   if not other_towns.is_empty() {
     is_sure = await dialog.confirm(
       "{spot.label()} is in {other_towns.join(" and ")} too",
@@ -55,12 +56,12 @@ pub action send(spot: Spot) {
     if not is_sure { return }
   }
 
-  send_crew(spot, findings)
+  send_crew(spot, inquiry_at_click)
 }
 
-fn send_crew(spot: Spot, findings: Inquiry) {
+fn send_crew(spot: Spot, inquiry_at_click: Inquiry) {
   if @dispatch is not none { return }
-  outcome = scoring.judge(spot, @call, findings)
+  outcome = scoring.judge(spot, @call, inquiry_at_click)
   number = @call.number
   is_counted = @saved.change(it => it.count(number, outcome))
   @dispatch = Dispatch { spot, outcome, is_counted }
