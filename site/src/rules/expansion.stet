@@ -1,5 +1,7 @@
 // Lists what each part of a call was expanded to, and which of those readings led anywhere.
 import ./inquiry { Inquiry }
+import ./places { Place }
+import ./readings { StreetReading }
 
 pub table Part | label: Str     | hint: Str                                      | complaint: Str {
   number       | "House number" | "In digits or words."                          | "Try a number from 1 to 999, such as 40 or forty."
@@ -33,14 +35,33 @@ fn fate_of(label: Str, part: Part, inquiry: Inquiry) -> Fate {
   is_used = inquiry.candidates.any(candidate => match part {
     :number => candidate.number_word?.shown == label
     :street => inquiry.streets.any(
-      street => street.spoken() == label and candidate.place.is_on(street, inquiry.crosses)
+      street => street.spoken() == label and is_on(candidate.place, street, inquiry.crosses)
     )
     :cross => inquiry.crosses.any(
-      cross => cross.spoken() == label and candidate.place.is_near(cross, inquiry.streets)
+      cross => cross.spoken() == label and is_near(candidate.place, cross, inquiry.streets)
     )
   })
 
   if is_used { :meets } else { :dead_end }
+}
+
+// A reading may lead to a place whose card gives a likelier one.
+fn is_near(place: Place, cross: StreetReading, streets: [StreetReading]) -> Bool {
+  match place.spot {
+    :door(address) => places.meeting(address, cross) is not none
+    :corner(_) => streets.any(street => is_where(place, street, cross))
+  }
+}
+
+fn is_on(place: Place, street: StreetReading, crosses: [StreetReading]) -> Bool {
+  match place.spot {
+    :door(_) => place.street == street
+    :corner(_) => crosses.any(cross => is_where(place, street, cross))
+  }
+}
+
+fn is_where(place: Place, street: StreetReading, cross: StreetReading) -> Bool {
+  places.at_corners(street, cross).any(other => other.spot.is_same(place.spot))
 }
 
 // How many ways there are to pick one reading of each part that was given.

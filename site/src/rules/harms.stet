@@ -4,6 +4,7 @@ import ./answers { Answer, Topic, facts_about, street_fact }
 import ./district
 import ./folding { Extent, fold }
 import ./inquiry { Candidate, Inquiry, Typed, inquire }
+import ./namesakes { namesakes_of }
 import ./places
 import ./questions
 import ./spellings
@@ -238,14 +239,14 @@ pub proof fn never_folds_away_the_other_town(
   other: Candidate,
 ) {
   require inquiry.still_open().has(other) and reads_the_same(shown.place.spot, other.place.spot)
-  require places.namesakes(shown.place.spot, district.streets) returns _
+  require namesakes_of(shown.place.spot, district.streets) returns _
 
   spec now = fold(inquiry, extent)
 
   claim if now.in_view.has(shown) { now.in_view.has(other) and not now.hides(other.place.spot) }
 
   if not now.in_view.has(shown) { return }
-  namesakes = places.namesakes(shown.place.spot, district.streets)
+  namesakes = namesakes_of(shown.place.spot, district.streets)
   if (shown.place.spot, other.place.spot) is (:door(door), :door(namesake)) {
     prove district.streets.has(namesake.street)
     prove namesake.street.address(door.number) == some(namesake)

@@ -2,8 +2,12 @@
 import ./addresses { Address, HouseNumber }
 import ./answers { Answer, Topic, is_possible }
 import ./cleaning { single_spaced }
+import ./corner_search
 import ./district
+import ./door_search
+import ./doors_as_typed
 import ./geometry { Point }
+import ./namesakes { namesakes_of }
 import ./numbers { NumberReading }
 import ./places { Place }
 import ./questions
@@ -97,7 +101,7 @@ pub type Inquiry {
   }
   // Each card carries every identical address or corner in the district.
   claim every candidate in @candidates {
-    candidate.namesakes == places.namesakes(candidate.place.spot, district.streets)
+    candidate.namesakes == namesakes_of(candidate.place.spot, district.streets)
   }
   // The doors as typed depend on the number and the street alone, and none is left out.
   claim every door in @as_typed {
@@ -143,9 +147,7 @@ spec fn listed_namesakes_are_ruled_out(
   answers: [Answer],
 ) -> Bool {
   every candidate in candidates {
-    every other in candidate.namesakes {
-      other.is_same(spot) or not is_possible(other, answers)
-    }
+    every other in candidate.namesakes { other.is_same(spot) or not is_possible(other, answers) }
   }
 }
 
@@ -249,15 +251,15 @@ pub fn inquire(typed: Typed, answers: [Answer]) -> Inquiry {
   }
 
   found = if typed.number is none {
-    places.find_corners(streets, crosses)
+    corner_search.find(streets, crosses)
   } else {
-    places.find(house_numbers, streets, if typed.cross is none { none } else { crosses[..] })
+    door_search.find(house_numbers, streets, if typed.cross is none { none } else { crosses[..] })
   }
 
   prove found.all_distinct(place => place.spot.identity())
   candidates = list(found, number, answers)
   as_typed = if number is some(value) {
-    places.as_typed(value, typed.street, district.streets)
+    doors_as_typed.find(value, typed.street, district.streets)
   } else {
     []
   }
@@ -303,7 +305,7 @@ fn list(found: [Place], typed_number: HouseNumber?, answers: [Answer]) -> List<C
     place: found[at],
     number_word: number_word(typed_number, found[at]),
     ruled_out_by: answers.first_where(answer => answer.rules_out(found[at].spot)),
-    namesakes: places.namesakes(found[at].spot, district.streets),
+    namesakes: namesakes_of(found[at].spot, district.streets),
   })
 }
 
@@ -330,8 +332,7 @@ pub fn Inquiry.still_open(self) -> List<Candidate> {
 }
 
 pub fn Inquiry.namesakes_in_play(self, spot: Spot) -> List<Spot> {
-  claim result
-    == places.namesakes(spot, district.streets).filter(other => is_possible(other, @answers))
+  claim result == namesakes_of(spot, district.streets).filter(other => is_possible(other, @answers))
 
   verdict.namesakes_in_play(spot, @answers, district.streets)
 }
@@ -361,9 +362,7 @@ pub fn Inquiry.named_apart(self) -> List<Address> {
 
 pub fn Inquiry.named_apart_in_play(self) -> List<Address> {
   claim every door in result { @named_apart().has(door) }
-  claim every door in @named_apart() {
-    result.has(door) == is_possible(:door(door), @answers)
-  }
+  claim every door in @named_apart() { result.has(door) == is_possible(:door(door), @answers) }
 
   @named_apart().filter(door => is_possible(:door(door), @answers))
 }

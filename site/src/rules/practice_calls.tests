@@ -63,7 +63,10 @@ test "a corner's caller names an offered street if they can, and otherwise each 
   expect call.answer(:street, inquire(helm, [])).reply == :said(:street(:helm, :avenue))
 
   var answers = List<Answer>()
-  for _ in 0..3 { answers.push(call.answer(:street, inquire(Typed {}, answers))) }
+  for _ in 0..3 {
+    answers.push(call.answer(:street, inquire(Typed {}, answers)))
+  }
+
   expect Set.of(answers).size == 3
 }
 

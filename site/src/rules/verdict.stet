@@ -1,13 +1,14 @@
 // Decides whether a call has come down to one place. Nothing else on the page picks a place.
 import ./addresses { Address, Street }
 import ./answers { Answer, is_possible }
+import ./namesakes { namesakes_of }
 import ./places { Place }
 import ./spots { Corner, Spot }
 
 // The same address or corner in other towns, where no answer has ruled it out. A cross street alone
 // never rules one out, since it may have been misheard and the wrong town costs the most time.
 pub fn namesakes_in_play(spot: Spot, answers: [Answer], streets: [Street]) -> List<Spot> {
-  places.namesakes(spot, streets).filter(other => is_possible(other, answers))
+  namesakes_of(spot, streets).filter(other => is_possible(other, answers))
 }
 
 pub fn settle(found: [Place], as_typed: [Address], answers: [Answer], streets: [Street]) -> Place? {
@@ -24,7 +25,7 @@ pub fn settle(found: [Place], as_typed: [Address], answers: [Answer], streets: [
   // Setting a place aside doesn't set its namesakes aside. They have to be ruled out too.
   claim if result is some(place) {
     every listed in found {
-      every other in places.namesakes(listed.spot, streets) {
+      every other in namesakes_of(listed.spot, streets) {
         other.is_same(place.spot) or answers.any(answer => answer.rules_out(other))
       }
     }
@@ -99,7 +100,7 @@ pub spec fn found_namesakes_are_ruled_out(
   streets: [Street],
 ) -> Bool {
   every place in found {
-    every other in places.namesakes(place.spot, streets) {
+    every other in namesakes_of(place.spot, streets) {
       other.is_same(spot) or not is_possible(other, answers)
     }
   }

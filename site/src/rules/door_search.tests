@@ -1,6 +1,7 @@
 import ./addresses { HouseNumber }
 import ./district
-import ./helpers { corner_in }
+import ./numbers
+import ./readings
 
 fn places_for(number: HouseNumber, street: Str, cross: Str) -> List<Place> {
   find(
@@ -38,8 +39,10 @@ test "streets that never meet give no place" {
 }
 
 test "a block between two fitting cross streets is listed once, by the closer fit" {
-  expect listed(places_for(33, "Park Road", "Hell"))[0] == "33 Park Road, Aldermoor near Bell Street"
-  expect places_for(33, "Park Road", "Hell").count(place => place.spot.label() == "33 Park Road") == 1
+  expect listed(places_for(33, "Park Road", "Hell"))[0]
+    == "33 Park Road, Aldermoor near Bell Street"
+  expect places_for(33, "Park Road", "Hell").count(place => place.spot.label() == "33 Park Road")
+    == 1
 }
 
 test "a landmark finds only the blocks at its own corner" {
@@ -68,20 +71,4 @@ test "every door is found, with no doubt, from its true address and either cross
       }
     }
   }
-}
-
-test "a namesake needs the same number, name and ending" {
-  towns_with = [(40, 0), (72, 0), (10, 7)].map(((number, index)) => {
-    address = district.streets[index].address(number) else panic("no such address")
-    namesakes(:door(address), district.streets).map(other => other.full_label())
-  })
-
-  // Dunmarsh's Birch Street stops at 70, and its Mill is a Road where Aldermoor's is a Lane.
-  expect towns_with == [["40 Birch Street, Dunmarsh"], [], []]
-}
-
-test "a corner's namesake has the same two streets, endings and all" {
-  expect namesakes(corner_in(:aldermoor, :ferry, :church), district.streets)
-    == [corner_in(:corrowick, :ferry, :church)]
-  expect namesakes(corner_in(:aldermoor, :birch, :mill), district.streets).is_empty()
 }
