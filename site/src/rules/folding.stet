@@ -1,6 +1,7 @@
 // Which cards of a long list are in view. It only reads an Inquiry, so it can't change a question,
 // a reply or a verdict.
-import ./inquiry { Candidate, Inquiry }
+import ./candidates { Candidate }
+import ./inquiry { Inquiry }
 import ./spots { Spot }
 
 const fewest_in_view = 5

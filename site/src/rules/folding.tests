@@ -1,7 +1,8 @@
 import ./answers { Answer }
-import ./inquiry { Typed, inquire }
+import ./inquiry { inquire }
 import ./names { Name }
 import ./towns { Town }
+import ./typing { Typed }
 
 // The letters in view, the letters folded, and the button.
 fn outline(typed: Typed, answers: [Answer], extent: Extent) -> (Text, Text, Toggle?) {

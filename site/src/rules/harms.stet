@@ -1,14 +1,16 @@
 // What must never happen to a caller, stated without looking at how the finder works.
 import ./addresses { Address }
 import ./answers { Answer, Topic, facts_about, street_fact }
+import ./candidates { Candidate }
 import ./district
 import ./folding { Extent, fold }
-import ./inquiry { Candidate, Inquiry, Typed, inquire }
+import ./inquiry { Inquiry, inquire }
 import ./namesakes { namesakes_of }
 import ./places
 import ./questions
 import ./spellings
 import ./spots { Spot }
+import ./typing { Typed }
 
 spec fn is_truthful(answers: [Answer], caller: Spot) -> Bool {
   every answer in answers {

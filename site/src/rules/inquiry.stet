@@ -1,6 +1,7 @@
 // Puts the rules together: from what was typed and answered, to all that the page shows.
-import ./addresses { Address, HouseNumber }
+import ./addresses { Address }
 import ./answers { Answer, Topic, is_possible }
+import ./candidates { Candidate, candidates_for, is_likeliest_first }
 import ./cleaning { single_spaced }
 import ./corner_search
 import ./district
@@ -14,57 +15,12 @@ import ./questions
 import ./readings { StreetReading }
 import ./spellings
 import ./spots { Spot }
+import ./typing { Typed }
 import ./verdict
-import ./wording { Word }
 
-// The three parts of a call, exactly as they were typed. A part that the caller doesn't know is
-// none, where one that's merely blank is still to come.
-pub data Typed { number: Text? = "", street: Text = "", cross: Text? = "" }
-  where number is not none or cross is not none
+part in_play
 
-pub fn Typed.house_number(self) -> HouseNumber? { numbers.parse(try @number) }
-
-pub fn Typed.is_complete(self) -> Bool {
-  (@number is none or @house_number() is not none)
-    and not @street.is_blank()
-    and @cross?.is_blank() != true
-}
-
-// These two flip a "Doesn't know" switch. Turning one on turns the other off.
-pub fn Typed.with_number_unknown(self, is_unknown: Bool) -> Typed {
-  Typed { ..self, number: if is_unknown { none } else { "" }, cross: @cross else "" }
-}
-
-pub fn Typed.with_cross_unknown(self, is_unknown: Bool) -> Typed {
-  Typed { ..self, number: @number else "", cross: if is_unknown { none } else { "" } }
-}
-
-// There's nothing to swap with a cross street that isn't known.
-pub fn Typed.swapped(self) -> Typed {
-  cross = @cross else return self
-  Typed { ..self, street: cross, cross: @street }
-}
-
-pub fn Typed.label(self) -> Text {
-  street = if @cross is some(cross) {
-    "{@street} near {cross}"
-  } else {
-    "{@street}, no cross street"
-  }
-
-  if @number is some(number) { "{number} {street}" } else { "{street}, no number" }
-}
-
-// A place as it's listed. It keeps its letter while the caller's answers rule others out.
-pub data Candidate {
-  key letter: Text,
-  place: Place,
-  number_word: Word?,
-  ruled_out_by: Answer?,
-  namesakes: List<Spot>,
-}
-
-// Only this file can make or change one, so no screen can pick a place or drop a warning from it.
+// Only this module can make or change one, so no screen can pick a place or drop a warning from it.
 pub type Inquiry {
   pub readonly typed: Typed,
   pub readonly answers: List<Answer>,
@@ -148,14 +104,6 @@ spec fn listed_namesakes_are_ruled_out(
 ) -> Bool {
   every candidate in candidates {
     every other in candidate.namesakes { other.is_same(spot) or not is_possible(other, answers) }
-  }
-}
-
-spec fn is_likeliest_first(candidates: [Candidate]) -> Bool {
-  every later in 0..candidates.size {
-    every earlier in 0..later {
-      candidates[earlier].place.doubt() <= candidates[later].place.doubt()
-    }
   }
 }
 
@@ -257,7 +205,7 @@ pub fn inquire(typed: Typed, answers: [Answer]) -> Inquiry {
   }
 
   prove found.all_distinct(place => place.spot.identity())
-  candidates = list(found, number, answers)
+  candidates = candidates_for(found, number, answers)
   as_typed = if number is some(value) {
     doors_as_typed.find(value, typed.street, district.streets)
   } else {
@@ -290,53 +238,6 @@ pub fn inquire(typed: Typed, answers: [Answer]) -> Inquiry {
   Inquiry { typed, answers, house_numbers, streets, crosses, candidates, as_typed, settled }
 }
 
-fn list(found: [Place], typed_number: HouseNumber?, answers: [Answer]) -> List<Candidate> {
-  // Every place has its own entry, and only an answer can set one aside.
-  claim result.size == found.size
-  claim every at, candidate in result {
-    candidate.place == found[at]
-      and (candidate.ruled_out_by is none) == is_possible(found[at].spot, answers)
-  }
-
-  claim result.all_distinct(candidate => candidate.letter)
-
-  List.filled_by(found.size, at => Candidate {
-    letter: letter_for(at),
-    place: found[at],
-    number_word: number_word(typed_number, found[at]),
-    ruled_out_by: answers.first_where(answer => answer.rules_out(found[at].spot)),
-    namesakes: namesakes_of(found[at].spot, district.streets),
-  })
-}
-
-fn number_word(typed_number: HouseNumber?, place: Place) -> Word? {
-  wording.number_word(try typed_number, try place.number?.number)
-}
-
-// A to Z, and then A2 to Z2.
-fn letter_for(position: Size) -> Text {
-  letter = Char(u8('A' + position % 26))
-  if position < 26 { "{letter}" } else { "{letter}{position / 26 + 1}" }
-}
-
-pub fn Inquiry.still_open(self) -> List<Candidate> {
-  claim every candidate in @candidates {
-    result.has(candidate) == is_possible(candidate.place.spot, @answers)
-  }
-
-  claim every candidate in result { @candidates.has(candidate) }
-  claim result.all_distinct(candidate => candidate.place.spot.identity())
-  claim is_likeliest_first(result)
-
-  @candidates.filter(candidate => candidate.ruled_out_by is none)
-}
-
-pub fn Inquiry.namesakes_in_play(self, spot: Spot) -> List<Spot> {
-  claim result == namesakes_of(spot, district.streets).filter(other => is_possible(other, @answers))
-
-  verdict.namesakes_in_play(spot, @answers, district.streets)
-}
-
 pub fn Inquiry.letter_of(self, spot: Spot) -> Text? {
   claim if result is some(letter) {
     @candidates.any(candidate => candidate.place.spot.is_same(spot) and candidate.letter == letter)
@@ -358,111 +259,4 @@ pub fn Inquiry.named_apart(self) -> List<Address> {
 
   if not @typed.is_complete() { return [] }
   @as_typed.filter(door => @letter_of(:door(door)) is none)
-}
-
-pub fn Inquiry.named_apart_in_play(self) -> List<Address> {
-  claim every door in result { @named_apart().has(door) }
-  claim every door in @named_apart() { result.has(door) == is_possible(:door(door), @answers) }
-
-  @named_apart().filter(door => is_possible(:door(door), @answers))
-}
-
-// The spots that a question has to tell apart: the open places, every card's namesakes, and then
-// the doors that are named apart and still in play. A lone place's own namesakes come before any
-// other card's.
-pub fn Inquiry.in_play(self) -> List<Spot> {
-  spec open = @still_open().map(candidate => candidate.place.spot)
-  claim open.is_prefix_of(result)
-  claim every candidate in @candidates {
-    every namesake in @namesakes_in_play(candidate.place.spot) { result.has(namesake) }
-  }
-
-  claim if open is [only] and @namesakes_in_play(only) is [namesake, ..] {
-    result.get(1) == some(namesake)
-  }
-
-  claim every door in @named_apart_in_play() { result.has(:door(door)) }
-  claim every spot in result[open.size..] {
-    is_namesake = any candidate in @candidates {
-      @namesakes_in_play(candidate.place.spot).has(spot)
-    }
-
-    not open.has(spot)
-      and (is_namesake or (spot is :door(door) and @named_apart_in_play().has(door)))
-  }
-
-  var in_play = @still_open().map(candidate => candidate.place.spot)
-  namesakes = @candidates.flat_map(candidate => @namesakes_in_play(candidate.place.spot))
-  prove every candidate in @candidates {
-    every namesake in @namesakes_in_play(candidate.place.spot) { namesakes.has(namesake) }
-  }
-
-  prove every namesake in namesakes {
-    any candidate in @candidates { @namesakes_in_play(candidate.place.spot).has(namesake) }
-  }
-
-  own_namesakes = if in_play is [only] { @namesakes_in_play(only) } else { [] }
-  prove every namesake in own_namesakes { namesakes.has(namesake) and not in_play.has(namesake) }
-  add_missing(edit in_play, own_namesakes)
-  add_missing(edit in_play, namesakes)
-  add_missing(edit in_play, @named_apart_in_play().map(door => Spot.door(door)))
-  in_play
-}
-
-fn add_missing(edit in_play: List<Spot>, others: [Spot]) {
-  claim (old in_play).is_prefix_of(in_play)
-  claim every other in others { in_play.has(other) }
-  claim every added in in_play[old in_play.size..] {
-    others.has(added) and not (old in_play).has(added)
-  }
-
-  claim if others is [first, ..] and not (old in_play).has(first) {
-    in_play.get(old in_play.size) == some(first)
-  }
-
-  for other in others {
-    if not in_play.has(other) { in_play.push(other) }
-  }
-}
-
-// The namesakes and doors as typed that the answers allow, though the rest of the call doesn't lead
-// to them.
-pub fn Inquiry.in_play_without_card(self) -> List<Spot> {
-  claim every candidate in @candidates {
-    every namesake in @namesakes_in_play(candidate.place.spot) {
-      result.has(namesake) == @candidates.all(other => not other.place.spot.is_same(namesake))
-    }
-  }
-
-  claim every door in @named_apart_in_play() { result.has(:door(door)) }
-
-  @in_play().filter(spot => @letter_of(spot) is none)
-}
-
-// Those of them that aren't named apart.
-pub fn Inquiry.namesakes_without_card(self) -> List<Spot> {
-  @in_play_without_card().filter(spot => not (spot is :door(door) and @as_typed.has(door)))
-}
-
-// The questions that would help, with the suggested one first.
-pub fn Inquiry.topics(self) -> List<Topic> {
-  // It offers just the questions that no answer has closed, and whose answers could matter.
-  claim every topic in Topic.all {
-    result.has(topic) == any spot in @in_play() {
-      @answers.all(answer => not answer.closes(topic, spot))
-        and @in_play().any(other => questions.separates(topic, spot, other))
-    }
-  }
-
-  // If any of them would separate the two leading spots, the one on the screen does.
-  claim if @in_play() is [first, second, ..]
-      and result.any(topic => questions.separates(topic, first, second)) {
-    questions.separates(result[0], first, second)
-  }
-
-  in_play = @in_play()
-  suggested = questions.suggest(in_play, @answers)
-  topics = questions.worth_asking(in_play, @answers).sorted_by(topic => topic != suggested)
-  prove if suggested is some(topic) { topics.has(topic) and topics[0] == topic }
-  topics
 }

@@ -44,8 +44,6 @@ test "a lone place with no namesake is settled at once" {
   expect inquiry.topics().is_empty()
 }
 
-expect letter_for(0) == "A" and letter_for(25) == "Z" and letter_for(26) == "A2"
-
 test "true answers lead to the caller's own door, whichever candidate that is" (
   street_pick: u8,
   cross_pick: u8,

@@ -3,13 +3,14 @@ import random { Rng }
 import ./addresses { Address, HouseNumber, Street }
 import ./answers { Answer, Topic, facts_about }
 import ./district
-import ./inquiry { Inquiry, Typed, inquire }
+import ./inquiry { Inquiry, inquire }
 import ./names { Name }
 import ./numbers
 import ./questions
 import ./sounds
 import ./spots { Spot }
 import ./towns { Landmark }
+import ./typing { Typed }
 
 // `line` is what the caller seems to say. A visitor doesn't know which town this is. `cross` is
 // none if the caller gives no cross street.

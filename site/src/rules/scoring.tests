@@ -2,8 +2,8 @@ import ./answers { Answer, street_fact }
 import ./helpers {
   as_suggested, corner_in, door_in, keep_asking, question_caller, spelled_otherwise,
 }
-import ./inquiry { Typed }
 import ./names { Name }
+import ./typing { Typed }
 
 // What was typed, with the caller's answer put in the field that it's about.
 fn corrected(inquiry: Inquiry, answer: Answer) -> Typed {

@@ -1,9 +1,10 @@
 import ./district
 import ./helpers { spelled_otherwise }
-import ./inquiry { Typed, inquire }
+import ./inquiry { inquire }
 import ./names { Kind }
 import ./readings { StreetReading, of_cross_street, of_street }
 import ./spots
+import ./typing { Typed }
 
 fn spelled_by(typed: Str) -> Text {
   found = district.streets.filter(street => spells(typed, street))

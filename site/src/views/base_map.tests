@@ -1,4 +1,5 @@
-import ../rules/inquiry { Typed, inquire }
+import ../rules/inquiry { inquire }
+import ../rules/typing { Typed }
 
 fn hides_no_name(tips: [Point]) -> Bool {
   names = signs.filter(sign => sign.is_street_name)

@@ -4,10 +4,11 @@ import extra/zoomable/zoom { Zoom }
 import ../rules/answers { is_possible }
 import ../rules/folding { Extent }
 import ../rules/geometry { outline }
-import ../rules/inquiry { Inquiry, Typed }
+import ../rules/inquiry { Inquiry }
 import ../rules/pins { Pin }
 import ../rules/readings { StreetReading }
 import ../rules/spots { Spot }
+import ../rules/typing { Typed }
 import ./base_map
 import ./spotlight
 

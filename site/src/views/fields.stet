@@ -1,6 +1,7 @@
 // The three fields, each with the readings that it expands to.
 import ../rules/expansion { Alike, Part }
-import ../rules/inquiry { Inquiry, Typed }
+import ../rules/inquiry { Inquiry }
+import ../rules/typing { Typed }
 
 pub view Fields(inquiry: Inquiry, on.type: Typed) {
   typed = inquiry.typed

@@ -4,8 +4,9 @@ import ../rules/addresses { Address }
 import ../rules/answers { Answer, Topic }
 import ../rules/district
 import ../rules/folding { Extent }
-import ../rules/inquiry { Typed, inquire }
+import ../rules/inquiry { inquire }
 import ../rules/questions
+import ../rules/typing { Typed }
 import ./district_map { DistrictMap }
 import ./fields { Fields }
 import ./next_step { NextStep }

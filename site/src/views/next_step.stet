@@ -3,11 +3,12 @@ import icons { Icon }
 import ../rules/addresses { Address }
 import ../rules/answers { Topic }
 import ../rules/district
-import ../rules/inquiry { Inquiry, Typed, inquire }
+import ../rules/inquiry { Inquiry, inquire }
 import ../rules/numbers
 import ../rules/places { Place }
 import ../rules/questions
 import ../rules/spots { Spot }
+import ../rules/typing { Typed }
 
 // `ask` draws the controls for putting a question to the caller, and `offer` any for the cross
 // streets of a door that's named apart.

@@ -2,10 +2,11 @@
 import icons { Icon }
 import ../rules/addresses { Address }
 import ../rules/answers { Answer, is_possible }
+import ../rules/candidates { Candidate }
 import ../rules/district
 import ../rules/expansion
 import ../rules/folding { Extent, Toggle }
-import ../rules/inquiry { Candidate, Inquiry }
+import ../rules/inquiry { Inquiry }
 import ../rules/places { Place }
 import ../rules/questions
 import ../rules/readings { StreetReading }
@@ -30,7 +31,9 @@ pub view PlaceList(inquiry: Inquiry, extent: Extent, controls: view(Spot), on.to
     </header>
     <ol>
       for candidate in @cards.in_view {
-        <PlaceCard inquiry={inquiry} candidate={candidate}>controls(candidate.place.spot)</PlaceCard>
+        <PlaceCard inquiry={inquiry} candidate={candidate}>
+          controls(candidate.place.spot)
+        </PlaceCard>
       }
     </ol>
     if @cards.toggle is some(toggle) { <FoldButton toggle={toggle} on.toggle={on.toggle()}/> }

@@ -1,6 +1,7 @@
 // The screen for taking a practice call.
 import icons { Icon }
-import ../rules/inquiry { Typed, inquire }
+import ../rules/inquiry { inquire }
+import ../rules/typing { Typed }
 import ./debrief { Debrief, Journey }
 import ./district_map { DistrictMap }
 import ./earpiece

@@ -3,11 +3,12 @@ import storage
 import widgets/dialog
 import ../rules/answers { Answer, Topic }
 import ../rules/folding { Extent }
-import ../rules/inquiry { Inquiry, Typed, inquire }
+import ../rules/inquiry { Inquiry, inquire }
 import ../rules/practice_calls
 import ../rules/questions
 import ../rules/scoring { Outcome, Record }
 import ../rules/spots { Spot }
+import ../rules/typing { Typed }
 import ./earpiece
 
 pub data Exchange { question: Text, answer: Answer }
@@ -45,7 +46,8 @@ pub action send(spot: Spot) {
 
   // The send is judged by the inquiry as it stood before any wait for the dialog.
   inquiry_at_click = @inquiry
-  other_towns = inquiry_at_click.namesakes_in_play(spot).map(namesake => Text(namesake.town().label))
+  other_towns =
+    inquiry_at_click.namesakes_in_play(spot).map(namesake => Text(namesake.town().label))
   if not other_towns.is_empty() {
     is_sure = await dialog.confirm(
       "{spot.label()} is in {other_towns.join(" and ")} too",
