@@ -29,14 +29,36 @@ pub fn candidates_for(
   typed_number: HouseNumber?,
   answers: [Answer],
 ) -> List<Candidate> {
-  // Every place has its own entry, and only an answer can set one aside.
-  claim result.size == found.size
-  claim every at, candidate in result {
-    candidate.place == found[at]
-      and (candidate.ruled_out_by is none) == is_possible(found[at].spot, answers)
+  // Every place has its own entry, in the same order. The prover needs that in all three forms.
+  claim result.map(candidate => candidate.place) == found.list()
+  claim result.size == found.size and every at, candidate in result { candidate.place == found[at] }
+  claim every place in found { result.any(candidate => candidate.place == place) }
+
+  // Only an answer that rules a place out can set it aside.
+  claim every candidate in result {
+    if candidate.ruled_out_by is some(answer) {
+      answers.has(answer) and answer.rules_out(candidate.place.spot)
+    } else {
+      is_possible(candidate.place.spot, answers)
+    }
   }
 
+  // Each has a letter of its own, all its namesakes, and its number beside the one that was typed.
   claim result.all_distinct(candidate => candidate.letter)
+  claim every candidate in result {
+    candidate.namesakes == namesakes_of(candidate.place.spot, district.streets)
+      and (candidate.number_word is none)
+        == (typed_number is none or candidate.place.number is none)
+  }
+
+  claim every candidate in result {
+    if candidate.number_word is some(word) {
+      typed_number is some(value)
+        and candidate.place.spot is :door(address)
+        and word.typed == "{value}"
+        and word.shown == "{address.number}"
+    }
+  }
 
   List.filled_by(found.size, at => Candidate {
     letter: letter_for(at),

@@ -53,16 +53,13 @@ pub proof fn never_settled_at_the_wrong_place(inquiry: Inquiry, caller: Spot) {
 }
 
 // If their own number and street were typed, it doesn't matter what cross street they gave.
+// `spells` claims that a street's name, its full name and its nickname all count.
 pub proof fn never_loses_the_address_that_was_given(inquiry: Inquiry, caller: Address) {
   require is_truthful(inquiry.answers, :door(caller))
   require district.streets.has(caller.street)
   require caller.street.address(caller.number) == some(caller)
   require inquiry.typed.house_number() == some(caller.number)
-  require spellings.spells(inquiry.typed.street, caller.street) returns _
-  require inquiry.typed.street == caller.street.label()
-    or inquiry.typed.street == caller.street.name.label
-    or caller.street.nickname == some(inquiry.typed.street)
-    or spellings.spells(inquiry.typed.street, caller.street)
+  require spellings.spells(inquiry.typed.street, caller.street)
 
   claim if inquiry.settled is some(place) { place.spot == Spot.door(caller) }
 
@@ -241,6 +238,9 @@ pub proof fn never_folds_away_the_other_town(
   other: Candidate,
 ) {
   require inquiry.still_open().has(other) and reads_the_same(shown.place.spot, other.place.spot)
+
+  // The prover can't rule out that a list of corners outgrows memory, so this supposes that looking
+  // up the namesakes comes to an end. No real call is left out, since `inquire` has looked them up.
   require namesakes_of(shown.place.spot, district.streets) returns _
 
   spec now = fold(inquiry, extent)

@@ -97,16 +97,6 @@ pub type Inquiry {
     verdict.doors_as_typed_are_ruled_out(place.spot, @as_typed, @answers)
   }
 
-spec fn listed_namesakes_are_ruled_out(
-  spot: Spot,
-  candidates: [Candidate],
-  answers: [Answer],
-) -> Bool {
-  every candidate in candidates {
-    every other in candidate.namesakes { other.is_same(spot) or not is_possible(other, answers) }
-  }
-}
-
 pub fn inquire(typed: Typed, answers: [Answer]) -> Inquiry {
   // It keeps every answer, and reads each field against the whole district.
   claim result.typed == typed and result.answers == answers
@@ -176,19 +166,16 @@ pub fn inquire(typed: Typed, answers: [Answer]) -> Inquiry {
 
   // It doesn't hold back once one place is left, and every namesake and other door as typed is
   // ruled out.
-  claim every at, candidate in result.candidates {
-    is_last = every other_at, other in result.candidates {
-      (other.ruled_out_by is none) == (other_at == at)
-    }
-
-    if is_last
-        and listed_namesakes_are_ruled_out(candidate.place.spot, result.candidates, answers)
-        and verdict.doors_as_typed_are_ruled_out(candidate.place.spot, result.as_typed, answers) {
-      result.settled == some(candidate.place)
+  spec listed = result.candidates.map(candidate => candidate.place)
+  claim every at, place in listed {
+    if verdict.is_beyond_doubt(at, listed, result.as_typed, answers, district.streets) {
+      result.settled == some(place)
     }
   }
 
   proof district.streets_are_distinct()
+
+  // Each field is expanded to its readings.
   number = typed.house_number()
   house_numbers = if number is some(value) { numbers.readings(value) } else { [] }
   streets = readings.of_street(typed.street, district.streets)
@@ -198,6 +185,7 @@ pub fn inquire(typed: Typed, answers: [Answer]) -> Inquiry {
     []
   }
 
+  // The places are where those readings meet, and each gets a card.
   found = if typed.number is none {
     corner_search.find(streets, crosses)
   } else {
@@ -206,6 +194,8 @@ pub fn inquire(typed: Typed, answers: [Answer]) -> Inquiry {
 
   prove found.all_distinct(place => place.spot.identity())
   candidates = candidates_for(found, number, answers)
+
+  // The doors as typed count too, with a card or without, when it comes to settling the call.
   as_typed = if number is some(value) {
     doors_as_typed.find(value, typed.street, district.streets)
   } else {
@@ -213,28 +203,6 @@ pub fn inquire(typed: Typed, answers: [Answer]) -> Inquiry {
   }
 
   settled = verdict.settle(found, as_typed, answers, district.streets)
-  prove candidates.size == found.size
-  prove every place in found { candidates.any(candidate => candidate.place == place) }
-  prove every at in 0..candidates.size {
-    if every other_at, other in candidates { (other.ruled_out_by is none) == (other_at == at) } {
-      verdict.is_only_one_left(at, found, answers)
-    }
-  }
-
-  prove every at in 0..candidates.size {
-    if listed_namesakes_are_ruled_out(found[at].spot, candidates, answers) {
-      verdict.found_namesakes_are_ruled_out(found[at].spot, found, answers, district.streets)
-    }
-  }
-
-  prove every at in 0..candidates.size {
-    if verdict.is_only_one_left(at, found, answers)
-        and listed_namesakes_are_ruled_out(found[at].spot, candidates, answers)
-        and verdict.doors_as_typed_are_ruled_out(found[at].spot, as_typed, answers) {
-      settled == some(found[at])
-    }
-  }
-
   Inquiry { typed, answers, house_numbers, streets, crosses, candidates, as_typed, settled }
 }
 

@@ -59,12 +59,8 @@ pub fn of_street(typed: Str, streets: [Street]) -> List<StreetReading> {
     result.all_distinct(reading => reading.street.identity())
   }
 
-  // A street whose name or nickname is like what was typed, or like any spelling that that's taken
-  // for, is read, whichever town it's in.
-  claim every street in streets {
-    if is_like(Written(typed), street) { result.any(reading => reading.street == street) }
-  }
-
+  // A street is read, whichever town it's in, if its name or nickname is like any spelling of what
+  // was typed. `spellings_of` claims that the words as they stand are one of those.
   claim every street in streets {
     if spellings_of(typed, streets).any(spelling => is_like(spelling.meant, street)) {
       result.any(reading => reading.street == street)
@@ -119,13 +115,13 @@ pub fn of_cross_street(typed: Str, streets: [Street]) -> List<StreetReading> {
   claim every reading in result { streets.has(reading.street) }
   claim every reading in result { reading.pairs_up(single_spaced(typed)) }
 
-  // None is left out: neither a street by its name, nor any street at a landmark's corner.
+  // None is left out: neither a street by its name, nor any street at the corner of a landmark
+  // that's like any of the spellings.
   claim every reading in of_street(typed, streets) { result.has(reading) }
   claim every landmark in Landmark.all {
     every street in streets {
-      is_named = doubts.between(single_spaced(typed), landmark.label) is not none
-        or names_landmark(spellings_of(typed, streets), landmark)
-      if is_named and street.reaches(landmark.corner()) {
+      if names_landmark(spellings_of(typed, streets), landmark)
+          and street.reaches(landmark.corner()) {
         result.any(
           reading => reading.street == street and reading.basis == Basis.landmark(landmark)
         )
@@ -134,12 +130,6 @@ pub fn of_cross_street(typed: Str, streets: [Street]) -> List<StreetReading> {
   }
 
   ways = spellings_of(typed, streets)
-  prove every landmark in Landmark.all {
-    if doubts.between(single_spaced(typed), landmark.label) is not none {
-      names_landmark(ways, landmark)
-    }
-  }
-
   var found = of_street(typed, streets)
   for landmark in Landmark.all { found.append(at_landmark(ways, landmark, streets)) }
 

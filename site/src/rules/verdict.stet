@@ -35,19 +35,8 @@ pub fn settle(found: [Place], as_typed: [Address], answers: [Answer], streets: [
   claim if result is some(place) { doors_as_typed_are_ruled_out(place.spot, as_typed, answers) }
 
   // It doesn't hold back once there's no doubt left.
-  claim if found.filter(place => is_possible(place.spot, answers)) is [only] {
-    if found_namesakes_are_ruled_out(only.spot, found, answers, streets)
-        and doors_as_typed_are_ruled_out(only.spot, as_typed, answers) {
-      result == some(only)
-    }
-  }
-
   claim every at, place in found {
-    if is_only_one_left(at, found, answers)
-        and found_namesakes_are_ruled_out(place.spot, found, answers, streets)
-        and doors_as_typed_are_ruled_out(place.spot, as_typed, answers) {
-      result == some(place)
-    }
+    if is_beyond_doubt(at, found, as_typed, answers, streets) { result == some(place) }
   }
 
   prove every at in 0..found.size {
@@ -93,7 +82,8 @@ pub spec fn doors_as_typed_are_ruled_out(spot: Spot, others: [Address], answers:
   }
 }
 
-pub spec fn found_namesakes_are_ruled_out(
+// Every namesake of every place that was found is ruled out, unless it's the spot itself.
+spec fn listed_namesakes_are_ruled_out(
   spot: Spot,
   found: [Place],
   answers: [Answer],
@@ -106,6 +96,20 @@ pub spec fn found_namesakes_are_ruled_out(
   }
 }
 
-pub spec fn is_only_one_left(at: Int, found: [Place], answers: [Answer]) -> Bool {
+spec fn is_only_one_left(at: Int, found: [Place], answers: [Answer]) -> Bool {
   every other_at, other in found { is_possible(other.spot, answers) == (other_at == at) }
+}
+
+// The answers leave just the place at `at`, and rule out every namesake and other door as typed.
+pub spec fn is_beyond_doubt(
+  at: Int,
+  found: [Place],
+  as_typed: [Address],
+  answers: [Answer],
+  streets: [Street],
+) -> Bool {
+  found.get(at) is some(place)
+    and is_only_one_left(at, found, answers)
+    and listed_namesakes_are_ruled_out(place.spot, found, answers, streets)
+    and doors_as_typed_are_ruled_out(place.spot, as_typed, answers)
 }
