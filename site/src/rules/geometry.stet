@@ -1,6 +1,9 @@
 import math
 
-// A point on the district's map, which is 1000 units wide. y grows southward.
+pub const map_width = 1000
+pub const map_height = 800
+
+// A point on the district's map. y grows southward.
 pub data Point { x: Int, y: Int }
 
 pub fn point_near(x: F64, y: F64) -> Point {

@@ -1,6 +1,6 @@
 // Finds room on the map for each pin's head, which has its letter.
 import math
-import ./geometry { Point, point_near }
+import ./geometry { Point, map_height, map_width, point_near }
 
 pub const head_radius = 14
 
@@ -21,11 +21,17 @@ pub fn lay_out(tips: [Point], signs: [Sign]) -> List<Pin> {
   claim result.size == tips.size
   claim every at, pin in result { pin.tip == tips[at] }
 
-  // Every head is whole on the map, and clear of every other.
-  claim every pin in result { 14 <= pin.head.x <= 986 and 14 <= pin.head.y <= 786 }
+  // Every head is whole on the map.
+  claim every pin in result {
+    0 <= pin.head.x - head_radius and pin.head.x + head_radius <= map_width
+      and 0 <= pin.head.y - head_radius and pin.head.y + head_radius <= map_height
+  }
+
+  // No two touch, since their middles are more than a head's width apart.
+  spec head_width = 2 * head_radius
   claim every later in 0..result.size {
     every earlier in 0..later {
-      result[later].head.squared_distance_to(result[earlier].head) > 28 * 28
+      result[later].head.squared_distance_to(result[earlier].head) > head_width * head_width
     }
   }
 
@@ -66,8 +72,8 @@ fn ring_around(tip: Point, ring: Int) -> List<Point> {
 }
 
 fn is_free(head: Point, earlier: [Pin]) -> Bool {
-  head_radius <= head.x <= 1000 - head_radius
-    and head_radius <= head.y <= 800 - head_radius
+  head_radius <= head.x <= map_width - head_radius
+    and head_radius <= head.y <= map_height - head_radius
     and earlier.all(pin => head.squared_distance_to(pin.head) >= spacing * spacing)
 }
 

@@ -2,7 +2,7 @@
 import icons { Icon }
 import ../rules/addresses { Block, Street }
 import ../rules/district
-import ../rules/geometry { Point, outline, point_near }
+import ../rules/geometry { Point, map_height, map_width, outline, point_near }
 import ../rules/pins { Sign }
 import ../rules/towns { Landmark, Town }
 
@@ -16,7 +16,7 @@ const woods: List<(Int, Int)> = [
 ]
 
 pub view Scenery() {
-  <rect class="land" width="1000" height="800"/>
+  <rect class="land" width={map_width} height={map_height}/>
   <path class="river" d={river}/>
   <path class="sea" d={coast}/>
   <text class="water-name" x="740" y="778">"Wend Bay"</text>

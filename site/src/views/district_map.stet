@@ -3,7 +3,7 @@ import extra/zoomable { Zoomable }
 import extra/zoomable/zoom { Zoom }
 import ../rules/answers { is_possible }
 import ../rules/folding { Extent }
-import ../rules/geometry { outline }
+import ../rules/geometry { map_height, map_width, outline }
 import ../rules/inquiry { Inquiry }
 import ../rules/pins { Pin }
 import ../rules/readings { StreetReading }
@@ -25,7 +25,7 @@ pub view DistrictMap(inquiry: Inquiry, extent: Extent, children: view()) {
   <figure class="map">
     <Zoomable label="Map of Wendmouth" zoom={edit @framing} most={4.0}>
       <svg
-        viewBox="0 0 1000 800"
+        viewBox="0 0 {map_width} {map_height}"
         role="img"
         aria-label="Four towns, with a pin on each place that’s in view in the list"
       >

@@ -25,6 +25,15 @@ test "a pin stands on its block, as far along as its number" {
   expect tab.attribute(css(".tip"), "transform") == "translate(66 653)"
 }
 
+// The claims of `pins.lay_out` go by these sizes.
+test "the map is drawn 1000 by 800, and a pin's head has a radius of 14" {
+  tab = open_tab("/")
+  expect tab.attribute(css("svg:has(> .land)"), "viewBox") == "0 0 1000 800"
+  expect tab.attribute(css(".land"), "width") == "1000"
+    and tab.attribute(css(".land"), "height") == "800"
+  expect tab.attribute(css(".pin:last-child circle"), "r") == "14"
+}
+
 // The middle of each match, and half of its width, as the browser has drawn them.
 fn discs(tab: BrowserTab, selector: Str) -> List<(F64, F64, F64)> {
   tab.bounding_boxes(css(selector)).map(box => {
