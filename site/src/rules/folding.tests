@@ -1,4 +1,5 @@
 import ./answers { Answer }
+import ./helpers { in_town }
 import ./inquiry { inquire }
 import ./names { Name }
 import ./towns { Town }
@@ -26,7 +27,7 @@ test "five open cards or fewer have no button, and those set aside take up no ro
   expect outline(Typed { number: "13", street: "Cable Way", cross: none }, [], extent)
     == ("ABCDE", "", none)
 
-  corrowick = Answer { topic: :town, reply: :said(:town(Town.corrowick)) }
+  corrowick = in_town(:corrowick)
   expect outline(Typed { number: "15", street: "Park Road", cross: none }, [corrowick], extent)
     == ("HLMNO", "", none)
 }

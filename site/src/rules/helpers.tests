@@ -28,6 +28,8 @@ pub fn corner_in(town: Town, name: Name, cross: Name) -> Spot {
   :corner(corner)
 }
 
+pub fn in_town(town: Town) -> Answer { Answer { topic: :town, reply: :said(:town(town)) } }
+
 // Picks that always take the suggested question. There are more than any call needs.
 pub const as_suggested: List<u8> = List.filled(16, u8(0))
 

@@ -1,12 +1,10 @@
 import ./addresses { Street }
 import ./answers { facts_about }
 import ./geometry { Point }
-import ./helpers { as_suggested, keep_asking, with_answer }
-import ./towns { Landmark, Town }
+import ./helpers { as_suggested, in_town, keep_asking, with_answer }
+import ./towns { Landmark }
 
 const forty_birch = Typed { number: "forty", street: "Birch Street", cross: "Mill" }
-
-fn in_town(town: Town) -> Answer { Answer { topic: :town, reply: :said(:town(town)) } }
 
 // One of the things that a caller at the spot could truly say.
 fn truly(spot: Spot, topic: Topic, choice: u8) -> Answer {

@@ -23,8 +23,10 @@ pub fn lay_out(tips: [Point], signs: [Sign]) -> List<Pin> {
 
   // Every head is whole on the map.
   claim every pin in result {
-    0 <= pin.head.x - head_radius and pin.head.x + head_radius <= map_width
-      and 0 <= pin.head.y - head_radius and pin.head.y + head_radius <= map_height
+    0 <= pin.head.x - head_radius
+      and pin.head.x + head_radius <= map_width
+      and 0 <= pin.head.y - head_radius
+      and pin.head.y + head_radius <= map_height
   }
 
   // No two touch, since their middles are more than a head's width apart.

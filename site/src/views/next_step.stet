@@ -8,6 +8,7 @@ import ../rules/numbers
 import ../rules/places { Place }
 import ../rules/questions
 import ../rules/spots { Spot }
+import ../rules/stages { stage_of }
 import ../rules/typing { Typed }
 
 // `ask` draws the controls for putting a question to the caller, and `offer` any for the cross
@@ -20,39 +21,45 @@ pub view NextStep(inquiry: Inquiry, ask: view(Topic), offer: view(Address), on.s
     tabindex="-1"
     class.settled={inquiry.settled is not none}
   >
-    if not inquiry.typed.is_complete() {
-      <h2 class="eyebrow">"Listening"</h2>
-      <p class="say">"Type {parts_needed(inquiry.typed)}, just as they sounded."</p>
-    } else if inquiry.still_open().is_empty() and not inquiry.named_apart_in_play().is_empty() {
-      <h2 class="eyebrow">"Ask for the cross street again"</h2>
-      for door in inquiry.named_apart_in_play() key door.full_label() {
-        <p class="say">"{door.full_label()}: “Is that near {corners_on_offer(door)}?”"</p>
-        offer(door)
+    match stage_of(inquiry) {
+      :listening => {
+        <h2 class="eyebrow">"Listening"</h2>
+        <p class="say">"Type {parts_needed(inquiry.typed)}, just as they sounded."</p>
       }
-      <NamesakesLeft inquiry={inquiry}/>
-      if inquiry.candidates.is_empty() { <Swap inquiry={inquiry} on.swap={on.swap()}/> }
-    } else if inquiry.candidates.is_empty() {
-      <h2 class="eyebrow">"No such place"</h2>
-      <p class="say">"No reading {what_fails(inquiry.typed)}. Ask the caller to say it again."</p>
-      <Swap inquiry={inquiry} on.swap={on.swap()}/>
-    } else if inquiry.settled is some(place) {
-      <ReadBack place={place}/>
-    } else if inquiry.still_open().is_empty() {
-      <h2 class="eyebrow">"No place is left"</h2>
-      <p class="say">
-        "The caller’s answers rule out every place. Check what you typed against them."
-      </p>
-      <NamesakesLeft inquiry={inquiry}/>
-    } else if inquiry.topics().is_empty() {
-      <h2 class="eyebrow">"Still undecided"</h2>
-      <p class="say">
-        "No question is left that tells these places apart, and the finder won’t guess."
-      </p>
-    } else {
-      // A question that the trainee picked only stands until the words or the answers change.
-      <Question inquiry={inquiry} key={(inquiry.typed, inquiry.answers.size, inquiry.topics())}>
-        view ask(topic) { ask(topic) }
-      </Question>
+      :cross_street_again => {
+        <h2 class="eyebrow">"Ask for the cross street again"</h2>
+        for door in inquiry.named_apart_in_play() key door.full_label() {
+          <p class="say">"{door.full_label()}: “Is that near {corners_on_offer(door)}?”"</p>
+          offer(door)
+        }
+        <NamesakesLeft inquiry={inquiry}/>
+        if inquiry.candidates.is_empty() { <Swap inquiry={inquiry} on.swap={on.swap()}/> }
+      }
+      :no_such_place => {
+        <h2 class="eyebrow">"No such place"</h2>
+        <p class="say">"No reading {what_fails(inquiry.typed)}. Ask the caller to say it again."</p>
+        <Swap inquiry={inquiry} on.swap={on.swap()}/>
+      }
+      :settled(place) => <ReadBack place={place}/>
+      :no_place_left => {
+        <h2 class="eyebrow">"No place is left"</h2>
+        <p class="say">
+          "The caller’s answers rule out every place. Check what you typed against them."
+        </p>
+        <NamesakesLeft inquiry={inquiry}/>
+      }
+      :undecided => {
+        <h2 class="eyebrow">"Still undecided"</h2>
+        <p class="say">
+          "No question is left that tells these places apart, and the finder won’t guess."
+        </p>
+      }
+      :asking => {
+        // A question that the trainee picked only stands until the words or the answers change.
+        <Question inquiry={inquiry} key={(inquiry.typed, inquiry.answers.size, inquiry.topics())}>
+          view ask(topic) { ask(topic) }
+        </Question>
+      }
     }
   </section>
 }
