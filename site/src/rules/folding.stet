@@ -3,6 +3,7 @@
 import ./candidates { Candidate }
 import ./inquiry { Inquiry }
 import ./spots { Spot }
+import ./typing { Typed }
 
 const fewest_in_view = 5
 
@@ -12,6 +13,14 @@ pub type Extent = short | whole
 pub fn Extent.toggled(self) -> Extent {
   if self == :short { :whole } else { :short }
 }
+
+// What's in a screen's fields, and how much of its list is asked for. The fields can only be changed
+// by starting a new one, so no screen can forget to start the list short again.
+pub type Lookup { pub readonly typed: Typed, pub readonly extent: Extent }
+
+pub fn Lookup.new(typed: Typed) -> Lookup { Lookup { typed, extent: :short } }
+
+pub fn Lookup.toggle(edit self) { @extent = @extent.toggled() }
 
 // The button under the last card.
 pub type Toggle = show_more(count: Int) | show_fewer

@@ -3,7 +3,6 @@ import ./helpers { in_town }
 import ./inquiry { inquire }
 import ./names { Name }
 import ./towns { Town }
-import ./typing { Typed }
 
 // The letters in view, the letters folded, and the button.
 fn outline(typed: Typed, answers: [Answer], extent: Extent) -> (Text, Text, Toggle?) {

@@ -3,7 +3,7 @@ import icons { Icon }
 import ../rules/addresses { Address }
 import ../rules/answers { Answer, Topic }
 import ../rules/district
-import ../rules/folding { Extent }
+import ../rules/folding { Lookup }
 import ../rules/inquiry { inquire }
 import ../rules/questions
 import ../rules/typing { Typed }
@@ -21,23 +21,21 @@ const examples: List<Typed> = [
   Typed { number: none, street: "Bridge Road", cross: "Fell" },
 ]
 
-var typed = examples[0]
+var lookup = Lookup(examples[0])
 var answers: List<Answer> = []
-var extent = Extent.short
+
+// This stays the same when the list is opened or folded, so the inquiry isn't worked out again.
+live typed = @lookup.typed
 live inquiry = inquire(@typed, @answers)
 
 // New words may be a new caller, and the last one's answers mustn't choose that one's town.
 fn retype(words: Typed) {
-  @typed = words
+  @lookup = Lookup(words)
   @answers = []
-  @extent = :short
 }
 
 // This is the same caller, so the answers stand.
-fn correct_cross_street(label: Str) {
-  @typed.cross = label
-  @extent = :short
-}
+fn correct_cross_street(label: Str) { @lookup = Lookup(Typed { ..@typed, cross: label }) }
 
 fn clear() {
   retype(Typed {})
@@ -69,10 +67,10 @@ pub view Finder() {
         view offer(door) { <CrossStreets door={door}/> }
       </NextStep>
       <Noted/>
-      <PlaceList inquiry={@inquiry} extent={@extent} on.toggle={@extent = @extent.toggled()}/>
+      <PlaceList inquiry={@inquiry} extent={@lookup.extent} on.toggle={@lookup.toggle()}/>
     </div>
     <div class="beside">
-      <DistrictMap inquiry={@inquiry} extent={@extent}/>
+      <DistrictMap inquiry={@inquiry} extent={@lookup.extent}/>
       <Examples/>
     </div>
   </div>

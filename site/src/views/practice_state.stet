@@ -2,7 +2,7 @@
 import storage
 import widgets/dialog
 import ../rules/answers { Answer, Topic }
-import ../rules/folding { Extent }
+import ../rules/folding { Lookup }
 import ../rules/inquiry { Inquiry, inquire }
 import ../rules/practice_calls
 import ../rules/questions
@@ -21,19 +21,20 @@ pub live record = @saved.value
 pub var call = practice_calls.numbered(@record.next_call())
 pub var exchanges: List<Exchange> = []
 pub var dispatch: Dispatch? = none
-pub var extent = Extent.short
-var typed = Typed {}
+var lookup = Lookup(Typed {})
+pub live extent = @lookup.extent
 
+// This stays the same when the list is opened or folded, so the inquiry isn't worked out again.
+live typed = @lookup.typed
 pub live inquiry = inquire(@typed, @exchanges.map(exchange => exchange.answer))
 
 // The caller is still the same, so correcting a field keeps the answers.
 pub fn retype(words: Typed) {
   if @dispatch is not none { return }
-  @typed = words
-  @extent = :short
+  @lookup = Lookup(words)
 }
 
-pub fn toggle_list() { @extent = @extent.toggled() }
+pub fn toggle_list() { @lookup.toggle() }
 
 pub fn ask(topic: Topic) {
   if not @inquiry.topics().has(topic) { return }
@@ -80,9 +81,8 @@ pub fn catch_up() {
 pub fn take_next_call() {
   earpiece.hush()
   @call = practice_calls.numbered(@record.next_call())
-  @typed = Typed {}
+  @lookup = Lookup(Typed {})
   @exchanges = []
-  @extent = :short
   @dispatch = none
   Window.focus("heard-number")
 }
