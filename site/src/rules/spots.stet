@@ -18,6 +18,8 @@ pub spec fn Corner.is_namesake_of(self, other: Corner) -> Bool {
     and (@cross.name, @cross.kind) == (other.cross.name, other.cross.kind)
 }
 
+fn Corner.label(self) -> Text { "{@street.label()} and {@cross.label()}" }
+
 pub fn corners_of(street: Street, cross: Street) -> List<Corner> {
   claim every corner in result { corner.street == street and corner.cross == cross }
   claim every point: Point {
@@ -87,13 +89,18 @@ pub fn Spot.noun(self) -> Str {
 pub fn Spot.label(self) -> Text {
   match self {
     :door(address) => address.label()
-    :corner(corner) => "Corner of {corner.street.label()} and {corner.cross.label()}"
+    :corner(corner) => "Corner of {corner.label()}"
   }
 }
 
 pub fn Spot.full_label(self) -> Text { "{@label()}, {@town().label}" }
 
 // These two are for the middle of a sentence.
-pub fn Spot.phrase(self) -> Text { @label().replace("Corner of", "the corner of") }
+pub fn Spot.phrase(self) -> Text {
+  match self {
+    :door(address) => address.label()
+    :corner(corner) => "the corner of {corner.label()}"
+  }
+}
 
 pub fn Spot.full_phrase(self) -> Text { "{@phrase()}, {@town().label}" }

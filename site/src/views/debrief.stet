@@ -52,8 +52,6 @@ pub view Journey(sent: Spot, caller: Spot) {
       pathLength="1"
       points={outline(routes.between(sent, caller).points)}
     />
-  }
-  if not sent.is_same(caller) {
     <Flag spot={sent} kind="missed" text="Sent here" is_above={sent.point().y <= caller.point().y}/>
   }
   <Flag spot={caller} kind="found" text="Caller" is_above={sent.point().y > caller.point().y}/>
