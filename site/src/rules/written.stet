@@ -45,7 +45,7 @@ pub fn Written.with_real_endings(self) -> List<Written> {
 }
 
 // No name has more than six letters, and sounding every start of a long text would be slow.
-const longest_name = 12
+const longest_spelling = 12
 
 // Any other letter or digit has no sound here, but it makes a different name.
 pub const plain_letters = ascii_set_where(byte => byte is 'a'..='z')
@@ -56,7 +56,7 @@ pub const plain_letters = ascii_set_where(byte => byte is 'a'..='z')
 pub fn cuts_after_a_name(typed: Str) -> List<Written> {
   letters = squeezed(typed)
   var cuts = List<Written>()
-  for at in 1..=min(letters.bytes.skip(0, plain_letters), longest_name) {
+  for at in 1..=min(letters.bytes.skip(0, plain_letters), longest_spelling) {
     for name in sounds.names_that_sound_as(letters[..at]) {
       rest = letters[at..]
       if rest.is_empty() {
