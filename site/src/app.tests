@@ -1,6 +1,6 @@
 // The page as a whole. Each subject has its own tests, in views/.
 import test_tabs { css, open_tab }
-import ./views/page_helpers { enter, towns_listed }
+import ./views/page_helpers { cards, enter, letters, next_step, pinned, towns_listed }
 
 with test_tabs
 
@@ -19,6 +19,30 @@ test "the page opens on the forty Birch Street call, with a card for each town's
     "Same address in Aldermoor, listed as A.",
     "Same address in Corrowick, though the rest of the call doesn’t fit it.",
   ]
+}
+
+test "the call that README.md works through goes as it's shown there" {
+  tab = open_tab("/")
+  tab.click("Clear")
+  enter(tab, "forty", "Birch Street", "Mill")
+  expect letters(tab) == "ABCD" and pinned(tab) == "ABCD="
+  expect cards(tab) == [
+    "40 Birch Street Mill Lane",
+    "40 Birch Street Mill Road",
+    "40 Perch Street Gill Road",
+    "14 Church Street Hill Road",
+  ]
+  expect towns_listed(tab) == ["Aldermoor", "Dunmarsh", "Brackwell", "Aldermoor"]
+  expect next_step(tab) == "“Which town are you in: Aldermoor, Dunmarsh, Brackwell or Corrowick?”"
+
+  tab.click("Aldermoor")
+  expect letters(tab) == "AD"
+  expect next_step(tab)
+    == "“Is that Birch Street, as in the silver tree, or Church Street, as in Sunday service?”"
+
+  tab.click("Church Street")
+  expect next_step(tab)
+    == "“That’s one-four Church Street, in Aldermoor, near Hill Road. Is that right?”"
 }
 
 test "every screen fits a phone, even with long words typed" {
