@@ -14,8 +14,8 @@ pub fn Extent.toggled(self) -> Extent {
   if self == :short { :whole } else { :short }
 }
 
-// What's in a screen's fields, and how much of its list is asked for. The fields can only be changed
-// by starting a new one, so no screen can forget to start the list short again.
+// What's in a screen's fields, and how much of its list is asked for. The fields can only be
+// changed by starting a new one, so no screen can forget to start the list short again.
 pub type Lookup { pub readonly typed: Typed, pub readonly extent: Extent }
 
 pub fn Lookup.new(typed: Typed) -> Lookup { Lookup { typed, extent: :short } }
